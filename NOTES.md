@@ -1,0 +1,18 @@
+# Notes
+
+## Open questions about the spec
+- **Does a wall that covers only part of a lane's width block it?** We say yes, so that a ray never
+  slips through a thin wall. The price is that a ray that grazes a wall stops early, and a point
+  within a lane's width of a wall may read zero. Narrower lanes shrink both effects.
+- **How is a pose scored?** The spec names no sensor model. We add up each beam's squared error,
+  with a cap on the error, so lower is better.
+- **What lies outside the map?** Nothing: a ray that leaves the map hits nothing. A query that starts
+  outside it is refused, and a pose there gets no score.
+
+## Rules that must always hold
+1. Every distance is the one that I'd get by walking along the same lane, one unit at a time.
+2. If I'm inside a wall, the distance is zero on every heading.
+3. If there's no wall ahead, I'm told so, and never given a made-up distance.
+4. Pruning redundant crossings never changes an answer.
+5. A ray never passes through a wall, however thin or slanted the wall is.
+6. A pose's score in a batch is what single queries would give it, whatever else is in the batch.
