@@ -1,0 +1,67 @@
+import random
+
+fn spans_of(pairs: [(Position, Position)]) -> List<Span> {
+  pairs.map(((start, end)) => Span { start, end })
+}
+
+// The plain version: it walks over the unpruned spans a position at a time.
+fn scan(spans: [Span], from: Int, step: Int) -> u16? {
+  limit = Int(spans.map(span => span.end).max() else 0)
+  var at = from
+  while at >= 0 and (step < 0 or at < limit) {
+    if spans.any(span => span.start <= at < span.end) { return u16((at - from).abs()) }
+    at += step
+  }
+
+  none
+}
+
+fn expect_plain_answers(lanes: [List<Span>], positions: [Position]) {
+  packed = Lanes.of(lanes)
+  for lane, spans in lanes {
+    for position in positions {
+      expect packed.look(lane, position)
+        == Sight { ahead: scan(spans, position, 1), behind: scan(spans, position, -1) }
+    }
+  }
+}
+
+test "pruning drops the crossings of spans that touch, overlap, nest or are empty" {
+  spans = spans_of([(1, 3), (3, 5), (4, 9), (5, 6), (10, 10), (11, 12), (20, 15)])
+  expect prune(spans) == [1, 9, 11, 12]
+  expect prune([]).is_empty()
+}
+
+test "one search answers for both directions" {
+  lanes = Lanes.of([spans_of([(2, 4), (9, 10)]), []])
+  expect lanes.look(0, 0) == Sight { ahead: 2, behind: none }
+  expect lanes.look(0, 3) == Sight { ahead: 0, behind: 0 }
+  expect lanes.look(0, 4) == Sight { ahead: 5, behind: 1 }
+  expect lanes.look(0, 12) == Sight { ahead: none, behind: 3 }
+  expect lanes.look(1, 3) == Sight { ahead: none, behind: none }
+}
+
+type Near = u8 where it < 24
+type FewLanes = List<List<(Near, Near)>> where it.size <= 4
+
+test "pruned and packed lanes answer as a scan of the unpruned spans does" (drawn: FewLanes) {
+  lanes = drawn.map(pairs => pairs.sorted().map(((start, end)) => Span { start, end }))
+  expect_plain_answers(lanes, List.filled_by(26, i => Position(i)))
+}
+
+test "so do lanes of every length up to 200 crossings" {
+  var rng = random.new(1)
+  for count in 0..=100 {
+    spans = List.filled_by(count, i => {
+      Span { start: Position(4 * i + rng.below(2)), end: Position(4 * i + 2 + rng.below(2)) }
+    })
+
+    positions = List.filled_by(4 * count + 2, i => Position(i))
+    expect_plain_answers([spans, spans_of([(1, 2)])], positions)
+  }
+}
+
+test "so do the ends of the longest lane" {
+  lanes = [spans_of([(0, 1)]), spans_of([(65_533, 65_534)]), spans_of([(0, 65_534)])]
+  expect_plain_answers(lanes, [0, 1, 65_533, 65_534])
+}
