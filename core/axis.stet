@@ -1,0 +1,153 @@
+// The lanes that a heading and its opposite share, and the projection of wall edges into them.
+//
+// The plane is cut into lanes of equal width that run along the axis, and each lane into positions
+// one unit long. The cuts are counted from the map's origin. A position is blocked if any of its
+// area is wall. Once the direction has been rounded, all of the arithmetic is exact.
+
+import math { tau }
+import sorted/numbers
+
+import ./grid { Edge }
+import ./lanes { Position, Span }
+
+// Positions have 16 bits, and rounding can make a lane a few units longer than the diagonal.
+pub const max_diagonal = 65_500
+
+// Directions and projected points are fixed-point numbers with this many bits after the point.
+const fraction_bits = 16
+const one = 1 << fraction_bits
+
+pub type Length = Int where 1 <= it <= max_diagonal
+pub type Coordinate = Int where 0 <= it <= max_diagonal
+type Component = Int where -one <= it <= one
+
+// The map's measurements, in units.
+pub data Extent { width: Coordinate, height: Coordinate, cell_size: Length }
+
+pub type Axis {
+  cos: Component,
+  sin: Component,
+  lane_width: Length,
+  // These whole numbers of positions and lanes move the map to where nothing is negative.
+  shift: Projected,
+  pub readonly lane_count: Size,
+}
+
+// A point in fixed-point units along the lanes and across them.
+data Projected { along: Int, across: Int }
+
+pub data Place { lane: Size, position: Position }
+
+pub fn Axis.new(heading: Size, heading_count: Size, extent: Extent, lane_width: Length) -> Axis {
+  require heading < heading_count
+
+  angle = tau * F64(heading) / F64(heading_count)
+  cos = to_component(angle.cos())
+  sin = to_component(angle.sin())
+
+  lane_size = lane_width * one
+  least_along = min(extent.width * cos, 0) + min(extent.height * sin, 0)
+  least_across = min(extent.height * cos, 0) + min(-extent.width * sin, 0)
+  most_across = max(extent.height * cos, 0) + max(-extent.width * sin, 0)
+  shift = Projected {
+    along: (-least_along).round_up(one),
+    across: (-least_across).round_up(lane_size),
+  }
+
+  Axis { cos, sin, lane_width, shift, lane_count: (most_across + shift.across).ceil_div(lane_size) }
+}
+
+fn to_component(ratio: F64) -> Component {
+  (ratio * F64(one)).round().to_int(-one, one) else panic("a sine or cosine is within -1..=1")
+}
+
+fn Axis.project(self, x: Coordinate, y: Coordinate) -> Projected {
+  Projected {
+    along: x * @cos + y * @sin + @shift.along,
+    across: y * @cos - x * @sin + @shift.across,
+  }
+}
+
+// Returns the place of the middle of the unit square at (x, y), which has to be on the map. Unlike
+// a corner, the middle is never on an edge, so a point in a wall is always at a blocked position.
+pub fn Axis.locate(self, x: Coordinate, y: Coordinate) -> Place {
+  corner = @project(x, y)
+  along = corner.along + ((@cos + @sin) >> 1)
+  across = corner.across + ((@cos - @sin) >> 1)
+  Place {
+    lane: (across >> fraction_bits) / @lane_width,
+    position: Position(along >> fraction_bits),
+  }
+}
+
+// Returns each lane's blocked spans, sorted by their starts. They may overlap.
+pub fn Axis.spans(self, edges: [Edge], cell_size: Length) -> List<List<Span>> {
+  var marks = Marks {}
+  for edge in edges {
+    from = @project(edge.from.column * cell_size, edge.from.row * cell_size)
+    to = @project(edge.to.column * cell_size, edge.to.row * cell_size)
+    @mark_edge(edit marks, from, to)
+  }
+
+  marks.pair_up(@lane_count)
+}
+
+// A position is blocked if the lane's low side is in a wall there, or if an edge with the wall on
+// its high side lies within the lane there. The first gives a span from each edge that enters a
+// wall across the low side to the next that leaves it, stretched to take in all that the lane holds
+// of both edges. The second only adds something in the lane where an edge has its low end.
+fn Axis.mark_edge(self, edit marks: Marks, from: Projected, to: Projected) {
+  lane_size = @lane_width * one
+  is_entering = to.across < from.across
+  (low, high) = if is_entering { (to, from) } else { (from, to) }
+  rise = high.across - low.across
+
+  // The edge's length cancels out of its slope, which keeps the products below small.
+  common = rise.gcd(high.along - low.along)
+  (run_step, rise_step) = if rise == 0 {
+    (0, 1)
+  } else {
+    ((high.along - low.along) / common, rise / common)
+  }
+
+  for lane in low.across / lane_size..high.across.ceil_div(lane_size) {
+    side = lane * lane_size
+
+    // These are where the lane's part of the edge ends, multiplied by rise_step to keep them whole.
+    near = low.along * rise_step + max(side - low.across, 0) * run_step
+    far = if side + lane_size < high.across {
+      low.along * rise_step + (side + lane_size - low.across) * run_step
+    } else {
+      high.along * rise_step
+    }
+
+    crosses_side = low.across <= side
+    if not crosses_side and to.along <= from.along { continue }
+    if is_entering or not crosses_side {
+      marks.starts.push(mark(lane, min(near, far) / (rise_step * one)))
+    }
+
+    if not is_entering or not crosses_side {
+      marks.ends.push(mark(lane, max(near, far).ceil_div(rise_step * one)))
+    }
+  }
+}
+
+// Where spans start and end. A mark has its lane above its position, so one sort orders all lanes.
+type Marks { starts: List<u32> = [], ends: List<u32> = [] }
+
+fn mark(lane: Size, position: Size) -> u32 { u32((lane << 16) | Position(position)) }
+
+// A position is blocked if more spans have started than ended, so it doesn't matter which end came
+// with which start. Each lane has as many of one as of the other, because outlines are closed.
+fn Marks.pair_up(edit self, lane_count: Size) -> List<List<Span>> {
+  numbers.sort_u32s(edit @starts)
+  numbers.sort_u32s(edit @ends)
+
+  var lanes = List.filled(lane_count, List<Span>())
+  for at, start in @starts {
+    lanes[start >> 16].push(Span { start: u16.wrap(start), end: u16.wrap(@ends[at]) })
+  }
+
+  lanes
+}

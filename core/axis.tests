@@ -1,0 +1,38 @@
+import ./grid { Grid, edges_of }
+import ./lanes { prune }
+
+// Returns each lane's crossings, with cells of ten units and eight headings.
+fn crossings_of(drawing: Str, heading: Size, lane_width: Length) -> List<List<Position>> {
+  grid = Grid.from_drawing(drawing)
+  extent = Extent { width: grid.width * 10, height: grid.height * 10, cell_size: 10 }
+  Axis.new(heading, 8, extent, lane_width).spans(edges_of(grid), 10).map(spans => prune(spans))
+}
+
+test "lanes along the grid follow its rows and columns" {
+  expect crossings_of("#.##\n....\n.##.", 0, 10) == [[0, 10, 20, 40], [], [10, 30]]
+  expect crossings_of("#.\n#.\n.#", 2, 10) == [[20, 30], [0, 20]]
+}
+
+test "a wall blocks a lane that it only partly covers" {
+  expect crossings_of("#...\n..#.\n....", 0, 15) == [[0, 10, 20, 30], [20, 30]]
+}
+
+test "a slanted lane is blocked only where the wall is within it" {
+  // The cell is a diamond 14.1 units across, and the outer lanes hold just 2.1 units of its tips.
+  expect crossings_of("#", 1, 5) == [[5, 10], [0, 15], [0, 15], [5, 10]]
+}
+
+test "the inside of a thick wall is blocked, though it has no edges" {
+  expect crossings_of("###\n###\n###", 0, 4)[3] == [0, 30]
+}
+
+type Few = u8 where 1 <= it <= 7
+
+test "the map's corners fit, even at the longest diagonal" (heading: u8, lane_width: Few) {
+  (width, height) = each((46_315, 46_315), (65_499, 361), (1, 65_499), (1, 1))
+  axis = Axis.new(heading, 512, Extent { width, height, cell_size: 1 }, lane_width)
+  for (x, y) in [(0, 0), (width - 1, 0), (0, height - 1), (width - 1, height - 1)] {
+    place = axis.locate(x, y)
+    expect place.lane < axis.lane_count and place.position < 65_534
+  }
+}
