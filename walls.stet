@@ -1,7 +1,16 @@
 // Tells a robot how far the nearest wall is along any of a fixed set of headings.
+//
+// Describe the map as a Grid, build a Table from it once, and then ask the table for distances.
 
 pub module
 
 import ./core/grid
+import ./core/table
 
 pub type Grid = grid.Grid
+
+pub type Table = table.Table
+pub type Options = table.Options
+pub type BuildError = table.BuildError
+pub type Pose = table.Pose
+pub type OffMap = table.OffMap

@@ -22,7 +22,7 @@ pub type Coordinate = Int where 0 <= it <= max_diagonal
 type Component = Int where -one <= it <= one
 
 // The map's measurements, in units.
-pub data Extent { width: Coordinate, height: Coordinate, cell_size: Length }
+pub data Extent { width: Coordinate, height: Coordinate }
 
 pub type Axis {
   cos: Component,

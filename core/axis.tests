@@ -4,7 +4,7 @@ import ./lanes { prune }
 // Returns each lane's crossings, with cells of ten units and eight headings.
 fn crossings_of(drawing: Str, heading: Size, lane_width: Length) -> List<List<Position>> {
   grid = Grid.from_drawing(drawing)
-  extent = Extent { width: grid.width * 10, height: grid.height * 10, cell_size: 10 }
+  extent = Extent { width: grid.width * 10, height: grid.height * 10 }
   Axis.new(heading, 8, extent, lane_width).spans(edges_of(grid), 10).map(spans => prune(spans))
 }
 
@@ -30,7 +30,7 @@ type Few = u8 where 1 <= it <= 7
 
 test "the map's corners fit, even at the longest diagonal" (heading: u8, lane_width: Few) {
   (width, height) = each((46_315, 46_315), (65_499, 361), (1, 65_499), (1, 1))
-  axis = Axis.new(heading, 512, Extent { width, height, cell_size: 1 }, lane_width)
+  axis = Axis.new(heading, 512, Extent { width, height }, lane_width)
   for (x, y) in [(0, 0), (width - 1, 0), (0, height - 1), (width - 1, height - 1)] {
     place = axis.locate(x, y)
     expect place.lane < axis.lane_count and place.position < 65_534

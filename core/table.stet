@@ -1,0 +1,97 @@
+// The table of distances: lanes for each pair of opposite headings.
+
+import math { tau }
+import parallel
+
+import ./axis { Axis, Extent, Length, max_diagonal }
+import ./grid { Grid, edges_of }
+import ./lanes { Lanes }
+
+// Every length is a whole number of units, and cell_size says how large a unit is. If a cell is
+// 5 cm wide, then a cell_size of 5 makes the unit a centimeter.
+pub data Options {
+  cell_size: Int,
+  // It has to be even, so that each heading has an opposite.
+  heading_count: Int = 360,
+  // A lane is as wide as a cell unless this is set. Half the width takes twice the memory.
+  lane_width: Int? = none,
+}
+
+pub type BuildError = bad_cell_size | bad_heading_count | bad_lane_width | map_too_large
+
+BuildError is Shown {
+  fn text(self) -> Text {
+    match self {
+      :bad_cell_size => "cell_size has to be from 1 to {max_diagonal}"
+      :bad_heading_count => "heading_count has to be even, and at least 2"
+      :bad_lane_width => "lane_width has to be from 1 to {max_diagonal}"
+      :map_too_large => "the map's diagonal is over {max_diagonal} units: try a smaller cell_size"
+    }
+  }
+}
+
+// A place on the map in units, and a heading. Heading 0 points along +x, and a quarter of a turn
+// later it points along +y. Headings wrap around, so -1 is the last one.
+pub data Pose { x: Int, y: Int, heading: Int }
+
+pub data OffMap { x: Int, y: Int }
+
+OffMap is Shown {
+  fn text(self) -> Text { "({@x}, {@y}) is outside the map" }
+}
+
+// views[i] serves heading i by looking ahead, and heading i + views.size by looking behind.
+pub type Table { extent: Extent, views: List<View> } where views.size > 0
+
+type View { axis: Axis, lanes: Lanes }
+
+// Builds the table on all cores. It doesn't keep the grid.
+pub fn Table.new(grid: Grid, options: Options) -> Table fails BuildError {
+  cell_size = Length.of(options.cell_size) else fail :bad_cell_size
+  lane_width = Length.of(options.lane_width else cell_size) else fail :bad_lane_width
+  heading_count = options.heading_count
+  if heading_count < 2 or heading_count % 2 != 0 { fail :bad_heading_count }
+  extent = extent_of(grid, cell_size) else fail :map_too_large
+
+  edges = edges_of(grid)
+  views = parallel.filled_by(heading_count / 2, heading => {
+    axis = Axis.new(heading, heading_count, extent, lane_width)
+    View { axis, lanes: Lanes.of(axis.spans(edges, cell_size)) }
+  })
+
+  Table { extent, views }
+}
+
+fn extent_of(grid: Grid, cell_size: Length) -> Extent? {
+  if max(grid.width, grid.height) > max_diagonal { return none }
+  (width, height) = (grid.width * cell_size, grid.height * cell_size)
+  if max(width, height) > max_diagonal { return none }
+  if width * width + height * height > max_diagonal * max_diagonal { return none }
+  Extent { width, height }
+}
+
+pub fn Table.heading_count(self) -> Int { 2 * @views.size }
+
+// Returns the heading that's closest to an angle, or none if the angle isn't a finite number.
+pub fn Table.nearest_heading(self, radians: F64) -> Int? {
+  turns = radians / tau
+  heading = try ((turns - turns.floor()) * F64(@heading_count())).round().to_int()
+  heading % @heading_count()
+}
+
+pub fn Table.is_on_map(self, pose: Pose) -> Bool {
+  0 <= pose.x < @extent.width and 0 <= pose.y < @extent.height
+}
+
+// Returns how many units away the next wall is along the pose's heading, which is 0 from inside a
+// wall. Returns none if the ray leaves the map without hitting one.
+pub fn Table.distance(self, pose: Pose) -> Int? fails OffMap {
+  if not @is_on_map(pose) { fail OffMap { x: pose.x, y: pose.y } }
+
+  heading = pose.heading.floor_mod(@heading_count())
+  is_reversed = heading >= @views.size
+  view = @views[if is_reversed { heading - @views.size } else { heading }]
+  place = view.axis.locate(pose.x, pose.y)
+  sight = view.lanes.look(place.lane, place.position)
+  Int(try if is_reversed { sight.behind } else { sight.ahead })
+}

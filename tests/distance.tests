@@ -1,0 +1,70 @@
+import math { pi }
+import walls { Grid, OffMap, Options, Pose, Table }
+
+const room = """
+  ######
+  #.....
+  #..#.#
+  ######
+  """
+
+fn room_table() -> Table {
+  Table.new(Grid.from_drawing(room), Options { cell_size: 10, heading_count: 8 })
+}
+
+test "a query counts the units to the first one that's in a wall" {
+  table = room_table()
+  expect table.distance(Pose { x: 14, y: 23, heading: 0 }) == 16
+  expect table.distance(Pose { x: 14, y: 23, heading: 2 }) == 7
+  expect table.distance(Pose { x: 14, y: 23, heading: 4 }) == 5
+  expect table.distance(Pose { x: 14, y: 23, heading: 6 }) == 14
+  expect table.distance(Pose { x: 29, y: 23, heading: 0 }) == 1
+}
+
+test "a query from inside a wall is zero, and one through the door hits nothing" {
+  table = room_table()
+  expect table.distance(Pose { x: 14, y: 15, heading: 0 }) is none
+  expect table.distance(Pose { x: 30, y: 29, heading: each(0..8) }) == 0
+}
+
+test "headings wrap around" {
+  heading = each(-8, 8, 800, Int.min_value(), Int.max_value() - 7)
+  expect room_table().distance(Pose { x: 14, y: 23, heading }) == 16
+  expect room_table().distance(Pose { x: 14, y: 23, heading: -2 }) == 14
+}
+
+test "a query from outside the map is refused" {
+  (x, y) = each((-1, 5), (5, -1), (60, 5), (5, 40), (Int.max_value(), Int.min_value()))
+  expect room_table().distance(Pose { x, y, heading: 0 }) fails OffMap { .. }
+}
+
+test "a map may have no walls, or no cells" {
+  open = Table.new(Grid.from_drawing("..\n.."), Options { cell_size: 3 })
+  expect open.distance(Pose { x: 5, y: 0, heading: 77 }) is none
+
+  empty = Table.new(Grid.from_drawing(""), Options { cell_size: 3 })
+  expect empty.distance(Pose { x: 0, y: 0, heading: 0 }) fails OffMap { .. }
+}
+
+test "an angle is rounded to the nearest heading" {
+  table = room_table()
+  angles = [0.0, 0.39, 0.4, pi, -pi / 2.0, -0.1, 4.5 * pi]
+  expect angles.filter_map(angle => table.nearest_heading(angle)) == [0, 0, 1, 4, 6, 0, 2]
+  expect table.nearest_heading(each(F64.infinity(), 0.0 / 0.0)) is none
+}
+
+test "bad options are refused" {
+  grid = Grid.from_drawing(room)
+  length = each(-1, 0, 65_501)
+  heading_count = each(-2, 0, 1, 359)
+  expect Table.new(grid, Options { cell_size: length }) fails :bad_cell_size
+  expect Table.new(grid, Options { cell_size: 1, lane_width: length }) fails :bad_lane_width
+  expect Table.new(grid, Options { cell_size: 1, heading_count }) fails :bad_heading_count
+}
+
+test "a map's diagonal may be 65,500 units, and no more" {
+  grid = Grid.from_drawing("#...\n....\n...#")
+  table = Table.new(grid, Options { cell_size: 13_100 })
+  expect table.distance(Pose { x: 0, y: 39_299, heading: 0 }) == 39_300
+  expect Table.new(grid, Options { cell_size: each(13_101, 65_500) }) fails :map_too_large
+}
