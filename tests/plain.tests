@@ -1,0 +1,105 @@
+// The plain version of a query, written from README.md's words. It knows nothing of edges,
+// crossings or pruning: it walks along the lane, and looks at the grid's cells at each position.
+
+import arrays
+import math { tau }
+import random
+import walls { Grid, Options, Pose }
+
+const one = 65_536
+
+// Lengths along and across the lanes are in 65,536ths of a unit.
+data Frame { cos: Int, sin: Int }
+
+fn Frame.along(self, x: Int, y: Int) -> Int { x * @cos + y * @sin }
+fn Frame.across(self, x: Int, y: Int) -> Int { y * @cos - x * @sin }
+
+data Range { low: Int, high: Int }
+
+fn range_of(values: [Int; 4]) -> Range {
+  var range = Range { low: values[0], high: values[0] }
+  for value in values {
+    range = Range { low: min(range.low, value), high: max(range.high, value) }
+  }
+
+  range
+}
+
+fn Range.overlaps(self, other: Range) -> Bool { @low < other.high and other.low < @high }
+
+// Whether a rectangle in the frame shares any area with a wall. Two rectangles overlap if their
+// shadows do on the axes of both.
+fn touches_wall(grid: Grid, cell_size: Int, frame: Frame, along: Range, across: Range) -> Bool {
+  corners = [
+    (along.low, across.low),
+    (along.low, across.high),
+    (along.high, across.low),
+    (along.high, across.high),
+  ]
+
+  cell = (frame.cos * frame.cos + frame.sin * frame.sin) * cell_size
+  xs = range_of(arrays.map(corners, ((u, v)) => u * frame.cos - v * frame.sin))
+  ys = range_of(arrays.map(corners, ((u, v)) => u * frame.sin + v * frame.cos))
+  for row in ys.low.floor_div(cell)..ys.high.ceil_div(cell) {
+    for column in xs.low.floor_div(cell)..xs.high.ceil_div(cell) {
+      if not grid.is_wall(column, row) { continue }
+      square = [(column, row), (column + 1, row), (column, row + 1), (column + 1, row + 1)]
+      us = range_of(arrays.map(square, ((x, y)) => frame.along(x, y) * cell_size))
+      vs = range_of(arrays.map(square, ((x, y)) => frame.across(x, y) * cell_size))
+      if us.overlaps(along) and vs.overlaps(across) { return true }
+    }
+  }
+
+  false
+}
+
+pub fn plain_distance(grid: Grid, options: Options, pose: Pose) -> Int? {
+  half = options.heading_count / 2
+  heading = pose.heading.floor_mod(options.heading_count)
+  angle = tau * F64(heading % half) / F64(options.heading_count)
+  frame = Frame { cos: fixed(angle.cos()), sin: fixed(angle.sin()) }
+  step = if heading < half { 1 } else { -1 }
+
+  // The ray starts from the middle of the pose's unit square, which is whole once it's doubled.
+  width = (options.lane_width else options.cell_size) * one
+  lane = frame.across(2 * pose.x + 1, 2 * pose.y + 1).floor_div(2 * width)
+  start = frame.along(2 * pose.x + 1, 2 * pose.y + 1).floor_div(2 * one)
+  across = Range { low: lane * width, high: (lane + 1) * width }
+
+  for distance in 0..=(grid.width + grid.height) * options.cell_size + 2 {
+    position = start + step * distance
+    along = Range { low: position * one, high: (position + 1) * one }
+    if touches_wall(grid, options.cell_size, frame, along, across) { return distance }
+  }
+
+  none
+}
+
+fn fixed(ratio: F64) -> Int {
+  (ratio * F64(one)).round().to_int() else panic("it's finite")
+}
+
+// The rest makes inputs for the tests.
+
+pub data World { grid: Grid, options: Options }
+
+// A small map that may be anything from empty to solid, with any kind of options.
+pub fn any_world(edit rng: random.Rng) -> World {
+  density = rng.choice([0.0, 0.05, 0.1, 0.2, 0.5, 0.9, 1.0]) else panic("there are choices")
+  grid = Grid.filled_by(1 + rng.below(12), 1 + rng.below(12), (_, _) => rng.chance(density))
+  options = Options {
+    cell_size: 1 + rng.below(8),
+    heading_count: rng.choice([2, 4, 6, 8, 12, 16, 50, 360]) else panic("there are choices"),
+    lane_width: if rng.chance(0.3) { none } else { 1 + rng.below(12) },
+  }
+
+  World { grid, options }
+}
+
+pub fn World.any_pose(self, edit rng: random.Rng) -> Pose {
+  Pose {
+    x: rng.below(@grid.width * @options.cell_size),
+    y: rng.below(@grid.height * @options.cell_size),
+    heading: rng.below(3 * @options.heading_count) - @options.heading_count,
+  }
+}
