@@ -1,6 +1,7 @@
 // Tells a robot how far the nearest wall is along any of a fixed set of headings.
 //
-// Describe the map as a Grid, build a Table from it once, and then ask the table for distances.
+// Describe the map as a Grid, build a Table from it once, and then ask the table for distances,
+// or have it score guessed poses against a scan.
 
 pub module
 
@@ -14,3 +15,6 @@ pub type Options = table.Options
 pub type BuildError = table.BuildError
 pub type Pose = table.Pose
 pub type OffMap = table.OffMap
+
+pub type Beam = table.Beam
+pub type Sensor = table.Sensor

@@ -1,5 +1,7 @@
 // The table of distances: lanes for each pair of opposite headings.
 
+part scoring
+
 import math { tau }
 import parallel
 

@@ -1,0 +1,107 @@
+import random
+import walls { Beam, Grid, Options, Pose, Sensor, Table }
+
+import ./plain { any_world }
+
+// The plain version: one query for each beam.
+fn plain_score(table: Table, pose: Pose, scan: [Beam], sensor: Sensor) -> Int? {
+  _ = table.distance(pose) catch _ { return none }
+
+  var total = 0
+  for beam in scan {
+    heading = pose.heading % table.heading_count() + beam.offset % table.heading_count()
+    answer = table.distance(Pose { ..pose, heading })
+    var expected = Int(sensor.max_range), measured = Int(sensor.max_range)
+    if answer is some(distance) and distance < expected { expected = distance }
+    if beam.range is some(range) and range < measured { measured = range }
+    error = min((expected - measured).abs(), sensor.max_error)
+    total += error * error
+  }
+
+  total
+}
+
+fn expect_plain_scores(table: Table, poses: [Pose], scan: [Beam], sensor: Sensor) {
+  expect table.score(poses, scan, sensor) == poses.map(it => plain_score(table, it, scan, sensor))
+}
+
+// From the middle, the walls are 16 units to the east and 15 to the west, and there are no others.
+fn corridor() -> Table {
+  Table.new(Grid.from_drawing("#...#"), Options { cell_size: 10, heading_count: 4 })
+}
+
+const middle = Pose { x: 24, y: 5, heading: 0 }
+
+fn score_of(pose: Pose, scan: [Beam]) -> Int? {
+  corridor().score([pose], scan, Sensor { max_range: 20, max_error: 10 })[0]
+}
+
+test "a score adds up squared errors" {
+  scan = [Beam { offset: 0, range: 16 }, Beam { offset: 2, range: 15 }]
+  expect score_of(middle, scan) == 0
+  expect score_of(Pose { ..middle, heading: 2 }, scan) == 1 + 1
+  expect score_of(Pose { ..middle, x: 27 }, scan) == 9 + 9
+}
+
+test "an error is capped, even from inside a wall" {
+  expect score_of(middle, [Beam { offset: 0, range: 0 }]) == 100
+  expect score_of(Pose { ..middle, x: 3 }, [Beam { offset: 0, range: 16 }]) == 100
+}
+
+test "hitting nothing, or something too far away, counts as the sensor's longest range" {
+  expect score_of(middle, [Beam { offset: 1, range: each(none, 20, 999) }]) == 0
+  expect score_of(middle, [Beam { offset: 1, range: 17 }]) == 9
+  expect score_of(middle, [Beam { offset: 0, range: none }]) == 16
+  expect score_of(Pose { ..middle, x: 10 }, [Beam { offset: 0, range: none }]) == 0
+}
+
+test "a pose outside the map has no score, and an empty scan matches any other" {
+  expect score_of(Pose { ..middle, x: each(-1, 50) }, [Beam { offset: 0, range: 1 }]) is none
+  expect score_of(middle, []) == 0
+  expect corridor().score([], [], Sensor { max_range: 1, max_error: 1 }).is_empty()
+}
+
+test "the largest errors don't overflow" {
+  scan = List.filled(1000, Beam { offset: 1, range: 0 })
+  sensor = Sensor { max_range: u32.max_value(), max_error: u16.max_value() }
+  expect corridor().score([middle], scan, sensor) == [1000 * 65_535 * 65_535]
+}
+
+test "any numbers are scored as single queries would" (
+  poses: [Pose],
+  scan: [Beam],
+  sensor: Sensor,
+) {
+  expect_plain_scores(corridor(), poses + [middle], scan, sensor)
+}
+
+test "so are batches on any map, with beams that repeat, oppose or stand alone" (seed: u32) {
+  var rng = random.new(seed)
+  world = any_world(edit rng)
+  poses = List.filled_by(rng.below(200), _ => {
+    pose = world.any_pose(edit rng)
+    Pose { ..pose, x: pose.x + rng.between(-1, 1) }
+  })
+
+  scan = List.filled_by(rng.below(70), _ => {
+    Beam {
+      offset: rng.between(-400, 400),
+      range: if rng.chance(0.1) { none } else { u32(rng.below(60)) },
+    }
+  })
+
+  sensor = Sensor { max_range: u32(rng.below(100)), max_error: u16(rng.below(50)) }
+  expect_plain_scores(Table.new(world.grid, world.options), poses, scan, sensor)
+}
+
+test "so is a large batch on a map whose lanes have hundreds of crossings" {
+  var rng = random.new(4)
+  grid = Grid.filled_by(700, 300, (_, _) => rng.chance(0.1))
+  table = Table.new(grid, Options { cell_size: 7, heading_count: 12, lane_width: 5 })
+  poses = List.filled_by(20_000, _ => {
+    Pose { x: rng.below(5000), y: rng.below(2100), heading: rng.below(12) }
+  })
+
+  scan = List.filled_by(9, offset => Beam { offset, range: u32(rng.below(200)) })
+  expect_plain_scores(table, poses, scan, Sensor { max_range: 300, max_error: 250 })
+}
