@@ -39,6 +39,8 @@ pub fn Lanes.of(lanes: [List<Span>]) -> Lanes {
   Lanes { starts, crossings }
 }
 
+pub fn Lanes.size_in_bytes(self) -> Int { 4 * @starts.size + 2 * @crossings.size }
+
 pub fn Lanes.look(self, lane: Size, position: Position) -> Sight {
   crossings = @crossings[@starts[lane]..@starts[lane + 1]]
   passed = crossings.partition_point(crossing => crossing <= position)

@@ -74,6 +74,9 @@ fn extent_of(grid: Grid, cell_size: Length) -> Extent? {
 
 pub fn Table.heading_count(self) -> Int { 2 * @views.size }
 
+// Returns the memory that the packed lanes take.
+pub fn Table.size_in_bytes(self) -> Int { @views.sum(view => view.lanes.size_in_bytes()) }
+
 // Returns the heading that's closest to an angle, or none if the angle isn't a finite number.
 pub fn Table.nearest_heading(self, radians: F64) -> Int? {
   turns = radians / tau

@@ -68,3 +68,12 @@ test "a map's diagonal may be 65,500 units, and no more" {
   expect table.distance(Pose { x: 0, y: 39_299, heading: 0 }) == 39_300
   expect Table.new(grid, Options { cell_size: each(13_101, 65_500) }) fails :map_too_large
 }
+
+test "a table's size depends on its walls' outlines, and not on what's inside them" {
+  options = Options { cell_size: 1, heading_count: 4 }
+  empty = Table.new(Grid.filled_by(100, 100, (_, _) => false), options)
+  solid = Table.new(Grid.filled_by(100, 100, (_, _) => true), options)
+
+  // Four headings need two sets of 100 lanes, and each lane has two crossings of two bytes.
+  expect solid.size_in_bytes() - empty.size_in_bytes() == 2 * 100 * 2 * 2
+}
