@@ -8,7 +8,7 @@ import math { tau }
 import sorted/numbers
 
 import ./grid { Edge }
-import ./lanes { Position, Span }
+import ./lanes { Place, Position, Span }
 
 // Positions have 16 bits, and rounding can make a lane a few units longer than the diagonal.
 pub const max_diagonal = 65_500
@@ -28,15 +28,17 @@ pub type Axis {
   cos: Component,
   sin: Component,
   lane_width: Length,
+  // Multiplying a 17-bit number by this, and dropping 33 bits, divides it exactly by lane_width.
+  lane_factor: u64,
   // These whole numbers of positions and lanes move the map to where nothing is negative.
   shift: Projected,
+  // How many whole units of the first lane's width lie outside the map.
+  margin: u16,
   pub readonly lane_count: Size,
 }
 
 // A point in fixed-point units along the lanes and across them.
 data Projected { along: Int, across: Int }
-
-pub data Place { lane: Size, position: Position }
 
 pub fn Axis.new(heading: Size, heading_count: Size, extent: Extent, lane_width: Length) -> Axis {
   require heading < heading_count
@@ -54,7 +56,15 @@ pub fn Axis.new(heading: Size, heading_count: Size, extent: Extent, lane_width: 
     across: (-least_across).round_up(lane_size),
   }
 
-  Axis { cos, sin, lane_width, shift, lane_count: (most_across + shift.across).ceil_div(lane_size) }
+  Axis {
+    cos,
+    sin,
+    lane_width,
+    lane_factor: u64((1 << 33).ceil_div(lane_width)),
+    shift,
+    margin: u16((shift.across + least_across) / one),
+    lane_count: (most_across + shift.across).ceil_div(lane_size),
+  }
 }
 
 fn to_component(ratio: F64) -> Component {
@@ -70,14 +80,16 @@ fn Axis.project(self, x: Coordinate, y: Coordinate) -> Projected {
 
 // Returns the place of the middle of the unit square at (x, y), which has to be on the map. Unlike
 // a corner, the middle is never on an edge, so a point in a wall is always at a blocked position.
-pub fn Axis.locate(self, x: Coordinate, y: Coordinate) -> Place {
-  corner = @project(x, y)
-  along = corner.along + ((@cos + @sin) >> 1)
-  across = corner.across + ((@cos - @sin) >> 1)
-  Place {
-    lane: (across >> fraction_bits) / @lane_width,
-    position: Position(along >> fraction_bits),
-  }
+pub inline fn Axis.locate(self, x: u16, y: u16) -> Place {
+  // The terms may be negative, but each sum fits in a u32, so wrapping leaves it exact. With the
+  // margin, `across` might not fit, so that's left out until the fraction has been dropped.
+  (cos, sin) = (u32.wrap(@cos), u32.wrap(@sin))
+  along_start = @shift.along + ((@cos + @sin) >> 1)
+  across_start = @shift.across - Int(@margin) * one + ((@cos - @sin) >> 1)
+  along = u32(x) *% cos +% u32(y) *% sin +% u32.wrap(along_start)
+  across = u32(y) *% cos -% u32(x) *% sin +% u32.wrap(across_start)
+  lane = (u64((across >> fraction_bits) + @margin) *% @lane_factor) >> 33
+  Place { lane: u16.wrap(lane), position: u16(along >> fraction_bits) }
 }
 
 // Returns each lane's blocked spans, sorted by their starts. They may overlap.

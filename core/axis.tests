@@ -32,7 +32,28 @@ test "the map's corners fit, even at the longest diagonal" (heading: u8, lane_wi
   (width, height) = each((46_315, 46_315), (65_499, 361), (1, 65_499), (1, 1))
   axis = Axis.new(heading, 512, Extent { width, height }, lane_width)
   for (x, y) in [(0, 0), (width - 1, 0), (0, height - 1), (width - 1, height - 1)] {
-    place = axis.locate(x, y)
+    place = axis.locate(u16(x), u16(y))
     expect place.lane < axis.lane_count and place.position < 65_534
+  }
+}
+
+fn expect_exact_place(heading: u8, lane_width: Length, x: u16, y: u16) {
+  axis = Axis.new(heading, 512, Extent { width: 46_315, height: 46_315 }, lane_width)
+  corner = axis.project(x, y)
+  place = axis.locate(x, y)
+  expect place.position == (2 * corner.along + axis.cos + axis.sin) / (2 * one)
+  expect place.lane == (2 * corner.across + axis.cos - axis.sin) / (2 * one * lane_width)
+}
+
+test "locate's wrapping arithmetic is exact" (heading: u8, lane_width: Length, x: u16, y: u16) {
+  expect_exact_place(heading, lane_width, x % 46_315, y % 46_315)
+}
+
+test "it's exact at the corners of the largest map, where wide lanes reach past 16 bits" {
+  lane_width = each(1, 2, 7, 1000, 21_845, 32_769, 50_000, 65_500)
+  for heading in 0..256 {
+    for (x, y) in [(0, 0), (46_314, 0), (0, 46_314), (46_314, 46_314)] {
+      expect_exact_place(u8(heading), lane_width, u16(x), u16(y))
+    }
   }
 }

@@ -1,6 +1,8 @@
 // Sorted crossing positions for a set of parallel lanes, and the search through them. There's no
 // geometry here: a lane is just a row of positions, each of which is blocked or free.
 
+import masks
+
 pub type Position = u16 where it < 0xffff
 
 // The positions in start..end are blocked.
@@ -22,33 +24,116 @@ pub fn prune(spans: [Span]) -> List<Position> {
   crossings
 }
 
-// Lane i's crossings are crossings[starts[i]..starts[i + 1]].
-pub type Lanes { starts: List<u32>, crossings: List<Position> }
+// This is greater than any position, so a search stops at it without testing for the lane's end.
+const fence: u16 = 0xffff
 
-// How many positions away the nearest blocked one is, in each direction along a lane.
-pub data Sight { ahead: u16?, behind: u16? }
+// A search halves its lane until this many crossings are left, and then compares them all at once.
+const window = 32
+
+// Lane i starts at crossings[starts[i]]. It has a fence on each side, which it shares with its
+// neighbor. More fences follow the last lane, so that a window can start at any crossing.
+pub type Lanes {
+  starts: List<u32>,
+  crossings: List<u16>,
+  // Every search starts with the stride that the longest lane needs, so all take the same steps.
+  first_stride: u32,
+}
+
+pub data Place { lane: u16, position: u16 }
+
+// How many positions away the nearest blocked one is, in each direction along a lane. These aren't
+// optional, so that they fit in vectors.
+pub data Sight { ahead: u16, behind: u16 }
+
+// The distance when no position is blocked. No real distance is this long.
+pub const nothing: u16 = 0xffff
 
 // Prunes each lane's spans, and packs what's left.
 pub fn Lanes.of(lanes: [List<Span>]) -> Lanes {
-  var starts: List<u32> = [0], crossings = List<Position>()
+  var starts: List<u32> = [1], crossings: List<u16> = [fence], first_stride: u32 = window / 2
   for spans in lanes {
-    crossings.extend(prune(spans))
+    kept = prune(spans)
+    while 2 * Int(first_stride) <= kept.size { first_stride *= 2 }
+    for crossing in kept { crossings.push(crossing) }
+    crossings.push(fence)
     starts.push(u32(crossings.size))
   }
 
-  Lanes { starts, crossings }
+  crossings.grow_by(window, fence)
+  Lanes { starts, crossings, first_stride }
 }
 
 pub fn Lanes.size_in_bytes(self) -> Int { 4 * @starts.size + 2 * @crossings.size }
 
-pub fn Lanes.look(self, lane: Size, position: Position) -> Sight {
-  crossings = @crossings[@starts[lane]..@starts[lane + 1]]
-  passed = crossings.partition_point(crossing => crossing <= position)
-  if passed % 2 == 1 { return Sight { ahead: 0, behind: 0 } }
+pub fn Lanes.look(self, place: Place) -> Sight {
+  start = @starts[place.lane]
+  end = @end_of(place.lane)
 
-  // A crossing that leaves a wall is one past the wall's last position.
-  Sight {
-    ahead: crossings.get(passed).map(crossing => crossing - position),
-    behind: crossings.get(passed - 1).map(crossing => position - crossing + 1),
+  // On a large map the lane is seldom in the cache, and this saves waiting for it at each step.
+  for line in Int(start)..Int(end) by window { @crossings.prefetch(line) }
+
+  var at = start, stride = @first_stride
+  while stride >= window {
+    at = @narrow(at, end, place.position, stride)
+    stride /= 2
   }
+
+  at = @settle(at, place.position)
+  sight_of(at - start, @crossings[Int(at) - 1], @crossings[at], place.position)
+}
+
+// Does what look does for many places. Each step is taken by all the searches before the next
+// begins, so that their reads from memory overlap.
+pub simd fn Lanes.look_from_each(
+  self,
+  lanes: [u16],
+  positions: [u16],
+  edit ahead: [u16],
+  edit behind: [u16],
+) {
+  require positions.size == lanes.size, ahead.size == lanes.size, behind.size == lanes.size
+
+  starts = lanes.map(lane => @starts[lane])
+  ends = lanes.map(lane => @end_of(lane))
+  var cursors = copy starts, stride = @first_stride
+  while stride >= window {
+    for k, position in positions { cursors[k] = @narrow(cursors[k], ends[k], position, stride) }
+    stride /= 2
+  }
+
+  // The results hold the two nearest crossings for now. In a loop of its own, settle isn't
+  // vectorized, and the whole batch takes three times as long.
+  for k, position in positions {
+    cursors[k] = @settle(cursors[k], position)
+    (behind[k], ahead[k]) = (@crossings[Int(cursors[k]) - 1], @crossings[cursors[k]])
+  }
+
+  for k, position in positions {
+    sight = sight_of(cursors[k] -% starts[k], behind[k], ahead[k], position)
+    (ahead[k], behind[k]) = (sight.ahead, sight.behind)
+  }
+}
+
+// Returns the index of the fence after a lane.
+inline fn Lanes.end_of(self, lane: u16) -> u32 { @starts[Int(lane) + 1] - 1 }
+
+// One step of the binary search: skips `stride` crossings if none of them is past the position.
+inline fn Lanes.narrow(self, at: u32, end: u32, position: u16, stride: u32) -> u32 {
+  next = at +% stride
+  if @crossings[min(next -% 1, end)] <= position { next } else { at }
+}
+
+// The last step: finds the first crossing that's past the position, which is within a window.
+inline fn Lanes.settle(self, at: u32, position: u16) -> u32 {
+  near = @crossings[at..Int(at) + window]
+  at +% u32(masks.first_set_bit(masks.bitmask_x32(k => near[k] > position)))
+}
+
+// After an odd number of crossings, the position is in a wall. Otherwise the previous crossing is
+// one past a wall's last position, and the next is a wall's first.
+inline fn sight_of(passed: u32, previous: u16, next: u16, position: u16) -> Sight {
+  ahead = if next == fence { nothing } else { next -% position }
+  behind = if previous == fence { nothing } else { position -% previous +% 1 }
+  is_free = (passed & 1) == 0
+  Sight { ahead: if is_free { ahead } else { 0 }, behind: if is_free { behind } else { 0 } }
 }

@@ -5,7 +5,7 @@ fn spans_of(pairs: [(Position, Position)]) -> List<Span> {
 }
 
 // The plain version: it walks over the unpruned spans a position at a time.
-fn scan(spans: [Span], from: Int, step: Int) -> u16? {
+fn scan(spans: [Span], from: Int, step: Int) -> u16 {
   limit = Int(spans.map(span => span.end).max() else 0)
   var at = from
   while at >= 0 and (step < 0 or at < limit) {
@@ -13,16 +13,27 @@ fn scan(spans: [Span], from: Int, step: Int) -> u16? {
     at += step
   }
 
-  none
+  nothing
 }
 
 fn expect_plain_answers(lanes: [List<Span>], positions: [Position]) {
   packed = Lanes.of(lanes)
-  for lane, spans in lanes {
-    for position in positions {
-      expect packed.look(lane, position)
-        == Sight { ahead: scan(spans, position, 1), behind: scan(spans, position, -1) }
-    }
+  places = List.filled_by(lanes.size * positions.size, k => {
+    Place { lane: u16(k % lanes.size), position: positions[k / lanes.size] }
+  })
+
+  var ahead = List<u16>.filled(places.size, 7), behind = List<u16>.filled(places.size, 7)
+  packed.look_from_each(
+    places.map(it => it.lane),
+    places.map(it => it.position),
+    edit ahead,
+    edit behind,
+  )
+  for k, place in places {
+    spans = lanes[place.lane]
+    plain = Sight { ahead: scan(spans, place.position, 1), behind: scan(spans, place.position, -1) }
+    expect packed.look(place) == plain
+    expect Sight { ahead: ahead[k], behind: behind[k] } == plain
   }
 }
 
@@ -34,11 +45,11 @@ test "pruning drops the crossings of spans that touch, overlap, nest or are empt
 
 test "one search answers for both directions" {
   lanes = Lanes.of([spans_of([(2, 4), (9, 10)]), []])
-  expect lanes.look(0, 0) == Sight { ahead: 2, behind: none }
-  expect lanes.look(0, 3) == Sight { ahead: 0, behind: 0 }
-  expect lanes.look(0, 4) == Sight { ahead: 5, behind: 1 }
-  expect lanes.look(0, 12) == Sight { ahead: none, behind: 3 }
-  expect lanes.look(1, 3) == Sight { ahead: none, behind: none }
+  expect lanes.look(Place { lane: 0, position: 0 }) == Sight { ahead: 2, behind: nothing }
+  expect lanes.look(Place { lane: 0, position: 3 }) == Sight { ahead: 0, behind: 0 }
+  expect lanes.look(Place { lane: 0, position: 4 }) == Sight { ahead: 5, behind: 1 }
+  expect lanes.look(Place { lane: 0, position: 12 }) == Sight { ahead: nothing, behind: 3 }
+  expect lanes.look(Place { lane: 1, position: 3 }) == Sight { ahead: nothing, behind: nothing }
 }
 
 type Near = u8 where it < 24

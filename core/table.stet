@@ -7,7 +7,7 @@ import parallel
 
 import ./axis { Axis, Extent, Length, max_diagonal }
 import ./grid { Grid, edges_of }
-import ./lanes { Lanes }
+import ./lanes { Lanes, nothing }
 
 // Every length is a whole number of units, and cell_size says how large a unit is. If a cell is
 // 5 cm wide, then a cell_size of 5 makes the unit a centimeter.
@@ -96,7 +96,7 @@ pub fn Table.distance(self, pose: Pose) -> Int? fails OffMap {
   heading = pose.heading.floor_mod(@heading_count())
   is_reversed = heading >= @views.size
   view = @views[if is_reversed { heading - @views.size } else { heading }]
-  place = view.axis.locate(pose.x, pose.y)
-  sight = view.lanes.look(place.lane, place.position)
-  Int(try if is_reversed { sight.behind } else { sight.ahead })
+  sight = view.lanes.look(view.axis.locate(u16(pose.x), u16(pose.y)))
+  distance = if is_reversed { sight.behind } else { sight.ahead }
+  if distance == nothing { none } else { Int(distance) }
 }

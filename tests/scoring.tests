@@ -105,3 +105,9 @@ test "so is a large batch on a map whose lanes have hundreds of crossings" {
   scan = List.filled_by(9, offset => Beam { offset, range: u32(rng.below(200)) })
   expect_plain_scores(table, poses, scan, Sensor { max_range: 300, max_error: 250 })
 }
+
+test "so are more poses than are handled at one time" {
+  poses = List.filled_by(270_000, i => Pose { x: i % 53, y: i % 7, heading: i % 5 })
+  scan = [Beam { offset: 0, range: 16 }, Beam { offset: 3, range: 2 }]
+  expect_plain_scores(corridor(), poses, scan, Sensor { max_range: 40, max_error: 30 })
+}
