@@ -98,7 +98,7 @@ pub fn Axis.spans(self, edges: [Edge], cell_size: Length) -> List<List<Span>> {
   for edge in edges {
     from = @project(edge.from.column * cell_size, edge.from.row * cell_size)
     to = @project(edge.to.column * cell_size, edge.to.row * cell_size)
-    @mark_edge(edit marks, from, to)
+    @mark_edge(edit marks, from, to, edge.length() * cell_size)
   }
 
   marks.pair_up(@lane_count)
@@ -108,39 +108,35 @@ pub fn Axis.spans(self, edges: [Edge], cell_size: Length) -> List<List<Span>> {
 // its high side lies within the lane there. The first gives a span from each edge that enters a
 // wall across the low side to the next that leaves it, stretched to take in all that the lane holds
 // of both edges. The second only adds something in the lane where an edge has its low end.
-fn Axis.mark_edge(self, edit marks: Marks, from: Projected, to: Projected) {
+fn Axis.mark_edge(self, edit marks: Marks, from: Projected, to: Projected, length: Length) {
   lane_size = @lane_width * one
   is_entering = to.across < from.across
   (low, high) = if is_entering { (to, from) } else { (from, to) }
-  rise = high.across - low.across
 
-  // The edge's length cancels out of its slope, which keeps the products below small.
-  common = rise.gcd(high.along - low.along)
-  (run_step, rise_step) = if rise == 0 {
-    (0, 1)
-  } else {
-    ((high.along - low.along) / common, rise / common)
-  }
+  // The edge's slope, for one unit of its length. An edge that's parallel to the lanes has none,
+  // but it lies within one lane, so any divisor will do.
+  run = (high.along - low.along) / length
+  rise = max((high.across - low.across) / length, 1)
 
   for lane in low.across / lane_size..high.across.ceil_div(lane_size) {
     side = lane * lane_size
 
-    // These are where the lane's part of the edge ends, multiplied by rise_step to keep them whole.
-    near = low.along * rise_step + max(side - low.across, 0) * run_step
+    // These are where the lane's part of the edge ends, multiplied by rise to keep them whole.
+    near = low.along * rise + max(side - low.across, 0) * run
     far = if side + lane_size < high.across {
-      low.along * rise_step + (side + lane_size - low.across) * run_step
+      low.along * rise + (side + lane_size - low.across) * run
     } else {
-      high.along * rise_step
+      high.along * rise
     }
 
     crosses_side = low.across <= side
     if not crosses_side and to.along <= from.along { continue }
     if is_entering or not crosses_side {
-      marks.starts.push(mark(lane, min(near, far) / (rise_step * one)))
+      marks.starts.push(mark(lane, min(near, far) / (rise * one)))
     }
 
     if not is_entering or not crosses_side {
-      marks.ends.push(mark(lane, max(near, far).ceil_div(rise_step * one)))
+      marks.ends.push(mark(lane, max(near, far).ceil_div(rise * one)))
     }
   }
 }

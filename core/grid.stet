@@ -8,6 +8,10 @@ pub type Grid { pub readonly width: Size, pub readonly height: Size, cells: List
 pub data Edge { from: Corner, to: Corner }
 pub data Corner { column: Int, row: Int }
 
+pub fn Edge.length(self) -> Int {
+  (@to.column - @from.column).abs() + (@to.row - @from.row).abs()
+}
+
 // Makes a grid by asking is_wall(column, row) about each cell.
 pub fn Grid.filled_by(width: Size, height: Size, is_wall: fn(Int, Int) -> Bool) -> Grid {
   var cells = List<Bool>()
