@@ -2,7 +2,7 @@ import ./grid { Grid, edges_of }
 import ./lanes { prune }
 
 // Returns each lane's crossings, with cells of ten units and eight headings.
-fn crossings_of(drawing: Str, heading: Size, lane_width: Length) -> List<List<Position>> {
+fn crossings_of(drawing: Str, heading: Size, lane_width: Length) -> List<List<u16>> {
   grid = Grid.from_drawing(drawing)
   extent = Extent { width: grid.width * 10, height: grid.height * 10 }
   Axis.new(heading, 8, extent, lane_width).spans(edges_of(grid), 10).map(spans => prune(spans))

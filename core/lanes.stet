@@ -10,14 +10,28 @@ pub data Span { start: Position, end: Position }
 
 // Turns spans that are sorted by their starts into crossings, which alternately enter and leave a
 // wall. Where spans touch or overlap, the crossings between them are redundant, and are dropped.
-pub fn prune(spans: [Span]) -> List<Position> {
-  var crossings = List<Position>()
-  for span in spans {
+pub fn prune(spans: [Span]) -> List<u16> {
+  require every i in 1..spans.size { spans[i - 1].start <= spans[i].start }
+  claim are_in_order(result)
+
+  // Exactly the same positions are blocked.
+  claim every position: Int { is_inside(result, position) == is_covered(spans, position) }
+
+  var crossings = List<u16>()
+  for at, span in spans {
+    invariant are_in_order(crossings)
+    invariant crossings.is_empty()
+      or (at > 0 and crossings[crossings.size - 2] <= spans[at - 1].start)
+    invariant every position: Int {
+      is_inside(crossings, position) == is_covered(spans[..at], position)
+    }
+
     if span.start >= span.end { continue }
     if crossings.last() is some(end) and span.start <= end {
       crossings[crossings.size - 1] = max(end, span.end)
     } else {
-      crossings.extend([span.start, span.end])
+      crossings.push(span.start)
+      crossings.push(span.end)
     }
   }
 
@@ -136,4 +150,21 @@ inline fn sight_of(passed: u32, previous: u16, next: u16, position: u16) -> Sigh
   behind = if previous == fence { nothing } else { position -% previous +% 1 }
   is_free = (passed & 1) == 0
   Sight { ahead: if is_free { ahead } else { 0 }, behind: if is_free { behind } else { 0 } }
+}
+
+// The claims above are written in terms of these definitions, which are never compiled.
+
+pub spec fn is_covered(spans: [Span], position: Int) -> Bool {
+  any span in spans { span.start <= position < span.end }
+}
+
+spec fn is_inside(crossings: [u16], position: Int) -> Bool {
+  any pair in 0..crossings.size / 2 { crossings[2 * pair] <= position < crossings[2 * pair + 1] }
+}
+
+// They come in pairs, and each is past the ones before it, so none is redundant.
+spec fn are_in_order(crossings: [u16]) -> Bool {
+  crossings.size % 2 == 0 and every j in 0..crossings.size {
+    crossings[j] < fence and every i in 0..j { crossings[i] < crossings[j] }
+  }
 }
