@@ -47,11 +47,19 @@ const window = 32
 // Lane i starts at crossings[starts[i]]. It has a fence on each side, which it shares with its
 // neighbor. More fences follow the last lane, so that a window can start at any crossing.
 pub type Lanes {
-  starts: List<u32>,
+  starts: List<Index>,
   crossings: List<u16>,
   // Every search starts with the stride that the longest lane needs, so all take the same steps.
-  first_stride: u32,
+  first_stride: Stride,
 }
+  claim @starts.size > 0 and every start in @starts { start + window <= @crossings.size }
+  claim every lane in 0..@starts.size - 1 {
+    is_packed(@crossings, @starts[lane], @starts[lane + 1] - 1, 2 * @first_stride)
+  }
+
+// The largest map has fewer crossings than this, and a stride can be added without overflow.
+type Index = u32 where it < 0xfff0_0000
+type Stride = u32 where window / 2 <= it <= 0x8000 and it.is_power_of_two()
 
 pub data Place { lane: u16, position: u16 }
 
@@ -64,13 +72,33 @@ pub const nothing: u16 = 0xffff
 
 // Prunes each lane's spans, and packs what's left.
 pub fn Lanes.of(lanes: [List<Span>]) -> Lanes {
-  var starts: List<u32> = [1], crossings: List<u16> = [fence], first_stride: u32 = window / 2
-  for spans in lanes {
+  claim result.lane_count() == lanes.size
+  claim every lane, spans in lanes {
+    every position: Int {
+      is_inside(result.lane(lane), position) == is_covered(spans, position)
+    }
+  }
+
+  var starts: List<Index> = [1], crossings: List<u16> = [fence], first_stride: Stride = window / 2
+  for at, spans in lanes {
+    invariant starts.size == at + 1 and starts[at] == crossings.size and crossings.last() == fence
+    invariant every start in starts { start <= crossings.size }
+    invariant every lane in 0..at {
+      is_packed(crossings, starts[lane], starts[lane + 1] - 1, 2 * first_stride)
+    }
+
+    invariant every lane in 0..at {
+      every position: Int {
+        is_inside(crossings[starts[lane]..starts[lane + 1] - 1], position)
+          == is_covered(lanes[lane], position)
+      }
+    }
+
     kept = prune(spans)
     while 2 * Int(first_stride) <= kept.size { first_stride *= 2 }
-    for crossing in kept { crossings.push(crossing) }
+    crossings.extend(kept)
     crossings.push(fence)
-    starts.push(u32(crossings.size))
+    starts.push(Index(crossings.size))
   }
 
   crossings.grow_by(window, fence)
@@ -80,6 +108,10 @@ pub fn Lanes.of(lanes: [List<Span>]) -> Lanes {
 pub fn Lanes.size_in_bytes(self) -> Int { 4 * @starts.size + 2 * @crossings.size }
 
 pub fn Lanes.look(self, place: Place) -> Sight {
+  require place.lane < @starts.size - 1, place.position < fence
+  claim is_plain_scan(@lane(place.lane), place.position, result.ahead, result.behind)
+  claim never panics
+
   start = @starts[place.lane]
   end = @end_of(place.lane)
 
@@ -88,11 +120,15 @@ pub fn Lanes.look(self, place: Place) -> Sight {
 
   var at = start, stride = @first_stride
   while stride >= window {
+    invariant stride.is_power_of_two() and stride <= @first_stride
+    invariant @brackets(place.lane, place.position, at, 2 * stride)
+
     at = @narrow(at, end, place.position, stride)
     stride /= 2
   }
 
   at = @settle(at, place.position)
+  proof sight_is_right(self, place.lane, place.position, at)
   sight_of(at - start, @crossings[Int(at) - 1], @crossings[at], place.position)
 }
 
@@ -106,23 +142,62 @@ pub simd fn Lanes.look_from_each(
   edit behind: [u16],
 ) {
   require positions.size == lanes.size, ahead.size == lanes.size, behind.size == lanes.size
+  require positions.all(position => position < fence)
+  claim every k in 0..lanes.size {
+    is_plain_scan(@lane(lanes[k]), positions[k], ahead[k], behind[k])
+  }
 
-  starts = lanes.map(lane => @starts[lane])
-  ends = lanes.map(lane => @end_of(lane))
+  var starts = List<u32>.filled(lanes.size, 0), ends = List<u32>.filled(lanes.size, 0)
+  for k, lane in lanes {
+    invariant every j in 0..k {
+      lanes[j] < @lane_count()
+        and starts[j] == @starts[lanes[j]]
+        and ends[j] == @starts[lanes[j] + 1] - 1
+    }
+
+    (starts[k], ends[k]) = (@starts[lane], @end_of(lane))
+  }
+
   var cursors = copy starts, stride = @first_stride
   while stride >= window {
-    for k, position in positions { cursors[k] = @narrow(cursors[k], ends[k], position, stride) }
+    invariant stride.is_power_of_two() and stride <= @first_stride
+    invariant every k in 0..lanes.size { @brackets(lanes[k], positions[k], cursors[k], 2 * stride) }
+
+    for k, position in positions {
+      invariant every j in 0..lanes.size {
+        @brackets(lanes[j], positions[j], cursors[j], if j < k { stride } else { 2 * stride })
+      }
+
+      cursors[k] = @narrow(cursors[k], ends[k], position, stride)
+    }
+
     stride /= 2
   }
 
   // The results hold the two nearest crossings for now. In a loop of its own, settle isn't
   // vectorized, and the whole batch takes three times as long.
   for k, position in positions {
+    invariant every j in k..lanes.size { @brackets(lanes[j], positions[j], cursors[j], window) }
+    invariant every j in 0..k {
+      @brackets(lanes[j], positions[j], cursors[j], 1)
+        and behind[j] == @crossings[cursors[j] - 1]
+        and ahead[j] == @crossings[cursors[j]]
+    }
+
     cursors[k] = @settle(cursors[k], position)
     (behind[k], ahead[k]) = (@crossings[Int(cursors[k]) - 1], @crossings[cursors[k]])
   }
 
   for k, position in positions {
+    invariant every j in k..lanes.size {
+      behind[j] == @crossings[cursors[j] - 1] and ahead[j] == @crossings[cursors[j]]
+    }
+
+    invariant every j in 0..k {
+      is_plain_scan(@lane(lanes[j]), positions[j], ahead[j], behind[j])
+    }
+
+    proof sight_is_right(self, lanes[k], position, cursors[k])
     sight = sight_of(cursors[k] -% starts[k], behind[k], ahead[k], position)
     (ahead[k], behind[k]) = (sight.ahead, sight.behind)
   }
@@ -158,7 +233,7 @@ pub spec fn is_covered(spans: [Span], position: Int) -> Bool {
   any span in spans { span.start <= position < span.end }
 }
 
-spec fn is_inside(crossings: [u16], position: Int) -> Bool {
+pub spec fn is_inside(crossings: [u16], position: Int) -> Bool {
   any pair in 0..crossings.size / 2 { crossings[2 * pair] <= position < crossings[2 * pair + 1] }
 }
 
@@ -167,4 +242,50 @@ spec fn are_in_order(crossings: [u16]) -> Bool {
   crossings.size % 2 == 0 and every j in 0..crossings.size {
     crossings[j] < fence and every i in 0..j { crossings[i] < crossings[j] }
   }
+}
+
+pub spec fn Lanes.lane_count(self) -> Int { @starts.size - 1 }
+
+pub spec fn Lanes.lane(self, lane: Int) -> [u16] {
+  require 0 <= lane < @lane_count()
+
+  @crossings[@starts[lane]..@starts[lane + 1] - 1]
+}
+
+// A lane of fewer than `limit` crossings lies at start..end, between two fences.
+spec fn is_packed(crossings: [u16], start: Int, end: Int, limit: Int) -> Bool {
+  1 <= start <= end < crossings.size
+    and end - start < limit
+    and crossings[start - 1] == fence
+    and crossings[end] == fence
+    and are_in_order(crossings[start..end])
+}
+
+// The first crossing or fence past the position is one of the `reach` that start at `at`.
+spec fn Lanes.brackets(self, lane: Int, position: Int, at: Int, reach: Int) -> Bool {
+  0 <= lane < @lane_count()
+    and reach > 0
+    and @starts[lane] <= at < @starts[lane + 1]
+    and (at == @starts[lane] or @crossings[at - 1] <= position)
+    and @crossings[min(at + reach, @starts[lane + 1]) - 1] > position
+}
+
+// In each direction, the way is free up to the distance given, and blocked there unless that's
+// `nothing`, which reaches past both ends of any lane.
+pub spec fn is_plain_scan(crossings: [u16], position: Int, ahead: Int, behind: Int) -> Bool {
+  (ahead == nothing or is_inside(crossings, position + ahead))
+    and (behind == nothing or is_inside(crossings, position - behind))
+    and every other: Int {
+      if position <= other < position + ahead or position - behind < other <= position {
+        not is_inside(crossings, other)
+      }
+    }
+}
+
+proof fn sight_is_right(lanes: Lanes, lane: Int, position: u16, at: u32) {
+  require lanes.brackets(lane, position, at, 1)
+
+  spec sight =
+    sight_of(at -% lanes.starts[lane], lanes.crossings[at - 1], lanes.crossings[at], position)
+  claim is_plain_scan(lanes.lane(lane), position, sight.ahead, sight.behind)
 }
