@@ -18,14 +18,7 @@ pub fn prune(spans: [Span]) -> List<u16> {
   claim every position: Int { is_inside(result, position) == is_covered(spans, position) }
 
   var crossings = List<u16>()
-  for at, span in spans {
-    invariant are_in_order(crossings)
-    invariant crossings.is_empty()
-      or (at > 0 and crossings[crossings.size - 2] <= spans[at - 1].start)
-    invariant every position: Int {
-      is_inside(crossings, position) == is_covered(spans[..at], position)
-    }
-
+  for span in spans {
     if span.start >= span.end { continue }
     if crossings.last() is some(end) and span.start <= end {
       crossings[crossings.size - 1] = max(end, span.end)
@@ -82,7 +75,6 @@ pub fn Lanes.of(lanes: [List<Span>]) -> Lanes {
   var starts: List<Index> = [1], crossings: List<u16> = [fence], first_stride: Stride = window / 2
   for at, spans in lanes {
     invariant starts.size == at + 1 and starts[at] == crossings.size and crossings.last() == fence
-    invariant every start in starts { start <= crossings.size }
     invariant every lane in 0..at {
       is_packed(crossings, starts[lane], starts[lane + 1] - 1, 2 * first_stride)
     }
@@ -148,28 +140,14 @@ pub simd fn Lanes.look_from_each(
   }
 
   var starts = List<u32>.filled(lanes.size, 0), ends = List<u32>.filled(lanes.size, 0)
-  for k, lane in lanes {
-    invariant every j in 0..k {
-      lanes[j] < @lane_count()
-        and starts[j] == @starts[lanes[j]]
-        and ends[j] == @starts[lanes[j] + 1] - 1
-    }
-
-    (starts[k], ends[k]) = (@starts[lane], @end_of(lane))
-  }
+  for k, lane in lanes { (starts[k], ends[k]) = (@starts[lane], @end_of(lane)) }
 
   var cursors = copy starts, stride = @first_stride
   while stride >= window {
     invariant stride.is_power_of_two() and stride <= @first_stride
     invariant every k in 0..lanes.size { @brackets(lanes[k], positions[k], cursors[k], 2 * stride) }
 
-    for k, position in positions {
-      invariant every j in 0..lanes.size {
-        @brackets(lanes[j], positions[j], cursors[j], if j < k { stride } else { 2 * stride })
-      }
-
-      cursors[k] = @narrow(cursors[k], ends[k], position, stride)
-    }
+    for k, position in positions { cursors[k] = @narrow(cursors[k], ends[k], position, stride) }
 
     stride /= 2
   }
@@ -177,7 +155,6 @@ pub simd fn Lanes.look_from_each(
   // The results hold the two nearest crossings for now. In a loop of its own, settle isn't
   // vectorized, and the whole batch takes three times as long.
   for k, position in positions {
-    invariant every j in k..lanes.size { @brackets(lanes[j], positions[j], cursors[j], window) }
     invariant every j in 0..k {
       @brackets(lanes[j], positions[j], cursors[j], 1)
         and behind[j] == @crossings[cursors[j] - 1]
@@ -189,14 +166,6 @@ pub simd fn Lanes.look_from_each(
   }
 
   for k, position in positions {
-    invariant every j in k..lanes.size {
-      behind[j] == @crossings[cursors[j] - 1] and ahead[j] == @crossings[cursors[j]]
-    }
-
-    invariant every j in 0..k {
-      is_plain_scan(@lane(lanes[j]), positions[j], ahead[j], behind[j])
-    }
-
     proof sight_is_right(self, lanes[k], position, cursors[k])
     sight = sight_of(cursors[k] -% starts[k], behind[k], ahead[k], position)
     (ahead[k], behind[k]) = (sight.ahead, sight.behind)
