@@ -140,9 +140,11 @@ pub simd fn Lanes.look_from_each(
   }
 
   var starts = List<u32>.filled(lanes.size, 0), ends = List<u32>.filled(lanes.size, 0)
-  for k, lane in lanes { (starts[k], ends[k]) = (@starts[lane], @end_of(lane)) }
+  var cursors = List<u32>.filled(lanes.size, 0), stride = @first_stride
+  for k, lane in lanes {
+    (starts[k], cursors[k], ends[k]) = (@starts[lane], @starts[lane], @end_of(lane))
+  }
 
-  var cursors = copy starts, stride = @first_stride
   while stride >= window {
     invariant stride.is_power_of_two() and stride <= @first_stride
     invariant every k in 0..lanes.size { @brackets(lanes[k], positions[k], cursors[k], 2 * stride) }
