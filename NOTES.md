@@ -16,3 +16,9 @@
 4. Pruning redundant crossings never changes an answer.
 5. A ray never passes through a wall, however thin or slanted the wall is.
 6. A pose's score in a batch is what single queries would give it, whatever else is in the batch.
+
+## Other rules
+- Walls that touch only at their corners still block a ray that passes between them.
+- In a drawing, a line that's shorter than the longest is free beyond its end.
+- An empty scan gives every pose on the map a score of 0, and a beam that's repeated counts each time.
+- A table is a snapshot. To change the map, build another.

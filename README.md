@@ -1,3 +1,97 @@
 # walls
-A compressed directional distance table, which tells a robot how far the nearest wall is along any of
-its headings.
+Tells a robot how far the nearest wall is along any of its headings, with one short binary search and
+no ray marching. It's a compressed directional distance table (CDDT), the kind that a particle filter
+uses to compare a laser scan with millions of imagined ones.
+
+Add the package with `stet add PATH/TO/THIS/FOLDER robots/walls`, and then:
+
+```stet
+import robots/walls { Beam, Grid, Options, Pose, Sensor, Table }
+
+const room = """
+  ######
+  #.....
+  #..#.#
+  ######
+  """
+
+fn main() {
+  // A cell is 10 units wide, and a heading is a degree.
+  table = Table.new(Grid.from_drawing(room), Options { cell_size: 10, heading_count: 360 })
+
+  for y in [23, 15, 5] {
+    match table.distance(Pose { x: 14, y, heading: 0 }) {
+      some(distance) => Console.print("a wall at {distance}")
+      none => Console.print("nothing")
+    }
+  }
+
+  scan = [Beam { offset: 0, range: 16 }, Beam { offset: 90, range: 7 }]
+  guesses = [Pose { x: 14, y: 23, heading: 0 }, Pose { x: 17, y: 23, heading: 0 }]
+  for score in table.score(guesses, scan, Sensor { max_range: 100, max_error: 20 }) {
+    if score is some(error) { Console.print("score {error}") }
+  }
+}
+```
+
+That prints `a wall at 16`, `nothing`, `a wall at 0`, `score 0` and `score 9`. In demo/main.stet, a
+lost robot finds itself in an apartment: build it with `stet build demo/main.stet -o tmp/demo`, and
+run `tmp/demo`.
+
+| Call | What it does |
+|-|-|
+| `Grid.filled_by(width, height, is_wall)` | Makes a map from an image or any other source, by asking about each column and row. |
+| `Grid.from_drawing(text)` | Makes a map in which `#` is a wall. |
+| `Table.new(grid, options)` | Builds the table. It fails with a `BuildError` for a bad option or too large a map. |
+| `table.distance(pose)` | Returns the distance to the next wall, 0 from inside one, or none if there's none. It fails with `OffMap` outside the map. |
+| `table.score(poses, scan, sensor)` | Returns each pose's sum of squared errors, so lower is better. A pose outside the map gets none. |
+| `table.nearest_heading(radians)` | Rounds an angle to a heading. |
+| `table.is_on_map(pose)`, `heading_count()`, `size_in_bytes()` | Describe the table. |
+
+## Units and lanes
+- **Lengths** are whole units, and `cell_size` of them make a cell. With 5 cm cells, a `cell_size` of 5
+  gives centimeters. Crossings are stored in 16 bits, so the map's diagonal can be up to 65,500 units.
+- **Headings** divide a turn evenly, from +x (columns) toward +y (rows), and wrap around. There has to
+  be an even number of them, since a heading and its opposite share their lanes.
+- **Lanes** run along the heading, are `lane_width` units wide (a cell, by default), and are cut into
+  positions one unit long. Both are counted from the map's origin, with the sine and cosine rounded to
+  65,536ths. A position is blocked if any of its area is wall.
+- **A distance** counts the positions from the one that holds the middle of the pose's unit square to
+  the first blocked one. So a lane acts as a beam of that width: it doesn't slip through a thin wall,
+  but it stops early at a wall that it grazes. Halve `lane_width` to halve that error, for twice the
+  memory.
+- **A score** treats a range beyond `max_range`, or a beam that hits nothing, as `max_range`, on both
+  sides of the comparison. Each beam's error is capped at `max_error` before it's squared.
+
+## Speed
+These are from bench/main.stet, on one core of an AMD EPYC server. The map is a cluttered office of
+2,000 by 2,000 cells, with 360 headings. Its table takes 48 MB, and is built in 0.4 s.
+
+| Work | Million readings a second |
+|-|-:|
+| Ray marching, for comparison | 4 to 5 |
+| Single queries all over the map, which mostly wait for memory | 8 |
+| Scoring 2,000 poses all over the map, with 90 beams | 28 to 50 |
+| Scoring 100,000 poses all over the map | 130 to 200 |
+| Scoring poses that are close together | 200 to 380 |
+
+Use `score` wherever you can, since it orders its work to suit the cache. The higher figures are for a
+full turn of beams, where opposite beams share a search. Building and scoring also use several cores,
+and were two to three times as fast on four.
+
+## What's proved
+Once the walls have been projected into a lane as blocked spans (core/lanes.stet and proved.stet):
+- Pruning and packing the spans leaves exactly the same positions blocked.
+- A search, alone or in a batch, gives what a plain scan of the lane would in both directions: zero at
+  a blocked position, the exact distance to the nearest one otherwise, and "nothing" only when there's
+  none. So pruning never changes an answer.
+
+## What's only tested
+- **The geometry:** tracing edges, projecting them into spans, and finding a pose's lane, position and
+  direction. Whole queries are compared with a plain scan that looks only at the grid, on random maps,
+  on every map of 3 by 3 cells and at the longest diagonal. Other tests follow true rays, to check that
+  none passes through a wall, and that a pose inside a wall reads zero.
+- **Scores** are compared with single queries, including on the largest map in a real build.
+
+The proofs are about calls that return. That a lane's spans arrive sorted, and that lanes and positions
+are in range, is checked at run time.
