@@ -1,7 +1,6 @@
 // The plain version of a query, written from README.md's words. It knows nothing of edges,
 // crossings or pruning: it walks along the lane, and looks at the grid's cells at each position.
 
-import arrays
 import math { tau }
 import random
 import walls { Grid, Options, Pose }
@@ -16,9 +15,10 @@ fn Frame.across(self, x: Int, y: Int) -> Int { y * @cos - x * @sin }
 
 data Range { low: Int, high: Int }
 
-fn range_of(values: [Int; 4]) -> Range {
-  var range = Range { low: values[0], high: values[0] }
-  for value in values {
+fn shadow_of(corners: [(Int, Int); 4], project: fn((Int, Int)) -> Int) -> Range {
+  var range = Range { low: Int.max_value(), high: Int.min_value() }
+  for corner in corners {
+    value = project(corner)
     range = Range { low: min(range.low, value), high: max(range.high, value) }
   }
 
@@ -38,14 +38,14 @@ fn touches_wall(grid: Grid, cell_size: Int, frame: Frame, along: Range, across: 
   ]
 
   cell = (frame.cos * frame.cos + frame.sin * frame.sin) * cell_size
-  xs = range_of(arrays.map(corners, ((u, v)) => u * frame.cos - v * frame.sin))
-  ys = range_of(arrays.map(corners, ((u, v)) => u * frame.sin + v * frame.cos))
+  xs = shadow_of(corners, ((u, v)) => u * frame.cos - v * frame.sin)
+  ys = shadow_of(corners, ((u, v)) => u * frame.sin + v * frame.cos)
   for row in ys.low.floor_div(cell)..ys.high.ceil_div(cell) {
     for column in xs.low.floor_div(cell)..xs.high.ceil_div(cell) {
       if not grid.is_wall(column, row) { continue }
       square = [(column, row), (column + 1, row), (column, row + 1), (column + 1, row + 1)]
-      us = range_of(arrays.map(square, ((x, y)) => frame.along(x, y) * cell_size))
-      vs = range_of(arrays.map(square, ((x, y)) => frame.across(x, y) * cell_size))
+      us = shadow_of(square, ((x, y)) => frame.along(x, y) * cell_size)
+      vs = shadow_of(square, ((x, y)) => frame.across(x, y) * cell_size)
       if us.overlaps(along) and vs.overlaps(across) { return true }
     }
   }
