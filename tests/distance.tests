@@ -77,3 +77,10 @@ test "a table's size depends on its walls' outlines, and not on what's inside th
   // Four headings need two sets of 100 lanes, and each lane has two crossings of two bytes.
   expect solid.size_in_bytes() - empty.size_in_bytes() == 2 * 100 * 2 * 2
 }
+
+test "failures say what's wrong" {
+  grid = Grid.filled_by(65_501, 1, (_, _) => false)
+  expect Table.new(grid, Options { cell_size: 1 }) fails :map_too_large
+  expect "{walls.BuildError.map_too_large}".contains("over 65500 units")
+  expect "{OffMap { x: -1, y: 5 }}" == "(-1, 5) is outside the map"
+}
