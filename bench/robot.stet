@@ -1,0 +1,137 @@
+// Times a robot's run through a building: it builds a table, is lost for a while, tracks itself as
+// it drives, and asks for single distances. Each part prints the time that it spent in the package,
+// and a checksum of the answers, which no tuning may change.
+
+import math { tau }
+import random
+import walls { Beam, Grid, Options, Pose, Sensor, Table }
+
+import ./building { floor_plan, route }
+
+const cell_size = 5
+const heading_count = 720
+const sensor = Sensor { max_range: 3000, max_error: 50 }
+
+type Meter { spent: Duration = 0s, checksum: u64 = 0 }
+
+fn Meter.score(edit self, table: Table, poses: [Pose], scan: [Beam]) {
+  start = Clock.monotonic()
+  scores = table.score(poses, scan, sensor)
+  @spent += Clock.monotonic() - start
+  for at, score in scores { @checksum +%= u64.wrap(score else -1) *% u64(at + 1) }
+}
+
+fn Meter.query(edit self, table: Table, poses: [Pose]) {
+  start = Clock.monotonic()
+  total = poses.sum(pose => table.distance(pose) else -1)
+  @spent += Clock.monotonic() - start
+  @checksum +%= u64.wrap(total)
+}
+
+fn Meter.report(self, name: Str) {
+  Console.print("{name.pad_end(10)} {@spent.ms()} ms, checksum {@checksum}")
+}
+
+// Returns where the robot is at each of `count` moments, evenly spread over its route.
+fn drive(count: Size) -> List<Pose> {
+  cells = route()
+  List.filled_by(count, moment => {
+    at = moment * (cells.size - 20) / count
+    (here, ahead) = (cells[at], cells[at + 19])
+    turns = F64(ahead.1 - here.1).atan2(F64(ahead.0 - here.0)) / tau
+    heading = (turns * F64(heading_count)).to_int_clamped(-heading_count, heading_count)
+    Pose { x: here.0 * cell_size + moment % 5, y: here.1 * cell_size + moment % 3, heading }
+  })
+}
+
+// The laser has 181 beams over 270 degrees, and is off by a few centimeters.
+fn take_scan(table: Table, robot: Pose, edit rng: random.Rng) -> List<Beam> {
+  List.filled_by(181, beam => {
+    offset = 3 * (beam - 90)
+    distance = table.distance(Pose { ..robot, heading: robot.heading + offset })
+    range = if distance is some(exact) and exact <= sensor.max_range {
+      u32.of(exact + rng.between(-3, 3))
+    } else {
+      none
+    }
+
+    Beam { offset, range }
+  })
+}
+
+fn any_pose(grid: Grid, edit rng: random.Rng) -> Pose {
+  Pose {
+    x: rng.below(grid.width * cell_size),
+    y: rng.below(grid.height * cell_size),
+    heading: rng.below(heading_count),
+  }
+}
+
+fn be_lost(grid: Grid, table: Table, edit rng: random.Rng) -> Meter {
+  var meter = Meter {}, poses = List<Pose>()
+  for robot in drive(50) {
+    poses.clear()
+    while poses.size < 100_000 {
+      pose = any_pose(grid, edit rng)
+      if not grid.is_wall(pose.x / cell_size, pose.y / cell_size) { poses.push(pose) }
+    }
+
+    meter.score(table, poses, take_scan(table, robot, edit rng))
+  }
+
+  meter
+}
+
+fn track(table: Table, edit rng: random.Rng) -> Meter {
+  var meter = Meter {}
+  for robot in drive(10_000) {
+    poses = List.filled_by(4000, _ => {
+      Pose {
+        x: robot.x + rng.between(-50, 50),
+        y: robot.y + rng.between(-50, 50),
+        heading: robot.heading + rng.between(-20, 20),
+      }
+    })
+
+    meter.score(table, poses, take_scan(table, robot, edit rng))
+  }
+
+  meter
+}
+
+fn query_all_over(grid: Grid, table: Table, edit rng: random.Rng) -> Meter {
+  var meter = Meter {}
+  for _ in 0..1000 {
+    meter.query(table, List.filled_by(10_000, _ => any_pose(grid, edit rng)))
+  }
+
+  meter
+}
+
+fn sweep(table: Table) -> Meter {
+  var meter = Meter {}
+  for robot in drive(20_000) {
+    meter.query(table, List.filled_by(500, at => Pose {
+      ..robot,
+      heading: robot.heading + at - 250,
+    }))
+  }
+
+  meter
+}
+
+fn main() {
+  grid = floor_plan()
+  start = Clock.monotonic()
+  table = Table.new(grid, Options { cell_size, heading_count })
+  Console.print(
+    "build      {(Clock.monotonic() - start).ms()} ms, {table.size_in_bytes() / 1000} kB"
+  )
+
+  var rng = random.new(2)
+  be_lost(grid, table, edit rng).report("lost")
+  track(table, edit rng).report("tracking")
+  query_all_over(grid, table, edit rng).report("all over")
+  sweep(table).report("sweeps")
+  Console.print("whole run  {(Clock.monotonic() - start).ms()} ms")
+}
