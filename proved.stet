@@ -1,28 +1,28 @@
 // This file is only here for its proofs. It joins the claims on pruning, packing and searching into
 // one, which mentions only the unpruned spans.
 
-import ./core/lanes { Lanes, Place, Sight, Span, is_covered, nothing }
+import ./core/lanes { Lanes, Place, Span, is_covered }
 
-pub fn pack_and_look(unpruned: [List<Span>], place: Place) -> Sight {
-  require place.lane < unpruned.size
+pub fn pack_and_look(unpruned: [List<Span>], place: Place, is_reversed: Bool) -> Int? {
+  require place.lane < unpruned.size, place.position < 0xffff
   spec spans = unpruned[place.lane]
-  spec here = Int(place.position)
+  spec here = place.position
+  spec step = if is_reversed { -1 } else { 1 }
 
   // The answer is zero from inside a wall, and from nowhere else.
-  claim (result.ahead == 0) == is_covered(spans, here)
-  claim (result.behind == 0) == is_covered(spans, here)
+  tested claim (result == 0) == is_covered(spans, here)
 
   // No wall is missed.
-  claim every span in spans {
+  tested claim every span in spans {
     every other in span.start..span.end {
-      (other < here or (result.ahead != nothing and result.ahead <= other - here))
-        and (other > here or (result.behind != nothing and result.behind <= here - other))
+      (other - here) * step < 0 or (result is some(distance) and distance <= (other - here) * step)
     }
   }
 
   // No wall is made up.
-  claim result.ahead == nothing or is_covered(spans, here + result.ahead)
-  claim result.behind == nothing or is_covered(spans, here - result.behind)
+  tested claim if result is some(distance) {
+    distance >= 0 and is_covered(spans, here + step * distance)
+  }
 
-  Lanes.of(unpruned).look(place)
+  Lanes.of(unpruned, 0xffff).distance(place, is_reversed)
 }

@@ -74,7 +74,8 @@ fn Plan.draw_rooms(edit self, back: Int, front: Int, edit rng: random.Rng) {
 
 // Returns the cells that the robot drives through, in order.
 pub fn route() -> List<(Int, Int)> {
-  List.filled_by(waypoints.size - 1, leg => cells_between(waypoints[leg], waypoints[leg + 1]))
+  List
+    .filled_by(waypoints.size - 1, leg => cells_between(waypoints[leg], waypoints[leg + 1]))
     .flatten()
 }
 
@@ -97,7 +98,9 @@ pub fn floor_plan() -> Grid {
   for (column, row) in route() { plan.paint(square(column, row, 8), false) }
 
   corners = [(1, 1), (side - 2, 1), (side - 2, side - 2), (1, side - 2)]
-  for at, corner in corners { plan.draw_wall(corner, corners[(at + 1) % 4], true, edit rng) }
+  for at, corner in corners {
+    plan.draw_wall(corner, corners[(at + 1) % 4], true, edit rng)
+  }
 
   Grid.filled_by(side, side, (column, row) => plan.cells[row * side + column])
 }

@@ -1,6 +1,7 @@
 // Times a robot's run through a building: it builds a table, is lost for a while, tracks itself as
 // it drives, and asks for single distances. Each part prints the time that it spent in the package,
-// and a checksum of the answers, which no tuning may change.
+// and a checksum of the answers, which no tuning may change. To run only some parts, name them:
+// lost, tracking, queries or sweeps.
 
 import math { tau }
 import random
@@ -67,8 +68,8 @@ fn any_pose(grid: Grid, edit rng: random.Rng) -> Pose {
   }
 }
 
-fn be_lost(grid: Grid, table: Table, edit rng: random.Rng) -> Meter {
-  var meter = Meter {}, poses = List<Pose>()
+fn be_lost(grid: Grid, table: Table) -> Meter {
+  var rng = random.new(2), meter = Meter {}, poses = List<Pose>()
   for robot in drive(50) {
     poses.clear()
     while poses.size < 100_000 {
@@ -82,8 +83,8 @@ fn be_lost(grid: Grid, table: Table, edit rng: random.Rng) -> Meter {
   meter
 }
 
-fn track(table: Table, edit rng: random.Rng) -> Meter {
-  var meter = Meter {}
+fn track(table: Table) -> Meter {
+  var rng = random.new(2), meter = Meter {}
   for robot in drive(10_000) {
     poses = List.filled_by(4000, _ => {
       Pose {
@@ -99,8 +100,8 @@ fn track(table: Table, edit rng: random.Rng) -> Meter {
   meter
 }
 
-fn query_all_over(grid: Grid, table: Table, edit rng: random.Rng) -> Meter {
-  var meter = Meter {}
+fn query_all_over(grid: Grid, table: Table) -> Meter {
+  var rng = random.new(2), meter = Meter {}
   for _ in 0..1000 {
     meter.query(table, List.filled_by(10_000, _ => any_pose(grid, edit rng)))
   }
@@ -120,6 +121,8 @@ fn sweep(table: Table) -> Meter {
   meter
 }
 
+fn is_wanted(part: Str) -> Bool { Env.args().is_empty() or Env.args().any(arg => arg == part) }
+
 fn main() {
   grid = floor_plan()
   start = Clock.monotonic()
@@ -128,10 +131,9 @@ fn main() {
     "build      {(Clock.monotonic() - start).ms()} ms, {table.size_in_bytes() / 1000} kB"
   )
 
-  var rng = random.new(2)
-  be_lost(grid, table, edit rng).report("lost")
-  track(table, edit rng).report("tracking")
-  query_all_over(grid, table, edit rng).report("all over")
-  sweep(table).report("sweeps")
+  if is_wanted("lost") { be_lost(grid, table).report("lost") }
+  if is_wanted("tracking") { track(table).report("tracking") }
+  if is_wanted("queries") { query_all_over(grid, table).report("all over") }
+  if is_wanted("sweeps") { sweep(table).report("sweeps") }
   Console.print("whole run  {(Clock.monotonic() - start).ms()} ms")
 }

@@ -28,13 +28,19 @@ pub type Axis {
   cos: Component,
   sin: Component,
   lane_width: Length,
+  // The projection of a unit square's middle is origin + x * x_step + y * y_step. Each has the part
+  // along the lanes in its low half, and the part across them in its high half.
+  origin: u64,
+  x_step: u64,
+  y_step: u64,
   // Multiplying a 17-bit number by this, and dropping 33 bits, divides it exactly by lane_width.
   lane_factor: u64,
   // These whole numbers of positions and lanes move the map to where nothing is negative.
   shift: Projected,
   // How many whole units of the first lane's width lie outside the map.
-  margin: u16,
+  margin: u64,
   pub readonly lane_count: Size,
+  pub readonly position_count: u16,
 }
 
 // A point in fixed-point units along the lanes and across them.
@@ -49,6 +55,7 @@ pub fn Axis.new(heading: Size, heading_count: Size, extent: Extent, lane_width: 
 
   lane_size = lane_width * one
   least_along = min(extent.width * cos, 0) + min(extent.height * sin, 0)
+  most_along = max(extent.width * cos, 0) + max(extent.height * sin, 0)
   least_across = min(extent.height * cos, 0) + min(-extent.width * sin, 0)
   most_across = max(extent.height * cos, 0) + max(-extent.width * sin, 0)
   shift = Projected {
@@ -56,16 +63,29 @@ pub fn Axis.new(heading: Size, heading_count: Size, extent: Extent, lane_width: 
     across: (-least_across).round_up(lane_size),
   }
 
+  // With the margin, the part across the lanes might not fit its half, so that's added later.
+  margin = (shift.across + least_across) / one
+  middle = Projected {
+    along: shift.along + ((cos + sin) >> 1),
+    across: shift.across - margin * one + ((cos - sin) >> 1),
+  }
+
   Axis {
     cos,
     sin,
     lane_width,
+    origin: middle.packed(),
+    x_step: Projected { along: cos, across: -sin }.packed(),
+    y_step: Projected { along: sin, across: cos }.packed(),
     lane_factor: u64((1 << 33).ceil_div(lane_width)),
     shift,
-    margin: u16((shift.across + least_across) / one),
+    margin: u64(margin),
     lane_count: (most_across + shift.across).ceil_div(lane_size),
+    position_count: u16((most_along + shift.along).ceil_div(one)),
   }
 }
+
+fn Projected.packed(self) -> u64 { u64.wrap(@along) +% (u64.wrap(@across) <<% 32) }
 
 fn to_component(ratio: F64) -> Component {
   (ratio * F64(one)).round().to_int(-one, one) else panic("a sine or cosine is within -1..=1")
@@ -80,16 +100,11 @@ fn Axis.project(self, x: Coordinate, y: Coordinate) -> Projected {
 
 // Returns the place of the middle of the unit square at (x, y), which has to be on the map. Unlike
 // a corner, the middle is never on an edge, so a point in a wall is always at a blocked position.
-pub inline fn Axis.locate(self, x: u16, y: u16) -> Place {
-  // The terms may be negative, but each sum fits in a u32, so wrapping leaves it exact. With the
-  // margin, `across` might not fit, so that's left out until the fraction has been dropped.
-  (cos, sin) = (u32.wrap(@cos), u32.wrap(@sin))
-  along_start = @shift.along + ((@cos + @sin) >> 1)
-  across_start = @shift.across - Int(@margin) * one + ((@cos - @sin) >> 1)
-  along = u32(x) *% cos +% u32(y) *% sin +% u32.wrap(along_start)
-  across = u32(y) *% cos -% u32(x) *% sin +% u32.wrap(across_start)
-  lane = (u64((across >> fraction_bits) + @margin) *% @lane_factor) >> 33
-  Place { lane: u16.wrap(lane), position: u16(along >> fraction_bits) }
+pub inline fn Axis.locate(self, x: u64, y: u64) -> Place {
+  // The terms may be negative, but each half's sum fits in it, so wrapping leaves both exact.
+  point = @origin +% x *% @x_step +% y *% @y_step
+  lane = (((point >> (32 + fraction_bits)) +% @margin) *% @lane_factor) >> 33
+  Place { lane: Int(lane), position: u16.wrap(point >> fraction_bits) }
 }
 
 // Returns each lane's blocked spans, sorted by their starts. They may overlap.

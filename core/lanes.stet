@@ -1,7 +1,9 @@
 // Sorted crossing positions for a set of parallel lanes, and the search through them. There's no
 // geometry here: a lane is just a row of positions, each of which is blocked or free.
 
+import hint
 import masks
+import cpu/simd512
 
 pub type Position = u16 where it < 0xffff
 
@@ -31,30 +33,48 @@ pub fn prune(spans: [Span]) -> List<u16> {
   crossings
 }
 
-// This is greater than any position, so a search stops at it without testing for the lane's end.
-const fence: u16 = 0xffff
+// The crossings on both sides of a free stretch of a lane. The low half is where a wall ends, and
+// the high half is where the next starts, so gaps compare by where they stop.
+pub type Gap = u32
 
-// A search halves its lane until this many crossings are left, and then compares them all at once.
-const window = 32
+// A lane's first gap starts here and its last one stops here, which no wall can do.
+pub const open_start: u16 = 0
+pub const open_stop: u16 = 0xffff
 
-// Lane i starts at crossings[starts[i]]. It has a fence on each side, which it shares with its
-// neighbor. More fences follow the last lane, so that a window can start at any crossing.
+// An empty gap that sorts after every other.
+const padding: Gap = 0xffff_ffff
+
+inline fn gap_between(start: u16, stop: u16) -> Gap { (u32(stop) << 16) | start }
+pub inline fn start_of(gap: Gap) -> u16 { u16.wrap(gap) }
+pub inline fn stop_of(gap: Gap) -> u16 { u16(gap >> 16) }
+
+// A search compares this many gaps at once.
+const window = 16
+
+// This many neighboring lanes make a bundle.
+const bundle_size = 16
+
+// Neighboring lanes cross much the same walls. So a bundle's lanes are padded to one length, and
+// share their part of the directory, which keeps that small enough to stay in the cache. A query
+// then waits for memory once, and not twice.
 pub type Lanes {
-  starts: List<Index>,
-  crossings: List<u16>,
-  // Every search starts with the stride that the longest lane needs, so all take the same steps.
-  first_stride: Stride,
+  // Each lane's gaps in order. Padding follows the last lane, so that a window can start at any
+  // gap.
+  gaps: List<Gap>,
+  // Lanes are cut into blocks of 1 << block_shift positions. A bundle's record here has the length
+  // of its lanes, and then for each block, where in `gaps` a search in its first lane can begin.
+  directory: List<u32>,
+  record_size: Count,
+  block_shift: Shift,
+  lane_count: Count,
+  position_count: Count,
 }
-  claim @starts.size > 0 and every start in @starts { start + window <= @crossings.size }
-  claim every lane in 0..@starts.size - 1 {
-    is_packed(@crossings, @starts[lane], @starts[lane + 1] - 1, 2 * @first_stride)
-  }
 
-// The largest map has fewer crossings than this, and a stride can be added without overflow.
-type Index = u32 where it < 0xfff0_0000
-type Stride = u32 where window / 2 <= it <= 0x8000 and it.is_power_of_two()
+// These are Ints because the processor can use those straight from memory.
+pub type Count = Int where 0 <= it < 1 << 32
+type Shift = Int where 0 <= it <= 16
 
-pub data Place { lane: u16, position: u16 }
+pub data Place { lane: Count, position: Int where 0 <= it <= 0xffff }
 
 // How many positions away the nearest blocked one is, in each direction along a lane. These aren't
 // optional, so that they fit in vectors.
@@ -63,69 +83,79 @@ pub data Sight { ahead: u16, behind: u16 }
 // The distance when no position is blocked. No real distance is this long.
 pub const nothing: u16 = 0xffff
 
-// Prunes each lane's spans, and packs what's left.
-pub fn Lanes.of(lanes: [List<Span>]) -> Lanes {
-  claim result.lane_count() == lanes.size
-  claim every lane, spans in lanes {
-    every position: Int {
-      is_inside(result.lane(lane), position) == is_covered(spans, position)
+// Prunes each lane's spans, and packs what's left. Only positions below position_count can be
+// looked from.
+pub fn Lanes.of(lanes: [List<Span>], position_count: u16) -> Lanes {
+  tested claim every lane, spans in lanes { has_same_walls(result.lane(lane), spans) }
+
+  pruned = lanes.map(spans => gaps_of(prune(spans)))
+  block_shift = block_shift_for(pruned.map(it => it.size), position_count)
+  block_count = max(Int(position_count).ceil_div(1 << block_shift), 1)
+
+  var gaps = List<Gap>(), directory = List<u32>()
+  for bundle in pruned.chunks(bundle_size) {
+    length = bundle.map(lane => lane.size).max() else 0
+    directory.push(u32(length))
+    for block in 0..block_count {
+      skip = bundle
+          .map(lane => lane.partition_point(gap => stop_of(gap) < block << block_shift))
+          .min()
+        else 0
+      directory.push(u32(gaps.size + skip))
+    }
+
+    for lane in bundle {
+      gaps.extend(lane)
+      gaps.grow_by(length - lane.size, padding)
     }
   }
 
-  var starts: List<Index> = [1], crossings: List<u16> = [fence], first_stride: Stride = window / 2
-  for at, spans in lanes {
-    invariant starts.size == at + 1 and starts[at] == crossings.size and crossings.last() == fence
-    invariant every lane in 0..at {
-      is_packed(crossings, starts[lane], starts[lane + 1] - 1, 2 * first_stride)
-    }
-
-    invariant every lane in 0..at {
-      every position: Int {
-        is_inside(crossings[starts[lane]..starts[lane + 1] - 1], position)
-          == is_covered(lanes[lane], position)
-      }
-    }
-
-    kept = prune(spans)
-    while 2 * Int(first_stride) <= kept.size { first_stride *= 2 }
-    crossings.extend(kept)
-    crossings.push(fence)
-    starts.push(Index(crossings.size))
+  gaps.grow_by(window, padding)
+  gaps.shrink_to_fit()
+  Lanes {
+    gaps,
+    directory,
+    record_size: 1 + block_count,
+    block_shift,
+    lane_count: lanes.size,
+    position_count,
   }
-
-  crossings.grow_by(window, fence)
-  Lanes { starts, crossings, first_stride }
 }
 
-pub fn Lanes.size_in_bytes(self) -> Int { 4 * @starts.size + 2 * @crossings.size }
-
-pub fn Lanes.look(self, place: Place) -> Sight {
-  require place.lane < @starts.size - 1, place.position < fence
-  claim is_plain_scan(@lane(place.lane), place.position, result.ahead, result.behind)
-  claim never panics
-
-  start = @starts[place.lane]
-  end = @end_of(place.lane)
-
-  // On a large map the lane is seldom in the cache, and this saves waiting for it at each step.
-  for line in Int(start)..Int(end) by window { @crossings.prefetch(line) }
-
-  var at = start, stride = @first_stride
-  while stride >= window {
-    invariant stride.is_power_of_two() and stride <= @first_stride
-    invariant @brackets(place.lane, place.position, at, 2 * stride)
-
-    at = @narrow(at, end, place.position, stride)
-    stride /= 2
-  }
-
-  at = @settle(at, place.position)
-  proof sight_is_right(self, place.lane, place.position, at)
-  sight_of(at - start, @crossings[Int(at) - 1], @crossings[at], place.position)
+fn gaps_of(crossings: [u16]) -> List<Gap> {
+  List.filled_by(crossings.size / 2 + 1, at => {
+    gap_between(crossings.get(2 * at - 1) else open_start, crossings.get(2 * at) else open_stop)
+  })
 }
 
-// Does what look does for many places. Each step is taken by all the searches before the next
-// begins, so that their reads from memory overlap.
+// Makes the blocks short enough that a typical one fills under half a window. Few searches then
+// need more than one.
+fn block_shift_for(sizes: [Int], position_count: u16) -> Shift {
+  // Long lanes are searched more often than short ones, so they count for more.
+  typical = max(sizes.sum(size => size * size) / max(sizes.sum(), 1), 1)
+  Shift(min((Int(position_count) * (window / 2) / typical / 2).bit_width(), 16))
+}
+
+pub fn Lanes.size_in_bytes(self) -> Int { 4 * (@gaps.size + @directory.size) }
+
+// Returns how many positions away the nearest blocked one is, looking ahead or behind.
+//
+// On a large map this mostly waits for memory. The fewer instructions it has, the more of a
+// caller's queries can wait together, so it's inlined and doesn't branch on the direction.
+pub inline fn Lanes.distance(self, place: Place, is_reversed: Bool) -> Int? {
+  tested claim is_plain_scan(@lane(place.lane), place.position, is_reversed, result)
+
+  gap = @find(place)
+  (start, stop) = (Int(start_of(gap)), Int(stop_of(gap)))
+  behind = place.position + 1 - start
+  is_open = (if is_reversed { start ^ open_start } else { stop ^ open_stop }) == 0
+  if is_open and behind > 0 { return none }
+
+  distance = if is_reversed { behind } else { stop - place.position }
+  if behind > 0 { distance } else { 0 }
+}
+
+// Looks both ways from each of many places.
 pub simd fn Lanes.look_from_each(
   self,
   lanes: [u16],
@@ -134,67 +164,48 @@ pub simd fn Lanes.look_from_each(
   edit behind: [u16],
 ) {
   require positions.size == lanes.size, ahead.size == lanes.size, behind.size == lanes.size
-  require positions.all(position => position < fence)
-  claim every k in 0..lanes.size {
-    is_plain_scan(@lane(lanes[k]), positions[k], ahead[k], behind[k])
-  }
 
-  var starts = List<u32>.filled(lanes.size, 0), ends = List<u32>.filled(lanes.size, 0)
-  var cursors = List<u32>.filled(lanes.size, 0), stride = @first_stride
   for k, lane in lanes {
-    (starts[k], cursors[k], ends[k]) = (@starts[lane], @starts[lane], @end_of(lane))
-  }
-
-  while stride >= window {
-    invariant stride.is_power_of_two() and stride <= @first_stride
-    invariant every k in 0..lanes.size { @brackets(lanes[k], positions[k], cursors[k], 2 * stride) }
-
-    for k, position in positions { cursors[k] = @narrow(cursors[k], ends[k], position, stride) }
-
-    stride /= 2
-  }
-
-  // The results hold the two nearest crossings for now. In a loop of its own, settle isn't
-  // vectorized, and the whole batch takes three times as long.
-  for k, position in positions {
-    invariant every j in 0..k {
-      @brackets(lanes[j], positions[j], cursors[j], 1)
-        and behind[j] == @crossings[cursors[j] - 1]
-        and ahead[j] == @crossings[cursors[j]]
-    }
-
-    cursors[k] = @settle(cursors[k], position)
-    (behind[k], ahead[k]) = (@crossings[Int(cursors[k]) - 1], @crossings[cursors[k]])
-  }
-
-  for k, position in positions {
-    proof sight_is_right(self, lanes[k], position, cursors[k])
-    sight = sight_of(cursors[k] -% starts[k], behind[k], ahead[k], position)
+    sight = sight_of(@find(Place { lane, position: positions[k] }), positions[k])
     (ahead[k], behind[k]) = (sight.ahead, sight.behind)
   }
 }
 
-// Returns the index of the fence after a lane.
-inline fn Lanes.end_of(self, lane: u16) -> u32 { @starts[Int(lane) + 1] - 1 }
+// Returns the lane's first gap that stops past the position. The position is either in
+// that gap or in the wall before it.
+pub inline fn Lanes.find(self, place: Place) -> Gap {
+  require place.lane < @lane_count, place.position < @position_count
 
-// One step of the binary search: skips `stride` crossings if none of them is past the position.
-inline fn Lanes.narrow(self, at: u32, end: u32, position: u16, stride: u32) -> u32 {
-  next = at +% stride
-  if @crossings[min(next -% 1, end)] <= position { next } else { at }
+  record = Int(place.lane / bundle_size) * @record_size
+  start = @directory[record + 1 + (Int(place.position) >> @block_shift)]
+  at = Int(start) + Int(place.lane % bundle_size) * @directory[record]
+
+  simd512.enable()
+  near = @gaps[at..at + window]
+  key = (u32(place.position) << 16) | 0xffff
+  stop_later = masks.bitmask_x16(k => near[k] > key)
+  if stop_later != 0 { return @gaps[at + masks.first_set_bit(stop_later)] }
+
+  hint.cold_path()
+  @search(place)
 }
 
-// The last step: finds the first crossing that's past the position, which is within a window.
-inline fn Lanes.settle(self, at: u32, position: u16) -> u32 {
-  near = @crossings[at..Int(at) + window]
-  at +% u32(masks.first_set_bit(masks.bitmask_x32(k => near[k] > position)))
+// The binary search, for a block that has more gaps than a window holds.
+fn Lanes.search(self, place: Place) -> Gap {
+  hint.no_inline()
+  record = Int(place.lane / bundle_size) * @record_size
+  length = Int(@directory[record])
+  first = Int(@directory[record + 1]) + place.lane % bundle_size * length
+  lane = @gaps[first..first + length]
+  lane[lane.partition_point(gap => stop_of(gap) <= place.position)]
 }
 
-// After an odd number of crossings, the position is in a wall. Otherwise the previous crossing is
-// one past a wall's last position, and the next is a wall's first.
-inline fn sight_of(passed: u32, previous: u16, next: u16, position: u16) -> Sight {
-  ahead = if next == fence { nothing } else { next -% position }
-  behind = if previous == fence { nothing } else { position -% previous +% 1 }
-  is_free = (passed & 1) == 0
+// Takes the first gap that stops past the position.
+pub inline fn sight_of(gap: Gap, position: u16) -> Sight {
+  (start, stop) = (start_of(gap), stop_of(gap))
+  ahead = if stop == open_stop { nothing } else { stop -% position }
+  behind = if start == open_start { nothing } else { position -% start +% 1 }
+  is_free = start <= position
   Sight { ahead: if is_free { ahead } else { 0 }, behind: if is_free { behind } else { 0 } }
 }
 
@@ -211,52 +222,46 @@ pub spec fn is_inside(crossings: [u16], position: Int) -> Bool {
 // They come in pairs, and each is past the ones before it, so none is redundant.
 spec fn are_in_order(crossings: [u16]) -> Bool {
   crossings.size % 2 == 0 and every j in 0..crossings.size {
-    crossings[j] < fence and every i in 0..j { crossings[i] < crossings[j] }
+    crossings[j] < 0xffff and every i in 0..j { crossings[i] < crossings[j] }
   }
 }
 
-pub spec fn Lanes.lane_count(self) -> Int { @starts.size - 1 }
+// A lane's gaps, with their padding.
+pub spec fn Lanes.lane(self, lane: Int) -> [Gap] {
+  require 0 <= lane < @lane_count
 
-pub spec fn Lanes.lane(self, lane: Int) -> [u16] {
-  require 0 <= lane < @lane_count()
-
-  @crossings[@starts[lane]..@starts[lane + 1] - 1]
+  length = Int(@directory[lane / bundle_size * @record_size])
+  first = @directory[lane / bundle_size * @record_size + 1] + lane % bundle_size * length
+  @gaps[first..first + length]
 }
 
-// A lane of fewer than `limit` crossings lies at start..end, between two fences.
-spec fn is_packed(crossings: [u16], start: Int, end: Int, limit: Int) -> Bool {
-  1 <= start <= end < crossings.size
-    and end - start < limit
-    and crossings[start - 1] == fence
-    and crossings[end] == fence
-    and are_in_order(crossings[start..end])
+spec fn is_free(gaps: [Gap], position: Int) -> Bool {
+  any gap in gaps { start_of(gap) <= position < stop_of(gap) }
 }
 
-// The first crossing or fence past the position is one of the `reach` that start at `at`.
-spec fn Lanes.brackets(self, lane: Int, position: Int, at: Int, reach: Int) -> Bool {
-  0 <= lane < @lane_count()
-    and reach > 0
-    and @starts[lane] <= at < @starts[lane + 1]
-    and (at == @starts[lane] or @crossings[at - 1] <= position)
-    and @crossings[min(at + reach, @starts[lane + 1]) - 1] > position
-}
-
-// In each direction, the way is free up to the distance given, and blocked there unless that's
-// `nothing`, which reaches past both ends of any lane.
-pub spec fn is_plain_scan(crossings: [u16], position: Int, ahead: Int, behind: Int) -> Bool {
-  (ahead == nothing or is_inside(crossings, position + ahead))
-    and (behind == nothing or is_inside(crossings, position - behind))
-    and every other: Int {
-      if position <= other < position + ahead or position - behind < other <= position {
-        not is_inside(crossings, other)
-      }
+// Either is only free or blocked in stretches, so it's enough to look where one of those starts.
+spec fn has_same_walls(gaps: [Gap], spans: [Span]) -> Bool {
+  agree_at(gaps, spans, 0)
+    and every span in spans {
+      agree_at(gaps, spans, span.start) and agree_at(gaps, spans, span.end)
+    }
+    and every gap in gaps {
+      agree_at(gaps, spans, start_of(gap)) and agree_at(gaps, spans, stop_of(gap))
     }
 }
 
-proof fn sight_is_right(lanes: Lanes, lane: Int, position: u16, at: u32) {
-  require lanes.brackets(lane, position, at, 1)
+spec fn agree_at(gaps: [Gap], spans: [Span], position: Int) -> Bool {
+  position == open_stop or is_free(gaps, position) != is_covered(spans, position)
+}
 
-  spec sight =
-    sight_of(at -% lanes.starts[lane], lanes.crossings[at - 1], lanes.crossings[at], position)
-  claim is_plain_scan(lanes.lane(lane), position, sight.ahead, sight.behind)
+// The way is free up to the distance and blocked there, or it's free to the end of the lane.
+spec fn is_plain_scan(gaps: [Gap], position: Int, is_reversed: Bool, answer: Int?) -> Bool {
+  step = if is_reversed { -1 } else { 1 }
+  to_the_end = if is_reversed { position + 1 } else { open_stop - position }
+  distance = answer else to_the_end
+  last = position + step * (distance - 1)
+  (answer is none or (0 <= distance < to_the_end and not is_free(gaps, last + step)))
+    and (distance == 0 or any gap in gaps {
+      start_of(gap) <= min(position, last) and max(position, last) < stop_of(gap)
+    })
 }

@@ -16,16 +16,23 @@ fn scan(spans: [Span], from: Int, step: Int) -> u16 {
   nothing
 }
 
+fn Lanes.look(self, place: Place) -> Sight {
+  Sight {
+    ahead: u16(@distance(place, false) else nothing),
+    behind: u16(@distance(place, true) else nothing),
+  }
+}
+
 fn expect_plain_answers(lanes: [List<Span>], positions: [Position]) {
-  packed = Lanes.of(lanes)
+  packed = Lanes.of(lanes, 1 + (positions.max() else 0))
   places = List.filled_by(lanes.size * positions.size, k => {
     Place { lane: u16(k % lanes.size), position: positions[k / lanes.size] }
   })
 
   var ahead = List<u16>.filled(places.size, 7), behind = List<u16>.filled(places.size, 7)
   packed.look_from_each(
-    places.map(it => it.lane),
-    places.map(it => it.position),
+    places.map(it => u16(it.lane)),
+    places.map(it => u16(it.position)),
     edit ahead,
     edit behind,
   )
@@ -44,7 +51,7 @@ test "pruning drops the crossings of spans that touch, overlap, nest or are empt
 }
 
 test "one search answers for both directions" {
-  lanes = Lanes.of([spans_of([(2, 4), (9, 10)]), []])
+  lanes = Lanes.of([spans_of([(2, 4), (9, 10)]), []], 13)
   expect lanes.look(Place { lane: 0, position: 0 }) == Sight { ahead: 2, behind: nothing }
   expect lanes.look(Place { lane: 0, position: 3 }) == Sight { ahead: 0, behind: 0 }
   expect lanes.look(Place { lane: 0, position: 4 }) == Sight { ahead: 5, behind: 1 }
@@ -75,4 +82,16 @@ test "so do lanes of every length up to 200 crossings" {
 test "so do the ends of the longest lane" {
   lanes = [spans_of([(0, 1)]), spans_of([(65_533, 65_534)]), spans_of([(0, 65_534)])]
   expect_plain_answers(lanes, [0, 1, 65_533, 65_534])
+}
+
+test "so do several bundles of uneven lanes, whose crossings come in clumps" (seed: u32) {
+  var rng = random.new(seed)
+  lanes = List.filled_by(1 + rng.below(3 * bundle_size), _ => {
+    first = rng.below(200)
+    List.filled_by(if rng.chance(0.2) { rng.below(50) } else { rng.below(3) }, i => {
+      Span { start: Position(first + 2 * i), end: Position(first + 2 * i + 1) }
+    })
+  })
+
+  expect_plain_answers(lanes, List.filled_by(8, _ => Position(rng.below(320))))
 }

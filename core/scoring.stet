@@ -177,7 +177,7 @@ inline fn locate_each(axis: Axis, xs: [u16], ys: [u16], edit lanes: [u16], edit 
 
   for k in 0..xs.size {
     place = axis.locate(xs[k], ys[k])
-    (lanes[k], positions[k]) = (place.lane, place.position)
+    (lanes[k], positions[k]) = (u16.wrap(place.lane), u16(place.position))
   }
 }
 

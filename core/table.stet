@@ -58,7 +58,7 @@ pub fn Table.new(grid: Grid, options: Options) -> Table fails BuildError {
   edges = edges_of(grid)
   views = parallel.filled_by(heading_count / 2, heading => {
     axis = Axis.new(heading, heading_count, extent, lane_width)
-    View { axis, lanes: Lanes.of(axis.spans(edges, cell_size)) }
+    View { axis, lanes: Lanes.of(axis.spans(edges, cell_size), axis.position_count) }
   })
 
   Table { extent, views }
@@ -85,18 +85,22 @@ pub fn Table.nearest_heading(self, radians: F64) -> Int? {
 }
 
 pub fn Table.is_on_map(self, pose: Pose) -> Bool {
-  0 <= pose.x < @extent.width and 0 <= pose.y < @extent.height
+  // A negative coordinate wraps to a huge one, which saves a comparison.
+  u64.wrap(pose.x) < u64(@extent.width) and u64.wrap(pose.y) < u64(@extent.height)
 }
 
 // Returns how many units away the next wall is along the pose's heading, which is 0 from inside a
 // wall. Returns none if the ray leaves the map without hitting one.
-pub fn Table.distance(self, pose: Pose) -> Int? fails OffMap {
+pub inline fn Table.distance(self, pose: Pose) -> Int? fails OffMap {
   if not @is_on_map(pose) { fail OffMap { x: pose.x, y: pose.y } }
 
-  heading = pose.heading.floor_mod(@heading_count())
+  heading = wrap(pose.heading, @heading_count())
   is_reversed = heading >= @views.size
   view = @views[if is_reversed { heading - @views.size } else { heading }]
-  sight = view.lanes.look(view.axis.locate(u16(pose.x), u16(pose.y)))
-  distance = if is_reversed { sight.behind } else { sight.ahead }
-  if distance == nothing { none } else { Int(distance) }
+  view.lanes.distance(view.axis.locate(u64.wrap(pose.x), u64.wrap(pose.y)), is_reversed)
+}
+
+// Does what floor_mod does, but only divides a heading that's out of range.
+inline fn wrap(heading: Int, count: Size) -> Int {
+  if u64.wrap(heading) < u64(count) { heading } else { heading.floor_mod(count) }
 }
