@@ -5,6 +5,8 @@
 
 pub module
 
+import ./core/batch
+import ./core/fan
 import ./core/grid
 import ./core/table
 
@@ -13,8 +15,8 @@ pub type Grid = grid.Grid
 pub type Table = table.Table
 pub type Options = table.Options
 pub type BuildError = table.BuildError
-pub type Pose = table.Pose
+pub type Pose = batch.Pose
 pub type OffMap = table.OffMap
 
-pub type Beam = table.Beam
-pub type Sensor = table.Sensor
+pub type Beam = fan.Beam
+pub type Sensor = fan.Sensor

@@ -3,6 +3,9 @@
 
 import hint
 import masks
+
+part searches
+
 import cpu/simd512
 
 pub type Position = u16 where it < 0xffff
@@ -76,13 +79,6 @@ type Shift = Int where 0 <= it <= 16
 
 pub data Place { lane: Count, position: Int where 0 <= it <= 0xffff }
 
-// How many positions away the nearest blocked one is, in each direction along a lane. These aren't
-// optional, so that they fit in vectors.
-pub data Sight { ahead: u16, behind: u16 }
-
-// The distance when no position is blocked. No real distance is this long.
-pub const nothing: u16 = 0xffff
-
 // Prunes each lane's spans, and packs what's left. Only positions below position_count can be
 // looked from.
 pub fn Lanes.of(lanes: [List<Span>], position_count: u16) -> Lanes {
@@ -155,58 +151,38 @@ pub inline fn Lanes.distance(self, place: Place, is_reversed: Bool) -> Int? {
   if behind > 0 { distance } else { 0 }
 }
 
-// Looks both ways from each of many places.
-pub simd fn Lanes.look_from_each(
-  self,
-  lanes: [u16],
-  positions: [u16],
-  edit ahead: [u16],
-  edit behind: [u16],
-) {
-  require positions.size == lanes.size, ahead.size == lanes.size, behind.size == lanes.size
-
-  for k, lane in lanes {
-    sight = sight_of(@find(Place { lane, position: positions[k] }), positions[k])
-    (ahead[k], behind[k]) = (sight.ahead, sight.behind)
-  }
-}
-
-// Returns the lane's first gap that stops past the position. The position is either in
-// that gap or in the wall before it.
-pub inline fn Lanes.find(self, place: Place) -> Gap {
+// Returns the lane's first gap that stops past the position. The position is either in that gap or
+// in the wall before it.
+inline fn Lanes.find(self, place: Place) -> Gap {
   require place.lane < @lane_count, place.position < @position_count
 
-  record = Int(place.lane / bundle_size) * @record_size
-  start = @directory[record + 1 + (Int(place.position) >> @block_shift)]
-  at = Int(start) + Int(place.lane % bundle_size) * @directory[record]
+  (record, member) = (place.lane / bundle_size * @record_size, place.lane % bundle_size)
+  at = @directory[record + 1 + (place.position >> @block_shift)] + member * @directory[record]
+  key = key_of(u32(place.position))
+  find_in_window(@gaps, at, key) else @search(record, member, key)
+}
 
+// A gap is greater than a position's key if it stops past the position.
+inline fn key_of(position: u32) -> u32 { (position <<% 16) | 0xffff }
+
+inline fn find_in_window(gaps: [Gap], at: Int, key: u32) -> Gap? {
   simd512.enable()
-  near = @gaps[at..at + window]
-  key = (u32(place.position) << 16) | 0xffff
+  near = gaps[at..at + window]
   stop_later = masks.bitmask_x16(k => near[k] > key)
-  if stop_later != 0 { return @gaps[at + masks.first_set_bit(stop_later)] }
+  if stop_later == 0 {
+    hint.cold_path()
+    return none
+  }
 
-  hint.cold_path()
-  @search(place)
+  near[masks.first_set_bit(stop_later)]
 }
 
 // The binary search, for a block that has more gaps than a window holds.
-fn Lanes.search(self, place: Place) -> Gap {
+fn Lanes.search(self, record: Count, member: Count, key: u32) -> Gap {
   hint.no_inline()
-  record = Int(place.lane / bundle_size) * @record_size
   length = Int(@directory[record])
-  first = Int(@directory[record + 1]) + place.lane % bundle_size * length
-  lane = @gaps[first..first + length]
-  lane[lane.partition_point(gap => stop_of(gap) <= place.position)]
-}
-
-// Takes the first gap that stops past the position.
-pub inline fn sight_of(gap: Gap, position: u16) -> Sight {
-  (start, stop) = (start_of(gap), stop_of(gap))
-  ahead = if stop == open_stop { nothing } else { stop -% position }
-  behind = if start == open_start { nothing } else { position -% start +% 1 }
-  is_free = start <= position
-  Sight { ahead: if is_free { ahead } else { 0 }, behind: if is_free { behind } else { 0 } }
+  lane = @gaps[@directory[record + 1] + member * length..][..length]
+  lane[lane.partition_point(gap => gap <= key)]
 }
 
 // The claims above are written in terms of these definitions, which are never compiled.

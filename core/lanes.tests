@@ -5,11 +5,11 @@ fn spans_of(pairs: [(Position, Position)]) -> List<Span> {
 }
 
 // The plain version: it walks over the unpruned spans a position at a time.
-fn scan(spans: [Span], from: Int, step: Int) -> u16 {
+fn scan(spans: [Span], from: Int, step: Int) -> u32 {
   limit = Int(spans.map(span => span.end).max() else 0)
   var at = from
   while at >= 0 and (step < 0 or at < limit) {
-    if spans.any(span => span.start <= at < span.end) { return u16((at - from).abs()) }
+    if spans.any(span => span.start <= at < span.end) { return u32((at - from).abs()) }
     at += step
   }
 
@@ -18,8 +18,8 @@ fn scan(spans: [Span], from: Int, step: Int) -> u16 {
 
 fn Lanes.look(self, place: Place) -> Sight {
   Sight {
-    ahead: u16(@distance(place, false) else nothing),
-    behind: u16(@distance(place, true) else nothing),
+    ahead: u32(@distance(place, false) else nothing),
+    behind: u32(@distance(place, true) else nothing),
   }
 }
 
@@ -29,19 +29,16 @@ fn expect_plain_answers(lanes: [List<Span>], positions: [Position]) {
     Place { lane: u16(k % lanes.size), position: positions[k / lanes.size] }
   })
 
-  var ahead = List<u16>.filled(places.size, 7), behind = List<u16>.filled(places.size, 7)
-  packed.look_from_each(
-    places.map(it => u16(it.lane)),
-    places.map(it => u16(it.position)),
-    edit ahead,
-    edit behind,
-  )
-  for k, place in places {
+  var searches = Searches.new()
+  searches.add(packed, places.size, k => places[min(k, places.size - 1)])
+  searches.run(packed, packed)
+  searches.each_sight(0, places.size.round_up(vector_size), (k, sight) => {
+    place = places.get(k) else return
     spans = lanes[place.lane]
     plain = Sight { ahead: scan(spans, place.position, 1), behind: scan(spans, place.position, -1) }
     expect packed.look(place) == plain
-    expect Sight { ahead: ahead[k], behind: behind[k] } == plain
-  }
+    expect sight == plain
+  })
 }
 
 test "pruning drops the crossings of spans that touch, overlap, nest or are empty" {

@@ -6,8 +6,11 @@ import math { tau }
 import parallel
 
 import ./axis { Axis, Extent, Length, max_diagonal }
+import ./batch { Batch, Pose }
+import ./fan { Beam, Fan, Sensor }
 import ./grid { Grid, edges_of }
-import ./lanes { Lanes, nothing }
+import ./lanes { Lanes }
+import ./scattered { score_scattered }
 
 // Every length is a whole number of units, and cell_size says how large a unit is. If a cell is
 // 5 cm wide, then a cell_size of 5 makes the unit a centimeter.
@@ -32,10 +35,6 @@ BuildError is Shown {
   }
 }
 
-// A place on the map in units, and a heading. Heading 0 points along +x, and a quarter of a turn
-// later it points along +y. Headings wrap around, so -1 is the last one.
-pub data Pose { x: Int, y: Int, heading: Int }
-
 pub data OffMap { x: Int, y: Int }
 
 OffMap is Shown {
@@ -45,7 +44,7 @@ OffMap is Shown {
 // views[i] serves heading i by looking ahead, and heading i + views.size by looking behind.
 pub type Table { extent: Extent, views: List<View> } where views.size > 0
 
-type View { axis: Axis, lanes: Lanes }
+pub data View { axis: Axis, lanes: Lanes }
 
 // Builds the table on all cores. It doesn't keep the grid.
 pub fn Table.new(grid: Grid, options: Options) -> Table fails BuildError {

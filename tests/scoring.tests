@@ -111,3 +111,20 @@ test "so are more poses than are handled at one time" {
   scan = [Beam { offset: 0, range: 16 }, Beam { offset: 3, range: 2 }]
   expect_plain_scores(corridor(), poses, scan, Sensor { max_range: 40, max_error: 30 })
 }
+
+test "so are poses whose headings lie on any arc, with beams at any spacing" (seed: u32) {
+  var rng = random.new(seed)
+  world = any_world(edit rng)
+  (first, arc) = (rng.between(-400, 400), 1 + rng.below(world.options.heading_count))
+  poses = List.filled_by(rng.below(100), _ => {
+    Pose { ..world.any_pose(edit rng), heading: first + rng.below(arc) }
+  })
+
+  (middle_beam, spacing) = (rng.below(20), rng.below(7))
+  scan = List.filled_by(rng.below(30), at => {
+    Beam { offset: at * spacing - middle_beam, range: u32(rng.below(60)) }
+  })
+
+  sensor = Sensor { max_range: 50, max_error: 30 }
+  expect_plain_scores(Table.new(world.grid, world.options), poses, scan, sensor)
+}
