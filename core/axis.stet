@@ -7,8 +7,9 @@
 import math { tau }
 import sorted/numbers
 
+import ./batch { Area }
 import ./grid { Edge }
-import ./lanes { Place, Position, Span }
+import ./lanes { Place, Position, Span, middle }
 
 // Positions have 16 bits, and rounding can make a lane a few units longer than the diagonal.
 pub const max_diagonal = 65_500
@@ -27,7 +28,7 @@ pub data Extent { width: Coordinate, height: Coordinate }
 pub type Axis {
   cos: Component,
   sin: Component,
-  lane_width: Length,
+  pub readonly lane_width: Length,
   // The projection of a unit square's middle is origin + x * x_step + y * y_step. Each has the part
   // along the lanes in its low half, and the part across them in its high half.
   origin: u64,
@@ -65,7 +66,7 @@ pub fn Axis.new(heading: Size, heading_count: Size, extent: Extent, lane_width: 
 
   // With the margin, the part across the lanes might not fit its half, so that's added later.
   margin = (shift.across + least_across) / one
-  middle = Projected {
+  origin = Projected {
     along: shift.along + ((cos + sin) >> 1),
     across: shift.across - margin * one + ((cos - sin) >> 1),
   }
@@ -74,7 +75,7 @@ pub fn Axis.new(heading: Size, heading_count: Size, extent: Extent, lane_width: 
     cos,
     sin,
     lane_width,
-    origin: middle.packed(),
+    origin: origin.packed(),
     x_step: Projected { along: cos, across: -sin }.packed(),
     y_step: Projected { along: sin, across: cos }.packed(),
     lane_factor: u64((1 << 33).ceil_div(lane_width)),
@@ -105,6 +106,63 @@ pub inline fn Axis.locate(self, x: u64, y: u64) -> Place {
   point = @origin +% x *% @x_step +% y *% @y_step
   lane = (((point >> (32 + fraction_bits)) +% @margin) *% @lane_factor) >> 33
   Place { lane: Int(lane), position: u16.wrap(point >> fraction_bits) }
+}
+
+// How to locate the points of a small area with 16-bit arithmetic, from their offsets to its top
+// left.
+pub data Frame {
+  // The least and greatest lane and position in the area.
+  low: Place,
+  high: Place,
+  // This gives the position, moved as it is in the patch from low to high.
+  along: Projection,
+  // This gives the distance from the first lane's side, plus one. Multiplying that by lane_factor,
+  // and dropping 16 + lane_shift bits, gives the lane exactly, if the distance has 15 bits.
+  across: Projection,
+  lane_factor: u16,
+  lane_shift: Int where 0 <= it < 16,
+}
+
+// The whole units of origin + x * x_step + y * y_step. A step has 18 bits, so it's split into a
+// whole number of units and a signed fraction.
+pub data Projection { origin: u32, wholes: (u16, u16), fractions: (i16, i16) }
+
+inline fn Projection.of(origin: u32, x_step: Component, y_step: Component) -> Projection {
+  Projection {
+    origin,
+    wholes: (
+      u16.wrap((x_step + one / 2) >> fraction_bits),
+      u16.wrap((y_step + one / 2) >> fraction_bits),
+    ),
+    fractions: (i16.wrap(x_step), i16.wrap(y_step)),
+  }
+}
+
+pub fn Frame.has_same_wholes(self, other: Frame) -> Bool {
+  @along.wholes == other.along.wholes and @across.wholes == other.across.wholes
+}
+
+// The area has to be on the map.
+pub inline fn Axis.frame(self, area: Area) -> Frame {
+  (left, top, right, bottom) = (u64(area.left), u64(area.top), u64(area.right), u64(area.bottom))
+
+  // An axis points into the half turn where the sine isn't negative.
+  (back, front) = if @cos < 0 { (right, left) } else { (left, right) }
+  (low_side, high_side) = if @cos < 0 { (bottom, top) } else { (top, bottom) }
+  low = Place { lane: @locate(right, low_side).lane, position: @locate(back, top).position }
+  high = Place { lane: @locate(left, high_side).lane, position: @locate(front, bottom).position }
+  point = @origin +% left *% @x_step +% top *% @y_step
+  along_move = middle - (low.position + high.position) / 2
+  across_move = Int(@margin) + 1 - low.lane * @lane_width
+  lane_shift = @lane_width.bit_width() - 1
+  Frame {
+    low,
+    high,
+    along: Projection.of(u32.wrap(point) +% u32.wrap(along_move * one), @cos, @sin),
+    across: Projection.of(u32(point >> 32) +% u32.wrap(across_move * one), -@sin, @cos),
+    lane_factor: u16(((one << lane_shift) - 1) / @lane_width),
+    lane_shift,
+  }
 }
 
 // Returns each lane's blocked spans, sorted by their starts. They may overlap.

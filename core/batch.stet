@@ -1,7 +1,7 @@
 // Guessed poses, sorted by heading. All the poses of one heading look along a given axis with the
 // same beam, so they can be scored side by side.
 
-import ./fan { Fan, Line, wrap_heading }
+import ./fan { Fan, wrap_heading }
 
 // A place on the map in units, and a heading. Heading 0 points along +x, and a quarter of a turn
 // later it points along +y. Headings wrap around, so -1 is the last one.
@@ -9,6 +9,12 @@ pub data Pose { x: Int, y: Int, heading: Int }
 
 // The unit squares from (left, top) to (right, bottom), including both.
 pub data Area { left: Int, top: Int, right: Int, bottom: Int }
+
+// Returns the distance between the middles of opposite corners, or up to one unit more.
+pub fn Area.diagonal(self) -> Int {
+  (width, height) = (@right - @left, @bottom - @top)
+  (width * width + height * height).isqrt() + 1
+}
 
 // Each heading's poses start a new row of slots, so that vector loops have no remainders.
 pub const row_size = 32
@@ -91,13 +97,13 @@ fn shortest_arc(runs: [Run]) -> (Size, Size)? {
 }
 
 // Visits each run whose poses have a line of beams along the axis, once for each such line.
-pub inline fn Batch.each_run(self, fan: Fan, axis: Size, visit: fn(Run, Line)) {
+pub inline fn Batch.each_run(self, fan: Fan, axis: Size, visit: fn(Run, Int)) {
   count = @runs.size
   var offset = wrap_heading(axis - @last_heading, count), left = @arc_size
   while left > 0 {
     end = min(offset + left, count)
-    for line in fan.lines[fan.starts[offset]..fan.starts[end]] {
-      heading = axis - line.offset
+    for line in fan.starts[offset]..fan.starts[end] {
+      heading = axis - fan.lines[line].offset
       run = @runs[heading + (count & (heading >> 63))]
       if run.from < run.to { visit(run, line) }
     }

@@ -42,6 +42,10 @@ pub type Fan {
   pub readonly starts: List<Size>,
   // The lines are all a multiple of this many headings apart.
   spacing: Size,
+  // All distances from this one up have the same errors.
+  pub readonly longest_range: u32,
+  // No pose can score more.
+  pub readonly worst_score: i128,
 }
 
 pub fn Fan.of(scan: [Beam], sensor: Sensor, heading_count: Size) -> Fan {
@@ -64,6 +68,7 @@ pub fn Fan.of(scan: [Beam], sensor: Sensor, heading_count: Size) -> Fan {
   starts[heading_count] = 2 * total
 
   var lines = List.filled(2 * total, Line { offset: 0, ahead: Reading {}, behind: Reading {} })
+  var longest_range: u32 = 0, worst_score: i128 = 0
   for at, offset in offsets {
     counts[offset] -= 1
     opposite = if offset < half { offset + half } else { offset - half }
@@ -71,9 +76,16 @@ pub fn Fan.of(scan: [Beam], sensor: Sensor, heading_count: Size) -> Fan {
     reading = Reading.of(scan[at], sensor)
     (lines[own].offset, lines[own].ahead) = (offset, reading)
     (lines[other].offset, lines[other].behind) = (opposite, reading)
+    longest_range = max(longest_range, reading.high)
+    worst_score += max(reading.squared_error(reading.low), reading.squared_error(reading.high))
   }
 
-  Fan { lines, starts, spacing }
+  Fan { lines, starts, spacing, longest_range, worst_score }
+}
+
+// Returns how many searches so many poses need along the average axis.
+pub fn Fan.searches_per_axis(self, pose_count: Size) -> Int {
+  pose_count * @lines.size / (@starts.size - 1)
 }
 
 // Lists every axis, with those that serve the same poses next to each other. If beams are three

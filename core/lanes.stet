@@ -4,7 +4,7 @@
 import hint
 import masks
 
-part searches
+part patch, searches
 
 import cpu/simd512
 
@@ -72,6 +72,7 @@ pub type Lanes {
   lane_count: Count,
   position_count: Count,
 }
+  tested claim @is_packed()
 
 // These are Ints because the processor can use those straight from memory.
 pub type Count = Int where 0 <= it < 1 << 32
@@ -159,13 +160,13 @@ inline fn Lanes.find(self, place: Place) -> Gap {
   (record, member) = (place.lane / bundle_size * @record_size, place.lane % bundle_size)
   at = @directory[record + 1 + (place.position >> @block_shift)] + member * @directory[record]
   key = key_of(u32(place.position))
-  find_in_window(@gaps, at, key) else @search(record, member, key)
+  @gaps[index_in_window(@gaps, at, key) else @search(record, member, key)]
 }
 
 // A gap is greater than a position's key if it stops past the position.
 inline fn key_of(position: u32) -> u32 { (position <<% 16) | 0xffff }
 
-inline fn find_in_window(gaps: [Gap], at: Int, key: u32) -> Gap? {
+inline fn index_in_window(gaps: [Gap], at: Int, key: u32) -> Int? {
   simd512.enable()
   near = gaps[at..at + window]
   stop_later = masks.bitmask_x16(k => near[k] > key)
@@ -174,15 +175,15 @@ inline fn find_in_window(gaps: [Gap], at: Int, key: u32) -> Gap? {
     return none
   }
 
-  near[masks.first_set_bit(stop_later)]
+  at + masks.first_set_bit(stop_later)
 }
 
 // The binary search, for a block that has more gaps than a window holds.
-fn Lanes.search(self, record: Count, member: Count, key: u32) -> Gap {
+fn Lanes.search(self, record: Count, member: Count, key: u32) -> Int {
   hint.no_inline()
   length = Int(@directory[record])
-  lane = @gaps[@directory[record + 1] + member * length..][..length]
-  lane[lane.partition_point(gap => gap <= key)]
+  first = @directory[record + 1] + member * length
+  first + @gaps[first..][..length].partition_point(gap => gap <= key)
 }
 
 // The claims above are written in terms of these definitions, which are never compiled.
@@ -209,6 +210,42 @@ pub spec fn Lanes.lane(self, lane: Int) -> [Gap] {
   length = Int(@directory[lane / bundle_size * @record_size])
   first = @directory[lane / bundle_size * @record_size + 1] + lane % bundle_size * length
   @gaps[first..first + length]
+}
+
+// Every lane is in order, and no search in it begins past the gap that it's looking for.
+spec fn Lanes.is_packed(self) -> Bool {
+  @position_count <= open_stop
+    and @record_size > max(@position_count.ceil_div(1 << @block_shift), 1)
+    and @directory.size == @lane_count.ceil_div(bundle_size) * @record_size
+    and every lane in 0..@lane_count { @has_packed(lane) }
+}
+
+spec fn Lanes.has_packed(self, lane: Int) -> Bool {
+  record = @directory[lane / bundle_size * @record_size..][..@record_size]
+  (length, first) = (Int(record[0]), Int(record[1]))
+  first + (lane % bundle_size + 1) * length + window <= @gaps.size
+    and is_lane(@lane(lane))
+    and every block in 0..@record_size - 1 {
+      may_skip(@lane(lane), record[1 + block] - first, block << @block_shift)
+    }
+}
+
+spec fn may_skip(gaps: [Gap], skip: Int, position: Int) -> Bool {
+  0 <= skip < gaps.size and (skip == 0 or stop_of(gaps[skip - 1]) <= position)
+}
+
+// The gaps have walls between them and open ends, and then may come padding.
+spec fn is_lane(gaps: [Gap]) -> Bool {
+  gaps.size > 0
+    and start_of(gaps[0]) == open_start
+    and stop_of(gaps[gaps.size - 1]) == open_stop
+    and every at in 1..gaps.size {
+      if stop_of(gaps[at - 1]) == open_stop {
+        gaps[at] == padding
+      } else {
+        stop_of(gaps[at - 1]) < start_of(gaps[at]) < stop_of(gaps[at])
+      }
+    }
 }
 
 spec fn is_free(gaps: [Gap], position: Int) -> Bool {

@@ -7,7 +7,7 @@ import parallel
 import cpu/simd512
 
 import ./batch { Batch, Run }
-import ./fan { Fan, Line }
+import ./fan { Fan }
 import ./lanes { Lanes, Searches, vector_size }
 import ./table { View }
 
@@ -38,7 +38,7 @@ pub fn score_scattered(views: [View], batch: Batch, fan: Fan) -> List<Int?> {
 
 // A line of beams from a run's poses, whose searches start at `first` among those that are saved
 // up.
-data Pending { run: Run, line: Line, first: Size }
+data Pending { run: Run, line: Size, first: Size }
 
 type Job { totals: List<Int>, searches: Searches, pending: List<Pending> = [] }
 
@@ -55,12 +55,12 @@ simd fn totals_along(axes: [Size], views: [View], batch: Batch, fan: Fan) -> Lis
         return
       }
 
-      if job.searches.size >= enough_searches { job.finish(view.lanes, next.lanes) }
+      if job.searches.size >= enough_searches { job.finish(fan, view.lanes, next.lanes) }
       job.pending.push(Pending { run, line, first: job.searches.size })
       job.add_searches(view, batch, run)
     })
 
-    job.finish(view.lanes, next.lanes)
+    job.finish(fan, view.lanes, next.lanes)
   }
 
   job.totals
@@ -73,10 +73,10 @@ inline fn Job.add_searches(edit self, view: View, batch: Batch, run: Run) {
   @searches.add(view.lanes, run.size(), k => axis.locate(xs[k], ys[k]))
 }
 
-inline fn Job.finish(edit self, lanes: Lanes, next: Lanes) {
+inline fn Job.finish(edit self, fan: Fan, lanes: Lanes, next: Lanes) {
   @searches.run(lanes, next)
   for it in @pending {
-    (ahead, behind) = (it.line.ahead, it.line.behind)
+    (ahead, behind) = (fan.lines[it.line].ahead, fan.lines[it.line].behind)
     edit totals = @totals[it.run.from..][..it.run.size().round_up(vector_size)]
     @searches.each_sight(it.first, totals.size, (k, sight) => {
       totals[k] += Int(ahead.squared_error(sight.ahead)) + behind.squared_error(sight.behind)

@@ -20,5 +20,12 @@ pub fn Table.score(self, poses: [Pose], scan: [Beam], sensor: Sensor) -> List<In
 fn Table.score_batch(self, poses: [Pose], fan: Fan) -> List<Int?> {
   batch = Batch.of(poses, @extent.width, @extent.height, @heading_count())
     else return List<Int?>.filled(poses.size, none)
-  score_scattered(@views, batch, fan)
+  lane_width = @views[0].axis.lane_width
+  if cloud.longest_diagonal(fan, lane_width) is some(longest)
+      and batch.bounds.diagonal() <= longest
+      and cloud.is_worthwhile(poses.size, fan) {
+    cloud.score_cloud(@views, lane_width, batch, fan)
+  } else {
+    score_scattered(@views, batch, fan)
+  }
 }

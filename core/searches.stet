@@ -90,8 +90,8 @@ pub simd fn Searches.run(edit self, lanes: Lanes, next: Lanes) {
   pace = if upcoming.is_empty() { 0 } else { 3 }
   for k in 0..found.size {
     upcoming.prefetch(k * pace)
-    found[k] =
-      find_in_window(gaps, found[k], keys[k]) else lanes.search(records[k], members[k], keys[k])
+    at = index_in_window(gaps, found[k], keys[k]) else lanes.search(records[k], members[k], keys[k])
+    found[k] = gaps[at]
   }
 
   @fetched += found.size * pace

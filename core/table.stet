@@ -7,6 +7,7 @@ import parallel
 
 import ./axis { Axis, Extent, Length, max_diagonal }
 import ./batch { Batch, Pose }
+import ./cloud
 import ./fan { Beam, Fan, Sensor }
 import ./grid { Grid, edges_of }
 import ./lanes { Lanes }

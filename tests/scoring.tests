@@ -1,7 +1,7 @@
 import random
 import walls { Beam, Grid, Options, Pose, Sensor, Table }
 
-import ./plain { any_world }
+import ./plain { World, any_world }
 
 // The plain version: one query for each beam.
 fn plain_score(table: Table, pose: Pose, scan: [Beam], sensor: Sensor) -> Int? {
@@ -127,4 +127,67 @@ test "so are poses whose headings lie on any arc, with beams at any spacing" (se
 
   sensor = Sensor { max_range: 50, max_error: 30 }
   expect_plain_scores(Table.new(world.grid, world.options), poses, scan, sensor)
+}
+
+// Returns poses in a square around a place, some of which may be off the map.
+fn cloud_around(
+  center: Pose,
+  reach: Int,
+  turn: Int,
+  count: Size,
+  edit rng: random.Rng,
+) -> List<Pose> {
+  List.filled_by(count, _ => {
+    Pose {
+      x: center.x + rng.between(-reach, reach),
+      y: center.y + rng.between(-reach, reach),
+      heading: center.heading + rng.between(-turn, turn),
+    }
+  })
+}
+
+fn any_scan(count: Size, longest: Int, edit rng: random.Rng) -> List<Beam> {
+  List.filled_by(count, _ => {
+    Beam {
+      offset: rng.between(-50, 50),
+      range: if rng.chance(0.2) { none } else { u32(rng.below(longest)) },
+    }
+  })
+}
+
+test "so are clouds of poses, from a point to over 64 lanes wide, among few walls or many" (
+  seed: u32,
+) {
+  var rng = random.new(seed)
+  density = rng.choice([0.0, 0.01, 0.1, 0.4]) else 0.0
+  grid = Grid.filled_by(60, 50, (_, _) => rng.chance(density))
+  options = Options {
+    cell_size: 1 + rng.below(6),
+    heading_count: rng.choice([2, 8, 12, 26]) else 2,
+    lane_width: 1 + rng.below(5),
+  }
+
+  center = World { grid, options }.any_pose(edit rng)
+  reach = rng.below(25 * (options.lane_width else 1))
+  poses = cloud_around(center, reach, rng.below(15), 200, edit rng)
+  sensor = Sensor { max_range: u32(rng.below(300)), max_error: u16(rng.below(300)) }
+  expect_plain_scores(Table.new(grid, options), poses, any_scan(12, 200, edit rng), sensor)
+}
+
+test "so are clouds on the largest map, with sensors on both sides of what fits in 16 bits" {
+  max_range = each(20_000, 32_000, 32_700, 32_768, 65_535, 100_000)
+  var rng = random.new(max_range)
+  grid = Grid.filled_by(16, 12, (_, _) => rng.chance(0.06))
+  options = Options { cell_size: 3275, heading_count: 12, lane_width: each(40, 500, 9000) }
+  table = Table.new(grid, options)
+  for _ in 0..12 {
+    center = World { grid, options }.any_pose(edit rng)
+    poses = cloud_around(center, rng.below(rng.choice([40, 600, 9000]) else 1), 6, 160, edit rng)
+    sensor = Sensor {
+      max_range: u32(max_range),
+      max_error: u16(rng.choice([100, 20_000, 65_535]) else 0),
+    }
+
+    expect_plain_scores(table, poses, any_scan(6, 40_000, edit rng), sensor)
+  }
 }

@@ -1,0 +1,239 @@
+// Scores poses that are close together, as they are once the robot knows roughly where it is.
+//
+// Along any axis, such a cloud covers only a few dozen lanes, and few walls. So each of those lanes
+// is searched once, and the poses then look up their gaps in registers, a row of 32 at a time.
+
+import parallel
+import cpu/simd512
+
+import ./axis { Frame, Length, Projection }
+import ./batch { Batch, row_size }
+import ./fan { Fan, Line }
+import ./lanes { Patch, middle }
+import ./table { View }
+
+// A patch has to fit in one register or two.
+const narrow_patch = 32
+const wide_patch = 64
+
+// The views are shared among this many jobs, each with rows of its own.
+const job_count = 4
+
+// Returns the longest diagonal that a cloud may have, or none if the scan doesn't suit 16-bit
+// arithmetic.
+pub fn longest_diagonal(fan: Fan, lane_width: Length) -> Int? {
+  if fan.worst_score > u32.max_value() { return none }
+
+  // Every wall in range has to fit in a patch's positions, and a frame divides only 15 bits.
+  in_range = 2 * (middle - 3 - Int(fan.longest_range))
+  Size.of(min(diagonal_within(wide_patch, lane_width), min(in_range, 0x7ffc - lane_width)))
+}
+
+// The first lane may hold just one point of the cloud, and rounding may add a unit.
+fn diagonal_within(lane_count: Int, lane_width: Length) -> Int { (lane_count - 1) * lane_width - 1 }
+
+// Cutting a patch costs about as much as a search for each of its lanes.
+pub fn is_worthwhile(pose_count: Size, fan: Fan) -> Bool {
+  fan.searches_per_axis(pose_count) >= wide_patch
+}
+
+// The diagonal of the batch's bounds can't be over longest_diagonal.
+pub fn score_cloud(views: [View], lane_width: Length, batch: Batch, fan: Fan) -> List<Int?> {
+  is_narrow = batch.bounds.diagonal() <= diagonal_within(narrow_patch, lane_width)
+  axes = fan.axes()
+  bands = fan.lines.map(line => Band.of(line))
+  var parts = parallel.filled_by(job_count, job => {
+    share = axes[job * axes.size / job_count..(job + 1) * axes.size / job_count]
+    if is_narrow {
+      totals_along<narrow_patch>(share, views, batch, fan, bands)
+    } else {
+      totals_along<wide_patch>(share, views, batch, fan, bands)
+    }
+  })
+
+  var totals = parts.swap_remove(0)
+  for part in parts { add_totals(edit totals, part) }
+
+  batch.scores(slot => Int(totals[slot]))
+}
+
+// No total passes the fan's worst score, which fits, so neither this sum nor a row's wraps.
+simd fn add_totals(edit totals: [u32], part: [u32]) {
+  require part.size == totals.size
+
+  for slot in 0..totals.size { totals[slot] +%= part[slot] }
+}
+
+// A row of 16-bit numbers, one for each pose.
+type Words = [u16; row_size]
+
+data Row {
+  // Each pose's x and y from the top left of the cloud, side by side.
+  offsets: [[i16; row_size]; 2],
+  // The whole part of each pose's projections, which is the same for many axes.
+  along: Words = [0; row_size],
+  across: Words = [0; row_size],
+  // These are in the order that `interleave` leaves.
+  totals: [[u32; row_size / 2]; 2] = [[0; row_size / 2]; 2],
+}
+
+// A line's two readings, with the one ahead in the low half of each field.
+data Band { range: u32, low: u32, high: u32 }
+
+fn Band.of(line: Line) -> Band {
+  Band {
+    range: line.ahead.range | (line.behind.range << 16),
+    low: line.ahead.low | (line.behind.low << 16),
+    high: line.ahead.high | (line.behind.high << 16),
+  }
+}
+
+simd fn totals_along<n>(
+  axes: [Size],
+  views: [View],
+  batch: Batch,
+  fan: Fan,
+  bands: [Band],
+) -> List<u32> {
+  simd512.enable()
+  frames = axes.map(axis => views[axis].axis.frame(batch.bounds))
+  var rows = List.filled_by(batch.xs.size / row_size, at => Row.of(batch, at))
+  var patch = Patch<n>.new()
+  if axes.first() is some(axis) { patch.aim(views[axis].lanes, frames[0].low, frames[0].high) }
+
+  for turn, axis in axes {
+    frame = copy frames[turn]
+    patch.cut(views[axis].lanes, frame.low, frame.high)
+    if frames.get(turn + 1) is some(next) {
+      patch.aim(views[axes[turn + 1]].lanes, next.low, next.high)
+    }
+
+    if turn == 0 or not frame.has_same_wholes(frames[turn - 1]) {
+      for at, edit row in rows { row.project_wholes(batch, at, frame) }
+    }
+
+    batch.each_run(fan, axis, (run, line) => {
+      band = copy bands[line]
+      for edit row in rows[run.from / row_size..Int(run.to).ceil_div(row_size)] {
+        (lanes, positions) = row.locate(frame)
+        (ahead, behind) = patch.look(lanes, positions)
+        row.add_errors(ahead, behind, band)
+      }
+    })
+  }
+
+  var totals = List<u32>()
+  totals.reserve(batch.xs.size)
+  for row in rows {
+    var ordered = [u32(0); row_size]
+    for k in 0..row_size { ordered[k] = row.totals[k / 4 % 2][k / 8 * 4 + k % 4] }
+    totals.extend(ordered)
+  }
+
+  totals
+}
+
+inline fn offsets_of(batch: Batch, at: Size) -> (Words, Words) {
+  (xs, ys) = (batch.xs.chunk(at, row_size), batch.ys.chunk(at, row_size))
+  var right = [u16(0); row_size], down = [u16(0); row_size]
+  for k in 0..row_size {
+    (right[k], down[k]) = (xs[k] -% u16(batch.bounds.left), ys[k] -% u16(batch.bounds.top))
+  }
+
+  (right, down)
+}
+
+inline fn Row.of(batch: Batch, at: Size) -> Row {
+  (xs, ys) = offsets_of(batch, at)
+  var offsets = [[i16(0); row_size]; 2]
+  for half in 0..2 {
+    for k in 0..row_size / 2 {
+      offsets[half][2 * k] = i16.wrap(xs[half * row_size / 2 + k])
+      offsets[half][2 * k + 1] = i16.wrap(ys[half * row_size / 2 + k])
+    }
+  }
+
+  Row { offsets }
+}
+
+inline fn Row.project_wholes(edit self, batch: Batch, at: Size, frame: Frame) {
+  (xs, ys) = offsets_of(batch, at)
+  for k in 0..row_size {
+    @along[k] = xs[k] *% frame.along.wholes.0 +% ys[k] *% frame.along.wholes.1
+    @across[k] = xs[k] *% frame.across.wholes.0 +% ys[k] *% frame.across.wholes.1
+  }
+}
+
+// Returns each pose's lane and position in the frame's patch.
+inline fn Row.locate(self, frame: Frame) -> (Words, Words) {
+  offsets = @offsets
+  var lanes = project(offsets, frame.across, @across)
+  for k in 0..row_size {
+    lanes[k] = u16((u32(lanes[k]) * frame.lane_factor) >> 16) >> frame.lane_shift
+  }
+
+  (lanes, project(offsets, frame.along, @along))
+}
+
+// The terms may be negative, but the result fits in 16 bits, so wrapping leaves it exact.
+inline fn project(offsets: [[i16; row_size]; 2], projection: Projection, wholes: Words) -> Words {
+  var steps = [i16(0); row_size], sums = [u32(0); row_size], units = [u16(0); row_size]
+  for k in 0..row_size / 2 { (steps[2 * k], steps[2 * k + 1]) = projection.fractions }
+  for half in 0..2 {
+    products = multiply_pairs(offsets[half], steps)
+    for k in 0..row_size / 2 {
+      sums[half * row_size / 2 + k] = products[k] +% projection.origin
+    }
+  }
+
+  for k in 0..row_size { units[k] = u16(sums[k] >> 16) +% wholes[k] }
+  units
+}
+
+inline fn Row.add_errors(edit self, ahead: Words, behind: Words, band: Band) {
+  (range, low, high) = (repeat(band.range), repeat(band.low), repeat(band.high))
+  for half in 0..2 {
+    distances = interleave(ahead, behind, half)
+    var errors = [i16(0); row_size]
+    for k in 0..row_size {
+      errors[k] = i16.wrap(min(max(distances[k], low[k]), high[k]) -% range[k])
+    }
+
+    squares = multiply_pairs(errors, errors)
+    for k in 0..row_size / 2 { @totals[half][k] +%= squares[k] }
+  }
+}
+
+// Each of the helpers below is written to be one instruction.
+
+// Alternates the two halves of a number.
+inline fn repeat(pair: u32) -> Words {
+  pairs = [pair; row_size / 2]
+  var words = [u16(0); row_size]
+  for k in 0..row_size / 2 {
+    (words[2 * k], words[2 * k + 1]) = (u16.wrap(pairs[k]), u16(pairs[k] >> 16))
+  }
+
+  words
+}
+
+// Pairs up the first or the last four of every eight items.
+inline fn interleave(a: Words, b: Words, half: Size) -> Words {
+  var both = [u16(0); row_size]
+  for k in 0..row_size / 2 {
+    from = k / 4 * 8 + 4 * half + k % 4
+    (both[2 * k], both[2 * k + 1]) = (a[from], b[from])
+  }
+
+  both
+}
+
+// Multiplies item by item, and adds up each pair of products.
+inline fn multiply_pairs(a: [i16; row_size], b: [i16; row_size]) -> [u32; row_size / 2] {
+  var sums = [u32(0); row_size / 2]
+  for k in 0..row_size / 2 {
+    sums[k] = u32.wrap(i32(a[2 * k]) * i32(b[2 * k]) +% i32(a[2 * k + 1]) * i32(b[2 * k + 1]))
+  }
+
+  sums
+}
