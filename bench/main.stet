@@ -40,6 +40,10 @@ fn march(grid: Grid, pose: Pose) -> Int? {
   none
 }
 
+fn spread(deviation: Int, edit rng: random.Rng) -> Int {
+  (rng.normal() * F64(deviation)).to_int_clamped(-1000, 1000)
+}
+
 fn as_input(poses: [Pose], readings_each: Size) -> timing.Inputs<List<Pose>> {
   timing.inputs_with_size([copy poses], "readings", batch => batch.size * readings_each)
 }
@@ -71,6 +75,17 @@ fn main() -> u8 {
     Pose { x: units / 3 + rng.below(100), y: units / 2 + rng.below(100), heading: rng.below(20) }
   })
 
+  // And this is how they look on the way there: bell curves around three places, and some strays.
+  mixed = List.filled_by(100_000, at => {
+    if rng.chance(0.05) { return scattered[at] }
+    middle = scattered[rng.below(3)]
+    Pose {
+      x: middle.x + spread(30, edit rng),
+      y: middle.y + spread(30, edit rng),
+      heading: middle.heading + spread(5, edit rng),
+    }
+  })
+
   full_turn = List.filled_by(90, i => Beam { offset: 4 * i, range: u32(rng.below(500)) })
   half_turn = List.filled_by(90, i => Beam { offset: 2 * i - 90, range: u32(rng.below(500)) })
 
@@ -78,8 +93,12 @@ fn main() -> u8 {
   batches = [
     ("100,000 scattered", as_input(scattered, 90)),
     ("100,000 clustered", as_input(clustered, 90)),
+    ("100,000 mixed", as_input(mixed, 90)),
     ("2,000 scattered", as_input(scattered[..2000], 90)),
     ("2,000 clustered", as_input(clustered[..2000], 90)),
+    ("2,000 mixed", as_input(mixed[..2000], 90)),
+    ("100 clustered", as_input(clustered[..100], 90)),
+    ("1 pose", as_input(scattered[..1], 90)),
   ]
 
   report = timing.run(timing.Options { rounds: 10 }, (edit bench) => {

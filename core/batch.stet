@@ -10,6 +10,14 @@ pub data Pose { x: Int, y: Int, heading: Int }
 // The unit squares from (left, top) to (right, bottom), including both.
 pub data Area { left: Int, top: Int, right: Int, bottom: Int }
 
+pub fn Area.around(x: Int, y: Int, reach: Int) -> Area {
+  Area { left: x - reach, top: y - reach, right: x + reach, bottom: y + reach }
+}
+
+pub fn Area.has(self, pose: Pose) -> Bool {
+  (@left <= pose.x) & (pose.x <= @right) & (@top <= pose.y) & (pose.y <= @bottom)
+}
+
 // Returns the distance between the middles of opposite corners, or up to one unit more.
 pub fn Area.diagonal(self) -> Int {
   (width, height) = (@right - @left, @bottom - @top)
@@ -95,6 +103,9 @@ fn shortest_arc(runs: [Run]) -> (Size, Size)? {
 
   (last.floor_mod(runs.size), runs.size - widest + 1)
 }
+
+// Returns how many poses it was made from.
+pub fn Batch.size(self) -> Size { @slots.size }
 
 // Visits each run whose poses have a line of beams along the axis, once for each such line.
 pub inline fn Batch.each_run(self, fan: Fan, axis: Size, visit: fn(Run, Int)) {

@@ -37,7 +37,13 @@ pub fn is_worthwhile(pose_count: Size, fan: Fan) -> Bool {
   fan.searches_per_axis(pose_count) >= wide_patch
 }
 
-// The diagonal of the batch's bounds can't be over longest_diagonal.
+pub fn suits(batch: Batch, fan: Fan, lane_width: Length) -> Bool {
+  is_worthwhile(batch.size(), fan)
+    and longest_diagonal(fan, lane_width) is some(longest)
+    and batch.bounds.diagonal() <= longest
+}
+
+// Only call this if `suits` says so.
 pub fn score_cloud(views: [View], lane_width: Length, batch: Batch, fan: Fan) -> List<Int?> {
   is_narrow = batch.bounds.diagonal() <= diagonal_within(narrow_patch, lane_width)
   axes = fan.axes()

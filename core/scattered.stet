@@ -11,14 +11,18 @@ import ./fan { Fan }
 import ./lanes { Lanes, Searches, vector_size }
 import ./table { View }
 
-// The views are shared among this many jobs, each with totals of its own.
-const job_count = 8
+// The views are shared among jobs, each with totals of its own. A job needs a few dozen
+// microseconds of searches to be worth starting.
+const most_jobs = 8
+const searches_per_job = 4000
 
 // Searches are saved up until there are this many, so that short runs can wait for memory together.
 const enough_searches = 100
 
 pub fn score_scattered(views: [View], batch: Batch, fan: Fan) -> List<Int?> {
   axes = fan.axes()
+  job_count =
+    (fan.searches_per_axis(batch.size()) * axes.size / searches_per_job).clamp(1, most_jobs)
   var parts = parallel.filled_by(job_count, job => {
     totals_along(
       axes[job * axes.size / job_count..(job + 1) * axes.size / job_count],

@@ -6,7 +6,7 @@ import math { tau }
 import parallel
 
 import ./axis { Axis, Extent, Length, max_diagonal }
-import ./batch { Batch, Pose }
+import ./batch { Area, Batch, Pose }
 import ./cloud
 import ./fan { Beam, Fan, Sensor }
 import ./grid { Grid, edges_of }

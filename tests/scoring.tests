@@ -191,3 +191,21 @@ test "so are clouds on the largest map, with sensors on both sides of what fits 
     expect_plain_scores(table, poses, any_scan(6, 40_000, edit rng), sensor)
   }
 }
+
+test "so are several clouds, mixed up with strays and with poses that are off the map" (seed: u32) {
+  var rng = random.new(seed)
+  grid = Grid.filled_by(120, 100, (_, _) => rng.chance(0.02))
+  world = World { grid, options: Options { cell_size: 3, heading_count: 8, lane_width: 1 } }
+  var poses = List.filled_by(rng.below(100), _ => world.any_pose(edit rng))
+  poses.push(Pose { x: Int.max_value(), y: Int.min_value(), heading: 0 })
+  for _ in 0..rng.below(5) {
+    poses.append(cloud_around(world.any_pose(edit rng), rng.below(40), 4, rng.below(200), edit rng))
+  }
+
+  if rng.chance(0.5) { rng.shuffle(edit poses) }
+  table = Table.new(grid, world.options)
+  expect_plain_scores(table, poses, any_scan(6, 100, edit rng), Sensor {
+    max_range: 90,
+    max_error: 60,
+  })
+}
