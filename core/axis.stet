@@ -4,12 +4,14 @@
 // one unit long. The cuts are counted from the map's origin. A position is blocked if any of its
 // area is wall. Once the direction has been rounded, all of the arithmetic is exact.
 
+part projecting
+
 import math { tau }
-import sorted/numbers
 
 import ./batch { Area }
-import ./grid { Edge }
-import ./lanes { Place, Position, Span, middle }
+import ./grid { Direction, Edge, Outline }
+import ./lanes { Place, middle }
+import ./spans { Position, Span, Spans }
 
 // Positions have 16 bits, and rounding can make a lane a few units longer than the diagonal.
 pub const max_diagonal = 65_500
@@ -45,7 +47,8 @@ pub type Axis {
 }
 
 // A point in fixed-point units along the lanes and across them.
-data Projected { along: Int, across: Int }
+data Projected { along: Fixed, across: Fixed }
+type Fixed = Int where -(1 << 35) < it < 1 << 35
 
 pub fn Axis.new(heading: Size, heading_count: Size, extent: Extent, lane_width: Length) -> Axis {
   require heading < heading_count
@@ -92,7 +95,7 @@ fn to_component(ratio: F64) -> Component {
   (ratio * F64(one)).round().to_int(-one, one) else panic("a sine or cosine is within -1..=1")
 }
 
-fn Axis.project(self, x: Coordinate, y: Coordinate) -> Projected {
+inline fn Axis.project(self, x: Coordinate, y: Coordinate) -> Projected {
   Projected {
     along: x * @cos + y * @sin + @shift.along,
     across: y * @cos - x * @sin + @shift.across,
@@ -104,9 +107,11 @@ fn Axis.project(self, x: Coordinate, y: Coordinate) -> Projected {
 pub inline fn Axis.locate(self, x: u64, y: u64) -> Place {
   // The terms may be negative, but each half's sum fits in it, so wrapping leaves both exact.
   point = @origin +% x *% @x_step +% y *% @y_step
-  lane = (((point >> (32 + fraction_bits)) +% @margin) *% @lane_factor) >> 33
+  lane = @lane_at((point >> (32 + fraction_bits)) +% @margin)
   Place { lane: Int(lane), position: u16.wrap(point >> fraction_bits) }
 }
+
+inline fn Axis.lane_at(self, units_across: u64) -> u64 { (units_across *% @lane_factor) >> 33 }
 
 // How to locate the points of a small area with 16-bit arithmetic, from their offsets to its top
 // left.
@@ -163,72 +168,4 @@ pub inline fn Axis.frame(self, area: Area) -> Frame {
     lane_factor: u16(((one << lane_shift) - 1) / @lane_width),
     lane_shift,
   }
-}
-
-// Returns each lane's blocked spans, sorted by their starts. They may overlap.
-pub fn Axis.spans(self, edges: [Edge], cell_size: Length) -> List<List<Span>> {
-  var marks = Marks {}
-  for edge in edges {
-    from = @project(edge.from.column * cell_size, edge.from.row * cell_size)
-    to = @project(edge.to.column * cell_size, edge.to.row * cell_size)
-    @mark_edge(edit marks, from, to, edge.length() * cell_size)
-  }
-
-  marks.pair_up(@lane_count)
-}
-
-// A position is blocked if the lane's low side is in a wall there, or if an edge with the wall on
-// its high side lies within the lane there. The first gives a span from each edge that enters a
-// wall across the low side to the next that leaves it, stretched to take in all that the lane holds
-// of both edges. The second only adds something in the lane where an edge has its low end.
-fn Axis.mark_edge(self, edit marks: Marks, from: Projected, to: Projected, length: Length) {
-  lane_size = @lane_width * one
-  is_entering = to.across < from.across
-  (low, high) = if is_entering { (to, from) } else { (from, to) }
-
-  // The edge's slope, for one unit of its length. An edge that's parallel to the lanes has none,
-  // but it lies within one lane, so any divisor will do.
-  run = (high.along - low.along) / length
-  rise = max((high.across - low.across) / length, 1)
-
-  for lane in low.across / lane_size..high.across.ceil_div(lane_size) {
-    side = lane * lane_size
-
-    // These are where the lane's part of the edge ends, multiplied by rise to keep them whole.
-    near = low.along * rise + max(side - low.across, 0) * run
-    far = if side + lane_size < high.across {
-      low.along * rise + (side + lane_size - low.across) * run
-    } else {
-      high.along * rise
-    }
-
-    crosses_side = low.across <= side
-    if not crosses_side and to.along <= from.along { continue }
-    if is_entering or not crosses_side {
-      marks.starts.push(mark(lane, min(near, far) / (rise * one)))
-    }
-
-    if not is_entering or not crosses_side {
-      marks.ends.push(mark(lane, max(near, far).ceil_div(rise * one)))
-    }
-  }
-}
-
-// Where spans start and end. A mark has its lane above its position, so one sort orders all lanes.
-type Marks { starts: List<u32> = [], ends: List<u32> = [] }
-
-fn mark(lane: Size, position: Size) -> u32 { u32((lane << 16) | Position(position)) }
-
-// A position is blocked if more spans have started than ended, so it doesn't matter which end came
-// with which start. Each lane has as many of one as of the other, because outlines are closed.
-fn Marks.pair_up(edit self, lane_count: Size) -> List<List<Span>> {
-  numbers.sort_u32s(edit @starts)
-  numbers.sort_u32s(edit @ends)
-
-  var lanes = List.filled(lane_count, List<Span>())
-  for at, start in @starts {
-    lanes[start >> 16].push(Span { start: u16.wrap(start), end: u16.wrap(@ends[at]) })
-  }
-
-  lanes
 }

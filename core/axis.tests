@@ -1,11 +1,19 @@
-import ./grid { Grid, edges_of }
-import ./lanes { prune }
+import random
+
+import ./grid { Grid, outline_of }
+import ./lanes { Gap, prune, start_of, stop_of }
 
 // Returns each lane's crossings, with cells of ten units and eight headings.
 fn crossings_of(drawing: Str, heading: Size, lane_width: Length) -> List<List<u16>> {
   grid = Grid.from_drawing(drawing)
   extent = Extent { width: grid.width * 10, height: grid.height * 10 }
-  Axis.new(heading, 8, extent, lane_width).spans(edges_of(grid), 10).map(spans => prune(spans))
+  spans = Axis.new(heading, 8, extent, lane_width).spans(outline_of(grid), 10)
+  List.filled_by(spans.lane_count(), lane => {
+    var gaps = List<Gap>.filled(spans.lane(lane).size + 1, 0)
+    count = prune(spans.lane(lane), edit gaps)
+    ends = gaps[..count].flat_map(gap => [start_of(gap), stop_of(gap)].list())
+    copy ends[1..ends.size - 1]
+  })
 }
 
 test "lanes along the grid follow its rows and columns" {
@@ -55,5 +63,71 @@ test "it's exact at the corners of the largest map, where wide lanes reach past 
     for (x, y) in [(0, 0), (46_314, 0), (0, 46_314), (46_314, 46_314)] {
       expect_exact_place(u8(heading), lane_width, u16(x), u16(y))
     }
+  }
+}
+
+// The plain version of Axis.spans, which divides to find each end of each span.
+fn plain_spans(axis: Axis, outline: Outline, cell_size: Int) -> List<(List<Int>, List<Int>)> {
+  var lanes = List.filled(axis.lane_count, (List<Int>(), List<Int>()))
+  lane_size = axis.lane_width * one
+  for way in Direction.all {
+    for edge in outline.edges_going(way) {
+      (x, y, length) = (edge.column * cell_size, edge.row * cell_size, edge.length * cell_size)
+      (from, to) =
+        (axis.project(x, y), axis.project(x + way.columns * length, y + way.rows * length))
+      is_entering = to.across < from.across
+      (low, high) = if is_entering { (to, from) } else { (from, to) }
+      run = (high.along - low.along) / length
+      rise = max((high.across - low.across) / length, 1)
+
+      for lane in low.across / lane_size..high.across.ceil_div(lane_size) {
+        side = lane * lane_size
+        near = low.along * rise + max(side - low.across, 0) * run
+        far = if side + lane_size < high.across {
+          low.along * rise + (side + lane_size - low.across) * run
+        } else {
+          high.along * rise
+        }
+
+        crosses_side = low.across <= side
+        if not crosses_side and to.along <= from.along { continue }
+        if is_entering or not crosses_side { lanes[lane].0.push(min(near, far) / (rise * one)) }
+        if not is_entering or not crosses_side {
+          lanes[lane].1.push(max(near, far).ceil_div(rise * one))
+        }
+      }
+    }
+  }
+
+  lanes.map(((starts, ends)) => (starts.sorted(), ends.sorted()))
+}
+
+test "spans are where dividing puts them, at any scale and angle" (seed: u32) {
+  var rng = random.new(seed)
+  density = rng.float()
+  grid = Grid.filled_by(1 + rng.below(9), 1 + rng.below(9), (_, _) => rng.chance(density))
+  cell_size = Length(rng.choice([1, 2, 5, 77, 4096, 5146]) else 1)
+  lane_width =
+    Length(min(1 + cell_size / 20 + rng.below(rng.choice([3, 40, 70_000]) else 1), max_diagonal))
+  extent = Extent { width: grid.width * cell_size, height: grid.height * cell_size }
+
+  // With so many headings, some have a sine or a cosine of just one 65,536th.
+  count = rng.choice([8, 12, 720, 400_000]) else 2
+  for heading in [
+    0,
+    1,
+    count / 4 - 1,
+    count / 4,
+    count / 4 + 1,
+    count / 2 - 1,
+    rng.below(count / 2),
+  ] {
+    axis = Axis.new(heading, count, extent, lane_width)
+    spans = axis.spans(outline_of(grid), cell_size)
+    fast = List.filled_by(spans.lane_count(), lane => {
+      (spans.lane(lane).map(span => Int(span.start)), spans.lane(lane).map(span => Int(span.end)))
+    })
+
+    expect fast == plain_spans(axis, outline_of(grid), cell_size)
   }
 }

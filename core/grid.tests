@@ -1,5 +1,10 @@
-fn edge(from: (Int, Int), to: (Int, Int)) -> Edge {
-  Edge { from: Corner { column: from.0, row: from.1 }, to: Corner { column: to.0, row: to.1 } }
+// Returns the corners that each edge goes from and to.
+fn edges_of(grid: Grid) -> List<((Int, Int), (Int, Int))> {
+  outline = outline_of(grid)
+  Direction.all.flat_map(way => outline.edges_going(way).map(edge => {
+    (column, row, length) = (Int(edge.column), Int(edge.row), Int(edge.length))
+    ((column, row), (column + way.columns * length, row + way.rows * length))
+  }))
 }
 
 test "a drawing's short lines are free beyond their ends" {
@@ -16,7 +21,7 @@ test "everything outside the grid is free" {
 
 test "a solid block has four edges, and an empty grid has none" {
   expect edges_of(Grid.from_drawing("###\n###"))
-    == [edge((0, 0), (3, 0)), edge((3, 2), (0, 2)), edge((0, 2), (0, 0)), edge((3, 0), (3, 2))]
+    == [((0, 0), (3, 0)), ((3, 0), (3, 2)), ((3, 2), (0, 2)), ((0, 2), (0, 0))]
 
   expect edges_of(Grid.from_drawing(each("", "..\n.."))).is_empty()
 }
@@ -24,9 +29,8 @@ test "a solid block has four edges, and an empty grid has none" {
 // By the shoelace formula, which a missing, repeated or reversed edge would upset.
 test "the edges enclose exactly the area of the walls" (cells: [Bool; 20]) {
   grid = Grid.filled_by(5, 4, (column, row) => cells[row * 5 + column])
-  twice_the_area = edges_of(grid).sum(it => {
-    (it.from.column + 1) * (it.to.row + 1) - (it.to.column + 1) * (it.from.row + 1)
-  })
+  twice_the_area =
+    edges_of(grid).sum(((from, to)) => { (from.0 + 1) * (to.1 + 1) - (to.0 + 1) * (from.1 + 1) })
 
   expect twice_the_area == 2 * cells.count(is_wall => is_wall)
 }

@@ -4,37 +4,11 @@
 import hint
 import masks
 
-part patch, searches
+part packing, patch, searches
 
 import cpu/simd512
 
-pub type Position = u16 where it < 0xffff
-
-// The positions in start..end are blocked.
-pub data Span { start: Position, end: Position }
-
-// Turns spans that are sorted by their starts into crossings, which alternately enter and leave a
-// wall. Where spans touch or overlap, the crossings between them are redundant, and are dropped.
-pub fn prune(spans: [Span]) -> List<u16> {
-  require every i in 1..spans.size { spans[i - 1].start <= spans[i].start }
-  claim are_in_order(result)
-
-  // Exactly the same positions are blocked.
-  claim every position: Int { is_inside(result, position) == is_covered(spans, position) }
-
-  var crossings = List<u16>()
-  for span in spans {
-    if span.start >= span.end { continue }
-    if crossings.last() is some(end) and span.start <= end {
-      crossings[crossings.size - 1] = max(end, span.end)
-    } else {
-      crossings.push(span.start)
-      crossings.push(span.end)
-    }
-  }
-
-  crossings
-}
+import ./spans { Span, Spans }
 
 // The crossings on both sides of a free stretch of a lane. The low half is where a wall ends, and
 // the high half is where the next starts, so gaps compare by where they stop.
@@ -79,59 +53,6 @@ pub type Count = Int where 0 <= it < 1 << 32
 type Shift = Int where 0 <= it <= 16
 
 pub data Place { lane: Count, position: Int where 0 <= it <= 0xffff }
-
-// Prunes each lane's spans, and packs what's left. Only positions below position_count can be
-// looked from.
-pub fn Lanes.of(lanes: [List<Span>], position_count: u16) -> Lanes {
-  tested claim every lane, spans in lanes { has_same_walls(result.lane(lane), spans) }
-
-  pruned = lanes.map(spans => gaps_of(prune(spans)))
-  block_shift = block_shift_for(pruned.map(it => it.size), position_count)
-  block_count = max(Int(position_count).ceil_div(1 << block_shift), 1)
-
-  var gaps = List<Gap>(), directory = List<u32>()
-  for bundle in pruned.chunks(bundle_size) {
-    length = bundle.map(lane => lane.size).max() else 0
-    directory.push(u32(length))
-    for block in 0..block_count {
-      skip = bundle
-          .map(lane => lane.partition_point(gap => stop_of(gap) < block << block_shift))
-          .min()
-        else 0
-      directory.push(u32(gaps.size + skip))
-    }
-
-    for lane in bundle {
-      gaps.extend(lane)
-      gaps.grow_by(length - lane.size, padding)
-    }
-  }
-
-  gaps.grow_by(window, padding)
-  gaps.shrink_to_fit()
-  Lanes {
-    gaps,
-    directory,
-    record_size: 1 + block_count,
-    block_shift,
-    lane_count: lanes.size,
-    position_count,
-  }
-}
-
-fn gaps_of(crossings: [u16]) -> List<Gap> {
-  List.filled_by(crossings.size / 2 + 1, at => {
-    gap_between(crossings.get(2 * at - 1) else open_start, crossings.get(2 * at) else open_stop)
-  })
-}
-
-// Makes the blocks short enough that a typical one fills under half a window. Few searches then
-// need more than one.
-fn block_shift_for(sizes: [Int], position_count: u16) -> Shift {
-  // Long lanes are searched more often than short ones, so they count for more.
-  typical = max(sizes.sum(size => size * size) / max(sizes.sum(), 1), 1)
-  Shift(min((Int(position_count) * (window / 2) / typical / 2).bit_width(), 16))
-}
 
 pub fn Lanes.size_in_bytes(self) -> Int { 4 * (@gaps.size + @directory.size) }
 
@@ -190,17 +111,6 @@ fn Lanes.search(self, record: Count, member: Count, key: u32) -> Int {
 
 pub spec fn is_covered(spans: [Span], position: Int) -> Bool {
   any span in spans { span.start <= position < span.end }
-}
-
-pub spec fn is_inside(crossings: [u16], position: Int) -> Bool {
-  any pair in 0..crossings.size / 2 { crossings[2 * pair] <= position < crossings[2 * pair + 1] }
-}
-
-// They come in pairs, and each is past the ones before it, so none is redundant.
-spec fn are_in_order(crossings: [u16]) -> Bool {
-  crossings.size % 2 == 0 and every j in 0..crossings.size {
-    crossings[j] < 0xffff and every i in 0..j { crossings[i] < crossings[j] }
-  }
 }
 
 // A lane's gaps, with their padding.

@@ -1,7 +1,16 @@
 import random
 
+import ./spans { Position }
+
 fn spans_of(pairs: [(Position, Position)]) -> List<Span> {
   pairs.map(((start, end)) => Span { start, end })
+}
+
+fn crossings_after_pruning(spans: [Span]) -> List<u16> {
+  var gaps = List<Gap>.filled(spans.size + 1, 0)
+  count = prune(spans, edit gaps)
+  ends = gaps[..count].flat_map(gap => [start_of(gap), stop_of(gap)].list())
+  copy ends[1..ends.size - 1]
 }
 
 // The plain version: it walks over the unpruned spans a position at a time.
@@ -24,7 +33,7 @@ fn Lanes.look(self, place: Place) -> Sight {
 }
 
 fn expect_plain_answers(lanes: [List<Span>], positions: [Position]) {
-  packed = Lanes.of(lanes, 1 + (positions.max() else 0))
+  packed = Lanes.of(Spans.of(lanes), 1 + (positions.max() else 0))
   places = List.filled_by(lanes.size * positions.size, k => {
     Place { lane: u16(k % lanes.size), position: positions[k / lanes.size] }
   })
@@ -43,12 +52,12 @@ fn expect_plain_answers(lanes: [List<Span>], positions: [Position]) {
 
 test "pruning drops the crossings of spans that touch, overlap, nest or are empty" {
   spans = spans_of([(1, 3), (3, 5), (4, 9), (5, 6), (10, 10), (11, 12), (20, 15)])
-  expect prune(spans) == [1, 9, 11, 12]
-  expect prune([]).is_empty()
+  expect crossings_after_pruning(spans) == [1, 9, 11, 12]
+  expect crossings_after_pruning([]).is_empty()
 }
 
 test "one search answers for both directions" {
-  lanes = Lanes.of([spans_of([(2, 4), (9, 10)]), []], 13)
+  lanes = Lanes.of(Spans.of([spans_of([(2, 4), (9, 10)]), []]), 13)
   expect lanes.look(Place { lane: 0, position: 0 }) == Sight { ahead: 2, behind: nothing }
   expect lanes.look(Place { lane: 0, position: 3 }) == Sight { ahead: 0, behind: 0 }
   expect lanes.look(Place { lane: 0, position: 4 }) == Sight { ahead: 5, behind: 1 }
@@ -91,4 +100,8 @@ test "so do several bundles of uneven lanes, whose crossings come in clumps" (se
   })
 
   expect_plain_answers(lanes, List.filled_by(8, _ => Position(rng.below(320))))
+}
+
+test "lanes can be packed even if they have no position to look from" {
+  expect Lanes.of(Spans.of([[]]), 0).directory == [1, 0]
 }

@@ -9,7 +9,7 @@ import ./axis { Axis, Extent, Length, max_diagonal }
 import ./batch { Area, Batch, Pose }
 import ./cloud
 import ./fan { Beam, Fan, Sensor }
-import ./grid { Grid, edges_of }
+import ./grid { Grid, outline_of }
 import ./lanes { Lanes }
 import ./scattered { score_scattered }
 
@@ -55,10 +55,10 @@ pub fn Table.new(grid: Grid, options: Options) -> Table fails BuildError {
   if heading_count < 2 or heading_count % 2 != 0 { fail :bad_heading_count }
   extent = extent_of(grid, cell_size) else fail :map_too_large
 
-  edges = edges_of(grid)
+  outline = outline_of(grid)
   views = parallel.filled_by(heading_count / 2, heading => {
     axis = Axis.new(heading, heading_count, extent, lane_width)
-    View { axis, lanes: Lanes.of(axis.spans(edges, cell_size), axis.position_count) }
+    View { axis, lanes: Lanes.of(axis.spans(outline, cell_size), axis.position_count) }
   })
 
   Table { extent, views }
