@@ -130,15 +130,12 @@ pub data Frame {
 
 // The whole units of origin + x * x_step + y * y_step. A step has 18 bits, so it's split into a
 // whole number of units and a signed fraction.
-pub data Projection { origin: u32, wholes: (u16, u16), fractions: (i16, i16) }
+pub data Projection { origin: u32, wholes: (i16, i16), fractions: (i16, i16) }
 
 inline fn Projection.of(origin: u32, x_step: Component, y_step: Component) -> Projection {
   Projection {
     origin,
-    wholes: (
-      u16.wrap((x_step + one / 2) >> fraction_bits),
-      u16.wrap((y_step + one / 2) >> fraction_bits),
-    ),
+    wholes: (i16((x_step + one / 2) >> fraction_bits), i16((y_step + one / 2) >> fraction_bits)),
     fractions: (i16.wrap(x_step), i16.wrap(y_step)),
   }
 }

@@ -1,6 +1,9 @@
 // Guessed poses, sorted by heading. All the poses of one heading look along a given axis with the
 // same beam, so they can be scored side by side.
 
+import cpu/simd512
+
+import ./axis { Coordinate }
 import ./fan { Fan, wrap_heading }
 
 // A place on the map in units, and a heading. Heading 0 points along +x, and a quarter of a turn
@@ -27,15 +30,19 @@ pub fn Area.diagonal(self) -> Int {
 // Each heading's poses start a new row of slots, so that vector loops have no remainders.
 pub const row_size = 32
 
-// The slots from..to hold the poses of one heading. The rest of its last row is padding.
-pub data Run { from: u32, to: u32 }
+// The poses of one heading. They fill these rows, apart from padding at the end of the last.
+pub data Run { first_row: u32, end_row: u32, size: u32 }
 
-pub fn Run.size(self) -> Size { @to - @from }
+pub fn Run.first_slot(self) -> Size { Int(@first_row) * row_size }
+
+// A position on the map, with x in the low half and y in the high.
+pub type Point = u32
+
+pub inline fn point_at(x: Int, y: Int) -> Point { u32.wrap(x) | (u32.wrap(y) <<% 16) }
 
 pub type Batch {
   // The position in each slot. Padding is at the top left of the bounds, and its score is ignored.
-  pub readonly xs: List<u16>,
-  pub readonly ys: List<u16>,
+  pub readonly points: List<Point>,
   // The smallest area that holds the poses.
   pub readonly bounds: Area,
   // A run for each heading.
@@ -43,65 +50,98 @@ pub type Batch {
   // The runs that aren't empty are among arc_size that end at last_heading, and may wrap around.
   last_heading: Size,
   arc_size: Size,
-  // Each pose's slot, or off_map.
+  // Each pose's slot. One that's off the map has a slot past the last point.
   slots: List<u32>,
 }
 
-const off_map = u32.max_value()
-
 // Returns none if no pose is on the map.
-pub fn Batch.of(poses: [Pose], width: Size, height: Size, heading_count: Size) -> Batch? {
-  // For now, `slots` holds headings, and each run's `to` counts its poses.
-  var slots = List<u32>.filled(poses.size, 0)
-  var runs = List.filled(heading_count, Run { from: 0, to: 0 })
-  var bounds = Area { left: width, top: height, right: -1, bottom: -1 }
+pub fn Batch.of(
+  poses: [Pose],
+  width: Coordinate,
+  height: Coordinate,
+  heading_count: Size,
+) -> Batch? {
+  // For now, `slots` holds headings. A pose that's off the map gets one more than the last.
+  var unsorted = List<Point>.filled(poses.size, 0), slots = List<u32>.filled(poses.size, 0)
+  bounds = narrow(poses, width, height, heading_count, edit unsorted, edit slots)
+
+  var counts = List<u32>.filled(heading_count + 1, 0)
+  for heading in slots { counts[heading] += 1 }
+
+  (last_heading, arc_size) = try shortest_arc(counts[..heading_count])
+  var row_count: u32 = 0
+  runs = List.filled_by(heading_count, heading => {
+    (first_row, size) = (row_count, counts[heading])
+    row_count += (size + row_size - 1) / row_size
+    counts[heading] = first_row * row_size
+    Run { first_row, end_row: row_count, size }
+  })
+
+  // The counts have become each heading's next slot.
+  slot_count = row_count * row_size
+  off_map = replace(edit counts[heading_count], slot_count)
+  var points = List.filled(slot_count + off_map, point_at(bounds.left, bounds.top))
+  for at, edit slot in slots {
+    heading = slot
+    slot = counts[heading]
+    (counts[heading], points[slot]) = (slot + 1, unsorted[at])
+  }
+
+  points.truncate(slot_count)
+  Batch { points, bounds, runs, last_heading, arc_size, slots }
+}
+
+// Finds each pose's point and heading, and returns the bounds of those that are on the map.
+simd fn narrow(
+  poses: [Pose],
+  width: Coordinate,
+  height: Coordinate,
+  heading_count: Size,
+  edit points: [Point],
+  edit headings: [u32],
+) -> Area {
+  require points.size == poses.size, headings.size == poses.size
+
+  simd512.enable()
+  (off_map, turn) = (u32(heading_count), u64(heading_count))
+  var left = Int(width), top = Int(height), right = -1, bottom = -1, furthest: u64 = 0
   for at, pose in poses {
-    if u64.wrap(pose.x) >= u64(width) or u64.wrap(pose.y) >= u64(height) {
-      slots[at] = off_map
-      continue
+    is_on_map = (u64.wrap(pose.x) < u64(width)) & (u64.wrap(pose.y) < u64(height))
+    left = min(left, if is_on_map { pose.x } else { width })
+    top = min(top, if is_on_map { pose.y } else { height })
+    right = max(right, if is_on_map { pose.x } else { -1 })
+    bottom = max(bottom, if is_on_map { pose.y } else { -1 })
+
+    // This brings a heading into range if it's within a turn of it.
+    raw = u64.wrap(pose.heading)
+    heading = min(raw, min(raw +% turn, raw -% turn))
+    furthest = max(furthest, heading)
+    points[at] = point_at(pose.x, pose.y)
+    headings[at] = if is_on_map { u32.wrap(heading) } else { off_map }
+  }
+
+  if furthest >= turn {
+    for at, pose in poses {
+      if 0 <= pose.x < width and 0 <= pose.y < height {
+        headings[at] = u32(pose.heading.floor_mod(heading_count))
+      }
     }
-
-    heading = wrap_heading(pose.heading, heading_count)
-    slots[at] = u32(heading)
-    runs[heading].to += 1
-    bounds = Area {
-      left: min(bounds.left, pose.x),
-      top: min(bounds.top, pose.y),
-      right: max(bounds.right, pose.x),
-      bottom: max(bounds.bottom, pose.y),
-    }
   }
 
-  (last_heading, arc_size) = try shortest_arc(runs)
-  var slot_count: u32 = 0
-  for edit run in runs {
-    size = run.to
-    run = Run { from: slot_count, to: slot_count }
-    slot_count += size.round_up(row_size)
-  }
-
-  var xs = List.filled(slot_count, u16(bounds.left)), ys = List.filled(slot_count, u16(bounds.top))
-  for at, pose in poses {
-    if slots[at] == off_map { continue }
-    edit run = runs[slots[at]]
-    (slots[at], xs[run.to], ys[run.to]) = (run.to, u16(pose.x), u16(pose.y))
-    run.to += 1
-  }
-
-  Batch { xs, ys, bounds, runs, last_heading, arc_size, slots }
+  Area { left, top, right, bottom }
 }
 
 // Returns the last heading and the size of the shortest arc that has all the poses.
-fn shortest_arc(runs: [Run]) -> (Size, Size)? {
-  var previous = (try runs.find_last_where(run => run.to > 0)) - runs.size
+fn shortest_arc(counts: [u32]) -> (Size, Size)? {
+  var previous = (try counts.find_last_where(count => count > 0)) - counts.size
   var last = 0, widest = 0
-  for heading, run in runs {
-    if run.to == 0 { continue }
+  for heading, count in counts {
+    if count == 0 { continue }
     if heading - previous > widest { (last, widest) = (previous, heading - previous) }
     previous = heading
   }
 
-  (last.floor_mod(runs.size), runs.size - widest + 1)
+  (last.floor_mod(counts.size), counts.size - widest + 1)
 }
 
 // Returns how many poses it was made from.
@@ -114,9 +154,9 @@ pub inline fn Batch.each_run(self, fan: Fan, axis: Size, visit: fn(Run, Int)) {
   while left > 0 {
     end = min(offset + left, count)
     for line in fan.starts[offset]..fan.starts[end] {
-      heading = axis - fan.lines[line].offset
+      heading = axis - fan.offsets[line]
       run = @runs[heading + (count & (heading >> 63))]
-      if run.from < run.to { visit(run, line) }
+      if run.size > 0 { visit(run, line) }
     }
 
     (offset, left) = (0, left - (end - offset))
@@ -125,5 +165,5 @@ pub inline fn Batch.each_run(self, fan: Fan, axis: Size, visit: fn(Run, Int)) {
 
 // Puts the slots' totals back in the order of the poses.
 pub inline fn Batch.scores(self, total_at: fn(Int) -> Int) -> List<Int?> {
-  @slots.map(slot => if slot == off_map { none } else { total_at(slot) })
+  @slots.map(slot => if slot < @points.size { total_at(slot) } else { none })
 }

@@ -7,7 +7,7 @@ import parallel
 import cpu/simd512
 
 import ./axis { Frame, Length, Projection }
-import ./batch { Batch, row_size }
+import ./batch { Batch, point_at, row_size }
 import ./fan { Fan, Line }
 import ./lanes { Patch, middle }
 import ./table { View }
@@ -103,7 +103,7 @@ simd fn totals_along<n>(
 ) -> List<u32> {
   simd512.enable()
   frames = axes.map(axis => views[axis].axis.frame(batch.bounds))
-  var rows = List.filled_by(batch.xs.size / row_size, at => Row.of(batch, at))
+  var rows = List.filled_by(batch.points.size / row_size, at => Row.of(batch, at))
   var patch = Patch<n>.new()
   if axes.first() is some(axis) { patch.aim(views[axis].lanes, frames[0].low, frames[0].high) }
 
@@ -115,12 +115,12 @@ simd fn totals_along<n>(
     }
 
     if turn == 0 or not frame.has_same_wholes(frames[turn - 1]) {
-      for at, edit row in rows { row.project_wholes(batch, at, frame) }
+      for edit row in rows { row.project_wholes(frame) }
     }
 
     batch.each_run(fan, axis, (run, line) => {
       band = copy bands[line]
-      for edit row in rows[run.from / row_size..Int(run.to).ceil_div(row_size)] {
+      for edit row in rows[run.first_row..run.end_row] {
         (lanes, positions) = row.locate(frame)
         (ahead, behind) = patch.look(lanes, positions)
         row.add_errors(ahead, behind, band)
@@ -129,7 +129,7 @@ simd fn totals_along<n>(
   }
 
   var totals = List<u32>()
-  totals.reserve(batch.xs.size)
+  totals.reserve(batch.points.size)
   for row in rows {
     var ordered = [u32(0); row_size]
     for k in 0..row_size { ordered[k] = row.totals[k / 4 % 2][k / 8 * 4 + k % 4] }
@@ -139,34 +139,26 @@ simd fn totals_along<n>(
   totals
 }
 
-inline fn offsets_of(batch: Batch, at: Size) -> (Words, Words) {
-  (xs, ys) = (batch.xs.chunk(at, row_size), batch.ys.chunk(at, row_size))
-  var right = [u16(0); row_size], down = [u16(0); row_size]
-  for k in 0..row_size {
-    (right[k], down[k]) = (xs[k] -% u16(batch.bounds.left), ys[k] -% u16(batch.bounds.top))
-  }
-
-  (right, down)
-}
-
 inline fn Row.of(batch: Batch, at: Size) -> Row {
-  (xs, ys) = offsets_of(batch, at)
+  (points, corner) =
+    (batch.points.chunk(at, row_size), point_at(batch.bounds.left, batch.bounds.top))
   var offsets = [[i16(0); row_size]; 2]
   for half in 0..2 {
+    var pairs = [u32(0); row_size / 2]
+    for k in 0..row_size / 2 { pairs[k] = points[half * row_size / 2 + k] -% corner }
     for k in 0..row_size / 2 {
-      offsets[half][2 * k] = i16.wrap(xs[half * row_size / 2 + k])
-      offsets[half][2 * k + 1] = i16.wrap(ys[half * row_size / 2 + k])
+      (offsets[half][2 * k], offsets[half][2 * k + 1]) =
+        (i16.wrap(pairs[k]), i16.wrap(pairs[k] >> 16))
     }
   }
 
   Row { offsets }
 }
 
-inline fn Row.project_wholes(edit self, batch: Batch, at: Size, frame: Frame) {
-  (xs, ys) = offsets_of(batch, at)
+inline fn Row.project_wholes(edit self, frame: Frame) {
+  (along, across) = (apply(@offsets, frame.along.wholes), apply(@offsets, frame.across.wholes))
   for k in 0..row_size {
-    @along[k] = xs[k] *% frame.along.wholes.0 +% ys[k] *% frame.along.wholes.1
-    @across[k] = xs[k] *% frame.across.wholes.0 +% ys[k] *% frame.across.wholes.1
+    (@along[k], @across[k]) = (u16.wrap(along[k]), u16.wrap(across[k]))
   }
 }
 
@@ -183,17 +175,26 @@ inline fn Row.locate(self, frame: Frame) -> (Words, Words) {
 
 // The terms may be negative, but the result fits in 16 bits, so wrapping leaves it exact.
 inline fn project(offsets: [[i16; row_size]; 2], projection: Projection, wholes: Words) -> Words {
-  var steps = [i16(0); row_size], sums = [u32(0); row_size], units = [u16(0); row_size]
-  for k in 0..row_size / 2 { (steps[2 * k], steps[2 * k + 1]) = projection.fractions }
-  for half in 0..2 {
-    products = multiply_pairs(offsets[half], steps)
-    for k in 0..row_size / 2 {
-      sums[half * row_size / 2 + k] = products[k] +% projection.origin
-    }
-  }
-
+  sums = apply(offsets, projection.fractions, projection.origin)
+  var units = [u16(0); row_size]
   for k in 0..row_size { units[k] = u16(sums[k] >> 16) +% wholes[k] }
   units
+}
+
+// Returns origin + x * steps.0 + y * steps.1 for each pose.
+inline fn apply(
+  offsets: [[i16; row_size]; 2],
+  steps: (i16, i16),
+  origin: u32 = 0,
+) -> [u32; row_size] {
+  var factors = [i16(0); row_size], sums = [u32(0); row_size]
+  for k in 0..row_size / 2 { (factors[2 * k], factors[2 * k + 1]) = steps }
+  for half in 0..2 {
+    products = multiply_pairs(offsets[half], factors)
+    for k in 0..row_size / 2 { sums[half * row_size / 2 + k] = products[k] +% origin }
+  }
+
+  sums
 }
 
 inline fn Row.add_errors(edit self, ahead: Words, behind: Words, band: Band) {

@@ -44,7 +44,7 @@ test "a row of poses is located as each would be alone, even in the largest clou
     expect frame.high.lane - frame.low.lane < wide_patch
 
     var row = Row.of(batch, 0)
-    row.project_wholes(batch, 0, frame)
+    row.project_wholes(frame)
     (lanes, positions) = row.locate(frame)
     for k, pose in poses {
       place = axis.locate(u64(pose.x), u64(pose.y))

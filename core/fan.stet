@@ -32,14 +32,15 @@ pub inline fn Reading.squared_error(self, distance: u32) -> u32 {
 }
 
 // The beam at an offset and the one that's opposite it, which share a search.
-pub data Line { offset: Size, ahead: Reading, behind: Reading }
+pub data Line { ahead: Reading, behind: Reading }
 
 pub type Fan {
   // Each beam is in two lines, ahead at its own offset and behind at the opposite one. They're
   // sorted by offset, and a beam that's repeated has lines of its own.
   pub readonly lines: List<Line>,
+  pub readonly offsets: List<u32>,
   // The lines at offset i are starts[i]..starts[i + 1].
-  pub readonly starts: List<Size>,
+  pub readonly starts: List<u32>,
   // The lines are all a multiple of this many headings apart.
   spacing: Size,
   // All distances from this one up have the same errors.
@@ -50,15 +51,15 @@ pub type Fan {
 
 pub fn Fan.of(scan: [Beam], sensor: Sensor, heading_count: Size) -> Fan {
   half = heading_count / 2
-  offsets = scan.map(beam => wrap_heading(beam.offset, heading_count))
-  var counts = List<Size>.filled(heading_count, 0), spacing = half
-  for offset in offsets {
+  beam_offsets = scan.map(beam => wrap_heading(beam.offset, heading_count))
+  var counts = List<u32>.filled(heading_count, 0), spacing = half
+  for offset in beam_offsets {
     counts[offset] += 1
-    apart = (offset - offsets[0]).abs()
+    apart = (offset - beam_offsets[0]).abs()
     if apart % spacing != 0 { spacing = spacing.gcd(apart) }
   }
 
-  var starts = List<Size>.filled(heading_count + 1, 0), total = 0
+  var starts = List<u32>.filled(heading_count + 1, 0), total: u32 = 0
   for offset in 0..half {
     starts[offset] = total
     total += max(counts[offset], counts[offset + half])
@@ -67,20 +68,21 @@ pub fn Fan.of(scan: [Beam], sensor: Sensor, heading_count: Size) -> Fan {
   for offset in 0..half { starts[half + offset] = total + starts[offset] }
   starts[heading_count] = 2 * total
 
-  var lines = List.filled(2 * total, Line { offset: 0, ahead: Reading {}, behind: Reading {} })
+  var lines = List.filled(2 * total, Line { ahead: Reading {}, behind: Reading {} })
+  var offsets = List<u32>.filled(2 * total, 0)
   var longest_range: u32 = 0, worst_score: i128 = 0
-  for at, offset in offsets {
+  for at, offset in beam_offsets {
     counts[offset] -= 1
     opposite = if offset < half { offset + half } else { offset - half }
     (own, other) = (starts[offset] + counts[offset], starts[opposite] + counts[offset])
     reading = Reading.of(scan[at], sensor)
-    (lines[own].offset, lines[own].ahead) = (offset, reading)
-    (lines[other].offset, lines[other].behind) = (opposite, reading)
+    (offsets[own], lines[own].ahead) = (u32(offset), reading)
+    (offsets[other], lines[other].behind) = (u32(opposite), reading)
     longest_range = max(longest_range, reading.high)
     worst_score += max(reading.squared_error(reading.low), reading.squared_error(reading.high))
   }
 
-  Fan { lines, starts, spacing, longest_range, worst_score }
+  Fan { lines, offsets, starts, spacing, longest_range, worst_score }
 }
 
 // Returns how many searches so many poses need along the average axis.

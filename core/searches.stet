@@ -44,12 +44,13 @@ pub inline fn Searches.add(edit self, lanes: Lanes, count: Size, place_at: fn(In
   edit keys = @keys[@size..][..size]
   (record_size, shift) = (u32(lanes.record_size), lanes.block_shift)
   (lane_count, position_count) = (u32(lanes.lane_count), u32(lanes.position_count))
+  var is_outside = [u32(0); vector_size]
   for vector in 0..size / vector_size {
     for item in 0..vector_size {
       k = vector * vector_size + item
       place = place_at(k)
       (lane, position) = (u32(place.lane), u32(place.position))
-      if (lane >= lane_count) | (position >= position_count) { panic("a place is in the lanes") }
+      is_outside[item] |= u32(lane >= lane_count) | u32(position >= position_count)
 
       // There are a few thousand records at most, of a few thousand entries, so nothing wraps.
       records[k] = lane / bundle_size *% record_size
@@ -59,6 +60,7 @@ pub inline fn Searches.add(edit self, lanes: Lanes, count: Size, place_at: fn(In
     }
   }
 
+  if is_outside != [0; vector_size] { panic("every place is in the lanes") }
   @size += count
 }
 
