@@ -1,6 +1,10 @@
 // Guessed poses, sorted by heading. All the poses of one heading look along a given axis with the
 // same beam, so they can be scored side by side.
+//
+// If the beams are three headings apart, then a pose only looks along every third axis. Headings
+// that share their axes in this way make a family, and a family's poses are kept together.
 
+import parallel
 import cpu/simd512
 
 import ./axis { Coordinate }
@@ -33,8 +37,6 @@ pub const row_size = 32
 // The poses of one heading. They fill these rows, apart from padding at the end of the last.
 pub data Run { first_row: u32, end_row: u32, size: u32 }
 
-pub fn Run.first_slot(self) -> Size { Int(@first_row) * row_size }
-
 // A position on the map, with x in the low half and y in the high.
 pub type Point = u32
 
@@ -47,6 +49,8 @@ pub type Batch {
   pub readonly bounds: Area,
   // A run for each heading.
   runs: List<Run>,
+  // Family i has the rows from family_rows[i] up to family_rows[i + 1].
+  family_rows: List<u32>,
   // The runs that aren't empty are among arc_size that end at last_heading, and may wrap around.
   last_heading: Size,
   arc_size: Size,
@@ -55,12 +59,9 @@ pub type Batch {
 }
 
 // Returns none if no pose is on the map.
-pub fn Batch.of(
-  poses: [Pose],
-  width: Coordinate,
-  height: Coordinate,
-  heading_count: Size,
-) -> Batch? {
+pub fn Batch.of(poses: [Pose], width: Coordinate, height: Coordinate, fan: Fan) -> Batch? {
+  heading_count = fan.heading_count()
+
   // For now, `slots` holds headings. A pose that's off the map gets one more than the last.
   var unsorted = List<Point>.filled(poses.size, 0), slots = List<u32>.filled(poses.size, 0)
   bounds = narrow(poses, width, height, heading_count, edit unsorted, edit slots)
@@ -69,13 +70,19 @@ pub fn Batch.of(
   for heading in slots { counts[heading] += 1 }
 
   (last_heading, arc_size) = try shortest_arc(counts[..heading_count])
-  var row_count: u32 = 0
-  runs = List.filled_by(heading_count, heading => {
-    (first_row, size) = (row_count, counts[heading])
-    row_count += (size + row_size - 1) / row_size
-    counts[heading] = first_row * row_size
-    Run { first_row, end_row: row_count, size }
-  })
+  var runs = List.filled(heading_count, Run { first_row: 0, end_row: 0, size: 0 })
+  var family_rows: List<u32> = [0], row_count: u32 = 0
+  for family in 0..fan.spacing {
+    for turn in 0..heading_count / fan.spacing {
+      heading = family + turn * fan.spacing
+      (first_row, size) = (row_count, counts[heading])
+      row_count += (size + row_size - 1) / row_size
+      runs[heading] = Run { first_row, end_row: row_count, size }
+      counts[heading] = first_row * row_size
+    }
+
+    family_rows.push(row_count)
+  }
 
   // The counts have become each heading's next slot.
   slot_count = row_count * row_size
@@ -88,7 +95,7 @@ pub fn Batch.of(
   }
 
   points.truncate(slot_count)
-  Batch { points, bounds, runs, last_heading, arc_size, slots }
+  Batch { points, bounds, runs, family_rows, last_heading, arc_size, slots }
 }
 
 // Finds each pose's point and heading, and returns the bounds of those that are on the map.
@@ -146,6 +153,51 @@ fn shortest_arc(counts: [u32]) -> (Size, Size)? {
 
 // Returns how many poses it was made from.
 pub fn Batch.size(self) -> Size { @slots.size }
+
+// One job's part of the work: some axes, and the rows of the poses that look along them.
+pub data Share { axes: List<Size>, first_row: Size, end_row: Size }
+
+// Splits the axes evenly, family by family, so that a job has as few rows as possible.
+fn Batch.share(self, fan: Fan, job: Size, job_count: Size) -> Share {
+  axis_count = fan.heading_count() / 2
+  (from, to) = (job * axis_count / job_count, (job + 1) * axis_count / job_count)
+  family_size = axis_count / fan.spacing
+  (first_family, end_family) = (from / family_size, to.ceil_div(family_size))
+
+  var axes = List<Size>()
+  axes.reserve(to - from)
+  for family in first_family..end_family {
+    (first_axis, passed) = ((family + fan.remainder) % fan.spacing, family * family_size)
+    for turn in max(from - passed, 0)..min(to - passed, family_size) {
+      axes.push(first_axis + turn * fan.spacing)
+    }
+  }
+
+  Share { axes, first_row: @family_rows[first_family], end_row: @family_rows[end_family] }
+}
+
+// Runs the jobs on several cores, and adds up the totals that each returns for its share's slots.
+pub inline fn Batch.add_up<Total: Plain>(
+  self,
+  fan: Fan,
+  job_count: Size,
+  zero: Total,
+  add: pure fn(Total, Total) -> Total,
+  totals_of: pure fn(Share) -> List<Total>,
+) -> List<Total> {
+  parts = parallel.filled_by(job_count, job => {
+    share = @share(fan, job, job_count)
+    (share.first_row * row_size, totals_of(share))
+  })
+
+  var totals = List.filled(@points.size, zero)
+  for (first_slot, part) in parts {
+    edit own = totals[first_slot..][..part.size]
+    for slot, total in part { own[slot] = add(own[slot], total) }
+  }
+
+  totals
+}
 
 // Visits each run whose poses have a line of beams along the axis, once for each such line.
 pub inline fn Batch.each_run(self, fan: Fan, axis: Size, visit: fn(Run, Int)) {

@@ -3,11 +3,10 @@
 // Along any axis, such a cloud covers only a few dozen lanes, and few walls. So each of those lanes
 // is searched once, and the poses then look up their gaps in registers, a row of 32 at a time.
 
-import parallel
 import cpu/simd512
 
 import ./axis { Frame, Length, Projection }
-import ./batch { Batch, point_at, row_size }
+import ./batch { Batch, Share, point_at, row_size }
 import ./fan { Fan, Line }
 import ./lanes { Patch, middle }
 import ./table { View }
@@ -46,28 +45,24 @@ pub fn suits(batch: Batch, fan: Fan, lane_width: Length) -> Bool {
 // Only call this if `suits` says so.
 pub fn score_cloud(views: [View], lane_width: Length, batch: Batch, fan: Fan) -> List<Int?> {
   is_narrow = batch.bounds.diagonal() <= diagonal_within(narrow_patch, lane_width)
-  axes = fan.axes()
   bands = fan.lines.map(line => Band.of(line))
-  var parts = parallel.filled_by(job_count, job => {
-    share = axes[job * axes.size / job_count..(job + 1) * axes.size / job_count]
-    if is_narrow {
-      totals_along<narrow_patch>(share, views, batch, fan, bands)
-    } else {
-      totals_along<wide_patch>(share, views, batch, fan, bands)
-    }
-  })
 
-  var totals = parts.swap_remove(0)
-  for part in parts { add_totals(edit totals, part) }
+  // No total passes the fan's worst score, which fits, so neither these sums nor a row's wrap.
+  totals = batch.add_up(
+    fan,
+    job_count,
+    u32(0),
+    (a, b) => a +% b,
+    share => {
+      if is_narrow {
+        totals_of<narrow_patch>(share, views, batch, fan, bands)
+      } else {
+        totals_of<wide_patch>(share, views, batch, fan, bands)
+      }
+    },
+  )
 
   batch.scores(slot => Int(totals[slot]))
-}
-
-// No total passes the fan's worst score, which fits, so neither this sum nor a row's wraps.
-simd fn add_totals(edit totals: [u32], part: [u32]) {
-  require part.size == totals.size
-
-  for slot in 0..totals.size { totals[slot] +%= part[slot] }
 }
 
 // A row of 16-bit numbers, one for each pose.
@@ -94,16 +89,17 @@ fn Band.of(line: Line) -> Band {
   }
 }
 
-simd fn totals_along<n>(
-  axes: [Size],
+simd fn totals_of<n>(
+  share: Share,
   views: [View],
   batch: Batch,
   fan: Fan,
   bands: [Band],
 ) -> List<u32> {
   simd512.enable()
+  (axes, first_row) = (share.axes[..], share.first_row)
   frames = axes.map(axis => views[axis].axis.frame(batch.bounds))
-  var rows = List.filled_by(batch.points.size / row_size, at => Row.of(batch, at))
+  var rows = List.filled_by(share.end_row - first_row, at => Row.of(batch, first_row + at))
   var patch = Patch<n>.new()
   if axes.first() is some(axis) { patch.aim(views[axis].lanes, frames[0].low, frames[0].high) }
 
@@ -120,7 +116,7 @@ simd fn totals_along<n>(
 
     batch.each_run(fan, axis, (run, line) => {
       band = copy bands[line]
-      for edit row in rows[run.first_row..run.end_row] {
+      for edit row in rows[run.first_row - first_row..run.end_row - first_row] {
         (lanes, positions) = row.locate(frame)
         (ahead, behind) = patch.look(lanes, positions)
         row.add_errors(ahead, behind, band)
@@ -129,7 +125,7 @@ simd fn totals_along<n>(
   }
 
   var totals = List<u32>()
-  totals.reserve(batch.points.size)
+  totals.reserve(rows.size * row_size)
   for row in rows {
     var ordered = [u32(0); row_size]
     for k in 0..row_size { ordered[k] = row.totals[k / 4 % 2][k / 8 * 4 + k % 4] }

@@ -38,11 +38,13 @@ pub type Fan {
   // Each beam is in two lines, ahead at its own offset and behind at the opposite one. They're
   // sorted by offset, and a beam that's repeated has lines of its own.
   pub readonly lines: List<Line>,
+  // Each line's offset.
   pub readonly offsets: List<u32>,
   // The lines at offset i are starts[i]..starts[i + 1].
   pub readonly starts: List<u32>,
-  // The lines are all a multiple of this many headings apart.
-  spacing: Size,
+  // Every line's offset leaves the same remainder when it's divided by the spacing.
+  pub readonly spacing: Size,
+  pub readonly remainder: Size,
   // All distances from this one up have the same errors.
   pub readonly longest_range: u32,
   // No pose can score more.
@@ -82,25 +84,15 @@ pub fn Fan.of(scan: [Beam], sensor: Sensor, heading_count: Size) -> Fan {
     worst_score += max(reading.squared_error(reading.low), reading.squared_error(reading.high))
   }
 
-  Fan { lines, offsets, starts, spacing, longest_range, worst_score }
+  remainder = (beam_offsets.first() else 0) % spacing
+  Fan { lines, offsets, starts, spacing, remainder, longest_range, worst_score }
 }
+
+pub fn Fan.heading_count(self) -> Size { @starts.size - 1 }
 
 // Returns how many searches so many poses need along the average axis.
 pub fn Fan.searches_per_axis(self, pose_count: Size) -> Int {
-  pose_count * @lines.size / (@starts.size - 1)
-}
-
-// Lists every axis, with those that serve the same poses next to each other. If beams are three
-// headings apart, then a pose only looks along every third axis.
-pub fn Fan.axes(self) -> List<Size> {
-  count = (@starts.size - 1) / 2
-  var axes = List<Size>()
-  axes.reserve(count)
-  for first in 0..@spacing {
-    for turn in 0..count / @spacing { axes.push(first + turn * @spacing) }
-  }
-
-  axes
+  pose_count * @lines.size / @heading_count()
 }
 
 // Does what floor_mod does, but only divides a heading that's over a turn out of range.

@@ -3,10 +3,9 @@
 // A large table doesn't fit in the cache, but one view does. So the work goes view by view, and
 // handles every pair of a pose and a beam that looks along that view's axis.
 
-import parallel
 import cpu/simd512
 
-import ./batch { Batch, Run }
+import ./batch { Batch, Run, Share, row_size }
 import ./fan { Fan }
 import ./lanes { Lanes, Searches, vector_size }
 import ./table { View }
@@ -20,69 +19,61 @@ const searches_per_job = 4000
 const enough_searches = 100
 
 pub fn score_scattered(views: [View], batch: Batch, fan: Fan) -> List<Int?> {
+  search_count = fan.searches_per_axis(batch.size()) * views.size
+  job_count = (search_count / searches_per_job).clamp(1, most_jobs)
+
   // Narrow totals leave more of the cache for the views. They're only used if no score can wrap.
   if fan.worst_score <= u32.max_value() {
-    totals = totals_of(views, batch, fan, u32(0), (a, b) => a +% b, error => error)
+    totals = batch.add_up(
+      fan,
+      job_count,
+      u32(0),
+      (a, b) => a +% b,
+      share => {
+        totals_of(share, views, batch, fan, u32(0), (total, a, b) => total +% a +% b)
+      },
+    )
+
     batch.scores(slot => Int(totals[slot]))
   } else {
-    totals = totals_of(views, batch, fan, 0, (a, b) => a + b, error => Int(error))
+    totals = batch.add_up(
+      fan,
+      job_count,
+      0,
+      (a, b) => a + b,
+      share => {
+        totals_of(share, views, batch, fan, 0, (total, a, b) => total + (Int(a) + b))
+      },
+    )
+
     batch.scores(slot => totals[slot])
   }
 }
 
-fn totals_of<Total: Plain>(
+// A line of beams from a run's poses, and where their searches are among those that are saved up.
+data Pending { run: Run, line: Size, first: Size }
+
+type Job<Total: Plain> {
+  first_row: Size,
+  totals: List<Total>,
+  searches: Searches,
+  pending: List<Pending> = [],
+}
+
+// `add` takes a total and two squared errors.
+simd fn totals_of<Total: Plain>(
+  share: Share,
   views: [View],
   batch: Batch,
   fan: Fan,
   zero: Total,
-  add: pure fn(Total, Total) -> Total,
-  widen: pure fn(u32) -> Total,
-) -> List<Total> {
-  axes = fan.axes()
-  search_count = fan.searches_per_axis(batch.size()) * axes.size
-  job_count = (search_count / searches_per_job).clamp(1, most_jobs)
-  var parts = parallel.filled_by(job_count, job => {
-    var totals = List.filled(batch.points.size, zero)
-    share = axes[job * axes.size / job_count..(job + 1) * axes.size / job_count]
-    add_errors(
-      edit totals,
-      share,
-      views,
-      batch,
-      fan,
-      (total, ahead, behind) => add(total, add(widen(ahead), widen(behind))),
-    )
-    totals
-  })
-
-  var totals = parts.swap_remove(0)
-  for part in parts {
-    for slot, total in part { totals[slot] = add(totals[slot], total) }
-  }
-
-  totals
-}
-
-// A line of beams from a run's poses, whose searches start at `first` among those that are saved
-// up.
-data Pending { run: Run, line: Size, first: Size }
-
-type Job { searches: Searches, pending: List<Pending> = [] }
-
-// Adds the errors of the beams that lie along some axes. `add` takes a total and two squared
-// errors.
-simd fn add_errors<Total: Plain>(
-  edit totals: [Total],
-  axes: [Size],
-  views: [View],
-  batch: Batch,
-  fan: Fan,
   add: pure fn(Total, u32, u32) -> Total,
-) {
+) -> List<Total> {
   simd512.enable()
-  var job = Job { searches: Searches.new() }
-  for at, axis in axes {
-    (view, next) = (views[axis], views[axes[min(at + 1, axes.size - 1)]])
+  totals = List.filled((share.end_row - share.first_row) * row_size, zero)
+  var job = Job { first_row: share.first_row, totals, searches: Searches.new() }
+  for at, axis in share.axes {
+    (view, next) = (views[axis], views[share.axes.get(at + 1) else axis])
     job.searches.start_over()
     batch.each_run(fan, axis, (run, line) => {
       // A repeated beam shares the searches that were made for the one before it.
@@ -91,31 +82,30 @@ simd fn add_errors<Total: Plain>(
         return
       }
 
-      if job.searches.size >= enough_searches {
-        job.finish(edit totals, fan, view.lanes, next.lanes, add)
-      }
-
+      if job.searches.size >= enough_searches { job.finish(fan, view.lanes, next.lanes, add) }
       job.pending.push(Pending { run, line, first: job.searches.size })
-      job.add_searches(view, batch, run)
+      add_searches(edit job.searches, view, batch, run)
     })
 
-    job.finish(edit totals, fan, view.lanes, next.lanes, add)
+    job.finish(fan, view.lanes, next.lanes, add)
   }
+
+  job.totals
 }
 
-inline fn Job.add_searches(edit self, view: View, batch: Batch, run: Run) {
-  size = Int(run.size).round_up(vector_size)
-  points = batch.points[run.first_slot()..][..size]
+inline fn padded_size(run: Run) -> Size { Int(run.size).round_up(vector_size) }
+
+inline fn add_searches(edit searches: Searches, view: View, batch: Batch, run: Run) {
+  points = batch.points[Int(run.first_row) * row_size..][..padded_size(run)]
   axis = copy view.axis
-  @searches.add(view.lanes, run.size, k => {
+  searches.add(view.lanes, run.size, k => {
     point = u64(points[k])
     axis.locate(point & 0xffff, point >> 16)
   })
 }
 
-inline fn Job.finish<Total: Plain>(
+inline fn Job.finish(
   edit self,
-  edit totals: [Total],
   fan: Fan,
   lanes: Lanes,
   next: Lanes,
@@ -124,9 +114,10 @@ inline fn Job.finish<Total: Plain>(
   @searches.run(lanes, next)
   for it in @pending {
     (ahead, behind) = (fan.lines[it.line].ahead, fan.lines[it.line].behind)
-    edit own = totals[it.run.first_slot()..][..Int(it.run.size).round_up(vector_size)]
-    @searches.each_sight(it.first, own.size, (k, sight) => {
-      own[k] = add(own[k], ahead.squared_error(sight.ahead), behind.squared_error(sight.behind))
+    edit totals = @totals[(it.run.first_row - @first_row) * row_size..][..padded_size(it.run)]
+    @searches.each_sight(it.first, totals.size, (k, sight) => {
+      totals[k] =
+        add(totals[k], ahead.squared_error(sight.ahead), behind.squared_error(sight.behind))
     })
   }
 

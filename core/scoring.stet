@@ -23,7 +23,7 @@ pub fn Table.score(self, poses: [Pose], scan: [Beam], sensor: Sensor) -> List<In
 // A filter's guesses may have strays, or several clouds. So if they're too spread out to be one
 // cloud, this takes out the densest part, and starts again with the rest.
 fn Table.score_batch(self, poses: [Pose], fan: Fan, may_split: Bool = true) -> List<Int?> {
-  batch = Batch.of(poses, @extent.width, @extent.height, @heading_count())
+  batch = Batch.of(poses, @extent.width, @extent.height, fan)
     else return List<Int?>.filled(poses.size, none)
   if cloud.suits(batch, fan, @lane_width()) {
     return cloud.score_cloud(@views, @lane_width(), batch, fan)
