@@ -154,6 +154,9 @@ fn shortest_arc(counts: [u32]) -> (Size, Size)? {
 // Returns how many poses it was made from.
 pub fn Batch.size(self) -> Size { @slots.size }
 
+// Returns how full the average row is.
+pub fn Batch.poses_per_row(self) -> Int { @size() * row_size / @points.size }
+
 // One job's part of the work: some axes, and the rows of the poses that look along them.
 pub data Share { axes: List<Size>, first_row: Size, end_row: Size }
 

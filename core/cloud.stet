@@ -38,6 +38,7 @@ pub fn is_worthwhile(pose_count: Size, fan: Fan) -> Bool {
 
 pub fn suits(batch: Batch, fan: Fan, lane_width: Length) -> Bool {
   is_worthwhile(batch.size(), fan)
+    and batch.poses_per_row() >= 2
     and longest_diagonal(fan, lane_width) is some(longest)
     and batch.bounds.diagonal() <= longest
 }
