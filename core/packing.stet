@@ -8,14 +8,19 @@ part of lanes
 pub fn prune(spans: [Span], edit gaps: [Gap]) -> Size {
   require gaps.size > spans.size
   require every i in 1..spans.size { spans[i - 1].start <= spans[i].start }
-  tested claim result <= gaps.size and is_lane(gaps[..result])
+  claim result <= gaps.size and is_lane(gaps[..result])
 
   // Exactly the same positions are blocked.
-  tested claim has_same_walls(gaps[..result], spans)
+  claim every position in 0..open_stop { is_free(gaps[..result], position) != is_covered(spans, position) }
 
   // Every gap is written, but it's only kept if it has room in it or is the first.
   var count = 0, reached = open_start
-  for span in spans {
+  for at, span in spans {
+    invariant count <= at and (count == 0) == (reached == open_start)
+    invariant every k in 0..count { stop_of(gaps[k]) < reached and (at == spans.size or stop_of(gaps[k]) <= spans[at].start) }
+    invariant count == 0 or every position in stop_of(gaps[count - 1])..reached { is_covered(spans[..at], position) }
+    invariant every position in 0..open_stop { (position >= reached or is_free(gaps[..count], position)) != is_covered(spans[..at], position) }
+
     if span.start >= span.end { continue }
     gaps[count] = gap_between(reached, span.start)
     count += Int((span.start > reached) | (reached == open_start))
