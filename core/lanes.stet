@@ -61,9 +61,11 @@ pub fn Lanes.size_in_bytes(self) -> Int { 4 * (@gaps.size + @directory.size) }
 // On a large map this mostly waits for memory. The fewer instructions it has, the more of a
 // caller's queries can wait together, so it's inlined and doesn't branch on the direction.
 pub inline fn Lanes.distance(self, place: Place, is_reversed: Bool) -> Int? {
-  tested claim is_plain_scan(@lane(place.lane), place.position, is_reversed, result)
+  claim if @is_packed() { is_plain_scan(@lane(place.lane), place.position, is_reversed, result) }
 
-  gap = @find(place)
+  at = @find(place)
+  gap = @gaps[at]
+  proof if @is_packed() { gaps_are_in_order(@lane(place.lane)) }
   (start, stop) = (Int(start_of(gap)), Int(stop_of(gap)))
   behind = place.position + 1 - start
   is_open = (if is_reversed { start ^ open_start } else { stop ^ open_stop }) == 0
@@ -75,13 +77,21 @@ pub inline fn Lanes.distance(self, place: Place, is_reversed: Bool) -> Int? {
 
 // Returns the lane's first gap that stops past the position. The position is either in that gap or
 // in the wall before it.
-inline fn Lanes.find(self, place: Place) -> Gap {
+inline fn Lanes.find(self, place: Place) -> Int {
   require place.lane < @lane_count, place.position < @position_count
+  claim if @is_packed() { is_first_past(@lane(place.lane), result - @first_of(place.lane), place.position) }
 
   (record, member) = (place.lane / bundle_size * @record_size, place.lane % bundle_size)
   at = @directory[record + 1 + (place.position >> @block_shift)] + member * @directory[record]
   key = key_of(u32(place.position))
-  @gaps[index_in_window(@gaps, at, key) else @search(record, member, key)]
+  proof if @is_packed() {
+    prove @has_packed(place.lane)
+    prove (place.position >> @block_shift) << @block_shift <= place.position
+    prove (place.position >> @block_shift) < @record_size - 1
+    prove may_skip(@lane(place.lane), at - @first_of(place.lane), place.position)
+    gaps_are_in_order(@lane(place.lane))
+  }
+  index_in_window(@gaps, at, key) else @search(record, member, key)
 }
 
 // A gap is greater than a position's key if it stops past the position.
@@ -117,9 +127,16 @@ pub spec fn is_covered(spans: [Span], position: Int) -> Bool {
 pub spec fn Lanes.lane(self, lane: Int) -> [Gap] {
   require 0 <= lane < @lane_count
 
-  length = Int(@directory[lane / bundle_size * @record_size])
-  first = @directory[lane / bundle_size * @record_size + 1] + lane % bundle_size * length
-  @gaps[first..first + length]
+  @gaps[@first_of(lane)..@first_of(lane) + @directory[lane / bundle_size * @record_size]]
+}
+
+spec fn Lanes.first_of(self, lane: Int) -> Int {
+  record = lane / bundle_size * @record_size
+  @directory[record + 1] + lane % bundle_size * @directory[record]
+}
+
+spec fn is_first_past(gaps: [Gap], at: Int, position: Int) -> Bool {
+  may_skip(gaps, at, position) and position < stop_of(gaps[at])
 }
 
 // Every lane is in order, and no search in it begins past the gap that it's looking for.
@@ -187,4 +204,11 @@ spec fn is_plain_scan(gaps: [Gap], position: Int, is_reversed: Bool, answer: Int
     and (distance == 0 or any gap in gaps {
       start_of(gap) <= min(position, last) and max(position, last) < stop_of(gap)
     })
+}
+
+proof fn gaps_are_in_order(gaps: [Gap]) {
+  require every at in 1..gaps.size { stop_of(gaps[at - 1]) <= start_of(gaps[at]) <= stop_of(gaps[at]) }
+  claim every j in 0..gaps.size { every i in 0..j { stop_of(gaps[i]) <= start_of(gaps[j]) <= stop_of(gaps[j]) } }
+
+  if gaps.size > 1 { gaps_are_in_order(gaps[..gaps.size - 1]) }
 }
