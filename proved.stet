@@ -2,28 +2,26 @@
 // one, which mentions only the unpruned spans.
 
 import ./core/lanes { Lanes, Place, is_covered }
-import ./core/spans { Span, Spans }
+import ./core/spans { Spans }
 
-pub fn pack_and_look(unpruned: [List<Span>], place: Place, is_reversed: Bool) -> Int? {
-  require place.lane < unpruned.size, place.position < 0xffff
-  spec lane = unpruned[place.lane]
+pub fn pack_and_look(unpruned: Spans, place: Place, is_reversed: Bool) -> Int? {
+  require place.lane < unpruned.lane_count(), place.position < 0xffff
+  spec lane = unpruned.lane(place.lane)
   spec here = place.position
   spec step = if is_reversed { -1 } else { 1 }
 
   // The answer is zero from inside a wall, and from nowhere else.
-  tested claim (result == 0) == is_covered(lane, here)
+  claim (result == 0) == is_covered(lane, here)
 
   // No wall is missed.
-  tested claim every span in lane {
+  claim every span in lane {
     every other in span.start..span.end {
       (other - here) * step < 0 or (result is some(distance) and distance <= (other - here) * step)
     }
   }
 
   // No wall is made up.
-  tested claim if result is some(distance) {
-    distance >= 0 and is_covered(lane, here + step * distance)
-  }
+  claim if result is some(distance) { distance >= 0 and is_covered(lane, here + step * distance) }
 
-  Lanes.of(Spans.of(unpruned), 0xffff).distance(place, is_reversed)
+  Lanes.of(unpruned, 0xffff).distance(place, is_reversed)
 }

@@ -46,7 +46,7 @@ pub type Lanes {
   lane_count: Count,
   position_count: Count,
 }
-  tested claim @is_packed()
+  claim @is_packed()
 
 // These are Ints because the processor can use those straight from memory.
 pub type Count = Int where 0 <= it < 1 << 32
@@ -61,11 +61,10 @@ pub fn Lanes.size_in_bytes(self) -> Int { 4 * (@gaps.size + @directory.size) }
 // On a large map this mostly waits for memory. The fewer instructions it has, the more of a
 // caller's queries can wait together, so it's inlined and doesn't branch on the direction.
 pub inline fn Lanes.distance(self, place: Place, is_reversed: Bool) -> Int? {
-  claim if @is_packed() { is_plain_scan(@lane(place.lane), place.position, is_reversed, result) }
+  claim is_plain_scan(@lane(place.lane), place.position, is_reversed, result)
 
-  at = @find(place)
-  gap = @gaps[at]
-  proof if @is_packed() { gaps_are_in_order(@lane(place.lane)) }
+  gap = @gaps[@find(place)]
+  proof gaps_are_in_order(@lane(place.lane))
   (start, stop) = (Int(start_of(gap)), Int(stop_of(gap)))
   behind = place.position + 1 - start
   is_open = (if is_reversed { start ^ open_start } else { stop ^ open_stop }) == 0
@@ -75,22 +74,23 @@ pub inline fn Lanes.distance(self, place: Place, is_reversed: Bool) -> Int? {
   if behind > 0 { distance } else { 0 }
 }
 
-// Returns the lane's first gap that stops past the position. The position is either in that gap or
-// in the wall before it.
+// Returns the index of the lane's first gap that stops past the position. The position is either in
+// that gap or in the wall before it.
 inline fn Lanes.find(self, place: Place) -> Int {
   require place.lane < @lane_count, place.position < @position_count
-  claim if @is_packed() { is_first_past(@lane(place.lane), result - @first_of(place.lane), place.position) }
+  claim is_first_past(@lane(place.lane), result - @first_of(place.lane), place.position)
 
   (record, member) = (place.lane / bundle_size * @record_size, place.lane % bundle_size)
   at = @directory[record + 1 + (place.position >> @block_shift)] + member * @directory[record]
   key = key_of(u32(place.position))
-  proof if @is_packed() {
+  proof {
     prove @has_packed(place.lane)
     prove (place.position >> @block_shift) << @block_shift <= place.position
     prove (place.position >> @block_shift) < @record_size - 1
     prove may_skip(@lane(place.lane), at - @first_of(place.lane), place.position)
     gaps_are_in_order(@lane(place.lane))
   }
+
   index_in_window(@gaps, at, key) else @search(record, member, key)
 }
 
@@ -130,6 +130,10 @@ pub spec fn Lanes.lane(self, lane: Int) -> [Gap] {
   @gaps[@first_of(lane)..@first_of(lane) + @directory[lane / bundle_size * @record_size]]
 }
 
+spec fn Lanes.record_of(self, lane: Int) -> [u32] {
+  @directory[lane / bundle_size * @record_size..][..@record_size]
+}
+
 spec fn Lanes.first_of(self, lane: Int) -> Int {
   record = lane / bundle_size * @record_size
   @directory[record + 1] + lane % bundle_size * @directory[record]
@@ -141,20 +145,25 @@ spec fn is_first_past(gaps: [Gap], at: Int, position: Int) -> Bool {
 
 // Every lane is in order, and no search in it begins past the gap that it's looking for.
 spec fn Lanes.is_packed(self) -> Bool {
-  @position_count <= open_stop
+  @gaps.size >= window
+    and @position_count <= open_stop
     and @record_size > max(@position_count.ceil_div(1 << @block_shift), 1)
     and @directory.size == @lane_count.ceil_div(bundle_size) * @record_size
     and every lane in 0..@lane_count { @has_packed(lane) }
 }
 
 spec fn Lanes.has_packed(self, lane: Int) -> Bool {
-  record = @directory[lane / bundle_size * @record_size..][..@record_size]
+  record = @record_of(lane)
   (length, first) = (Int(record[0]), Int(record[1]))
   first + (lane % bundle_size + 1) * length + window <= @gaps.size
     and is_lane(@lane(lane))
-    and every block in 0..@record_size - 1 {
-      may_skip(@lane(lane), record[1 + block] - first, block << @block_shift)
-    }
+    and may_use(@lane(lane), record, @block_shift)
+}
+
+spec fn may_use(gaps: [Gap], record: [u32], block_shift: Shift) -> Bool {
+  every block in 0..record.size - 1 {
+    may_skip(gaps, record[1 + block] - record[1], block << block_shift)
+  }
 }
 
 spec fn may_skip(gaps: [Gap], skip: Int, position: Int) -> Bool {
@@ -179,19 +188,8 @@ spec fn is_free(gaps: [Gap], position: Int) -> Bool {
   any gap in gaps { start_of(gap) <= position < stop_of(gap) }
 }
 
-// Either is only free or blocked in stretches, so it's enough to look where one of those starts.
 spec fn has_same_walls(gaps: [Gap], spans: [Span]) -> Bool {
-  agree_at(gaps, spans, 0)
-    and every span in spans {
-      agree_at(gaps, spans, span.start) and agree_at(gaps, spans, span.end)
-    }
-    and every gap in gaps {
-      agree_at(gaps, spans, start_of(gap)) and agree_at(gaps, spans, stop_of(gap))
-    }
-}
-
-spec fn agree_at(gaps: [Gap], spans: [Span], position: Int) -> Bool {
-  position == open_stop or is_free(gaps, position) != is_covered(spans, position)
+  every position in 0..open_stop { is_free(gaps, position) != is_covered(spans, position) }
 }
 
 // The way is free up to the distance and blocked there, or it's free to the end of the lane.
@@ -207,8 +205,13 @@ spec fn is_plain_scan(gaps: [Gap], position: Int, is_reversed: Bool, answer: Int
 }
 
 proof fn gaps_are_in_order(gaps: [Gap]) {
-  require every at in 1..gaps.size { stop_of(gaps[at - 1]) <= start_of(gaps[at]) <= stop_of(gaps[at]) }
-  claim every j in 0..gaps.size { every i in 0..j { stop_of(gaps[i]) <= start_of(gaps[j]) <= stop_of(gaps[j]) } }
+  require every at in 1..gaps.size {
+    stop_of(gaps[at - 1]) <= start_of(gaps[at]) <= stop_of(gaps[at])
+  }
+
+  claim every j in 0..gaps.size {
+    every i in 0..j { stop_of(gaps[i]) <= start_of(gaps[j]) <= stop_of(gaps[j]) }
+  }
 
   if gaps.size > 1 { gaps_are_in_order(gaps[..gaps.size - 1]) }
 }

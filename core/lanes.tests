@@ -1,5 +1,6 @@
 import random
 
+import ./sample_spans { spans_in }
 import ./spans { Position }
 
 fn spans_of(pairs: [(Position, Position)]) -> List<Span> {
@@ -33,7 +34,7 @@ fn Lanes.look(self, place: Place) -> Sight {
 }
 
 fn expect_plain_answers(lanes: [List<Span>], positions: [Position]) {
-  packed = Lanes.of(Spans.of(lanes), 1 + (positions.max() else 0))
+  packed = Lanes.of(spans_in(lanes), 1 + (positions.max() else 0))
   places = List.filled_by(lanes.size * positions.size, k => {
     Place { lane: u16(k % lanes.size), position: positions[k / lanes.size] }
   })
@@ -57,7 +58,7 @@ test "pruning drops the crossings of spans that touch, overlap, nest or are empt
 }
 
 test "one search answers for both directions" {
-  lanes = Lanes.of(Spans.of([spans_of([(2, 4), (9, 10)]), []]), 13)
+  lanes = Lanes.of(spans_in([spans_of([(2, 4), (9, 10)]), []]), 13)
   expect lanes.look(Place { lane: 0, position: 0 }) == Sight { ahead: 2, behind: nothing }
   expect lanes.look(Place { lane: 0, position: 3 }) == Sight { ahead: 0, behind: 0 }
   expect lanes.look(Place { lane: 0, position: 4 }) == Sight { ahead: 5, behind: 1 }
@@ -103,5 +104,5 @@ test "so do several bundles of uneven lanes, whose crossings come in clumps" (se
 }
 
 test "lanes can be packed even if they have no position to look from" {
-  expect Lanes.of(Spans.of([[]]), 0).directory == [1, 0]
+  expect Lanes.of(spans_in([[]]), 0).directory == [1, 0]
 }

@@ -11,13 +11,7 @@ pub type Position = u16 where it < 0xffff
 pub data Span { start: Position, end: Position }
 
 // Lane i's spans are items[bounds[i]..bounds[i + 1]].
-pub data Spans { items: List<Span>, bounds: List<Size> }
-
-pub fn Spans.of(lanes: [List<Span>]) -> Spans {
-  var bounds: List<Size> = [0]
-  for at, lane in lanes { bounds.push(bounds[at] + lane.size) }
-  Spans { items: lanes.flatten(), bounds }
-}
+pub data Spans { items: List<Span>, bounds: List<Size> } where bounds.size > 0
 
 pub fn Spans.lane_count(self) -> Int { @bounds.size - 1 }
 

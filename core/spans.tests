@@ -1,5 +1,7 @@
 import random
 
+import ./sample_spans { spans_in }
+
 fn expect_sorted(sizes: [Size], edit rng: random.Rng) {
   limit = rng.choice([3, 100, 0xffff]) else panic("there are choices")
   lanes = sizes.map(size => {
@@ -9,7 +11,7 @@ fn expect_sorted(sizes: [Size], edit rng: random.Rng) {
     })
   })
 
-  var spans = Spans.of(lanes)
+  var spans = spans_in(lanes)
   spans.sort()
   for at, lane in lanes {
     expect spans.lane(at).map(it => it.start) == lane.map(it => it.start).sorted()
