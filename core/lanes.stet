@@ -1,7 +1,6 @@
 // Sorted crossing positions for a set of parallel lanes, and the search through them. There's no
 // geometry here: a lane is just a row of positions, each of which is blocked or free.
 
-import hint
 import masks
 
 part packing, patch, searches
@@ -98,20 +97,15 @@ inline fn Lanes.find(self, place: Place) -> Int {
 inline fn key_of(position: u32) -> u32 { (position <<% 16) | 0xffff }
 
 inline fn index_in_window(gaps: [Gap], at: Int, key: u32) -> Int? {
-  simd512.enable()
   near = gaps[at..at + window]
   stop_later = masks.bitmask_x16(k => near[k] > key)
-  if stop_later == 0 {
-    hint.cold_path()
-    return none
-  }
+  if stop_later == 0 { return none }
 
   at + masks.first_set_bit(stop_later)
 }
 
 // The binary search, for a block that has more gaps than a window holds.
 fn Lanes.search(self, record: Count, member: Count, key: u32) -> Int {
-  hint.no_inline()
   length = Int(@directory[record])
   first = @directory[record + 1] + member * length
   first + @gaps[first..][..length].partition_point(gap => gap <= key)

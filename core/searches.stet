@@ -65,7 +65,6 @@ pub inline fn Searches.add(edit self, lanes: Lanes, count: Size, place_at: fn(In
 }
 
 fn Searches.grow_to(edit self, size: Size) {
-  hint.no_inline()
   @records.grow_to(size, 0)
   @entries.grow_to(size, 0)
   @members.grow_to(size, 0)
@@ -76,6 +75,7 @@ fn Searches.grow_to(edit self, size: Size) {
 // Makes the searches. Meanwhile it fetches a little of the lanes that will be searched next, since
 // reading those in order is much quicker than waiting for each when it's needed.
 pub simd fn Searches.run(edit self, lanes: Lanes, next: Lanes) {
+  simd512.enable()
   (records, entries, members) = (@records[..@size], @entries[..@size], @members[..@size])
   (keys, gaps, directory) = (@keys[..@size], lanes.gaps[..], lanes.directory[..])
   edit found = @found[..@size]
