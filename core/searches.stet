@@ -13,7 +13,7 @@ pub data Sight { ahead: u32, behind: u32 }
 // The distance when no position is blocked. No sensor's range is longer.
 pub const nothing = u32.max_value()
 
-// Each list has an item for each search, and may go on past `size`.
+// Each list has an item for each search, and goes on for at least a vector past `size`.
 pub type Searches {
   pub readonly size: Size = 0,
   // Where the search's bundle and block are in the directory, and which lane of the bundle it's in.
@@ -36,7 +36,7 @@ pub fn Searches.start_over(edit self) { (@size, @fetched) = (0, 0) }
 // Adds `count` searches. It asks for whole vectors of places, and drops those past the count.
 pub inline fn Searches.add(edit self, lanes: Lanes, count: Size, place_at: fn(Int) -> Place) {
   size = count.round_up(vector_size)
-  if @keys.size < @size + size { @grow_to(@size + size) }
+  if @keys.size < @size + size + vector_size { @grow_to(@size + size + vector_size) }
 
   edit records = @records[@size..][..size]
   edit entries = @entries[@size..][..size]
@@ -92,11 +92,28 @@ pub simd fn Searches.run(edit self, lanes: Lanes, next: Lanes) {
   pace = if upcoming.is_empty() { 0 } else { 3 }
   for k in 0..found.size {
     upcoming.prefetch(k * pace)
-    at = index_in_window(gaps, found[k], keys[k]) else lanes.search(records[k], members[k], keys[k])
-    found[k] = gaps[at]
+    (near, key) = (gaps[found[k]..][..window], keys[k])
+    stop_later = masks.bitmask_x16(j => near[j] > key)
+    found[k] = near[masks.first_set_bit(stop_later | (1 << (window - 1)))]
   }
 
   @fetched += found.size * pace
+  @search_further(lanes)
+}
+
+// A window that stops short of its position gives its last gap, so that the loop above needn't
+// branch. This finds those, a vector at a time, and makes a full search for each.
+inline fn Searches.search_further(edit self, lanes: Lanes) {
+  for first in 0..@size by vector_size {
+    (found, keys) = (@found[first..][..vector_size], @keys[first..][..vector_size])
+    var short = u64(masks.bitmask_x16(item => found[item] <= keys[item]))
+    short &= (u64(1) << min(@size - first, vector_size)) - 1
+    while short != 0 {
+      k = first + masks.first_set_bit(short)
+      @found[k] = lanes.gaps[lanes.search(@records[k], @members[k], @keys[k])]
+      short = masks.clear_first_set_bit(short)
+    }
+  }
 }
 
 // Visits the results of `count` searches, numbered from `first`. The count has to be whole vectors,
