@@ -113,8 +113,7 @@ pub inline fn Axis.locate(self, x: u64, y: u64) -> Place {
 
 inline fn Axis.lane_at(self, units_across: u64) -> u64 { (units_across *% @lane_factor) >> 33 }
 
-// How to locate the points of a small area with 16-bit arithmetic, from their offsets to its top
-// left.
+// How to locate a small area's points with 16-bit arithmetic, counting from its top left.
 pub data Frame {
   // The least and greatest lane and position in the area.
   low: Place,
@@ -144,7 +143,7 @@ pub fn Frame.has_same_wholes(self, other: Frame) -> Bool {
   @along.wholes == other.along.wholes and @across.wholes == other.across.wholes
 }
 
-// The area has to be on the map.
+// The area has to be on the map. The origins wrap on the way, but each point's result fits.
 pub inline fn Axis.frame(self, area: Area) -> Frame {
   (left, top, right, bottom) = (u64(area.left), u64(area.top), u64(area.right), u64(area.bottom))
 

@@ -18,8 +18,7 @@ const wide_patch = 64
 // The views are shared among this many jobs, each with rows of its own.
 const job_count = 4
 
-// Returns the longest diagonal that a cloud may have, or none if the scan doesn't suit 16-bit
-// arithmetic.
+// Returns the longest diagonal that a cloud may have, or none if the scan's numbers are too large.
 pub fn longest_diagonal(fan: Fan, lane_width: Length) -> Int? {
   if fan.worst_score > u32.max_value() { return none }
 

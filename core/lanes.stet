@@ -1,10 +1,9 @@
 // Sorted crossing positions for a set of parallel lanes, and the search through them. There's no
 // geometry here: a lane is just a row of positions, each of which is blocked or free.
 
-import masks
-
 part packing, patch, searches
 
+import masks
 import cpu/simd512
 
 import ./spans { Span, Spans }
@@ -14,8 +13,8 @@ import ./spans { Span, Spans }
 pub type Gap = u32
 
 // A lane's first gap starts here and its last one stops here, which no wall can do.
-pub const open_start: u16 = 0
-pub const open_stop: u16 = 0xffff
+const open_start: u16 = 0
+const open_stop: u16 = 0xffff
 
 // An empty gap that sorts after every other.
 const padding: Gap = 0xffff_ffff
@@ -34,8 +33,7 @@ const bundle_size = 16
 // share their part of the directory, which keeps that small enough to stay in the cache. A query
 // then waits for memory once, and not twice.
 pub type Lanes {
-  // Each lane's gaps in order. Padding follows the last lane, so that a window can start at any
-  // gap.
+  // Each lane's gaps in order, and then enough padding that a window can start at any of them.
   gaps: List<Gap>,
   // Lanes are cut into blocks of 1 << block_shift positions. A bundle's record here has the length
   // of its lanes, and then for each block, where in `gaps` a search in its first lane can begin.

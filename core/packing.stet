@@ -3,8 +3,7 @@
 part of lanes
 
 // Turns spans that are sorted by their starts into the gaps between them, and returns how many
-// there are. Where spans touch or overlap, the crossings between them are redundant, and are
-// dropped.
+// there are. It drops the redundant crossings, which are where spans touch or overlap.
 pub fn prune(spans: [Span], edit gaps: [Gap]) -> Size {
   require gaps.size > spans.size
   require every i in 1..spans.size { spans[i - 1].start <= spans[i].start }

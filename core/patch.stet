@@ -12,10 +12,10 @@ pub type Patch<n> {
 }
 
 // The blocked positions before and after each lane's gap. They're moved so that the middle of the
-// range is at `middle`, and one that's then too far away to fit is at 0 or 0xffff, like an open
-// end.
+// range is at `middle`. An open end is at 0 or 0xffff, and so is a wall that's too far away to fit.
 data Layer<n> { befores: [u16; n], afters: [u16; n] }
 
+// The middle of the range of a u16.
 pub const middle = 0x8000
 
 pub fn Patch.new() -> Patch<n> { Patch { layers: [], windows: [0; n] } }
@@ -25,6 +25,7 @@ pub inline fn Patch.aim(edit self, lanes: Lanes, low: Place, high: Place) {
   require low.lane <= high.lane < min(lanes.lane_count, low.lane + n)
   require low.position <= high.position < lanes.position_count
 
+  // Every index of a gap fits in a u32, so the ones that are used don't wrap.
   (gaps, directory) = (lanes.gaps[..], lanes.directory[..])
   for bundle in low.lane / bundle_size..=high.lane / bundle_size {
     record = bundle * lanes.record_size
@@ -56,6 +57,7 @@ pub inline fn Patch.cut(edit self, lanes: Lanes, low: Place, high: Place) {
     (cursors[j], found[j]) = (u32.wrap(cursor), gaps[cursor])
   }
 
+  // Each lane moves on to its next gap, until it has one that stops past the range.
   @layers.clear()
   center = u16((low.position + high.position) / 2)
   loop {
@@ -87,7 +89,8 @@ inline fn Layer.of(gaps: [Gap; n], center: u16) -> Layer<n> {
   Layer { befores, afters }
 }
 
-// Looks both ways from 32 places, given as lanes of the patch and positions around `middle`.
+// Looks both ways from 32 places, given as lanes of the patch and positions around `middle`. It
+// returns the distances ahead and behind. The masks on the lanes make each lookup one shuffle.
 pub inline fn Patch.look(self, lanes: [u16; 32], positions: [u16; 32]) -> ([u16; 32], [u16; 32]) {
   var befores = [u16(0); 32], afters = [u16(0); 32]
   first = copy @layers[0]

@@ -11,7 +11,8 @@ part of axis
 pub simd fn Axis.spans(self, outline: Outline, cell_size: Length) -> Spans {
   slopes = Direction.all.map(direction => @slope_of(direction))
 
-  // Each lane has as many ends as starts, because outlines are closed.
+  // First count each lane's starts, as a change from the lane before. It has as many ends, because
+  // outlines are closed.
   var changes = List<Int>.filled(@lane_count + 2, 0)
   for slope in slopes {
     if not slope.is_entering and not slope.is_underside { continue }
@@ -62,8 +63,7 @@ data Slope {
   // Multiplying a number by this, and dropping 48 bits, divides it exactly by `rise`, as long as
   // the quotient has 16 bits.
   inverse: u64,
-  // How much further along an edge crosses each side of a lane than the one before, times
-  // `inverse`.
+  // How far along an edge goes in crossing one lane, times `rise` and `inverse`.
   step: u64,
 }
 
@@ -108,8 +108,7 @@ inline fn Axis.trace(self, edge: Edge, slope: Slope, cell_size: Length) -> Trace
   }
 }
 
-// Returns the lanes whose low sides are the nearest below and above a point, or twice the one it's
-// on.
+// Returns the nearest sides of lanes below and above a point. They're the same if it's on one.
 inline fn Axis.sides_around(self, across: Int) -> (Int, Int) {
   lane = Int(@lane_at(u64(across) >> fraction_bits))
   (lane, lane + Int(lane * @lane_width * one < across))
@@ -122,7 +121,8 @@ inline fn Marks.add(edit self, trace: Trace, slope: Slope) {
   if trace.first_lane == trace.end_lane { return }
 
   // The edge enters a lane at its low end or at a side, and leaves at the next side or its high
-  // end. These are rounded down for the start of a span, and up for the end.
+  // end. These are rounded down for the start of a span, and up for the end. A crossing that's
+  // beyond the edge may wrap, but it's never used, and stepping from it to a real one is exact.
   down = u64.wrap(trace.crossing >> fraction_bits) *% slope.inverse
   up = u64.wrap(((trace.crossing + one - 1) >> fraction_bits) + slope.rise - 1) *% slope.inverse
   (low_down, low_up) =

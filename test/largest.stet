@@ -7,13 +7,14 @@ import walls { Beam, Grid, Options, Pose, Sensor, Table }
 const side = 5789
 const cell_size = 8
 const heading_count = 72
+const units = side * cell_size
 
 data Mismatch { what: Text, x: Int, y: Int, heading: Int }
 
 // Along a row or a column, the answer can be counted on the grid itself.
 fn count_to_wall(grid: Grid, pose: Pose, dx: Int, dy: Int) -> Int? {
   var x = pose.x, y = pose.y
-  while 0 <= x < side * cell_size and 0 <= y < side * cell_size {
+  while 0 <= x < units and 0 <= y < units {
     if grid.is_wall(x / cell_size, y / cell_size) { return (x - pose.x).abs() + (y - pose.y).abs() }
     (x, y) = (x + dx, y + dy)
   }
@@ -21,16 +22,28 @@ fn count_to_wall(grid: Grid, pose: Pose, dx: Int, dy: Int) -> Int? {
   none
 }
 
+// Compares a batch with single queries.
+fn check_scores(table: Table, poses: [Pose], scan: [Beam], sensor: Sensor) {
+  scores = table.score(poses, scan, sensor)
+  for at, pose in poses {
+    plain = scan.sum(beam => {
+      distance = table.distance(Pose { ..pose, heading: pose.heading + beam.offset })
+      expected = min(distance else sensor.max_range, sensor.max_range)
+      min((expected - (beam.range else sensor.max_range)).abs(), sensor.max_error).pow(2)
+    })
+
+    if scores[at] != plain {
+      fail Mismatch { what: "score", x: pose.x, y: pose.y, heading: pose.heading }
+    }
+  }
+}
+
 fn main() {
   var rng = random.new(1)
   grid = Grid.filled_by(side, side, (_, _) => rng.below(200) == 0)
   table = Table.new(grid, Options { cell_size, heading_count })
   poses = List.filled_by(200_000, _ => {
-    Pose {
-      x: rng.below(side * cell_size),
-      y: rng.below(side * cell_size),
-      heading: rng.below(heading_count),
-    }
+    Pose { x: rng.below(units), y: rng.below(units), heading: rng.below(heading_count) }
   })
 
   for pose in poses[..5000] {
@@ -44,14 +57,23 @@ fn main() {
 
   // Every beam reads zero and nothing is capped, so a score is the sum of the squared distances.
   scan = List.filled_by(18, i => Beam { offset: 3 * i, range: 0 })
-  scores = table.score(poses, scan, Sensor { max_range: 65_535, max_error: 65_535 })
-  for at, pose in poses {
-    plain = scan.sum(beam => {
-      (table.distance(Pose { ..pose, heading: pose.heading + beam.offset }) else 65_535).pow(2)
+  check_scores(table, poses, scan, Sensor { max_range: 65_535, max_error: 65_535 })
+
+  // These totals fit in 32 bits. The clouds fit a narrow patch, a wide one, or only in parts.
+  readings = List.filled_by(40, i => Beam { offset: 2 * i - 39, range: u32(rng.below(3000)) })
+  sensor = Sensor { max_range: 3000, max_error: 2000 }
+  check_scores(table, poses[..20_000], readings, sensor)
+  for at, middle in poses[..60] {
+    reach = [40, 150, 250][at % 3]
+    (x, y) = (middle.x.clamp(reach, units - 1 - reach), middle.y.clamp(reach, units - 1 - reach))
+    cloud = List.filled_by(2000, _ => {
+      Pose {
+        x: x + rng.between(-reach, reach),
+        y: y + rng.between(-reach, reach),
+        heading: middle.heading + rng.between(-5, 5),
+      }
     })
 
-    if scores[at] != plain {
-      fail Mismatch { what: "score", x: pose.x, y: pose.y, heading: pose.heading }
-    }
+    check_scores(table, cloud, readings, sensor)
   }
 }
