@@ -80,14 +80,9 @@ inline fn Lanes.find(self, place: Place) -> Int {
   (record, member) = (place.lane / bundle_size * @record_size, place.lane % bundle_size)
   at = @directory[record + 1 + (place.position >> @block_shift)] + member * @directory[record]
   key = key_of(u32(place.position))
-  proof {
-    prove @has_packed(place.lane)
-    prove (place.position >> @block_shift) << @block_shift <= place.position
-    prove (place.position >> @block_shift) < @record_size - 1
-    prove may_skip(@lane(place.lane), at - @first_of(place.lane), place.position)
-    gaps_are_in_order(@lane(place.lane))
-  }
 
+  // The directory never points past the gap that's wanted.
+  prove may_skip(@lane(place.lane), at - @first_of(place.lane), place.position)
   index_in_window(@gaps, at, key) else @search(record, member, key)
 }
 

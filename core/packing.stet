@@ -15,13 +15,10 @@ pub fn prune(spans: [Span], edit gaps: [Gap]) -> Size {
   // Every gap is written, but it's only kept if it has room in it or is the first.
   var count = 0, reached = open_start
   for at, span in spans {
-    invariant count <= at and (count == 0) == (reached == open_start)
     invariant every k in 0..count {
       stop_of(gaps[k]) < reached and (at == spans.size or stop_of(gaps[k]) <= spans[at].start)
     }
 
-    invariant count == 0
-      or every position in stop_of(gaps[count - 1])..reached { is_covered(spans[..at], position) }
     invariant every position in 0..open_stop {
       (position >= reached or is_free(gaps[..count], position)) != is_covered(spans[..at], position)
     }
@@ -121,11 +118,6 @@ inline fn Lanes.add_bundle(edit self, pruned: Pruned, count: Size) {
 
   prove every lane in 0..before.lane_count {
     @has_packed(lane) and @lane(lane) == before.lane(lane)
-  } by {
-    prove before.has_packed(lane)
-    prove (lane / bundle_size + 1) * @record_size <= before.directory.size
-    prove @record_of(lane) == before.record_of(lane)
-    prove @lane(lane) == before.lane(lane)
   }
 
   prove every lane in before.lane_count..@lane_count {
@@ -134,8 +126,6 @@ inline fn Lanes.add_bundle(edit self, pruned: Pruned, count: Size) {
     prove lane / bundle_size * @record_size == before.directory.size
     prove lane % bundle_size == lane - before.lane_count
     prove @lane(lane) == member_of(filled, first, length, lane - before.lane_count)
-    padding_is_harmless(@lane(lane), pruned.lane(lane))
-    prove @record_of(lane) == @directory[before.directory.size..]
     member_may_use(
       filled,
       first,
@@ -211,12 +201,8 @@ inline fn add_record(
   directory.push(u32(length))
   var skip = 0
   for block in 0..block_count {
-    invariant block > 0 or skip == 0
     invariant block == 0 or directory[old directory.size + 1] == first
     invariant skip == 0 or stop_of(greatest[skip - 1]) <= block << block_shift
-    invariant every done in 0..block {
-      may_skip(greatest, directory[old directory.size + 1 + done] - first, done << block_shift)
-    }
 
     while stop_of(greatest[skip]) < block << block_shift { skip += 1 }
     directory.push(u32(first + skip))
