@@ -64,34 +64,43 @@ run `tmp/demo`.
   sides of the comparison. Each beam's error is capped at `max_error` before it's squared.
 
 ## Speed
-These are from bench/main.stet, on one core of an AMD EPYC server. The map is a cluttered office of
-2,000 by 2,000 cells, with 360 headings. Its table takes 48 MB, and is built in 0.4 s.
+bench/robot.stet times a robot's run through a building of 2,000 by 2,000 cells, with 720 headings and
+scans of 181 beams. Its table takes 108 MB. These times are from a shared AMD EPYC server with AVX-512,
+and were about a third shorter when it was quiet.
 
-| Work | Million readings a second |
-|-|-:|
-| Ray marching, for comparison | 4 to 5 |
-| Single queries all over the map, which mostly wait for memory | 8 |
-| Scoring 2,000 poses all over the map, with 90 beams | 28 to 50 |
-| Scoring 100,000 poses all over the map | 130 to 200 |
-| Scoring poses that are close together | 200 to 380 |
+| Work | One core | Four cores |
+|-|-:|-:|
+| Building the table | 0.35 s | 0.10 s |
+| Scoring 100,000 poses all over the map | 35 ms | 11 ms |
+| Scoring 4,000 poses within half a meter and 10 degrees | 0.14 ms | 0.08 ms |
+| A single query anywhere on the map, which mostly waits for memory | 85 ns | |
+| A single query in a sweep from one place | 24 ns | |
 
-Use `score` wherever you can, since it orders its work to suit the cache. The higher figures are for a
-full turn of beams, where opposite beams share a search. Building and scoring also use several cores,
-and were two to three times as fast on four.
+With only AVX2, scoring takes up to twice as long. bench/main.stet times other sizes of batch.
+
+- **Use `score` wherever you can,** since it orders its work to suit the cache.
+- **Poses that are close together are ten times as quick to score.** Such a cloud can be about 60 lanes
+  across. A few strays or other clouds in the batch are split off. This needs each beam's range plus
+  `max_error`, or else `max_range`, to be under about 32,000 units, and no possible score to pass 32 bits.
+- **Neighboring lanes are padded to one length,** so that a query waits for memory only once. That adds
+  about an eighth to a building's table, and a third or more to a small map's. It costs the most, up to
+  16 times for one heading, if a few lanes cross far more walls than those beside them.
 
 ## What's proved
-Once the walls have been projected into a lane as blocked spans (core/lanes.stet and proved.stet):
+Once the walls have been projected into a lane as blocked spans (core/packing.stet, core/lanes.stet and
+proved.stet):
 - Pruning and packing the spans leaves exactly the same positions blocked.
-- A search, alone or in a batch, gives what a plain scan of the lane would in both directions: zero at
-  a blocked position, the exact distance to the nearest one otherwise, and "nothing" only when there's
-  none. So pruning never changes an answer.
+- A single query's search gives what a plain scan of the lane would, in either direction: zero at a
+  blocked position, the exact distance to the nearest one otherwise, and "nothing" only when there's
+  none. So pruning never changes its answer.
 
 ## What's only tested
-- **The geometry:** tracing edges, projecting them into spans, and finding a pose's lane, position and
-  direction. Whole queries are compared with a plain scan that looks only at the grid, on random maps,
-  on every map of 3 by 3 cells and at the longest diagonal. Other tests follow true rays, to check that
-  none passes through a wall, and that a pose inside a wall reads zero.
-- **Scores** are compared with single queries, including on the largest map in a real build.
+- **The geometry:** tracing edges, projecting them into spans, sorting those, and finding a pose's lane,
+  position and direction. Whole queries are compared with a plain scan that looks only at the grid, on
+  random maps, on every map of 3 by 3 cells and at the longest diagonal. Other tests follow true rays,
+  to check that none passes through a wall, and that a pose inside a wall reads zero.
+- **Scores, and the searches that a batch makes.** Scattered poses, clouds and mixtures of them are
+  compared with single queries, including on the largest map in a real build.
 
 The proofs are about calls that return. That a lane's spans arrive sorted, and that lanes and positions
 are in range, is checked at run time.
