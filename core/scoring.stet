@@ -26,6 +26,7 @@ fn Table.score_batch(self, poses: [Pose], fan: Fan) -> List<Int?> {
     return cloud.score_cloud(@views, @lane_width(), batch, fan)
   }
 
+  // allow(may-not-terminate): each split takes a quarter of the poses or more, so it goes under 50 deep
   @score_in_parts(poses, fan) else score_scattered(@views, batch, fan)
 }
 
