@@ -40,8 +40,8 @@ pub type Lanes {
   directory: List<u32>,
   record_size: Count,
   block_shift: Shift,
-  lane_count: Count,
-  position_count: Count,
+  pub readonly lane_count: Count,
+  pub readonly position_count: Count,
 }
   claim @is_packed()
 
@@ -58,10 +58,15 @@ pub fn Lanes.size_in_bytes(self) -> Int { 4 * (@gaps.size + @directory.size) }
 // On a large map this mostly waits for memory. The fewer instructions it has, the more of a
 // caller's queries can wait together, so it's inlined and doesn't branch on the direction.
 pub inline fn Lanes.distance(self, place: Place, is_reversed: Bool) -> Int? {
+  require place.lane < @lane_count, place.position < @position_count
+  claim never panics
+  claim terminates
   claim is_plain_scan(@lane(place.lane), place.position, is_reversed, result)
+  claim result == @scan(place, is_reversed)
 
-  gap = @gaps[@find(place)]
-  proof gaps_are_in_order(@lane(place.lane))
+  at = @find(place)
+  gap = @gaps[at]
+  proof found_gap_gives_scan(self, place, at)
   (start, stop) = (Int(start_of(gap)), Int(stop_of(gap)))
   behind = place.position + 1 - start
   is_open = (if is_reversed { start ^ open_start } else { stop ^ open_stop }) == 0
@@ -75,21 +80,27 @@ pub inline fn Lanes.distance(self, place: Place, is_reversed: Bool) -> Int? {
 // that gap or in the wall before it.
 inline fn Lanes.find(self, place: Place) -> Int {
   require place.lane < @lane_count, place.position < @position_count
-  claim is_first_past(@lane(place.lane), result - @first_of(place.lane), place.position)
+  claim never panics
+  claim @is_found(place, result)
 
+  proof window_is_safe(self, place)
   (record, member) = (place.lane / bundle_size * @record_size, place.lane % bundle_size)
   at = @directory[record + 1 + (place.position >> @block_shift)] + member * @directory[record]
-  key = key_of(u32(place.position))
-
-  // The directory never points past the gap that's wanted.
-  prove may_skip(@lane(place.lane), at - @first_of(place.lane), place.position)
-  index_in_window(@gaps, at, key) else @search(record, member, key)
+  index_in_window(@gaps, at, key_of(u32(place.position))) else @search(place)
 }
 
 // A gap is greater than a position's key if it stops past the position.
-inline fn key_of(position: u32) -> u32 { (position <<% 16) | 0xffff }
+inline fn key_of(position: u32) -> u32 {
+  claim if position <= 0xffff { result == position * 0x1_0000 + 0xffff }
+
+  (position <<% 16) | 0xffff
+}
 
 inline fn index_in_window(gaps: [Gap], at: Int, key: u32) -> Int? {
+  claim if result is some(found) {
+    at <= found < at + window and gaps[found] > key and (found == at or gaps[found - 1] <= key)
+  }
+
   near = gaps[at..at + window]
   stop_later = masks.bitmask_x16(k => near[k] > key)
   if stop_later == 0 { return none }
@@ -98,7 +109,14 @@ inline fn index_in_window(gaps: [Gap], at: Int, key: u32) -> Int? {
 }
 
 // The binary search, for a block that has more gaps than a window holds.
-fn Lanes.search(self, record: Count, member: Count, key: u32) -> Int {
+fn Lanes.search(self, place: Place) -> Int {
+  require place.lane < @lane_count, place.position < @position_count
+  claim never panics
+  claim @is_found(place, result)
+
+  proof window_is_safe(self, place)
+  (record, member) = (place.lane / bundle_size * @record_size, place.lane % bundle_size)
+  key = key_of(u32(place.position))
   length = Int(@directory[record])
   first = @directory[record + 1] + member * length
   first + @gaps[first..][..length].partition_point(gap => gap <= key)
@@ -108,6 +126,42 @@ fn Lanes.search(self, record: Count, member: Count, key: u32) -> Int {
 
 pub spec fn is_covered(spans: [Span], position: Int) -> Bool {
   any span in spans { span.start <= position < span.end }
+}
+
+pub spec fn Lanes.has(self, place: Place) -> Bool {
+  place.lane < @lane_count and place.position < @position_count
+}
+
+// The plain scan that every kind of search has to agree with.
+pub spec fn Lanes.scan(self, place: Place, is_reversed: Bool) -> Int? {
+  opaque
+
+  claim if result is some(distance) { 0 <= distance < open_stop }
+
+  if place.lane >= @lane_count { return none }
+  walk(@lane(place.lane), place.position, is_reversed)
+}
+
+// Steps along a lane until it's at a blocked position, or has left the lane.
+spec fn walk(gaps: [Gap], position: Int, is_reversed: Bool) -> Int? {
+  decreases if is_reversed { position + 1 } else { open_stop - position }
+  claim if result is some(distance) {
+    0 <= distance < if is_reversed { position + 1 } else { open_stop - position }
+  }
+
+  if position < 0 or position >= open_stop { return none }
+  if not is_free(gaps, position) { return 0 }
+  1 + try walk(gaps, if is_reversed { position - 1 } else { position + 1 }, is_reversed)
+}
+
+// What's seen from a position, given the first gap that stops past it.
+spec fn seen_from(gap: Gap, position: Int, is_reversed: Bool) -> Int? {
+  if position < start_of(gap) { return 0 }
+  if is_reversed {
+    if start_of(gap) == open_start { none } else { position + 1 - start_of(gap) }
+  } else {
+    if stop_of(gap) == open_stop { none } else { stop_of(gap) - position }
+  }
 }
 
 // A lane's gaps, with their padding.
@@ -124,6 +178,22 @@ spec fn Lanes.record_of(self, lane: Int) -> [u32] {
 spec fn Lanes.first_of(self, lane: Int) -> Int {
   record = lane / bundle_size * @record_size
   @directory[record + 1] + lane % bundle_size * @directory[record]
+}
+
+// Whether gaps[at] is the first gap of the place's lane that stops past the place.
+spec fn Lanes.is_found(self, place: Place, at: Int) -> Bool {
+  @has(place)
+    and 0 <= at < @gaps.size
+    and is_first_past(@lane(place.lane), at - @first_of(place.lane), place.position)
+}
+
+// Where the directory says that a search can begin.
+spec fn Lanes.window_of(self, place: Place) -> Int {
+  require @has(place)
+
+  record = place.lane / bundle_size * @record_size
+  @directory[record + 1 + (place.position >> @block_shift)]
+    + place.lane % bundle_size * @directory[record]
 }
 
 spec fn is_first_past(gaps: [Gap], at: Int, position: Int) -> Bool {
@@ -201,4 +271,70 @@ proof fn gaps_are_in_order(gaps: [Gap]) {
   }
 
   if gaps.size > 1 { gaps_are_in_order(gaps[..gaps.size - 1]) }
+}
+
+// The directory has an entry for every place, and it never points past the gap that's wanted.
+proof fn window_is_safe(lanes: Lanes, place: Place) {
+  require lanes.has(place)
+
+  spec record = place.lane / bundle_size * lanes.record_size
+  spec first = lanes.first_of(place.lane)
+  claim record + 1 + (place.position >> lanes.block_shift) < lanes.directory.size
+  claim first + lanes.directory[record] + window <= lanes.gaps.size
+  claim is_lane(lanes.lane(place.lane))
+  claim may_skip(lanes.lane(place.lane), lanes.window_of(place) - first, place.position)
+
+  prove lanes.has_packed(place.lane)
+}
+
+proof fn found_gap_gives_scan(lanes: Lanes, place: Place, at: Int) {
+  require lanes.is_found(place, at)
+  claim every is_reversed: Bool {
+    lanes.scan(place, is_reversed) == seen_from(lanes.gaps[at], place.position, is_reversed)
+  }
+
+  claim every is_reversed: Bool {
+    is_plain_scan(
+      lanes.lane(place.lane),
+      place.position,
+      is_reversed,
+      lanes.scan(place, is_reversed),
+    )
+  }
+
+  window_is_safe(lanes, place)
+  gap_gives_walk(lanes.lane(place.lane), at - lanes.first_of(place.lane), place.position)
+  gap_gives_plain_scan(lanes.lane(place.lane), at - lanes.first_of(place.lane), place.position)
+  unfold lanes.scan(place, false)
+  unfold lanes.scan(place, true)
+}
+
+proof fn gap_gives_plain_scan(gaps: [Gap], at: Int, position: Int) {
+  require is_lane(gaps), 0 <= position, is_first_past(gaps, at, position)
+  claim is_plain_scan(gaps, position, false, seen_from(gaps[at], position, false))
+  claim is_plain_scan(gaps, position, true, seen_from(gaps[at], position, true))
+
+  gaps_are_in_order(gaps)
+}
+
+proof fn gap_gives_walk(gaps: [Gap], at: Int, position: Int) {
+  require is_lane(gaps), 0 <= position, is_first_past(gaps, at, position)
+  claim walk(gaps, position, false) == seen_from(gaps[at], position, false)
+  claim walk(gaps, position, true) == seen_from(gaps[at], position, true)
+
+  gaps_are_in_order(gaps)
+  (start, stop) = (Int(start_of(gaps[at])), Int(stop_of(gaps[at])))
+  if position < start {
+    prove not is_free(gaps, position)
+  } else {
+    prove every other in start..stop { is_free(gaps, other) }
+    prove not is_free(gaps, start - 1) and not is_free(gaps, stop)
+    prove every other in start..stop { walk(gaps, other, true) == seen_from(gaps[at], other, true) }
+    prove every back in 0..stop - start {
+      walk(gaps, stop - 1 - back, false) == seen_from(gaps[at], stop - 1 - back, false)
+    }
+
+    prove walk(gaps, stop - 1 - (stop - 1 - position), false)
+      == seen_from(gaps[at], position, false)
+  }
 }

@@ -51,9 +51,8 @@ pub inline fn Patch.cut(edit self, lanes: Lanes, low: Place, high: Place) {
   count = high.lane + 1 - low.lane
   var cursors = [u32(0); n], found = [padding; n]
   for j in 0..count {
-    lane = low.lane + j
     cursor = index_in_window(gaps, @windows[j], first_key)
-      else lanes.search(lane / bundle_size * lanes.record_size, lane % bundle_size, first_key)
+      else lanes.search(Place { lane: low.lane + j, position: low.position })
     (cursors[j], found[j]) = (u32.wrap(cursor), gaps[cursor])
   }
 

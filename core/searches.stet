@@ -16,10 +16,10 @@ pub const nothing = u32.max_value()
 // Each list has an item for each search, and goes on for at least a vector past `size`.
 pub type Searches {
   pub readonly size: Size = 0,
-  // Where the search's bundle and block are in the directory, and which lane of the bundle it's in.
+  // Where the search's bundle and block are in the directory, and which lane it's in.
   records: List<u32> = [],
   entries: List<u32> = [],
-  members: List<u32> = [],
+  lane_numbers: List<u32> = [],
   keys: List<u32> = [],
   found: List<Gap> = [],
   // How many gaps of the next set of lanes have been fetched into the cache.
@@ -40,7 +40,7 @@ pub inline fn Searches.add(edit self, lanes: Lanes, count: Size, place_at: fn(In
 
   edit records = @records[@size..][..size]
   edit entries = @entries[@size..][..size]
-  edit members = @members[@size..][..size]
+  edit lane_numbers = @lane_numbers[@size..][..size]
   edit keys = @keys[@size..][..size]
   (record_size, shift) = (u32(lanes.record_size), lanes.block_shift)
   (lane_count, position_count) = (u32(lanes.lane_count), u32(lanes.position_count))
@@ -55,7 +55,7 @@ pub inline fn Searches.add(edit self, lanes: Lanes, count: Size, place_at: fn(In
       // There are a few thousand records at most, of a few thousand entries, so nothing wraps.
       records[k] = lane / bundle_size *% record_size
       entries[k] = records[k] +% 1 +% (position >> shift)
-      members[k] = lane % bundle_size
+      lane_numbers[k] = lane
       keys[k] = key_of(position)
     }
   }
@@ -67,7 +67,7 @@ pub inline fn Searches.add(edit self, lanes: Lanes, count: Size, place_at: fn(In
 fn Searches.grow_to(edit self, size: Size) {
   @records.grow_to(size, 0)
   @entries.grow_to(size, 0)
-  @members.grow_to(size, 0)
+  @lane_numbers.grow_to(size, 0)
   @keys.grow_to(size, 0)
   @found.grow_to(size, 0)
 }
@@ -76,13 +76,13 @@ fn Searches.grow_to(edit self, size: Size) {
 // reading those in order is much quicker than waiting for each when it's needed.
 pub simd fn Searches.run(edit self, lanes: Lanes, next: Lanes) {
   simd512.enable()
-  (records, entries, members) = (@records[..@size], @entries[..@size], @members[..@size])
+  (records, entries, lane_numbers) = (@records[..@size], @entries[..@size], @lane_numbers[..@size])
   (keys, gaps, directory) = (@keys[..@size], lanes.gaps[..], lanes.directory[..])
   edit found = @found[..@size]
 
   // For now, `found` holds where each window starts. That's an index of a gap, so it doesn't wrap.
   for k in 0..found.size {
-    at = directory[entries[k]] +% members[k] *% directory[records[k]]
+    at = directory[entries[k]] +% (lane_numbers[k] % bundle_size) *% directory[records[k]]
     gaps.prefetch(at)
     gaps.prefetch(Int(at) + window - 1)
     found[k] = at
@@ -110,10 +110,14 @@ inline fn Searches.search_further(edit self, lanes: Lanes) {
     short &= (u64(1) << min(@size - first, vector_size)) - 1
     while short != 0 {
       k = first + masks.first_set_bit(short)
-      @found[k] = lanes.gaps[lanes.search(@records[k], @members[k], @keys[k])]
+      @found[k] = lanes.gaps[lanes.search(@place_of(k))]
       short = masks.clear_first_set_bit(short)
     }
   }
+}
+
+inline fn Searches.place_of(self, k: Int) -> Place {
+  Place { lane: @lane_numbers[k], position: @keys[k] >> 16 }
 }
 
 // Visits the results of `count` searches, numbered from `first`. The count has to be whole vectors,
