@@ -202,7 +202,8 @@ spec fn is_first_past(gaps: [Gap], at: Int, position: Int) -> Bool {
 
 // Every lane is in order, and no search in it begins past the gap that it's looking for.
 spec fn Lanes.is_packed(self) -> Bool {
-  @gaps.size >= window
+  window <= @gaps.size <= u32.max_value()
+    and @directory.size <= u32.max_value()
     and @position_count <= open_stop
     and @record_size > max(@position_count.ceil_div(1 << @block_shift), 1)
     and @directory.size == @lane_count.ceil_div(bundle_size) * @record_size

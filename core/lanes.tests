@@ -42,13 +42,14 @@ fn expect_plain_answers(lanes: [List<Span>], positions: [Position]) {
   var searches = Searches.new()
   searches.add(packed, places.size, k => places[min(k, places.size - 1)])
   searches.run(packed, packed)
-  searches.each_sight(0, places.size.round_up(vector_size), (k, sight) => {
-    place = places.get(k) else return
+  var sights = List.filled(places.size.round_up(vector_size), Sight { ahead: 0, behind: 0 })
+  searches.add_sights(0, edit sights, (_, sight) => sight)
+  for k, place in places {
     spans = lanes[place.lane]
     plain = Sight { ahead: scan(spans, place.position, 1), behind: scan(spans, place.position, -1) }
     expect packed.look(place) == plain
-    expect sight == plain
-  })
+    expect sights[k] == plain
+  }
 }
 
 test "pruning drops the crossings of spans that touch, overlap, nest or are empty" {

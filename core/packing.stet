@@ -115,6 +115,7 @@ inline fn Lanes.add_bundle(edit self, pruned: Pruned, count: Size) {
   spec filled = @gaps
   @gaps.grow_by(window, padding)
   @lane_count += count
+  if max(@gaps.size, @directory.size) > u32.max_value() { panic("a view's indexes fit in 32 bits") }
 
   prove every lane in 0..before.lane_count {
     @has_packed(lane) and @lane(lane) == before.lane(lane)

@@ -76,6 +76,8 @@ simd fn totals_of<Total: Plain>(
     (view, next) = (views[axis], views[share.axes.get(at + 1) else axis])
     job.searches.start_over()
     batch.each_run(fan, axis, (run, line) => {
+      invariant job.searches.are_for(view.lanes)
+
       // A repeated beam shares the searches that were made for the one before it.
       if job.pending.last() is some(last) and last.run == run {
         job.pending.push(Pending { run, line, first: last.first })
@@ -96,6 +98,9 @@ simd fn totals_of<Total: Plain>(
 inline fn padded_size(run: Run) -> Size { Int(run.size).round_up(vector_size) }
 
 inline fn add_searches(edit searches: Searches, view: View, batch: Batch, run: Run) {
+  proved require searches.are_for(view.lanes)
+  claim searches.are_for(view.lanes)
+
   points = batch.points[Int(run.first_row) * row_size..][..padded_size(run)]
   axis = copy view.axis
   searches.add(view.lanes, run.size, k => {
@@ -111,13 +116,15 @@ inline fn Job.finish(
   next: Lanes,
   add: pure fn(Total, u32, u32) -> Total,
 ) {
+  proved require @searches.are_for(lanes)
+  claim @searches.size == 0
+
   @searches.run(lanes, next)
   for it in @pending {
     (ahead, behind) = (fan.lines[it.line].ahead, fan.lines[it.line].behind)
     edit totals = @totals[(it.run.first_row - @first_row) * row_size..][..padded_size(it.run)]
-    @searches.each_sight(it.first, totals.size, (k, sight) => {
-      totals[k] =
-        add(totals[k], ahead.squared_error(sight.ahead), behind.squared_error(sight.behind))
+    @searches.add_sights(it.first, edit totals, (total, sight) => {
+      add(total, ahead.squared_error(sight.ahead), behind.squared_error(sight.behind))
     })
   }
 
