@@ -104,6 +104,9 @@ simd fn totals_of<n>(
   if axes.first() is some(axis) { patch.aim(views[axis].lanes, frames[0].low, frames[0].high) }
 
   for turn, axis in axes {
+    invariant turn == axes.size
+      or patch.is_aimed_at(views[axes[turn]].lanes, frames[turn].low, frames[turn].high)
+
     frame = copy frames[turn]
     patch.cut(views[axis].lanes, frame.low, frame.high)
     if frames.get(turn + 1) is some(next) {

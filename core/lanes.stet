@@ -1,7 +1,7 @@
 // Sorted crossing positions for a set of parallel lanes, and the search through them. There's no
 // geometry here: a lane is just a row of positions, each of which is blocked or free.
 
-part packing, patch, searches
+part packing, patch, searches, proofs/patch
 
 import masks
 import cpu/simd512
