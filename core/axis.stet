@@ -4,7 +4,7 @@
 // one unit long. The cuts are counted from the map's origin. A position is blocked if any of its
 // area is wall. Once the direction has been rounded, all of the arithmetic is exact.
 
-part projecting
+part projecting, proofs/axis
 
 import math { tau }
 
@@ -26,10 +26,24 @@ type Component = Int where -one <= it <= one
 
 // The map's measurements, in units.
 pub data Extent { width: Coordinate, height: Coordinate }
+  where width * width + height * height <= max_diagonal * max_diagonal
+
+// The way that an axis points, which is into the half turn where the sine isn't negative. No proof
+// can follow the floats that it comes from, so this is checked as each one is made.
+pub data Bearing { cos: Component, sin: Component }
+  where sin >= 0, (one - 1) * (one - 1) <= cos * cos + sin * sin <= (one + 1) * (one + 1)
+
+pub fn Bearing.of(heading: Size, heading_count: Size) -> Bearing {
+  require 2 * heading < heading_count
+
+  angle = tau * F64(heading) / F64(heading_count)
+  Bearing { cos: to_component(angle.cos()), sin: to_component(angle.sin()) }
+}
 
 pub type Axis {
-  cos: Component,
-  sin: Component,
+  pub readonly cos: Component,
+  pub readonly sin: Component,
+  pub readonly extent: ProofOnly<Extent>,
   pub readonly lane_width: Length,
   // The projection of a unit square's middle is origin + x * x_step + y * y_step. Each has the part
   // along the lanes in its low half, and the part across them in its high half.
@@ -45,18 +59,22 @@ pub type Axis {
   pub readonly lane_count: Size,
   pub readonly position_count: u16,
 }
+  // The cuts are counted from the map's origin.
+  claim @shift.along % one == 0 and @shift.across % (@lane_width * one) == 0
+  claim @is_unit() and @holds_the_map() and @is_packed()
 
 // A point in fixed-point units along the lanes and across them.
 data Projected { along: Fixed, across: Fixed }
 type Fixed = Int where -(1 << 35) < it < 1 << 35
 
-pub fn Axis.new(heading: Size, heading_count: Size, extent: Extent, lane_width: Length) -> Axis {
-  require heading < heading_count
+pub fn Axis.new(bearing: Bearing, extent: Extent, lane_width: Length) -> Axis {
+  claim never panics
+  claim result.cos == bearing.cos and result.sin == bearing.sin
+  claim result.extent == extent and result.lane_width == lane_width
 
-  angle = tau * F64(heading) / F64(heading_count)
-  cos = to_component(angle.cos())
-  sin = to_component(angle.sin())
-
+  (cos, sin) = (bearing.cos, bearing.sin)
+  proof shadow_is_short(extent.width, extent.height, cos.abs(), sin, max_diagonal)
+  proof shadow_is_short(extent.width, extent.height, sin, cos.abs(), max_diagonal)
   lane_size = lane_width * one
   least_along = min(extent.width * cos, 0) + min(extent.height * sin, 0)
   most_along = max(extent.width * cos, 0) + max(extent.height * sin, 0)
@@ -77,6 +95,7 @@ pub fn Axis.new(heading: Size, heading_count: Size, extent: Extent, lane_width: 
   Axis {
     cos,
     sin,
+    extent: proof_only(extent),
     lane_width,
     origin: origin.packed(),
     x_step: Projected { along: cos, across: -sin }.packed(),
@@ -89,7 +108,11 @@ pub fn Axis.new(heading: Size, heading_count: Size, extent: Extent, lane_width: 
   }
 }
 
-fn Projected.packed(self) -> u64 { u64.wrap(@along) +% (u64.wrap(@across) <<% 32) }
+fn Projected.packed(self) -> u64 {
+  claim result == (@along + @across * (1 << 32)).floor_mod(1 << 64)
+
+  u64.wrap(@along) +% (u64.wrap(@across) <<% 32)
+}
 
 fn to_component(ratio: F64) -> Component {
   (ratio * F64(one)).round().to_int(-one, one) else panic("a sine or cosine is within -1..=1")
@@ -105,13 +128,41 @@ inline fn Axis.project(self, x: Coordinate, y: Coordinate) -> Projected {
 // Returns the place of the middle of the unit square at (x, y), which has to be on the map. Unlike
 // a corner, the middle is never on an edge, so a point in a wall is always at a blocked position.
 pub inline fn Axis.locate(self, x: u64, y: u64) -> Place {
-  // The terms may be negative, but each half's sum fits in it, so wrapping leaves both exact.
-  point = @origin +% x *% @x_step +% y *% @y_step
+  claim never panics
+  claim if @extent.has(x, y) {
+    result == @place_of(x, y) and result.lane < @lane_count and result.position < @position_count
+  }
+
+  point = @packed_middle(x, y)
+  proof if @extent.has(x, y) { middle_is_inside(self, x, y) }
   lane = @lane_at((point >> (32 + fraction_bits)) +% @margin)
   Place { lane: Int(lane), position: u16.wrap(point >> fraction_bits) }
 }
 
-inline fn Axis.lane_at(self, units_across: u64) -> u64 { (units_across *% @lane_factor) >> 33 }
+// The terms may be negative, but each half's sum fits in it, so wrapping leaves both exact.
+inline fn Axis.packed_middle(self, x: u64, y: u64) -> u64 {
+  claim if @extent.has(x, y) {
+    result == @middle_along(x, y) + (@middle_across(x, y) - @margin * one) * (1 << 32)
+  }
+
+  proof if @extent.has(x, y) {
+    middle_is_inside(self, x, y)
+    wrapped_product(x, @cos - @sin * (1 << 32), @x_step)
+    wrapped_product(y, @sin + @cos * (1 << 32), @y_step)
+  }
+
+  @origin +% x *% @x_step +% y *% @y_step
+}
+
+inline fn Axis.lane_at(self, units_across: u64) -> u64 {
+  claim if units_across < 1 << 17 { result == units_across / @lane_width }
+
+  proof if units_across < 1 << 17 {
+    multiplying_divides(units_across, @lane_width, @lane_factor, 1 << 33)
+  }
+
+  (units_across *% @lane_factor) >> 33
+}
 
 // How to locate a small area's points with 16-bit arithmetic, counting from its top left.
 pub data Frame {
@@ -164,4 +215,54 @@ pub inline fn Axis.frame(self, area: Area) -> Frame {
     lane_factor: u16(((one << lane_shift) - 1) / @lane_width),
     lane_shift,
   }
+}
+
+// The claims above are written in terms of these definitions, whose arithmetic is exact.
+
+pub spec fn Extent.has(self, x: Int, y: Int) -> Bool { 0 <= x < @width and 0 <= y < @height }
+
+// The lane and the position that hold the middle of a unit square. The limits only matter off the
+// map.
+pub spec fn Axis.place_of(self, x: Int, y: Int) -> Place {
+  opaque
+  Place {
+    lane: min(max(@middle_across(x, y).floor_div(@lane_width * one), 0), u32.max_value()),
+    position: min(max(@middle_along(x, y).floor_div(one), 0), 0xffff),
+  }
+}
+
+spec fn Axis.middle_along(self, x: Int, y: Int) -> Int {
+  x * @cos + y * @sin + (@cos + @sin).floor_div(2) + @shift.along
+}
+
+spec fn Axis.middle_across(self, x: Int, y: Int) -> Int {
+  y * @cos - x * @sin + (@cos - @sin).floor_div(2) + @shift.across
+}
+
+spec fn Axis.is_unit(self) -> Bool {
+  @sin >= 0 and (one - 1) * (one - 1) <= @cos * @cos + @sin * @sin <= (one + 1) * (one + 1)
+}
+
+// The lanes take in the map's corners, and its shadow across them fits in half of a u64.
+spec fn Axis.holds_the_map(self) -> Bool {
+  (width, height) = (@extent.width, @extent.height)
+  least_across = min(height * @cos, 0) - width * @sin + @shift.across
+  most_across = max(height * @cos, 0) + @shift.across
+  0 <= min(width * @cos, 0) + @shift.along
+    and max(width * @cos, 0) + height * @sin + @shift.along <= @position_count * one
+    and @position_count < 0xffff
+    and @margin < @lane_width
+    and @margin * one <= least_across
+    and most_across - @margin * one < 1 << 32
+    and most_across <= @lane_count * @lane_width * one
+    and @lane_count < 1 << 17
+}
+
+spec fn Axis.is_packed(self) -> Bool {
+  @origin == (@middle_along(0, 0) + (@middle_across(0, 0) - @margin * one) * (1 << 32)).floor_mod(
+    1 << 64
+  )
+    and @x_step == (@cos - @sin * (1 << 32)).floor_mod(1 << 64)
+    and @y_step == (@sin + @cos * (1 << 32)).floor_mod(1 << 64)
+    and @lane_factor == (1 << 33).ceil_div(@lane_width)
 }

@@ -7,7 +7,7 @@ import ./lanes { Gap, prune, start_of, stop_of }
 fn crossings_of(drawing: Str, heading: Size, lane_width: Length) -> List<List<u16>> {
   grid = Grid.from_drawing(drawing)
   extent = Extent { width: grid.width * 10, height: grid.height * 10 }
-  spans = Axis.new(heading, 8, extent, lane_width).spans(outline_of(grid), 10)
+  spans = Axis.new(Bearing.of(heading, 8), extent, lane_width).spans(outline_of(grid), 10)
   List.filled_by(spans.lane_count(), lane => {
     var gaps = List<Gap>.filled(spans.lane(lane).size + 1, 0)
     count = prune(spans.lane(lane), edit gaps)
@@ -38,7 +38,7 @@ type Few = u8 where 1 <= it <= 7
 
 test "the map's corners fit, even at the longest diagonal" (heading: u8, lane_width: Few) {
   (width, height) = each((46_315, 46_315), (65_499, 361), (1, 65_499), (1, 1))
-  axis = Axis.new(heading, 512, Extent { width, height }, lane_width)
+  axis = Axis.new(Bearing.of(heading, 512), Extent { width, height }, lane_width)
   for (x, y) in [(0, 0), (width - 1, 0), (0, height - 1), (width - 1, height - 1)] {
     place = axis.locate(u16(x), u16(y))
     expect place.lane < axis.lane_count and place.position < 65_534
@@ -46,7 +46,7 @@ test "the map's corners fit, even at the longest diagonal" (heading: u8, lane_wi
 }
 
 fn expect_exact_place(heading: u8, lane_width: Length, x: u16, y: u16) {
-  axis = Axis.new(heading, 512, Extent { width: 46_315, height: 46_315 }, lane_width)
+  axis = Axis.new(Bearing.of(heading, 512), Extent { width: 46_315, height: 46_315 }, lane_width)
   corner = axis.project(x, y)
   place = axis.locate(x, y)
   expect place.position == (2 * corner.along + axis.cos + axis.sin) / (2 * one)
@@ -122,7 +122,7 @@ test "spans are where dividing puts them, at any scale and angle" (seed: u32) {
     count / 2 - 1,
     rng.below(count / 2),
   ] {
-    axis = Axis.new(heading, count, extent, lane_width)
+    axis = Axis.new(Bearing.of(heading, count), extent, lane_width)
     spans = axis.spans(outline_of(grid), cell_size)
     fast = List.filled_by(spans.lane_count(), lane => {
       (spans.lane(lane).map(span => Int(span.start)), spans.lane(lane).map(span => Int(span.end)))

@@ -1,6 +1,6 @@
 import random
 
-import ./axis { Axis, Extent }
+import ./axis { Axis, Bearing, Extent }
 import ./batch { Area, Pose }
 import ./fan { Beam, Sensor }
 
@@ -39,7 +39,7 @@ test "a row of poses is located as each would be alone, even in the largest clou
 
   // Multiples of 30 degrees have steps that are exactly half a unit.
   for heading in 0..60 {
-    axis = Axis.new(heading, 120, Extent { width: side, height: side }, lane_width)
+    axis = Axis.new(Bearing.of(heading, 120), Extent { width: side, height: side }, lane_width)
     frame = axis.frame(batch.bounds)
     expect frame.high.lane - frame.low.lane < wide_patch
 

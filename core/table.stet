@@ -5,7 +5,7 @@ part scoring
 import math { tau }
 import parallel
 
-import ./axis { Axis, Extent, Length, max_diagonal }
+import ./axis { Axis, Bearing, Extent, Length, max_diagonal }
 import ./batch { Area, Batch, Pose }
 import ./cloud
 import ./fan { Beam, Fan, Sensor }
@@ -57,7 +57,7 @@ pub fn Table.new(grid: Grid, options: Options) -> Table fails BuildError {
 
   outline = outline_of(grid)
   views = parallel.filled_by(heading_count / 2, heading => {
-    axis = Axis.new(heading, heading_count, extent, lane_width)
+    axis = Axis.new(Bearing.of(heading, heading_count), extent, lane_width)
     View { axis, lanes: Lanes.of(axis.spans(outline, cell_size), axis.position_count) }
   })
 
