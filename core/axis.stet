@@ -69,8 +69,7 @@ type Fixed = Int where -(1 << 35) < it < 1 << 35
 
 pub fn Axis.new(bearing: Bearing, extent: Extent, lane_width: Length) -> Axis {
   claim never panics
-  claim result.cos == bearing.cos and result.sin == bearing.sin
-  claim result.extent == extent and result.lane_width == lane_width
+  claim result.has_bearing(bearing) and result.extent == extent and result.lane_width == lane_width
 
   (cos, sin) = (bearing.cos, bearing.sin)
   proof shadow_is_short(extent.width, extent.height, cos.abs(), sin, max_diagonal)
@@ -220,6 +219,10 @@ pub inline fn Axis.frame(self, area: Area) -> Frame {
 // The claims above are written in terms of these definitions, whose arithmetic is exact.
 
 pub spec fn Extent.has(self, x: Int, y: Int) -> Bool { 0 <= x < @width and 0 <= y < @height }
+
+pub spec fn Axis.has_bearing(self, bearing: Bearing) -> Bool {
+  @cos == bearing.cos and @sin == bearing.sin
+}
 
 // The lane and the position that hold the middle of a unit square. The limits only matter off the
 // map.

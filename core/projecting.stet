@@ -9,6 +9,8 @@ part of axis
 
 // Returns each lane's blocked spans, sorted by their starts. They may overlap.
 pub simd fn Axis.spans(self, outline: Outline, cell_size: Length) -> Spans {
+  claim result.lane_count() == @lane_count
+
   slopes = Direction.all.map(direction => @slope_of(direction))
 
   // First count each lane's starts, as a change from the lane before. It has as many ends, because

@@ -44,11 +44,34 @@ OffMap is Shown {
 
 // views[i] serves heading i by looking ahead, and heading i + views.size by looking behind.
 pub type Table { extent: Extent, views: List<View> } where views.size > 0
+  claim every view in @views {
+    view.axis.extent == @extent and view.axis.lane_width == @views[0].axis.lane_width
+  }
+  claim every heading, view in @views {
+    view.axis.has_bearing(Bearing.of(heading, 2 * @views.size))
+  }
 
-pub data View { axis: Axis, lanes: Lanes }
+pub type View { pub readonly axis: Axis, pub readonly lanes: Lanes }
+  claim @lanes.lane_count == @axis.lane_count and @lanes.position_count == @axis.position_count
 
 // Builds the table on all cores. It doesn't keep the grid.
 pub fn Table.new(grid: Grid, options: Options) -> Table fails BuildError {
+  spec width = grid.width * options.cell_size
+  spec height = grid.height * options.cell_size
+  spec wanted_width = options.lane_width else options.cell_size
+  claim succeeds
+    == (1 <= options.cell_size <= max_diagonal
+      and 1 <= wanted_width <= max_diagonal
+      and options.heading_count >= 2
+      and options.heading_count % 2 == 0
+      and width * width + height * height <= max_diagonal * max_diagonal)
+  claim if succeeds {
+    result.extent.width == width
+      and result.extent.height == height
+      and result.heading_count() == options.heading_count
+      and result.lane_width() == wanted_width
+  }
+
   cell_size = Length.of(options.cell_size) else fail :bad_cell_size
   lane_width = Length.of(options.lane_width else cell_size) else fail :bad_lane_width
   heading_count = options.heading_count
@@ -65,6 +88,16 @@ pub fn Table.new(grid: Grid, options: Options) -> Table fails BuildError {
 }
 
 fn extent_of(grid: Grid, cell_size: Length) -> Extent? {
+  spec diagonal_squared = (grid.width * cell_size) * (grid.width * cell_size)
+    + (grid.height * cell_size) * (grid.height * cell_size)
+  claim (result is none) == (diagonal_squared > max_diagonal * max_diagonal)
+  claim if result is some(it) {
+    it.width == grid.width * cell_size and it.height == grid.height * cell_size
+  }
+
+  spec longer = max(grid.width, grid.height) * cell_size
+  proof product_grows(max_diagonal + 1, max_diagonal + 1, longer, longer)
+  prove longer * longer <= diagonal_squared
   if max(grid.width, grid.height) > max_diagonal { return none }
   (width, height) = (grid.width * cell_size, grid.height * cell_size)
   if max(width, height) > max_diagonal { return none }
@@ -85,6 +118,8 @@ pub fn Table.nearest_heading(self, radians: F64) -> Int? {
 }
 
 pub fn Table.is_on_map(self, pose: Pose) -> Bool {
+  claim result == @extent.has(pose.x, pose.y)
+
   // A negative coordinate wraps to a huge one, which saves a comparison.
   u64.wrap(pose.x) < u64(@extent.width) and u64.wrap(pose.y) < u64(@extent.height)
 }
@@ -92,6 +127,11 @@ pub fn Table.is_on_map(self, pose: Pose) -> Bool {
 // Returns how many units away the next wall is along the pose's heading, which is 0 from inside a
 // wall. Returns none if the ray leaves the map without hitting one.
 pub inline fn Table.distance(self, pose: Pose) -> Int? fails OffMap {
+  claim never panics
+  claim terminates
+  claim succeeds == @extent.has(pose.x, pose.y)
+  claim if succeeds { result == @scan(pose.x, pose.y, pose.heading) }
+
   if not @is_on_map(pose) { fail OffMap { x: pose.x, y: pose.y } }
 
   heading = wrap(pose.heading, @heading_count())
@@ -102,5 +142,22 @@ pub inline fn Table.distance(self, pose: Pose) -> Int? fails OffMap {
 
 // Does what floor_mod does, but only divides a heading that's out of range.
 inline fn wrap(heading: Int, count: Size) -> Int {
+  claim if count > 0 { result == heading.floor_mod(count) }
+
   if u64.wrap(heading) < u64(count) { heading } else { heading.floor_mod(count) }
+}
+
+// The plain scan from a point on the map. A heading in the first half of a turn looks ahead along
+// its own axis, and one in the second half looks behind along its opposite's.
+pub spec fn Table.scan(self, x: Int, y: Int, heading: Int) -> Int? {
+  (half, turned) = (@views.size, heading.floor_mod(2 * @views.size))
+  if turned < half {
+    @views[turned].scan(x, y, false)
+  } else {
+    @views[turned - half].scan(x, y, true)
+  }
+}
+
+pub spec fn View.scan(self, x: Int, y: Int, is_reversed: Bool) -> Int? {
+  @lanes.scan(@axis.place_of(x, y), is_reversed)
 }
