@@ -10,7 +10,7 @@ import math { tau }
 
 import ./batch { Area }
 import ./grid { Direction, Edge, Outline }
-import ./lanes { Place, middle }
+import ./lanes { Place, middle, moved }
 import ./spans { Position, Span, Spans }
 
 // Positions have 16 bits, and rounding can make a lane a few units longer than the diagonal.
@@ -163,6 +163,9 @@ inline fn Axis.lane_at(self, units_across: u64) -> u64 {
   (units_across *% @lane_factor) >> 33
 }
 
+// A frame divides only 15 bits, which have to hold its area's diagonal and a lane's width.
+pub const widest_frame = 0x7ffc
+
 // How to locate a small area's points with 16-bit arithmetic, counting from its top left.
 pub data Frame {
   // The least and greatest lane and position in the area.
@@ -182,6 +185,8 @@ pub data Frame {
 pub data Projection { origin: u32, wholes: (i16, i16), fractions: (i16, i16) }
 
 inline fn Projection.of(origin: u32, x_step: Component, y_step: Component) -> Projection {
+  claim result.origin == origin and result.steps() == (x_step, y_step)
+
   Projection {
     origin,
     wholes: (i16((x_step + one / 2) >> fraction_bits), i16((y_step + one / 2) >> fraction_bits)),
@@ -193,8 +198,12 @@ pub fn Frame.has_same_wholes(self, other: Frame) -> Bool {
   @along.wholes == other.along.wholes and @across.wholes == other.across.wholes
 }
 
-// The area has to be on the map. The origins wrap on the way, but each point's result fits.
+// The origins wrap on the way, but each point's result fits.
 pub inline fn Axis.frame(self, area: Area) -> Frame {
+  claim if area.is_on(@extent) and area.diagonal() + @lane_width <= widest_frame {
+    result.locates(self, area)
+  }
+
   (left, top, right, bottom) = (u64(area.left), u64(area.top), u64(area.right), u64(area.bottom))
 
   // An axis points into the half turn where the sine isn't negative.
@@ -202,11 +211,11 @@ pub inline fn Axis.frame(self, area: Area) -> Frame {
   (low_side, high_side) = if @cos < 0 { (bottom, top) } else { (top, bottom) }
   low = Place { lane: @locate(right, low_side).lane, position: @locate(back, top).position }
   high = Place { lane: @locate(left, high_side).lane, position: @locate(front, bottom).position }
-  point = @origin +% left *% @x_step +% top *% @y_step
+  point = @packed_middle(left, top)
   along_move = middle - (low.position + high.position) / 2
   across_move = Int(@margin) + 1 - low.lane * @lane_width
   lane_shift = @lane_width.bit_width() - 1
-  Frame {
+  frame = Frame {
     low,
     high,
     along: Projection.of(u32.wrap(point) +% u32.wrap(along_move * one), @cos, @sin),
@@ -214,6 +223,13 @@ pub inline fn Axis.frame(self, area: Area) -> Frame {
     lane_factor: u16(((one << lane_shift) - 1) / @lane_width),
     lane_shift,
   }
+
+  proof if area.is_on(@extent) and area.diagonal() + @lane_width <= widest_frame {
+    middle_is_inside(self, left, top)
+    frame_is_exact(self, area, area.diagonal(), frame)
+  }
+
+  frame
 }
 
 // The claims above are written in terms of these definitions, whose arithmetic is exact.
@@ -232,6 +248,35 @@ pub spec fn Axis.place_of(self, x: Int, y: Int) -> Place {
     lane: min(max(@middle_across(x, y).floor_div(@lane_width * one), 0), u32.max_value()),
     position: min(max(@middle_along(x, y).floor_div(one), 0), 0xffff),
   }
+}
+
+// The frame gives every point of the area the place that the axis does, between its corners.
+pub spec fn Frame.locates(self, axis: Axis, area: Area) -> Bool {
+  opaque
+  every x in area.left..=area.right {
+    every y in area.top..=area.bottom {
+      @has_place(x - area.left, y - area.top, axis.place_of(x, y))
+    }
+  } and @high.position - @low.position <= area.diagonal() + 1
+}
+
+pub spec fn Frame.has_place(self, x: Int, y: Int, place: Place) -> Bool {
+  @low.lane <= place.lane <= @high.lane
+    and @low.position <= place.position <= @high.position
+    and @along.at(x, y) == moved(place.position, @low, @high)
+    and @lane_at(@across.at(x, y)) == place.lane - @low.lane
+}
+
+pub spec fn Frame.lane_at(self, units: Int) -> Int {
+  units * @lane_factor / one / (1 << @lane_shift)
+}
+
+pub spec fn Projection.at(self, x: Int, y: Int) -> Int {
+  (@origin + x * @steps().0 + y * @steps().1).floor_mod(1 << 32) / one
+}
+
+pub spec fn Projection.steps(self) -> (Int, Int) {
+  (@wholes.0 * one + @fractions.0, @wholes.1 * one + @fractions.1)
 }
 
 spec fn Axis.middle_along(self, x: Int, y: Int) -> Int {

@@ -7,7 +7,7 @@
 import parallel
 import cpu/simd512
 
-import ./axis { Coordinate }
+import ./axis { Coordinate, Extent }
 import ./fan { Fan, wrap_heading }
 
 // A place on the map in units, and a heading. Heading 0 points along +x, and a quarter of a turn
@@ -27,8 +27,18 @@ pub fn Area.has(self, pose: Pose) -> Bool {
 
 // Returns the distance between the middles of opposite corners, or up to one unit more.
 pub fn Area.diagonal(self) -> Int {
+  claim result > 0 and @is_within(result)
+
   (width, height) = (@right - @left, @bottom - @top)
   (width * width + height * height).isqrt() + 1
+}
+
+pub spec fn Area.is_within(self, diagonal: Int) -> Bool {
+  (@right - @left) * (@right - @left) + (@bottom - @top) * (@bottom - @top) <= diagonal * diagonal
+}
+
+pub spec fn Area.is_on(self, extent: Extent) -> Bool {
+  0 <= @left <= @right < extent.width and 0 <= @top <= @bottom < extent.height
 }
 
 // Each heading's poses start a new row of slots, so that vector loops have no remainders.

@@ -5,7 +5,7 @@
 
 import cpu/simd512
 
-import ./axis { Frame, Length, Projection }
+import ./axis { Frame, Length, Projection, widest_frame }
 import ./batch { Batch, Share, point_at, row_size }
 import ./fan { Fan, Line }
 import ./lanes { Patch, middle }
@@ -24,7 +24,7 @@ pub fn longest_diagonal(fan: Fan, lane_width: Length) -> Int? {
 
   // Every wall in range has to fit in a patch's positions, and a frame divides only 15 bits.
   in_range = 2 * (middle - 3 - Int(fan.longest_range))
-  Size.of(min(diagonal_within(wide_patch, lane_width), min(in_range, 0x7ffc - lane_width)))
+  Size.of(min(diagonal_within(wide_patch, lane_width), min(in_range, widest_frame - lane_width)))
 }
 
 // The first lane may hold just one point of the cloud, and rounding may add a unit.

@@ -82,3 +82,168 @@ proof fn multiplying_divides(n: Int, divisor: Int, factor: Int, scale: Int) {
   mul_monotonic(n + 1, (quotient + 1) * divisor, scale)
   prove quotient * scale * divisor <= n * factor * divisor < (quotient + 1) * scale * divisor
 }
+
+// What `Axis.frame` works out, in exact arithmetic.
+spec fn is_frame_of(axis: Axis, area: Area, frame: Frame) -> Bool {
+  (back, front) = if axis.cos < 0 { (area.right, area.left) } else { (area.left, area.right) }
+  (low_side, high_side) = if axis.cos < 0 {
+    (area.bottom, area.top)
+  } else {
+    (area.top, area.bottom)
+  }
+
+  along = axis.middle_along(area.left, area.top) + moved(0, frame.low, frame.high) * one
+  across = axis.middle_across(area.left, area.top) + (1 - frame.low.lane * axis.lane_width) * one
+  frame.low.lane == axis.place_of(area.right, low_side).lane
+    and frame.high.lane == axis.place_of(area.left, high_side).lane
+    and frame.low.position == axis.place_of(back, area.top).position
+    and frame.high.position == axis.place_of(front, area.bottom).position
+    and frame.along.origin == along.floor_mod(1 << 32)
+    and frame.across.origin == across.floor_mod(1 << 32)
+    and frame.along.steps() == (axis.cos, axis.sin)
+    and frame.across.steps() == (-axis.sin, axis.cos)
+    and axis.lane_width < 2 << frame.lane_shift
+    and frame.lane_factor == ((one << frame.lane_shift) - 1) / axis.lane_width
+}
+
+proof fn frame_is_exact(axis: Axis, area: Area, diagonal: Int, frame: Frame) {
+  require area.is_on(axis.extent),
+    area.is_within(diagonal),
+    0 <= diagonal <= widest_frame - axis.lane_width
+  require is_frame_of(axis, area, frame)
+  claim frame.high.position - frame.low.position <= diagonal + 1
+  claim every x in area.left..=area.right {
+    every y in area.top..=area.bottom {
+      frame.has_place(x - area.left, y - area.top, axis.place_of(x, y))
+    }
+  } by {
+    point_is_framed(axis, area, diagonal, frame, x, y)
+  }
+
+  point_is_framed(axis, area, diagonal, frame, area.left, area.top)
+}
+
+proof fn point_is_framed(axis: Axis, area: Area, diagonal: Int, frame: Frame, x: Int, y: Int) {
+  require area.is_on(axis.extent),
+    area.is_within(diagonal),
+    0 <= diagonal <= widest_frame - axis.lane_width
+  require is_frame_of(axis, area, frame), area.left <= x <= area.right, area.top <= y <= area.bottom
+  claim frame.high.position - frame.low.position <= diagonal + 1
+  claim frame.has_place(x - area.left, y - area.top, axis.place_of(x, y))
+
+  (back, front) = if axis.cos < 0 { (area.right, area.left) } else { (area.left, area.right) }
+  (low_side, high_side) = if axis.cos < 0 {
+    (area.bottom, area.top)
+  } else {
+    (area.top, area.bottom)
+  }
+
+  corners_are_extreme(axis, area, diagonal, x, y)
+  middle_is_inside(axis, x, y)
+  middle_is_inside(axis, back, area.top)
+  middle_is_inside(axis, front, area.bottom)
+  middle_is_inside(axis, area.right, low_side)
+  middle_is_inside(axis, area.left, high_side)
+  (along, across) = (axis.middle_along(x, y), axis.middle_across(x, y))
+  prove frame.high.position - frame.low.position <= diagonal + 1
+  prove frame.low.position <= along / one <= frame.high.position
+  projection_is_exact(
+    frame.along,
+    axis.middle_along(area.left, area.top),
+    moved(0, frame.low, frame.high),
+    x - area.left,
+    y - area.top,
+    along,
+  )
+  lane_is_framed(
+    frame,
+    axis.lane_width,
+    axis.middle_across(area.right, low_side) / one,
+    across / one,
+    axis.middle_across(area.left, high_side) / one,
+  )
+  projection_is_exact(
+    frame.across,
+    axis.middle_across(area.left, area.top),
+    1 - frame.low.lane * axis.lane_width,
+    x - area.left,
+    y - area.top,
+    across,
+  )
+}
+
+proof fn corners_are_extreme(axis: Axis, area: Area, diagonal: Int, x: Int, y: Int) {
+  require area.is_within(diagonal),
+    0 <= diagonal,
+    area.left <= x <= area.right,
+    area.top <= y <= area.bottom
+
+  spec least_along = axis.middle_along(if axis.cos < 0 { area.right } else { area.left }, area.top)
+  spec most_along =
+    axis.middle_along(if axis.cos < 0 { area.left } else { area.right }, area.bottom)
+  spec least_across =
+    axis.middle_across(area.right, if axis.cos < 0 { area.bottom } else { area.top })
+  spec most_across =
+    axis.middle_across(area.left, if axis.cos < 0 { area.top } else { area.bottom })
+  claim least_along <= axis.middle_along(x, y) <= most_along <= least_along + diagonal * (one + 1)
+  claim least_across
+    <= axis.middle_across(x, y)
+    <= most_across
+    <= least_across + diagonal * (one + 1)
+
+  (width, height) = (area.right - area.left, area.bottom - area.top)
+  shadow_is_short(width, height, axis.cos.abs(), axis.sin, diagonal)
+  shadow_is_short(width, height, axis.sin, axis.cos.abs(), diagonal)
+  within_shadow(x - area.left, width + 1, axis.cos)
+  within_shadow(x - area.left, width + 1, axis.sin)
+  within_shadow(y - area.top, height + 1, axis.cos)
+  within_shadow(y - area.top, height + 1, axis.sin)
+}
+
+proof fn projection_is_exact(
+  projection: Projection,
+  corner: Int,
+  move: Int,
+  x: Int,
+  y: Int,
+  point: Int,
+) {
+  require projection.origin == (corner + move * one).floor_mod(1 << 32)
+  require point == corner + x * projection.steps().0 + y * projection.steps().1
+  require point >= 0, 0 <= point / one + move <= 0xffff
+  claim projection.at(x, y) == point / one + move
+}
+
+proof fn lane_is_framed(frame: Frame, width: Int, least: Int, units: Int, most: Int) {
+  require 0 < width < 2 << frame.lane_shift,
+    frame.lane_factor == ((one << frame.lane_shift) - 1) / width
+  require 0 <= least <= units <= most, units - least + width <= 1 << 15
+  require frame.low.lane == least / width, frame.high.lane == most / width
+
+  spec from_side = units - frame.low.lane * width
+  claim frame.low.lane <= units / width <= frame.high.lane
+  claim 0 <= from_side < 1 << 15 and frame.lane_at(from_side + 1) == units / width - frame.low.lane
+
+  scale = 1 << frame.lane_shift
+  prove frame.low.lane <= units / width <= frame.high.lane and 0 <= from_side < 1 << 15
+  division_is_unique(from_side, width, units / width - frame.low.lane, units % width)
+  product_grows(from_side + 1, width, 1 << 15, 2 * scale)
+  multiplying_the_next_divides(from_side, width, frame.lane_factor, scale * one)
+  dividing_twice((from_side + 1) * frame.lane_factor, scale)
+}
+
+// Here the factor is rounded down, and adding one to the number makes up for that.
+proof fn multiplying_the_next_divides(n: Int, divisor: Int, factor: Int, scale: Int) {
+  require n >= 0, divisor > 0, (n + 1) * divisor <= scale, factor == (scale - 1) / divisor
+  claim (n + 1) * factor / scale == n / divisor
+
+  (quotient, lack) = (n / divisor, scale - factor * divisor)
+  prove 0 < lack <= divisor and scale > 0
+  product_grows(n + 1, lack, n + 1, divisor)
+  prove (n + 1) * factor * divisor == (n + 1) * scale - (n + 1) * lack
+  mul_monotonic(quotient * divisor, n, scale)
+  mul_monotonic(n + 1, (quotient + 1) * divisor, scale)
+  prove quotient * scale * divisor <= (n + 1) * factor * divisor < (quotient + 1) * scale * divisor
+  prove quotient * scale <= (n + 1) * factor < (quotient + 1) * scale
+  division_is_unique((n + 1) * factor, scale, quotient, (n + 1) * factor - quotient * scale)
+}
