@@ -1,5 +1,7 @@
 // A scan, arranged so that it's quick to find the beams that lie along an axis.
 
+part proofs/fan
+
 // One reading of a scan. The offset counts headings from the one that the robot faces, and wraps
 // around. The range is none if the beam hit nothing.
 pub data Beam { offset: Int, range: u32? }
@@ -11,11 +13,28 @@ pub data Sensor {
   max_error: u16,
 }
 
+// What a beam adds to a score, if the map has a wall at this distance along it.
+pub spec fn Beam.squared_error(self, sensor: Sensor, distance: Int?) -> Int {
+  expected = min(distance else sensor.max_range, sensor.max_range)
+  measured = min(@range else sensor.max_range, sensor.max_range)
+  error = min((expected - measured).abs(), sensor.max_error)
+  error * error
+}
+
 // A beam's range, with the sensor's limits applied in advance: its error is the difference from a
 // distance that's been clamped to low..=high. The default stands for no beam, and has no error.
-pub data Reading { range: u32 = 0, low: u32 = 0, high: u32 = 0 }
+pub type Reading {
+  pub readonly range: u32 = 0,
+  pub readonly low: u32 = 0,
+  pub readonly high: u32 = 0,
+}
+  claim 0 <= @range - @low <= 0xffff and 0 <= @high - @range <= 0xffff
 
 fn Reading.of(beam: Beam, sensor: Sensor) -> Reading {
+  claim every distance: u32 {
+    result.exact_error(distance) == beam.squared_error(sensor, distance)
+  }
+
   range = min(beam.range else sensor.max_range, sensor.max_range)
   Reading {
     range,
@@ -26,6 +45,8 @@ fn Reading.of(beam: Beam, sensor: Sensor) -> Reading {
 
 // A distance of u32.max_value() means that there's no wall.
 pub inline fn Reading.squared_error(self, distance: u32) -> u32 {
+  claim result == @exact_error(distance)
+
   // A negative error wraps, but its square is the same, and fits.
   error = min(max(distance, @low), @high) -% @range
   error *% error
@@ -49,31 +70,50 @@ pub type Fan {
   pub readonly longest_range: u32,
   // No pose can score more.
   pub readonly worst_score: i128,
+  pub readonly scan: ProofOnly<List<Beam>>,
+  pub readonly sensor: ProofOnly<Sensor>,
 }
+  claim are_starts(@starts, @lines.size) and @offsets.size == @lines.size
+  claim every offset in 0..@starts.size - 1 {
+    every line in @starts[offset]..@starts[offset + 1] { @offsets[line] == offset }
+  }
+  claim @spacing > 0 and (@starts.size - 1) / 2 % @spacing == 0
+  claim every line in @lines { max(line.ahead.high, line.behind.high) <= @longest_range }
+  // The lines at an offset have each beam that's there ahead, and each opposite one behind, once.
+  claim has_beams(@lines, @starts, @scan, @sensor)
+  claim is_bound(@worst_score, @scan, @sensor)
 
 pub fn Fan.of(scan: [Beam], sensor: Sensor, heading_count: Size) -> Fan {
+  require heading_count >= 2, heading_count % 2 == 0
+  claim result.scan == scan and result.sensor == sensor and result.heading_count() == heading_count
+
   half = heading_count / 2
   beam_offsets = scan.map(beam => wrap_heading(beam.offset, heading_count))
   var counts = List<u32>.filled(heading_count, 0), spacing = half
-  for offset in beam_offsets {
+  for at, offset in beam_offsets {
+    invariant every it, count in counts { count == beam_offsets[..at].count_of(it) }
+    invariant spacing > 0 and half % spacing == 0
+
     counts[offset] += 1
     apart = (offset - beam_offsets[0]).abs()
-    if apart % spacing != 0 { spacing = spacing.gcd(apart) }
+    if apart % spacing != 0 {
+      proof divisor_of_divisor(half, spacing, spacing.gcd(apart))
+      spacing = spacing.gcd(apart)
+    }
   }
 
-  var starts = List<u32>.filled(heading_count + 1, 0), total: u32 = 0
-  for offset in 0..half {
-    starts[offset] = total
-    total += max(counts[offset], counts[offset + half])
-  }
-
-  for offset in 0..half { starts[half + offset] = total + starts[offset] }
-  starts[heading_count] = 2 * total
-
-  var lines = List.filled(2 * total, Line { ahead: Reading {}, behind: Reading {} })
-  var offsets = List<u32>.filled(2 * total, 0)
+  starts = starts_for(counts)
+  var lines = List.filled(starts[heading_count], Line { ahead: Reading {}, behind: Reading {} })
+  var offsets = List<u32>.filled(lines.size, 0)
   var longest_range: u32 = 0, worst_score: i128 = 0
+  proof nothing_is_placed(lines, offsets, starts, counts, sensor)
   for at, offset in beam_offsets {
+    invariant every it, count in counts { count == beam_offsets[at..].count_of(it) }
+    invariant is_placed(lines, offsets, starts, counts, scan[..at], sensor)
+    invariant every line in lines { max(line.ahead.high, line.behind.high) <= longest_range }
+    invariant is_bound(worst_score, scan[..at], sensor)
+
+    spec (old_lines, old_offsets, old_counts, old_worst) = (lines, offsets, counts, worst_score)
     counts[offset] -= 1
     opposite = if offset < half { offset + half } else { offset - half }
     (own, other) = (starts[offset] + counts[offset], starts[opposite] + counts[offset])
@@ -82,10 +122,69 @@ pub fn Fan.of(scan: [Beam], sensor: Sensor, heading_count: Size) -> Fan {
     (offsets[other], lines[other].behind) = (u32(opposite), reading)
     longest_range = max(longest_range, reading.high)
     worst_score += max(reading.squared_error(reading.low), reading.squared_error(reading.high))
+
+    prove scan[..at + 1] == scan[..at] + [scan[at]]
+    proof one_more_is_placed(
+      old_lines,
+      old_offsets,
+      starts,
+      old_counts,
+      scan[..at],
+      sensor,
+      scan[at],
+      reading,
+      lines,
+      offsets,
+      counts,
+    )
+    proof bound_grows(old_worst, scan[..at], sensor, scan[at], reading)
   }
 
+  proof all_are_placed(lines, offsets, starts, counts, scan, sensor)
   remainder = (beam_offsets.first() else 0) % spacing
-  Fan { lines, offsets, starts, spacing, remainder, longest_range, worst_score }
+  Fan {
+    lines,
+    offsets,
+    starts,
+    spacing,
+    remainder,
+    longest_range,
+    worst_score,
+    scan: proof_only(scan),
+    sensor: proof_only(sensor),
+  }
+}
+
+// An offset needs as many lines as it has beams, or as its opposite has.
+inline fn starts_for(counts: [u32]) -> List<u32> {
+  proved require counts.size >= 2, counts.size % 2 == 0
+  claim result.size == counts.size + 1 and are_starts(result, result[counts.size])
+  claim every offset, count in counts {
+    result[offset + 1] == result[offset] + max(count, counts[opposite_of(offset, counts.size)])
+  }
+
+  half = counts.size / 2
+  var starts = List<u32>.filled(counts.size + 1, 0), total: u32 = 0
+  for offset in 0..half {
+    invariant starts[0] == 0 and starts[offset] == total
+    invariant every done in 0..offset {
+      starts[done + 1] == starts[done] + max(counts[done], counts[done + half])
+    }
+
+    total += max(counts[offset], counts[offset + half])
+    starts[offset + 1] = total
+  }
+
+  spec first_half = starts[..=half]
+  for offset in 1..half + 1 {
+    invariant starts[..=half] == first_half
+    invariant every done in half..half + offset { starts[done] == total + starts[done - half] }
+
+    starts[half + offset] = total + starts[offset]
+  }
+
+  proof steps_add_up(starts)
+  starts
 }
 
 pub fn Fan.heading_count(self) -> Size { @starts.size - 1 }
@@ -97,6 +196,88 @@ pub fn Fan.searches_per_axis(self, pose_count: Size) -> Int {
 
 // Does what floor_mod does, but only divides a heading that's over a turn out of range.
 pub inline fn wrap_heading(heading: Int, count: Size) -> Int {
+  claim if count > 0 { result == heading.floor_mod(count) }
+
   turned = heading +% (count & (heading >> 63))
   if u64.wrap(turned) < u64(count) { turned } else { heading.floor_mod(count) }
+}
+
+// The claims above are written in terms of these definitions.
+
+pub spec fn Reading.exact_error(self, distance: Int) -> Int {
+  claim result >= 0
+
+  error = min(max(distance, @low), @high) - @range
+  error * error
+}
+
+pub spec fn opposite_of(offset: Int, count: Int) -> Int {
+  if offset < count / 2 { offset + count / 2 } else { offset - count / 2 }
+}
+
+// There's a start for each of an even number of offsets, and they share out all the lines in order.
+spec fn are_starts(starts: [u32], line_count: Int) -> Bool {
+  starts.size >= 3
+    and starts.size % 2 == 1
+    and starts[0] == 0
+    and starts[starts.size - 1] == line_count
+    and every j in 0..starts.size {
+      every i in 0..j { starts[i] <= starts[j] }
+    }
+}
+
+spec fn has_beams(lines: [Line], starts: [u32], scan: [Beam], sensor: Sensor) -> Bool {
+  opaque
+  are_starts(starts, lines.size) and every offset in 0..starts.size - 1 {
+    every distance: u32 {
+      has_beams_at(
+        lines[starts[offset]..starts[offset + 1]],
+        scan,
+        sensor,
+        starts.size - 1,
+        offset,
+        distance,
+      )
+    }
+  }
+}
+
+spec fn has_beams_at(
+  lines: [Line],
+  scan: [Beam],
+  sensor: Sensor,
+  count: Int,
+  offset: Int,
+  distance: Int,
+) -> Bool {
+  lines.sum(line => line.ahead.exact_error(distance))
+      == errors_of_beams(scan, sensor, count, offset, distance)
+    and lines.sum(line => line.behind.exact_error(distance))
+      == errors_of_beams(scan, sensor, count, opposite_of(offset, count), distance)
+}
+
+// What the beams at one offset add to a score.
+pub spec fn errors_of_beams(
+  scan: [Beam],
+  sensor: Sensor,
+  count: Int,
+  offset: Int,
+  distance: Int,
+) -> Int {
+  scan.sum(beam => if count > 0 and beam.offset.floor_mod(count) == offset {
+    beam.squared_error(sensor, distance)
+  } else {
+    0
+  })
+}
+
+// Whether no score of this scan can be more than the bound.
+spec fn is_bound(bound: Int, scan: [Beam], sensor: Sensor) -> Bool {
+  scan.sum(beam => beam.worst_error(sensor)) <= bound
+}
+
+pub spec fn Beam.worst_error(self, sensor: Sensor) -> Int {
+  claim every distance: u32 { 0 <= @squared_error(sensor, distance) <= result }
+
+  max(@squared_error(sensor, 0), @squared_error(sensor, sensor.max_range))
 }

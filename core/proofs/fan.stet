@@ -1,0 +1,230 @@
+// Why placing the beams one at a time leaves each in its two lines.
+
+part of fan
+
+// These beams are in their lines. Each offset's first lines are kept free for as many more as
+// `counts` says.
+spec fn is_placed(
+  lines: [Line],
+  offsets: [u32],
+  starts: [u32],
+  counts: [u32],
+  scan: [Beam],
+  sensor: Sensor,
+) -> Bool {
+  opaque
+  offsets.size == lines.size
+    and starts.size == counts.size + 1
+    and are_starts(starts, lines.size)
+    and has_beams(lines, starts, scan, sensor)
+    and every offset in 0..counts.size { has_room(lines, offsets, starts, counts, offset) }
+}
+
+spec fn has_room(lines: [Line], offsets: [u32], starts: [u32], counts: [u32], offset: Int) -> Bool {
+  require offsets.size == lines.size,
+    starts.size == counts.size + 1,
+    are_starts(starts, lines.size),
+    0 <= offset < counts.size
+
+  (ahead, behind) = (counts[offset], counts[opposite_of(offset, counts.size)])
+  starts[offset] + max(ahead, behind) <= starts[offset + 1]
+    and every line in starts[offset]..starts[offset + 1] {
+      (line >= starts[offset] + ahead or lines[line].ahead.high == 0)
+        and (line >= starts[offset] + behind or lines[line].behind.high == 0)
+        and (line < starts[offset] + max(ahead, behind) or offsets[line] == offset)
+    }
+}
+
+proof fn nothing_is_placed(
+  lines: [Line],
+  offsets: [u32],
+  starts: [u32],
+  counts: [u32],
+  sensor: Sensor,
+) {
+  require offsets.size == lines.size, starts.size == counts.size + 1, are_starts(starts, lines.size)
+  require every line in lines { line.ahead.high == 0 and line.behind.high == 0 }
+  require every offset, count in counts {
+    starts[offset + 1] == starts[offset] + max(count, counts[opposite_of(offset, counts.size)])
+  }
+
+  claim is_placed(lines, offsets, starts, counts, [], sensor)
+
+  prove every offset in 0..counts.size {
+    every distance: u32 {
+      has_beams_at(
+        lines[starts[offset]..starts[offset + 1]],
+        [],
+        sensor,
+        counts.size,
+        offset,
+        distance,
+      )
+    }
+  } by {
+    own = lines[starts[offset]..starts[offset + 1]]
+    sum_bounds(own, line => line.ahead.exact_error(distance), 0, 0)
+    sum_bounds(own, line => line.behind.exact_error(distance), 0, 0)
+  }
+}
+
+proof fn one_more_is_placed(
+  lines: [Line],
+  offsets: [u32],
+  starts: [u32],
+  counts: [u32],
+  scan: [Beam],
+  sensor: Sensor,
+  beam: Beam,
+  reading: Reading,
+  new_lines: [Line],
+  new_offsets: [u32],
+  new_counts: [u32],
+) {
+  require is_placed(lines, offsets, starts, counts, scan, sensor)
+  require offsets.size == lines.size, starts.size == counts.size + 1, are_starts(starts, lines.size)
+  require every distance: u32 {
+    reading.exact_error(distance) == beam.squared_error(sensor, distance)
+  }
+
+  spec offset = beam.offset.floor_mod(counts.size)
+  spec opposite = opposite_of(offset, counts.size)
+  spec own = starts[offset] + counts[offset] - 1
+  spec other = starts[opposite] + counts[offset] - 1
+
+  require counts[offset] > 0, new_counts == counts.with_item_at(offset, counts[offset] - 1)
+  require new_lines.size == lines.size, new_offsets.size == lines.size
+  require every at, line in new_lines {
+    line.ahead == (if at == own { reading } else { lines[at].ahead })
+      and line.behind == (if at == other { reading } else { lines[at].behind })
+      and new_offsets[at]
+        == if at == other { opposite } else if at == own { offset } else { offsets[at] }
+  }
+
+  claim is_placed(new_lines, new_offsets, starts, new_counts, scan + [beam], sensor)
+
+  unfold is_placed(lines, offsets, starts, counts, scan, sensor)
+  unfold has_beams(lines, starts, scan, sensor)
+  prove has_room(lines, offsets, starts, counts, offset)
+    and has_room(lines, offsets, starts, counts, opposite)
+  prove starts[offset] <= own < starts[offset + 1]
+    and starts[opposite] <= other < starts[opposite + 1]
+  prove lines[own].ahead.high == 0 and lines[other].behind.high == 0
+  prove every it in 0..counts.size {
+    (starts[it] <= own < starts[it + 1]) == (it == offset)
+      and (starts[it] <= other < starts[it + 1]) == (it == opposite)
+  }
+
+  prove every it in 0..counts.size { has_room(new_lines, new_offsets, starts, new_counts, it) } by {
+    prove has_room(lines, offsets, starts, counts, it)
+  }
+
+  prove every it in 0..counts.size {
+    every distance: u32 {
+      has_beams_at(
+        new_lines[starts[it]..starts[it + 1]],
+        scan + [beam],
+        sensor,
+        counts.size,
+        it,
+        distance,
+      )
+    }
+  } by {
+    (before, after) = (lines[starts[it]..starts[it + 1]], new_lines[starts[it]..starts[it + 1]])
+    error = reading.exact_error(distance)
+    prove has_beams_at(before, scan, sensor, counts.size, it, distance)
+    prove lines[own].ahead.exact_error(distance) == 0
+      and lines[other].behind.exact_error(distance) == 0
+    one_line_changes(
+      before,
+      after,
+      line => line.ahead.exact_error(distance),
+      own - starts[it],
+      error,
+    )
+    one_line_changes(
+      before,
+      after,
+      line => line.behind.exact_error(distance),
+      other - starts[it],
+      error,
+    )
+  }
+
+  prove has_beams(new_lines, starts, scan + [beam], sensor)
+}
+
+proof fn one_line_changes(
+  before: [Line],
+  after: [Line],
+  f: fn(Line) -> Int,
+  at: Int,
+  by_how_much: Int,
+) {
+  require after.size == before.size
+  require every i, line in after {
+    f(line) == f(before[i]) + if i == at { by_how_much } else { 0 }
+  }
+
+  claim after.sum(f) == before.sum(f) + if 0 <= at < before.size { by_how_much } else { 0 }
+
+  if before.size > 0 {
+    one_line_changes(before[..before.size - 1], after[..after.size - 1], f, at, by_how_much)
+  }
+}
+
+proof fn all_are_placed(
+  lines: [Line],
+  offsets: [u32],
+  starts: [u32],
+  counts: [u32],
+  scan: [Beam],
+  sensor: Sensor,
+) {
+  require is_placed(lines, offsets, starts, counts, scan, sensor),
+    every count in counts { count == 0 }
+  claim offsets.size == lines.size
+    and starts.size == counts.size + 1
+    and are_starts(starts, lines.size)
+  claim has_beams(lines, starts, scan, sensor)
+  claim every offset in 0..counts.size {
+    every line in starts[offset]..starts[offset + 1] { offsets[line] == offset }
+  }
+
+  unfold is_placed(lines, offsets, starts, counts, scan, sensor)
+}
+
+proof fn bound_grows(bound: Int, scan: [Beam], sensor: Sensor, beam: Beam, reading: Reading) {
+  require is_bound(bound, scan, sensor)
+  require every distance: u32 {
+    reading.exact_error(distance) == beam.squared_error(sensor, distance)
+  }
+
+  claim is_bound(
+    bound + max(reading.exact_error(reading.low), reading.exact_error(reading.high)),
+    scan + [beam],
+    sensor,
+  )
+
+  prove reading.exact_error(0) == beam.squared_error(sensor, 0)
+  prove reading.exact_error(sensor.max_range) == beam.squared_error(sensor, sensor.max_range)
+  prove reading.exact_error(sensor.max_range)
+    <= max(reading.exact_error(reading.low), reading.exact_error(reading.high))
+}
+
+proof fn steps_add_up(starts: [u32]) {
+  require every at in 1..starts.size { starts[at - 1] <= starts[at] }
+  claim every j in 0..starts.size {
+    every i in 0..j { starts[i] <= starts[j] }
+  }
+
+  if starts.size > 1 { steps_add_up(starts[..starts.size - 1]) }
+}
+
+proof fn divisor_of_divisor(n: Int, divisor: Int, smaller: Int) {
+  require n >= 0, divisor > 0, smaller > 0, n % divisor == 0, divisor % smaller == 0
+  claim n % smaller == 0
+
+  division_is_unique(n, smaller, n / divisor * (divisor / smaller), 0)
+}
