@@ -34,7 +34,8 @@ test "a row of poses is located as each would be alone, even in the largest clou
     Pose { x: left + x, y: top + y, heading: 0 }
   })
 
-  batch = Batch.of(poses, side, side, fan_of([], 0, 0)) else panic("they're on the map")
+  batch = Batch.of(poses, Extent { width: side, height: side }, fan_of([], 0, 0))
+    else panic("they're on the map")
   expect batch.bounds == Area { left, top, right: left + width, bottom: top + height }
 
   // Multiples of 30 degrees have steps that are exactly half a unit.

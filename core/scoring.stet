@@ -67,8 +67,6 @@ fn Table.densest_area(self, poses: [Pose], fan: Fan) -> Area? {
   Area.around(found.sum(pose => pose.x) / found.size, found.sum(pose => pose.y) / found.size, reach)
 }
 
-fn Table.batch_of(self, poses: [Pose], fan: Fan) -> Batch? {
-  Batch.of(poses, @extent.width, @extent.height, fan)
-}
+fn Table.batch_of(self, poses: [Pose], fan: Fan) -> Batch? { Batch.of(poses, @extent, fan) }
 
 fn Table.lane_width(self) -> Length { @views[0].axis.lane_width }
