@@ -2,6 +2,8 @@
 
 part proofs/fan
 
+import ./lanes { Sight }
+
 // One reading of a scan. The offset counts headings from the one that the robot faces, and wraps
 // around. The range is none if the beam hit nothing.
 pub data Beam { offset: Int, range: u32? }
@@ -77,7 +79,7 @@ pub type Fan {
   claim every offset in 0..@starts.size - 1 {
     every line in @starts[offset]..@starts[offset + 1] { @offsets[line] == offset }
   }
-  claim @spacing > 0 and (@starts.size - 1) / 2 % @spacing == 0
+  claim @remainder < @spacing and (@starts.size - 1) / 2 % @spacing == 0
   claim every line in @lines { max(line.ahead.high, line.behind.high) <= @longest_range }
   // The lines at an offset have each beam that's there ahead, and each opposite one behind, once.
   claim has_beams(@lines, @starts, @scan, @sensor)
@@ -209,6 +211,26 @@ pub spec fn Reading.exact_error(self, distance: Int) -> Int {
 
   error = min(max(distance, @low), @high) - @range
   error * error
+}
+
+pub spec fn Line.errors(self, sight: Sight) -> Int {
+  @ahead.exact_error(sight.ahead) + @behind.exact_error(sight.behind)
+}
+
+// The errors of all the lines at an offset.
+pub spec fn Fan.errors_at(self, offset: Int, sight: Sight) -> Int {
+  if offset < 0 or offset >= @starts.size - 1 { return 0 }
+  @lines[@starts[offset]..@starts[offset + 1]].sum(line => line.errors(sight))
+}
+
+// How many axes a pose looks along.
+pub spec fn Fan.family_size(self) -> Int { (@starts.size - 1) / 2 / @spacing }
+
+// The axes are ranked family by family.
+pub spec fn Fan.axis_of(self, rank: Int) -> Int {
+  opaque
+  size = max(@family_size(), 1)
+  (rank / size + @remainder) % @spacing + rank % size * @spacing
 }
 
 pub spec fn opposite_of(offset: Int, count: Int) -> Int {

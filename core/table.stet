@@ -11,6 +11,7 @@ import ./cloud
 import ./fan { Beam, Fan, Sensor }
 import ./grid { Grid, outline_of }
 import ./lanes { Lanes }
+import ./model { plain_distance }
 import ./scattered { score_scattered }
 
 // Every length is a whole number of units, and cell_size says how large a unit is. If a cell is
@@ -130,7 +131,7 @@ pub inline fn Table.distance(self, pose: Pose) -> Int? fails OffMap {
   claim never panics
   claim terminates
   claim succeeds == @extent.has(pose.x, pose.y)
-  claim if succeeds { result == @scan(pose.x, pose.y, pose.heading) }
+  claim if succeeds { result == @plain_distance(pose) }
 
   if not @is_on_map(pose) { fail OffMap { x: pose.x, y: pose.y } }
 
@@ -147,17 +148,7 @@ inline fn wrap(heading: Int, count: Size) -> Int {
   if u64.wrap(heading) < u64(count) { heading } else { heading.floor_mod(count) }
 }
 
-// The plain scan from a point on the map. A heading in the first half of a turn looks ahead along
-// its own axis, and one in the second half looks behind along its opposite's.
-pub spec fn Table.scan(self, x: Int, y: Int, heading: Int) -> Int? {
-  (half, turned) = (@views.size, heading.floor_mod(2 * @views.size))
-  if turned < half {
-    @views[turned].scan(x, y, false)
-  } else {
-    @views[turned - half].scan(x, y, true)
-  }
-}
-
-pub spec fn View.scan(self, x: Int, y: Int, is_reversed: Bool) -> Int? {
-  @lanes.scan(@axis.place_of(x, y), is_reversed)
+// What a walk along the pose's lane finds.
+pub spec fn Table.plain_distance(self, pose: Pose) -> Int? {
+  plain_distance(@views, pose.x, pose.y, pose.heading)
 }

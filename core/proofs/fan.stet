@@ -228,3 +228,18 @@ proof fn divisor_of_divisor(n: Int, divisor: Int, smaller: Int) {
 
   division_is_unique(n, smaller, n / divisor * (divisor / smaller), 0)
 }
+
+pub proof fn lines_have_their_beams(fan: Fan, offset: Int, sight: Sight) {
+  spec count = fan.heading_count()
+
+  require 0 <= offset < count
+
+  claim fan.errors_at(offset, sight)
+    == errors_of_beams(fan.scan, fan.sensor, count, offset, sight.ahead)
+      + errors_of_beams(fan.scan, fan.sensor, count, opposite_of(offset, count), sight.behind)
+
+  lines = fan.lines[fan.starts[offset]..fan.starts[offset + 1]]
+  unfold has_beams(fan.lines, fan.starts, fan.scan, fan.sensor)
+  prove has_beams_at(lines, fan.scan, fan.sensor, count, offset, sight.ahead)
+  prove has_beams_at(lines, fan.scan, fan.sensor, count, offset, sight.behind)
+}

@@ -1,0 +1,185 @@
+// What a pose's score has to be, and why it can be added up an axis at a time. None of this is
+// compiled.
+
+import ./batch { Pose }
+import ./fan { Beam, Fan, Sensor, errors_of_beams, lines_have_their_beams, opposite_of }
+import ./lanes { Sight, nothing }
+import ./table { View }
+
+// The plain scan from a point on the map. A heading in the first half of a turn looks ahead along
+// its own axis, and one in the second half looks behind along its opposite's.
+pub spec fn plain_distance(views: [View], x: Int, y: Int, heading: Int) -> Int? {
+  if views.is_empty() { return none }
+  turned = heading.floor_mod(2 * views.size)
+  view = views[if turned < views.size { turned } else { turned - views.size }]
+  view.lanes.scan(view.axis.place_of(x, y), turned >= views.size)
+}
+
+// Each beam counts once, against the plain scan along its own heading.
+pub spec fn plain_score(views: [View], pose: Pose, scan: [Beam], sensor: Sensor) -> Int {
+  scan.sum(
+    beam => beam.squared_error(
+      sensor,
+      plain_distance(views, pose.x, pose.y, pose.heading + beam.offset),
+    )
+  )
+}
+
+pub spec fn sight_from(view: View, pose: Pose) -> Sight {
+  view.lanes.sight(view.axis.place_of(pose.x, pose.y))
+}
+
+// The errors of the lines of beams that a pose has along an axis.
+pub spec fn errors_along(views: [View], fan: Fan, pose: Pose, axis: Int) -> Int {
+  opaque
+  if axis < 0 or axis >= views.size { return 0 }
+  fan.errors_at((axis - pose.heading).floor_mod(2 * views.size), sight_from(views[axis], pose))
+}
+
+// The same for several axes, which are numbered in the order that jobs share them out.
+pub spec fn errors_among(views: [View], fan: Fan, pose: Pose, from: Int, to: Int) -> Int {
+  range_list(from, to).sum(rank => errors_along(views, fan, pose, fan.axis_of(rank)))
+}
+
+pub proof fn axes_make_the_score(views: [View], fan: Fan, pose: Pose) {
+  require fan.heading_count() == 2 * views.size
+  claim errors_among(views, fan, pose, 0, views.size)
+    == plain_score(views, pose, fan.scan, fan.sensor)
+  claim 0 <= plain_score(views, pose, fan.scan, fan.sensor) <= fan.worst_score
+
+  ranks = range_list(0, views.size)
+  prove every rank in ranks {
+    errors_along(views, fan, pose, fan.axis_of(rank))
+      == fan.scan.sum(beam => error_if_along(views, fan, pose, beam, fan.axis_of(rank)))
+  } by {
+    ranks_match_axes(fan, rank, 0)
+    axis_has_its_beams(views, fan, pose, fan.axis_of(rank))
+  }
+
+  prove every beam in fan.scan {
+    error_of(views, fan, pose, beam)
+      == ranks.sum(rank => error_if_along(views, fan, pose, beam, fan.axis_of(rank)))
+  } by {
+    beam_is_along_one_axis(views, fan, pose, beam)
+  }
+
+  sum_by_rows_or_columns(
+    ranks,
+    fan.scan,
+    (rank, beam) => error_if_along(views, fan, pose, beam, fan.axis_of(rank)),
+    rank => errors_along(views, fan, pose, fan.axis_of(rank)),
+    beam => error_of(views, fan, pose, beam),
+  )
+  prove every beam in fan.scan {
+    0 <= error_of(views, fan, pose, beam) <= beam.worst_error(fan.sensor)
+  } by {
+    distance = plain_distance(views, pose.x, pose.y, pose.heading + beam.offset)
+    prove error_of(views, fan, pose, beam)
+      == beam.squared_error(fan.sensor, u32(distance else nothing))
+  }
+
+  sum_le(fan.scan, beam => error_of(views, fan, pose, beam), beam => beam.worst_error(fan.sensor))
+}
+
+spec fn error_of(views: [View], fan: Fan, pose: Pose, beam: Beam) -> Int {
+  beam.squared_error(fan.sensor, plain_distance(views, pose.x, pose.y, pose.heading + beam.offset))
+}
+
+spec fn axis_of_beam(views: [View], pose: Pose, beam: Beam) -> Int {
+  if views.is_empty() { return 0 }
+  turned = (pose.heading + beam.offset).floor_mod(2 * views.size)
+  if turned < views.size { turned } else { turned - views.size }
+}
+
+spec fn error_if_along(views: [View], fan: Fan, pose: Pose, beam: Beam, axis: Int) -> Int {
+  if axis_of_beam(views, pose, beam) == axis { error_of(views, fan, pose, beam) } else { 0 }
+}
+
+proof fn axis_has_its_beams(views: [View], fan: Fan, pose: Pose, axis: Int) {
+  require fan.heading_count() == 2 * views.size, 0 <= axis < views.size
+  claim errors_along(views, fan, pose, axis)
+    == fan.scan.sum(beam => error_if_along(views, fan, pose, beam, axis))
+
+  (count, sight) = (2 * views.size, sight_from(views[axis], pose))
+  offset = (axis - pose.heading).floor_mod(count)
+  unfold errors_along(views, fan, pose, axis)
+  lines_have_their_beams(fan, offset, sight)
+  prove every beam in fan.scan {
+    error_if_along(views, fan, pose, beam, axis)
+      == (if beam.offset.floor_mod(count) == offset {
+        beam.squared_error(fan.sensor, sight.ahead)
+      } else {
+        0
+      })
+        + (if beam.offset.floor_mod(count) == opposite_of(offset, count) {
+          beam.squared_error(fan.sensor, sight.behind)
+        } else {
+          0
+        })
+  } by {
+    sum_wraps(pose.heading, beam.offset, count)
+    sum_wraps(pose.heading, axis - pose.heading, count)
+  }
+}
+
+proof fn beam_is_along_one_axis(views: [View], fan: Fan, pose: Pose, beam: Beam) {
+  require fan.heading_count() == 2 * views.size
+  claim error_of(views, fan, pose, beam) == range_list(0, views.size)
+    .sum(rank => error_if_along(views, fan, pose, beam, fan.axis_of(rank)))
+
+  axis = axis_of_beam(views, pose, beam)
+  ranks_match_axes(fan, 0, axis)
+  prove every rank in 0..views.size {
+    (fan.axis_of(rank) == axis) == (rank == rank_of(fan, axis))
+  } by {
+    ranks_match_axes(fan, rank, axis)
+  }
+
+  sum_differs_at(
+    range_list(0, views.size),
+    rank_of(fan, axis),
+    rank => error_if_along(views, fan, pose, beam, fan.axis_of(rank)),
+    _ => 0,
+  )
+}
+
+spec fn rank_of(fan: Fan, axis: Int) -> Int {
+  (axis % fan.spacing - fan.remainder).floor_mod(fan.spacing) * fan.family_size()
+    + axis / fan.spacing
+}
+
+// The ranks number each axis once.
+proof fn ranks_match_axes(fan: Fan, rank: Int, axis: Int) {
+  spec half = fan.heading_count() / 2
+
+  require 0 <= rank < half, 0 <= axis < half
+
+  claim 0 <= fan.axis_of(rank) < half and rank_of(fan, fan.axis_of(rank)) == rank
+  claim 0 <= rank_of(fan, axis) < half and fan.axis_of(rank_of(fan, axis)) == axis
+
+  (spacing, size) = (fan.spacing, fan.family_size())
+  prove half == spacing * size and size > 0
+  quotient_bound(rank, size, spacing)
+  quotient_bound(axis, spacing, size)
+  (first_axis, family) =
+    ((rank / size + fan.remainder) % spacing, (axis % spacing - fan.remainder).floor_mod(spacing))
+  prove (first_axis - fan.remainder).floor_mod(spacing) == rank / size
+  prove (family + fan.remainder) % spacing == axis % spacing
+  index_splits(rank % size, first_axis, spacing)
+  index_splits(family, axis / spacing, size)
+  mul_monotonic(rank % size + 1, size, spacing)
+  mul_monotonic(family + 1, spacing, size)
+  unfold fan.axis_of(rank)
+  unfold fan.axis_of(rank_of(fan, axis))
+}
+
+pub proof fn sum_wraps(a: Int, b: Int, count: Int) {
+  require count > 0
+
+  spec sum = a.floor_mod(count) + b.floor_mod(count)
+  claim (a + b).floor_mod(count) == if sum < count { sum } else { sum - count }
+
+  turns = a.floor_div(count) + b.floor_div(count) + if sum < count { 0 } else { 1 }
+  prove a + b == turns * count + if sum < count { sum } else { sum - count }
+  prove (a + b).floor_div(count) == turns
+}
