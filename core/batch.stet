@@ -4,11 +4,15 @@
 // If the beams are three headings apart, then a pose only looks along every third axis. Headings
 // that share their axes in this way make a family, and a family's poses are kept together.
 
-import parallel
+part sharing
+
 import cpu/simd512
 
 import ./axis { Extent }
-import ./fan { Fan, wrap_heading }
+import ./fan { Fan, line_has_offset, wrap_heading }
+import ./model { errors_along, sight_from }
+import ./table { View }
+import ./totals { Part, Total, add_up }
 
 // A place on the map in units, and a heading. Heading 0 points along +x, and a quarter of a turn
 // later it points along +y. Headings wrap around, so -1 is the last one.
@@ -308,72 +312,6 @@ pub fn Batch.size(self) -> Size { @slots.size }
 
 // Returns how full the average row is.
 pub fn Batch.poses_per_row(self) -> Int { @size() * row_size / @points.size }
-
-// One job's part of the work: some axes, and the rows of the poses that look along them.
-pub data Share { axes: List<Size>, first_row: Size, end_row: Size }
-
-// Splits the axes evenly, family by family, so that a job has as few rows as possible.
-fn Batch.share(self, fan: Fan, job: Size, job_count: Size) -> Share {
-  axis_count = fan.heading_count() / 2
-  (from, to) = (job * axis_count / job_count, (job + 1) * axis_count / job_count)
-  family_size = axis_count / fan.spacing
-  (first_family, end_family) = (from / family_size, to.ceil_div(family_size))
-
-  var axes = List<Size>()
-  axes.reserve(to - from)
-  for family in first_family..end_family {
-    (first_axis, passed) = ((family + fan.remainder) % fan.spacing, family * family_size)
-    for turn in max(from - passed, 0)..min(to - passed, family_size) {
-      axes.push(first_axis + turn * fan.spacing)
-    }
-  }
-
-  Share { axes, first_row: @family_rows[first_family], end_row: @family_rows[end_family] }
-}
-
-// Runs the jobs on several cores, and adds up the totals that each returns for its share's slots.
-pub inline fn Batch.add_up<Total: Plain>(
-  self,
-  fan: Fan,
-  job_count: Size,
-  zero: Total,
-  add: pure fn(Total, Total) -> Total,
-  totals_of: pure fn(Share) -> List<Total>,
-) -> List<Total> {
-  parts = parallel.filled_by(job_count, job => {
-    share = @share(fan, job, job_count)
-    (share.first_row * row_size, totals_of(share))
-  })
-
-  var totals = List.filled(@points.size, zero)
-  for (first_slot, part) in parts {
-    edit own = totals[first_slot..][..part.size]
-    for slot, total in part { own[slot] = add(own[slot], total) }
-  }
-
-  totals
-}
-
-// Visits each run whose poses have a line of beams along the axis, once for each such line.
-pub inline fn Batch.each_run(self, fan: Fan, axis: Size, visit: fn(Run, Int)) {
-  count = @runs.size
-  var offset = wrap_heading(axis - @last_heading, count), left = @arc_size
-  while left > 0 {
-    end = min(offset + left, count)
-    for line in fan.starts[offset]..fan.starts[end] {
-      heading = axis - fan.offsets[line]
-      run = @runs[heading + (count & (heading >> 63))]
-      if run.size > 0 { visit(run, line) }
-    }
-
-    (offset, left) = (0, left - (end - offset))
-  }
-}
-
-// Puts the slots' totals back in the order of the poses.
-pub inline fn Batch.scores(self, total_at: fn(Int) -> Int) -> List<Int?> {
-  @slots.map(slot => if slot < @points.size { total_at(slot) } else { none })
-}
 
 // The claims above are written in terms of these definitions.
 

@@ -3,6 +3,7 @@
 // Along any axis, such a cloud covers only a few dozen lanes, and few walls. So each of those lanes
 // is searched once, and the poses then look up their gaps in registers, a row of 32 at a time.
 
+import parallel
 import cpu/simd512
 
 import ./axis { Frame, Length, Projection, widest_frame }
@@ -10,6 +11,7 @@ import ./batch { Batch, Share, point_at, row_size }
 import ./fan { Fan, Line }
 import ./lanes { Patch, middle }
 import ./table { View }
+import ./totals { Part }
 
 // A patch has to fit in one register or two.
 const narrow_patch = 32
@@ -48,21 +50,16 @@ pub fn score_cloud(views: [View], lane_width: Length, batch: Batch, fan: Fan) ->
   bands = fan.lines.map(line => Band.of(line))
 
   // No total passes the fan's worst score, which fits, so neither these sums nor a row's wrap.
-  totals = batch.add_up(
-    fan,
-    job_count,
-    u32(0),
-    (a, b) => a +% b,
-    share => {
-      if is_narrow {
-        totals_of<narrow_patch>(share, views, batch, fan, bands)
-      } else {
-        totals_of<wide_patch>(share, views, batch, fan, bands)
-      }
-    },
-  )
+  parts = parallel.filled_by(job_count, job => {
+    share = batch.share(fan, job, job_count)
+    if is_narrow {
+      totals_of<narrow_patch>(share, views, batch, fan, bands)
+    } else {
+      totals_of<wide_patch>(share, views, batch, fan, bands)
+    }
+  })
 
-  batch.scores(slot => Int(totals[slot]))
+  batch.scores(parts)
 }
 
 // A row of 16-bit numbers, one for each pose.
@@ -95,7 +92,7 @@ simd fn totals_of<n>(
   batch: Batch,
   fan: Fan,
   bands: [Band],
-) -> List<u32> {
+) -> Part<u32> {
   simd512.enable()
   (axes, first_row) = (share.axes[..], share.first_row)
   frames = axes.map(axis => views[axis].axis.frame(batch.bounds))
@@ -103,28 +100,32 @@ simd fn totals_of<n>(
   var patch = Patch<n>.new()
   if axes.first() is some(axis) { patch.aim(views[axis].lanes, frames[0].low, frames[0].high) }
 
-  for turn, axis in axes {
-    invariant turn == axes.size
-      or patch.is_aimed_at(views[axes[turn]].lanes, frames[turn].low, frames[turn].high)
+  for at, axis in axes {
+    invariant at == axes.size
+      or patch.is_aimed_at(views[axes[at]].lanes, frames[at].low, frames[at].high)
 
-    frame = copy frames[turn]
+    frame = copy frames[at]
     patch.cut(views[axis].lanes, frame.low, frame.high)
-    if frames.get(turn + 1) is some(next) {
-      patch.aim(views[axes[turn + 1]].lanes, next.low, next.high)
+    if frames.get(at + 1) is some(next) {
+      patch.aim(views[axes[at + 1]].lanes, next.low, next.high)
     }
 
-    if turn == 0 or not frame.has_same_wholes(frames[turn - 1]) {
+    if at == 0 or not frame.has_same_wholes(frames[at - 1]) {
       for edit row in rows { row.project_wholes(frame) }
     }
 
-    batch.each_run(fan, axis, (run, line) => {
+    turns = batch.turns_along(fan, axis)
+    for turn in turns.first..turns.end {
+      (run, line) = batch.run_for(fan, axis, turn)
+      if run.size == 0 { continue }
+
       band = copy bands[line]
       for edit row in rows[run.first_row - first_row..run.end_row - first_row] {
         (lanes, positions) = row.locate(frame)
         (ahead, behind) = patch.look(lanes, positions)
         row.add_errors(ahead, behind, band)
       }
-    })
+    }
   }
 
   var totals = List<u32>()
@@ -135,7 +136,7 @@ simd fn totals_of<n>(
     totals.extend(ordered)
   }
 
-  totals
+  Part { first_slot: first_row * row_size, totals }
 }
 
 inline fn Row.of(batch: Batch, at: Size) -> Row {

@@ -3,12 +3,14 @@
 // A large table doesn't fit in the cache, but one view does. So the work goes view by view, and
 // handles every pair of a pose and a beam that looks along that view's axis.
 
+import parallel
 import cpu/simd512
 
 import ./batch { Batch, Run, Share, row_size }
 import ./fan { Fan }
 import ./lanes { Lanes, Searches, vector_size }
 import ./table { View }
+import ./totals { Part, Total }
 
 // The views are shared among jobs, each with totals of its own. A job needs a few dozen
 // microseconds of searches to be worth starting.
@@ -24,75 +26,58 @@ pub fn score_scattered(views: [View], batch: Batch, fan: Fan) -> List<Int?> {
 
   // Narrow totals leave more of the cache for the views. They're only used if no score can wrap.
   if fan.worst_score <= u32.max_value() {
-    totals = batch.add_up(
-      fan,
-      job_count,
-      u32(0),
-      (a, b) => a +% b,
-      share => {
-        totals_of(share, views, batch, fan, u32(0), (total, a, b) => total +% a +% b)
-      },
-    )
-
-    batch.scores(slot => Int(totals[slot]))
+    score_in_jobs<u32>(views, batch, fan, job_count)
   } else {
-    totals = batch.add_up(
-      fan,
-      job_count,
-      0,
-      (a, b) => a + b,
-      share => {
-        totals_of(share, views, batch, fan, 0, (total, a, b) => total + (Int(a) + b))
-      },
-    )
-
-    batch.scores(slot => totals[slot])
+    score_in_jobs<Int>(views, batch, fan, job_count)
   }
+}
+
+fn score_in_jobs<T: Total>(views: [View], batch: Batch, fan: Fan, job_count: Size) -> List<Int?> {
+  parts = parallel.filled_by(
+    job_count,
+    job => totals_of<T>(batch.share(fan, job, job_count), views, batch, fan),
+  )
+  batch.scores(parts)
 }
 
 // A line of beams from a run's poses, and where their searches are among those that are saved up.
 data Pending { run: Run, line: Size, first: Size }
 
-type Job<Total: Plain> {
-  first_row: Size,
-  totals: List<Total>,
-  searches: Searches,
-  pending: List<Pending> = [],
-}
+type Job<T: Total> { part: Part<T>, searches: Searches, pending: List<Pending> = [] }
 
-// `add` takes a total and two squared errors.
-simd fn totals_of<Total: Plain>(
-  share: Share,
-  views: [View],
-  batch: Batch,
-  fan: Fan,
-  zero: Total,
-  add: pure fn(Total, u32, u32) -> Total,
-) -> List<Total> {
+simd fn totals_of<T: Total>(share: Share, views: [View], batch: Batch, fan: Fan) -> Part<T> {
   simd512.enable()
-  totals = List.filled((share.end_row - share.first_row) * row_size, zero)
-  var job = Job { first_row: share.first_row, totals, searches: Searches.new() }
+  totals = List.filled((share.end_row - share.first_row) * row_size, T.of_error(0))
+  var job = Job {
+    part: Part { first_slot: share.first_row * row_size, totals },
+    searches: Searches.new(),
+  }
+
   for at, axis in share.axes {
     (view, next) = (views[axis], views[share.axes.get(at + 1) else axis])
     job.searches.start_over()
-    batch.each_run(fan, axis, (run, line) => {
+    turns = batch.turns_along(fan, axis)
+    for turn in turns.first..turns.end {
       invariant job.searches.are_for(view.lanes)
+
+      (run, line) = batch.run_for(fan, axis, turn)
+      if run.size == 0 { continue }
 
       // A repeated beam shares the searches that were made for the one before it.
       if job.pending.last() is some(last) and last.run == run {
         job.pending.push(Pending { run, line, first: last.first })
-        return
+        continue
       }
 
-      if job.searches.size >= enough_searches { job.finish(fan, view.lanes, next.lanes, add) }
+      if job.searches.size >= enough_searches { job.finish(fan, view.lanes, next.lanes) }
       job.pending.push(Pending { run, line, first: job.searches.size })
       add_searches(edit job.searches, view, batch, run)
-    })
+    }
 
-    job.finish(fan, view.lanes, next.lanes, add)
+    job.finish(fan, view.lanes, next.lanes)
   }
 
-  job.totals
+  job.part
 }
 
 inline fn padded_size(run: Run) -> Size { Int(run.size).round_up(vector_size) }
@@ -109,22 +94,20 @@ inline fn add_searches(edit searches: Searches, view: View, batch: Batch, run: R
   })
 }
 
-inline fn Job.finish(
-  edit self,
-  fan: Fan,
-  lanes: Lanes,
-  next: Lanes,
-  add: pure fn(Total, u32, u32) -> Total,
-) {
+inline fn Job.finish(edit self, fan: Fan, lanes: Lanes, next: Lanes) {
   proved require @searches.are_for(lanes)
   claim @searches.size == 0
 
   @searches.run(lanes, next)
   for it in @pending {
     (ahead, behind) = (fan.lines[it.line].ahead, fan.lines[it.line].behind)
-    edit totals = @totals[(it.run.first_row - @first_row) * row_size..][..padded_size(it.run)]
+    edit totals =
+      @part.totals[Int(it.run.first_row) * row_size - @part.first_slot..][..padded_size(it.run)]
     @searches.add_sights(it.first, edit totals, (total, sight) => {
-      add(total, ahead.squared_error(sight.ahead), behind.squared_error(sight.behind))
+      total.plus(
+        T.of_error(ahead.squared_error(sight.ahead))
+          .plus(T.of_error(behind.squared_error(sight.behind)))
+      )
     })
   }
 

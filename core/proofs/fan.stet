@@ -243,3 +243,17 @@ pub proof fn lines_have_their_beams(fan: Fan, offset: Int, sight: Sight) {
   prove has_beams_at(lines, fan.scan, fan.sensor, count, offset, sight.ahead)
   prove has_beams_at(lines, fan.scan, fan.sensor, count, offset, sight.behind)
 }
+
+pub proof fn line_has_offset(fan: Fan, line: Int) {
+  require 0 <= line < fan.lines.size
+
+  spec offset = fan.offsets[line]
+  claim offset < fan.heading_count() and fan.starts[offset] <= line < fan.starts[offset + 1]
+
+  prove every end in 0..fan.starts.size {
+    line >= fan.starts[end]
+      or (offset < end and fan.starts[offset] <= line < fan.starts[offset + 1])
+  }
+
+  prove line < fan.starts[fan.starts.size - 1]
+}
