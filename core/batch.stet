@@ -10,7 +10,9 @@ import cpu/simd512
 
 import ./axis { Extent }
 import ./fan { Fan, line_has_offset, wrap_heading }
-import ./model { errors_along, sight_from }
+import ./model {
+  axes_make_the_score, errors_along, errors_among, errors_of_axes, plain_score, sight_from,
+}
 import ./table { View }
 import ./totals { Part, Total, add_up }
 

@@ -59,7 +59,7 @@ pub fn score_cloud(views: [View], lane_width: Length, batch: Batch, fan: Fan) ->
     }
   })
 
-  batch.scores(parts)
+  batch.scores(parts, proof_only(views), proof_only(fan))
 }
 
 // A row of 16-bit numbers, one for each pose.

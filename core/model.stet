@@ -36,7 +36,11 @@ pub spec fn errors_along(views: [View], fan: Fan, pose: Pose, axis: Int) -> Int 
   fan.errors_at((axis - pose.heading).floor_mod(2 * views.size), sight_from(views[axis], pose))
 }
 
-// The same for several axes, which are numbered in the order that jobs share them out.
+pub spec fn errors_of_axes(views: [View], fan: Fan, pose: Pose, axes: [Int]) -> Int {
+  axes.sum(axis => errors_along(views, fan, pose, axis))
+}
+
+// The same for a range of ranks, which number the axes in the order that jobs share them out.
 pub spec fn errors_among(views: [View], fan: Fan, pose: Pose, from: Int, to: Int) -> Int {
   range_list(from, to).sum(rank => errors_along(views, fan, pose, fan.axis_of(rank)))
 }

@@ -6,9 +6,10 @@
 import parallel
 import cpu/simd512
 
-import ./batch { Batch, Run, Share, row_size }
-import ./fan { Fan }
+import ./batch { Batch, Run, Share, errors_of_turns, row_size }
+import ./fan { Fan, Line }
 import ./lanes { Lanes, Searches, vector_size }
+import ./model { errors_of_axes, sight_from }
 import ./table { View }
 import ./totals { Part, Total }
 
@@ -21,6 +22,9 @@ const searches_per_job = 4000
 const enough_searches = 100
 
 pub fn score_scattered(views: [View], batch: Batch, fan: Fan) -> List<Int?> {
+  proved require batch.goes_with(views, fan)
+  claim batch.has_scores(result, views, fan)
+
   search_count = fan.searches_per_axis(batch.size()) * views.size
   job_count = (search_count / searches_per_job).clamp(1, most_jobs)
 
@@ -33,11 +37,16 @@ pub fn score_scattered(views: [View], batch: Batch, fan: Fan) -> List<Int?> {
 }
 
 fn score_in_jobs<T: Total>(views: [View], batch: Batch, fan: Fan, job_count: Size) -> List<Int?> {
+  proved require batch.goes_with(views, fan),
+    T.wrapped(fan.worst_score) == fan.worst_score,
+    job_count > 0
+  claim batch.has_scores(result, views, fan)
+
   parts = parallel.filled_by(
     job_count,
     job => totals_of<T>(batch.share(fan, job, job_count), views, batch, fan),
   )
-  batch.scores(parts)
+  batch.scores(parts, proof_only(views), proof_only(fan))
 }
 
 // A line of beams from a run's poses, and where their searches are among those that are saved up.
@@ -46,6 +55,9 @@ data Pending { run: Run, line: Size, first: Size }
 type Job<T: Total> { part: Part<T>, searches: Searches, pending: List<Pending> = [] }
 
 simd fn totals_of<T: Total>(share: Share, views: [View], batch: Batch, fan: Fan) -> Part<T> {
+  proved require batch.goes_with(views, fan)
+  claim batch.has_errors(result, views, fan, share.axes)
+
   simd512.enable()
   totals = List.filled((share.end_row - share.first_row) * row_size, T.of_error(0))
   var job = Job {
@@ -54,11 +66,21 @@ simd fn totals_of<T: Total>(share: Share, views: [View], batch: Batch, fan: Fan)
   }
 
   for at, axis in share.axes {
+    invariant job.pending.is_empty() and batch.has_errors(job.part, views, fan, share.axes[..at])
+
     (view, next) = (views[axis], views[share.axes.get(at + 1) else axis])
     job.searches.start_over()
     turns = batch.turns_along(fan, axis)
     for turn in turns.first..turns.end {
-      invariant job.searches.are_for(view.lanes)
+      invariant job.is_ready(view, batch, fan)
+      invariant every slot in 0..batch.points.size {
+        pose = batch.pose_in(slot)
+        not batch.is_used(slot)
+          or T.wrapped(job.part.at(slot) + owed(job.pending, view, batch, fan, slot)) == T.wrapped(
+            errors_of_axes(views, fan, pose, share.axes[..at])
+              + errors_of_turns(view, fan, pose, axis, turns.first, turn)
+          )
+      }
 
       (run, line) = batch.run_for(fan, axis, turn)
       if run.size == 0 { continue }
@@ -69,12 +91,15 @@ simd fn totals_of<T: Total>(share: Share, views: [View], batch: Batch, fan: Fan)
         continue
       }
 
-      if job.searches.size >= enough_searches { job.finish(fan, view.lanes, next.lanes) }
+      if job.searches.size >= enough_searches {
+        job.finish(view, next.lanes, fan, proof_only(batch))
+      }
+
       job.pending.push(Pending { run, line, first: job.searches.size })
       add_searches(edit job.searches, view, batch, run)
     }
 
-    job.finish(fan, view.lanes, next.lanes)
+    job.finish(view, next.lanes, fan, proof_only(batch))
   }
 
   job.part
@@ -83,8 +108,10 @@ simd fn totals_of<T: Total>(share: Share, views: [View], batch: Batch, fan: Fan)
 inline fn padded_size(run: Run) -> Size { Int(run.size).round_up(vector_size) }
 
 inline fn add_searches(edit searches: Searches, view: View, batch: Batch, run: Run) {
-  proved require searches.are_for(view.lanes)
-  claim searches.are_for(view.lanes)
+  proved require searches.are_for(view.lanes), batch.bounds.is_on(view.axis.extent)
+  claim searches.are_for(view.lanes) and searches.size == old searches.size + run.size
+  claim every k in 0..old searches.size { searches.place_of(k) == (old searches).place_of(k) }
+  claim has_places(searches, old searches.size, view, batch, run)
 
   points = batch.points[Int(run.first_row) * row_size..][..padded_size(run)]
   axis = copy view.axis
@@ -94,23 +121,88 @@ inline fn add_searches(edit searches: Searches, view: View, batch: Batch, run: R
   })
 }
 
-inline fn Job.finish(edit self, fan: Fan, lanes: Lanes, next: Lanes) {
-  proved require @searches.are_for(lanes)
-  claim @searches.size == 0
+inline fn Job.finish(edit self, view: View, next: Lanes, fan: Fan, batch: ProofOnly<Batch>) {
+  proved require @is_ready(view, batch, fan)
+  claim @searches.size == 0 and @pending.is_empty()
+  claim every slot in 0..batch.points.size {
+    not batch.is_used(slot)
+      or @part.at(slot)
+        == T.wrapped((old @part).at(slot) + owed(old @pending, view, batch, fan, slot))
+  }
 
-  @searches.run(lanes, next)
-  for it in @pending {
-    (ahead, behind) = (fan.lines[it.line].ahead, fan.lines[it.line].behind)
-    edit totals =
-      @part.totals[Int(it.run.first_row) * row_size - @part.first_slot..][..padded_size(it.run)]
-    @searches.add_sights(it.first, edit totals, (total, sight) => {
-      total.plus(
-        T.of_error(ahead.squared_error(sight.ahead))
-          .plus(T.of_error(behind.squared_error(sight.behind)))
-      )
-    })
+  @searches.run(view.lanes, next)
+  for done, it in @pending {
+    invariant every slot in 0..batch.points.size {
+      not batch.is_used(slot)
+        or @part.at(slot)
+          == T.wrapped((old @part).at(slot) + owed(@pending[..done], view, batch, fan, slot))
+    }
+
+    prove every k in 0..it.run.size {
+      @searches.sight(it.first + k)
+        == sight_from(view, batch.pose_in(it.run.first_row * row_size + k))
+    }
+
+    add_errors(edit @part, @searches, it, fan.lines[it.line])
   }
 
   @searches.clear()
   @pending.clear()
+}
+
+inline fn add_errors<T: Total>(edit part: Part<T>, searches: Searches, it: Pending, line: Line) {
+  spec first_slot = it.run.first_row * row_size
+  claim every slot: Int {
+    if first_slot <= slot < first_slot + padded_size(it.run) {
+      part.at(slot) == T.wrapped(
+        (old part).at(slot) + line.errors(searches.sight(it.first + slot - first_slot))
+      )
+    } else {
+      part.at(slot) == (old part).at(slot)
+    }
+  }
+
+  (ahead, behind) = (line.ahead, line.behind)
+  edit totals =
+    part.totals[Int(it.run.first_row) * row_size - part.first_slot..][..padded_size(it.run)]
+  searches.add_sights(it.first, edit totals, (total, sight) => {
+    total.plus(
+      T.of_error(ahead.squared_error(sight.ahead))
+        .plus(T.of_error(behind.squared_error(sight.behind)))
+    )
+  })
+}
+
+// Each pending line has a search from each of its run's poses.
+spec fn Job.is_ready(self, view: View, batch: Batch, fan: Fan) -> Bool {
+  @searches.are_for(view.lanes) and every it in @pending {
+    it.line < fan.lines.size
+      and is_whole_run(batch, it.run)
+      and has_places(@searches, it.first, view, batch, it.run)
+  }
+}
+
+spec fn is_whole_run(batch: Batch, run: Run) -> Bool {
+  every slot in run.first_row * row_size + run.size
+      ..run.first_row * row_size + Int(run.size).round_up(vector_size) {
+    not batch.is_used(slot)
+  }
+}
+
+spec fn has_places(searches: Searches, first: Int, view: View, batch: Batch, run: Run) -> Bool {
+  0 <= first and first + run.size <= searches.size and every k in 0..run.size {
+    pose = batch.pose_in(run.first_row * row_size + k)
+    searches.place_of(first + k) == view.axis.place_of(pose.x, pose.y)
+  }
+}
+
+// What the pending lines will add to a slot's total.
+spec fn owed(pending: [Pending], view: View, batch: Batch, fan: Fan, slot: Int) -> Int {
+  pending.sum(it => {
+    if it.run.has(slot) and it.line < fan.lines.size {
+      fan.lines[it.line].errors(sight_from(view, batch.pose_in(slot)))
+    } else {
+      0
+    }
+  })
 }

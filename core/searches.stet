@@ -194,6 +194,9 @@ inline fn Searches.search_further(edit self, lanes: Lanes) {
 }
 
 pub inline fn Searches.place_of(self, k: Int) -> Place {
+  require 0 <= k < @keys.size
+  claim never panics
+
   Place { lane: @lane_numbers[k], position: @keys[k] >> 16 }
 }
 

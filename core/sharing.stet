@@ -9,8 +9,7 @@ pub data Share { axes: List<Size>, first_row: Size, end_row: Size }
 // Splits the axes evenly, family by family, so that a job has as few rows as possible.
 pub fn Batch.share(self, fan: Fan, job: Size, job_count: Size) -> Share {
   require job < job_count
-  claim result.axes.size == first_rank(fan, job + 1, job_count) - first_rank(fan, job, job_count)
-  claim every at, axis in result.axes { axis == fan.axis_of(first_rank(fan, job, job_count) + at) }
+  claim result.axes == axes_of_job(fan, job, job_count)
 
   axis_count = fan.heading_count() / 2
   (from, to) = (job * axis_count / job_count, (job + 1) * axis_count / job_count)
@@ -80,18 +79,70 @@ pub inline fn Batch.run_for(self, fan: Fan, axis: Size, turn: Size) -> (Run, Siz
 }
 
 // Adds up the jobs' totals, and puts them back in the order of the poses.
-pub inline fn Batch.scores<T: Total>(self, parts: [Part<T>]) -> List<Int?> {
-  claim result.size == @slots.size
-  claim every at, slot in @slots {
-    result[at]
-      == if slot < @points.size { T.wrapped(parts.sum(part => part.at(slot))) } else { none }
+pub inline fn Batch.scores<T: Total>(
+  self,
+  parts: [Part<T>],
+  views: ProofOnly<List<View>>,
+  fan: ProofOnly<Fan>,
+) -> List<Int?> {
+  proved require @goes_with(views, fan),
+    T.wrapped(fan.worst_score) == fan.worst_score,
+    parts.size > 0
+  proved require every job, part in parts {
+    @has_errors(part, views, fan, axes_of_job(fan, job, parts.size))
+  }
+
+  claim @has_scores(result, views, fan)
+
+  prove every slot in 0..@points.size {
+    not @is_used(slot)
+      or T.wrapped(parts.sum(part => part.at(slot)))
+        == plain_score(views, @pose_in(slot), fan.scan, fan.sensor)
+  } by {
+    parts_add_up(self, parts, views, fan, slot, parts.size)
+    axes_make_the_score(views, fan, @pose_in(slot))
   }
 
   totals = add_up(parts, @points.size)
   @slots.map(slot => if slot < totals.size { totals[slot].value() } else { none })
 }
 
-pub spec fn first_rank(fan: Fan, job: Int, job_count: Int) -> Int {
+// Whether the batch, the views and the fan are all for the same table.
+pub spec fn Batch.goes_with(self, views: [View], fan: Fan) -> Bool {
+  @runs.size == fan.heading_count()
+    and @runs.size == 2 * views.size
+    and every view in views { @bounds.is_on(view.axis.extent) }
+}
+
+// Each pose has the plain score of what's in its slot, or none if it has no slot.
+pub spec fn Batch.has_scores(self, scores: [Int?], views: [View], fan: Fan) -> Bool {
+  scores.size == @slots.size and every at, slot in @slots {
+    (slot < @points.size or scores[at] is none)
+      and (not @is_used(slot)
+        or scores[at] == plain_score(views, @pose_in(slot), fan.scan, fan.sensor))
+  }
+}
+
+// Whether a job's totals are each pose's errors along these axes.
+pub spec fn Batch.has_errors<T: Total>(
+  self,
+  part: Part<T>,
+  views: [View],
+  fan: Fan,
+  axes: [Int],
+) -> Bool {
+  every slot in 0..@points.size {
+    not @is_used(slot)
+      or part.at(slot) == T.wrapped(errors_of_axes(views, fan, @pose_in(slot), axes))
+  }
+}
+
+pub spec fn axes_of_job(fan: Fan, job: Int, job_count: Int) -> [Int] {
+  range_list(first_rank(fan, job, job_count), first_rank(fan, job + 1, job_count))
+    .map(rank => fan.axis_of(rank))
+}
+
+spec fn first_rank(fan: Fan, job: Int, job_count: Int) -> Int {
   job * (fan.heading_count() / 2) / max(job_count, 1)
 }
 
@@ -180,4 +231,31 @@ proof fn turns_have_each_line(
   }
 
   unfold errors_along(views, fan, pose, axis)
+}
+
+proof fn parts_add_up<T: Total>(
+  batch: Batch,
+  parts: [Part<T>],
+  views: [View],
+  fan: Fan,
+  slot: Int,
+  count: Int,
+) {
+  require 0 <= count <= parts.size, batch.is_used(slot)
+  require every job, part in parts {
+    batch.has_errors(part, views, fan, axes_of_job(fan, job, parts.size))
+  }
+
+  decreases count
+  claim T.wrapped(parts[..count].sum(part => part.at(slot))) == T.wrapped(
+    errors_among(views, fan, batch.pose_in(slot), 0, first_rank(fan, count, parts.size))
+  )
+
+  if count > 0 {
+    (from, to) = (first_rank(fan, count - 1, parts.size), first_rank(fan, count, parts.size))
+    parts_add_up(batch, parts, views, fan, slot, count - 1)
+    prove 0 <= from <= to
+    prove parts[count - 1].at(slot)
+      == T.wrapped(errors_among(views, fan, batch.pose_in(slot), from, to))
+  }
 }
