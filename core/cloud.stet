@@ -3,13 +3,16 @@
 // Along any axis, such a cloud covers only a few dozen lanes, and few walls. So each of those lanes
 // is searched once, and the poses then look up their gaps in registers, a row of 32 at a time.
 
+part proofs/cloud
+
 import parallel
 import cpu/simd512
 
-import ./axis { Frame, Length, Projection, widest_frame }
-import ./batch { Batch, Share, point_at, row_size }
+import ./axis { Frame, Length, Projection, root_is_less, widest_frame }
+import ./batch { Batch, Share, errors_of_turns, point_at, row_size }
 import ./fan { Fan, Line }
-import ./lanes { Patch, middle }
+import ./lanes { Patch, lookup_is_plain, middle, moved }
+import ./model { errors_along, errors_of_axes, sight_from }
 import ./table { View }
 import ./totals { Part }
 
@@ -38,18 +41,22 @@ pub fn is_worthwhile(pose_count: Size, fan: Fan) -> Bool {
 }
 
 pub fn suits(batch: Batch, fan: Fan, lane_width: Length) -> Bool {
+  claim if result { is_cloud(batch, fan, lane_width) }
+
   is_worthwhile(batch.size(), fan)
     and batch.poses_per_row() >= 2
     and longest_diagonal(fan, lane_width) is some(longest)
     and batch.bounds.diagonal() <= longest
 }
 
-// Only call this if `suits` says so.
 pub fn score_cloud(views: [View], lane_width: Length, batch: Batch, fan: Fan) -> List<Int?> {
+  proved require batch.goes_with(views, fan), is_cloud(batch, fan, lane_width)
+  proved require every view in views { view.axis.lane_width == lane_width }
+  claim batch.has_scores(result, views, fan)
+
   is_narrow = batch.bounds.diagonal() <= diagonal_within(narrow_patch, lane_width)
   bands = fan.lines.map(line => Band.of(line))
 
-  // No total passes the fan's worst score, which fits, so neither these sums nor a row's wrap.
   parts = parallel.filled_by(job_count, job => {
     share = batch.share(fan, job, job_count)
     if is_narrow {
@@ -79,6 +86,8 @@ data Row {
 data Band { range: u32, low: u32, high: u32 }
 
 fn Band.of(line: Line) -> Band {
+  claim if max(line.ahead.high, line.behind.high) < middle { result.is_for(line) }
+
   Band {
     range: line.ahead.range | (line.behind.range << 16),
     low: line.ahead.low | (line.behind.low << 16),
@@ -93,6 +102,11 @@ simd fn totals_of<n>(
   fan: Fan,
   bands: [Band],
 ) -> Part<u32> {
+  proved require batch.goes_with(views, fan), are_bands_of(bands, fan), views.size > 0
+  proved require every view in views { is_cloud(batch, fan, view.axis.lane_width) }
+  claim batch.has_errors(result, views, fan, share.axes)
+
+  proof cloud_is_small(batch, fan, views[0].axis.lane_width)
   simd512.enable()
   (axes, first_row) = (share.axes[..], share.first_row)
   frames = axes.map(axis => views[axis].axis.frame(batch.bounds))
@@ -103,6 +117,12 @@ simd fn totals_of<n>(
   for at, axis in axes {
     invariant at == axes.size
       or patch.is_aimed_at(views[axes[at]].lanes, frames[at].low, frames[at].high)
+    invariant have_points(rows, first_row, batch)
+    invariant at == 0 or every row in rows { row.has_wholes(frames[at - 1]) }
+    invariant every slot in 0..batch.points.size {
+      total_at(rows, first_row, slot)
+        == errors_of_axes(views, fan, batch.pose_in(slot), axes[..at]).floor_mod(1 << 32)
+    }
 
     frame = copy frames[at]
     patch.cut(views[axis].lanes, frame.low, frame.high)
@@ -110,36 +130,117 @@ simd fn totals_of<n>(
       patch.aim(views[axes[at + 1]].lanes, next.low, next.high)
     }
 
-    if at == 0 or not frame.has_same_wholes(frames[at - 1]) {
-      for edit row in rows { row.project_wholes(frame) }
+    if at == 0 or not frame.has_same_wholes(frames[at - 1]) { project_wholes(edit rows, frame) }
+
+    add_axis(edit rows, first_row, batch, fan, bands, axis, frame, patch, proof_only(views))
+  }
+
+  Part { first_slot: first_row * row_size, totals: ordered_totals(rows) }
+}
+
+inline fn project_wholes(edit rows: [Row], frame: Frame) {
+  claim every at, row in rows {
+    row.has_wholes(frame)
+      and row.offsets == (old rows)[at].offsets
+      and row.totals == (old rows)[at].totals
+  }
+
+  for edit row in rows { row.project_wholes(frame) }
+}
+
+// Adds the errors of every line of beams that lies along an axis.
+inline fn add_axis<n>(
+  edit rows: [Row],
+  first_row: Size,
+  batch: Batch,
+  fan: Fan,
+  bands: [Band],
+  axis: Size,
+  frame: Frame,
+  patch: Patch<n>,
+  views: ProofOnly<List<View>>,
+) {
+  proved require batch.goes_with(views, fan), are_bands_of(bands, fan), axis < views.size
+  proved require covers(patch, frame, views[axis], batch, fan)
+  proved require have_points(rows, first_row, batch), every row in rows { row.has_wholes(frame) }
+  claim have_points(rows, first_row, batch), every row in rows { row.has_wholes(frame) }
+  claim every slot in 0..batch.points.size {
+    total_at(rows, first_row, slot)
+      == (
+        total_at(old rows, first_row, slot) + errors_along(views, fan, batch.pose_in(slot), axis)
+      ).floor_mod(1 << 32)
+  }
+
+  turns = batch.turns_along(fan, axis)
+  for turn in turns.first..turns.end {
+    invariant have_points(rows, first_row, batch), every row in rows { row.has_wholes(frame) }
+    invariant every slot in 0..batch.points.size {
+      errors = errors_of_turns(views[axis], fan, batch.pose_in(slot), axis, turns.first, turn)
+      total_at(rows, first_row, slot)
+        == (total_at(old rows, first_row, slot) + errors).floor_mod(1 << 32)
     }
 
-    turns = batch.turns_along(fan, axis)
-    for turn in turns.first..turns.end {
-      (run, line) = batch.run_for(fan, axis, turn)
-      if run.size == 0 { continue }
+    (run, line) = batch.run_for(fan, axis, turn)
+    if run.size == 0 { continue }
 
-      band = copy bands[line]
-      for edit row in rows[run.first_row - first_row..run.end_row - first_row] {
-        (lanes, positions) = row.locate(frame)
-        (ahead, behind) = patch.look(lanes, positions)
-        row.add_errors(ahead, behind, band)
+    spec before = rows
+    band = copy bands[line]
+    edit own = rows[run.first_row - first_row..run.end_row - first_row]
+    spec own_before = own
+    for at, edit row in own {
+      invariant every it in 0..own.size {
+        if it < at {
+          own[it].has_added(own_before[it], fan.lines[line], views[axis], batch, run.first_row + it)
+        } else {
+          own[it] == own_before[it]
+        }
       }
+
+      spec unchanged = row
+      (lanes, positions) = row.locate(frame)
+      (ahead, behind) = patch.look(lanes, positions)
+      row.add_errors(ahead, behind, band, proof_only(fan.lines[line]))
+      proof row_sees_plainly(
+        unchanged,
+        row,
+        run.first_row + at,
+        patch,
+        frame,
+        views[axis],
+        batch,
+        fan,
+        fan.lines[line],
+        lanes,
+        positions,
+        ahead,
+        behind,
+      )
     }
   }
+}
+
+inline fn ordered_totals(rows: [Row]) -> List<u32> {
+  claim result.size == rows.size * row_size
+  claim every slot, total in result { total == rows[slot / row_size].total(slot % row_size) }
 
   var totals = List<u32>()
   totals.reserve(rows.size * row_size)
-  for row in rows {
+  for at, row in rows {
+    invariant totals.size == at * row_size
+    invariant every slot, total in totals { total == rows[slot / row_size].total(slot % row_size) }
+
     var ordered = [u32(0); row_size]
     for k in 0..row_size { ordered[k] = row.totals[k / 4 % 2][k / 8 * 4 + k % 4] }
     totals.extend(ordered)
   }
 
-  Part { first_slot: first_row * row_size, totals }
+  totals
 }
 
 inline fn Row.of(batch: Batch, at: Size) -> Row {
+  claim if is_small(batch) { result.has_points(batch, at) }
+  claim every k in 0..row_size { result.total(k) == 0 }
+
   (points, corner) =
     (batch.points.chunk(at, row_size), point_at(batch.bounds.left, batch.bounds.top))
   var offsets = [[i16(0); row_size]; 2]
@@ -156,6 +257,8 @@ inline fn Row.of(batch: Batch, at: Size) -> Row {
 }
 
 inline fn Row.project_wholes(edit self, frame: Frame) {
+  claim @has_wholes(frame) and @offsets == old @offsets and @totals == old @totals
+
   (along, across) = (apply(@offsets, frame.along.wholes), apply(@offsets, frame.across.wholes))
   for k in 0..row_size {
     (@along[k], @across[k]) = (u16.wrap(along[k]), u16.wrap(across[k]))
@@ -164,6 +267,9 @@ inline fn Row.project_wholes(edit self, frame: Frame) {
 
 // Returns each pose's lane and position in the frame's patch.
 inline fn Row.locate(self, frame: Frame) -> (Words, Words) {
+  proved require @has_wholes(frame)
+  claim @is_located(frame, result.0, result.1)
+
   offsets = @offsets
   var lanes = project(offsets, frame.across, @across)
   for k in 0..row_size {
@@ -175,6 +281,11 @@ inline fn Row.locate(self, frame: Frame) -> (Words, Words) {
 
 // The terms may be negative, but the result fits in 16 bits, so wrapping leaves it exact.
 inline fn project(offsets: [[i16; row_size]; 2], projection: Projection, wholes: Words) -> Words {
+  proved require are_wholes(wholes, offsets, projection.wholes)
+  claim every k in 0..row_size {
+    result[k] == projection.at(x_of(offsets, k), y_of(offsets, k))
+  }
+
   sums = apply(offsets, projection.fractions, projection.origin)
   var units = [u16(0); row_size]
   for k in 0..row_size { units[k] = u16(sums[k] >> 16) +% wholes[k] }
@@ -187,6 +298,11 @@ inline fn apply(
   steps: (i16, i16),
   origin: u32 = 0,
 ) -> [u32; row_size] {
+  claim every k in 0..row_size {
+    result[k]
+      == (origin + x_of(offsets, k) * steps.0 + y_of(offsets, k) * steps.1).floor_mod(1 << 32)
+  }
+
   var factors = [i16(0); row_size], sums = [u32(0); row_size]
   for k in 0..row_size / 2 { (factors[2 * k], factors[2 * k + 1]) = steps }
   for half in 0..2 {
@@ -197,16 +313,51 @@ inline fn apply(
   sums
 }
 
-inline fn Row.add_errors(edit self, ahead: Words, behind: Words, band: Band) {
+inline fn Row.add_errors(
+  edit self,
+  ahead: Words,
+  behind: Words,
+  band: Band,
+  line: ProofOnly<Line>,
+) {
+  proved require band.is_for(line)
+  claim @has_added_errors(old self, line, ahead, behind)
+
   (range, low, high) = (repeat(band.range), repeat(band.low), repeat(band.high))
   for half in 0..2 {
+    invariant @offsets == old @offsets and @along == old @along and @across == old @across
+    invariant every it in 0..2 {
+      every k in 0..row_size / 2 {
+        from = k / 4 * 8 + 4 * it + k % 4
+        sum = if it < half {
+          line.ahead.exact_error(ahead[from]) + line.behind.exact_error(behind[from])
+        } else {
+          0
+        }
+
+        @totals[it][k] == ((old @totals)[it][k] + sum).floor_mod(1 << 32)
+      }
+    }
+
     distances = interleave(ahead, behind, half)
     var errors = [i16(0); row_size]
     for k in 0..row_size {
       errors[k] = i16.wrap(min(max(distances[k], low[k]), high[k]) -% range[k])
     }
 
+    prove every k in 0..row_size / 2 {
+      errors[2 * k] == line.ahead.difference(distances[2 * k])
+        and errors[2 * k + 1] == line.behind.difference(distances[2 * k + 1])
+    }
+
     squares = multiply_pairs(errors, errors)
+    prove every k in 0..row_size / 2 {
+      squares[k]
+        == (
+          line.ahead.exact_error(distances[2 * k]) + line.behind.exact_error(distances[2 * k + 1])
+        ).floor_mod(1 << 32)
+    }
+
     for k in 0..row_size / 2 { @totals[half][k] +%= squares[k] }
   }
 }
@@ -215,6 +366,10 @@ inline fn Row.add_errors(edit self, ahead: Words, behind: Words, band: Band) {
 
 // Alternates the two halves of a number.
 inline fn repeat(pair: u32) -> Words {
+  claim every k in 0..row_size {
+    result[k] == if k % 2 == 0 { pair % 0x1_0000 } else { pair / 0x1_0000 }
+  }
+
   pairs = [pair; row_size / 2]
   var words = [u16(0); row_size]
   for k in 0..row_size / 2 {
@@ -226,6 +381,11 @@ inline fn repeat(pair: u32) -> Words {
 
 // Pairs up the first or the last four of every eight items.
 inline fn interleave(a: Words, b: Words, half: Size) -> Words {
+  claim half >= 2 or every k in 0..row_size / 2 {
+    result[2 * k] == a[k / 4 * 8 + 4 * half + k % 4]
+      and result[2 * k + 1] == b[k / 4 * 8 + 4 * half + k % 4]
+  }
+
   var both = [u16(0); row_size]
   for k in 0..row_size / 2 {
     from = k / 4 * 8 + 4 * half + k % 4
@@ -237,10 +397,21 @@ inline fn interleave(a: Words, b: Words, half: Size) -> Words {
 
 // Multiplies item by item, and adds up each pair of products.
 inline fn multiply_pairs(a: [i16; row_size], b: [i16; row_size]) -> [u32; row_size / 2] {
+  claim every k in 0..row_size / 2 {
+    result[k] == (Int(a[2 * k]) * b[2 * k] + Int(a[2 * k + 1]) * b[2 * k + 1]).floor_mod(1 << 32)
+  }
+
   var sums = [u32(0); row_size / 2]
   for k in 0..row_size / 2 {
     sums[k] = u32.wrap(i32(a[2 * k]) * i32(b[2 * k]) +% i32(a[2 * k + 1]) * i32(b[2 * k + 1]))
   }
 
   sums
+}
+
+// Whether every number in the scoring of these poses fits the 16 or 32 bits that it's given.
+pub spec fn is_cloud(batch: Batch, fan: Fan, lane_width: Int) -> Bool {
+  fan.worst_score <= u32.max_value()
+    and batch.bounds.diagonal() <= 2 * (middle - 3 - fan.longest_range)
+    and batch.bounds.diagonal() + lane_width <= widest_frame
 }

@@ -209,8 +209,11 @@ pub inline fn wrap_heading(heading: Int, count: Size) -> Int {
 pub spec fn Reading.exact_error(self, distance: Int) -> Int {
   claim result >= 0
 
-  error = min(max(distance, @low), @high) - @range
-  error * error
+  @difference(distance) * @difference(distance)
+}
+
+pub spec fn Reading.difference(self, distance: Int) -> Int {
+  min(max(distance, @low), @high) - @range
 }
 
 pub spec fn Line.errors(self, sight: Sight) -> Int {

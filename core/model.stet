@@ -85,6 +85,22 @@ pub proof fn axes_make_the_score(views: [View], fan: Fan, pose: Pose) {
   sum_le(fan.scan, beam => error_of(views, fan, pose, beam), beam => beam.worst_error(fan.sensor))
 }
 
+pub proof fn headings_wrap(views: [View], pose: Pose, scan: [Beam], sensor: Sensor) {
+  require 0 < views.size < 1 << 62
+
+  spec wrapped = pose.heading.floor_mod(2 * views.size)
+  claim plain_score(views, Pose { ..pose, heading: wrapped }, scan, sensor)
+    == plain_score(views, pose, scan, sensor)
+
+  prove every beam in scan {
+    plain_distance(views, pose.x, pose.y, wrapped + beam.offset)
+      == plain_distance(views, pose.x, pose.y, pose.heading + beam.offset)
+  } by {
+    sum_wraps(pose.heading, beam.offset, 2 * views.size)
+    sum_wraps(wrapped, beam.offset, 2 * views.size)
+  }
+}
+
 spec fn error_of(views: [View], fan: Fan, pose: Pose, beam: Beam) -> Int {
   beam.squared_error(fan.sensor, plain_distance(views, pose.x, pose.y, pose.heading + beam.offset))
 }
@@ -177,7 +193,7 @@ proof fn ranks_match_axes(fan: Fan, rank: Int, axis: Int) {
   unfold fan.axis_of(rank_of(fan, axis))
 }
 
-pub proof fn sum_wraps(a: Int, b: Int, count: Int) {
+proof fn sum_wraps(a: Int, b: Int, count: Int) {
   require count > 0
 
   spec sum = a.floor_mod(count) + b.floor_mod(count)

@@ -130,11 +130,7 @@ inline fn Layer.of(gaps: [Gap; n], center: u16) -> Layer<n> {
 // returns the distances ahead and behind. The masks on the lanes make each lookup one shuffle.
 pub inline fn Patch.look(self, lanes: [u16; 32], positions: [u16; 32]) -> ([u16; 32], [u16; 32]) {
   proved require n == 32 or n == 64
-  claim every k in 0..32 {
-    if lanes[k] < n {
-      (result.0[k], result.1[k]) == look_up(@layers, lanes[k], positions[k]).seen_from(positions[k])
-    }
-  }
+  claim @has_seen(lanes, positions, result.0, result.1)
 
   var befores = [u16(0); 32], afters = [u16(0); 32]
   first = copy @layers[0]
@@ -175,6 +171,23 @@ pub inline fn Patch.look(self, lanes: [u16; 32], positions: [u16; 32]) -> ([u16;
 pub spec fn Patch.shows(self, lanes: Lanes, low: Place, high: Place) -> Bool {
   @is_between(lanes, low, high)
     and every lane in 0..high.lane + 1 - low.lane { shows_lane(@layers, lanes, low, high, lane) }
+}
+
+// The distances ahead and behind from a lane and a position of the patch.
+pub spec fn Patch.seen_from(self, lane: Int, at: Int) -> (Int, Int) {
+  look_up(@layers, lane, at).seen_from(at)
+}
+
+pub spec fn Patch.has_seen(
+  self,
+  lanes: [u16; 32],
+  positions: [u16; 32],
+  ahead: [u16; 32],
+  behind: [u16; 32],
+) -> Bool {
+  every k in 0..32 {
+    lanes[k] >= n or (Int(ahead[k]), Int(behind[k])) == @seen_from(lanes[k], positions[k])
+  }
 }
 
 pub spec fn Patch.is_aimed_at(self, lanes: Lanes, low: Place, high: Place) -> Bool {

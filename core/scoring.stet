@@ -11,9 +11,14 @@ const sample_size = 32
 // Returns a score for each pose, or none for one that's outside the map. A score is the sum of the
 // beams' squared errors, so 0 is a perfect match and lower is better. It runs on several cores.
 pub fn Table.score(self, poses: [Pose], scan: [Beam], sensor: Sensor) -> List<Int?> {
+  // Each pose gets its own score, whatever else is in the batch.
+  claim @are_scores(result, poses, scan, sensor)
+
   fan = Fan.of(scan, sensor, @heading_count())
   var scores = @score_batch(poses.first_items(batch_size), fan)
   for start in batch_size..poses.size by batch_size {
+    invariant @are_scores(scores, poses[..min(start, poses.size)], scan, sensor)
+
     scores.append(@score_batch(poses[start..].first_items(batch_size), fan))
   }
 
@@ -21,6 +26,9 @@ pub fn Table.score(self, poses: [Pose], scan: [Beam], sensor: Sensor) -> List<In
 }
 
 fn Table.score_batch(self, poses: [Pose], fan: Fan) -> List<Int?> {
+  proved require fan.heading_count() == @heading_count()
+  claim @are_scores(result, poses, fan.scan, fan.sensor)
+
   batch = @batch_of(poses, fan) else return List<Int?>.filled(poses.size, none)
   if cloud.suits(batch, fan, @lane_width()) {
     return cloud.score_cloud(@views, @lane_width(), batch, fan)
@@ -33,6 +41,9 @@ fn Table.score_batch(self, poses: [Pose], fan: Fan) -> List<Int?> {
 // A filter's guesses may have strays, or several clouds. This scores the densest part as a cloud,
 // and starts again with the rest. It returns none if that wouldn't save time.
 fn Table.score_in_parts(self, poses: [Pose], fan: Fan) -> List<Int?>? {
+  proved require fan.heading_count() == @heading_count()
+  claim if result is some(scores) { @are_scores(scores, poses, fan.scan, fan.sensor) }
+
   area = try @densest_area(poses, fan)
   near = try @batch_of(poses.filter(pose => area.has(pose)), fan)
 
@@ -42,11 +53,35 @@ fn Table.score_in_parts(self, poses: [Pose], fan: Fan) -> List<Int?>? {
 
   near_scores = cloud.score_cloud(@views, @lane_width(), near, fan)
   far_scores = @score_batch(poses.filter(pose => not area.has(pose)), fan)
+  prove @are_scores(near_scores, poses.filter(pose => area.has(pose)), fan.scan, fan.sensor)
+  proof filters_split(poses, area)
+  scores = merge(poses, area, near_scores, far_scores)
+  prove every at, pose in poses { @is_score(scores[at], pose, fan.scan, fan.sensor) } by {
+    filter_keeps_order(poses, at, it => area.has(it))
+    filter_keeps_order(poses, at, it => not area.has(it))
+    prove poses[..at].count(it => not area.has(it)) == at - poses[..at].count(it => area.has(it))
+  }
+
+  scores
+}
+
+// Puts the scores from inside an area and those from outside it back in the order of the poses.
+inline fn merge(poses: [Pose], area: Area, near: [Int?], far: [Int?]) -> List<Int?> {
+  proved require near.size == poses.count(pose => area.has(pose)),
+    near.size + far.size == poses.size
+  claim result.size == poses.size
+  claim every at, pose in poses {
+    taken = poses[..at].count(it => area.has(it))
+    result[at] == if area.has(pose) { near[taken] } else { far[at - taken] }
+  }
+
   var taken = 0
   List.filled_by(poses.size, at => {
-    if not area.has(poses[at]) { return far_scores[at - taken] }
+    invariant taken == poses[..at].count(pose => area.has(pose))
+
+    if not area.has(poses[at]) { return far[at - taken] }
     taken += 1
-    near_scores[taken - 1]
+    near[taken - 1]
   })
 }
 
@@ -67,6 +102,58 @@ fn Table.densest_area(self, poses: [Pose], fan: Fan) -> Area? {
   Area.around(found.sum(pose => pose.x) / found.size, found.sum(pose => pose.y) / found.size, reach)
 }
 
-fn Table.batch_of(self, poses: [Pose], fan: Fan) -> Batch? { Batch.of(poses, @extent, fan) }
+fn Table.batch_of(self, poses: [Pose], fan: Fan) -> Batch? {
+  proved require fan.heading_count() == @heading_count()
+  claim (result is none) == every pose in poses { not @extent.has(pose.x, pose.y) }
+  claim if result is some(batch) {
+    batch.goes_with(@views, fan) and every scores: List<Int?> {
+      if batch.has_scores(scores, @views, fan) { @are_scores(scores, poses, fan.scan, fan.sensor) }
+    }
+  }
+
+  prove every pose in poses {
+    plain_score(
+      @views,
+      Pose { ..pose, heading: pose.heading.floor_mod(@heading_count()) },
+      fan.scan,
+      fan.sensor,
+    ) == plain_score(@views, pose, fan.scan, fan.sensor)
+  } by {
+    headings_wrap(@views, pose, fan.scan, fan.sensor)
+  }
+
+  Batch.of(poses, @extent, fan)
+}
 
 fn Table.lane_width(self) -> Length { @views[0].axis.lane_width }
+
+pub spec fn Table.are_scores(
+  self,
+  scores: [Int?],
+  poses: [Pose],
+  scan: [Beam],
+  sensor: Sensor,
+) -> Bool {
+  scores.size == poses.size
+    and every at, pose in poses { @is_score(scores[at], pose, scan, sensor) }
+}
+
+// A pose on the map scores the sum of its beams' errors against plain scans. No other has a score.
+spec fn Table.is_score(self, score: Int?, pose: Pose, scan: [Beam], sensor: Sensor) -> Bool {
+  score == if @extent.has(pose.x, pose.y) { plain_score(@views, pose, scan, sensor) } else { none }
+}
+
+proof fn filter_keeps_order(poses: [Pose], at: Int, is_kept: fn(Pose) -> Bool) {
+  require 0 <= at < poses.size
+  claim if is_kept(poses[at]) {
+    poses.filter(is_kept).get(poses[..at].count(is_kept)) == poses[at]
+  }
+
+  prove poses == poses[..at] + [poses[at]] + poses[at + 1..]
+}
+
+proof fn filters_split(poses: [Pose], area: Area) {
+  spec inside = poses.count(pose => area.has(pose))
+  claim poses.filter(pose => area.has(pose)).size == inside
+  claim poses.filter(pose => not area.has(pose)).size == poses.size - inside
+}

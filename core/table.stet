@@ -11,7 +11,7 @@ import ./cloud
 import ./fan { Beam, Fan, Sensor }
 import ./grid { Grid, outline_of }
 import ./lanes { Lanes }
-import ./model { plain_distance }
+import ./model { headings_wrap, plain_distance, plain_score }
 import ./scattered { score_scattered }
 
 // Every length is a whole number of units, and cell_size says how large a unit is. If a cell is

@@ -19,7 +19,7 @@ proof fn shadow_is_short(width: Int, height: Int, a: Int, b: Int, diagonal: Int)
   root_is_less(shadow, rest, diagonal * (one + 1))
 }
 
-proof fn root_is_less(a: Int, b: Int, limit: Int) {
+pub proof fn root_is_less(a: Int, b: Int, limit: Int) {
   require limit >= 0, a * a + b * b <= limit * limit
   claim a <= limit
 

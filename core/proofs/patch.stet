@@ -65,3 +65,21 @@ proof fn layer_goes_further<n>(
     if lanes.is_found(place, next) { found_gap_gives_scan(lanes, place, next) }
   }
 }
+
+pub proof fn lookup_is_plain<n>(
+  patch: Patch<n>,
+  lanes: Lanes,
+  low: Place,
+  high: Place,
+  place: Place,
+) {
+  spec at = moved(place.position, low, high)
+
+  require patch.shows(lanes, low, high), at < 0xffff
+  require low.lane <= place.lane <= high.lane, low.position <= place.position <= high.position
+
+  claim patch.seen_from(place.lane - low.lane, at) == lanes.sight(place).cut_off(at)
+
+  unfold shows_lane(patch.layers, lanes, low, high, place.lane - low.lane)
+  prove shows_place(patch.layers, lanes, low, high, place.lane - low.lane, place.position)
+}
