@@ -4,14 +4,14 @@
 // one unit long. The cuts are counted from the map's origin. A position is blocked if any of its
 // area is wall. Once the direction has been rounded, all of the arithmetic is exact.
 
-part projecting, proofs/axis
+part projecting, proofs/axis, proofs/projecting
 
 import math { tau }
 
 import ./batch { Area }
-import ./grid { Direction, Edge, Outline }
+import ./grid { Corner, Direction, Edge, Outline, Stroke }
 import ./lanes { Place, middle, moved }
-import ./spans { Position, Span, Spans }
+import ./spans { Position, Span, Spans, are_bounds, are_same_marks, depth_of }
 
 // Positions have 16 bits, and rounding can make a lane a few units longer than the diagonal.
 pub const max_diagonal = 65_500

@@ -100,3 +100,31 @@ fn each_turn(grid: Grid, row: Int, visit: fn(Int, Int, Int)) {
     }
   }
 }
+
+// Claims see an outline as one list of strokes between corners.
+
+pub spec data Corner { column: Int, row: Int }
+pub spec data Stroke { from: Corner, direction: Direction, length: Int }
+
+pub spec fn Stroke.to(self) -> Corner {
+  Corner {
+    column: @from.column + @direction.columns * @length,
+    row: @from.row + @direction.rows * @length,
+  }
+}
+
+pub spec fn Edge.stroke(self, direction: Direction) -> Stroke {
+  Stroke { from: Corner { column: @column, row: @row }, direction, length: @length }
+}
+
+pub spec fn Outline.strokes(self) -> [Stroke] { @first_strokes(4) }
+
+pub spec fn Outline.strokes_going(self, direction: Direction) -> [Stroke] {
+  @edges[Int(direction)].map(edge => edge.stroke(direction))
+}
+
+// The strokes that go in the first few directions.
+pub spec fn Outline.first_strokes(self, count: Int) -> [Stroke] {
+  if count <= 0 or count > 4 { return [] }
+  @first_strokes(count - 1) + @strokes_going(Direction.all[count - 1])
+}
