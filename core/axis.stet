@@ -4,12 +4,15 @@
 // one unit long. The cuts are counted from the map's origin. A position is blocked if any of its
 // area is wall. Once the direction has been rounded, all of the arithmetic is exact.
 
-part projecting, proofs/axis, proofs/projecting
+part projecting, proofs/axis, proofs/projecting, proofs/winding
 
 import math { tau }
 
 import ./batch { Area }
-import ./grid { Corner, Direction, Edge, Outline, Stroke }
+import ./grid {
+  Corner, Direction, Edge, Grid, Outline, Spot, Stroke, outline_encloses_walls, outline_is_closed,
+  strokes_have_length,
+}
 import ./lanes { Place, middle, moved }
 import ./spans { Position, Span, Spans, are_bounds, are_same_marks, depth_of }
 
@@ -277,6 +280,21 @@ pub spec fn Projection.at(self, x: Int, y: Int) -> Int {
 
 pub spec fn Projection.steps(self) -> (Int, Int) {
   (@wholes.0 * one + @fractions.0, @wholes.1 * one + @fractions.1)
+}
+
+// Whether a spot is in this position of this lane.
+pub spec fn Axis.holds(self, lane: Int, position: Int, spot: Spot) -> Bool {
+  (length, width) = (one * spot.scale, @lane_width * one * spot.scale)
+  position * length <= @along_to(spot) < (position + 1) * length
+    and lane * width <= @across_to(spot) < (lane + 1) * width
+}
+
+spec fn Axis.along_to(self, spot: Spot) -> Int {
+  spot.x * @cos + spot.y * @sin + @shift.along * spot.scale
+}
+
+spec fn Axis.across_to(self, spot: Spot) -> Int {
+  spot.y * @cos - spot.x * @sin + @shift.across * spot.scale
 }
 
 spec fn Axis.middle_along(self, x: Int, y: Int) -> Int {

@@ -312,3 +312,16 @@ spec fn Grid.downward(self, column: Int, row: Int) -> Int {
 spec fn Grid.turn(self, column: Int, row: Int) -> Int {
   @rightward(column - 1, row) - @rightward(column, row)
 }
+
+// Any point of the plane, however finely it's placed. It's at x / scale and y / scale units.
+pub spec data Spot { x: Int, y: Int, scale: Int }
+
+// Whether a spot is inside a wall's cell, and not on its border.
+pub spec fn Spot.is_in_wall(self, grid: Grid, cell_size: Int) -> Bool {
+  size = cell_size * @scale
+  @scale > 0
+    and size > 0
+    and @x.floor_mod(size) != 0
+    and @y.floor_mod(size) != 0
+    and grid.has_wall(@x.floor_div(size), @y.floor_div(size))
+}

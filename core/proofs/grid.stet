@@ -60,3 +60,101 @@ proof fn outline_is_finished(tracer: Tracer, grid: Grid) {
 
   unfold tracer.has_reached(grid, 0, grid.height + 1)
 }
+
+// Whatever the corners are worth, going round the outline gains nothing.
+pub proof fn outline_is_closed(outline: Outline, grid: Grid, worth: fn(Corner) -> Int) {
+  require outline.is_outline_of(grid)
+  claim outline.strokes().sum(it => worth(it.to())) == outline.strokes().sum(it => worth(it.from))
+
+  (ends, starts) = (outline.strokes().map(it => it.to()), outline.strokes().map(it => it.from))
+  prove every corner: Corner { ends.count_of(corner) == starts.count_of(corner) } by {
+    corner_is_balanced(outline, grid, corner.column, corner.row)
+    arrivals_are_counts(outline.strokes(), corner)
+  }
+
+  permutation_sum(ends, starts, worth)
+}
+
+proof fn arrivals_are_counts(strokes: [Stroke], corner: Corner) {
+  claim arrivals(strokes, corner.column, corner.row)
+    == strokes.map(it => it.to()).count_of(corner) - strokes.map(it => it.from).count_of(corner)
+
+  if strokes.size > 0 { arrivals_are_counts(strokes[..strokes.size - 1], corner) }
+}
+
+proof fn corner_is_balanced(outline: Outline, grid: Grid, column: Int, row: Int) {
+  require outline.is_outline_of(grid)
+  claim arrivals(outline.strokes(), column, row) == 0
+  claim outline.arrivals_down(column, row) == -grid.turn(column, row)
+
+  strokes_are_joined(outline)
+  if not grid.has_corner(Corner { column, row }) {
+    prove every direction in Direction.all {
+      arrivals(outline.strokes_going(direction), column, row) == 0
+    } by {
+      sum_bounds(
+        outline.strokes_going(direction),
+        it => Int(it.to() == Corner { column, row }) - Int(it.from == Corner { column, row }),
+        0,
+        0,
+      )
+    }
+  }
+}
+
+proof fn strokes_are_joined(outline: Outline) {
+  claim outline.strokes()
+    == outline.strokes_going(:right)
+      + outline.strokes_going(:down)
+      + outline.strokes_going(:left)
+      + outline.strokes_going(:up)
+
+  unfold outline.first_strokes(4) 5
+}
+
+// 1 if a stroke goes up past a cell, at its left side or further left, and -1 if it goes down.
+pub spec fn Stroke.passes(self, column: Int, row: Int) -> Int {
+  if @direction.rows == 0 or @from.column > column { return 0 }
+  Int(@to().row <= row) - Int(@from.row <= row)
+}
+
+// Coming along a row from the left, one more edge is entered than left exactly in a wall.
+pub proof fn outline_encloses_walls(outline: Outline, grid: Grid, column: Int, row: Int) {
+  require outline.is_outline_of(grid)
+  decreases max(column + 1, 0) + max(row + 1, 0)
+  claim outline.strokes().sum(it => it.passes(column, row)) == Int(grid.has_wall(column, row))
+
+  strokes_are_joined(outline)
+  if column < 0 or row < 0 {
+    sum_bounds(outline.strokes(), it => it.passes(column, row), 0, 0)
+  } else {
+    outline_encloses_walls(outline, grid, column - 1, row)
+    outline_encloses_walls(outline, grid, column, row - 1)
+    outline_encloses_walls(outline, grid, column - 1, row - 1)
+    corner_is_balanced(outline, grid, column, row)
+    passes_differ_at_ends(outline.strokes_going(:right), :right, column, row)
+    passes_differ_at_ends(outline.strokes_going(:down), :down, column, row)
+    passes_differ_at_ends(outline.strokes_going(:left), :left, column, row)
+    passes_differ_at_ends(outline.strokes_going(:up), :up, column, row)
+  }
+}
+
+proof fn passes_differ_at_ends(strokes: [Stroke], direction: Direction, column: Int, row: Int) {
+  require every stroke in strokes { stroke.direction == direction }
+  claim strokes.sum(it => it.passes(column, row))
+      - strokes.sum(it => it.passes(column - 1, row))
+      - strokes.sum(it => it.passes(column, row - 1))
+      + strokes.sum(it => it.passes(column - 1, row - 1))
+    == if direction.rows == 0 { 0 } else { arrivals(strokes, column, row) }
+
+  if strokes.size > 0 {
+    passes_differ_at_ends(strokes[..strokes.size - 1], direction, column, row)
+  }
+}
+
+pub proof fn strokes_have_length(outline: Outline, grid: Grid) {
+  require outline.is_within(grid)
+  claim every stroke in outline.strokes() { stroke.length > 0 }
+
+  strokes_are_joined(outline)
+}
