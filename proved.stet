@@ -1,8 +1,13 @@
-// This file is only here for its proofs. It joins the claims on pruning, packing and searching into
-// one, which mentions only the unpruned spans.
+// This file is only here for its proofs. Each function joins the claims on several steps into one
+// that's about the real calls, and mentions only what goes in.
 
+import ./core/batch { Pose }
+import ./core/grid { Grid }
 import ./core/lanes { Lanes, Place, is_covered }
 import ./core/spans { Spans }
+import ./core/table {
+  BuildError, OffMap, Options, Table, inside_a_wall_is_zero, ray_stops_at_walls, spot_along,
+}
 
 pub fn pack_and_look(unpruned: Spans, place: Place, is_reversed: Bool) -> Int? {
   require place.lane < unpruned.lane_count(), place.position < 0xffff
@@ -24,4 +29,38 @@ pub fn pack_and_look(unpruned: Spans, place: Place, is_reversed: Bool) -> Int? {
   claim if result is some(distance) { distance >= 0 and is_covered(lane, here + step * distance) }
 
   Lanes.of(unpruned, 0xffff).distance(place, is_reversed)
+}
+
+pub fn build_and_look(grid: Grid, options: Options, pose: Pose) -> (Table, Int?)
+    fails BuildError | OffMap {
+  spec cell_size = options.cell_size
+  claim if fails OffMap(_) {
+    not (0 <= pose.x < grid.width * cell_size and 0 <= pose.y < grid.height * cell_size)
+  }
+
+  // From inside a wall, the distance is zero on every heading.
+  claim if succeeds and grid.is_wall(pose.x / cell_size, pose.y / cell_size) { result.1 == 0 }
+
+  // A ray never passes through a wall. If the spot that's steps / parts units along it is in one,
+  // the distance is less than a unit more than that, apart from 2 parts in 65,536 for rounding.
+  claim if succeeds {
+    every steps: Size {
+      every parts: Size {
+        if parts > 0 and spot_along(result.0, pose, steps, parts).is_in_wall(grid, cell_size) {
+          result.1 is some(distance)
+            and (distance - 1) * parts * 65_536 * 65_536 < steps * 65_537 * 65_537
+        }
+      }
+    }
+  } by {
+    ray_stops_at_walls(result.0, grid, cell_size, pose, steps, parts)
+  }
+
+  table = Table.new(grid, options)
+  answer = table.distance(pose)
+  proof if grid.has_wall(pose.x / cell_size, pose.y / cell_size) {
+    inside_a_wall_is_zero(table, grid, cell_size, pose)
+  }
+
+  (table, answer)
 }

@@ -21,7 +21,7 @@ pub const max_diagonal = 65_500
 
 // Directions and projected points are fixed-point numbers with this many bits after the point.
 const fraction_bits = 16
-const one = 1 << fraction_bits
+pub const one = 1 << fraction_bits
 
 pub type Length = Int where 1 <= it <= max_diagonal
 pub type Coordinate = Int where 0 <= it <= max_diagonal
@@ -282,7 +282,24 @@ pub spec fn Projection.steps(self) -> (Int, Int) {
   (@wholes.0 * one + @fractions.0, @wholes.1 * one + @fractions.1)
 }
 
-// Whether a spot is in this position of this lane.
+// The lane and the position that hold a spot.
+pub spec fn Axis.place_at(self, spot: Spot) -> (Int, Int) {
+  if spot.scale <= 0 { return (0, 0) }
+  (
+    @across_to(spot).floor_div(@lane_width * one * spot.scale),
+    @along_to(spot).floor_div(one * spot.scale),
+  )
+}
+
+// The spot that's steps / parts units along the axis from the middle of a unit square.
+pub spec fn Axis.spot_along(self, x: Int, y: Int, steps: Int, parts: Int) -> Spot {
+  Spot {
+    x: (2 * x + 1) * one * parts + 2 * steps * @cos,
+    y: (2 * y + 1) * one * parts + 2 * steps * @sin,
+    scale: 2 * one * parts,
+  }
+}
+
 pub spec fn Axis.holds(self, lane: Int, position: Int, spot: Spot) -> Bool {
   (length, width) = (one * spot.scale, @lane_width * one * spot.scale)
   position * length <= @along_to(spot) < (position + 1) * length

@@ -6,7 +6,7 @@ part packing, patch, searches, proofs/patch
 import masks
 import cpu/simd512
 
-import ./spans { Span, Spans }
+import ./spans { Span, Spans, depth_of }
 
 // The crossings on both sides of a free stretch of a lane. The low half is where a wall ends, and
 // the high half is where the next starts, so gaps compare by where they stop.
@@ -140,6 +140,10 @@ pub spec fn Lanes.scan(self, place: Place, is_reversed: Bool) -> Int? {
 
   if place.lane >= @lane_count { return none }
   walk(@lane(place.lane), place.position, is_reversed)
+}
+
+pub spec fn Lanes.is_blocked(self, lane: Int, position: Int) -> Bool {
+  0 <= lane < @lane_count and 0 <= position < open_stop and not is_free(@lane(lane), position)
 }
 
 // Steps along a lane until it's at a blocked position, or has left the lane.
@@ -337,5 +341,43 @@ proof fn gap_gives_walk(gaps: [Gap], at: Int, position: Int) {
 
     prove walk(gaps, stop - 1 - (stop - 1 - position), false)
       == seen_from(gaps[at], position, false)
+  }
+}
+
+pub proof fn depth_covers(spans: [Span], position: Int) {
+  require depth_of(spans, position) > 0
+  claim is_covered(spans, position)
+
+  if spans.size > 0 and depth_of(spans[..spans.size - 1], position) > 0 {
+    depth_covers(spans[..spans.size - 1], position)
+  }
+}
+
+pub proof fn scan_stops_at_walls(lanes: Lanes, place: Place, wall: Int, is_reversed: Bool) {
+  spec apart = if is_reversed { place.position - wall } else { wall - place.position }
+
+  require lanes.has(place), lanes.is_blocked(place.lane, wall), apart >= 0
+
+  claim lanes.scan(place, is_reversed) is some(distance) and distance <= apart
+
+  unfold lanes.scan(place, is_reversed)
+  walk_stops_at_walls(lanes.lane(place.lane), place.position, wall, is_reversed)
+}
+
+proof fn walk_stops_at_walls(gaps: [Gap], position: Int, wall: Int, is_reversed: Bool) {
+  spec apart = if is_reversed { position - wall } else { wall - position }
+
+  require 0 <= position < open_stop, 0 <= wall < open_stop, not is_free(gaps, wall), apart >= 0
+  decreases apart
+
+  claim walk(gaps, position, is_reversed) is some(distance) and distance <= apart
+
+  if apart > 0 {
+    walk_stops_at_walls(
+      gaps,
+      if is_reversed { position - 1 } else { position + 1 },
+      wall,
+      is_reversed,
+    )
   }
 }

@@ -1,16 +1,19 @@
 // The table of distances: lanes for each pair of opposite headings.
 
-part scoring
+part scoring, proofs/table
 
 import math { tau }
 import parallel
 
-import ./axis { Axis, Bearing, Extent, Length, max_diagonal }
+import ./axis {
+  Axis, Bearing, Extent, Length, max_diagonal, one, outline_is_on_the_map, ray_keeps_its_lane,
+  spot_is_held, walls_are_blocked,
+}
 import ./batch { Area, Batch, Pose }
 import ./cloud
 import ./fan { Beam, Fan, Sensor }
-import ./grid { Grid, outline_of }
-import ./lanes { Lanes }
+import ./grid { Grid, Outline, Spot, outline_of }
+import ./lanes { Lanes, depth_covers, scan_stops_at_walls }
 import ./model { headings_wrap, plain_distance, plain_score }
 import ./scattered { score_scattered }
 
@@ -73,6 +76,9 @@ pub fn Table.new(grid: Grid, options: Options) -> Table fails BuildError {
       and result.lane_width() == wanted_width
   }
 
+  // In every view, a position is blocked if any wall is in it.
+  claim if succeeds { result.has_walls_of(grid, options.cell_size) }
+
   cell_size = Length.of(options.cell_size) else fail :bad_cell_size
   lane_width = Length.of(options.lane_width else cell_size) else fail :bad_lane_width
   heading_count = options.heading_count
@@ -80,12 +86,32 @@ pub fn Table.new(grid: Grid, options: Options) -> Table fails BuildError {
   extent = extent_of(grid, cell_size) else fail :map_too_large
 
   outline = outline_of(grid)
+  source: ProofOnly<Grid> = proof_only(grid)
   views = parallel.filled_by(heading_count / 2, heading => {
     axis = Axis.new(Bearing.of(heading, heading_count), extent, lane_width)
-    View { axis, lanes: Lanes.of(axis.spans(outline, cell_size), axis.position_count) }
+    View.of(axis, outline, cell_size, source)
   })
 
   Table { extent, views }
+}
+
+fn View.of(axis: Axis, outline: Outline, cell_size: Length, grid: ProofOnly<Grid>) -> View {
+  proved require outline.is_outline_of(grid)
+  proved require axis.extent.width == grid.width * cell_size,
+    axis.extent.height == grid.height * cell_size
+  claim result.axis == axis and result.has_walls_of(grid, cell_size)
+
+  proof outline_is_on_the_map(axis, outline, grid, cell_size)
+  spans = axis.spans(outline, cell_size)
+  view = View { axis, lanes: Lanes.of(spans, axis.position_count) }
+  prove every spot: Spot { not spot.is_in_wall(grid, cell_size) or view.blocks(spot) } by {
+    (lane, position) = axis.place_at(spot)
+    spot_is_held(axis, spot)
+    walls_are_blocked(axis, outline, grid, cell_size, lane, position, spot)
+    depth_covers(spans.lane(lane), position)
+  }
+
+  view
 }
 
 fn extent_of(grid: Grid, cell_size: Length) -> Extent? {
@@ -151,4 +177,28 @@ inline fn wrap(heading: Int, count: Size) -> Int {
 // What a walk along the pose's lane finds.
 pub spec fn Table.plain_distance(self, pose: Pose) -> Int? {
   plain_distance(@views, pose.x, pose.y, pose.heading)
+}
+
+pub spec fn Table.has_walls_of(self, grid: Grid, cell_size: Int) -> Bool {
+  every view in @views { view.has_walls_of(grid, cell_size) }
+}
+
+spec fn View.has_walls_of(self, grid: Grid, cell_size: Int) -> Bool {
+  opaque
+  every spot: Spot { not spot.is_in_wall(grid, cell_size) or @blocks(spot) }
+}
+
+spec fn View.blocks(self, spot: Spot) -> Bool {
+  (lane, position) = @axis.place_at(spot)
+  @lanes.is_blocked(lane, position)
+}
+
+// The spot that's steps / parts units along a pose's ray, which starts in the middle of its square.
+pub spec fn spot_along(table: Table, pose: Pose, steps: Int, parts: Int) -> Spot {
+  (half, turned) = (table.views.size, pose.heading.floor_mod(2 * table.views.size))
+  if turned < half {
+    table.views[turned].axis.spot_along(pose.x, pose.y, steps, parts)
+  } else {
+    table.views[turned - half].axis.spot_along(pose.x, pose.y, -steps, parts)
+  }
 }

@@ -247,3 +247,59 @@ proof fn multiplying_the_next_divides(n: Int, divisor: Int, factor: Int, scale: 
   prove quotient * scale <= (n + 1) * factor < (quotient + 1) * scale
   division_is_unique((n + 1) * factor, scale, quotient, (n + 1) * factor - quotient * scale)
 }
+
+pub proof fn ray_keeps_its_lane(axis: Axis, x: Int, y: Int, steps: Int, parts: Int) {
+  require axis.extent.has(x, y), parts > 0
+
+  spec reached = axis.place_at(axis.spot_along(x, y, steps, parts))
+  spec gone = reached.1 - axis.place_of(x, y).position
+  claim reached.0 == axis.place_of(x, y).lane
+  claim (steps < 0 or gone >= 0) and (steps > 0 or gone <= 0)
+  claim (gone.abs() - 1) * parts * one * one < steps.abs() * (one + 1) * (one + 1)
+
+  spot = axis.spot_along(x, y, steps, parts)
+  norm = axis.cos * axis.cos + axis.sin * axis.sin
+  along = 2 * axis.along_of(x, y) + axis.cos + axis.sin
+  across = 2 * axis.across_of(x, y) + axis.cos - axis.sin
+  middle_is_inside(axis, x, y)
+  prove axis.along_to(spot) == along * (one * parts) + 2 * steps * norm
+  prove axis.across_to(spot) == across * (one * parts)
+  prove across >= 0
+    and across / 2 == axis.middle_across(x, y)
+    and along >= 0
+    and along / 2 == axis.middle_along(x, y)
+  lane_is_kept(across, axis.lane_width, one * parts)
+  product_grows(steps.abs(), norm, steps.abs(), (one + 1) * (one + 1))
+  position_moves(along, steps * norm, parts)
+}
+
+proof fn lane_is_kept(across: Int, lane_width: Int, factor: Int) {
+  require across >= 0, lane_width > 0, factor > 0
+  claim (across * factor).floor_div(lane_width * one * (2 * factor))
+    == across / 2 / one / lane_width
+
+  units = across / 2 / one
+  rest = units % lane_width * 2 * one + across % (2 * one)
+  mul_monotonic(rest + 1, lane_width * one * 2, factor)
+  division_is_unique(
+    across * factor,
+    lane_width * one * (2 * factor),
+    units / lane_width,
+    rest * factor,
+  )
+}
+
+proof fn position_moves(along: Int, move: Int, parts: Int) {
+  require along >= 0, parts > 0
+
+  spec gone =
+    (along * (one * parts) + 2 * move).floor_div(one * (2 * one * parts)) - along / 2 / one
+  claim (move < 0 or gone >= 0) and (move > 0 or gone <= 0)
+  claim (gone.abs() - 1) * parts * one * one < move.abs()
+
+  rest = along % (2 * one)
+  product_grows(rest, parts, 2 * one - 1, parts)
+  prove gone * (2 * one * one * parts)
+    <= rest * (one * parts) + 2 * move
+    < (gone + 1) * (2 * one * one * parts)
+}

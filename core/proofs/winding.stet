@@ -394,3 +394,21 @@ proof fn lead_at_ends(course: Course, target: Target) {
   product_has_sign(course.along * target.scale - target.along, course.rise)
   product_has_sign(course.high_along() * target.scale - target.along, course.rise)
 }
+
+pub proof fn spot_is_held(axis: Axis, spot: Spot) {
+  require spot.scale > 0
+  claim axis.holds(axis.place_at(spot).0, axis.place_at(spot).1, spot)
+}
+
+pub proof fn outline_is_on_the_map(axis: Axis, outline: Outline, grid: Grid, cell_size: Int) {
+  require outline.is_within(grid), cell_size > 0
+  require axis.extent.width == grid.width * cell_size, axis.extent.height == grid.height * cell_size
+  claim every direction in Direction.all {
+    every stroke in outline.strokes_going(direction) { axis.has_corners(stroke, cell_size) }
+  } by {
+    product_grows(stroke.from.column, cell_size, grid.width, cell_size)
+    product_grows(stroke.from.row, cell_size, grid.height, cell_size)
+    product_grows(stroke.to().column, cell_size, grid.width, cell_size)
+    product_grows(stroke.to().row, cell_size, grid.height, cell_size)
+  }
+}
