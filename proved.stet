@@ -2,6 +2,7 @@
 // that's about the real calls, and mentions only what goes in.
 
 import ./core/batch { Pose }
+import ./core/fan { Beam, Sensor }
 import ./core/grid { Grid }
 import ./core/lanes { Lanes, Place, is_covered }
 import ./core/spans { Spans }
@@ -63,4 +64,42 @@ pub fn build_and_look(grid: Grid, options: Options, pose: Pose) -> (Table, Int?)
   }
 
   (table, answer)
+}
+
+// A pose's score in a batch is what single queries would give it, whatever else is in the batch.
+pub fn score_and_ask(
+  table: Table,
+  poses: [Pose],
+  at: Size,
+  scan: [Beam],
+  sensor: Sensor,
+) -> (List<Int?>, Int?) {
+  require at < poses.size
+  claim result.0.size == poses.size and result.0[at] == result.1
+
+  (table.score(poses, scan, sensor), score_by_queries(table, poses[at], scan, sensor))
+}
+
+// This is written from README.md's words, and its code shares no helper with the scoring.
+fn score_by_queries(table: Table, pose: Pose, scan: [Beam], sensor: Sensor) -> Int? {
+  claim table.is_score(result, pose, scan, sensor)
+
+  _ = table.distance(pose) catch _ { return none }
+
+  var total = 0
+  for at, beam in scan {
+    invariant table.is_score(total, pose, scan[..at], sensor)
+
+    answer = table.distance(Pose { ..pose, heading: pose.heading + beam.offset }) catch _ {
+      return none
+    }
+
+    var expected = Int(sensor.max_range), measured = Int(sensor.max_range)
+    if answer is some(distance) and distance < expected { expected = distance }
+    if beam.range is some(range) and range < measured { measured = range }
+    error = min((expected - measured).abs(), sensor.max_error)
+    total += error * error
+  }
+
+  total
 }

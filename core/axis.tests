@@ -131,3 +131,22 @@ test "spans are where dividing puts them, at any scale and angle" (seed: u32) {
     expect fast == plain_spans(axis, outline_of(grid), cell_size)
   }
 }
+
+// The proofs start from a bearing, so these test the floats that make one.
+test "quarter turns have exact bearings, and eighths are rounded" {
+  count = each(8, 360, 400_000)
+  expect Bearing.of(0, count) == Bearing { cos: one, sin: 0 }
+  expect Bearing.of(count / 8, count) == Bearing { cos: 46_341, sin: 46_341 }
+  expect Bearing.of(count / 4, count) == Bearing { cos: 0, sin: one }
+  expect Bearing.of(3 * count / 8, count) == Bearing { cos: -46_341, sin: 46_341 }
+}
+
+// A million headings are closer together than the rounding, so they try nearly every bearing.
+test "every heading's bearing passes its check, and points within a 65,536th of its angle" {
+  count = each(2, 6, 50, 720, 1_000_000)
+  for heading in 0..count / 2 {
+    bearing = Bearing.of(heading, count)
+    angle = F64(bearing.sin).atan2(F64(bearing.cos))
+    expect (angle - tau * F64(heading) / F64(count)).abs() < 1.0 / 65_536.0
+  }
+}

@@ -139,7 +139,7 @@ pub spec fn Table.are_scores(
 }
 
 // A pose on the map scores the sum of its beams' errors against plain scans. No other has a score.
-spec fn Table.is_score(self, score: Int?, pose: Pose, scan: [Beam], sensor: Sensor) -> Bool {
+pub spec fn Table.is_score(self, score: Int?, pose: Pose, scan: [Beam], sensor: Sensor) -> Bool {
   score == if @extent.has(pose.x, pose.y) { plain_score(@views, pose, scan, sensor) } else { none }
 }
 

@@ -157,7 +157,7 @@ pub inline fn Table.distance(self, pose: Pose) -> Int? fails OffMap {
   claim never panics
   claim terminates
   claim succeeds == @extent.has(pose.x, pose.y)
-  claim if succeeds { result == @plain_distance(pose) }
+  claim if succeeds { result == @plain_distance(pose.x, pose.y, pose.heading) }
 
   if not @is_on_map(pose) { fail OffMap { x: pose.x, y: pose.y } }
 
@@ -174,9 +174,9 @@ inline fn wrap(heading: Int, count: Size) -> Int {
   if u64.wrap(heading) < u64(count) { heading } else { heading.floor_mod(count) }
 }
 
-// What a walk along the pose's lane finds.
-pub spec fn Table.plain_distance(self, pose: Pose) -> Int? {
-  plain_distance(@views, pose.x, pose.y, pose.heading)
+// What a walk along the lane finds, from a place on the map.
+pub spec fn Table.plain_distance(self, x: Int, y: Int, heading: Int) -> Int? {
+  plain_distance(@views, x, y, heading)
 }
 
 pub spec fn Table.has_walls_of(self, grid: Grid, cell_size: Int) -> Bool {

@@ -5,7 +5,7 @@ part of table
 pub proof fn inside_a_wall_is_zero(table: Table, grid: Grid, cell_size: Int, pose: Pose) {
   require table.has_walls_of(grid, cell_size), cell_size > 0, table.extent.has(pose.x, pose.y)
   require grid.has_wall(pose.x / cell_size, pose.y / cell_size)
-  claim table.plain_distance(pose) == 0
+  claim table.plain_distance(pose.x, pose.y, pose.heading) == 0
 
   middle_is_in_its_cell(pose.x, cell_size)
   middle_is_in_its_cell(pose.y, cell_size)
@@ -35,7 +35,7 @@ pub proof fn ray_stops_at_walls(
     steps >= 0,
     parts > 0
   require spot_along(table, pose, steps, parts).is_in_wall(grid, cell_size)
-  claim table.plain_distance(pose) is some(distance)
+  claim table.plain_distance(pose.x, pose.y, pose.heading) is some(distance)
     and (distance - 1) * parts * one * one < steps * (one + 1) * (one + 1)
 
   turned = pose.heading.floor_mod(2 * table.views.size)
@@ -47,7 +47,7 @@ pub proof fn ray_stops_at_walls(
   prove view.blocks(spot)
   ray_keeps_its_lane(view.axis, pose.x, pose.y, if is_reversed { -steps } else { steps }, parts)
   scan_stops_at_walls(view.lanes, place, wall, is_reversed)
-  if table.plain_distance(pose) is some(distance) {
+  if table.plain_distance(pose.x, pose.y, pose.heading) is some(distance) {
     mul_monotonic(distance - 1, (wall - place.position).abs() - 1, parts)
   }
 }
