@@ -4,7 +4,7 @@
 // If the beams are three headings apart, then a pose only looks along every third axis. Headings
 // that share their axes in this way make a family, and a family's poses are kept together.
 
-part sharing
+part sharing, proofs/sharing
 
 import cpu/simd512
 

@@ -142,18 +142,3 @@ pub spec fn Table.are_scores(
 pub spec fn Table.is_score(self, score: Int?, pose: Pose, scan: [Beam], sensor: Sensor) -> Bool {
   score == if @extent.has(pose.x, pose.y) { plain_score(@views, pose, scan, sensor) } else { none }
 }
-
-proof fn filter_keeps_order(poses: [Pose], at: Int, is_kept: fn(Pose) -> Bool) {
-  require 0 <= at < poses.size
-  claim if is_kept(poses[at]) {
-    poses.filter(is_kept).get(poses[..at].count(is_kept)) == poses[at]
-  }
-
-  prove poses == poses[..at] + [poses[at]] + poses[at + 1..]
-}
-
-proof fn filters_split(poses: [Pose], area: Area) {
-  spec inside = poses.count(pose => area.has(pose))
-  claim poses.filter(pose => area.has(pose)).size == inside
-  claim poses.filter(pose => not area.has(pose)).size == poses.size - inside
-}

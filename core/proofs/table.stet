@@ -1,4 +1,5 @@
-// What a table that has all of a grid's walls says from inside one, and on the way to one.
+// What a table that has all of a grid's walls says from inside one, and on the way to one. Then
+// come two facts about splitting a batch.
 
 part of table
 
@@ -50,4 +51,19 @@ pub proof fn ray_stops_at_walls(
   if table.plain_distance(pose.x, pose.y, pose.heading) is some(distance) {
     mul_monotonic(distance - 1, (wall - place.position).abs() - 1, parts)
   }
+}
+
+proof fn filter_keeps_order(poses: [Pose], at: Int, is_kept: fn(Pose) -> Bool) {
+  require 0 <= at < poses.size
+  claim if is_kept(poses[at]) {
+    poses.filter(is_kept).get(poses[..at].count(is_kept)) == poses[at]
+  }
+
+  prove poses == poses[..at] + [poses[at]] + poses[at + 1..]
+}
+
+proof fn filters_split(poses: [Pose], area: Area) {
+  spec inside = poses.count(pose => area.has(pose))
+  claim poses.filter(pose => area.has(pose)).size == inside
+  claim poses.filter(pose => not area.has(pose)).size == poses.size - inside
 }
