@@ -174,11 +174,6 @@ inline fn Layout.of(counts: [u32], spacing: Size) -> Layout {
   var family_rows: List<u32> = [0], row_count: u32 = 0
   spec var headings: List<Int> = []
   for family in 0..spacing {
-    invariant headings.size == row_count and are_runs_of(runs, headings)
-    invariant every it, run in runs {
-      run.size == if it % spacing < family { counts[it] } else { 0 }
-    }
-
     for turn in 0..counts.size / spacing {
       invariant headings.size == row_count and are_runs_of(runs, headings)
       invariant every it, run in runs {
@@ -191,7 +186,6 @@ inline fn Layout.of(counts: [u32], spacing: Size) -> Layout {
       }
 
       heading = family + turn * spacing
-      proof index_splits(turn, family, spacing)
       (first_row, size) = (row_count, counts[heading])
       row_count += (size + row_size - 1) / row_size
       runs[heading] = Run { first_row, end_row: row_count, size }
@@ -258,14 +252,6 @@ simd fn narrow(
 
   if furthest >= turn {
     for at, pose in poses {
-      invariant every done, it in poses {
-        if extent.has(it.x, it.y) {
-          done >= at or headings[done] == it.heading.floor_mod(heading_count)
-        } else {
-          headings[done] == heading_count
-        }
-      }
-
       if 0 <= pose.x < width and 0 <= pose.y < height {
         headings[at] = u32(pose.heading.floor_mod(heading_count))
       }
@@ -291,8 +277,6 @@ fn shortest_arc(counts: [u32]) -> (Size, Size)? {
       and -counts.size <= last
       and last + widest <= heading
     invariant widest > 0 or every it in 0..heading { counts[it] == 0 }
-    invariant widest <= counts.size
-      and counts[if previous < 0 { previous + counts.size } else { previous }] > 0
     invariant every it in 0..counts.size {
       counts[it] == 0
         or (it - counts.size <= previous

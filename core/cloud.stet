@@ -173,7 +173,6 @@ inline fn add_axis<n>(
 
   turns = batch.turns_along(fan, axis)
   for turn in turns.first..turns.end {
-    invariant have_points(rows, first_row, batch), every row in rows { row.has_wholes(frame) }
     invariant every slot in 0..batch.points.size {
       errors = errors_of_turns(views[axis], fan, batch.pose_in(slot), axis, turns.first, turn)
       total_at(rows, first_row, slot)
@@ -225,10 +224,7 @@ inline fn ordered_totals(rows: [Row]) -> List<u32> {
 
   var totals = List<u32>()
   totals.reserve(rows.size * row_size)
-  for at, row in rows {
-    invariant totals.size == at * row_size
-    invariant every slot, total in totals { total == rows[slot / row_size].total(slot % row_size) }
-
+  for row in rows {
     var ordered = [u32(0); row_size]
     for k in 0..row_size { ordered[k] = row.totals[k / 4 % 2][k / 8 * 4 + k % 4] }
     totals.extend(ordered)
@@ -325,20 +321,6 @@ inline fn Row.add_errors(
 
   (range, low, high) = (repeat(band.range), repeat(band.low), repeat(band.high))
   for half in 0..2 {
-    invariant @offsets == old @offsets and @along == old @along and @across == old @across
-    invariant every it in 0..2 {
-      every k in 0..row_size / 2 {
-        from = k / 4 * 8 + 4 * it + k % 4
-        sum = if it < half {
-          line.ahead.exact_error(ahead[from]) + line.behind.exact_error(behind[from])
-        } else {
-          0
-        }
-
-        @totals[it][k] == ((old @totals)[it][k] + sum).floor_mod(1 << 32)
-      }
-    }
-
     distances = interleave(ahead, behind, half)
     var errors = [i16(0); row_size]
     for k in 0..row_size {

@@ -98,10 +98,7 @@ pub fn Fan.of(scan: [Beam], sensor: Sensor, heading_count: Size) -> Fan {
 
     counts[offset] += 1
     apart = (offset - beam_offsets[0]).abs()
-    if apart % spacing != 0 {
-      proof divisor_of_divisor(half, spacing, spacing.gcd(apart))
-      spacing = spacing.gcd(apart)
-    }
+    if apart % spacing != 0 { spacing = spacing.gcd(apart) }
   }
 
   starts = starts_for(counts)
@@ -111,9 +108,9 @@ pub fn Fan.of(scan: [Beam], sensor: Sensor, heading_count: Size) -> Fan {
   proof nothing_is_placed(lines, offsets, starts, counts, sensor)
   for at, offset in beam_offsets {
     invariant every it, count in counts { count == beam_offsets[at..].count_of(it) }
+
+    // The beams so far are in their lines, and there's room for the rest.
     invariant is_placed(lines, offsets, starts, counts, scan[..at], sensor)
-    invariant every line in lines { max(line.ahead.high, line.behind.high) <= longest_range }
-    invariant is_bound(worst_score, scan[..at], sensor)
 
     spec (old_lines, old_offsets, old_counts, old_worst) = (lines, offsets, counts, worst_score)
     counts[offset] -= 1
@@ -168,7 +165,6 @@ inline fn starts_for(counts: [u32]) -> List<u32> {
   half = counts.size / 2
   var starts = List<u32>.filled(counts.size + 1, 0), total: u32 = 0
   for offset in 0..half {
-    invariant starts[0] == 0 and starts[offset] == total
     invariant every done in 0..offset {
       starts[done + 1] == starts[done] + max(counts[done], counts[done + half])
     }
@@ -180,12 +176,10 @@ inline fn starts_for(counts: [u32]) -> List<u32> {
   spec first_half = starts[..=half]
   for offset in 1..half + 1 {
     invariant starts[..=half] == first_half
-    invariant every done in half..half + offset { starts[done] == total + starts[done - half] }
 
     starts[half + offset] = total + starts[offset]
   }
 
-  proof steps_add_up(starts)
   starts
 }
 

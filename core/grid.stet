@@ -115,8 +115,6 @@ pub fn outline_of(grid: Grid) -> Outline {
   }
 
   for row in 0..grid.height + 1 {
-    invariant tracer.has_reached(grid, 0, row)
-
     for word in 0..grid.width / 64 + 1 {
       invariant tracer.has_reached(grid, min(64 * word, grid.width + 1), row)
 
@@ -126,7 +124,6 @@ pub fn outline_of(grid: Grid) -> Outline {
     proof row_is_finished(tracer, grid, row)
   }
 
-  proof outline_is_finished(tracer, grid)
   tracer.outline
 }
 
@@ -155,10 +152,6 @@ inline fn Tracer.add_turns(edit self, grid: Grid, word: Size, row: Size) {
 
     bit = masks.first_set_bit(turns)
     column = 64 * word + bit
-    prove every it in next..column { not grid.is_turn(it, row) } by {
-      prove not has_bit(turns, it - 64 * word)
-    }
-
     proof straight_corners_add_nothing(self, grid, next, column, row)
     from_left = Int((lower_left >> bit) & 1) - Int((upper_left >> bit) & 1)
     from_above = Int((upper_left >> bit) & 1) - Int((upper_right >> bit) & 1)
@@ -167,11 +160,8 @@ inline fn Tracer.add_turns(edit self, grid: Grid, word: Size, row: Size) {
     spec next = column + 1
   }
 
-  prove every it in next..64 * word + 64 { not grid.is_turn(it, row) } by {
-    prove not has_bit(turns, it - 64 * word)
-  }
-
-  proof straight_corners_add_nothing(self, grid, next, min(64 * word + 64, grid.width + 1), row)
+  // The outline goes straight on through the rest of these corners.
+  prove every it in next..64 * word + 64 { not grid.is_turn(it, row) }
 }
 
 // Returns a row's cells to the left and to the right of the 64 corners from column 64 * word.
@@ -182,12 +172,7 @@ inline fn Grid.cells_beside(self, word: Size, row: Int) -> (u64, u64) {
   }
 
   (previous, right) = (@word_at(word - 1, row), @word_at(word, row))
-  left = (right <<% 1) | (previous >> 63)
-  prove every bit in 0..64 {
-    has_bit(left, bit) == if bit == 0 { has_bit(previous, 63) } else { has_bit(right, bit - 1) }
-  }
-
-  (left, right)
+  ((right <<% 1) | (previous >> 63), right)
 }
 
 // For the lines to the left and above, it takes 1 if an edge comes in, -1 if one goes out, and

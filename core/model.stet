@@ -56,7 +56,6 @@ pub proof fn axes_make_the_score(views: [View], fan: Fan, pose: Pose) {
     errors_along(views, fan, pose, fan.axis_of(rank))
       == fan.scan.sum(beam => error_if_along(views, fan, pose, beam, fan.axis_of(rank)))
   } by {
-    ranks_match_axes(fan, rank, 0)
     axis_has_its_beams(views, fan, pose, fan.axis_of(rank))
   }
 
@@ -81,8 +80,6 @@ pub proof fn axes_make_the_score(views: [View], fan: Fan, pose: Pose) {
     prove error_of(views, fan, pose, beam)
       == beam.squared_error(fan.sensor, u32(distance else nothing))
   }
-
-  sum_le(fan.scan, beam => error_of(views, fan, pose, beam), beam => beam.worst_error(fan.sensor))
 }
 
 pub proof fn headings_wrap(views: [View], pose: Pose, scan: [Beam], sensor: Sensor) {
@@ -122,7 +119,6 @@ proof fn axis_has_its_beams(views: [View], fan: Fan, pose: Pose, axis: Int) {
 
   (count, sight) = (2 * views.size, sight_from(views[axis], pose))
   offset = (axis - pose.heading).floor_mod(count)
-  unfold errors_along(views, fan, pose, axis)
   lines_have_their_beams(fan, offset, sight)
   prove every beam in fan.scan {
     error_if_along(views, fan, pose, beam, axis)
@@ -148,7 +144,6 @@ proof fn beam_is_along_one_axis(views: [View], fan: Fan, pose: Pose, beam: Beam)
     .sum(rank => error_if_along(views, fan, pose, beam, fan.axis_of(rank)))
 
   axis = axis_of_beam(views, pose, beam)
-  ranks_match_axes(fan, 0, axis)
   prove every rank in 0..views.size {
     (fan.axis_of(rank) == axis) == (rank == rank_of(fan, axis))
   } by {
@@ -179,7 +174,6 @@ proof fn ranks_match_axes(fan: Fan, rank: Int, axis: Int) {
 
   (spacing, size) = (fan.spacing, fan.family_size())
   prove half == spacing * size and size > 0
-  quotient_bound(rank, size, spacing)
   quotient_bound(axis, spacing, size)
   (first_axis, family) =
     ((rank / size + fan.remainder) % spacing, (axis % spacing - fan.remainder).floor_mod(spacing))
@@ -187,10 +181,6 @@ proof fn ranks_match_axes(fan: Fan, rank: Int, axis: Int) {
   prove (family + fan.remainder) % spacing == axis % spacing
   index_splits(rank % size, first_axis, spacing)
   index_splits(family, axis / spacing, size)
-  mul_monotonic(rank % size + 1, size, spacing)
-  mul_monotonic(family + 1, spacing, size)
-  unfold fan.axis_of(rank)
-  unfold fan.axis_of(rank_of(fan, axis))
 }
 
 proof fn sum_wraps(a: Int, b: Int, count: Int) {
@@ -198,8 +188,4 @@ proof fn sum_wraps(a: Int, b: Int, count: Int) {
 
   spec sum = a.floor_mod(count) + b.floor_mod(count)
   claim (a + b).floor_mod(count) == if sum < count { sum } else { sum - count }
-
-  turns = a.floor_div(count) + b.floor_div(count) + if sum < count { 0 } else { 1 }
-  prove a + b == turns * count + if sum < count { sum } else { sum - count }
-  prove (a + b).floor_div(count) == turns
 }

@@ -124,9 +124,6 @@ inline fn Lanes.add_bundle(edit self, pruned: Pruned, count: Size) {
   prove every lane in before.lane_count..@lane_count {
     @has_packed(lane) and is_padded(@lane(lane), pruned.lane(lane))
   } by {
-    prove lane / bundle_size * @record_size == before.directory.size
-    prove lane % bundle_size == lane - before.lane_count
-    prove @lane(lane) == member_of(filled, first, length, lane - before.lane_count)
     member_may_use(
       filled,
       first,

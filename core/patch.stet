@@ -28,10 +28,6 @@ pub inline fn Patch.aim(edit self, lanes: Lanes, low: Place, high: Place) {
 
   (gaps, directory) = (lanes.gaps[..], lanes.directory[..])
   for bundle in low.lane / bundle_size..=high.lane / bundle_size {
-    invariant every k in 0..min(bundle * bundle_size, high.lane + 1) - low.lane {
-      @windows[k] == lanes.window_of(low.moved_over(k))
-    }
-
     record = bundle * lanes.record_size
     (start, length) =
       (directory[record + 1 + (low.position >> lanes.block_shift)], directory[record])

@@ -153,7 +153,6 @@ inline fn Axis.trace(self, edge: Edge, slope: Slope, cell_size: Length) -> Trace
   back = if slope.is_entering { length } else { 0 }
   low = Projected { along: from.along - back * slope.run, across: from.across - back * slope.rise }
   prove low.along == course.along and low.across == course.across
-  prove length == course.length and course.has_slope(slope, @lane_width)
   (first_lane, first_crossed) = @sides_around(low.across)
   Trace {
     first_lane,
@@ -173,7 +172,6 @@ inline fn Axis.sides_around(self, across: Int) -> (Int, Int) {
     result == (across.floor_div(lane_size), across.ceil_div(lane_size))
   }
 
-  proof if across >= 0 { dividing_twice(across, @lane_width) }
   lane = Int(@lane_at(u64(across) >> fraction_bits))
   (lane, lane + Int(lane * @lane_width * one < across))
 }
@@ -302,8 +300,6 @@ inline fn Marks.add_each(
   var position = first
   for lane in trace.first_crossed..trace.end_lane {
     invariant position == (first + (lane - trace.first_crossed) * step).floor_mod(1 << 64)
-    invariant @bounds == old @bounds
-      and has_stepped(@added, old @added, trace, first, step, last, are_starts, lane)
 
     mark = if lane + 1 == trace.end_lane and last is some(at) { at } else { u16(position >> 48) }
     if are_starts { @add_start(lane, mark) } else { @add_end(lane, mark) }

@@ -17,8 +17,6 @@ pub fn Table.score(self, poses: [Pose], scan: [Beam], sensor: Sensor) -> List<In
   fan = Fan.of(scan, sensor, @heading_count())
   var scores = @score_batch(poses.first_items(batch_size), fan)
   for start in batch_size..poses.size by batch_size {
-    invariant @are_scores(scores, poses[..min(start, poses.size)], scan, sensor)
-
     scores.append(@score_batch(poses[start..].first_items(batch_size), fan))
   }
 

@@ -54,12 +54,6 @@ pub inline fn Searches.add(edit self, lanes: Lanes, count: Size, place_at: fn(In
   (lane_count, position_count) = (u32(lanes.lane_count), u32(lanes.position_count))
   var is_outside = [u32(0); vector_size]
   for vector in 0..size / vector_size {
-    invariant if is_outside == [0; vector_size] {
-      every k in 0..vector * vector_size {
-        lanes.is_request(place_at(k), records[k], entries[k], lane_numbers[k], keys[k])
-      }
-    }
-
     for item in 0..vector_size {
       invariant if is_outside == [0; vector_size] {
         every k in 0..vector * vector_size + item {
@@ -72,7 +66,6 @@ pub inline fn Searches.add(edit self, lanes: Lanes, count: Size, place_at: fn(In
       (lane, position) = (u32(place.lane), u32(place.position))
       is_outside[item] |= u32(lane >= lane_count) | u32(position >= position_count)
 
-      proof if lanes.has(place) { window_is_safe(lanes, place) }
       records[k] = lane / bundle_size *% record_size
       entries[k] = records[k] +% 1 +% (position >> shift)
       lane_numbers[k] = lane
@@ -132,6 +125,7 @@ pub simd fn Searches.run(edit self, lanes: Lanes, next: Lanes) {
       found[later] == lanes.window_of((old self).place_of(later))
     }
 
+    // A search either has its gap, or has one that shows that its window stopped short.
     invariant every done in 0..k {
       found[done] <= keys[done] or lanes.is_gap_for((old self).place_of(done), found[done])
     }
@@ -226,17 +220,6 @@ pub inline fn Searches.add_sights<Total: Plain>(
     }
 
     for item in 0..vector_size {
-      invariant every k, total in totals {
-        identical(
-          total,
-          if k < vector * vector_size + item {
-            add((old totals)[k], @sight(first + k))
-          } else {
-            (old totals)[k]
-          },
-        )
-      }
-
       k = vector * vector_size + item
       totals[k] = add(totals[k], sight_of(found[k], keys[k]))
     }

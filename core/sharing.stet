@@ -28,7 +28,6 @@ pub fn Batch.share(self, fan: Fan, job: Size, job_count: Size) -> Share {
       invariant every at, axis in axes { axis == fan.axis_of(from + at) }
 
       proof index_splits(family, turn, family_size)
-      proof unfold fan.axis_of(passed + turn)
       axes.push(first_axis + turn * fan.spacing)
     }
   }

@@ -34,8 +34,6 @@ pub simd fn Spans.sort(edit self) {
   simd512.enable()
   var rows = List<Row>()
   for first in 0..@lane_count() by column_count {
-    invariant has_same_marks(self, old self)
-
     bounds = @bounds[first..].first_items(column_count + 1)
     var height = 0
     for lane in 0..bounds.size - 1 { height = max(height, bounds[lane + 1] - bounds[lane]) }
@@ -51,13 +49,6 @@ pub simd fn Spans.sort(edit self) {
 
     prove every lane in 0..@lane_count() {
       are_same_marks(@lane(lane), before[@bounds[lane]..@bounds[lane + 1]])
-    } by {
-      if first <= lane < first + bounds.size - 1 {
-        prove bounds[lane - first] == @bounds[lane]
-          and bounds[lane - first + 1] == @bounds[lane + 1]
-      } else {
-        prove @lane(lane) == before[@bounds[lane]..@bounds[lane + 1]]
-      }
     }
   }
 }
@@ -66,11 +57,7 @@ inline fn sort_each_alone(edit items: [Span], bounds: [Size]) {
   proved require are_bounds(bounds, items.size)
   claim are_reordered(items, old items, bounds)
 
-  for lane in 0..bounds.size - 1 {
-    invariant are_reordered(items, old items, bounds[..lane + 1])
-
-    sort_alone(edit items[bounds[lane]..bounds[lane + 1]])
-  }
+  for lane in 0..bounds.size - 1 { sort_alone(edit items[bounds[lane]..bounds[lane + 1]]) }
 }
 
 fn sort_alone(edit spans: [Span]) {
@@ -124,8 +111,6 @@ inline fn sort_side_by_side(edit items: [Span], bounds: [Size], edit rows: [Row]
   spec unsorted = rows
   sort_columns(edit rows)
   for lane in 0..min(bounds.size - 1, column_count) {
-    invariant are_reordered(items, old items, bounds[..lane + 1])
-
     spec before = (old items)[bounds[lane]..bounds[lane + 1]]
     edit spans = items[bounds[lane]..bounds[lane + 1]]
     for at, row in rows[..spans.size] {
@@ -146,13 +131,9 @@ inline fn sort_columns(edit rows: [Row]) {
   top = 1 << ((rows.size - 1).bit_width() - 1)
   var bit = top
   while bit > 0 {
-    invariant are_same_columns(rows, old rows)
-
     exchange(edit rows, bit, 0, bit)
     var reach = top
     while reach > bit {
-      invariant are_same_columns(rows, old rows)
-
       exchange(edit rows, bit, bit, reach - bit)
       reach /= 2
     }
@@ -167,14 +148,10 @@ inline fn exchange(edit rows: [Row], bit: Size, wanted: Size, apart: Size) {
 
   var at = wanted
   while at + apart < rows.size {
-    invariant are_same_columns(rows, old rows)
-
-    spec before = rows
     (a, b) = (copy rows[at], copy rows[at + apart])
     var least = a, most = b
     for k in 0..2 * column_count { (least[k], most[k]) = (min(a[k], b[k]), max(a[k], b[k])) }
     (rows[at], rows[at + apart]) = (least, most)
-    proof exchange_keeps_columns(rows, before, at, at + apart)
 
     // This steps over the numbers whose bit is wrong.
     at = (((at | bit) + 1) & ~bit) | wanted

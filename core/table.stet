@@ -124,7 +124,6 @@ fn extent_of(grid: Grid, cell_size: Length) -> Extent? {
 
   spec longer = max(grid.width, grid.height) * cell_size
   proof product_grows(max_diagonal + 1, max_diagonal + 1, longer, longer)
-  prove longer * longer <= diagonal_squared
   if max(grid.width, grid.height) > max_diagonal { return none }
   (width, height) = (grid.width * cell_size, grid.height * cell_size)
   if max(width, height) > max_diagonal { return none }

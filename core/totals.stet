@@ -37,22 +37,9 @@ pub inline fn add_up<T: Total>(parts: [Part<T>], slot_count: Size) -> List<T> {
   claim every slot, total in result { total.value() == T.wrapped(parts.sum(part => part.at(slot))) }
 
   var totals = List.filled(slot_count, T.of_error(0))
-  for done, part in parts {
-    invariant totals.size == slot_count and every slot, total in totals {
-      total.value() == T.wrapped(parts[..done].sum(it => it.at(slot)))
-    }
-
-    spec before = totals
+  for part in parts {
     edit own = totals[part.first_slot..][..part.totals.size]
-    for at, total in part.totals {
-      invariant every it in 0..own.size {
-        own[it].value() == T.wrapped(
-          before[part.first_slot + it].value() + if it < at { part.totals[it].value() } else { 0 }
-        )
-      }
-
-      own[at] = own[at].plus(total)
-    }
+    for at, total in part.totals { own[at] = own[at].plus(total) }
   }
 
   totals

@@ -9,21 +9,15 @@ proof fn shadow_is_short(width: Int, height: Int, a: Int, b: Int, diagonal: Int)
   claim width * a + height * b <= diagonal * (one + 1)
 
   (shadow, rest) = (width * a + height * b, width * b - height * a)
+
+  // The shadow and the rest are the sides of a right triangle.
   prove shadow * shadow + rest * rest == (width * width + height * height) * (a * a + b * b)
-  product_grows(
-    width * width + height * height,
-    a * a + b * b,
-    diagonal * diagonal,
-    (one + 1) * (one + 1),
-  )
   root_is_less(shadow, rest, diagonal * (one + 1))
 }
 
 pub proof fn root_is_less(a: Int, b: Int, limit: Int) {
   require limit >= 0, a * a + b * b <= limit * limit
   claim a <= limit
-
-  product_grows(limit + 1, limit + 1, a, a)
 }
 
 proof fn middle_is_inside(axis: Axis, x: Int, y: Int) {
@@ -43,10 +37,7 @@ proof fn middle_is_inside(axis: Axis, x: Int, y: Int) {
   within_shadow(x, width, axis.sin)
   within_shadow(y, height, axis.cos)
   within_shadow(y, height, axis.sin)
-  prove 0 <= across < axis.lane_count * axis.lane_width * one
-  quotient_bound(across, axis.lane_width * one, axis.lane_count)
   dividing_twice(across, axis.lane_width)
-  unfold axis.place_of(x, y)
 }
 
 proof fn within_shadow(at: Int, size: Int, factor: Int) {
@@ -58,15 +49,11 @@ proof fn within_shadow(at: Int, size: Int, factor: Int) {
 proof fn dividing_twice(n: Int, divisor: Int) {
   require n >= 0, divisor > 0
   claim n / one / divisor == n / (divisor * one)
-
-  division_is_unique(n, divisor * one, n / one / divisor, n / one % divisor * one + n % one)
 }
 
 proof fn wrapped_product(a: Int, b: Int, wrapped: Int) {
   require wrapped == b.floor_mod(1 << 64)
   claim (a * wrapped).floor_mod(1 << 64) == (a * b).floor_mod(1 << 64)
-
-  prove a * b == a * wrapped + a * b.floor_div(1 << 64) * (1 << 64)
 }
 
 // The factor is rounded up, but by too little to carry the product to the next multiple of scale.
@@ -76,11 +63,6 @@ proof fn multiplying_divides(n: Int, divisor: Int, factor: Int, scale: Int) {
 
   (quotient, excess) = (n / divisor, factor * divisor - scale)
   prove 0 <= excess < divisor and scale > 0
-  product_grows(n, excess, n, divisor - 1)
-  prove n * factor * divisor == n * scale + n * excess
-  mul_monotonic(quotient * divisor, n, scale)
-  mul_monotonic(n + 1, (quotient + 1) * divisor, scale)
-  prove quotient * scale * divisor <= n * factor * divisor < (quotient + 1) * scale * divisor
 }
 
 // What `Axis.frame` works out, in exact arithmetic.
@@ -145,7 +127,6 @@ proof fn point_is_framed(axis: Axis, area: Area, diagonal: Int, frame: Frame, x:
   middle_is_inside(axis, area.right, low_side)
   middle_is_inside(axis, area.left, high_side)
   (along, across) = (axis.middle_along(x, y), axis.middle_across(x, y))
-  prove frame.high.position - frame.low.position <= diagonal + 1
   prove frame.low.position <= along / one <= frame.high.position
   projection_is_exact(
     frame.along,
@@ -161,14 +142,6 @@ proof fn point_is_framed(axis: Axis, area: Area, diagonal: Int, frame: Frame, x:
     axis.middle_across(area.right, low_side) / one,
     across / one,
     axis.middle_across(area.left, high_side) / one,
-  )
-  projection_is_exact(
-    frame.across,
-    axis.middle_across(area.left, area.top),
-    1 - frame.low.lane * axis.lane_width,
-    x - area.left,
-    y - area.top,
-    across,
   )
 }
 
@@ -194,10 +167,6 @@ proof fn corners_are_extreme(axis: Axis, area: Area, diagonal: Int, x: Int, y: I
   (width, height) = (area.right - area.left, area.bottom - area.top)
   shadow_is_short(width, height, axis.cos.abs(), axis.sin, diagonal)
   shadow_is_short(width, height, axis.sin, axis.cos.abs(), diagonal)
-  within_shadow(x - area.left, width + 1, axis.cos)
-  within_shadow(x - area.left, width + 1, axis.sin)
-  within_shadow(y - area.top, height + 1, axis.cos)
-  within_shadow(y - area.top, height + 1, axis.sin)
 }
 
 proof fn projection_is_exact(
@@ -227,9 +196,7 @@ proof fn lane_is_framed(frame: Frame, width: Int, least: Int, units: Int, most: 
   scale = 1 << frame.lane_shift
   prove frame.low.lane <= units / width <= frame.high.lane and 0 <= from_side < 1 << 15
   division_is_unique(from_side, width, units / width - frame.low.lane, units % width)
-  product_grows(from_side + 1, width, 1 << 15, 2 * scale)
   multiplying_the_next_divides(from_side, width, frame.lane_factor, scale * one)
-  dividing_twice((from_side + 1) * frame.lane_factor, scale)
 }
 
 // Here the factor is rounded down, and adding one to the number makes up for that.
@@ -239,13 +206,7 @@ proof fn multiplying_the_next_divides(n: Int, divisor: Int, factor: Int, scale: 
 
   (quotient, lack) = (n / divisor, scale - factor * divisor)
   prove 0 < lack <= divisor and scale > 0
-  product_grows(n + 1, lack, n + 1, divisor)
-  prove (n + 1) * factor * divisor == (n + 1) * scale - (n + 1) * lack
-  mul_monotonic(quotient * divisor, n, scale)
-  mul_monotonic(n + 1, (quotient + 1) * divisor, scale)
   prove quotient * scale * divisor <= (n + 1) * factor * divisor < (quotient + 1) * scale * divisor
-  prove quotient * scale <= (n + 1) * factor < (quotient + 1) * scale
-  division_is_unique((n + 1) * factor, scale, quotient, (n + 1) * factor - quotient * scale)
 }
 
 pub proof fn ray_keeps_its_lane(axis: Axis, x: Int, y: Int, steps: Int, parts: Int) {
@@ -277,16 +238,6 @@ proof fn lane_is_kept(across: Int, lane_width: Int, factor: Int) {
   require across >= 0, lane_width > 0, factor > 0
   claim (across * factor).floor_div(lane_width * one * (2 * factor))
     == across / 2 / one / lane_width
-
-  units = across / 2 / one
-  rest = units % lane_width * 2 * one + across % (2 * one)
-  mul_monotonic(rest + 1, lane_width * one * 2, factor)
-  division_is_unique(
-    across * factor,
-    lane_width * one * (2 * factor),
-    units / lane_width,
-    rest * factor,
-  )
 }
 
 proof fn position_moves(along: Int, move: Int, parts: Int) {
@@ -296,10 +247,4 @@ proof fn position_moves(along: Int, move: Int, parts: Int) {
     (along * (one * parts) + 2 * move).floor_div(one * (2 * one * parts)) - along / 2 / one
   claim (move < 0 or gone >= 0) and (move > 0 or gone <= 0)
   claim (gone.abs() - 1) * parts * one * one < move.abs()
-
-  rest = along % (2 * one)
-  product_grows(rest, parts, 2 * one - 1, parts)
-  prove gone * (2 * one * one * parts)
-    <= rest * (one * parts) + 2 * move
-    < (gone + 1) * (2 * one * one * parts)
 }

@@ -114,7 +114,6 @@ proof fn cloud_is_small(batch: Batch, fan: Fan, lane_width: Int) {
 
   (width, height) = (batch.bounds.right - batch.bounds.left, batch.bounds.bottom - batch.bounds.top)
   root_is_less(width, height, batch.bounds.diagonal())
-  root_is_less(height, width, batch.bounds.diagonal())
 }
 
 proof fn row_sees_plainly<n>(
@@ -148,14 +147,9 @@ proof fn row_sees_plainly<n>(
   } by {
     (k, pose) = (slot.floor_mod(row_size), batch.pose_in(slot))
     (place, sight) = (view.axis.place_of(pose.x, pose.y), sight_from(view, pose))
-    prove slot == at * row_size + k
-    prove frame.has_place(pose.x - batch.bounds.left, pose.y - batch.bounds.top, place)
-    prove lanes[k] == place.lane - frame.low.lane
-      and positions[k] == moved(place.position, frame.low, frame.high)
+
+    // The patch cuts a sight off, but only beyond every beam's range.
     prove fan.longest_range < positions[k] < 0xffff - fan.longest_range
     lookup_is_plain(patch, view.lanes, frame.low, frame.high, place)
-    prove (Int(ahead[k]), Int(behind[k])) == sight.cut_off(positions[k])
-    prove min(ahead[k], line.ahead.high) == min(sight.ahead, line.ahead.high)
-    prove min(behind[k], line.behind.high) == min(sight.behind, line.behind.high)
   }
 }

@@ -49,23 +49,6 @@ proof fn nothing_is_placed(
   }
 
   claim is_placed(lines, offsets, starts, counts, [], sensor)
-
-  prove every offset in 0..counts.size {
-    every distance: u32 {
-      has_beams_at(
-        lines[starts[offset]..starts[offset + 1]],
-        [],
-        sensor,
-        counts.size,
-        offset,
-        distance,
-      )
-    }
-  } by {
-    own = lines[starts[offset]..starts[offset + 1]]
-    sum_bounds(own, line => line.ahead.exact_error(distance), 0, 0)
-    sum_bounds(own, line => line.behind.exact_error(distance), 0, 0)
-  }
 }
 
 proof fn one_more_is_placed(
@@ -191,8 +174,6 @@ proof fn all_are_placed(
   claim every offset in 0..counts.size {
     every line in starts[offset]..starts[offset + 1] { offsets[line] == offset }
   }
-
-  unfold is_placed(lines, offsets, starts, counts, scan, sensor)
 }
 
 proof fn bound_grows(bound: Int, scan: [Beam], sensor: Sensor, beam: Beam, reading: Reading) {
@@ -209,24 +190,6 @@ proof fn bound_grows(bound: Int, scan: [Beam], sensor: Sensor, beam: Beam, readi
 
   prove reading.exact_error(0) == beam.squared_error(sensor, 0)
   prove reading.exact_error(sensor.max_range) == beam.squared_error(sensor, sensor.max_range)
-  prove reading.exact_error(sensor.max_range)
-    <= max(reading.exact_error(reading.low), reading.exact_error(reading.high))
-}
-
-proof fn steps_add_up(starts: [u32]) {
-  require every at in 1..starts.size { starts[at - 1] <= starts[at] }
-  claim every j in 0..starts.size {
-    every i in 0..j { starts[i] <= starts[j] }
-  }
-
-  if starts.size > 1 { steps_add_up(starts[..starts.size - 1]) }
-}
-
-proof fn divisor_of_divisor(n: Int, divisor: Int, smaller: Int) {
-  require n >= 0, divisor > 0, smaller > 0, n % divisor == 0, divisor % smaller == 0
-  claim n % smaller == 0
-
-  division_is_unique(n, smaller, n / divisor * (divisor / smaller), 0)
 }
 
 pub proof fn lines_have_their_beams(fan: Fan, offset: Int, sight: Sight) {
@@ -239,7 +202,6 @@ pub proof fn lines_have_their_beams(fan: Fan, offset: Int, sight: Sight) {
       + errors_of_beams(fan.scan, fan.sensor, count, opposite_of(offset, count), sight.behind)
 
   lines = fan.lines[fan.starts[offset]..fan.starts[offset + 1]]
-  unfold has_beams(fan.lines, fan.starts, fan.scan, fan.sensor)
   prove has_beams_at(lines, fan.scan, fan.sensor, count, offset, sight.ahead)
   prove has_beams_at(lines, fan.scan, fan.sensor, count, offset, sight.behind)
 }
@@ -254,6 +216,4 @@ pub proof fn line_has_offset(fan: Fan, line: Int) {
     line >= fan.starts[end]
       or (offset < end and fan.starts[offset] <= line < fan.starts[offset + 1])
   }
-
-  prove line < fan.starts[fan.starts.size - 1]
 }

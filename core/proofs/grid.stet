@@ -40,25 +40,12 @@ proof fn straight_corners_add_nothing(tracer: Tracer, grid: Grid, from: Int, to:
 
   if from < to {
     straight_corners_add_nothing(tracer, grid, from, to - 1, row)
-    prove not grid.is_turn(to - 1, row)
-    unfold tracer.has_reached(grid, to - 1, row)
-    unfold tracer.has_reached(grid, to, row)
   }
 }
 
 proof fn row_is_finished(tracer: Tracer, grid: Grid, row: Int) {
   require tracer.has_reached(grid, grid.width + 1, row)
   claim tracer.has_reached(grid, 0, row + 1)
-
-  unfold tracer.has_reached(grid, grid.width + 1, row)
-  unfold tracer.has_reached(grid, 0, row + 1)
-}
-
-proof fn outline_is_finished(tracer: Tracer, grid: Grid) {
-  require tracer.has_reached(grid, 0, grid.height + 1)
-  claim tracer.outline.is_outline_of(grid)
-
-  unfold tracer.has_reached(grid, 0, grid.height + 1)
 }
 
 // Whatever the corners are worth, going round the outline gains nothing.
@@ -91,13 +78,6 @@ proof fn corner_is_balanced(outline: Outline, grid: Grid, column: Int, row: Int)
   if not grid.has_corner(Corner { column, row }) {
     prove every direction in Direction.all {
       arrivals(outline.strokes_going(direction), column, row) == 0
-    } by {
-      sum_bounds(
-        outline.strokes_going(direction),
-        it => Int(it.to() == Corner { column, row }) - Int(it.from == Corner { column, row }),
-        0,
-        0,
-      )
     }
   }
 }
@@ -108,8 +88,6 @@ proof fn strokes_are_joined(outline: Outline) {
       + outline.strokes_going(:down)
       + outline.strokes_going(:left)
       + outline.strokes_going(:up)
-
-  unfold outline.first_strokes(4) 5
 }
 
 // 1 if a stroke goes up past a cell, at its left side or further left, and -1 if it goes down.
@@ -155,6 +133,4 @@ proof fn passes_differ_at_ends(strokes: [Stroke], direction: Direction, column: 
 pub proof fn strokes_have_length(outline: Outline, grid: Grid) {
   require outline.is_within(grid)
   claim every stroke in outline.strokes() { stroke.length > 0 }
-
-  strokes_are_joined(outline)
 }

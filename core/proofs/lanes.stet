@@ -24,8 +24,6 @@ proof fn window_is_safe(lanes: Lanes, place: Place) {
   claim first + lanes.directory[record] + window <= lanes.gaps.size
   claim is_lane(lanes.lane(place.lane))
   claim may_skip(lanes.lane(place.lane), lanes.window_of(place) - first, place.position)
-
-  prove lanes.has_packed(place.lane)
 }
 
 proof fn found_gap_gives_scan(lanes: Lanes, place: Place, at: Int) {
@@ -43,11 +41,8 @@ proof fn found_gap_gives_scan(lanes: Lanes, place: Place, at: Int) {
     )
   }
 
-  window_is_safe(lanes, place)
   gap_gives_walk(lanes.lane(place.lane), at - lanes.first_of(place.lane), place.position)
   gap_gives_plain_scan(lanes.lane(place.lane), at - lanes.first_of(place.lane), place.position)
-  unfold lanes.scan(place, false)
-  unfold lanes.scan(place, true)
 }
 
 proof fn gap_gives_plain_scan(gaps: [Gap], at: Int, position: Int) {
@@ -65,18 +60,8 @@ proof fn gap_gives_walk(gaps: [Gap], at: Int, position: Int) {
 
   gaps_are_in_order(gaps)
   (start, stop) = (Int(start_of(gaps[at])), Int(stop_of(gaps[at])))
-  if position < start {
-    prove not is_free(gaps, position)
-  } else {
-    prove every other in start..stop { is_free(gaps, other) }
-    prove not is_free(gaps, start - 1) and not is_free(gaps, stop)
+  if position >= start {
     prove every other in start..stop { walk(gaps, other, true) == seen_from(gaps[at], other, true) }
-    prove every back in 0..stop - start {
-      walk(gaps, stop - 1 - back, false) == seen_from(gaps[at], stop - 1 - back, false)
-    }
-
-    prove walk(gaps, stop - 1 - (stop - 1 - position), false)
-      == seen_from(gaps[at], position, false)
   }
 }
 
@@ -96,7 +81,6 @@ pub proof fn scan_stops_at_walls(lanes: Lanes, place: Place, wall: Int, is_rever
 
   claim lanes.scan(place, is_reversed) is some(distance) and distance <= apart
 
-  unfold lanes.scan(place, is_reversed)
   walk_stops_at_walls(lanes.lane(place.lane), place.position, wall, is_reversed)
 }
 

@@ -52,16 +52,12 @@ proof fn layer_goes_further<n>(
   )
   claim if is_last { shows_lane(layers + [layer], lanes, low, high, lane) }
 
-  unfold is_under_way(layers, lanes, low, high, lane, next)
-  window_is_safe(lanes, low.moved_over(lane))
   prove every position in low.position..=high.position {
     at = moved(position, low, high)
     shows_place(layers + [layer], lanes, low, high, lane, position)
       or (look_up(layers + [layer], lane, at).after <= at and stop_of(lanes.gaps[next]) <= position)
   } by {
     place = Place { lane: low.lane + lane, position }
-    prove (layers + [layer])[..layers.size] == layers
-    unfold look_up(layers + [layer], lane, moved(position, low, high))
     if lanes.is_found(place, next) { found_gap_gives_scan(lanes, place, next) }
   }
 }
@@ -79,7 +75,4 @@ pub proof fn lookup_is_plain<n>(
   require low.lane <= place.lane <= high.lane, low.position <= place.position <= high.position
 
   claim patch.seen_from(place.lane - low.lane, at) == lanes.sight(place).cut_off(at)
-
-  unfold shows_lane(patch.layers, lanes, low, high, place.lane - low.lane)
-  prove shows_place(patch.layers, lanes, low, high, place.lane - low.lane, place.position)
 }

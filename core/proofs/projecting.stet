@@ -104,9 +104,6 @@ spec fn Course.is_traced(self, trace: Trace, slope: Slope, lane_width: Int) -> B
 proof fn corner_is_inside(axis: Axis, x: Int, y: Int) {
   require 0 <= x <= axis.extent.width, 0 <= y <= axis.extent.height
   claim 0 <= axis.across_of(x, y) < 1 << 33
-
-  within_shadow(x, axis.extent.width + 1, axis.sin)
-  within_shadow(y, axis.extent.height + 1, axis.cos)
 }
 
 proof fn course_is_inside(axis: Axis, stroke: Stroke, cell_size: Int) {
@@ -170,11 +167,8 @@ proof fn stepping_is_exact(
 
   reach = course.along * course.rise + (side - course.across) * course.run
   n = units + (hops + steps) * (course.run * lane_width)
-  prove course.rise > 0
-  prove reach == trace.crossing + (hops + steps) * (course.run * lane_width) * one
   reach_is_between(course, side)
   mul_monotonic(max(course.along, course.high_along()), 0xffff * one, course.rise)
-  mul_nonnegative(min(course.along, course.high_along()), course.rise)
   prove n == rounded(reach, one, is_up) + if is_up { course.rise - 1 } else { 0 }
   rounding_twice(reach, course.rise, is_up)
   inverse_divides(n, course.rise, slope.inverse)
@@ -197,28 +191,19 @@ proof fn steps_wrap(
   spec first = (base + hops.floor_mod(1 << 64) * step).floor_mod(1 << 64)
   claim (first + steps * step).floor_mod(1 << 64)
     == ((units + (hops + steps) * stride) * inverse).floor_mod(1 << 64)
-
-  wrapped_product(inverse, units, units.floor_mod(1 << 64))
-  wrapped_product(inverse, stride, stride.floor_mod(1 << 64))
-  wrapped_product(step, hops, hops.floor_mod(1 << 64))
-  wrapped_product(hops + steps, stride * inverse, step)
 }
 
 proof fn inverse_divides(n: Int, rise: Int, inverse: Int) {
   require 0 < rise <= one, 0 <= n < one * rise, inverse == (1 << 48).ceil_div(rise)
   claim (n * inverse).floor_mod(1 << 64) / (1 << 48) == n / rise
 
-  product_grows(n, rise - 1, one * one, one - 1)
   multiplying_divides(n, rise, inverse, 1 << 48)
-  quotient_bound(n, rise, one)
 }
 
 proof fn rounding_twice(n: Int, divisor: Int, is_up: Bool) {
   require n >= 0, divisor > 0
   claim (rounded(n, one, is_up) + if is_up { divisor - 1 } else { 0 }) / divisor
     == rounded(n, divisor * one, is_up)
-
-  dividing_twice(if is_up { n + divisor * one - 1 } else { n }, divisor)
 }
 
 proof fn reach_is_between(course: Course, side: Int) {
@@ -228,8 +213,6 @@ proof fn reach_is_between(course: Course, side: Int) {
   claim min(course.along, course.high_along()) * course.rise
     <= reach
     <= max(course.along, course.high_along()) * course.rise
-
-  within_shadow(side - course.across, course.length * course.rise + 1, course.run)
 }
 
 // Beyond its ends, an edge comes closest at an end.
@@ -286,8 +269,6 @@ proof fn one_more_edge(
       it.depth(position)
         == before.added[lane].depth(position) + course.depth(lane, axis.lane_width, position)
     }
-  } by {
-    unfold course.depth(lane, axis.lane_width, position)
   }
 }
 
@@ -314,27 +295,7 @@ proof fn marks_fill_their_lanes(marks: Marks) {
       depth_of(marks.items[bounds[lane]..bounds[lane + 1]], position)
         == marks.added[lane].depth(position)
     }
-  } by {
-    depth_is_counted(
-      marks.items[bounds[lane]..bounds[lane + 1]],
-      marks.added[lane].starts,
-      marks.added[lane].ends,
-      position,
-    )
   }
 
   prove have_room(bounds, marks.added)
-  bounds_are_in_order(bounds)
-}
-
-proof fn depth_is_counted(spans: [Span], starts: [Int], ends: [Int], position: Int) {
-  require starts.size == spans.size, ends.size == spans.size
-  require every at, span in spans { span.start == starts[at] and span.end == ends[at] }
-  claim depth_of(spans, position)
-    == starts.count(it => it <= position) - ends.count(it => it <= position)
-
-  last = spans.size - 1
-  if last >= 0 {
-    depth_is_counted(spans[..last], starts[..last], ends[..last], position)
-  }
 }

@@ -45,17 +45,6 @@ spec fn are_same_columns(rows: [Row], before: [Row]) -> Bool {
   }
 }
 
-proof fn exchange_keeps_columns(rows: [Row], before: [Row], first: Int, second: Int) {
-  require 0 <= first <= second < rows.size, rows.size == before.size
-  require rows == before.with_item_at(first, rows[first]).with_item_at(second, rows[second])
-  require every k in 0..2 * column_count {
-    rows[first][k] == min(before[first][k], before[second][k])
-      and rows[second][k] == max(before[first][k], before[second][k])
-  }
-
-  claim are_same_columns(rows, before)
-}
-
 proof fn columns_keep_marks(
   rows: [Row],
   unsorted: [Row],
@@ -70,9 +59,8 @@ proof fn columns_keep_marks(
     rows[at][2 * lane] == span.start and rows[at][2 * lane + 1] == span.end
   }
 
-  claim are_same_marks(spans, before) by { unfold are_same_marks(spans, before) }
+  claim are_same_marks(spans, before)
 
-  prove holds_lane(rows, lane, spans)
   prove every position in 0..0xffff {
     spans.count(it => it.start <= position) == before.count(it => it.start <= position)
       and spans.count(it => it.end <= position) == before.count(it => it.end <= position)

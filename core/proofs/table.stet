@@ -18,8 +18,6 @@ proof fn middle_is_in_its_cell(at: Int, cell_size: Int) {
 
   spec (middle, size) = ((2 * at + 1) * one, cell_size * (2 * one))
   claim middle.floor_div(size) == at / cell_size and middle.floor_mod(size) != 0
-
-  division_is_unique(middle, size, at / cell_size, (2 * (at % cell_size) + 1) * one)
 }
 
 // The answer is less than a unit past any wall on the ray, apart from the rounding of the bearing.
@@ -58,8 +56,6 @@ proof fn filter_keeps_order(poses: [Pose], at: Int, is_kept: fn(Pose) -> Bool) {
   claim if is_kept(poses[at]) {
     poses.filter(is_kept).get(poses[..at].count(is_kept)) == poses[at]
   }
-
-  prove poses == poses[..at] + [poses[at]] + poses[at + 1..]
 }
 
 proof fn filters_split(poses: [Pose], area: Area) {

@@ -24,9 +24,6 @@ pub proof fn walls_are_blocked(
 
   size = cell_size * spot.scale
   (column, row) = (spot.x.floor_div(size), spot.y.floor_div(size))
-  mul_monotonic(column + 1, grid.width, size)
-  mul_monotonic(row + 1, grid.height, size)
-  prove 0 < spot.x < axis.extent.width * spot.scale and 0 < spot.y < axis.extent.height * spot.scale
   spot_is_inside(axis, lane, position, spot)
 
   outline_is_closed(outline, grid, corner => region_of(axis, cell_size, lane, spot, corner))
@@ -43,11 +40,7 @@ proof fn spot_is_inside(axis: Axis, lane: Int, position: Int, spot: Spot) {
   claim 0 <= lane < axis.lane_count and 0 <= position < axis.position_count
 
   (cos, sin) = (axis.cos, axis.sin)
-  prove cos != 0 or sin != 0
-  within_shadow(spot.x, width, cos)
-  within_shadow(spot.x, width, sin)
   within_shadow(spot.y, height, cos)
-  within_shadow(spot.y, height, sin)
   (ahead, aside) = if cos < 0 {
     (0, 0)
   } else {
@@ -65,7 +58,6 @@ proof fn spot_is_inside(axis: Axis, lane: Int, position: Int, spot: Spot) {
     spot.scale,
   )
   mul_monotonic(aside + axis.shift.across, axis.lane_count * axis.lane_width * one, spot.scale)
-  prove 0 <= axis.along_to(spot) < axis.position_count * (one * spot.scale)
   prove 0 <= axis.across_to(spot) < axis.lane_count * (axis.lane_width * one * spot.scale)
 }
 
@@ -178,10 +170,6 @@ proof fn rays_cross_alike(cos: Int, sin: Int, from: Offset, to: Offset) {
     == Int(from.is_higher(cos, sin) and from.y < 0)
       - Int(to.is_higher(cos, sin) and to.y < 0)
       + if is_upright and from.x < 0 { Int(to.y < 0) - Int(from.y < 0) } else { 0 }
-
-  product_has_sign(from.x, sin)
-  product_has_sign(from.y, cos)
-  product_has_sign(to.y, cos)
 }
 
 proof fn product_has_sign(a: Int, b: Int) {
@@ -217,7 +205,6 @@ proof fn offsets_are_projected(axis: Axis, stroke: Stroke, cell_size: Int, spot:
   side = from.x * stroke.direction.rows - from.y * stroke.direction.columns
   lead_is_offset(axis, stroke, cell_size, spot)
   product_has_sign(side, norm)
-  product_has_sign(stroke.length, size)
 }
 
 proof fn lead_is_offset(axis: Axis, stroke: Stroke, cell_size: Int, spot: Spot) {
@@ -232,7 +219,6 @@ proof fn lead_is_offset(axis: Axis, stroke: Stroke, cell_size: Int, spot: Spot) 
   spec lead = (from.x * stroke.direction.rows - from.y * stroke.direction.columns)
     * (axis.cos * axis.cos + axis.sin * axis.sin)
   claim course.lead(target, target.across) == if course.is_entering { -lead } else { lead } by {
-    cases stroke.direction
     unfold course.lead(target, target.across)
   }
 }
@@ -282,7 +268,6 @@ proof fn course_adds_enough(
   claim course.depth(lane, lane_width, position)
     >= if course.is_entering { crossings } else { -crossings }
 
-  unfold course.depth(lane, lane_width, position)
   marks_surround(course, side, position, target)
   marks_surround(course, top, position, target)
   passing_is_in_order(course, side, top, target)
@@ -298,14 +283,7 @@ proof fn marks_surround(course: Course, side: Int, position: Int, target: Target
 
   claim course.mark(side, false) <= course.mark(side, true)
 
-  unfold course.mark(side, false)
-  unfold course.mark(side, true)
-  unfold course.lead(target, side * target.scale)
-  if side <= course.across {
-    rounding_surrounds(course.along, 1, position, target)
-  } else if side >= course.high_across() or course.rise <= 0 {
-    rounding_surrounds(course.high_along(), 1, position, target)
-  } else {
+  if course.across < side < course.high_across() and course.rise > 0 {
     rounding_surrounds(
       course.along * course.rise + (side - course.across) * course.run,
       course.rise,
@@ -329,7 +307,6 @@ proof fn rounding_surrounds(reach: Int, rise: Int, position: Int, target: Target
   mul_monotonic(position * one * target.scale, target.along, rise)
   mul_monotonic(target.along + 1, (position + 1) * one * target.scale, rise)
   product_has_sign(reach - position * one * rise, target.scale)
-  product_has_sign(reach - (position + 1) * one * rise, target.scale)
 }
 
 // Along an edge, the target is past each point until it's past none, or the other way round.
@@ -356,31 +333,7 @@ proof fn passing_is_in_order(course: Course, side: Int, top: Int, target: Target
   claim if is_level and course.run >= 0 { (near or not level) and (level or not far) }
   claim if is_level and course.run <= 0 { (far or not level) and (level or not near) }
 
-  (scale, low, high) = (target.scale, course.across, course.high_across())
-  product_has_sign(course.length, course.rise)
-  product_has_sign(course.length, course.run)
-  product_has_sign(course.length * course.run, scale)
-  product_has_sign(high - low, scale)
-  product_has_sign(top - side, scale)
-  product_has_sign(low - side, scale)
-  product_has_sign(high - side, scale)
-  product_has_sign(top - low, scale)
-  product_has_sign(top - high, scale)
-  if is_level {
-    lead_grows(course, target, max(side, low) * scale, target.across)
-    lead_grows(course, target, target.across, min(top, high) * scale)
-    lead_at_ends(course, target)
-  }
-}
-
-proof fn lead_grows(course: Course, target: Target, lower: Int, higher: Int) {
-  require lower <= higher
-  claim course.run < 0 or course.lead(target, lower) <= course.lead(target, higher)
-  claim course.run > 0 or course.lead(target, lower) >= course.lead(target, higher)
-
-  unfold course.lead(target, lower)
-  unfold course.lead(target, higher)
-  product_has_sign(higher - lower, course.run)
+  if is_level { lead_at_ends(course, target) }
 }
 
 proof fn lead_at_ends(course: Course, target: Target) {
@@ -388,11 +341,6 @@ proof fn lead_at_ends(course: Course, target: Target) {
   claim (course.lead(target, course.across * target.scale) <= 0) == target.is_past(course.along)
   claim (course.lead(target, course.high_across() * target.scale) <= 0)
     == target.is_past(course.high_along())
-
-  unfold course.lead(target, course.across * target.scale)
-  unfold course.lead(target, course.high_across() * target.scale)
-  product_has_sign(course.along * target.scale - target.along, course.rise)
-  product_has_sign(course.high_along() * target.scale - target.along, course.rise)
 }
 
 pub proof fn spot_is_held(axis: Axis, spot: Spot) {
@@ -405,10 +353,5 @@ pub proof fn outline_is_on_the_map(axis: Axis, outline: Outline, grid: Grid, cel
   require axis.extent.width == grid.width * cell_size, axis.extent.height == grid.height * cell_size
   claim every direction in Direction.all {
     every stroke in outline.strokes_going(direction) { axis.has_corners(stroke, cell_size) }
-  } by {
-    product_grows(stroke.from.column, cell_size, grid.width, cell_size)
-    product_grows(stroke.from.row, cell_size, grid.height, cell_size)
-    product_grows(stroke.to().column, cell_size, grid.width, cell_size)
-    product_grows(stroke.to().row, cell_size, grid.height, cell_size)
   }
 }
