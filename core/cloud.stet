@@ -49,7 +49,7 @@ pub fn suits(batch: Batch, fan: Fan, lane_width: Length) -> Bool {
     and batch.bounds.diagonal() <= longest
 }
 
-pub fn score_cloud(views: [View], lane_width: Length, batch: Batch, fan: Fan) -> List<Int?> {
+internal fn score_cloud(views: [View], lane_width: Length, batch: Batch, fan: Fan) -> List<Int?> {
   proved require batch.goes_with(views, fan), is_cloud(batch, fan, lane_width)
   proved require every view in views { view.axis.lane_width == lane_width }
   claim batch.has_scores(result, views, fan)

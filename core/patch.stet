@@ -49,7 +49,7 @@ pub inline fn Patch.aim(edit self, lanes: Lanes, low: Place, high: Place) {
 }
 
 // Makes this the patch that it was last aimed at, which has to have the same corners.
-pub inline fn Patch.cut(edit self, lanes: Lanes, low: Place, high: Place) {
+internal inline fn Patch.cut(edit self, lanes: Lanes, low: Place, high: Place) {
   require low.lane <= high.lane < min(lanes.lane_count, low.lane + n)
   proved require @is_aimed_at(lanes, low, high)
   claim @shows(lanes, low, high)
@@ -124,7 +124,11 @@ inline fn Layer.of(gaps: [Gap; n], center: u16) -> Layer<n> {
 
 // Looks both ways from 32 places, given as lanes of the patch and positions around `middle`. It
 // returns the distances ahead and behind. The masks on the lanes make each lookup one shuffle.
-pub inline fn Patch.look(self, lanes: [u16; 32], positions: [u16; 32]) -> ([u16; 32], [u16; 32]) {
+internal inline fn Patch.look(
+  self,
+  lanes: [u16; 32],
+  positions: [u16; 32],
+) -> ([u16; 32], [u16; 32]) {
   proved require n == 32 or n == 64
   claim @has_seen(lanes, positions, result.0, result.1)
 

@@ -8,7 +8,7 @@
 part of axis
 
 // Returns each lane's blocked spans, sorted by their starts. They may overlap.
-pub simd fn Axis.spans(self, outline: Outline, cell_size: Length) -> Spans {
+internal simd fn Axis.spans(self, outline: Outline, cell_size: Length) -> Spans {
   proved require every direction in Direction.all {
     every stroke in outline.strokes_going(direction) { @has_corners(stroke, cell_size) }
   }

@@ -21,7 +21,7 @@ const searches_per_job = 4000
 // Searches are saved up until there are this many, so that short runs can wait for memory together.
 const enough_searches = 100
 
-pub fn score_scattered(views: [View], batch: Batch, fan: Fan) -> List<Int?> {
+internal fn score_scattered(views: [View], batch: Batch, fan: Fan) -> List<Int?> {
   proved require batch.goes_with(views, fan)
   claim batch.has_scores(result, views, fan)
 

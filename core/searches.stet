@@ -37,7 +37,7 @@ pub fn Searches.clear(edit self) { @size = 0 }
 pub fn Searches.start_over(edit self) { (@size, @fetched) = (0, 0) }
 
 // Adds `count` searches. It asks for whole vectors of places, and drops those past the count.
-pub inline fn Searches.add(edit self, lanes: Lanes, count: Size, place_at: fn(Int) -> Place) {
+internal inline fn Searches.add(edit self, lanes: Lanes, count: Size, place_at: fn(Int) -> Place) {
   proved require @are_for(lanes)
   claim @are_for(lanes) and @size == old @size + count
   claim every k in 0..old @size { @place_of(k) == (old self).place_of(k) }
@@ -95,7 +95,7 @@ fn Searches.grow_to(edit self, size: Size) {
 
 // Makes the searches. Meanwhile it fetches a little of the lanes that will be searched next, since
 // reading those in order is much quicker than waiting for each when it's needed.
-pub simd fn Searches.run(edit self, lanes: Lanes, next: Lanes) {
+internal simd fn Searches.run(edit self, lanes: Lanes, next: Lanes) {
   proved require @are_for(lanes)
   claim @size == old @size
 
@@ -196,7 +196,7 @@ pub inline fn Searches.place_of(self, k: Int) -> Place {
 
 // Combines each total with a search's sight, from search `first` on. The totals have to be whole
 // vectors, and the sights past those that were added mean nothing.
-pub inline fn Searches.add_sights<Total: Plain>(
+internal inline fn Searches.add_sights<Total: Plain>(
   self,
   first: Size,
   edit totals: [Total],

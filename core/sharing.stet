@@ -64,7 +64,7 @@ pub inline fn Batch.turns_along(self, fan: Fan, axis: Size) -> Turns {
 }
 
 // Returns the run whose poses have a turn's line along the axis, and that line.
-pub inline fn Batch.run_for(self, fan: Fan, axis: Size, turn: Size) -> (Run, Size) {
+internal inline fn Batch.run_for(self, fan: Fan, axis: Size, turn: Size) -> (Run, Size) {
   proved require axis < fan.heading_count(),
     fan.heading_count() == @runs.size,
     turn < 2 * fan.lines.size
@@ -78,7 +78,7 @@ pub inline fn Batch.run_for(self, fan: Fan, axis: Size, turn: Size) -> (Run, Siz
 }
 
 // Adds up the jobs' totals, and puts them back in the order of the poses.
-pub inline fn Batch.scores<T: Total>(
+internal inline fn Batch.scores<T: Total>(
   self,
   parts: [Part<T>],
   views: ProofOnly<List<View>>,

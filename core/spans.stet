@@ -27,7 +27,7 @@ const longest_column = 512
 type Row = [u16; 2 * column_count]
 
 // Sorts each lane's starts, and each lane's ends.
-pub simd fn Spans.sort(edit self) {
+internal simd fn Spans.sort(edit self) {
   proved require are_bounds(@bounds, @items.size)
   claim has_same_marks(self, old self)
 
