@@ -51,6 +51,7 @@ pub inline fn Reading.squared_error(self, distance: u32) -> u32 {
 
   // A negative error wraps, but its square is the same, and fits.
   error = min(max(distance, @low), @high) -% @range
+  proof square_survives_wrapping(@difference(distance), error)
   error *% error
 }
 

@@ -257,6 +257,7 @@ proof fn member_may_use(
   shift: Shift,
 ) {
   require 0 <= member < count,
+    gaps.size <= Size.max_items(),
     first + count * length <= gaps.size,
     all_may_use(gaps, first, length, count, record, shift)
   claim may_use(member_of(gaps, first, length, member), record, shift)

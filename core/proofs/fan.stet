@@ -217,3 +217,14 @@ pub proof fn line_has_offset(fan: Fan, line: Int) {
       or (offset < end and fan.starts[offset] <= line < fan.starts[offset + 1])
   }
 }
+
+proof fn square_survives_wrapping(n: Int, wrapped: Int) {
+  require -0xffff <= n <= 0xffff, wrapped == n.floor_mod(1 << 32)
+  claim (wrapped * wrapped).floor_mod(1 << 32) == n * n
+
+  // A negative number has gained 2^32, which only adds a multiple of that to its square.
+  product_grows(n.abs(), n.abs(), 0xffff, 0xffff)
+  if n < 0 {
+    division_is_unique(wrapped * wrapped, 1 << 32, (1 << 32) + 2 * n, n * n)
+  }
+}

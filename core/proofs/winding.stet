@@ -64,6 +64,7 @@ proof fn spot_is_inside(axis: Axis, lane: Int, position: Int, spot: Spot) {
 // The two paths cut the plane into regions. A stroke that crosses one path and not the other goes
 // from one region to the next.
 spec fn region_of(axis: Axis, cell_size: Int, lane: Int, spot: Spot, corner: Corner) -> Int {
+  opaque
   (x, y) = (corner.column * cell_size, corner.row * cell_size)
   (along, across) = (axis.along_of(x, y), axis.across_of(x, y))
   is_higher = across * spot.scale > axis.across_to(spot)
@@ -127,14 +128,38 @@ proof fn stroke_adds_enough(
   course = axis.course_of(stroke, cell_size)
   target = Target { along: axis.along_to(spot), across: axis.across_to(spot), scale: spot.scale }
   (from, to) = (stroke.from, stroke.to())
-  course_joins_corners(axis, stroke, cell_size)
-  course_adds_enough(course, lane, axis.lane_width, position, target)
-  offsets_are_projected(axis, stroke, cell_size, spot)
+  (start, end) = (offset_of(from, size, spot), offset_of(to, size, spot))
   offset_has_sign(from.column, size, spot.x)
   offset_has_sign(from.row, size, spot.y)
   offset_has_sign(to.row, size, spot.y)
   offset_has_sign(to.column, size, spot.x)
-  rays_cross_alike(axis.cos, axis.sin, offset_of(from, size, spot), offset_of(to, size, spot))
+  course_joins_corners(axis, stroke, cell_size)
+  course_adds_enough(course, lane, axis.lane_width, position, target)
+  offsets_are_projected(axis, stroke, cell_size, spot)
+  rays_cross_alike(axis.cos, axis.sin, start, end)
+
+  // These put the stroke's passes and regions in the terms that the lemmas above use.
+  prove stroke.passes(spot.x.floor_div(size), spot.y.floor_div(size))
+    == if start.x == end.x and start.x < 0 { Int(end.y < 0) - Int(start.y < 0) } else { 0 }
+  region_is_split(axis, cell_size, lane, spot, from)
+  region_is_split(axis, cell_size, lane, spot, to)
+}
+
+proof fn region_is_split(axis: Axis, cell_size: Int, lane: Int, spot: Spot, corner: Corner) {
+  spec (x, y) = (corner.column * cell_size, corner.row * cell_size)
+  spec offset = offset_of(corner, cell_size * spot.scale, spot)
+  spec target = Target {
+    along: axis.along_to(spot),
+    across: axis.across_to(spot),
+    scale: spot.scale,
+  }
+
+  claim region_of(axis, cell_size, lane, spot, corner)
+    == Int(offset.is_higher(axis.cos, axis.sin) and offset.y < 0) + Int(
+      lane * axis.lane_width * one < axis.across_of(x, y)
+        and target.is_over(axis.across_of(x, y))
+        and target.is_past(axis.along_of(x, y))
+    )
 }
 
 proof fn offset_has_sign(line: Int, size: Int, at: Int) {
