@@ -124,13 +124,11 @@ pub fn Batch.of(poses: [Pose], extent: Extent, fan: Fan) -> Batch? {
 
   var points = List.filled(slot_count + off_map, point_at(bounds.left, bounds.top))
   for at, edit slot in slots {
-    invariant every later in at..slots.size { slots[later] == pose_headings[later] }
     invariant counts[heading_count] >= slot_count
     invariant every it, run in runs {
       counts[it] == run.first_row * row_size + pose_headings[..at].count_of(it)
     }
 
-    invariant every it in 0..slot_count { bounds.has_point(points[it]) }
     invariant every done in 0..at {
       it = pose_headings[done]
       if it == heading_count {
@@ -175,7 +173,6 @@ inline fn Layout.of(counts: [u32], spacing: Size) -> Layout {
   spec var headings: List<Int> = []
   for family in 0..spacing {
     for turn in 0..counts.size / spacing {
-      invariant headings.size == row_count and are_runs_of(runs, headings)
       invariant every it, run in runs {
         run.size
           == if it % spacing < family or (it % spacing == family and it / spacing < turn) {

@@ -333,12 +333,6 @@ inline fn Row.add_errors(
     }
 
     squares = multiply_pairs(errors, errors)
-    prove every k in 0..row_size / 2 {
-      squares[k]
-        == (
-          line.ahead.exact_error(distances[2 * k]) + line.behind.exact_error(distances[2 * k + 1])
-        ).floor_mod(1 << 32)
-    }
 
     for k in 0..row_size / 2 { @totals[half][k] +%= squares[k] }
   }

@@ -116,6 +116,7 @@ pub fn outline_of(grid: Grid) -> Outline {
 
   for row in 0..grid.height + 1 {
     for word in 0..grid.width / 64 + 1 {
+      // Every edge that ends before this corner has been added.
       invariant tracer.has_reached(grid, min(64 * word, grid.width + 1), row)
 
       tracer.add_turns(grid, word, row)

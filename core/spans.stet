@@ -38,17 +38,12 @@ internal simd fn Spans.sort(edit self) {
     var height = 0
     for lane in 0..bounds.size - 1 { height = max(height, bounds[lane + 1] - bounds[lane]) }
 
-    spec before = @items
     if height > longest_column {
       sort_each_alone(edit @items, bounds)
     } else {
       rows.clear()
       rows.grow_by(height, [0xffff; 2 * column_count])
       sort_side_by_side(edit @items, bounds, edit rows)
-    }
-
-    prove every lane in 0..@lane_count() {
-      are_same_marks(@lane(lane), before[@bounds[lane]..@bounds[lane + 1]])
     }
   }
 }

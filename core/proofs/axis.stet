@@ -32,6 +32,8 @@ proof fn middle_is_inside(axis: Axis, x: Int, y: Int) {
   claim axis.place_of(x, y).lane < axis.lane_count
 
   (width, height) = (axis.extent.width, axis.extent.height)
+
+  // A middle is strictly inside the map's shadow, since a bearing is never zero.
   prove axis.cos != 0 or axis.sin != 0
   within_shadow(x, width, axis.cos)
   within_shadow(x, width, axis.sin)

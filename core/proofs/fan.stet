@@ -222,8 +222,9 @@ proof fn square_survives_wrapping(n: Int, wrapped: Int) {
   require -0xffff <= n <= 0xffff, wrapped == n.floor_mod(1 << 32)
   claim (wrapped * wrapped).floor_mod(1 << 32) == n * n
 
-  // A negative number has gained 2^32, which only adds a multiple of that to its square.
   product_grows(n.abs(), n.abs(), 0xffff, 0xffff)
+
+  // A negative number has gained 2^32, which only adds a multiple of that to its square.
   if n < 0 {
     division_is_unique(wrapped * wrapped, 1 << 32, (1 << 32) + 2 * n, n * n)
   }

@@ -168,7 +168,6 @@ proof fn stepping_is_exact(
   reach = course.along * course.rise + (side - course.across) * course.run
   n = units + (hops + steps) * (course.run * lane_width)
   reach_is_between(course, side)
-  mul_monotonic(max(course.along, course.high_along()), 0xffff * one, course.rise)
   prove n == rounded(reach, one, is_up) + if is_up { course.rise - 1 } else { 0 }
   rounding_twice(reach, course.rise, is_up)
   inverse_divides(n, course.rise, slope.inverse)

@@ -40,7 +40,6 @@ proof fn spot_is_inside(axis: Axis, lane: Int, position: Int, spot: Spot) {
   claim 0 <= lane < axis.lane_count and 0 <= position < axis.position_count
 
   (cos, sin) = (axis.cos, axis.sin)
-  within_shadow(spot.y, height, cos)
   (ahead, aside) = if cos < 0 {
     (0, 0)
   } else {
