@@ -87,20 +87,48 @@ With only AVX2, scoring takes up to twice as long. bench/main.stet times other s
   16 times for one heading, if a few lanes cross far more walls than those beside them.
 
 ## What's proved
-Once the walls have been projected into a lane as blocked spans (core/packing.stet, core/lanes.stet and
-proved.stet):
-- Pruning and packing the spans leaves exactly the same positions blocked.
-- A single query's search gives what a plain scan of the lane would, in either direction: zero at a
-  blocked position, the exact distance to the nearest one otherwise, and "nothing" only when there's
-  none. So pruning never changes its answer.
+These hold for every map, option, pose, scan and sensor. proved.stet states the main ones about the real
+calls, and the lemmas behind them are in core/proofs/ and core/model.stet.
 
-## What's only tested
-- **The geometry:** tracing edges, projecting them into spans, sorting those, and finding a pose's lane,
-  position and direction. Whole queries are compared with a plain scan that looks only at the grid, on
-  random maps, on every map of 3 by 3 cells and at the longest diagonal. Other tests follow true rays,
-  to check that none passes through a wall, and that a pose inside a wall reads zero.
-- **Scores, and the searches that a batch makes.** Scattered poses, clouds and mixtures of them are
-  compared with single queries, including on the largest map in a real build.
+**A distance** (`Table.distance`)
+- It never panics, and it always ends. It's refused if the pose is off the map, and only then.
+- It's what a walk along the pose's lane finds, one position at a time: zero at a blocked position, the
+  distance to the nearest one otherwise, and "nothing" only when there's none.
+- The lane and position are exactly those that hold the middle of the pose's unit square, and they're
+  always in the table. The walk goes along the heading's own axis, or backward along its opposite's.
+- From inside a wall, it's zero on every heading.
+- A ray never passes through a wall. If any point of the ray is inside one, there's an answer, and it's
+  less than a unit beyond that point, plus 2 parts in 65,536. That ray has the rounded sine and cosine.
 
-The proofs are about calls that return. That a lane's spans arrive sorted, and that lanes and positions
-are in range, is checked at run time.
+**A score** (`Table.score`)
+- Each pose on the map gets the sum of its beams' capped, squared errors against single queries, with
+  each beam counted once. A pose off the map gets none. The scores are in the order of the poses.
+- That covers scattered poses, clouds and mixtures, so both kinds of batch search equal the plain walk.
+
+**A table** (`Table.new`)
+- It's refused for a bad option or too large a map, and for nothing else.
+- A position is blocked if any of its area is wall.
+- Pruning and packing a lane's spans leaves exactly the same positions blocked, so it never changes an
+  answer.
+- `Grid.filled_by` keeps the cells that it's given, if its function has no effects.
+
+All of the arithmetic that wraps, or divides by multiplying, is proved to give the exact result.
+
+## Where the proofs stop
+**Only tested:**
+- **That a position with no wall in it is free.** The proofs would allow a table that stops a ray too
+  early. They show that each edge marks its lanes where dividing would, and that sorting keeps every
+  mark, but not that the marks end up in order or block nothing more. Whole queries are compared with a
+  plain scan that looks only at the grid, on random maps, on every map of 3 by 3 cells and at the
+  longest diagonal. Other tests follow true rays, and look for a wall at the end of each.
+- **That building and scoring return.** Their proofs are about calls that do, so a slip could still
+  cause a panic. Tests run both on odd inputs, and on the largest map in a real build.
+- **Floats:** the rounded sine and cosine of a heading, and `nearest_heading`.
+- **Reading a drawing,** and `size_in_bytes`.
+
+**Checked at run time,** with a panic if it's false:
+- A rounded sine and cosine make a unit vector, and the sine isn't negative.
+- Each lane gets as many starts and ends as were counted for it, and its starts arrive sorted.
+- A view's indexes fit in 32 bits, a cloud's lanes fit its patch, and a job has the rows that it needs.
+
+Which method scores a batch only affects its speed, which bench/ measures.
