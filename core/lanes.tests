@@ -107,3 +107,13 @@ test "so do several bundles of uneven lanes, whose crossings come in clumps" (se
 test "lanes can be packed even if they have no position to look from" {
   expect Lanes.of(spans_in([[]]), 0).directory == [1, 0]
 }
+
+// A row of evenly spaced posts, seen end on.
+fn posts(count: Size) -> List<Span> {
+  List.filled_by(count, i => Span { start: Position(2 * i), end: Position(2 * i + 1) })
+}
+
+test "one long lane among empty ones takes at most 16 times the room of its gaps" {
+  spans = spans_in([posts(23_000)].list() + List.filled(45_999, List<Span>()))
+  expect Lanes.of(spans, 46_000).size_in_bytes() <= 16 * 4 * (23_000 + 46_000)
+}
