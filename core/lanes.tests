@@ -117,3 +117,18 @@ test "one long lane among empty ones takes at most 16 times the room of its gaps
   spans = spans_in([posts(23_000)].list() + List.filled(45_999, List<Span>()))
   expect Lanes.of(spans, 46_000).size_in_bytes() <= 16 * 4 * (23_000 + 46_000)
 }
+
+test "however uneven the lanes are, the directory is no longer than their gaps" (seed: u32) {
+  var rng = random.new(seed)
+  (longest, rarity) = (1 << rng.below(12), 1 << rng.below(10))
+  lanes = List.filled_by(1 + rng.below(1000), _ => {
+    posts(if rng.below(rarity) == 0 { rng.below(longest) } else { 0 })
+  })
+
+  packed = Lanes.of(spans_in(lanes), u16(rng.between(2 * longest, 0xffff)))
+  gap_count = lanes.sum(lane => lane.size + 1)
+
+  // Even a single lane with one gap needs a length and a start.
+  expect packed.directory.size <= max(gap_count, 2)
+  expect packed.gaps.size <= bundle_size * gap_count + window
+}
