@@ -217,8 +217,11 @@ inline fn raise_to(edit greatest: [Gap], gaps: [Gap]) {
 // Makes the blocks short enough that a typical one fills under half a window. Few searches then
 // need more than one.
 fn block_shift_for(sizes: [Int], position_count: u16) -> Shift {
-  // Long lanes are searched more often than short ones, so they count for more.
-  typical = max(sizes.sum(size => size * size) / max(sizes.sum(), 1), 1)
+  // Long lanes are searched more often than short ones, so they count for more. But every bundle
+  // has an entry for each block, so a few long lanes mustn't make the directory outgrow the gaps.
+  gap_count = max(sizes.sum(), 1)
+  average_bundle = bundle_size * gap_count / max(sizes.size, 1)
+  typical = max(min(sizes.sum(size => size * size) / gap_count, average_bundle), 1)
   Shift(min((Int(position_count) * (window / 2) / typical / 2).bit_width(), 16))
 }
 
