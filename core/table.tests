@@ -1,0 +1,20 @@
+// A row of posts, with a free cell after each, and poses spread evenly along it.
+data Fence { post_count: Size, options: Options }
+
+// A lookup in a cloud steps through the cloud's walls one by one, where a search would halve them.
+// Returns how many that is for the fence, or none if its poses aren't scored as a cloud.
+fn Fence.steps_in_cloud(self) -> Int? {
+  grid = Grid.filled_by(2 * @post_count, 1, (column, _) => column % 2 == 0)
+  table = Table.new(grid, @options) catch _ { panic("the fence fits") }
+  poses =
+    List.filled_by(101, at => Pose { x: at * (table.extent.width - 1) / 100, y: 0, heading: 0 })
+  fan = Fan.of([Beam { offset: 0, range: 5 }], Sensor { max_range: 100, max_error: 10 }, 2)
+  batch = table.batch_of(poses, fan) else panic("they're on the map")
+  if cloud.suits(batch, fan, table.lane_width()) { @post_count } else { none }
+}
+
+test "wide lanes don't make poses that are 12,000 walls apart into a cloud" {
+  options = Options { cell_size: 1, heading_count: 2, lane_width: 400 }
+  expect Fence { post_count: 12_000, options }.steps_in_cloud() is none
+  expect Fence { post_count: 100, options }.steps_in_cloud() == 100
+}
