@@ -1,3 +1,5 @@
+import random
+
 // A row of posts, with a free cell after each, and poses spread evenly along it.
 data Fence { post_count: Size, options: Options }
 
@@ -17,4 +19,23 @@ test "wide lanes don't make poses that are 12,000 walls apart into a cloud" {
   options = Options { cell_size: 1, heading_count: 2, lane_width: 400 }
   expect Fence { post_count: 12_000, options }.steps_in_cloud() is none
   expect Fence { post_count: 100, options }.steps_in_cloud() == 100
+}
+
+// With about this many steps, a lookup takes as long as a search does.
+const most_steps = 512
+
+test "at any scale, a cloud has few walls to step through, and narrow lanes still get one" (
+  seed: u32,
+) {
+  var rng = random.new(seed)
+  post_count = 1 + rng.below(1 << rng.below(14))
+  cell_size = 1 + rng.below(min(1 << rng.below(6), 16_000 / post_count))
+  lane_width = 1 + rng.below(1 << rng.below(13))
+  fence = Fence { post_count, options: Options { cell_size, heading_count: 2, lane_width } }
+
+  steps = fence.steps_in_cloud()
+  expect (steps else 0) <= most_steps
+  if lane_width <= 8 * cell_size and 2 * post_count * cell_size <= 60 * lane_width {
+    expect steps == post_count
+  }
 }
