@@ -28,7 +28,7 @@ fn Table.score_batch(self, poses: [Pose], fan: Fan) -> List<Int?> {
   claim @are_scores(result, poses, fan.scan, fan.sensor)
 
   batch = @batch_of(poses, fan) else return List<Int?>.filled(poses.size, none)
-  if cloud.suits(batch, fan, @lane_width()) {
+  if cloud.suits(batch, fan, @lane_width(), @cell_size) {
     return cloud.score_cloud(@views, @lane_width(), batch, fan)
   }
 
@@ -47,7 +47,7 @@ fn Table.score_in_parts(self, poses: [Pose], fan: Fan) -> List<Int?>? {
 
   // Splitting takes a few passes over all the poses, and leaves shorter runs in both parts.
   if 4 * near.size() < poses.size or near.poses_per_row() < 10 { return none }
-  if not cloud.suits(near, fan, @lane_width()) { return none }
+  if not cloud.suits(near, fan, @lane_width(), @cell_size) { return none }
 
   near_scores = cloud.score_cloud(@views, @lane_width(), near, fan)
   far_scores = @score_batch(poses.filter(pose => not area.has(pose)), fan)
@@ -87,7 +87,7 @@ inline fn merge(poses: [Pose], area: Area, near: [Int?], far: [Int?]) -> List<In
 fn Table.densest_area(self, poses: [Pose], fan: Fan) -> Area? {
   if poses.size < sample_size or not cloud.is_worthwhile(poses.size, fan) { return none }
 
-  longest = try cloud.longest_diagonal(fan, @lane_width())
+  longest = try cloud.longest_diagonal(fan, @lane_width(), @cell_size)
   reach = (max(longest - 1, 0).pow(2) / 8).isqrt()
   sample = List
     .filled_by(sample_size, at => poses[at * poses.size / sample_size])

@@ -47,7 +47,7 @@ OffMap is Shown {
 }
 
 // views[i] serves heading i by looking ahead, and heading i + views.size by looking behind.
-pub type Table { extent: Extent, views: List<View> } where views.size > 0
+pub type Table { extent: Extent, cell_size: Length, views: List<View> } where views.size > 0
   claim every view in @views {
     view.axis.extent == @extent and view.axis.lane_width == @views[0].axis.lane_width
   }
@@ -92,7 +92,7 @@ pub fn Table.new(grid: Grid, options: Options) -> Table fails BuildError {
     View.of(axis, outline, cell_size, source)
   })
 
-  Table { extent, views }
+  Table { extent, cell_size, views }
 }
 
 fn View.of(axis: Axis, outline: Outline, cell_size: Length, grid: ProofOnly<Grid>) -> View {

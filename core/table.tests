@@ -12,7 +12,7 @@ fn Fence.steps_in_cloud(self) -> Int? {
     List.filled_by(101, at => Pose { x: at * (table.extent.width - 1) / 100, y: 0, heading: 0 })
   fan = Fan.of([Beam { offset: 0, range: 5 }], Sensor { max_range: 100, max_error: 10 }, 2)
   batch = table.batch_of(poses, fan) else panic("they're on the map")
-  if cloud.suits(batch, fan, table.lane_width()) { @post_count } else { none }
+  if cloud.suits(batch, fan, table.lane_width(), table.cell_size) { @post_count } else { none }
 }
 
 test "wide lanes don't make poses that are 12,000 walls apart into a cloud" {
