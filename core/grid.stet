@@ -250,10 +250,10 @@ pub spec fn Outline.first_strokes(self, count: Int) -> [Stroke] {
   @first_strokes(count - 1) + @strokes_going(Direction.all[count - 1])
 }
 
-// At each corner, as many edges end and start as the four cells around it call for. That fixes
-// which stretches of the grid's lines are edges, and which way each goes.
+// At each corner, as many edges end and start as the four cells around it call for. That alone
+// would allow two edges that cancel out in free space, so each also has to have a wall beside it.
 pub spec fn Outline.is_outline_of(self, grid: Grid) -> Bool {
-  @is_within(grid) and every row in 0..=grid.height {
+  @is_within(grid) and @is_beside_walls(grid) and every row in 0..=grid.height {
     every column in 0..=grid.width {
       @arrivals_across(column, row) == grid.turn(column, row)
         and @arrivals_down(column, row) == -grid.turn(column, row)
@@ -266,6 +266,30 @@ pub spec fn Outline.is_within(self, grid: Grid) -> Bool {
     every stroke in @strokes_going(direction) {
       stroke.length > 0 and grid.has_corner(stroke.from) and grid.has_corner(stroke.to())
     }
+  }
+}
+
+spec fn Outline.is_beside_walls(self, grid: Grid) -> Bool {
+  every direction in Direction.all {
+    every stroke in @strokes_going(direction) { stroke.is_beside_walls(grid) }
+  }
+}
+
+pub spec fn Stroke.is_beside_walls(self, grid: Grid) -> Bool {
+  opaque
+  every step in 0..@length {
+    grid.has_wall(@cell_beside(step).column, @cell_beside(step).row)
+  }
+}
+
+// The top left corner of the cell on a stroke's wall side, so many steps from its start.
+pub spec fn Stroke.cell_beside(self, step: Int) -> Corner {
+  (column, row) = (@from.column, @from.row)
+  match @direction {
+    :right => Corner { column: column + step, row }
+    :down => Corner { column: column - 1, row: row + step }
+    :left => Corner { column: column - step - 1, row: row - 1 }
+    :up => Corner { column, row: row - step - 1 }
   }
 }
 

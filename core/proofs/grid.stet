@@ -17,7 +17,9 @@ spec fn Grid.is_turn(self, column: Int, row: Int) -> Bool { @turn(column, row) !
 spec fn Tracer.has_reached(self, grid: Grid, column: Int, row: Int) -> Bool {
   opaque
   @outline.is_within(grid)
+    and @outline.is_beside_walls(grid)
     and @turn_rows.size == grid.width + 1
+    and @has_gone_straight(grid, column, row)
     and (grid.rightward(column - 1, row) == 0 or 0 <= @turn_column < column)
     and every x in 0..=grid.width {
       reached = if x < column { row } else { row - 1 }
@@ -29,6 +31,17 @@ spec fn Tracer.has_reached(self, grid: Grid, column: Int, row: Int) -> Bool {
           @outline.arrivals_across(x, y) == across + turn
             and @outline.arrivals_down(x, y) == down - turn
         }
+    }
+}
+
+// Each edge that's under way has had the same cells on its two sides since it began.
+spec fn Tracer.has_gone_straight(self, grid: Grid, column: Int, row: Int) -> Bool {
+  across = grid.rightward(column - 1, row)
+  (across == 0 or every x in @turn_column..column { grid.rightward(x, row) == across })
+    and every x, began in @turn_rows {
+      reached = if x < column { row } else { row - 1 }
+      down = grid.downward(x, reached)
+      down == 0 or every y in began..=reached { grid.downward(x, y) == down }
     }
 }
 
@@ -133,4 +146,9 @@ proof fn passes_differ_at_ends(strokes: [Stroke], direction: Direction, column: 
 pub proof fn strokes_have_length(outline: Outline, grid: Grid) {
   require outline.is_within(grid)
   claim every stroke in outline.strokes() { stroke.length > 0 }
+}
+
+pub proof fn strokes_are_beside_walls(outline: Outline, grid: Grid) {
+  require outline.is_outline_of(grid)
+  claim every stroke in outline.strokes() { stroke.is_beside_walls(grid) }
 }
