@@ -4,7 +4,7 @@
 // one unit long. The cuts are counted from the map's origin. A position is blocked if any of its
 // area is wall. Once the direction has been rounded, all of the arithmetic is exact.
 
-part projecting, proofs/axis, proofs/projecting, proofs/winding
+part projecting, proofs/axis, proofs/clearing, proofs/projecting, proofs/winding
 
 import math { tau }
 
