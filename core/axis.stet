@@ -11,7 +11,7 @@ import math { tau }
 import ./batch { Area }
 import ./grid {
   Corner, Direction, Edge, Grid, Outline, Spot, Stroke, outline_encloses_walls, outline_is_closed,
-  strokes_have_length,
+  strokes_are_beside_walls, strokes_have_length,
 }
 import ./lanes { Place, middle, moved }
 import ./spans { Position, Span, Spans, are_bounds, are_same_marks, depth_of }

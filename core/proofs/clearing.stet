@@ -14,6 +14,116 @@ pub spec fn Axis.is_clear(self, lane: Int, position: Int, grid: Grid, cell_size:
   }
 }
 
+pub proof fn clear_positions_have_no_depth(
+  axis: Axis,
+  outline: Outline,
+  grid: Grid,
+  cell_size: Int,
+  lane: Int,
+  position: Int,
+) {
+  require outline.is_outline_of(grid), cell_size > 0, axis.is_clear(lane, position, grid, cell_size)
+  claim axis.depth_from(outline.strokes(), cell_size, lane, position) == 0
+
+  // This spot may be on one of the grid's lines, so this nudges it off.
+  spot = axis.spot_inside(lane, position)
+  spot_inside_is_surrounded(axis, lane, position)
+  nudge_is_held(axis, lane, position, spot, 1, 1)
+  nudge_is_off_lines(spot.x, cell_size * spot.scale)
+  nudge_is_off_lines(spot.y, cell_size * spot.scale)
+  clear_spot_has_no_depth(axis, outline, grid, cell_size, lane, position, nudged(spot, 1, 1))
+}
+
+proof fn clear_spot_has_no_depth(
+  axis: Axis,
+  outline: Outline,
+  grid: Grid,
+  cell_size: Int,
+  lane: Int,
+  position: Int,
+  spot: Spot,
+) {
+  spec size = cell_size * spot.scale
+
+  require outline.is_outline_of(grid), cell_size > 0, axis.is_clear(lane, position, grid, cell_size)
+  require spot.scale > 0, size > 0, spot.x.floor_mod(size) != 0, spot.y.floor_mod(size) != 0
+  require axis.holds(lane, position, spot)
+
+  claim axis.depth_from(outline.strokes(), cell_size, lane, position) == 0
+
+  (column, row) = (spot.x.floor_div(size), spot.y.floor_div(size))
+  prove not spot.is_in_wall(grid, cell_size) by {
+    unfold axis.is_clear(lane, position, grid, cell_size)
+  }
+
+  outline_is_closed(outline, grid, corner => region_of(axis, cell_size, lane, spot, corner))
+  outline_encloses_walls(outline, grid, column, row)
+  strokes_have_length(outline, grid)
+  strokes_are_beside_walls(outline, grid)
+  depths_add_up_exactly(axis, outline.strokes(), grid, cell_size, lane, position, spot)
+}
+
+proof fn depths_add_up_exactly(
+  axis: Axis,
+  strokes: [Stroke],
+  grid: Grid,
+  cell_size: Int,
+  lane: Int,
+  position: Int,
+  spot: Spot,
+) {
+  spec size = cell_size * spot.scale
+
+  require cell_size > 0, axis.is_clear(lane, position, grid, cell_size)
+  require spot.scale > 0, size > 0, spot.x.floor_mod(size) != 0, spot.y.floor_mod(size) != 0
+  require axis.holds(lane, position, spot)
+  require every stroke in strokes { stroke.length > 0 and stroke.is_beside_walls(grid) }
+
+  claim axis.depth_from(strokes, cell_size, lane, position)
+    == strokes.sum(it => it.passes(spot.x.floor_div(size), spot.y.floor_div(size)))
+      + strokes.sum(it => region_of(axis, cell_size, lane, spot, it.from))
+      - strokes.sum(it => region_of(axis, cell_size, lane, spot, it.to()))
+
+  if strokes.size > 0 {
+    last = strokes[strokes.size - 1]
+    depths_add_up_exactly(axis, strokes[..strokes.size - 1], grid, cell_size, lane, position, spot)
+    stroke_adds_enough(axis, last, cell_size, lane, position, spot)
+    if axis.course_of(last, cell_size).meets(lane, axis.lane_width, position) {
+      edges_miss_clear_positions(axis, last, grid, cell_size, lane, position)
+    }
+  }
+}
+
+// Half a unit in from a position's back and from its low side.
+spec fn Axis.spot_inside(self, lane: Int, position: Int) -> Spot {
+  opaque
+  along = position * one + one / 2 - @shift.along
+  across = lane * @lane_width * one + one / 2 - @shift.across
+  Spot {
+    x: along * @cos - across * @sin,
+    y: along * @sin + across * @cos,
+    scale: @cos * @cos + @sin * @sin,
+  }
+}
+
+proof fn spot_inside_is_surrounded(axis: Axis, lane: Int, position: Int) {
+  spec spot = axis.spot_inside(lane, position)
+  claim axis.surrounds(lane, position, spot)
+
+  unfold axis.spot_inside(lane, position)
+  prove spot.scale > 0
+  prove axis.along_to(spot) == (position * one + one / 2) * spot.scale
+  prove axis.across_to(spot) == (lane * axis.lane_width * one + one / 2) * spot.scale
+  mul_monotonic(1, axis.lane_width, spot.scale)
+}
+
+proof fn nudge_is_off_lines(at: Int, size: Int) {
+  require size > 0
+  claim (at * fineness + 1).floor_mod(size * fineness) != 0
+
+  nudge_is_in_cell(at, size, at.floor_div(size), 1)
+}
+
 // Like `holds`, but the spot isn't on the position's border.
 spec fn Axis.surrounds(self, lane: Int, position: Int, spot: Spot) -> Bool {
   spot.scale > 0
@@ -231,7 +341,7 @@ proof fn spot_is_on_course(axis: Axis, stroke: Stroke, cell_size: Int, it: Fract
   claim axis.across_to(spot) == course.across * it.parts + it.steps * course.rise
 }
 
-pub proof fn edges_miss_clear_positions(
+proof fn edges_miss_clear_positions(
   axis: Axis,
   stroke: Stroke,
   grid: Grid,

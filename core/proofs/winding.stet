@@ -119,12 +119,14 @@ proof fn stroke_adds_enough(
     spot.y.floor_mod(size) != 0
   require axis.holds(lane, position, spot), stroke.length > 0
 
-  claim axis.course_of(stroke, cell_size).depth(lane, axis.lane_width, position)
-    >= stroke.passes(spot.x.floor_div(size), spot.y.floor_div(size))
-      + region_of(axis, cell_size, lane, spot, stroke.from)
-      - region_of(axis, cell_size, lane, spot, stroke.to())
+  spec course = axis.course_of(stroke, cell_size)
+  spec crossings = stroke.passes(spot.x.floor_div(size), spot.y.floor_div(size))
+    + region_of(axis, cell_size, lane, spot, stroke.from)
+    - region_of(axis, cell_size, lane, spot, stroke.to())
+  claim course.depth(lane, axis.lane_width, position) >= crossings
+  claim course.meets(lane, axis.lane_width, position)
+    or course.depth(lane, axis.lane_width, position) == crossings
 
-  course = axis.course_of(stroke, cell_size)
   target = Target { along: axis.along_to(spot), across: axis.across_to(spot), scale: spot.scale }
   (from, to) = (stroke.from, stroke.to())
   (start, end) = (offset_of(from, size, spot), offset_of(to, size, spot))
@@ -291,6 +293,9 @@ proof fn course_adds_enough(
 
   claim course.depth(lane, lane_width, position)
     >= if course.is_entering { crossings } else { -crossings }
+  claim course.meets(lane, lane_width, position)
+    or course.depth(lane, lane_width, position)
+      == if course.is_entering { crossings } else { -crossings }
 
   marks_surround(course, side, position, target)
   marks_surround(course, top, position, target)
