@@ -14,7 +14,7 @@ import ./grid {
   strokes_are_beside_walls, strokes_have_length,
 }
 import ./lanes { Place, middle, moved }
-import ./spans { Position, Span, Spans, are_bounds, are_same_marks, depth_of }
+import ./spans { Position, Span, Spans, are_bounds, are_forward, are_same_marks, depth_of }
 
 // Positions have 16 bits, and rounding can make a lane a few units longer than the diagonal.
 pub const max_diagonal = 65_500

@@ -6,7 +6,7 @@ part packing, patch, searches, proofs/lanes, proofs/patch
 import masks
 import cpu/simd512
 
-import ./spans { Span, Spans, depth_of }
+import ./spans { Span, Spans, are_forward, depth_of }
 
 // The crossings on both sides of a free stretch of a lane. The low half is where a wall ends, and
 // the high half is where the next starts, so gaps compare by where they stop.

@@ -14,6 +14,7 @@ internal simd fn Axis.spans(self, outline: Outline, cell_size: Length) -> Spans 
   }
 
   claim result.lane_count() == @lane_count
+  claim every lane in 0..@lane_count { are_forward(result.lane(lane)) }
 
   // Each edge has put its starts and ends exactly where dividing would, and there are no others.
   claim every lane in 0..@lane_count {
@@ -84,6 +85,10 @@ internal simd fn Axis.spans(self, outline: Outline, cell_size: Length) -> Spans 
   spec finished = marks
   var spans = Spans { items: marks.into_items(), bounds }
   spans.sort()
+
+  // No proof covers the sort's order. A span that ran backward would leave free space blocked.
+  if spans.items.count(span => span.end < span.start) > 0 { panic("sorting pairs up the marks") }
+
   prove every lane in 0..@lane_count {
     every position in 0..0xffff {
       depth_of(spans.lane(lane), position) == finished.added[lane].depth(position)

@@ -158,6 +158,11 @@ pub spec fn depth_of(spans: [Span], position: Int) -> Int {
   spans.count(span => span.start <= position) - spans.count(span => span.end <= position)
 }
 
+// Among such spans, a position's depth is how many of them cover it.
+pub spec fn are_forward(spans: [Span]) -> Bool {
+  every span in spans { span.start <= span.end }
+}
+
 pub spec fn are_bounds(bounds: [Size], item_count: Int) -> Bool {
   bounds.size > 0 and every j, bound in bounds {
     bound <= item_count and every i in 0..j { bounds[i] <= bound }

@@ -6,14 +6,14 @@ import math { tau }
 import parallel
 
 import ./axis {
-  Axis, Bearing, Extent, Length, max_diagonal, one, outline_is_on_the_map, ray_keeps_its_lane,
-  spot_is_held, walls_are_blocked,
+  Axis, Bearing, Extent, Length, clear_positions_have_no_depth, max_diagonal, one,
+  outline_is_on_the_map, ray_keeps_its_lane, spot_is_held, walls_are_blocked,
 }
 import ./batch { Area, Batch, Pose }
 import ./cloud
 import ./fan { Beam, Fan, Sensor }
 import ./grid { Grid, Outline, Spot, outline_of }
-import ./lanes { Lanes, depth_covers, scan_stops_at_walls }
+import ./lanes { Lanes, cover_has_depth, depth_covers, scan_stops_at_walls }
 import ./model { headings_wrap, plain_distance, plain_score }
 import ./scattered { score_scattered }
 
@@ -76,8 +76,9 @@ pub fn Table.new(grid: Grid, options: Options) -> Table fails BuildError {
       and result.lane_width() == wanted_width
   }
 
-  // In every view, a position is blocked if any wall is in it.
+  // In every view, a position is blocked if any wall is in it, and otherwise it's free.
   claim if succeeds { result.has_walls_of(grid, options.cell_size) }
+  claim if succeeds { result.has_only_walls_of(grid, options.cell_size) }
 
   cell_size = Length.of(options.cell_size) else fail :bad_cell_size
   lane_width = Length.of(options.lane_width else cell_size) else fail :bad_lane_width
@@ -100,6 +101,7 @@ fn View.of(axis: Axis, outline: Outline, cell_size: Length, grid: ProofOnly<Grid
   proved require axis.extent.width == grid.width * cell_size,
     axis.extent.height == grid.height * cell_size
   claim result.axis == axis and result.has_walls_of(grid, cell_size)
+  claim result.has_only_walls_of(grid, cell_size)
 
   proof outline_is_on_the_map(axis, outline, grid, cell_size)
   spans = axis.spans(outline, cell_size)
@@ -109,6 +111,20 @@ fn View.of(axis: Axis, outline: Outline, cell_size: Length, grid: ProofOnly<Grid
     spot_is_held(axis, spot)
     walls_are_blocked(axis, outline, grid, cell_size, lane, position, spot)
     depth_covers(spans.lane(lane), position)
+  }
+
+  prove every lane in 0..axis.lane_count {
+    every position in 0..0xffff {
+      if axis.is_clear(lane, position, grid, cell_size) {
+        not view.lanes.is_blocked(lane, position)
+      }
+    }
+  } by {
+    if axis.is_clear(lane, position, grid, cell_size) {
+      clear_positions_have_no_depth(axis, outline, grid, cell_size, lane, position)
+    }
+
+    cover_has_depth(spans.lane(lane), position)
   }
 
   view
@@ -185,6 +201,19 @@ pub spec fn Table.has_walls_of(self, grid: Grid, cell_size: Int) -> Bool {
 spec fn View.has_walls_of(self, grid: Grid, cell_size: Int) -> Bool {
   opaque
   every spot: Spot { not spot.is_in_wall(grid, cell_size) or @blocks(spot) }
+}
+
+pub spec fn Table.has_only_walls_of(self, grid: Grid, cell_size: Int) -> Bool {
+  every view in @views { view.has_only_walls_of(grid, cell_size) }
+}
+
+spec fn View.has_only_walls_of(self, grid: Grid, cell_size: Int) -> Bool {
+  opaque
+  every lane in 0..@axis.lane_count {
+    every position in 0..0xffff {
+      if @axis.is_clear(lane, position, grid, cell_size) { not @lanes.is_blocked(lane, position) }
+    }
+  }
 }
 
 spec fn View.blocks(self, spot: Spot) -> Bool {

@@ -74,6 +74,13 @@ pub proof fn depth_covers(spans: [Span], position: Int) {
   }
 }
 
+pub proof fn cover_has_depth(spans: [Span], position: Int) {
+  require are_forward(spans)
+  claim depth_of(spans, position) >= Int(is_covered(spans, position))
+
+  if spans.size > 0 { cover_has_depth(spans[..spans.size - 1], position) }
+}
+
 pub proof fn scan_stops_at_walls(lanes: Lanes, place: Place, wall: Int, is_reversed: Bool) {
   spec apart = if is_reversed { place.position - wall } else { wall - place.position }
 
