@@ -3,11 +3,12 @@
 
 import ./core/batch { Pose }
 import ./core/fan { Beam, Sensor }
-import ./core/grid { Grid }
+import ./core/grid { Grid, Spot }
 import ./core/lanes { Lanes, Place, is_covered }
 import ./core/spans { Spans }
 import ./core/table {
-  BuildError, OffMap, Options, Table, inside_a_wall_is_zero, ray_stops_at_walls, spot_along,
+  BuildError, OffMap, Options, Table, inside_a_wall_is_zero, no_wall_is_made_up, no_wall_is_missed,
+  ray_stops_at_walls, spot_along, steps_to,
 }
 
 pub fn pack_and_look(unpruned: Spans, place: Place, is_reversed: Bool) -> Int? {
@@ -41,6 +42,26 @@ pub fn build_and_look(grid: Grid, options: Options, pose: Pose) -> (Table, Int?)
 
   // From inside a wall, the distance is zero on every heading.
   claim if succeeds and grid.is_wall(pose.x / cell_size, pose.y / cell_size) { result.1 == 0 }
+
+  // No wall is made up: there's one in the pose's lane, exactly as far ahead as the answer says.
+  claim if succeeds and result.1 is some(distance) {
+    any spot: Spot {
+      spot.is_in_wall(grid, cell_size) and steps_to(result.0, pose, spot) == distance
+    }
+  } by {
+    no_wall_is_made_up(result.0, grid, cell_size, pose)
+  }
+
+  // No wall in the lane is nearer, and the answer is only none if there's no wall ahead.
+  claim if succeeds {
+    every spot: Spot {
+      if spot.is_in_wall(grid, cell_size) and steps_to(result.0, pose, spot) is some(steps) {
+        steps < 0 or (result.1 is some(distance) and distance <= steps)
+      }
+    }
+  } by {
+    no_wall_is_missed(result.0, grid, cell_size, pose, spot)
+  }
 
   // A ray never passes through a wall. If the spot that's steps / parts units along it is in one,
   // the distance is less than a unit more than that, apart from 2 parts in 65,536 for rounding.

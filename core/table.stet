@@ -7,13 +7,14 @@ import parallel
 
 import ./axis {
   Axis, Bearing, Extent, Length, clear_positions_have_no_depth, max_diagonal, one,
-  outline_is_on_the_map, ray_keeps_its_lane, spot_is_held, walls_are_blocked,
+  outline_is_on_the_map, place_is_inside, ray_keeps_its_lane, spot_is_held, spot_is_placed,
+  walls_are_blocked,
 }
 import ./batch { Area, Batch, Pose }
 import ./cloud
 import ./fan { Beam, Fan, Sensor }
 import ./grid { Grid, Outline, Spot, outline_of }
-import ./lanes { Lanes, cover_has_depth, depth_covers, scan_stops_at_walls }
+import ./lanes { Lanes, cover_has_depth, depth_covers, scan_ends_at_a_wall, scan_stops_at_walls }
 import ./model { headings_wrap, plain_distance, plain_score }
 import ./scattered { score_scattered }
 
@@ -229,4 +230,13 @@ pub spec fn spot_along(table: Table, pose: Pose, steps: Int, parts: Int) -> Spot
   } else {
     table.views[turned - half].axis.spot_along(pose.x, pose.y, -steps, parts)
   }
+}
+
+// How many positions ahead of a pose a spot is, or none if it isn't in the pose's lane.
+pub spec fn steps_to(table: Table, pose: Pose, spot: Spot) -> Int? {
+  (half, turned) = (table.views.size, pose.heading.floor_mod(2 * table.views.size))
+  axis = table.views[if turned < half { turned } else { turned - half }].axis
+  (here, (lane, position)) = (axis.place_of(pose.x, pose.y), axis.place_at(spot))
+  if lane != here.lane { return none }
+  if turned < half { position - here.position } else { here.position - position }
 }

@@ -211,6 +211,14 @@ proof fn multiplying_the_next_divides(n: Int, divisor: Int, factor: Int, scale: 
   prove quotient * scale * divisor <= (n + 1) * factor * divisor < (quotient + 1) * scale * divisor
 }
 
+pub proof fn place_is_inside(axis: Axis, x: Int, y: Int) {
+  require axis.extent.has(x, y)
+  claim axis.place_of(x, y).lane < axis.lane_count
+  claim axis.place_of(x, y).position < axis.position_count
+
+  middle_is_inside(axis, x, y)
+}
+
 pub proof fn ray_keeps_its_lane(axis: Axis, x: Int, y: Int, steps: Int, parts: Int) {
   require axis.extent.has(x, y), parts > 0
 

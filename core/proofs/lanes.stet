@@ -81,6 +81,27 @@ pub proof fn cover_has_depth(spans: [Span], position: Int) {
   if spans.size > 0 { cover_has_depth(spans[..spans.size - 1], position) }
 }
 
+pub proof fn scan_ends_at_a_wall(lanes: Lanes, place: Place, is_reversed: Bool) {
+  require lanes.has(place)
+  claim if lanes.scan(place, is_reversed) is some(distance) {
+    lanes.is_blocked(place.lane, place.position + if is_reversed { -distance } else { distance })
+  }
+
+  walk_ends_at_a_wall(lanes.lane(place.lane), place.position, is_reversed)
+}
+
+proof fn walk_ends_at_a_wall(gaps: [Gap], position: Int, is_reversed: Bool) {
+  spec step = if is_reversed { -1 } else { 1 }
+
+  decreases if is_reversed { position + 1 } else { open_stop - position }
+
+  claim if walk(gaps, position, is_reversed) is some(distance) {
+    0 <= position + step * distance < open_stop and not is_free(gaps, position + step * distance)
+  }
+
+  if 0 <= position < open_stop { walk_ends_at_a_wall(gaps, position + step, is_reversed) }
+}
+
 pub proof fn scan_stops_at_walls(lanes: Lanes, place: Place, wall: Int, is_reversed: Bool) {
   spec apart = if is_reversed { place.position - wall } else { wall - place.position }
 

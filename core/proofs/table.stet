@@ -1,5 +1,5 @@
-// What a table that has all of a grid's walls says from inside one, and on the way to one. Then
-// come two facts about splitting a batch.
+// What a table that has just a grid's walls says from inside one, and on the way to one. Then come
+// two facts about splitting a batch.
 
 part of table
 
@@ -48,6 +48,58 @@ pub proof fn ray_stops_at_walls(
   scan_stops_at_walls(view.lanes, place, wall, is_reversed)
   if table.plain_distance(pose.x, pose.y, pose.heading) is some(distance) {
     mul_monotonic(distance - 1, (wall - place.position).abs() - 1, parts)
+  }
+}
+
+pub proof fn no_wall_is_missed(table: Table, grid: Grid, cell_size: Int, pose: Pose, spot: Spot) {
+  require table.has_walls_of(grid, cell_size), table.extent.has(pose.x, pose.y)
+  require spot.is_in_wall(grid, cell_size)
+  claim if steps_to(table, pose, spot) is some(steps) and steps >= 0 {
+    table.plain_distance(pose.x, pose.y, pose.heading) is some(distance) and distance <= steps
+  }
+
+  turned = pose.heading.floor_mod(2 * table.views.size)
+  is_reversed = turned >= table.views.size
+  view = table.views[if is_reversed { turned - table.views.size } else { turned }]
+  unfold view.has_walls_of(grid, cell_size)
+  prove view.blocks(spot)
+  if steps_to(table, pose, spot) is some(steps) and steps >= 0 {
+    place = view.axis.place_of(pose.x, pose.y)
+    place_is_inside(view.axis, pose.x, pose.y)
+    scan_stops_at_walls(view.lanes, place, view.axis.place_at(spot).1, is_reversed)
+  }
+}
+
+pub proof fn no_wall_is_made_up(table: Table, grid: Grid, cell_size: Int, pose: Pose) {
+  require table.has_only_walls_of(grid, cell_size), table.extent.has(pose.x, pose.y)
+  claim if table.plain_distance(pose.x, pose.y, pose.heading) is some(distance) {
+    any spot: Spot {
+      spot.is_in_wall(grid, cell_size) and steps_to(table, pose, spot) == distance
+    }
+  }
+
+  turned = pose.heading.floor_mod(2 * table.views.size)
+  is_reversed = turned >= table.views.size
+  view = table.views[if is_reversed { turned - table.views.size } else { turned }]
+  place = view.axis.place_of(pose.x, pose.y)
+  place_is_inside(view.axis, pose.x, pose.y)
+  scan_ends_at_a_wall(view.lanes, place, is_reversed)
+  if table.plain_distance(pose.x, pose.y, pose.heading) is some(distance) {
+    wall = place.position + if is_reversed { -distance } else { distance }
+    prove not view.axis.is_clear(place.lane, wall, grid, cell_size) by {
+      unfold view.has_only_walls_of(grid, cell_size)
+    }
+
+    unfold view.axis.is_clear(place.lane, wall, grid, cell_size)
+    prove every spot: Spot {
+      if spot.scale > 0 and view.axis.holds(place.lane, wall, spot) {
+        steps_to(table, pose, spot) == distance
+      }
+    } by {
+      if spot.scale > 0 and view.axis.holds(place.lane, wall, spot) {
+        spot_is_placed(view.axis, place.lane, wall, spot)
+      }
+    }
   }
 }
 

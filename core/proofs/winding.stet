@@ -377,6 +377,11 @@ pub proof fn spot_is_held(axis: Axis, spot: Spot) {
   claim axis.holds(axis.place_at(spot).0, axis.place_at(spot).1, spot)
 }
 
+pub proof fn spot_is_placed(axis: Axis, lane: Int, position: Int, spot: Spot) {
+  require spot.scale > 0, axis.holds(lane, position, spot)
+  claim axis.place_at(spot) == (lane, position)
+}
+
 pub proof fn outline_is_on_the_map(axis: Axis, outline: Outline, grid: Grid, cell_size: Int) {
   require outline.is_within(grid), cell_size > 0
   require axis.extent.width == grid.width * cell_size, axis.extent.height == grid.height * cell_size
