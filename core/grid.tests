@@ -16,6 +16,13 @@ test "a drawing's short lines are free beyond their ends" {
     == [true, false, false, false, false, true]
 }
 
+test "a drawing may come from a file with CR LF and a byte order mark, and blank lines are rows" {
+  grid = Grid.from_drawing("\u{feff}#.\r\n\r\n.#\r\n")
+  expect grid.width == 2 and grid.height == 3
+  expect List.filled_by(6, at => grid.is_wall(at % 2, at / 2))
+    == [true, false, false, false, false, true]
+}
+
 test "everything outside the grid is free" {
   grid = Grid.from_drawing("##\n##")
   (column, row) = each((-1, 1), (2, 0), (0, -1), (0, 2), (Int.max_value(), Int.min_value()))

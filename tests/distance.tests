@@ -46,6 +46,15 @@ test "a map may have no walls, or no cells" {
   expect empty.distance(Pose { x: 0, y: 0, heading: 0 }) fails OffMap { .. }
 }
 
+test "a map with columns but no rows, or rows but no columns, has no place on it" {
+  (width, height) = each((0, 5), (5, 0), (0, 65_500), (65_500, 0))
+  options = Options { cell_size: 1, heading_count: 8, lane_width: each(1, 65_500) }
+  table = Table.new(Grid.filled_by(width, height, (_, _) => true), options)
+  pose = Pose { x: 0, y: 0, heading: 0 }
+  expect table.distance(pose) fails OffMap { .. }
+  expect table.score([pose], [], walls.Sensor { max_range: 1, max_error: 1 })[0] is none
+}
+
 test "an angle is rounded to the nearest heading" {
   table = room_table()
   angles = [0.0, 0.39, 0.4, pi, -pi / 2.0, -0.1, 4.5 * pi]
@@ -76,6 +85,9 @@ test "a table's size depends on its walls' outlines, and not on what's inside th
 
   // Four headings need two sets of 100 lanes, and each lane has two crossings of two bytes.
   expect solid.size_in_bytes() - empty.size_in_bytes() == 2 * 100 * 2 * 2
+
+  // With no walls, a set has a gap for each lane, 16 of padding, and 7 bundles with 2 entries each.
+  expect empty.size_in_bytes() == 2 * (100 + 16 + 7 * 2) * 4
 }
 
 test "failures say what's wrong" {
