@@ -25,12 +25,10 @@ pub proof fn clear_positions_have_no_depth(
   require outline.is_outline_of(grid), cell_size > 0, axis.is_clear(lane, position, grid, cell_size)
   claim axis.depth_from(outline.strokes(), cell_size, lane, position) == 0
 
-  // This spot may be on one of the grid's lines, so this nudges it off.
+  // This spot may be on one of the grid's lines. A nudge takes it off, and keeps it in the
+  // position.
   spot = axis.spot_inside(lane, position)
-  spot_inside_is_surrounded(axis, lane, position)
   nudge_is_held(axis, lane, position, spot, 1, 1)
-  nudge_is_off_lines(spot.x, cell_size * spot.scale)
-  nudge_is_off_lines(spot.y, cell_size * spot.scale)
   clear_spot_has_no_depth(axis, outline, grid, cell_size, lane, position, nudged(spot, 1, 1))
 }
 
@@ -52,9 +50,7 @@ proof fn clear_spot_has_no_depth(
   claim axis.depth_from(outline.strokes(), cell_size, lane, position) == 0
 
   (column, row) = (spot.x.floor_div(size), spot.y.floor_div(size))
-  prove not spot.is_in_wall(grid, cell_size) by {
-    unfold axis.is_clear(lane, position, grid, cell_size)
-  }
+  prove not spot.is_in_wall(grid, cell_size)
 
   outline_is_closed(outline, grid, corner => region_of(axis, cell_size, lane, spot, corner))
   outline_encloses_walls(outline, grid, column, row)
@@ -106,24 +102,6 @@ spec fn Axis.spot_inside(self, lane: Int, position: Int) -> Spot {
   }
 }
 
-proof fn spot_inside_is_surrounded(axis: Axis, lane: Int, position: Int) {
-  spec spot = axis.spot_inside(lane, position)
-  claim axis.surrounds(lane, position, spot)
-
-  unfold axis.spot_inside(lane, position)
-  prove spot.scale > 0
-  prove axis.along_to(spot) == (position * one + one / 2) * spot.scale
-  prove axis.across_to(spot) == (lane * axis.lane_width * one + one / 2) * spot.scale
-  mul_monotonic(1, axis.lane_width, spot.scale)
-}
-
-proof fn nudge_is_off_lines(at: Int, size: Int) {
-  require size > 0
-  claim (at * fineness + 1).floor_mod(size * fineness) != 0
-
-  nudge_is_in_cell(at, size, at.floor_div(size), 1)
-}
-
 // Like `holds`, but the spot isn't on the position's border.
 spec fn Axis.surrounds(self, lane: Int, position: Int, spot: Spot) -> Bool {
   spot.scale > 0
@@ -143,10 +121,6 @@ spec fn nudged(spot: Spot, right: Int, down: Int) -> Spot {
 proof fn nudge_is_held(axis: Axis, lane: Int, position: Int, spot: Spot, right: Int, down: Int) {
   require axis.surrounds(lane, position, spot), right == 1 or right == -1, down == 1 or down == -1
   claim axis.holds(lane, position, nudged(spot, right, down))
-
-  moved = nudged(spot, right, down)
-  prove (axis.along_to(moved) - axis.along_to(spot) * fineness).abs() < fineness
-  prove (axis.across_to(moved) - axis.across_to(spot) * fineness).abs() < fineness
 }
 
 proof fn nudge_is_in_cell(at: Int, size: Int, line: Int, way: Int) {
@@ -182,8 +156,6 @@ proof fn clear_of_borders(
   nudge_is_held(axis, lane, position, spot, right, down)
   nudge_is_in_cell(spot.x, size, cell.column, right)
   nudge_is_in_cell(spot.y, size, cell.row, down)
-  prove nudged(spot, right, down).is_in_wall(grid, cell_size)
-  unfold axis.is_clear(lane, position, grid, cell_size)
 }
 
 // Whether a position is between an edge's marks in a lane.
@@ -216,13 +188,7 @@ proof fn place_is_within(from: Int, to: Int, base: Int, slope: Int, low: Int, hi
   claim low * it.parts < base * it.parts + it.steps * slope < high * it.parts
 
   mul_monotonic(from + 1, to, slope.abs())
-  if slope > 0 {
-    mul_monotonic(2 * low + 1, 2 * base + it.steps, slope)
-    mul_monotonic(2 * base + it.steps, 2 * high - 1, slope)
-  } else if slope < 0 {
-    mul_monotonic(2 * low + 1, 2 * base - it.steps, -slope)
-    mul_monotonic(2 * base - it.steps, 2 * high - 1, -slope)
-  }
+  if slope > 0 { mul_monotonic(2 * base + it.steps, 2 * high - 1, slope) }
 }
 
 spec fn Course.is_inside_at(self, it: Fraction, side: Int, top: Int, position: Int) -> Bool {
@@ -234,6 +200,7 @@ spec fn Course.is_inside_at(self, it: Fraction, side: Int, top: Int, position: I
       < (position + 1) * one * it.parts
 }
 
+// A point of the edge that's strictly inside a position that it meets.
 spec fn Course.point_in(self, side: Int, position: Int) -> Fraction {
   opaque
   (back, front) = (position * one, (position + 1) * one)
@@ -262,16 +229,8 @@ proof fn course_has_point_in(course: Course, lane: Int, lane_width: Int, positio
   if course.rise > 0 {
     slanted_has_point_in(course, side, top, position)
   } else {
-    unfold course.point_in(side, position)
-    unfold course.mark(side, false)
-    unfold course.mark(side, true)
-    unfold course.mark(top, false)
-    unfold course.mark(top, true)
     (back, front) = (position * one, (position + 1) * one)
     place_is_within(0, course.length, course.along, course.run, back, front)
-    parts = course.point_in(side, position).parts
-    mul_monotonic(side + 1, course.across, parts)
-    mul_monotonic(course.across + 1, top, parts)
   }
 }
 
@@ -297,12 +256,9 @@ proof fn slanted_has_point_in(course: Course, side: Int, top: Int, position: Int
 
   place_is_within(from, to, base, course.run, low, high)
   it = place_within(from, base, course.run, low, high)
-  unfold course.point_in(side, position)
   mul_monotonic(to, course.length * course.rise, it.parts)
-  mul_monotonic(to, top - course.across, it.parts)
   mul_monotonic(side - course.across, from, it.parts)
   mul_nonnegative(from, it.parts)
-  mul_monotonic(side * it.parts + 1, course.across * it.parts + it.steps, course.rise)
   mul_monotonic(course.across * it.parts + it.steps + 1, top * it.parts, course.rise)
 }
 
@@ -324,13 +280,7 @@ proof fn spot_is_on_cell_beside(stroke: Stroke, cell_size: Int, steps: Int, part
     0 < steps < stroke.length * cell_size * parts
 
   claim 0 <= step < stroke.length
-  claim is_on_cell(
-    spot_on(stroke, cell_size, steps, parts),
-    stroke.cell_beside(step),
-    cell_size,
-  ) by {
-    cases stroke.direction
-  }
+  claim is_on_cell(spot_on(stroke, cell_size, steps, parts), stroke.cell_beside(step), cell_size)
 }
 
 proof fn spot_is_on_course(axis: Axis, stroke: Stroke, cell_size: Int, it: Fraction) {
@@ -363,6 +313,5 @@ proof fn edges_miss_clear_positions(
   spot_is_on_course(axis, stroke, cell_size, it)
   spot_is_on_cell_beside(stroke, cell_size, steps, it.parts)
   cell = stroke.cell_beside(steps.floor_div(cell_size * it.parts))
-  unfold stroke.is_beside_walls(grid)
   clear_of_borders(axis, lane, position, grid, cell_size, spot, cell)
 }

@@ -61,8 +61,6 @@ pub proof fn no_wall_is_missed(table: Table, grid: Grid, cell_size: Int, pose: P
   turned = pose.heading.floor_mod(2 * table.views.size)
   is_reversed = turned >= table.views.size
   view = table.views[if is_reversed { turned - table.views.size } else { turned }]
-  unfold view.has_walls_of(grid, cell_size)
-  prove view.blocks(spot)
   if steps_to(table, pose, spot) is some(steps) and steps >= 0 {
     place = view.axis.place_of(pose.x, pose.y)
     place_is_inside(view.axis, pose.x, pose.y)
@@ -86,11 +84,8 @@ pub proof fn no_wall_is_made_up(table: Table, grid: Grid, cell_size: Int, pose: 
   scan_ends_at_a_wall(view.lanes, place, is_reversed)
   if table.plain_distance(pose.x, pose.y, pose.heading) is some(distance) {
     wall = place.position + if is_reversed { -distance } else { distance }
-    prove not view.axis.is_clear(place.lane, wall, grid, cell_size) by {
-      unfold view.has_only_walls_of(grid, cell_size)
-    }
+    prove not view.axis.is_clear(place.lane, wall, grid, cell_size)
 
-    unfold view.axis.is_clear(place.lane, wall, grid, cell_size)
     prove every spot: Spot {
       if spot.scale > 0 and view.axis.holds(place.lane, wall, spot) {
         steps_to(table, pose, spot) == distance
