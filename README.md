@@ -78,13 +78,16 @@ and were about a third shorter when it was quiet.
 
 With only AVX2, scoring takes up to twice as long. bench/main.stet times other sizes of batch.
 
-- **Use `score` wherever you can,** since it orders its work to suit the cache.
+- **Use `score` for all but the smallest batches,** since it orders its work to suit the cache. For a
+  few dozen poses or fewer that face different ways, single queries can be several times as quick.
 - **Poses that are close together are ten times as quick to score.** Such a cloud can be about 60 lanes
-  across. A few strays or other clouds in the batch are split off. This needs each beam's range plus
-  `max_error`, or else `max_range`, to be under about 32,000 units, and no possible score to pass 32 bits.
+  across, and up to 1,024 cells. A few strays or other clouds in the batch are split off. This needs each
+  beam's range plus `max_error`, or else `max_range`, to be under about 32,000 units, and no possible
+  score to pass 32 bits.
 - **Neighboring lanes are padded to one length,** so that a query waits for memory only once. That adds
   about an eighth to a building's table, and a third or more to a small map's. It costs the most, up to
-  16 times for one heading, if a few lanes cross far more walls than those beside them.
+  16 times for one heading, if a few lanes cross far more walls than those beside them. The
+  directory that says where a search begins is never larger than the lanes were before padding.
 
 ## What's proved
 These hold for every map, option, pose, scan and sensor. proved.stet states the main ones about the real
@@ -96,6 +99,8 @@ calls, and the lemmas behind them are in core/proofs/ and core/model.stet.
   distance to the nearest one otherwise, and "nothing" only when there's none.
 - The lane and position are exactly those that hold the middle of the pose's unit square, and they're
   always in the table. The walk goes along the heading's own axis, or backward along its opposite's.
+- No wall is made up, and none is missed. The map has some wall in the pose's lane exactly that many
+  positions ahead, and none nearer. The answer is "nothing" only if the lane has no wall ahead.
 - From inside a wall, it's zero on every heading.
 - A ray never passes through a wall. If any point of the ray is inside one, there's an answer, and it's
   less than a unit beyond that point, plus 2 parts in 65,536. That ray has the rounded sine and cosine.
@@ -107,28 +112,32 @@ calls, and the lemmas behind them are in core/proofs/ and core/model.stet.
 
 **A table** (`Table.new`)
 - It's refused for a bad option or too large a map, and for nothing else.
-- A position is blocked if any of its area is wall.
+- A position is blocked if any of its area is wall, and otherwise it's free.
 - Pruning and packing a lane's spans leaves exactly the same positions blocked, so it never changes an
   answer.
-- `Grid.filled_by` keeps the cells that it's given, if its function has no effects.
+- `Grid.filled_by` keeps the cells that it's given. That's proved for the functions without effects
+  that this package passes it, and not for yours.
 
 All of the arithmetic that wraps, or divides by multiplying, is proved to give the exact result.
 
 ## Where the proofs stop
 **Only tested:**
-- **That a position with no wall in it is free.** The proofs would allow a table that stops a ray too
-  early. They show that each edge marks its lanes where dividing would, and that sorting keeps every
-  mark, but not that the marks end up in order or block nothing more. Whole queries are compared with a
-  plain scan that looks only at the grid, on random maps, on every map of 3 by 3 cells and at the
-  longest diagonal. Other tests follow true rays, and look for a wall at the end of each.
 - **That building and scoring return.** Their proofs are about calls that do, so a slip could still
-  cause a panic. Tests run both on odd inputs, and on the largest map in a real build.
+  cause a panic. Tests run both on odd inputs, and on the largest map in a real build. Running out of
+  memory stops the program, and isn't a `BuildError`.
+- **That the sort puts a lane's marks in order.** It's proved to keep every mark, and the checks below
+  turn an order that would change an answer into a panic.
 - **Floats:** the rounded sine and cosine of a heading, and `nearest_heading`.
-- **Reading a drawing,** and `size_in_bytes`.
+- **Reading a drawing,** `size_in_bytes`, and the limits on a table's size.
+
+Tests also compare whole queries with a plain scan that looks only at the grid, on random maps, on every
+map of 3 by 3 cells and at the longest diagonal. Others follow true rays, and look for a wall at the end
+of each.
 
 **Checked at run time,** with a panic if it's false:
 - A rounded sine and cosine make a unit vector, and the sine isn't negative.
-- Each lane gets as many starts and ends as were counted for it, and its starts arrive sorted.
+- Each lane gets as many starts and ends as were counted for it. Its starts arrive sorted, and no span
+  ends before it starts.
 - A view's indexes fit in 32 bits, a cloud's lanes fit its patch, and a job has the rows that it needs.
 
 Which method scores a batch only affects its speed, which bench/ measures.
