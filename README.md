@@ -87,7 +87,7 @@ With only AVX2, scoring takes up to twice as long. bench/main.stet times other s
 - **Neighboring lanes are padded to one length,** so that a query waits for memory only once. That adds
   about an eighth to a building's table, and a third or more to a small map's. It costs the most, up to
   16 times for one heading, if a few lanes cross far more walls than those beside them. The
-  directory that says where a search begins is never larger than the lanes were before padding.
+  directory that says where a search begins has at most about one entry for each gap between walls.
 
 ## What's proved
 These hold for every map, option, pose, scan and sensor. proved.stet states the main ones about the real
