@@ -6,9 +6,12 @@
 pub module
 
 import ./core/batch
+import ./core/costs
 import ./core/fan
 import ./core/grid
 import ./core/table
+
+pub type Range = costs.Range
 
 pub type Grid = grid.Grid
 
@@ -20,3 +23,6 @@ pub type OffMap = table.OffMap
 
 pub type Beam = fan.Beam
 pub type Sensor = fan.Sensor
+
+pub type CostModel = costs.CostModel
+pub type ModelError = costs.ModelError

@@ -1,0 +1,67 @@
+// A sensor model as a table: what it costs to measure one range where the map expects another.
+
+const max_bins = 4096
+
+pub type Range = Int where it >= 0
+
+pub type ModelError = bad_max_range | bad_step | too_many_bins
+
+ModelError is Shown {
+  fn text(self) -> Text {
+    match self {
+      :bad_max_range => "max_range has to be at least 1"
+      :bad_step => "step has to be at least 1"
+      :too_many_bins => "the model would have over {max_bins} bins: try a larger step"
+    }
+  }
+}
+
+// Each bin but the last holds a step's worth of the ranges under the maximum. The last holds every
+// other range, and nothing.
+pub type Bins {
+  pub readonly max_range: Int where it >= 1,
+  pub readonly step: Int where it >= 1,
+  pub readonly last: Int where 1 <= it < max_bins,
+}
+  claim @last == @max_range.ceil_div(@step)
+
+pub fn Bins.new(max_range: Int, step: Int) -> Bins fails ModelError {
+  if max_range < 1 { fail :bad_max_range }
+  if step < 1 { fail :bad_step }
+  last = (max_range - 1) / step + 1
+  if last >= max_bins { fail :too_many_bins }
+  Bins { max_range, step, last }
+}
+
+pub inline fn Bins.count(self) -> Size { @last + 1 }
+
+pub inline fn Bins.bin_of(self, range: Range?) -> Size {
+  if range is some(it) and it < @max_range { it / @step } else { @last }
+}
+
+// Returns the range that each bin stands for.
+pub fn Bins.ranges(self) -> List<Int> {
+  List.filled_by(@count(), bin => if bin < @last { bin * @step } else { @max_range })
+}
+
+// `costs` has a row for each measured bin, so that all that one beam can cost is close together.
+pub type CostModel { bins: Bins, costs: List<u16> } where costs.size == bins.count() * bins.count()
+
+// Builds a model by asking cost_of(measured, expected) about each pair of bins' ranges.
+pub fn CostModel.new(max_range: Int, step: Int, cost_of: fn(Int, Int) -> u16) -> CostModel
+    fails ModelError {
+  bins = Bins.new(max_range, step)
+  ranges = bins.ranges()
+  var costs = List<u16>()
+  costs.reserve(ranges.size * ranges.size)
+  for measured in ranges {
+    for expected in ranges { costs.push(cost_of(measured, expected)) }
+  }
+
+  CostModel { bins, costs }
+}
+
+// Returns what a beam costs. A range of none means that nothing was hit.
+pub inline fn CostModel.cost(self, measured: Range?, expected: Range?) -> Int {
+  @costs[@bins.bin_of(measured) * @bins.count() + @bins.bin_of(expected)]
+}

@@ -1,0 +1,8 @@
+// Models that several files of tests use.
+
+import walls { CostModel }
+
+// Its bins are 0, 5, 10, 15 and 18. A long reading costs ten times what a short one does.
+pub fn lopsided() -> CostModel {
+  CostModel.new(18, 5, (m, e) => u16(if m < e { e - m } else { 10 * (m - e) }))
+}
