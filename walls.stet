@@ -26,3 +26,4 @@ pub type Sensor = fan.Sensor
 
 pub type CostModel = costs.CostModel
 pub type ModelError = costs.ModelError
+pub type Shares = costs.Shares

@@ -1,10 +1,20 @@
 // A sensor model as a table: what it costs to measure one range where the map expects another.
 
+part beam_model
+
 const max_bins = 4096
 
 pub type Range = Int where it >= 0
 
-pub type ModelError = bad_max_range | bad_step | too_many_bins
+pub type ModelError =
+  | bad_max_range
+  | bad_step
+  | too_many_bins
+  | bad_spread
+  | bad_hit_share
+  | bad_short_share
+  | bad_miss_share
+  | bad_stray_share
 
 ModelError is Shown {
   fn text(self) -> Text {
@@ -12,6 +22,11 @@ ModelError is Shown {
       :bad_max_range => "max_range has to be at least 1"
       :bad_step => "step has to be at least 1"
       :too_many_bins => "the model would have over {max_bins} bins: try a larger step"
+      :bad_spread => "spread has to be at least 1"
+      :bad_hit_share => "the hit share can't be negative"
+      :bad_short_share => "the short share can't be negative"
+      :bad_miss_share => "the miss share can't be negative"
+      :bad_stray_share => "the stray share has to be at least 1"
     }
   }
 }
