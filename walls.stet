@@ -10,8 +10,7 @@ import ./core/costs
 import ./core/fan
 import ./core/grid
 import ./core/table
-
-pub type Range = costs.Range
+import ./core/weighing
 
 pub type Grid = grid.Grid
 
@@ -26,4 +25,13 @@ pub type Sensor = fan.Sensor
 
 pub type CostModel = costs.CostModel
 pub type ModelError = costs.ModelError
+pub type Range = costs.Range
 pub type Shares = costs.Shares
+
+pub type BadSoftness = weighing.BadSoftness
+
+// Returns a weight for each score, in proportion to exp(-score / softness). They add up to 1, and
+// a pose with no score weighs 0. Returns none if no pose has a score.
+pub fn weights(scores: [Int?], softness: Int) -> List<F64>? fails BadSoftness {
+  weighing.weights(scores, softness)
+}
