@@ -1,11 +1,11 @@
 // Times a robot's run through a building: it builds a table, is lost for a while, tracks itself as
 // it drives, and asks for single distances. Each part prints the time that it spent in the package,
 // and a checksum of the answers, which no tuning may change. To run only some parts, name them:
-// lost, tracking, queries or sweeps.
+// lost, tracking, queries, sweeps or models.
 
 import math { tau }
 import random
-import walls { Beam, Grid, Options, Pose, Sensor, Table }
+import walls { Beam, CostModel, Grid, Options, Pose, Sensor, Shares, Table }
 
 import ./building { floor_plan, route }
 
@@ -17,7 +17,25 @@ type Meter { spent: Duration = 0s, checksum: u64 = 0 }
 
 fn Meter.score(edit self, table: Table, poses: [Pose], scan: [Beam]) {
   start = Clock.monotonic()
-  scores = table.score(poses, scan, sensor)
+  @add(start, table.score(poses, scan, sensor))
+}
+
+fn Meter.score_with(edit self, table: Table, poses: [Pose], scan: [Beam], model: CostModel) {
+  start = Clock.monotonic()
+  @add(start, table.score_with(poses, scan, model))
+}
+
+// What score_with replaces.
+fn Meter.add_up_costs(edit self, table: Table, poses: [Pose], scan: [Beam], model: CostModel) {
+  start = Clock.monotonic()
+  scores: List<Int?> = poses.map(pose => some(scan.sum(beam => {
+    model.cost(beam.range, table.distance(Pose { ..pose, heading: pose.heading + beam.offset }))
+  })))
+
+  @add(start, scores)
+}
+
+fn Meter.add(edit self, start: MonotonicTime, scores: [Int?]) {
   @spent += Clock.monotonic() - start
   for at, score in scores { @checksum +%= u64.wrap(score else -1) *% u64(at + 1) }
 }
@@ -68,15 +86,30 @@ fn any_pose(grid: Grid, edit rng: random.Rng) -> Pose {
   }
 }
 
-fn be_lost(grid: Grid, table: Table) -> Meter {
-  var rng = random.new(2), meter = Meter {}, poses = List<Pose>()
-  for robot in drive(50) {
-    poses.clear()
-    while poses.size < 100_000 {
-      pose = any_pose(grid, edit rng)
-      if not grid.is_wall(pose.x / cell_size, pose.y / cell_size) { poses.push(pose) }
-    }
+fn poses_all_over(grid: Grid, edit rng: random.Rng) -> List<Pose> {
+  var poses = List<Pose>()
+  while poses.size < 100_000 {
+    pose = any_pose(grid, edit rng)
+    if not grid.is_wall(pose.x / cell_size, pose.y / cell_size) { poses.push(pose) }
+  }
 
+  poses
+}
+
+fn cloud_around(robot: Pose, edit rng: random.Rng) -> List<Pose> {
+  List.filled_by(4000, _ => {
+    Pose {
+      x: robot.x + rng.between(-50, 50),
+      y: robot.y + rng.between(-50, 50),
+      heading: robot.heading + rng.between(-20, 20),
+    }
+  })
+}
+
+fn be_lost(grid: Grid, table: Table) -> Meter {
+  var rng = random.new(2), meter = Meter {}
+  for robot in drive(50) {
+    poses = poses_all_over(grid, edit rng)
     meter.score(table, poses, take_scan(table, robot, edit rng))
   }
 
@@ -86,14 +119,7 @@ fn be_lost(grid: Grid, table: Table) -> Meter {
 fn track(table: Table) -> Meter {
   var rng = random.new(2), meter = Meter {}
   for robot in drive(10_000) {
-    poses = List.filled_by(4000, _ => {
-      Pose {
-        x: robot.x + rng.between(-50, 50),
-        y: robot.y + rng.between(-50, 50),
-        heading: robot.heading + rng.between(-20, 20),
-      }
-    })
-
+    poses = cloud_around(robot, edit rng)
     meter.score(table, poses, take_scan(table, robot, edit rng))
   }
 
@@ -121,6 +147,41 @@ fn sweep(table: Table) -> Meter {
   meter
 }
 
+// Scores the same scans in batches and by single queries, whose checksums have to agree.
+fn compare(
+  name: Str,
+  table: Table,
+  model: CostModel,
+  scan_count: Size,
+  poses_for: fn(Pose, edit random.Rng) -> List<Pose>,
+) {
+  var batches = Meter {}, singles = Meter {}
+  for is_batch in [true, false] {
+    var rng = random.new(2)
+    for robot in drive(scan_count) {
+      (poses, scan) = (poses_for(robot, edit rng), take_scan(table, robot, edit rng))
+      if is_batch {
+        batches.score_with(table, poses, scan, model)
+      } else {
+        singles.add_up_costs(table, poses, scan, model)
+      }
+    }
+  }
+
+  batches.report("{name}, {scan_count} scans by score_with:")
+  singles.report("{name}, {scan_count} scans by single queries:")
+}
+
+// The finest model is too large for the cache, and the last reaches much further than the map.
+fn compare_models(grid: Grid, table: Table) {
+  for (max_range, step) in [(3000, 5), (3000, 1), (100_000, 50)] {
+    model = CostModel.beam(max_range, step, 10, Shares { hit: 6, short: 2, miss: 1, stray: 1 })
+    Console.print("a beam model with a maximum of {max_range} and a step of {step}")
+    compare("  lost", table, model, 5, (_, edit rng) => poses_all_over(grid, edit rng))
+    compare("  tracking", table, model, 500, (robot, edit rng) => cloud_around(robot, edit rng))
+  }
+}
+
 fn is_wanted(part: Str) -> Bool { Env.args().is_empty() or Env.args().any(arg => arg == part) }
 
 fn main() {
@@ -135,5 +196,6 @@ fn main() {
   if is_wanted("tracking") { track(table).report("tracking") }
   if is_wanted("queries") { query_all_over(grid, table).report("all over") }
   if is_wanted("sweeps") { sweep(table).report("sweeps") }
+  if is_wanted("models") { compare_models(grid, table) }
   Console.print("whole run  {(Clock.monotonic() - start).ms()} ms")
 }

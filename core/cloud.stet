@@ -10,7 +10,7 @@ import cpu/simd512
 
 import ./axis { Frame, Length, Projection, root_is_less, widest_frame }
 import ./batch { Batch, Share, errors_of_turns, point_at, row_size }
-import ./fan { Fan, Line }
+import ./fan { Fan, Line, Rule }
 import ./lanes { Patch, lookup_is_plain, middle, moved }
 import ./model { errors_along, errors_of_axes, sight_from }
 import ./table { View }
@@ -29,7 +29,7 @@ const job_count = 4
 
 // Returns the longest diagonal that a cloud may have, or none if the scan's numbers are too large.
 pub fn longest_diagonal(fan: Fan, lane_width: Length, cell_size: Length) -> Int? {
-  if fan.worst_score > u32.max_value() { return none }
+  if fan.rule is :modeled(_) or fan.worst_score > u32.max_value() { return none }
 
   // Every wall in range has to fit in a patch's positions, and a frame divides only 15 bits.
   in_range = 2 * (middle - 3 - Int(fan.longest_range))
@@ -194,7 +194,14 @@ inline fn add_axis<n>(
     for at, edit row in own {
       invariant every it in 0..own.size {
         if it < at {
-          own[it].has_added(own_before[it], fan.lines[line], views[axis], batch, run.first_row + it)
+          own[it].has_added(
+            own_before[it],
+            fan.lines[line],
+            fan.rule,
+            views[axis],
+            batch,
+            run.first_row + it,
+          )
         } else {
           own[it] == own_before[it]
         }

@@ -5,7 +5,7 @@ import ./batch { Area, Pose }
 import ./fan { Beam, Sensor }
 
 fn fan_of(scan: [Beam], max_range: u32, max_error: u16) -> Fan {
-  Fan.of(scan, Sensor { max_range, max_error }, 8)
+  Fan.of(scan, :squared(Sensor { max_range, max_error }), 8)
 }
 
 test "a cloud may be 63 lanes across, unless its numbers wouldn't fit" {

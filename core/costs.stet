@@ -2,7 +2,12 @@
 
 part beam_model
 
+import ./lanes { Vector, vector_size }
+
 const max_bins = 4096
+
+// No wall is this far away, so a distance from a search that's this long or longer means nothing.
+const no_wall = 0xffff
 
 pub type Range = Int where it >= 0
 
@@ -60,7 +65,10 @@ pub fn Bins.ranges(self) -> List<Int> {
 }
 
 // `costs` has a row for each measured bin, so that all that one beam can cost is close together.
-pub type CostModel { bins: Bins, costs: List<u16> } where costs.size == bins.count() * bins.count()
+// It's frozen so that a call can keep the model without copying it.
+pub type CostModel { bins: Bins, costs: Frozen<List<u16>>, factor: u32 }
+  where costs.size == bins.count() * bins.count()
+  claim @factor == 0x1_0000 / min(@bins.step, no_wall)
 
 // Builds a model by asking cost_of(measured, expected) about each pair of bins' ranges.
 pub fn CostModel.new(max_range: Int, step: Int, cost_of: fn(Int, Int) -> u16) -> CostModel
@@ -73,10 +81,48 @@ pub fn CostModel.new(max_range: Int, step: Int, cost_of: fn(Int, Int) -> u16) ->
     for expected in ranges { costs.push(cost_of(measured, expected)) }
   }
 
-  CostModel { bins, costs }
+  CostModel { bins, costs: Frozen.of(costs), factor: u32(0x1_0000 / min(step, no_wall)) }
 }
 
 // Returns what a beam costs. A range of none means that nothing was hit.
 pub inline fn CostModel.cost(self, measured: Range?, expected: Range?) -> Int {
   @costs[@bins.bin_of(measured) * @bins.count() + @bins.bin_of(expected)]
+}
+
+// All distances from this one up are in the last bin.
+internal inline fn CostModel.reach(self) -> u32 { u32(min(@bins.max_range, no_wall)) }
+
+// Returns where a measured range's row of costs begins.
+internal inline fn CostModel.row_for(self, measured: u32?) -> u32 {
+  u32(@bins.bin_of(measured) * @bins.count())
+}
+
+// Looks up what a row costs for each of a vector of distances from a search.
+internal inline fn CostModel.costs_in_row(self, row: u32, distances: Vector) -> Vector {
+  claim every k in 0..vector_size { result[k] == @cost_in_row(row, distances[k]) }
+
+  (reach, last, step, factor) = (@reach(), u32(@bins.last), u32(min(@bins.step, no_wall)), @factor)
+  var bins = [u32(0); vector_size], found = [u32(0); vector_size]
+  for k in 0..vector_size {
+    bins[k] = if distances[k] < reach { divide(distances[k], step, factor) } else { last }
+  }
+
+  // A gather instruction is no quicker than this, and would need costs of 32 bits.
+  costs = @costs[row..]
+  for k in 0..vector_size { found[k] = costs[bins[k]] }
+  found
+}
+
+// Vectors can't divide. Multiplying by the factor gives the quotient, or one less.
+inline fn divide(distance: u32, step: u32, factor: u32) -> u32 {
+  claim if distance < no_wall and 0 < step <= no_wall and factor == 0x1_0000 / step {
+    result == distance / step
+  }
+
+  guess = (distance *% factor) >> 16
+  guess +% u32(distance -% guess *% step >= step)
+}
+
+internal spec fn CostModel.cost_in_row(self, row: Int, distance: Int) -> Int {
+  @costs.get(row + @bins.bin_of(if 0 <= distance < no_wall { distance } else { none })) else 0
 }

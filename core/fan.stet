@@ -2,7 +2,8 @@
 
 part proofs/fan
 
-import ./lanes { Sight }
+import ./costs { CostModel }
+import ./lanes { Sight, Vector, nothing, vector_size }
 
 // One reading of a scan. The offset counts headings from the one that the robot faces, and wraps
 // around. The range is none if the beam hit nothing.
@@ -15,7 +16,17 @@ pub data Sensor {
   max_error: u16,
 }
 
+// How a beam's error is worked out. Under a model, its error is its cost.
+pub type Rule = squared(Sensor) | modeled(CostModel)
+
 // What a beam adds to a score, if the map has a wall at this distance along it.
+internal spec fn Beam.error(self, rule: Rule, distance: Int?) -> Int {
+  match rule {
+    :squared(sensor) => @squared_error(sensor, distance)
+    :modeled(model) => model.cost_in_row(model.row_for(@range), distance else nothing)
+  }
+}
+
 pub spec fn Beam.squared_error(self, sensor: Sensor, distance: Int?) -> Int {
   expected = min(distance else sensor.max_range, sensor.max_range)
   measured = min(@range else sensor.max_range, sensor.max_range)
@@ -23,25 +34,38 @@ pub spec fn Beam.squared_error(self, sensor: Sensor, distance: Int?) -> Int {
   error * error
 }
 
-// A beam's range, with the sensor's limits applied in advance: its error is the difference from a
-// distance that's been clamped to low..=high. The default stands for no beam, and has no error.
+// A beam's range, with the rule applied in advance. A squared error is the difference from a
+// distance that's been clamped to low..=high, and a model's cost is in one of its rows. Either way,
+// all distances from `high` up are alike. The default stands for no beam, and has no error.
 pub type Reading {
   pub readonly range: u32 = 0,
   pub readonly low: u32 = 0,
   pub readonly high: u32 = 0,
+  pub readonly row: u32 = 0,
 }
   claim 0 <= @range - @low <= 0xffff and 0 <= @high - @range <= 0xffff
 
-fn Reading.of(beam: Beam, sensor: Sensor) -> Reading {
-  claim every distance: u32 {
-    result.exact_error(distance) == beam.squared_error(sensor, distance)
-  }
+fn Reading.of(beam: Beam, rule: Rule) -> Reading {
+  claim every distance: u32 { result.error(rule, distance) == beam.error(rule, distance) }
 
-  range = min(beam.range else sensor.max_range, sensor.max_range)
-  Reading {
-    range,
-    low: range.saturating_sub(sensor.max_error),
-    high: min(range.saturating_add(sensor.max_error), sensor.max_range),
+  match rule {
+    :squared(sensor) => {
+      range = min(beam.range else sensor.max_range, sensor.max_range)
+      Reading {
+        range,
+        low: range.saturating_sub(sensor.max_error),
+        high: min(range.saturating_add(sensor.max_error), sensor.max_range),
+      }
+    }
+    :modeled(model) => Reading { high: model.reach(), row: model.row_for(beam.range) }
+  }
+}
+
+// No distance has a larger error.
+inline fn Reading.worst_error(self, rule: Rule) -> u32 {
+  match rule {
+    :squared(_) => max(@squared_error(@low), @squared_error(@high))
+    :modeled(_) => u16.max_value()
   }
 }
 
@@ -58,6 +82,22 @@ pub inline fn Reading.squared_error(self, distance: u32) -> u32 {
 // The beam at an offset and the one that's opposite it, which share a search.
 pub data Line { ahead: Reading, behind: Reading }
 
+// Returns what the line costs for each of a vector of sights.
+internal inline fn Line.costs(self, model: CostModel, ahead: Vector, behind: Vector) -> Vector {
+  claim every k in 0..vector_size {
+    result[k] == @errors(:modeled(model), Sight { ahead: ahead[k], behind: behind[k] })
+  }
+
+  var costs = [u32(0); vector_size]
+  if @ahead.high > 0 { costs = model.costs_in_row(@ahead.row, ahead) }
+  if @behind.high > 0 {
+    more = model.costs_in_row(@behind.row, behind)
+    for k in 0..vector_size { costs[k] +%= more[k] }
+  }
+
+  costs
+}
+
 pub type Fan {
   // Each beam is in two lines, ahead at its own offset and behind at the opposite one. They're
   // sorted by offset, and a beam that's repeated has lines of its own.
@@ -73,8 +113,8 @@ pub type Fan {
   pub readonly longest_range: u32,
   // No pose can score more.
   pub readonly worst_score: i128,
+  pub readonly rule: Rule,
   pub readonly scan: ProofOnly<List<Beam>>,
-  pub readonly sensor: ProofOnly<Sensor>,
 }
   claim are_starts(@starts, @lines.size) and @offsets.size == @lines.size
   claim every offset in 0..@starts.size - 1 {
@@ -83,12 +123,12 @@ pub type Fan {
   claim @remainder < @spacing and (@starts.size - 1) / 2 % @spacing == 0
   claim every line in @lines { max(line.ahead.high, line.behind.high) <= @longest_range }
   // The lines at an offset have each beam that's there ahead, and each opposite one behind, once.
-  claim has_beams(@lines, @starts, @scan, @sensor)
-  claim is_bound(@worst_score, @scan, @sensor)
+  claim has_beams(@lines, @starts, @scan, @rule)
+  claim is_bound(@worst_score, @scan, @rule)
 
-pub fn Fan.of(scan: [Beam], sensor: Sensor, heading_count: Size) -> Fan {
+pub fn Fan.of(scan: [Beam], rule: Rule, heading_count: Size) -> Fan {
   require heading_count >= 2, heading_count % 2 == 0
-  claim result.scan == scan and result.sensor == sensor and result.heading_count() == heading_count
+  claim result.scan == scan and result.rule == rule and result.heading_count() == heading_count
 
   half = heading_count / 2
   beam_offsets = scan.map(beam => wrap_heading(beam.offset, heading_count))
@@ -106,22 +146,22 @@ pub fn Fan.of(scan: [Beam], sensor: Sensor, heading_count: Size) -> Fan {
   var lines = List.filled(starts[heading_count], Line { ahead: Reading {}, behind: Reading {} })
   var offsets = List<u32>.filled(lines.size, 0)
   var longest_range: u32 = 0, worst_score: i128 = 0
-  proof nothing_is_placed(lines, offsets, starts, counts, sensor)
+  proof nothing_is_placed(lines, offsets, starts, counts, rule)
   for at, offset in beam_offsets {
     invariant every it, count in counts { count == beam_offsets[at..].count_of(it) }
 
     // The beams so far are in their lines, and there's room for the rest.
-    invariant is_placed(lines, offsets, starts, counts, scan[..at], sensor)
+    invariant is_placed(lines, offsets, starts, counts, scan[..at], rule)
 
     spec (old_lines, old_offsets, old_counts, old_worst) = (lines, offsets, counts, worst_score)
     counts[offset] -= 1
     opposite = if offset < half { offset + half } else { offset - half }
     (own, other) = (starts[offset] + counts[offset], starts[opposite] + counts[offset])
-    reading = Reading.of(scan[at], sensor)
+    reading = Reading.of(scan[at], rule)
     (offsets[own], lines[own].ahead) = (u32(offset), reading)
     (offsets[other], lines[other].behind) = (u32(opposite), reading)
     longest_range = max(longest_range, reading.high)
-    worst_score += max(reading.squared_error(reading.low), reading.squared_error(reading.high))
+    worst_score += reading.worst_error(rule)
 
     prove scan[..at + 1] == scan[..at] + [scan[at]]
     proof one_more_is_placed(
@@ -130,17 +170,17 @@ pub fn Fan.of(scan: [Beam], sensor: Sensor, heading_count: Size) -> Fan {
       starts,
       old_counts,
       scan[..at],
-      sensor,
+      rule,
       scan[at],
       reading,
       lines,
       offsets,
       counts,
     )
-    proof bound_grows(old_worst, scan[..at], sensor, scan[at], reading)
+    proof bound_grows(old_worst, scan[..at], rule, scan[at], reading)
   }
 
-  proof all_are_placed(lines, offsets, starts, counts, scan, sensor)
+  proof all_are_placed(lines, offsets, starts, counts, scan, rule)
   remainder = (beam_offsets.first() else 0) % spacing
   Fan {
     lines,
@@ -150,8 +190,8 @@ pub fn Fan.of(scan: [Beam], sensor: Sensor, heading_count: Size) -> Fan {
     remainder,
     longest_range,
     worst_score,
+    rule,
     scan: proof_only(scan),
-    sensor: proof_only(sensor),
   }
 }
 
@@ -201,6 +241,16 @@ pub inline fn wrap_heading(heading: Int, count: Size) -> Int {
 
 // The claims above are written in terms of these definitions.
 
+// What a reading adds to a score. The default adds nothing under either rule.
+pub spec fn Reading.error(self, rule: Rule, distance: Int) -> Int {
+  claim result >= 0
+
+  match rule {
+    :squared(_) => @exact_error(distance)
+    :modeled(model) => if @high == 0 { 0 } else { model.cost_in_row(@row, distance) }
+  }
+}
+
 pub spec fn Reading.exact_error(self, distance: Int) -> Int {
   claim result >= 0
 
@@ -211,14 +261,14 @@ pub spec fn Reading.difference(self, distance: Int) -> Int {
   min(max(distance, @low), @high) - @range
 }
 
-pub spec fn Line.errors(self, sight: Sight) -> Int {
-  @ahead.exact_error(sight.ahead) + @behind.exact_error(sight.behind)
+pub spec fn Line.errors(self, rule: Rule, sight: Sight) -> Int {
+  @ahead.error(rule, sight.ahead) + @behind.error(rule, sight.behind)
 }
 
 // The errors of all the lines at an offset.
 pub spec fn Fan.errors_at(self, offset: Int, sight: Sight) -> Int {
   if offset < 0 or offset >= @starts.size - 1 { return 0 }
-  @lines[@starts[offset]..@starts[offset + 1]].sum(line => line.errors(sight))
+  @lines[@starts[offset]..@starts[offset + 1]].sum(line => line.errors(@rule, sight))
 }
 
 // How many axes a pose looks along.
@@ -246,14 +296,14 @@ spec fn are_starts(starts: [u32], line_count: Int) -> Bool {
     }
 }
 
-spec fn has_beams(lines: [Line], starts: [u32], scan: [Beam], sensor: Sensor) -> Bool {
+spec fn has_beams(lines: [Line], starts: [u32], scan: [Beam], rule: Rule) -> Bool {
   opaque
   are_starts(starts, lines.size) and every offset in 0..starts.size - 1 {
     every distance: u32 {
       has_beams_at(
         lines[starts[offset]..starts[offset + 1]],
         scan,
-        sensor,
+        rule,
         starts.size - 1,
         offset,
         distance,
@@ -265,39 +315,42 @@ spec fn has_beams(lines: [Line], starts: [u32], scan: [Beam], sensor: Sensor) ->
 spec fn has_beams_at(
   lines: [Line],
   scan: [Beam],
-  sensor: Sensor,
+  rule: Rule,
   count: Int,
   offset: Int,
   distance: Int,
 ) -> Bool {
-  lines.sum(line => line.ahead.exact_error(distance))
-      == errors_of_beams(scan, sensor, count, offset, distance)
-    and lines.sum(line => line.behind.exact_error(distance))
-      == errors_of_beams(scan, sensor, count, opposite_of(offset, count), distance)
+  lines.sum(line => line.ahead.error(rule, distance))
+      == errors_of_beams(scan, rule, count, offset, distance)
+    and lines.sum(line => line.behind.error(rule, distance))
+      == errors_of_beams(scan, rule, count, opposite_of(offset, count), distance)
 }
 
 // What the beams at one offset add to a score.
 pub spec fn errors_of_beams(
   scan: [Beam],
-  sensor: Sensor,
+  rule: Rule,
   count: Int,
   offset: Int,
   distance: Int,
 ) -> Int {
   scan.sum(beam => if count > 0 and beam.offset.floor_mod(count) == offset {
-    beam.squared_error(sensor, distance)
+    beam.error(rule, distance)
   } else {
     0
   })
 }
 
 // Whether no score of this scan can be more than the bound.
-spec fn is_bound(bound: Int, scan: [Beam], sensor: Sensor) -> Bool {
-  scan.sum(beam => beam.worst_error(sensor)) <= bound
+spec fn is_bound(bound: Int, scan: [Beam], rule: Rule) -> Bool {
+  scan.sum(beam => beam.worst_error(rule)) <= bound
 }
 
-pub spec fn Beam.worst_error(self, sensor: Sensor) -> Int {
-  claim every distance: u32 { 0 <= @squared_error(sensor, distance) <= result }
+internal spec fn Beam.worst_error(self, rule: Rule) -> Int {
+  claim every distance: u32 { 0 <= @error(rule, distance) <= result }
 
-  max(@squared_error(sensor, 0), @squared_error(sensor, sensor.max_range))
+  match rule {
+    :squared(sensor) => max(@squared_error(sensor, 0), @squared_error(sensor, sensor.max_range))
+    :modeled(_) => u16.max_value()
+  }
 }

@@ -2,7 +2,7 @@
 // compiled.
 
 import ./batch { Pose }
-import ./fan { Beam, Fan, Sensor, errors_of_beams, lines_have_their_beams, opposite_of }
+import ./fan { Beam, Fan, Rule, errors_of_beams, lines_have_their_beams, opposite_of }
 import ./lanes { Sight, nothing }
 import ./table { View }
 
@@ -16,12 +16,9 @@ pub spec fn plain_distance(views: [View], x: Int, y: Int, heading: Int) -> Int? 
 }
 
 // Each beam counts once, against the plain scan along its own heading.
-pub spec fn plain_score(views: [View], pose: Pose, scan: [Beam], sensor: Sensor) -> Int {
+pub spec fn plain_score(views: [View], pose: Pose, scan: [Beam], rule: Rule) -> Int {
   scan.sum(
-    beam => beam.squared_error(
-      sensor,
-      plain_distance(views, pose.x, pose.y, pose.heading + beam.offset),
-    )
+    beam => beam.error(rule, plain_distance(views, pose.x, pose.y, pose.heading + beam.offset))
   )
 }
 
@@ -48,8 +45,8 @@ pub spec fn errors_among(views: [View], fan: Fan, pose: Pose, from: Int, to: Int
 pub proof fn axes_make_the_score(views: [View], fan: Fan, pose: Pose) {
   require fan.heading_count() == 2 * views.size
   claim errors_among(views, fan, pose, 0, views.size)
-    == plain_score(views, pose, fan.scan, fan.sensor)
-  claim 0 <= plain_score(views, pose, fan.scan, fan.sensor) <= fan.worst_score
+    == plain_score(views, pose, fan.scan, fan.rule)
+  claim 0 <= plain_score(views, pose, fan.scan, fan.rule) <= fan.worst_score
 
   ranks = range_list(0, views.size)
   prove every rank in ranks {
@@ -74,20 +71,19 @@ pub proof fn axes_make_the_score(views: [View], fan: Fan, pose: Pose) {
     beam => error_of(views, fan, pose, beam),
   )
   prove every beam in fan.scan {
-    0 <= error_of(views, fan, pose, beam) <= beam.worst_error(fan.sensor)
+    0 <= error_of(views, fan, pose, beam) <= beam.worst_error(fan.rule)
   } by {
     distance = plain_distance(views, pose.x, pose.y, pose.heading + beam.offset)
-    prove error_of(views, fan, pose, beam)
-      == beam.squared_error(fan.sensor, u32(distance else nothing))
+    prove error_of(views, fan, pose, beam) == beam.error(fan.rule, u32(distance else nothing))
   }
 }
 
-pub proof fn headings_wrap(views: [View], pose: Pose, scan: [Beam], sensor: Sensor) {
+pub proof fn headings_wrap(views: [View], pose: Pose, scan: [Beam], rule: Rule) {
   require 0 < views.size < 1 << 62
 
   spec wrapped = pose.heading.floor_mod(2 * views.size)
-  claim plain_score(views, Pose { ..pose, heading: wrapped }, scan, sensor)
-    == plain_score(views, pose, scan, sensor)
+  claim plain_score(views, Pose { ..pose, heading: wrapped }, scan, rule)
+    == plain_score(views, pose, scan, rule)
 
   prove every beam in scan {
     plain_distance(views, pose.x, pose.y, wrapped + beam.offset)
@@ -99,7 +95,7 @@ pub proof fn headings_wrap(views: [View], pose: Pose, scan: [Beam], sensor: Sens
 }
 
 spec fn error_of(views: [View], fan: Fan, pose: Pose, beam: Beam) -> Int {
-  beam.squared_error(fan.sensor, plain_distance(views, pose.x, pose.y, pose.heading + beam.offset))
+  beam.error(fan.rule, plain_distance(views, pose.x, pose.y, pose.heading + beam.offset))
 }
 
 spec fn axis_of_beam(views: [View], pose: Pose, beam: Beam) -> Int {
@@ -123,12 +119,12 @@ proof fn axis_has_its_beams(views: [View], fan: Fan, pose: Pose, axis: Int) {
   prove every beam in fan.scan {
     error_if_along(views, fan, pose, beam, axis)
       == (if beam.offset.floor_mod(count) == offset {
-        beam.squared_error(fan.sensor, sight.ahead)
+        beam.error(fan.rule, sight.ahead)
       } else {
         0
       })
         + (if beam.offset.floor_mod(count) == opposite_of(offset, count) {
-          beam.squared_error(fan.sensor, sight.behind)
+          beam.error(fan.rule, sight.behind)
         } else {
           0
         })

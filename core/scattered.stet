@@ -7,7 +7,8 @@ import parallel
 import cpu/simd512
 
 import ./batch { Batch, Run, Share, errors_of_turns, row_size }
-import ./fan { Fan, Line }
+import ./costs { CostModel }
+import ./fan { Fan, Line, Rule }
 import ./lanes { Lanes, Searches, vector_size }
 import ./model { errors_of_axes, sight_from }
 import ./table { View }
@@ -143,19 +144,25 @@ inline fn Job.finish(edit self, view: View, next: Lanes, fan: Fan, batch: ProofO
         == sight_from(view, batch.pose_in(it.run.first_row * row_size + k))
     }
 
-    add_errors(edit @part, @searches, it, fan.lines[it.line])
+    add_errors(edit @part, @searches, it, fan.lines[it.line], fan.rule)
   }
 
   @searches.clear()
   @pending.clear()
 }
 
-inline fn add_errors<T: Total>(edit part: Part<T>, searches: Searches, it: Pending, line: Line) {
+inline fn add_errors<T: Total>(
+  edit part: Part<T>,
+  searches: Searches,
+  it: Pending,
+  line: Line,
+  rule: Rule,
+) {
   spec first_slot = it.run.first_row * row_size
   claim every slot: Int {
     if first_slot <= slot < first_slot + padded_size(it.run) {
       part.at(slot) == T.wrapped(
-        (old part).at(slot) + line.errors(searches.sight(it.first + slot - first_slot))
+        (old part).at(slot) + line.errors(rule, searches.sight(it.first + slot - first_slot))
       )
     } else {
       part.at(slot) == (old part).at(slot)
@@ -165,12 +172,38 @@ inline fn add_errors<T: Total>(edit part: Part<T>, searches: Searches, it: Pendi
   (ahead, behind) = (line.ahead, line.behind)
   edit totals =
     part.totals[Int(it.run.first_row) * row_size - part.first_slot..][..padded_size(it.run)]
-  searches.add_sights(it.first, edit totals, (total, sight) => {
-    total.plus(
-      T.of_error(ahead.squared_error(sight.ahead))
-        .plus(T.of_error(behind.squared_error(sight.behind)))
+  match rule {
+    :squared(_) => searches.add_sights(it.first, edit totals, (total, sight) => {
+      total.plus(
+        T.of_error(ahead.squared_error(sight.ahead))
+          .plus(T.of_error(behind.squared_error(sight.behind)))
+      )
+    })
+    :modeled(model) => add_costs(edit totals, searches, it.first, line, model)
+  }
+}
+
+simd fn add_costs<T: Total>(
+  edit totals: [T],
+  searches: Searches,
+  first: Size,
+  line: Line,
+  model: CostModel,
+) {
+  proved require totals.size % vector_size == 0
+  claim every k, total in totals {
+    total.value() == T.wrapped(
+      (old totals)[k].value() + line.errors(:modeled(model), searches.sight(first + k))
     )
-  })
+  }
+
+  simd512.enable()
+  for vector in 0..totals.size / vector_size {
+    (ahead, behind) = searches.sights(first + vector * vector_size)
+    costs = line.costs(model, ahead, behind)
+    edit own = totals[vector * vector_size..][..vector_size]
+    for k in 0..vector_size { own[k] = own[k].plus(T.of_error(costs[k])) }
+  }
 }
 
 // Each pending line has a search from each of its run's poses.
@@ -200,7 +233,7 @@ spec fn has_places(searches: Searches, first: Int, view: View, batch: Batch, run
 spec fn owed(pending: [Pending], view: View, batch: Batch, fan: Fan, slot: Int) -> Int {
   pending.sum(it => {
     if it.run.has(slot) and it.line < fan.lines.size {
-      fan.lines[it.line].errors(sight_from(view, batch.pose_in(slot)))
+      fan.lines[it.line].errors(fan.rule, sight_from(view, batch.pose_in(slot)))
     } else {
       0
     }

@@ -11,10 +11,25 @@ const sample_size = 32
 // Returns a score for each pose, or none for one that's outside the map. A score is the sum of the
 // beams' squared errors, so 0 is a perfect match and lower is better. It runs on several cores.
 pub fn Table.score(self, poses: [Pose], scan: [Beam], sensor: Sensor) -> List<Int?> {
-  // Each pose gets its own score, whatever else is in the batch.
   claim @are_scores(result, poses, scan, sensor)
 
-  fan = Fan.of(scan, sensor, @heading_count())
+  @score_by(poses, scan, :squared(sensor))
+}
+
+// Does the same with a model. A score is the sum of the beams' costs, where a beam's range is
+// what's measured and the table's distance is what's expected.
+pub fn Table.score_with(self, poses: [Pose], scan: [Beam], model: CostModel) -> List<Int?> {
+  claim result.size == poses.size
+  claim every at, pose in poses { @is_score_with(result[at], pose, scan, model) }
+
+  @score_by(poses, scan, :modeled(model))
+}
+
+fn Table.score_by(self, poses: [Pose], scan: [Beam], rule: Rule) -> List<Int?> {
+  // Each pose gets its own score, whatever else is in the batch.
+  claim @are_scores_by(result, poses, scan, rule)
+
+  fan = Fan.of(scan, rule, @heading_count())
   var scores = @score_batch(poses.first_items(batch_size), fan)
   for start in batch_size..poses.size by batch_size {
     scores.append(@score_batch(poses[start..].first_items(batch_size), fan))
@@ -25,7 +40,7 @@ pub fn Table.score(self, poses: [Pose], scan: [Beam], sensor: Sensor) -> List<In
 
 fn Table.score_batch(self, poses: [Pose], fan: Fan) -> List<Int?> {
   proved require fan.heading_count() == @heading_count()
-  claim @are_scores(result, poses, fan.scan, fan.sensor)
+  claim @are_scores_by(result, poses, fan.scan, fan.rule)
 
   batch = @batch_of(poses, fan) else return List<Int?>.filled(poses.size, none)
   if cloud.suits(batch, fan, @lane_width(), @cell_size) {
@@ -40,7 +55,7 @@ fn Table.score_batch(self, poses: [Pose], fan: Fan) -> List<Int?> {
 // and starts again with the rest. It returns none if that wouldn't save time.
 fn Table.score_in_parts(self, poses: [Pose], fan: Fan) -> List<Int?>? {
   proved require fan.heading_count() == @heading_count()
-  claim if result is some(scores) { @are_scores(scores, poses, fan.scan, fan.sensor) }
+  claim if result is some(scores) { @are_scores_by(scores, poses, fan.scan, fan.rule) }
 
   area = try @densest_area(poses, fan)
   near = try @batch_of(poses.filter(pose => area.has(pose)), fan)
@@ -51,10 +66,10 @@ fn Table.score_in_parts(self, poses: [Pose], fan: Fan) -> List<Int?>? {
 
   near_scores = cloud.score_cloud(@views, @lane_width(), near, fan)
   far_scores = @score_batch(poses.filter(pose => not area.has(pose)), fan)
-  prove @are_scores(near_scores, poses.filter(pose => area.has(pose)), fan.scan, fan.sensor)
+  prove @are_scores_by(near_scores, poses.filter(pose => area.has(pose)), fan.scan, fan.rule)
   proof filters_split(poses, area)
   scores = merge(poses, area, near_scores, far_scores)
-  prove every at, pose in poses { @is_score(scores[at], pose, fan.scan, fan.sensor) } by {
+  prove every at, pose in poses { @is_score_by(scores[at], pose, fan.scan, fan.rule) } by {
     filter_keeps_order(poses, at, it => area.has(it))
     filter_keeps_order(poses, at, it => not area.has(it))
     prove poses[..at].count(it => not area.has(it)) == at - poses[..at].count(it => area.has(it))
@@ -105,7 +120,7 @@ fn Table.batch_of(self, poses: [Pose], fan: Fan) -> Batch? {
   claim (result is none) == every pose in poses { not @extent.has(pose.x, pose.y) }
   claim if result is some(batch) {
     batch.goes_with(@views, fan) and every scores: List<Int?> {
-      if batch.has_scores(scores, @views, fan) { @are_scores(scores, poses, fan.scan, fan.sensor) }
+      if batch.has_scores(scores, @views, fan) { @are_scores_by(scores, poses, fan.scan, fan.rule) }
     }
   }
 
@@ -114,10 +129,10 @@ fn Table.batch_of(self, poses: [Pose], fan: Fan) -> Batch? {
       @views,
       Pose { ..pose, heading: pose.heading.floor_mod(@heading_count()) },
       fan.scan,
-      fan.sensor,
-    ) == plain_score(@views, pose, fan.scan, fan.sensor)
+      fan.rule,
+    ) == plain_score(@views, pose, fan.scan, fan.rule)
   } by {
-    headings_wrap(@views, pose, fan.scan, fan.sensor)
+    headings_wrap(@views, pose, fan.scan, fan.rule)
   }
 
   Batch.of(poses, @extent, fan)
@@ -132,11 +147,29 @@ pub spec fn Table.are_scores(
   scan: [Beam],
   sensor: Sensor,
 ) -> Bool {
+  @are_scores_by(scores, poses, scan, :squared(sensor))
+}
+
+pub spec fn Table.is_score(self, score: Int?, pose: Pose, scan: [Beam], sensor: Sensor) -> Bool {
+  @is_score_by(score, pose, scan, :squared(sensor))
+}
+
+pub spec fn Table.is_score_with(
+  self,
+  score: Int?,
+  pose: Pose,
+  scan: [Beam],
+  model: CostModel,
+) -> Bool {
+  @is_score_by(score, pose, scan, :modeled(model))
+}
+
+spec fn Table.are_scores_by(self, scores: [Int?], poses: [Pose], scan: [Beam], rule: Rule) -> Bool {
   scores.size == poses.size
-    and every at, pose in poses { @is_score(scores[at], pose, scan, sensor) }
+    and every at, pose in poses { @is_score_by(scores[at], pose, scan, rule) }
 }
 
 // A pose on the map scores the sum of its beams' errors against plain scans. No other has a score.
-pub spec fn Table.is_score(self, score: Int?, pose: Pose, scan: [Beam], sensor: Sensor) -> Bool {
-  score == if @extent.has(pose.x, pose.y) { plain_score(@views, pose, scan, sensor) } else { none }
+spec fn Table.is_score_by(self, score: Int?, pose: Pose, scan: [Beam], rule: Rule) -> Bool {
+  score == if @extent.has(pose.x, pose.y) { plain_score(@views, pose, scan, rule) } else { none }
 }

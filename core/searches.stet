@@ -6,6 +6,8 @@ part of lanes
 // How many searches a vector holds.
 pub const vector_size = 16
 
+pub type Vector = [u32; vector_size]
+
 // How many positions away the nearest blocked one is, in each direction along a lane. These aren't
 // optional, so that they fit in vectors.
 pub data Sight { ahead: u32, behind: u32 }
@@ -224,6 +226,22 @@ internal inline fn Searches.add_sights<Total: Plain>(
       totals[k] = add(totals[k], sight_of(found[k], keys[k]))
     }
   }
+}
+
+// Returns the distances ahead and behind for a vector of searches, from search `first` on.
+internal inline fn Searches.sights(self, first: Size) -> (Vector, Vector) {
+  claim every k in 0..vector_size {
+    Sight { ahead: result.0[k], behind: result.1[k] } == @sight(first + k)
+  }
+
+  (found, keys) = (@found[first..][..vector_size], @keys[first..][..vector_size])
+  var ahead = [u32(0); vector_size], behind = [u32(0); vector_size]
+  for k in 0..vector_size {
+    sight = sight_of(found[k], keys[k])
+    (ahead[k], behind[k]) = (sight.ahead, sight.behind)
+  }
+
+  (ahead, behind)
 }
 
 inline fn sight_of(gap: Gap, key: u32) -> Sight {

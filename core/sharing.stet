@@ -96,7 +96,7 @@ internal inline fn Batch.scores<T: Total>(
   prove every slot in 0..@points.size {
     not @is_used(slot)
       or T.wrapped(parts.sum(part => part.at(slot)))
-        == plain_score(views, @pose_in(slot), fan.scan, fan.sensor)
+        == plain_score(views, @pose_in(slot), fan.scan, fan.rule)
   } by {
     parts_add_up(self, parts, views, fan, slot, parts.size)
     axes_make_the_score(views, fan, @pose_in(slot))
@@ -118,7 +118,7 @@ pub spec fn Batch.has_scores(self, scores: [Int?], views: [View], fan: Fan) -> B
   scores.size == @slots.size and every at, slot in @slots {
     (slot < @points.size or scores[at] is none)
       and (not @is_used(slot)
-        or scores[at] == plain_score(views, @pose_in(slot), fan.scan, fan.sensor))
+        or scores[at] == plain_score(views, @pose_in(slot), fan.scan, fan.rule))
   }
 }
 
@@ -180,7 +180,7 @@ pub spec fn errors_of_turns(
   line = fan.lines.get(line_of(fan, end - 1)) else return earlier
   earlier
     + if heading_of(fan, axis, end - 1) == pose.heading {
-      line.errors(sight_from(view, pose))
+      line.errors(fan.rule, sight_from(view, pose))
     } else {
       0
     }

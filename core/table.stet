@@ -12,7 +12,8 @@ import ./axis {
 }
 import ./batch { Area, Batch, Pose }
 import ./cloud
-import ./fan { Beam, Fan, Sensor }
+import ./costs { CostModel }
+import ./fan { Beam, Fan, Rule, Sensor }
 import ./grid { Grid, Outline, Spot, outline_of }
 import ./lanes { Lanes, cover_has_depth, depth_covers, scan_ends_at_a_wall, scan_stops_at_walls }
 import ./model { headings_wrap, plain_distance, plain_score }

@@ -10,7 +10,11 @@ fn Fence.steps_in_cloud(self) -> Int? {
   table = Table.new(grid, @options) catch _ { panic("the fence fits") }
   poses =
     List.filled_by(101, at => Pose { x: at * (table.extent.width - 1) / 100, y: 0, heading: 0 })
-  fan = Fan.of([Beam { offset: 0, range: 5 }], Sensor { max_range: 100, max_error: 10 }, 2)
+  fan = Fan.of(
+    [Beam { offset: 0, range: 5 }],
+    :squared(Sensor { max_range: 100, max_error: 10 }),
+    2,
+  )
   batch = table.batch_of(poses, fan) else panic("they're on the map")
   if cloud.suits(batch, fan, table.lane_width(), table.cell_size) { @post_count } else { none }
 }

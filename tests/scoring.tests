@@ -1,5 +1,5 @@
 import random
-import walls { Beam, Grid, Options, Pose, Sensor, Table }
+import walls { Beam, CostModel, Grid, Options, Pose, Sensor, Table }
 
 import ./plain { World, any_world }
 
@@ -21,8 +21,29 @@ fn plain_score(table: Table, pose: Pose, scan: [Beam], sensor: Sensor) -> Int? {
   total
 }
 
+fn plain_cost(table: Table, pose: Pose, scan: [Beam], model: CostModel) -> Int? {
+  _ = table.distance(pose) catch _ { return none }
+
+  scan.sum(beam => {
+    heading = pose.heading % table.heading_count() + beam.offset % table.heading_count()
+    model.cost(beam.range, table.distance(Pose { ..pose, heading }))
+  })
+}
+
+// Returns a model of up to 41 bins with the sensor's reach. Its costs are random, so that a wrong
+// bin shows.
+fn model_like(sensor: Sensor) -> CostModel {
+  var rng = random.new(Int(sensor.max_range) + sensor.max_error)
+  max_range = max(Int(sensor.max_range), 1)
+  CostModel.new(max_range, max_range.ceil_div(1 + rng.below(40)), (_, _) => u16(rng.below(65_536)))
+}
+
+// Checks both kinds of score.
 fn expect_plain_scores(table: Table, poses: [Pose], scan: [Beam], sensor: Sensor) {
   expect table.score(poses, scan, sensor) == poses.map(it => plain_score(table, it, scan, sensor))
+
+  model = model_like(sensor)
+  expect table.score_with(poses, scan, model) == poses.map(it => plain_cost(table, it, scan, model))
 }
 
 // From the middle, the walls are 16 units to the east and 15 to the west, and there are no others.

@@ -87,14 +87,24 @@ spec fn Row.has_added_errors(self, before: Row, line: Line, ahead: Words, behind
 }
 
 // Each pose of row `at` has had a line's errors added, as a plain scan gives them.
-spec fn Row.has_added(self, before: Row, line: Line, view: View, batch: Batch, at: Int) -> Bool {
+spec fn Row.has_added(
+  self,
+  before: Row,
+  line: Line,
+  rule: Rule,
+  view: View,
+  batch: Batch,
+  at: Int,
+) -> Bool {
   @offsets == before.offsets
     and @along == before.along
     and @across == before.across
     and every slot in at * row_size..(at + 1) * row_size {
       k = slot.floor_mod(row_size)
       @total(k)
-        == (before.total(k) + line.errors(sight_from(view, batch.pose_in(slot)))).floor_mod(1 << 32)
+        == (before.total(k) + line.errors(rule, sight_from(view, batch.pose_in(slot)))).floor_mod(
+          1 << 32
+        )
     }
 }
 
@@ -136,14 +146,14 @@ proof fn row_sees_plainly<n>(
   require before.has_points(batch, at), before.is_located(frame, lanes, positions)
   require patch.has_seen(lanes, positions, ahead, behind),
     row.has_added_errors(before, line, ahead, behind)
-  claim row.has_added(before, line, view, batch, at)
+  claim row.has_added(before, line, fan.rule, view, batch, at)
 
   unfold are_points(before.offsets, batch, at)
   unfold frame.locates(view.axis, batch.bounds)
   prove every slot in at * row_size..(at + 1) * row_size {
     k = slot.floor_mod(row_size)
     line.ahead.exact_error(ahead[k]) + line.behind.exact_error(behind[k])
-      == line.errors(sight_from(view, batch.pose_in(slot)))
+      == line.errors(fan.rule, sight_from(view, batch.pose_in(slot)))
   } by {
     (k, pose) = (slot.floor_mod(row_size), batch.pose_in(slot))
     (place, sight) = (view.axis.place_of(pose.x, pose.y), sight_from(view, pose))

@@ -10,13 +10,13 @@ spec fn is_placed(
   starts: [u32],
   counts: [u32],
   scan: [Beam],
-  sensor: Sensor,
+  rule: Rule,
 ) -> Bool {
   opaque
   offsets.size == lines.size
     and starts.size == counts.size + 1
     and are_starts(starts, lines.size)
-    and has_beams(lines, starts, scan, sensor)
+    and has_beams(lines, starts, scan, rule)
     and every offset in 0..counts.size { has_room(lines, offsets, starts, counts, offset) }
 }
 
@@ -40,7 +40,7 @@ proof fn nothing_is_placed(
   offsets: [u32],
   starts: [u32],
   counts: [u32],
-  sensor: Sensor,
+  rule: Rule,
 ) {
   require offsets.size == lines.size, starts.size == counts.size + 1, are_starts(starts, lines.size)
   require every line in lines { line.ahead.high == 0 and line.behind.high == 0 }
@@ -48,7 +48,7 @@ proof fn nothing_is_placed(
     starts[offset + 1] == starts[offset] + max(count, counts[opposite_of(offset, counts.size)])
   }
 
-  claim is_placed(lines, offsets, starts, counts, [], sensor)
+  claim is_placed(lines, offsets, starts, counts, [], rule)
 }
 
 proof fn one_more_is_placed(
@@ -57,18 +57,16 @@ proof fn one_more_is_placed(
   starts: [u32],
   counts: [u32],
   scan: [Beam],
-  sensor: Sensor,
+  rule: Rule,
   beam: Beam,
   reading: Reading,
   new_lines: [Line],
   new_offsets: [u32],
   new_counts: [u32],
 ) {
-  require is_placed(lines, offsets, starts, counts, scan, sensor)
+  require is_placed(lines, offsets, starts, counts, scan, rule)
   require offsets.size == lines.size, starts.size == counts.size + 1, are_starts(starts, lines.size)
-  require every distance: u32 {
-    reading.exact_error(distance) == beam.squared_error(sensor, distance)
-  }
+  require every distance: u32 { reading.error(rule, distance) == beam.error(rule, distance) }
 
   spec offset = beam.offset.floor_mod(counts.size)
   spec opposite = opposite_of(offset, counts.size)
@@ -84,10 +82,10 @@ proof fn one_more_is_placed(
         == if at == other { opposite } else if at == own { offset } else { offsets[at] }
   }
 
-  claim is_placed(new_lines, new_offsets, starts, new_counts, scan + [beam], sensor)
+  claim is_placed(new_lines, new_offsets, starts, new_counts, scan + [beam], rule)
 
-  unfold is_placed(lines, offsets, starts, counts, scan, sensor)
-  unfold has_beams(lines, starts, scan, sensor)
+  unfold is_placed(lines, offsets, starts, counts, scan, rule)
+  unfold has_beams(lines, starts, scan, rule)
   prove has_room(lines, offsets, starts, counts, offset)
     and has_room(lines, offsets, starts, counts, opposite)
   prove starts[offset] <= own < starts[offset + 1]
@@ -107,7 +105,7 @@ proof fn one_more_is_placed(
       has_beams_at(
         new_lines[starts[it]..starts[it + 1]],
         scan + [beam],
-        sensor,
+        rule,
         counts.size,
         it,
         distance,
@@ -115,27 +113,27 @@ proof fn one_more_is_placed(
     }
   } by {
     (before, after) = (lines[starts[it]..starts[it + 1]], new_lines[starts[it]..starts[it + 1]])
-    error = reading.exact_error(distance)
-    prove has_beams_at(before, scan, sensor, counts.size, it, distance)
-    prove lines[own].ahead.exact_error(distance) == 0
-      and lines[other].behind.exact_error(distance) == 0
+    error = reading.error(rule, distance)
+    prove has_beams_at(before, scan, rule, counts.size, it, distance)
+    prove lines[own].ahead.error(rule, distance) == 0
+      and lines[other].behind.error(rule, distance) == 0
     one_line_changes(
       before,
       after,
-      line => line.ahead.exact_error(distance),
+      line => line.ahead.error(rule, distance),
       own - starts[it],
       error,
     )
     one_line_changes(
       before,
       after,
-      line => line.behind.exact_error(distance),
+      line => line.behind.error(rule, distance),
       other - starts[it],
       error,
     )
   }
 
-  prove has_beams(new_lines, starts, scan + [beam], sensor)
+  prove has_beams(new_lines, starts, scan + [beam], rule)
 }
 
 proof fn one_line_changes(
@@ -163,33 +161,29 @@ proof fn all_are_placed(
   starts: [u32],
   counts: [u32],
   scan: [Beam],
-  sensor: Sensor,
+  rule: Rule,
 ) {
-  require is_placed(lines, offsets, starts, counts, scan, sensor),
+  require is_placed(lines, offsets, starts, counts, scan, rule),
     every count in counts { count == 0 }
   claim offsets.size == lines.size
     and starts.size == counts.size + 1
     and are_starts(starts, lines.size)
-  claim has_beams(lines, starts, scan, sensor)
+  claim has_beams(lines, starts, scan, rule)
   claim every offset in 0..counts.size {
     every line in starts[offset]..starts[offset + 1] { offsets[line] == offset }
   }
 }
 
-proof fn bound_grows(bound: Int, scan: [Beam], sensor: Sensor, beam: Beam, reading: Reading) {
-  require is_bound(bound, scan, sensor)
-  require every distance: u32 {
-    reading.exact_error(distance) == beam.squared_error(sensor, distance)
+proof fn bound_grows(bound: Int, scan: [Beam], rule: Rule, beam: Beam, reading: Reading) {
+  require is_bound(bound, scan, rule)
+  require every distance: u32 { reading.error(rule, distance) == beam.error(rule, distance) }
+
+  claim is_bound(bound + reading.worst_error(rule), scan + [beam], rule)
+
+  if rule is :squared(sensor) {
+    prove reading.error(rule, 0) == beam.error(rule, 0)
+    prove reading.error(rule, sensor.max_range) == beam.error(rule, sensor.max_range)
   }
-
-  claim is_bound(
-    bound + max(reading.exact_error(reading.low), reading.exact_error(reading.high)),
-    scan + [beam],
-    sensor,
-  )
-
-  prove reading.exact_error(0) == beam.squared_error(sensor, 0)
-  prove reading.exact_error(sensor.max_range) == beam.squared_error(sensor, sensor.max_range)
 }
 
 pub proof fn lines_have_their_beams(fan: Fan, offset: Int, sight: Sight) {
@@ -198,12 +192,12 @@ pub proof fn lines_have_their_beams(fan: Fan, offset: Int, sight: Sight) {
   require 0 <= offset < count
 
   claim fan.errors_at(offset, sight)
-    == errors_of_beams(fan.scan, fan.sensor, count, offset, sight.ahead)
-      + errors_of_beams(fan.scan, fan.sensor, count, opposite_of(offset, count), sight.behind)
+    == errors_of_beams(fan.scan, fan.rule, count, offset, sight.ahead)
+      + errors_of_beams(fan.scan, fan.rule, count, opposite_of(offset, count), sight.behind)
 
   lines = fan.lines[fan.starts[offset]..fan.starts[offset + 1]]
-  prove has_beams_at(lines, fan.scan, fan.sensor, count, offset, sight.ahead)
-  prove has_beams_at(lines, fan.scan, fan.sensor, count, offset, sight.behind)
+  prove has_beams_at(lines, fan.scan, fan.rule, count, offset, sight.ahead)
+  prove has_beams_at(lines, fan.scan, fan.rule, count, offset, sight.behind)
 }
 
 pub proof fn line_has_offset(fan: Fan, line: Int) {

@@ -41,7 +41,7 @@ proof fn turns_have_each_line(
   prove every turn in turns.first..turns.end + 1 {
     errors_of_turns(views[axis], fan, pose, axis, turns.first, turn)
       == own[..min(max(turn - own_first, 0), own.size)].sum(
-        line => line.errors(sight_from(views[axis], pose))
+        line => line.errors(fan.rule, sight_from(views[axis], pose))
       )
   }
 
