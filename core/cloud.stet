@@ -10,7 +10,8 @@ import cpu/simd512
 
 import ./axis { Frame, Length, Projection, root_is_less, widest_frame }
 import ./batch { Batch, Share, errors_of_turns, point_at, row_size }
-import ./fan { Fan, Line, Rule }
+import ./costs { CostModel }
+import ./fan { Fan, Line, Rule, Sensor }
 import ./lanes { Patch, lookup_is_plain, middle, moved }
 import ./model { errors_along, errors_of_axes, sight_from }
 import ./table { View }
@@ -29,7 +30,7 @@ const job_count = 4
 
 // Returns the longest diagonal that a cloud may have, or none if the scan's numbers are too large.
 pub fn longest_diagonal(fan: Fan, lane_width: Length, cell_size: Length) -> Int? {
-  if fan.rule is :modeled(_) or fan.worst_score > u32.max_value() { return none }
+  if fan.worst_score > u32.max_value() { return none }
 
   // Every wall in range has to fit in a patch's positions, and a frame divides only 15 bits.
   in_range = 2 * (middle - 3 - Int(fan.longest_range))
@@ -59,15 +60,34 @@ internal fn score_cloud(views: [View], lane_width: Length, batch: Batch, fan: Fa
   proved require every view in views { view.axis.lane_width == lane_width }
   claim batch.has_scores(result, views, fan)
 
-  is_narrow = batch.bounds.diagonal() <= diagonal_within(narrow_patch, lane_width)
-  bands = fan.lines.map(line => Band.of(line))
+  match fan.rule {
+    :squared(_) =>
+      score_bands(views, lane_width, batch, fan, fan.lines.map(line => ErrorBand.of(line)))
+    :modeled(model) =>
+      score_bands(views, lane_width, batch, fan, fan.lines.map(line => CostBand { line, model }))
+  }
+}
 
+fn score_bands<B: Band>(
+  views: [View],
+  lane_width: Length,
+  batch: Batch,
+  fan: Fan,
+  bands: [B],
+) -> List<Int?> {
+  proved require batch.goes_with(views, fan),
+    is_cloud(batch, fan, lane_width),
+    are_bands_of(bands, fan)
+  proved require every view in views { view.axis.lane_width == lane_width }
+  claim batch.has_scores(result, views, fan)
+
+  is_narrow = batch.bounds.diagonal() <= diagonal_within(narrow_patch, lane_width)
   parts = parallel.filled_by(job_count, job => {
     share = batch.share(fan, job, job_count)
     if is_narrow {
-      totals_of<narrow_patch>(share, views, batch, fan, bands)
+      totals_of<narrow_patch, B>(share, views, batch, fan, bands)
     } else {
-      totals_of<wide_patch>(share, views, batch, fan, bands)
+      totals_of<wide_patch, B>(share, views, batch, fan, bands)
     }
   })
 
@@ -87,25 +107,75 @@ data Row {
   totals: [[u32; row_size / 2]; 2] = [[0; row_size / 2]; 2],
 }
 
+// A line, in the form that a row needs. Each rule has a type, and so its own copy of the hot loop.
+trait Band: Copy {
+  add_to(
+    self,
+    edit row: Row,
+    ahead: Words,
+    behind: Words,
+    line: ProofOnly<Line>,
+    rule: ProofOnly<Rule>,
+  )
+    proved require @is_for(line, rule)
+    claim row.has_added_errors(old row, line, rule, ahead, behind)
+
+  spec is_for(self, line: Line, rule: Rule) -> Bool
+}
+
+data CostBand { line: Line, model: read CostModel }
+
+CostBand is Band {
+  inline fn add_to(
+    self,
+    edit row: Row,
+    ahead: Words,
+    behind: Words,
+    _line: ProofOnly<Line>,
+    _rule: ProofOnly<Rule>,
+  ) {
+    row.add_costs(ahead, behind, @line, @model)
+  }
+
+  spec fn is_for(self, line: Line, rule: Rule) -> Bool {
+    @line == line and identical(rule, :modeled(@model))
+  }
+}
+
+ErrorBand is Band {
+  inline fn add_to(
+    self,
+    edit row: Row,
+    ahead: Words,
+    behind: Words,
+    line: ProofOnly<Line>,
+    _rule: ProofOnly<Rule>,
+  ) {
+    row.add_errors(ahead, behind, self, line)
+  }
+
+  spec fn is_for(self, line: Line, rule: Rule) -> Bool { rule is :squared(_) and @holds(line) }
+}
+
 // A line's two readings, with the one ahead in the low half of each field.
-data Band { range: u32, low: u32, high: u32 }
+data ErrorBand { range: u32, low: u32, high: u32 }
 
-fn Band.of(line: Line) -> Band {
-  claim if max(line.ahead.high, line.behind.high) < middle { result.is_for(line) }
+fn ErrorBand.of(line: Line) -> ErrorBand {
+  claim if max(line.ahead.high, line.behind.high) < middle { result.holds(line) }
 
-  Band {
+  ErrorBand {
     range: line.ahead.range | (line.behind.range << 16),
     low: line.ahead.low | (line.behind.low << 16),
     high: line.ahead.high | (line.behind.high << 16),
   }
 }
 
-simd fn totals_of<n>(
+simd fn totals_of<n, B: Band>(
   share: Share,
   views: [View],
   batch: Batch,
   fan: Fan,
-  bands: [Band],
+  bands: [B],
 ) -> Part<u32> {
   proved require batch.goes_with(views, fan), are_bands_of(bands, fan), views.size > 0
   proved require every view in views { is_cloud(batch, fan, view.axis.lane_width) }
@@ -154,12 +224,12 @@ inline fn project_wholes(edit rows: [Row], frame: Frame) {
 }
 
 // Adds the errors of every line of beams that lies along an axis.
-inline fn add_axis<n>(
+inline fn add_axis<n, B: Band>(
   edit rows: [Row],
   first_row: Size,
   batch: Batch,
   fan: Fan,
-  bands: [Band],
+  bands: [B],
   axis: Size,
   frame: Frame,
   patch: Patch<n>,
@@ -210,7 +280,7 @@ inline fn add_axis<n>(
       spec unchanged = row
       (lanes, positions) = row.locate(frame)
       (ahead, behind) = patch.look(lanes, positions)
-      row.add_errors(ahead, behind, band, proof_only(fan.lines[line]))
+      band.add_to(edit row, ahead, behind, proof_only(fan.lines[line]), proof_only(fan.rule))
       proof row_sees_plainly(
         unchanged,
         row,
@@ -325,11 +395,13 @@ inline fn Row.add_errors(
   edit self,
   ahead: Words,
   behind: Words,
-  band: Band,
+  band: ErrorBand,
   line: ProofOnly<Line>,
 ) {
-  proved require band.is_for(line)
-  claim @has_added_errors(old self, line, ahead, behind)
+  proved require band.holds(line)
+  claim every sensor: Sensor {
+    @has_added_errors(old self, line, :squared(sensor), ahead, behind)
+  }
 
   (range, low, high) = (repeat(band.range), repeat(band.low), repeat(band.high))
   for half in 0..2 {
@@ -347,6 +419,22 @@ inline fn Row.add_errors(
     squares = multiply_pairs(errors, errors)
 
     for k in 0..row_size / 2 { @totals[half][k] +%= squares[k] }
+  }
+}
+
+inline fn Row.add_costs(edit self, ahead: Words, behind: Words, line: Line, model: CostModel) {
+  claim @has_added_errors(old self, line, :modeled(model), ahead, behind)
+
+  for half in 0..2 {
+    distances = interleave(ahead, behind, half)
+    var forward = [u32(0); row_size / 2], backward = [u32(0); row_size / 2]
+    for k in 0..row_size / 2 {
+      pair = u32(distances[2 * k]) | (u32(distances[2 * k + 1]) << 16)
+      (forward[k], backward[k]) = (pair & 0xffff, pair >> 16)
+    }
+
+    costs = line.costs(model, forward, backward)
+    for k in 0..row_size / 2 { @totals[half][k] +%= costs[k] }
   }
 }
 

@@ -3,6 +3,7 @@
 // A large table doesn't fit in the cache, but one view does. So the work goes view by view, and
 // handles every pair of a pose and a beam that looks along that view's axis.
 
+import hint
 import parallel
 import cpu/simd512
 
@@ -197,6 +198,8 @@ simd fn add_costs<T: Total>(
     )
   }
 
+  // Inlining this slows down the other rule's loop.
+  hint.no_inline()
   simd512.enable()
   for vector in 0..totals.size / vector_size {
     (ahead, behind) = searches.sights(first + vector * vector_size)

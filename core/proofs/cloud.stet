@@ -65,23 +65,30 @@ spec fn Row.is_located(self, frame: Frame, lanes: Words, positions: Words) -> Bo
   }
 }
 
-spec fn Band.is_for(self, line: Line) -> Bool {
+spec fn ErrorBand.holds(self, line: Line) -> Bool {
   max(line.ahead.high, line.behind.high) < middle
     and @range == line.ahead.range + line.behind.range * 0x1_0000
     and @low == line.ahead.low + line.behind.low * 0x1_0000
     and @high == line.ahead.high + line.behind.high * 0x1_0000
 }
 
-spec fn are_bands_of(bands: [Band], fan: Fan) -> Bool {
-  bands.size == fan.lines.size and every at, band in bands { band.is_for(fan.lines[at]) }
+spec fn are_bands_of<B: Band>(bands: [B], fan: Fan) -> Bool {
+  bands.size == fan.lines.size and every at, band in bands { band.is_for(fan.lines[at], fan.rule) }
 }
 
-spec fn Row.has_added_errors(self, before: Row, line: Line, ahead: Words, behind: Words) -> Bool {
+spec fn Row.has_added_errors(
+  self,
+  before: Row,
+  line: Line,
+  rule: Rule,
+  ahead: Words,
+  behind: Words,
+) -> Bool {
   @offsets == before.offsets
     and @along == before.along
     and @across == before.across
     and every k in 0..row_size {
-      errors = line.ahead.exact_error(ahead[k]) + line.behind.exact_error(behind[k])
+      errors = line.ahead.error(rule, ahead[k]) + line.behind.error(rule, behind[k])
       @total(k) == (before.total(k) + errors).floor_mod(1 << 32)
     }
 }
@@ -145,14 +152,14 @@ proof fn row_sees_plainly<n>(
     max(line.ahead.high, line.behind.high) <= fan.longest_range
   require before.has_points(batch, at), before.is_located(frame, lanes, positions)
   require patch.has_seen(lanes, positions, ahead, behind),
-    row.has_added_errors(before, line, ahead, behind)
+    row.has_added_errors(before, line, fan.rule, ahead, behind)
   claim row.has_added(before, line, fan.rule, view, batch, at)
 
   unfold are_points(before.offsets, batch, at)
   unfold frame.locates(view.axis, batch.bounds)
   prove every slot in at * row_size..(at + 1) * row_size {
     k = slot.floor_mod(row_size)
-    line.ahead.exact_error(ahead[k]) + line.behind.exact_error(behind[k])
+    line.ahead.error(fan.rule, ahead[k]) + line.behind.error(fan.rule, behind[k])
       == line.errors(fan.rule, sight_from(view, batch.pose_in(slot)))
   } by {
     (k, pose) = (slot.floor_mod(row_size), batch.pose_in(slot))
