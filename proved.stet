@@ -2,6 +2,7 @@
 // that's about the real calls, and mentions only what goes in.
 
 import ./core/batch { Pose }
+import ./core/costs { CostModel, ModelError, Range }
 import ./core/fan { Beam, Sensor }
 import ./core/grid { Grid, Spot }
 import ./core/lanes { Lanes, Place, is_covered }
@@ -123,4 +124,61 @@ fn score_by_queries(table: Table, pose: Pose, scan: [Beam], sensor: Sensor) -> I
   }
 
   total
+}
+
+// Under any model, a pose's score is the sum of the model's costs for its single queries.
+pub fn score_with_and_ask(
+  table: Table,
+  poses: [Pose],
+  at: Size,
+  scan: [Beam],
+  model: CostModel,
+) -> (List<Int?>, Int?) {
+  require at < poses.size
+  claim result.0.size == poses.size and result.0[at] == result.1
+
+  (table.score_with(poses, scan, model), cost_by_queries(table, poses[at], scan, model))
+}
+
+// This makes only the calls that a user could.
+fn cost_by_queries(table: Table, pose: Pose, scan: [Beam], model: CostModel) -> Int? {
+  claim table.is_score_with(result, pose, scan, model)
+
+  // A pose on the map is never ruled out, and no sum wraps around to make a bad one look good.
+  claim (result is not none) == table.is_on_map(pose)
+  claim if result is some(total) { 0 <= total <= 65_535 * scan.size }
+
+  _ = table.distance(pose) catch _ { return none }
+
+  var total = 0
+  for at, beam in scan {
+    invariant table.is_score_with(total, pose, scan[..at], model)
+
+    expected = table.distance(Pose { ..pose, heading: pose.heading + beam.offset }) catch _ {
+      return none
+    }
+
+    total += model.cost(beam.range, expected)
+  }
+
+  total
+}
+
+// A model gives back what its function said about the two ranges' bins. CostModel.new is only
+// proved for the functions that it's passed, so this passes one that can give any answers at all.
+pub fn build_and_cost(
+  max_range: Int,
+  step: Int,
+  answers: Map<(Int, Int), u16>,
+  measured: Range?,
+  expected: Range?,
+) -> Int fails ModelError {
+  claim if succeeds {
+    m = if measured is some(range) and range < max_range { range / step * step } else { max_range }
+    e = if expected is some(range) and range < max_range { range / step * step } else { max_range }
+    result == (answers.get((m, e)) else 0)
+  }
+
+  model = CostModel.new(max_range, step, (m, e) => answers.get((m, e)) else 0)
+  model.cost(measured, expected)
 }

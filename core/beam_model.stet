@@ -9,6 +9,12 @@ pub data Shares { hit: Int, short: Int, miss: Int, stray: Int }
 // Builds a model whose costs are -100 × ln(chance). The spread is a hit's standard deviation.
 pub fn CostModel.beam(max_range: Int, step: Int, spread: Int, shares: Shares) -> CostModel
     fails ModelError {
+  claim succeeds
+    == (are_bins(max_range, step)
+      and spread >= 1
+      and shares.stray >= 1
+      and min(shares.hit, min(shares.short, shares.miss)) >= 0)
+
   bins = Bins.new(max_range, step)
   if spread < 1 { fail :bad_spread }
   if shares.hit < 0 { fail :bad_hit_share }

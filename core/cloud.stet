@@ -11,7 +11,7 @@ import cpu/simd512
 import ./axis { Frame, Length, Projection, root_is_less, widest_frame }
 import ./batch { Batch, Share, errors_of_turns, point_at, row_size }
 import ./costs { CostModel }
-import ./fan { Fan, Line, Rule, Sensor }
+import ./fan { Fan, Line, Rule }
 import ./lanes { Patch, lookup_is_plain, middle, moved }
 import ./model { errors_along, errors_of_axes, sight_from }
 import ./table { View }
@@ -399,9 +399,7 @@ inline fn Row.add_errors(
   line: ProofOnly<Line>,
 ) {
   proved require band.holds(line)
-  claim every sensor: Sensor {
-    @has_added_errors(old self, line, :squared(sensor), ahead, behind)
-  }
+  claim @has_added_squares(old self, line, ahead, behind)
 
   (range, low, high) = (repeat(band.range), repeat(band.low), repeat(band.high))
   for half in 0..2 {

@@ -2,7 +2,7 @@ import random
 
 import ./axis { Axis, Bearing, Extent }
 import ./batch { Area, Pose }
-import ./fan { Beam }
+import ./fan { Beam, Sensor }
 
 fn fan_of(scan: [Beam], max_range: u32, max_error: u16) -> Fan {
   Fan.of(scan, :squared(Sensor { max_range, max_error }), 8)

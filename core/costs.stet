@@ -46,6 +46,9 @@ pub type Bins {
   claim @last == @max_range.ceil_div(@step)
 
 pub fn Bins.new(max_range: Int, step: Int) -> Bins fails ModelError {
+  claim succeeds == are_bins(max_range, step)
+  claim if succeeds { result.max_range == max_range and result.step == step }
+
   if max_range < 1 { fail :bad_max_range }
   if step < 1 { fail :bad_step }
   last = (max_range - 1) / step + 1
@@ -56,11 +59,15 @@ pub fn Bins.new(max_range: Int, step: Int) -> Bins fails ModelError {
 pub inline fn Bins.count(self) -> Size { @last + 1 }
 
 pub inline fn Bins.bin_of(self, range: Range?) -> Size {
+  claim result <= @last and @range_of(result) == rounded(range, @max_range, @step)
+
   if range is some(it) and it < @max_range { it / @step } else { @last }
 }
 
 // Returns the range that each bin stands for.
 pub fn Bins.ranges(self) -> List<Int> {
+  claim result.size == @count() and every bin, range in result { range == @range_of(bin) }
+
   List.filled_by(@count(), bin => if bin < @last { bin * @step } else { @max_range })
 }
 
@@ -73,19 +80,39 @@ pub type CostModel { bins: Bins, costs: Frozen<List<u16>>, factor: u32 }
 // Builds a model by asking cost_of(measured, expected) about each pair of bins' ranges.
 pub fn CostModel.new(max_range: Int, step: Int, cost_of: fn(Int, Int) -> u16) -> CostModel
     fails ModelError {
-  bins = Bins.new(max_range, step)
-  ranges = bins.ranges()
-  var costs = List<u16>()
-  costs.reserve(ranges.size * ranges.size)
-  for measured in ranges {
-    for expected in ranges { costs.push(cost_of(measured, expected)) }
+  claim succeeds == are_bins(max_range, step)
+  claim if fails :bad_max_range { max_range < 1 }
+  claim if fails :bad_step { step < 1 }
+  claim if fails :too_many_bins { max_range >= 1 and step >= 1 }
+  claim if succeeds {
+    every measured: Range? {
+      every expected: Range? {
+        result.cost(measured, expected)
+          == cost_of(rounded(measured, max_range, step), rounded(expected, max_range, step))
+      }
+    }
+  } by {
+    if succeeds {
+      (row, column, size) =
+        (result.bins.bin_of(measured), result.bins.bin_of(expected), result.bins.count())
+      index_splits(row, column, size)
+      prove row * size + column < size * size
+      prove result.costs[row * size + column]
+        == cost_of(result.bins.range_of(row), result.bins.range_of(column))
+    }
   }
 
+  bins = Bins.new(max_range, step)
+  ranges = bins.ranges()
+  count = bins.count()
+  costs = List.filled_by(count * count, at => cost_of(ranges[at / count], ranges[at % count]))
   CostModel { bins, costs: Frozen.of(costs), factor: u32(0x1_0000 / min(step, no_wall)) }
 }
 
 // Returns what a beam costs. A range of none means that nothing was hit.
 pub inline fn CostModel.cost(self, measured: Range?, expected: Range?) -> Int {
+  claim never panics
+
   @costs[@bins.bin_of(measured) * @bins.count() + @bins.bin_of(expected)]
 }
 
@@ -121,6 +148,20 @@ inline fn divide(distance: u32, step: u32, factor: u32) -> u32 {
 
   guess = (distance *% factor) >> 16
   guess +% u32(distance -% guess *% step >= step)
+}
+
+// The claims above are written in terms of these definitions.
+
+// Whether there are at most 4,096 bins, counting the last.
+spec fn are_bins(max_range: Int, step: Int) -> Bool { step >= 1 and 1 <= max_range <= 4095 * step }
+
+// A range under the maximum is rounded down to a multiple of the step. Any other is the maximum.
+spec fn rounded(range: Int?, max_range: Int, step: Int) -> Int {
+  if range is some(it) and it < max_range and step > 0 { it - it % step } else { max_range }
+}
+
+spec fn Bins.range_of(self, bin: Int) -> Int {
+  if bin < @last { bin * @step } else { @max_range }
 }
 
 internal spec fn CostModel.cost_in_row(self, row: Int, distance: Int) -> Int {

@@ -47,6 +47,7 @@ pub type Reading {
 
 fn Reading.of(beam: Beam, rule: Rule) -> Reading {
   claim every distance: u32 { result.error(rule, distance) == beam.error(rule, distance) }
+  claim result.is_for(rule)
 
   match rule {
     :squared(sensor) => {
@@ -122,6 +123,7 @@ pub type Fan {
   }
   claim @remainder < @spacing and (@starts.size - 1) / 2 % @spacing == 0
   claim every line in @lines { max(line.ahead.high, line.behind.high) <= @longest_range }
+  claim every line in @lines { line.is_for(@rule) }
   // The lines at an offset have each beam that's there ahead, and each opposite one behind, once.
   claim has_beams(@lines, @starts, @scan, @rule)
   claim is_bound(@worst_score, @scan, @rule)
@@ -250,6 +252,13 @@ pub spec fn Reading.error(self, rule: Rule, distance: Int) -> Int {
     :modeled(model) => if @high == 0 { 0 } else { model.cost_in_row(@row, distance) }
   }
 }
+
+// A model's readings all reach as far as it does.
+spec fn Reading.is_for(self, rule: Rule) -> Bool {
+  if rule is :modeled(model) { @high == 0 or @high == model.reach() } else { true }
+}
+
+pub spec fn Line.is_for(self, rule: Rule) -> Bool { @ahead.is_for(rule) and @behind.is_for(rule) }
 
 pub spec fn Reading.exact_error(self, distance: Int) -> Int {
   claim result >= 0

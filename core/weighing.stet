@@ -9,6 +9,13 @@ BadSoftness is Shown {
 }
 
 pub fn weights(scores: [Int?], softness: Int) -> List<F64>? fails BadSoftness {
+  claim fails == (softness < 1)
+  claim if succeeds {
+    (result is none) == every score in scores { score is none }
+  }
+
+  claim if succeeds and result is some(found) { found.size == scores.size }
+
   if softness < 1 { fail BadSoftness { softness } }
 
   // Counting from the best score keeps the total at 1 or more, however large the scores are.

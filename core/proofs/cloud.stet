@@ -76,6 +76,17 @@ spec fn are_bands_of<B: Band>(bands: [B], fan: Fan) -> Bool {
   bands.size == fan.lines.size and every at, band in bands { band.is_for(fan.lines[at], fan.rule) }
 }
 
+// What has_added_errors comes to for a sensor.
+spec fn Row.has_added_squares(self, before: Row, line: Line, ahead: Words, behind: Words) -> Bool {
+  @offsets == before.offsets
+    and @along == before.along
+    and @across == before.across
+    and every k in 0..row_size {
+      errors = line.ahead.exact_error(ahead[k]) + line.behind.exact_error(behind[k])
+      @total(k) == (before.total(k) + errors).floor_mod(1 << 32)
+    }
+}
+
 spec fn Row.has_added_errors(
   self,
   before: Row,
@@ -149,7 +160,8 @@ proof fn row_sees_plainly<n>(
   behind: Words,
 ) {
   require covers(patch, frame, view, batch, fan),
-    max(line.ahead.high, line.behind.high) <= fan.longest_range
+    max(line.ahead.high, line.behind.high) <= fan.longest_range,
+    line.is_for(fan.rule)
   require before.has_points(batch, at), before.is_located(frame, lanes, positions)
   require patch.has_seen(lanes, positions, ahead, behind),
     row.has_added_errors(before, line, fan.rule, ahead, behind)
