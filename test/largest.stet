@@ -1,8 +1,9 @@
 // Builds a table for the largest square map, and checks millions of readings in a real build, where
 // the searches use the processor's vectors and cores.
 
+import math
 import random
-import walls { Beam, Grid, Options, Pose, Sensor, Table }
+import walls { Beam, CostModel, Grid, Options, Pose, Sensor, Shares, Table, weights }
 
 const side = 5789
 const cell_size = 8
@@ -38,7 +39,32 @@ fn check_scores(table: Table, poses: [Pose], scan: [Beam], sensor: Sensor) {
   }
 }
 
+fn check_costs(table: Table, poses: [Pose], scan: [Beam], model: CostModel) {
+  scores = table.score_with(poses, scan, model)
+  for at, pose in poses {
+    plain = scan.sum(beam => {
+      model.cost(beam.range, table.distance(Pose { ..pose, heading: pose.heading + beam.offset }))
+    })
+
+    if scores[at] != plain {
+      fail Mismatch { what: "cost", x: pose.x, y: pose.y, heading: pose.heading }
+    }
+  }
+}
+
+data BadTotal { total: F64 }
+
+// Each of the others is too small to change a running total that has the first, but together they
+// weigh over a billionth.
+fn check_many_weights() {
+  scores = List<Int?>.filled_by(12_000_000, at => if at == 0 { 0 } else { 3680 })
+  total = math.exact_sum(weights(scores, 100) else [])
+  if not ((total - 1.0).abs() <= 1e-9) { fail BadTotal { total } }
+}
+
 fn main() {
+  check_many_weights()
+
   var rng = random.new(1)
   grid = Grid.filled_by(side, side, (_, _) => rng.below(200) == 0)
   table = Table.new(grid, Options { cell_size, heading_count })
@@ -63,6 +89,14 @@ fn main() {
   readings = List.filled_by(40, i => Beam { offset: 2 * i - 39, range: u32(rng.below(3000)) })
   sensor = Sensor { max_range: 3000, max_error: 2000 }
   check_scores(table, poses[..20_000], readings, sensor)
+
+  // Both models have the most bins. One reaches past the map, and the other suits a cloud.
+  far_model = CostModel.beam(4095 * 17, 17, 40, Shares { hit: 6, short: 2, miss: 1, stray: 1 })
+  near_model = CostModel.new(4095, 1, (_, _) => u16(rng.below(65_536)))
+  check_costs(table, poses, readings, far_model)
+  check_costs(table, poses[..20_000], readings, near_model)
+  check_costs(table, poses[..200], List.filled_by(200_000, i => readings[i % 40]), near_model)
+
   for at, middle in poses[..60] {
     reach = [40, 150, 250][at % 3]
     (x, y) = (middle.x.clamp(reach, units - 1 - reach), middle.y.clamp(reach, units - 1 - reach))
@@ -75,5 +109,6 @@ fn main() {
     })
 
     check_scores(table, cloud, readings, sensor)
+    check_costs(table, cloud, readings, near_model)
   }
 }
