@@ -2,6 +2,7 @@
 // the searches use the processor's vectors and cores.
 
 import math
+import parallel
 import random
 import walls { Beam, CostModel, Grid, Options, Pose, Sensor, Shares, Table, weights }
 
@@ -52,6 +53,14 @@ fn check_costs(table: Table, poses: [Pose], scan: [Beam], model: CostModel) {
   }
 }
 
+data Interference {}
+
+// Several filters may share one table and one model.
+fn check_sharing(table: Table, poses: [Pose], scan: [Beam], model: CostModel) {
+  together = parallel.filled_by(poses.size, at => table.score_with(poses[at..=at], scan, model)[0])
+  if together != table.score_with(poses, scan, model) { fail Interference {} }
+}
+
 data BadTotal { total: F64 }
 
 // Each of the others is too small to change a running total that has the first, but together they
@@ -95,6 +104,7 @@ fn main() {
   near_model = CostModel.new(4095, 1, (_, _) => u16(rng.below(65_536)))
   check_costs(table, poses, readings, far_model)
   check_costs(table, poses[..20_000], readings, near_model)
+  check_sharing(table, poses[..20_000], readings, near_model)
   check_costs(table, poses[..200], List.filled_by(200_000, i => readings[i % 40]), near_model)
 
   for at, middle in poses[..60] {

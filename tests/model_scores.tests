@@ -1,6 +1,6 @@
 // Scores under a model, worked out by hand. scoring.tests compares them with single queries.
 
-import walls { Beam, CostModel, Grid, Options, Pose, Sensor, Table }
+import walls { Beam, CostModel, Grid, Options, Pose, Sensor, Shares, Table, weights }
 
 import ./samples { lopsided }
 
@@ -39,6 +39,13 @@ test "a model of capped, squared errors scores as a sensor does" {
   guesses = [facing_a_wall, Pose { ..facing_a_wall, x: 17 }]
   expect room().score_with(guesses, two_beams, model) == [0, 9]
   expect room().score(guesses, two_beams, Sensor { max_range: 100, max_error: 20 }) == [0, 9]
+}
+
+test "README.md's filter update gives the weights that it says" {
+  model = CostModel.beam(100, 1, 2, Shares { hit: 70, short: 20, miss: 5, stray: 5 })
+  guesses = [14, 17, 60].map(x => Pose { x, y: 23, heading: 0 })
+  found = weights(room().score_with(guesses, two_beams, model), 100) else []
+  expect found.map(weight => weight.to_fixed(2)) == ["0.75", "0.25", "0.00"]
 }
 
 test "a score may pass 32 bits, alone or in a batch" {
