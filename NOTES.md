@@ -14,7 +14,7 @@ None.
    queries, however large, and whatever else is in the batch.
 8. However large the scores, weights are finite, never negative, and add up to 1 within a billionth.
    A lower score never weighs less.
-9. Scoring with a model costs the other calls nothing: they keep their answers and their speed.
+9. Cost models and weights take nothing from the other calls, which keep their answers and their speed.
 
 ## Other rules
 - Walls that touch only at their corners still block a ray that passes between them.

@@ -45,8 +45,71 @@ run `tmp/demo`.
 | `Table.new(grid, options)` | Builds the table. It fails with a `BuildError` for a bad option or too large a map. |
 | `table.distance(pose)` | Returns the distance to the next wall, 0 from inside one, or none if there's none. It fails with `OffMap` outside the map. |
 | `table.score(poses, scan, sensor)` | Returns each pose's sum of squared errors, so lower is better. A pose outside the map gets none. |
+| `table.score_with(poses, scan, model)` | Does the same with the sum of a model's costs. |
+| `CostModel.new(max_range, step, cost_of)` | Makes a model from your own function. It fails with a `ModelError` that says which number is bad. |
+| `CostModel.beam(max_range, step, spread, shares)` | Makes the usual beam model, and fails in the same way. |
+| `model.cost(measured, expected)` | Returns what one beam costs. Either range may be none, for nothing. |
+| `weights(scores, softness)` | Returns weights that add up to 1, or none if no pose has a score. It fails with `BadSoftness` if the softness is under 1. |
 | `table.nearest_heading(radians)` | Rounds an angle to a heading. |
 | `table.is_on_map(pose)`, `heading_count()`, `size_in_bytes()` | Describe the table. |
+
+## A filter update
+`score` treats a reading that's cut short by a person like one that went through a wall. A cost model
+can tell them apart. This goes from a scan to weights, in the same room:
+
+```stet
+import robots/walls { Beam, CostModel, Grid, Options, Pose, Shares, Table, weights }
+
+fn main() {
+  // These two are built once.
+  table = Table.new(Grid.from_drawing(room), Options { cell_size: 10, heading_count: 360 })
+  model = CostModel.beam(100, 1, 2, Shares { hit: 70, short: 20, miss: 5, stray: 5 })
+
+  // The rest is done for each scan.
+  scan = [Beam { offset: 0, range: 16 }, Beam { offset: 90, range: 7 }]
+  guesses = [14, 17, 60].map(x => Pose { x, y: 23, heading: 0 })
+  scores = table.score_with(guesses, scan, model)
+  match weights(scores, 100) {
+    some(found) => for weight in found { Console.print(weight.to_fixed(2)) }
+    none => Console.print("every guess is off the map")
+  }
+}
+```
+
+That prints `0.75`, `0.25` and `0.00`, since the last guess is off the map. Your filter then draws its
+next guesses in proportion to the weights.
+
+**Choosing the softness.** Weights are in proportion to exp(-score / softness), so a pose that scores
+one softness more than another weighs 37% as much.
+- With the beam model, 100 makes a weight proportional to the chance of the whole scan, if the beams are
+  independent. With `score`, twice the square of the sensor's standard deviation does much the same.
+- Real beams aren't independent, since neighbors see the same person or the same flaw in the map. With
+  many beams, those values give nearly all the weight to one pose. So multiply by the number of beams
+  that tell you the same thing. If 181 beams are worth about 18, start with 1,000.
+- Then watch 1 / (the sum of the squared weights), which is about how many guesses survive. Raise the
+  softness if that falls to a handful, and lower it if the guesses never gather.
+
+**Bins.** A range under `max_range` is rounded down to a multiple of `step`. Any other, and nothing,
+goes in a last bin that stands for `max_range`. There may be 4,096 bins, counting the last. A model takes
+2 bytes for each pair of bins, so 34 MB at most, and the largest beam model takes 0.6 s to build.
+
+**Your own model** takes a function of a measured bin's range and an expected bin's, which returns a
+`u16`. It's called once for each pair, and only while the model is built:
+
+```stet
+model = CostModel.new(18, 5, (m, e) => u16(if m < e { e - m } else { 10 * (m - e) }))
+```
+
+**The beam model** divides each of four shares among the measured bins m, for each expected bin e. A
+bin's chance is what it received over the total given out, and its cost is -100 × ln(chance), rounded.
+`spread` and `stray` have to be at least 1, and no share can be negative.
+
+| Share | Stands for | Is divided |
+|-|-|-|
+| `hit` | The wall, with noise | In proportion to exp(-(m - e)² / (2 × spread²)) |
+| `short` | Something in the way | Among the bins below e, in proportion to e - m. It's left out when e is 0 |
+| `miss` | No echo | All to the last bin |
+| `stray` | Anything else | Evenly |
 
 ## Units and lanes
 - **Lengths** are whole units, and `cell_size` of them make a cell. With 5 cm cells, a `cell_size` of 5
@@ -60,7 +123,7 @@ run `tmp/demo`.
   the first blocked one. So a lane acts as a beam of that width: it doesn't slip through a thin wall,
   but it stops early at a wall that it grazes. Halve `lane_width` to halve that error, for twice the
   memory.
-- **A score** treats a range beyond `max_range`, or a beam that hits nothing, as `max_range`, on both
+- **`score`** treats a range beyond `max_range`, or a beam that hits nothing, as `max_range`, on both
   sides of the comparison. Each beam's error is capped at `max_error` before it's squared.
 
 ## Speed
@@ -76,21 +139,30 @@ and were about a third shorter when it was quiet.
 | A single query anywhere on the map, which mostly waits for memory | 85 ns | |
 | A single query in a sweep from one place | 24 ns | |
 
-With only AVX2, scoring takes up to twice as long. bench/main.stet times other sizes of batch.
+These are for a beam model with a maximum of 3,000 and a step of 5. A step of 1 adds about a tenth.
+
+| Work, on one core | `score_with` | Adding up single queries' costs | Gain |
+|-|-:|-:|-:|
+| 100,000 poses all over the map | 52 ms | 1,400 ms | 27 times |
+| 4,000 poses within half a meter and 10 degrees | 0.9 ms | 14 ms | 15 times |
+
+With only AVX2, `score` takes up to three times as long, and `score_with` a third longer. bench/main.stet
+times other sizes of batch.
 
 - **Use `score` for all but the smallest batches,** since it orders its work to suit the cache. For a
   few dozen poses or fewer that face different ways, single queries can be several times as quick.
 - **Poses that are close together are ten times as quick to score.** Such a cloud can be about 60 lanes
   across, and up to 1,024 cells. A few strays or other clouds in the batch are split off. This needs each
   beam's range plus `max_error`, or else `max_range`, to be under about 32,000 units, and no possible
-  score to pass 32 bits.
+  score to pass 32 bits. With a model they're about twice as quick, which needs its `max_range` to be
+  under that limit. With a maximum of 100,000, the cloud above takes 2 ms.
 - **Neighboring lanes are padded to one length,** so that a query waits for memory only once. That adds
   about an eighth to a building's table, and a third or more to a small map's. It costs the most, up to
   16 times for one heading, if a few lanes cross far more walls than those beside them. The
   directory that says where a search begins has at most about one entry for each gap between walls.
 
 ## What's proved
-These hold for every map, option, pose, scan and sensor. proved.stet states the main ones about the real
+These hold for every map, option, pose, scan, sensor and model. proved.stet states the main ones about the real
 calls, and the lemmas behind them are in core/proofs/ and core/model.stet.
 
 **A distance** (`Table.distance`)
@@ -110,6 +182,19 @@ calls, and the lemmas behind them are in core/proofs/ and core/model.stet.
   each beam counted once. A pose off the map gets none. The scores are in the order of the poses.
 - That covers scattered poses, clouds and mixtures, so both kinds of batch search equal the plain walk.
 
+**A score under a model** (`Table.score_with`)
+- Each pose on the map gets exactly the sum of `model.cost` for its single queries, however large that
+  is, and whatever else is in the batch. A pose off the map gets none, and the order is kept.
+
+**A model** (`CostModel.new` and `CostModel.beam`)
+- It's refused for a bad number or too many bins, and for nothing else.
+- `model.cost` gives what the function returned for the two ranges' bins. That's proved for a function
+  that looks its answers up in any table, which stands for any of yours that has no effects.
+
+**Weights** (`weights`)
+- They're refused just when the softness is under 1, and there are none just when no pose has a score.
+  Otherwise there are as many as there are scores. Their values are only tested.
+
 **A table** (`Table.new`)
 - It's refused for a bad option or too large a map, and for nothing else.
 - A position is blocked if any of its area is wall, and otherwise it's free.
@@ -122,12 +207,16 @@ All of the arithmetic that wraps, or divides by multiplying, is proved to give t
 
 ## Where the proofs stop
 **Only tested:**
-- **That building and scoring return.** Their proofs are about calls that do, so a slip could still
+- **That building, scoring and weighing return.** Their proofs are about calls that do, so a slip could still
   cause a panic. Tests run both on odd inputs, and on the largest map in a real build. Running out of
   memory stops the program, and isn't a `BuildError`.
 - **That the sort puts a lane's marks in order.** It's proved to keep every mark, and the checks below
   turn an order that would change an answer into a panic.
 - **Floats:** the rounded sine and cosine of a heading, and `nearest_heading`.
+- **The beam model's costs,** which are floats too, and are compared with a plain version.
+- **Which error** a model gets when it's refused.
+- **That weights** are in the right proportions, finite and never negative, add up to 1, and never favor
+  a higher score. Tests try the whole range of scores, and 12 million at once.
 - **Reading a drawing,** `size_in_bytes`, and the limits on a table's size.
 
 Tests also compare whole queries with a plain scan that looks only at the grid, on random maps, on every

@@ -1,7 +1,8 @@
 // Tells a robot how far the nearest wall is along any of a fixed set of headings.
 //
 // Describe the map as a Grid, build a Table from it once, and then ask the table for distances,
-// or have it score guessed poses against a scan.
+// or have it score guessed poses against a scan, with a Sensor or a CostModel. `weights` turns the
+// scores into a particle filter's weights.
 
 pub module
 
