@@ -3,7 +3,6 @@
 // A large table doesn't fit in the cache, but one view does. So the work goes view by view, and
 // handles every pair of a pose and a beam that looks along that view's axis.
 
-import hint
 import parallel
 import cpu/simd512
 
@@ -170,16 +169,18 @@ inline fn add_errors<T: Total>(
     }
   }
 
-  (ahead, behind) = (line.ahead, line.behind)
   edit totals =
     part.totals[Int(it.run.first_row) * row_size - part.first_slot..][..padded_size(it.run)]
   match rule {
-    :squared(_) => searches.add_sights(it.first, edit totals, (total, sight) => {
-      total.plus(
-        T.of_error(ahead.squared_error(sight.ahead))
-          .plus(T.of_error(behind.squared_error(sight.behind)))
-      )
-    })
+    :squared(_) => {
+      (ahead, behind) = (line.ahead, line.behind)
+      searches.add_sights(it.first, edit totals, (total, sight) => {
+        total.plus(
+          T.of_error(ahead.squared_error(sight.ahead))
+            .plus(T.of_error(behind.squared_error(sight.behind)))
+        )
+      })
+    }
     :modeled(model) => add_costs(edit totals, searches, it.first, line, model)
   }
 }
@@ -198,8 +199,6 @@ simd fn add_costs<T: Total>(
     )
   }
 
-  // Inlining this slows down the other rule's loop.
-  hint.no_inline()
   simd512.enable()
   for vector in 0..totals.size / vector_size {
     (ahead, behind) = searches.sights(first + vector * vector_size)
