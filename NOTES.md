@@ -1,7 +1,9 @@
 # Notes
 
 ## Open questions about the spec
-None.
+- With a mount, should a pose be ruled out if its center is inside a wall, or a wall lies between the
+  center and the laser? Ranges are measured from the laser, so for now rules 1 to 5 are about the laser's
+  place. Such a pose reads and scores whatever its laser sees, and the center only has to be on the map.
 
 ## Rules that must always hold
 1. Every distance is the one that I'd get by walking along the same lane, one unit at a time.
@@ -15,6 +17,9 @@ None.
 8. However large the scores, weights are finite, never negative, and add up to 1 within a billionth.
    A lower score never weighs less.
 9. Cost models and weights take nothing from the other calls, which keep their answers and their speed.
+10. With a mount, a pose's score is exactly what its single queries with that mount would give, whatever
+    else is in the batch.
+11. A mount of 0 gives the same answers as no mount, and calls without one keep their speed.
 
 ## Other rules
 - Walls that touch only at their corners still block a ray that passes between them.
@@ -29,5 +34,8 @@ None.
 - If a model has several faults, its error names the first of: the maximum, the step, the number of
   bins, the spread, and the hit, short, miss and stray shares.
 - A softness under 1 is refused even if no pose has a score. Negative scores are weighed like any other.
+- A heading in the second half of a turn has its opposite's rounded sine and cosine, negated. So turning
+  around puts the laser exactly where negating the mount would.
 - With 181 beams, scoring with a model is at least five times as fast on one core as adding up single
   queries' costs, both for 100,000 poses all over a large building and for a cloud of 4,000.
+  That holds with a mount too.
