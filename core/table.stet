@@ -1,6 +1,6 @@
 // The table of distances: lanes for each pair of opposite headings.
 
-part scoring, proofs/table
+part mounting, scoring, proofs/table
 
 import math { tau }
 import parallel

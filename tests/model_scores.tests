@@ -2,18 +2,7 @@
 
 import walls { Beam, CostModel, Grid, Options, Pose, Sensor, Shares, Table, weights }
 
-import ./samples { lopsided }
-
-const drawing = """
-  ######
-  #.....
-  #..#.#
-  ######
-  """
-
-fn room() -> Table {
-  Table.new(Grid.from_drawing(drawing), Options { cell_size: 10, heading_count: 360 })
-}
+import ./samples { lopsided, room }
 
 const facing_a_wall = Pose { x: 14, y: 23, heading: 0 }
 const facing_the_door = Pose { x: 14, y: 15, heading: 0 }

@@ -75,6 +75,21 @@ pub fn plain_distance(grid: Grid, options: Options, pose: Pose) -> Int? {
   none
 }
 
+// Where a laser is, whether or not that's on the map. The mount has to be small enough for a float.
+pub fn plain_laser(options: Options, pose: Pose, mount: Int) -> Pose {
+  angle = tau * F64(pose.heading.floor_mod(options.heading_count)) / F64(options.heading_count)
+  Pose {
+    ..pose,
+    x: pose.x + nearest_unit(mount * fixed(angle.cos())),
+    y: pose.y + nearest_unit(mount * fixed(angle.sin())),
+  }
+}
+
+// A float's halves are rounded away from zero.
+fn nearest_unit(length: Int) -> Int {
+  (F64(length) / F64(one)).round().to_int() else panic("it's finite")
+}
+
 fn fixed(ratio: F64) -> Int {
   (ratio * F64(one)).round().to_int() else panic("it's finite")
 }

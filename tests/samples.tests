@@ -1,6 +1,18 @@
-// Models that several files of tests use.
+// A map and a model that several files of tests use.
 
-import walls { CostModel }
+import walls { CostModel, Grid, Options, Table }
+
+const drawing = """
+  ######
+  #.....
+  #..#.#
+  ######
+  """
+
+// README.md's room.
+pub fn room() -> Table {
+  Table.new(Grid.from_drawing(drawing), Options { cell_size: 10, heading_count: 360 })
+}
 
 // Its bins are 0, 5, 10, 15 and 18. A long reading costs ten times what a short one does.
 pub fn lopsided() -> CostModel {

@@ -1,0 +1,29 @@
+// Finds a laser that's mounted ahead of a robot's center, or behind it.
+
+part of table
+
+// Returns what one beam would read, if the laser is `mount` units ahead of the robot's pose and
+// faces the same way. It fails with the robot's place if either of them is off the map.
+pub inline fn Table.beam_distance(self, pose: Pose, offset: Int, mount: Int) -> Int? fails OffMap {
+  laser = @laser_of(pose, mount) else fail OffMap { x: pose.x, y: pose.y }
+
+  // Both are wrapped first, since their plain sum could overflow.
+  heading = wrap(laser.heading, @heading_count()) + wrap(offset, @heading_count())
+  @distance(Pose { ..laser, heading })
+}
+
+// Returns none if the robot's center or its laser is off the map.
+inline fn Table.laser_of(self, pose: Pose, mount: Int) -> Pose? {
+  if not @is_on_map(pose) { return none }
+
+  heading = wrap(pose.heading, @heading_count())
+  is_reversed = heading >= @views.size
+  axis = @views[if is_reversed { heading - @views.size } else { heading }].axis
+  (cos, sin) = if is_reversed { (-axis.cos, -axis.sin) } else { (axis.cos, axis.sin) }
+
+  // A coordinate that's too large for an Int is off the map.
+  x = try pose.x.checked_add(try mount.mul_div(cos, one, :half_up))
+  y = try pose.y.checked_add(try mount.mul_div(sin, one, :half_up))
+  laser = Pose { ..pose, x, y }
+  if @is_on_map(laser) { laser } else { none }
+}

@@ -1,0 +1,83 @@
+// A laser that's ahead of the robot's center, or behind it.
+
+import random
+import walls { Grid, OffMap, Options, Pose, Table }
+
+import ./plain { any_world, plain_distance, plain_laser }
+import ./samples { room }
+
+fn readings(x: Int, y: Int, heading: Int, mount: Int, offsets: [Int]) -> List<Int?> {
+  table = room()
+  offsets.map(offset => table.beam_distance(Pose { x, y, heading }, offset, mount))
+}
+
+test "ranges are measured from the laser" {
+  expect readings(14, 23, 0, 5, [0, 90, 180, -90]) == [11, 7, 10, 14]
+  expect readings(14, 23, 0, -3, [0, 90, 180, -90]) == [19, 7, 2, 14]
+}
+
+test "the laser turns with the robot" {
+  expect readings(24, 23, each(270, -90), 8, [0, 90, 180, 270]) == [6, none, 15, 15]
+}
+
+test "halves are rounded away from zero" {
+  expect readings(20, 18, 60, 5, [-60, 30]) == [7, 8]
+  expect readings(20, 18, 120, 5, [-120, 60]) == [13, 8]
+  expect readings(20, 18, 60, -5, [120, 210]) == [8, 5]
+  expect readings(20, 18, 240, 5, [-60, 30]) == [8, 5]
+}
+
+test "a query is refused with the robot's place if the center or the laser is off the map" {
+  expect readings(54, 15, 0, 5, [180]) == [50]
+  expect readings(55, 15, 0, 5, [180]) fails OffMap { x: 55, y: 15 }
+  expect readings(60, 15, 180, 5, [180]) fails OffMap { x: 60, y: 15 }
+}
+
+test "the longest mounts are off the map on every heading" {
+  table = room()
+  mount = each(Int.max_value(), Int.min_value(), 1 << 48, -(1 << 48), 1 << 32, 1 << 16)
+  for heading in 0..360 {
+    expect table.beam_distance(Pose { x: 14, y: 15, heading }, 180, mount) fails OffMap {
+      x: 14,
+      y: 15,
+    }
+  }
+}
+
+test "a mount may reach across the longest map" {
+  grid = Grid.filled_by(65_499, 1, (column, _) => column == 0)
+  table = Table.new(grid, Options { cell_size: 1, heading_count: 2 })
+  expect table.beam_distance(Pose { x: 0, y: 0, heading: 0 }, 1, 65_498) == 65_498
+  expect table.beam_distance(Pose { x: 0, y: 0, heading: 1 }, 0, -65_498) == 65_498
+  expect table.beam_distance(Pose { x: 0, y: 0, heading: 0 }, 1, 65_499) fails OffMap { .. }
+}
+
+test "a heading and an offset wrap around, even if their sum is too large for an Int" {
+  // These are both whole turns.
+  turns = each(Int.max_value() - 7, Int.min_value() + 8)
+  expect readings(14, 23, turns, 5, [turns]) == [11]
+}
+
+test "a laser in a wall reads zero, and one outside sees past the wall that the center is in" {
+  expect readings(24, 23, 0, 8, [0, 90, 180, 270]) == [0, 0, 0, 0]
+  expect readings(35, 23, 0, 8, [0, 180]) == [7, 4]
+}
+
+test "every reading equals a plain scan from the laser" (seed: u32) {
+  var rng = random.new(seed)
+  world = any_world(edit rng)
+  table = Table.new(world.grid, world.options)
+  for _ in 0..150 {
+    (center, offset, mount) =
+      (world.any_pose(edit rng), rng.between(-800, 800), rng.between(-15, 15))
+    pose = Pose { ..center, x: center.x + rng.between(-2, 2) }
+    laser = plain_laser(world.options, pose, mount)
+    if table.is_on_map(pose) and table.is_on_map(laser) {
+      beam = Pose { ..laser, heading: laser.heading + offset }
+      expect table.beam_distance(pose, offset, mount)
+        == plain_distance(world.grid, world.options, beam)
+    } else {
+      expect table.beam_distance(pose, offset, mount) fails OffMap { .. }
+    }
+  }
+}
