@@ -8,34 +8,61 @@ const batch_size = 1 << 17
 // How many poses are looked at to find a cloud among others.
 const sample_size = 32
 
-// Returns a score for each pose, or none for one that's outside the map. A score is the sum of the
-// beams' squared errors, so 0 is a perfect match and lower is better. It runs on several cores.
-pub fn Table.score(self, poses: [Pose], scan: [Beam], sensor: Sensor) -> List<Int?> {
-  claim @are_scores(result, poses, scan, sensor)
+// This is outside every map, so it gets no score.
+const nowhere = Pose { x: -1, y: -1, heading: 0 }
 
-  @score_by(poses, scan, :squared(sensor))
+// Returns a score for each pose, or none if it or its laser is outside the map. The laser is
+// `mount` units ahead. A score is the sum of the beams' squared errors, so 0 is a perfect match and
+// lower is better. It runs on several cores.
+pub fn Table.score(
+  self,
+  poses: [Pose],
+  scan: [Beam],
+  sensor: Sensor,
+  mount: Int = 0,
+) -> List<Int?> {
+  claim if mount == 0 { @are_scores(result, poses, scan, sensor) }
+
+  @score_by(poses, scan, :squared(sensor), mount)
 }
 
 // Does the same with a model. A score is the sum of the beams' costs, where a beam's range is
 // what's measured and the table's distance is what's expected.
-pub fn Table.score_with(self, poses: [Pose], scan: [Beam], model: CostModel) -> List<Int?> {
+pub fn Table.score_with(
+  self,
+  poses: [Pose],
+  scan: [Beam],
+  model: CostModel,
+  mount: Int = 0,
+) -> List<Int?> {
   claim result.size == poses.size
-  claim every at, pose in poses { @is_score_with(result[at], pose, scan, model) }
+  claim if mount == 0 {
+    every at, pose in poses { @is_score_with(result[at], pose, scan, model) }
+  }
 
-  @score_by(poses, scan, :modeled(model))
+  @score_by(poses, scan, :modeled(model), mount)
 }
 
-fn Table.score_by(self, poses: [Pose], scan: [Beam], rule: Rule) -> List<Int?> {
+fn Table.score_by(self, poses: [Pose], scan: [Beam], rule: Rule, mount: Int) -> List<Int?> {
   // Each pose gets its own score, whatever else is in the batch.
-  claim @are_scores_by(result, poses, scan, rule)
+  claim result.size == poses.size
+  claim if mount == 0 { @are_scores_by(result, poses, scan, rule) }
 
   fan = Fan.of(scan, rule, @heading_count())
-  var scores = @score_batch(poses.first_items(batch_size), fan)
+  var scores = @score_mounted(poses.first_items(batch_size), fan, mount)
   for start in batch_size..poses.size by batch_size {
-    scores.append(@score_batch(poses[start..].first_items(batch_size), fan))
+    scores.append(@score_mounted(poses[start..].first_items(batch_size), fan, mount))
   }
 
   scores
+}
+
+// A robot scores what its laser's own pose does, so a cloud is judged by where the lasers are.
+fn Table.score_mounted(self, poses: [Pose], fan: Fan, mount: Int) -> List<Int?> {
+  proved require fan.heading_count() == @heading_count()
+
+  if mount == 0 { return @score_batch(poses, fan) }
+  @score_batch(poses.map(pose => @laser_of(pose, mount) else nowhere), fan)
 }
 
 fn Table.score_batch(self, poses: [Pose], fan: Fan) -> List<Int?> {

@@ -1,10 +1,11 @@
-// A laser that's ahead of the robot's center, or behind it.
+// A laser that's ahead of the robot's center, or behind it. scoring.tests compares its scores with
+// single queries.
 
 import random
-import walls { Grid, OffMap, Options, Pose, Table }
+import walls { Beam, Grid, OffMap, Options, Pose, Sensor, Table }
 
 import ./plain { any_world, plain_distance, plain_laser }
-import ./samples { room }
+import ./samples { lopsided, room }
 
 fn readings(x: Int, y: Int, heading: Int, mount: Int, offsets: [Int]) -> List<Int?> {
   table = room()
@@ -80,4 +81,32 @@ test "every reading equals a plain scan from the laser" (seed: u32) {
       expect table.beam_distance(pose, offset, mount) fails OffMap { .. }
     }
   }
+}
+
+const guesses = [
+  Pose { x: 14, y: 23, heading: 0 },
+  Pose { x: 17, y: 23, heading: 0 },
+  Pose { x: 14, y: 15, heading: 0 },
+  Pose { x: 55, y: 15, heading: 0 },
+  Pose { x: 60, y: 15, heading: 180 },
+]
+
+const two_beams = [Beam { offset: 0, range: 11 }, Beam { offset: 90, range: 7 }]
+const sensor = Sensor { max_range: 100, max_error: 20 }
+
+test "a score is from the laser, and there's none if it or the center is off the map" {
+  expect room().score(guesses, two_beams, sensor, mount: 5) == [0, 9, 464, none, none]
+  expect room().score(guesses, two_beams, sensor, mount: 0) == [25, 4, 464, 404, none]
+  expect room().score(guesses, two_beams, sensor) == [25, 4, 464, 404, none]
+}
+
+test "so is a score under a model, even with an empty scan" {
+  expect room().score_with(guesses, two_beams, lopsided(), mount: 5) == [0, 50, 18, none, none]
+  expect room().score_with(guesses, [], lopsided(), mount: 5) == [0, 0, 0, none, none]
+}
+
+test "with the longest mounts, no pose has a score" {
+  mount = each(Int.max_value(), Int.min_value())
+  expect room().score(guesses, two_beams, sensor, mount).all(score => score is none)
+  expect room().score_with(guesses, two_beams, lopsided(), mount).all(score => score is none)
 }

@@ -30,6 +30,24 @@ fn plain_cost(table: Table, pose: Pose, scan: [Beam], model: CostModel) -> Int? 
   })
 }
 
+// The same two with a mount.
+fn mounted_score(table: Table, pose: Pose, scan: [Beam], sensor: Sensor, mount: Int) -> Int? {
+  _ = table.beam_distance(pose, 0, mount) catch _ { return none }
+
+  scan.sum(beam => {
+    answer = table.beam_distance(pose, beam.offset, mount)
+    expected = min(answer else sensor.max_range, sensor.max_range)
+    measured = min(beam.range else sensor.max_range, sensor.max_range)
+    min((expected - measured).abs(), sensor.max_error).pow(2)
+  })
+}
+
+fn mounted_cost(table: Table, pose: Pose, scan: [Beam], model: CostModel, mount: Int) -> Int? {
+  _ = table.beam_distance(pose, 0, mount) catch _ { return none }
+
+  scan.sum(beam => model.cost(beam.range, table.beam_distance(pose, beam.offset, mount)))
+}
+
 // Returns a model of up to 41 bins with the sensor's reach. Its costs are random, so that a wrong
 // bin shows.
 fn model_like(sensor: Sensor) -> CostModel {
@@ -44,6 +62,15 @@ fn expect_plain_scores(table: Table, poses: [Pose], scan: [Beam], sensor: Sensor
 
   model = model_like(sensor)
   expect table.score_with(poses, scan, model) == poses.map(it => plain_cost(table, it, scan, model))
+}
+
+fn expect_mounted_scores(table: Table, poses: [Pose], scan: [Beam], sensor: Sensor, mount: Int) {
+  expect table.score(poses, scan, sensor, mount)
+    == poses.map(it => mounted_score(table, it, scan, sensor, mount))
+
+  model = model_like(sensor)
+  expect table.score_with(poses, scan, model, mount)
+    == poses.map(it => mounted_cost(table, it, scan, model, mount))
 }
 
 // From the middle, the walls are 16 units to the east and 15 to the west, and there are no others.
@@ -229,4 +256,35 @@ test "so are several clouds, mixed up with strays and with poses that are off th
     max_range: 90,
     max_error: 60,
   })
+}
+
+test "with any mount, any numbers are scored as its single queries would" (
+  poses: [Pose],
+  scan: [Beam],
+  sensor: Sensor,
+  mount: Int,
+) {
+  expect_mounted_scores(corridor(), poses + [middle], scan, sensor, mount)
+}
+
+test "so are mounted clouds and strays, whose centers and lasers may be off the map" (seed: u32) {
+  var rng = random.new(seed)
+  grid = Grid.filled_by(60, 50, (_, _) => rng.chance(0.02))
+  heading_count = rng.choice([2, 12, 26, 72]) else 2
+  world = World { grid, options: Options { cell_size: 3, heading_count, lane_width: 1 } }
+  var poses = List.filled_by(rng.below(100), _ => world.any_pose(edit rng))
+  for _ in 0..rng.below(3) {
+    poses.append(cloud_around(world.any_pose(edit rng), rng.below(30), 3, rng.below(300), edit rng))
+  }
+
+  longest = rng.choice([0, 3, 30, 200]) else 0
+  (scan, mount) = (any_scan(rng.below(12), 100, edit rng), rng.between(-longest, longest))
+  sensor = Sensor { max_range: 90, max_error: 60 }
+  expect_mounted_scores(Table.new(grid, world.options), poses, scan, sensor, mount)
+}
+
+test "so are more mounted poses than are handled at one time" {
+  poses = List.filled_by(140_000, i => Pose { x: i % 53, y: i % 7, heading: i % 5 })
+  scan = [Beam { offset: 0, range: 16 }, Beam { offset: 3, range: 2 }]
+  expect_mounted_scores(corridor(), poses, scan, Sensor { max_range: 40, max_error: 30 }, 4)
 }
