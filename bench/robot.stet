@@ -1,7 +1,7 @@
 // Times a robot's run through a building: it builds a table, is lost for a while, tracks itself as
 // it drives, and asks for single distances. Each part prints the time that it spent in the package,
 // and a checksum of the answers, which no tuning may change. To run only some parts, name them:
-// lost, tracking, queries, sweeps or models.
+// lost, tracking, queries, sweeps, models or mounts.
 
 import math { tau }
 import random
@@ -12,6 +12,7 @@ import ./building { floor_plan, route }
 const cell_size = 5
 const heading_count = 720
 const sensor = Sensor { max_range: 3000, max_error: 50 }
+const shares = Shares { hit: 6, short: 2, miss: 1, stray: 1 }
 
 type Meter { spent: Duration = 0s, checksum: u64 = 0 }
 
@@ -20,9 +21,16 @@ fn Meter.score(edit self, table: Table, poses: [Pose], scan: [Beam]) {
   @add(start, table.score(poses, scan, sensor))
 }
 
-fn Meter.score_with(edit self, table: Table, poses: [Pose], scan: [Beam], model: CostModel) {
+fn Meter.score_with(
+  edit self,
+  table: Table,
+  poses: [Pose],
+  scan: [Beam],
+  model: CostModel,
+  mount: Int,
+) {
   start = Clock.monotonic()
-  @add(start, table.score_with(poses, scan, model))
+  @add(start, table.score_with(poses, scan, model, mount))
 }
 
 // What score_with replaces.
@@ -31,6 +39,27 @@ fn Meter.add_up_costs(edit self, table: Table, poses: [Pose], scan: [Beam], mode
   scores: List<Int?> = poses.map(pose => some(scan.sum(beam => {
     model.cost(beam.range, table.distance(Pose { ..pose, heading: pose.heading + beam.offset }))
   })))
+
+  @add(start, scores)
+}
+
+// The same with a mount, which can put a laser off the map.
+fn Meter.add_up_mounted_costs(
+  edit self,
+  table: Table,
+  poses: [Pose],
+  scan: [Beam],
+  model: CostModel,
+  mount: Int,
+) {
+  start = Clock.monotonic()
+  scores: List<Int?> = poses.map(pose => {
+    some(
+      scan.sum(beam => model.cost(beam.range, table.beam_distance(pose, beam.offset, mount)))
+    ) catch _ {
+      none
+    }
+  })
 
   @add(start, scores)
 }
@@ -152,6 +181,7 @@ fn compare(
   name: Str,
   table: Table,
   model: CostModel,
+  mount: Int,
   scan_count: Size,
   poses_for: fn(Pose, edit random.Rng) -> List<Pose>,
 ) {
@@ -161,9 +191,11 @@ fn compare(
     for robot in drive(scan_count) {
       (poses, scan) = (poses_for(robot, edit rng), take_scan(table, robot, edit rng))
       if is_batch {
-        batches.score_with(table, poses, scan, model)
-      } else {
+        batches.score_with(table, poses, scan, model, mount)
+      } else if mount == 0 {
         singles.add_up_costs(table, poses, scan, model)
+      } else {
+        singles.add_up_mounted_costs(table, poses, scan, model, mount)
       }
     }
   }
@@ -172,13 +204,33 @@ fn compare(
   singles.report("{name}, {scan_count} scans by single queries:")
 }
 
+fn compare_loads(grid: Grid, table: Table, model: CostModel, mount: Int) {
+  compare("  lost", table, model, mount, 5, (_, edit rng) => poses_all_over(grid, edit rng))
+  compare(
+    "  tracking",
+    table,
+    model,
+    mount,
+    500,
+    (robot, edit rng) => cloud_around(robot, edit rng),
+  )
+}
+
 // The finest model is too large for the cache, and the last reaches much further than the map.
 fn compare_models(grid: Grid, table: Table) {
   for (max_range, step) in [(3000, 5), (3000, 1), (100_000, 50)] {
-    model = CostModel.beam(max_range, step, 10, Shares { hit: 6, short: 2, miss: 1, stray: 1 })
+    model = CostModel.beam(max_range, step, 10, shares)
     Console.print("a beam model with a maximum of {max_range} and a step of {step}")
-    compare("  lost", table, model, 5, (_, edit rng) => poses_all_over(grid, edit rng))
-    compare("  tracking", table, model, 500, (robot, edit rng) => cloud_around(robot, edit rng))
+    compare_loads(grid, table, model, 0)
+  }
+}
+
+// The longer mount swings a cloud's lasers too far apart to be one cloud.
+fn compare_mounts(grid: Grid, table: Table) {
+  model = CostModel.beam(3000, 5, 10, shares)
+  for mount in [25, 1000] {
+    Console.print("a mount of {mount}")
+    compare_loads(grid, table, model, mount)
   }
 }
 
@@ -197,5 +249,6 @@ fn main() {
   if is_wanted("queries") { query_all_over(grid, table).report("all over") }
   if is_wanted("sweeps") { sweep(table).report("sweeps") }
   if is_wanted("models") { compare_models(grid, table) }
+  if is_wanted("mounts") { compare_mounts(grid, table) }
   Console.print("whole run  {(Clock.monotonic() - start).ms()} ms")
 }
