@@ -2,6 +2,9 @@
 
 part of table
 
+// The sine or the cosine is over a half, so a longer mount puts the laser off any map.
+const longest_mount = 2 * max_diagonal
+
 // Returns what one beam would read, if the laser is `mount` units ahead of the robot's pose and
 // faces the same way. It fails with the robot's place if either of them is off the map.
 pub inline fn Table.beam_distance(self, pose: Pose, offset: Int, mount: Int) -> Int? fails OffMap {
@@ -14,16 +17,20 @@ pub inline fn Table.beam_distance(self, pose: Pose, offset: Int, mount: Int) -> 
 
 // Returns none if the robot's center or its laser is off the map.
 inline fn Table.laser_of(self, pose: Pose, mount: Int) -> Pose? {
-  if not @is_on_map(pose) { return none }
+  if not @is_on_map(pose) or mount < -longest_mount or mount > longest_mount { return none }
 
   heading = wrap(pose.heading, @heading_count())
   is_reversed = heading >= @views.size
   axis = @views[if is_reversed { heading - @views.size } else { heading }].axis
   (cos, sin) = if is_reversed { (-axis.cos, -axis.sin) } else { (axis.cos, axis.sin) }
+  laser = Pose {
+    ..pose,
+    x: pose.x + nearest_unit(mount * cos),
+    y: pose.y + nearest_unit(mount * sin),
+  }
 
-  // A coordinate that's too large for an Int is off the map.
-  x = try pose.x.checked_add(try mount.mul_div(cos, one, :half_up))
-  y = try pose.y.checked_add(try mount.mul_div(sin, one, :half_up))
-  laser = Pose { ..pose, x, y }
   if @is_on_map(laser) { laser } else { none }
 }
+
+// Rounds a fixed-point length, with halves going away from zero. Int.mul_div is much slower.
+inline fn nearest_unit(length: Int) -> Int { (length + one / 2 - Int(length < 0)).floor_div(one) }
