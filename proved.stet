@@ -88,6 +88,28 @@ pub fn build_and_look(grid: Grid, options: Options, pose: Pose) -> (Table, Int?)
   (table, answer)
 }
 
+// A mount of 0 reads what a query without one does, and is refused just when that is.
+pub fn ask_with_no_mount(table: Table, pose: Pose, offset: Int) -> (Int?, Int?) fails OffMap {
+  claim succeeds == table.is_on_map(pose)
+  claim if succeeds { result.0 == result.1 }
+
+  (
+    table.beam_distance(pose, offset, 0),
+    table.distance(Pose { ..pose, heading: pose.heading + offset }),
+  )
+}
+
+// A laser is never on the wrong side of the robot, or out to one side. Its unit square touches the
+// spot that's `mount` units along the robot's own ray.
+pub proof fn laser_is_on_the_ray(table: Table, pose: Pose, mount: Int) {
+  spec spot = spot_along(table, pose, mount, 1)
+  claim if table.plain_laser(pose, mount) is some(laser) {
+    laser.heading == pose.heading
+      and laser.x * spot.scale <= spot.x <= (laser.x + 1) * spot.scale
+      and laser.y * spot.scale <= spot.y <= (laser.y + 1) * spot.scale
+  }
+}
+
 // A pose's score in a batch is what single queries would give it, whatever else is in the batch.
 pub fn score_and_ask(
   table: Table,

@@ -94,6 +94,17 @@ pub proof fn headings_wrap(views: [View], pose: Pose, scan: [Beam], rule: Rule) 
   }
 }
 
+pub proof fn turns_add(views: [View], x: Int, y: Int, heading: Int, offset: Int) {
+  require views.size > 0
+
+  spec count = 2 * views.size
+  claim plain_distance(views, x, y, heading.floor_mod(count) + offset.floor_mod(count))
+    == plain_distance(views, x, y, heading + offset)
+
+  sum_wraps(heading, offset, count)
+  sum_wraps(heading.floor_mod(count), offset.floor_mod(count), count)
+}
+
 spec fn error_of(views: [View], fan: Fan, pose: Pose, beam: Beam) -> Int {
   beam.error(fan.rule, plain_distance(views, pose.x, pose.y, pose.heading + beam.offset))
 }

@@ -8,15 +8,27 @@ const longest_mount = 2 * max_diagonal
 // Returns what one beam would read, if the laser is `mount` units ahead of the robot's pose and
 // faces the same way. It fails with the robot's place if either of them is off the map.
 pub inline fn Table.beam_distance(self, pose: Pose, offset: Int, mount: Int) -> Int? fails OffMap {
+  claim never panics
+  claim terminates
+  claim if @plain_laser(pose, mount) is some(it) {
+    succeeds and result == @plain_distance(it.x, it.y, pose.heading + offset)
+  } else {
+    fails OffMap(place) and place.x == pose.x and place.y == pose.y
+  }
+
   laser = @laser_of(pose, mount) else fail OffMap { x: pose.x, y: pose.y }
 
   // Both are wrapped first, since their plain sum could overflow.
   heading = wrap(laser.heading, @heading_count()) + wrap(offset, @heading_count())
+  proof turns_add(@views, laser.x, laser.y, laser.heading, offset)
   @distance(Pose { ..laser, heading })
 }
 
 // Returns none if the robot's center or its laser is off the map.
 inline fn Table.laser_of(self, pose: Pose, mount: Int) -> Pose? {
+  claim result == @plain_laser(pose, mount)
+
+  proof long_mounts_leave_the_map(self, pose, mount)
   if not @is_on_map(pose) or mount < -longest_mount or mount > longest_mount { return none }
 
   heading = wrap(pose.heading, @heading_count())
@@ -33,4 +45,29 @@ inline fn Table.laser_of(self, pose: Pose, mount: Int) -> Pose? {
 }
 
 // Rounds a fixed-point length, with halves going away from zero. Int.mul_div is much slower.
-inline fn nearest_unit(length: Int) -> Int { (length + one / 2 - Int(length < 0)).floor_div(one) }
+inline fn nearest_unit(length: Int) -> Int {
+  claim result == rounded(length)
+
+  (length + one / 2 - Int(length < 0)).floor_div(one)
+}
+
+// Where the laser has to be, for a mount of any length. It's none if either place is off the map.
+pub spec fn Table.plain_laser(self, pose: Pose, mount: Int) -> Pose? {
+  claim if mount == 0 {
+    result == if @extent.has(pose.x, pose.y) { pose } else { none }
+  }
+
+  (half, turned) = (@views.size, pose.heading.floor_mod(2 * @views.size))
+  axis = @views[if turned < half { turned } else { turned - half }].axis
+  ahead = if turned < half { mount } else { -mount }
+  (x, y) = (pose.x + rounded(ahead * axis.cos), pose.y + rounded(ahead * axis.sin))
+  if @extent.has(pose.x, pose.y) and @extent.has(x, y) { Pose { ..pose, x, y } } else { none }
+}
+
+spec fn rounded(length: Int) -> Int {
+  claim (result * one - length).abs() <= one / 2
+  claim if (result * one - length).abs() == one / 2 { result.abs() * one > length.abs() }
+
+  units = (2 * length.abs() + one) / (2 * one)
+  if length < 0 { -units } else { units }
+}

@@ -16,7 +16,7 @@ import ./costs { CostModel }
 import ./fan { Beam, Fan, Rule, Sensor }
 import ./grid { Grid, Outline, Spot, outline_of }
 import ./lanes { Lanes, cover_has_depth, depth_covers, scan_ends_at_a_wall, scan_stops_at_walls }
-import ./model { headings_wrap, plain_distance, plain_score }
+import ./model { headings_wrap, plain_distance, plain_score, turns_add }
 import ./scattered { score_scattered }
 
 // Every length is a whole number of units, and cell_size says how large a unit is. If a cell is

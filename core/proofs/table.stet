@@ -1,5 +1,5 @@
 // What a table that has just a grid's walls says from inside one, and on the way to one. Then come
-// two facts about splitting a batch.
+// why a mount can be too long for any map, and two facts about splitting a batch.
 
 part of table
 
@@ -96,6 +96,25 @@ pub proof fn no_wall_is_made_up(table: Table, grid: Grid, cell_size: Int, pose: 
       }
     }
   }
+}
+
+proof fn long_mounts_leave_the_map(table: Table, pose: Pose, mount: Int) {
+  claim if mount.abs() > longest_mount { table.plain_laser(pose, mount) is none }
+
+  (half, turned) = (table.views.size, pose.heading.floor_mod(2 * table.views.size))
+  axis = table.views[if turned < half { turned } else { turned - half }].axis
+  ahead = if turned < half { mount } else { -mount }
+  if mount.abs() > longest_mount { one_side_is_long(ahead, axis.cos, axis.sin) }
+}
+
+proof fn one_side_is_long(mount: Int, cos: Int, sin: Int) {
+  require mount.abs() > longest_mount, cos * cos + sin * sin >= (one - 1) * (one - 1)
+  claim rounded(mount * cos).abs() >= max_diagonal or rounded(mount * sin).abs() >= max_diagonal
+
+  prove cos.abs() >= one / 2 or sin.abs() >= one / 2
+
+  product_grows(longest_mount, one / 2, mount.abs(), cos.abs())
+  product_grows(longest_mount, one / 2, mount.abs(), sin.abs())
 }
 
 proof fn filter_keeps_order(poses: [Pose], at: Int, is_kept: fn(Pose) -> Bool) {
