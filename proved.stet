@@ -186,6 +186,76 @@ fn cost_by_queries(table: Table, pose: Pose, scan: [Beam], model: CostModel) -> 
   total
 }
 
+// With a mount, both kinds of score are what its single queries would give, whatever else is in the
+// batch.
+pub fn score_and_ask_mounted(
+  table: Table,
+  poses: [Pose],
+  at: Size,
+  scan: [Beam],
+  sensor: Sensor,
+  mount: Int,
+) -> (List<Int?>, Int?) {
+  require at < poses.size
+  claim result.0.size == poses.size and result.0[at] == result.1
+
+  (table.score(poses, scan, sensor, mount), score_by_beams(table, poses[at], scan, sensor, mount))
+}
+
+fn score_by_beams(table: Table, pose: Pose, scan: [Beam], sensor: Sensor, mount: Int) -> Int? {
+  claim table.is_mounted_score(result, pose, scan, sensor, mount)
+
+  _ = table.beam_distance(pose, 0, mount) catch _ { return none }
+
+  var total = 0
+  for at, beam in scan {
+    invariant table.is_mounted_score(total, pose, scan[..at], sensor, mount)
+
+    answer = table.beam_distance(pose, beam.offset, mount) catch _ { return none }
+
+    var expected = Int(sensor.max_range), measured = Int(sensor.max_range)
+    if answer is some(distance) and distance < expected { expected = distance }
+    if beam.range is some(range) and range < measured { measured = range }
+    error = min((expected - measured).abs(), sensor.max_error)
+    total += error * error
+  }
+
+  total
+}
+
+pub fn score_with_and_ask_mounted(
+  table: Table,
+  poses: [Pose],
+  at: Size,
+  scan: [Beam],
+  model: CostModel,
+  mount: Int,
+) -> (List<Int?>, Int?) {
+  require at < poses.size
+  claim result.0.size == poses.size and result.0[at] == result.1
+
+  (table.score_with(poses, scan, model, mount), cost_by_beams(table, poses[at], scan, model, mount))
+}
+
+fn cost_by_beams(table: Table, pose: Pose, scan: [Beam], model: CostModel, mount: Int) -> Int? {
+  claim table.is_mounted_score_with(result, pose, scan, model, mount)
+
+  // A robot that's on the map with its laser is never ruled out, and no other has a score.
+  claim (result is none) == (table.plain_laser(pose, mount) is none)
+
+  _ = table.beam_distance(pose, 0, mount) catch _ { return none }
+
+  var total = 0
+  for at, beam in scan {
+    invariant table.is_mounted_score_with(total, pose, scan[..at], model, mount)
+
+    expected = table.beam_distance(pose, beam.offset, mount) catch _ { return none }
+    total += model.cost(beam.range, expected)
+  }
+
+  total
+}
+
 // A model gives back what its function said about the two ranges' bins. CostModel.new is only
 // proved for the functions that it's passed, so this passes one that can give any answers at all.
 pub fn build_and_cost(

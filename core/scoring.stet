@@ -21,6 +21,8 @@ pub fn Table.score(
   sensor: Sensor,
   mount: Int = 0,
 ) -> List<Int?> {
+  claim result.size == poses.size
+  claim every at, pose in poses { @is_mounted_score(result[at], pose, scan, sensor, mount) }
   claim if mount == 0 { @are_scores(result, poses, scan, sensor) }
 
   @score_by(poses, scan, :squared(sensor), mount)
@@ -36,6 +38,7 @@ pub fn Table.score_with(
   mount: Int = 0,
 ) -> List<Int?> {
   claim result.size == poses.size
+  claim every at, pose in poses { @is_mounted_score_with(result[at], pose, scan, model, mount) }
   claim if mount == 0 {
     every at, pose in poses { @is_score_with(result[at], pose, scan, model) }
   }
@@ -45,8 +48,7 @@ pub fn Table.score_with(
 
 fn Table.score_by(self, poses: [Pose], scan: [Beam], rule: Rule, mount: Int) -> List<Int?> {
   // Each pose gets its own score, whatever else is in the batch.
-  claim result.size == poses.size
-  claim if mount == 0 { @are_scores_by(result, poses, scan, rule) }
+  claim @are_mounted_scores_by(result, poses, scan, rule, mount)
 
   fan = Fan.of(scan, rule, @heading_count())
   var scores = @score_mounted(poses.first_items(batch_size), fan, mount)
@@ -60,6 +62,7 @@ fn Table.score_by(self, poses: [Pose], scan: [Beam], rule: Rule, mount: Int) -> 
 // A robot scores what its laser's own pose does, so a cloud is judged by where the lasers are.
 fn Table.score_mounted(self, poses: [Pose], fan: Fan, mount: Int) -> List<Int?> {
   proved require fan.heading_count() == @heading_count()
+  claim @are_mounted_scores_by(result, poses, fan.scan, fan.rule, mount)
 
   if mount == 0 { return @score_batch(poses, fan) }
   @score_batch(poses.map(pose => @laser_of(pose, mount) else nowhere), fan)
@@ -199,4 +202,50 @@ spec fn Table.are_scores_by(self, scores: [Int?], poses: [Pose], scan: [Beam], r
 // A pose on the map scores the sum of its beams' errors against plain scans. No other has a score.
 spec fn Table.is_score_by(self, score: Int?, pose: Pose, scan: [Beam], rule: Rule) -> Bool {
   score == if @extent.has(pose.x, pose.y) { plain_score(@views, pose, scan, rule) } else { none }
+}
+
+pub spec fn Table.is_mounted_score(
+  self,
+  score: Int?,
+  pose: Pose,
+  scan: [Beam],
+  sensor: Sensor,
+  mount: Int,
+) -> Bool {
+  @is_mounted_score_by(score, pose, scan, :squared(sensor), mount)
+}
+
+pub spec fn Table.is_mounted_score_with(
+  self,
+  score: Int?,
+  pose: Pose,
+  scan: [Beam],
+  model: CostModel,
+  mount: Int,
+) -> Bool {
+  @is_mounted_score_by(score, pose, scan, :modeled(model), mount)
+}
+
+spec fn Table.are_mounted_scores_by(
+  self,
+  scores: [Int?],
+  poses: [Pose],
+  scan: [Beam],
+  rule: Rule,
+  mount: Int,
+) -> Bool {
+  scores.size == poses.size
+    and every at, pose in poses { @is_mounted_score_by(scores[at], pose, scan, rule, mount) }
+}
+
+spec fn Table.is_mounted_score_by(
+  self,
+  score: Int?,
+  pose: Pose,
+  scan: [Beam],
+  rule: Rule,
+  mount: Int,
+) -> Bool {
+  laser = @plain_laser(pose, mount) else return score is none
+  @is_score_by(score, laser, scan, rule)
 }
