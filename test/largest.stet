@@ -53,6 +53,43 @@ fn check_costs(table: Table, poses: [Pose], scan: [Beam], model: CostModel) {
   }
 }
 
+// Returns both kinds of score, from single queries with a mount.
+fn ask_mounted(
+  table: Table,
+  pose: Pose,
+  scan: [Beam],
+  sensor: Sensor,
+  model: CostModel,
+  mount: Int,
+) -> (Int?, Int?) {
+  var score = 0, cost = 0
+  for beam in scan {
+    distance = table.beam_distance(pose, beam.offset, mount) catch _ { return (none, none) }
+    expected = min(distance else sensor.max_range, sensor.max_range)
+    score += min((expected - (beam.range else sensor.max_range)).abs(), sensor.max_error).pow(2)
+    cost += model.cost(beam.range, distance)
+  }
+
+  (score, cost)
+}
+
+fn check_mounted(
+  table: Table,
+  poses: [Pose],
+  scan: [Beam],
+  sensor: Sensor,
+  model: CostModel,
+  mount: Int,
+) {
+  scores = table.score(poses, scan, sensor, mount)
+  costs = table.score_with(poses, scan, model, mount)
+  for at, pose in poses {
+    if (scores[at], costs[at]) != ask_mounted(table, pose, scan, sensor, model, mount) {
+      fail Mismatch { what: "mount", x: pose.x, y: pose.y, heading: pose.heading }
+    }
+  }
+}
+
 data Interference {}
 
 // Several filters may share one table and one model.
@@ -107,6 +144,17 @@ fn main() {
   check_sharing(table, poses[..20_000], readings, near_model)
   check_costs(table, poses[..200], List.filled_by(200_000, i => readings[i % 40]), near_model)
 
+  // The longest mount that fits reaches from one corner to the opposite one.
+  corner = Pose { x: 0, y: 0, heading: heading_count / 8 }
+  if table.score([corner], [], sensor, 65_494) != [0]
+      or table.score([corner], [], sensor, 65_495) != [none] {
+    fail Mismatch { what: "corner", x: corner.x, y: corner.y, heading: corner.heading }
+  }
+
+  for mount in [25, -30_000, 60_000, Int.min_value()] {
+    check_mounted(table, poses, readings, sensor, far_model, mount)
+  }
+
   for at, middle in poses[..60] {
     reach = [40, 150, 250][at % 3]
     (x, y) = (middle.x.clamp(reach, units - 1 - reach), middle.y.clamp(reach, units - 1 - reach))
@@ -120,5 +168,6 @@ fn main() {
 
     check_scores(table, cloud, readings, sensor)
     check_costs(table, cloud, readings, near_model)
+    check_mounted(table, cloud, readings, sensor, near_model, 25)
   }
 }
