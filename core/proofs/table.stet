@@ -112,9 +112,6 @@ proof fn one_side_is_long(mount: Int, cos: Int, sin: Int) {
   claim rounded(mount * cos).abs() >= max_diagonal or rounded(mount * sin).abs() >= max_diagonal
 
   prove cos.abs() >= one / 2 or sin.abs() >= one / 2
-
-  product_grows(longest_mount, one / 2, mount.abs(), cos.abs())
-  product_grows(longest_mount, one / 2, mount.abs(), sin.abs())
 }
 
 proof fn filter_keeps_order(poses: [Pose], at: Int, is_kept: fn(Pose) -> Bool) {
