@@ -44,14 +44,41 @@ run `tmp/demo`.
 | `Grid.from_drawing(text)` | Makes a map in which `#` is a wall. |
 | `Table.new(grid, options)` | Builds the table. It fails with a `BuildError` for a bad option or too large a map. |
 | `table.distance(pose)` | Returns the distance to the next wall, 0 from inside one, or none if there's none. It fails with `OffMap` outside the map. |
-| `table.score(poses, scan, sensor)` | Returns each pose's sum of squared errors, so lower is better. A pose outside the map gets none. |
-| `table.score_with(poses, scan, model)` | Does the same with the sum of a model's costs. |
+| `table.beam_distance(pose, offset, mount)` | Does the same for one beam of a laser that's `mount` units ahead of the pose. |
+| `table.score(poses, scan, sensor, mount = 0)` | Returns each pose's sum of squared errors, so lower is better. A pose gets none if it or its laser is outside the map. |
+| `table.score_with(poses, scan, model, mount = 0)` | Does the same with the sum of a model's costs. |
 | `CostModel.new(max_range, step, cost_of)` | Makes a model from your own function. It fails with a `ModelError` that says which number is bad. |
 | `CostModel.beam(max_range, step, spread, shares)` | Makes the usual beam model, and fails in the same way. |
 | `model.cost(measured, expected)` | Returns what one beam costs. Either range may be none, for nothing. |
 | `weights(scores, softness)` | Returns weights that add up to 1, or none if no pose has a score. It fails with `BadSoftness` if the softness is under 1. |
 | `table.nearest_heading(radians)` | Rounds an angle to a heading. |
 | `table.is_on_map(pose)`, `heading_count()`, `size_in_bytes()` | Describe the table. |
+
+## A laser that isn't at the center
+If your poses are of the robot's center, give each call a *mount*: how many units the laser is ahead of
+the center, along the robot's heading. A negative one is behind. With the table above:
+
+```stet
+// The laser is 5 units ahead, at (19, 23).
+robot = Pose { x: 14, y: 23, heading: 0 }
+if table.beam_distance(robot, offset: 0, mount: 5) is some(distance) {
+  Console.print("a wall at {distance}")
+}
+
+scan = [Beam { offset: 0, range: 11 }, Beam { offset: 90, range: 7 }]
+guesses = [robot, Pose { ..robot, x: 17 }]
+for score in table.score(guesses, scan, Sensor { max_range: 100, max_error: 20 }, mount: 5) {
+  if score is some(error) { Console.print("score {error}") }
+}
+```
+
+That prints `a wall at 11`, `score 0` and `score 9`. `score_with` takes a mount in the same way.
+- The laser is at x + mount × cosine, y + mount × sine, with the lanes' rounded sine and cosine. Each
+  product is rounded to the nearest unit, and halves go away from zero.
+- It faces the way that the robot does, and ranges are measured from it. So a beam reads 0 if the laser
+  is in a wall, and it makes no difference whether the center is.
+- If the center or the laser is off the map, `beam_distance` fails with an `OffMap` that names the pose
+  you gave, and the pose gets no score. Any whole number is accepted as a mount.
 
 ## A filter update
 `score` treats a reading that's cut short by a person like one that went through a wall. A cost model
@@ -146,6 +173,10 @@ These are for a beam model with a maximum of 3,000 and a step of 5. A step of 1 
 | 100,000 poses all over the map | 52 ms | 1,400 ms | 27 times |
 | 4,000 poses within half a meter and 10 degrees | 0.9 ms | 14 ms | 15 times |
 
+On an Intel Xeon with a mount of 25, the gains over adding up `beam_distance`'s costs were 34 and 23 times.
+That mount adds about a tenth to a cloud's time. It's the lasers that have to be close together to make a
+cloud, so a mount of 1,000 makes this one take about half as long again.
+
 With only AVX2, `score` takes up to three times as long, and `score_with` a third longer. bench/main.stet
 times other sizes of batch.
 
@@ -162,8 +193,8 @@ times other sizes of batch.
   directory that says where a search begins has at most about one entry for each gap between walls.
 
 ## What's proved
-These hold for every map, option, pose, scan, sensor and model. proved.stet states the main ones about the real
-calls, and the lemmas behind them are in core/proofs/ and core/model.stet.
+These hold for every map, option, pose, scan, sensor, model and mount. proved.stet states the main ones
+about the real calls, and the lemmas behind them are in core/proofs/ and core/model.stet.
 
 **A distance** (`Table.distance`)
 - It never panics, and it always ends. It's refused if the pose is off the map, and only then.
@@ -177,14 +208,24 @@ calls, and the lemmas behind them are in core/proofs/ and core/model.stet.
 - A ray never passes through a wall. If any point of the ray is inside one, there's an answer, and it's
   less than a unit beyond that point, plus 2 parts in 65,536. That ray has the rounded sine and cosine.
 
-**A score** (`Table.score`)
+**A score** (`Table.score`, with no mount)
 - Each pose on the map gets the sum of its beams' capped, squared errors against single queries, with
   each beam counted once. A pose off the map gets none. The scores are in the order of the poses.
 - That covers scattered poses, clouds and mixtures, so both kinds of batch search equal the plain walk.
 
-**A score under a model** (`Table.score_with`)
+**A score under a model** (`Table.score_with`, with no mount)
 - Each pose on the map gets exactly the sum of `model.cost` for its single queries, however large that
   is, and whatever else is in the batch. A pose off the map gets none, and the order is kept.
+
+**A mount** (`Table.beam_distance`, and both kinds of score)
+- `beam_distance` never panics, and it always ends. It's refused if the center or the laser is off the
+  map, and only then, and the refusal names the pose that was given.
+- Otherwise it's the distance from the laser's place, along the pose's heading plus the offset, however
+  large those are. That place is rounded as described above, and is within half a unit, in both x and y,
+  of the point that's `mount` units along the robot's own ray.
+- Each pose's score is exactly what its `beam_distance` queries give, whatever else is in the batch, and
+  there's none just when they're refused. The order is kept.
+- A mount of 0 gives the same distances and scores as no mount.
 
 **A model** (`CostModel.new` and `CostModel.beam`)
 - It's refused for a bad number or too many bins, and for nothing else.
