@@ -193,81 +193,74 @@ times other sizes of batch.
   directory that says where a search begins has at most about one entry for each gap between walls.
 
 ## What's proved
-These hold for every map, option, pose, scan, sensor, model and mount. proved.stet states the main ones
-about the real calls, and the lemmas behind them are in core/proofs/ and core/model.stet.
+These hold for every map, option, pose, scan, sensor, model and mount, within the limits that the next
+section gives. proved.stet states the main ones about the real calls, and the lemmas behind them are in
+core/proofs/ and core/model.stet.
 
 **A distance** (`Table.distance`)
 - It never panics, and it always ends. It's refused if the pose is off the map, and only then.
-- It's what a walk along the pose's lane finds, one position at a time: zero at a blocked position, the
-  distance to the nearest one otherwise, and "nothing" only when there's none.
-- The lane and position are exactly those that hold the middle of the pose's unit square, and they're
-  always in the table. The walk goes along the heading's own axis, or backward along its opposite's.
-- No wall is made up, and none is missed. The map has some wall in the pose's lane exactly that many
-  positions ahead, and none nearer. The answer is "nothing" only if the lane has no wall ahead.
+- It's what a walk along the pose's lane finds, starting from the middle of the pose's unit square.
+- The lane has a wall exactly that many positions ahead, and none nearer. The answer is "nothing" only if
+  the lane has no wall ahead.
 - From inside a wall, it's zero on every heading.
-- A ray never passes through a wall. If any point of the ray is inside one, there's an answer, and it's
-  less than a unit beyond that point, plus 2 parts in 65,536. That ray has the rounded sine and cosine.
+- A ray never passes through a wall. If it enters one, there's an answer, which is at most about a unit
+  too long (under one unit, plus 2 parts in 65,536).
 
-**A score** (`Table.score`, with no mount)
-- Each pose on the map gets the sum of its beams' capped, squared errors against single queries, with
-  each beam counted once. A pose off the map gets none. The scores are in the order of the poses.
-- That covers scattered poses, clouds and mixtures, so both kinds of batch search equal the plain walk.
+Nothing limits how much *shorter* than the true ray an answer can be, since a wall anywhere across the
+lane's width counts. Within a lane's width of a wall, a free pose can read zero even when it faces away.
 
-**A score under a model** (`Table.score_with`, with no mount)
-- Each pose on the map gets exactly the sum of `model.cost` for its single queries, however large that
-  is, and whatever else is in the batch. A pose off the map gets none, and the order is kept.
+**A score** (`Table.score` and `Table.score_with`)
+- Each pose gets exactly what its single queries add up to, however large that is, and whatever else is in
+  the batch. `score` adds each beam's capped, squared error, and `score_with` adds its `model.cost`.
+- A pose gets no score if it or its laser is off the map, and only then.
+- The scores are in the order of the poses.
 
 **A mount** (`Table.beam_distance`, and both kinds of score)
 - `beam_distance` never panics, and it always ends. It's refused if the center or the laser is off the
-  map, and only then, and the refusal names the pose that was given.
-- Otherwise it's the distance from the laser's place, along the pose's heading plus the offset, however
-  large those are. That place is rounded as described above, and is within half a unit, in both x and y,
-  of the point that's `mount` units along the robot's own ray.
-- Each pose's score is exactly what its `beam_distance` queries give, whatever else is in the batch, and
-  there's none just when they're refused. The order is kept.
+  map, and only then, and the refusal has the x and y that you gave.
+- Otherwise it's the distance from the laser, along the pose's heading plus the offset.
+- The laser is `mount` units along the robot's heading, with x and y rounded as described above.
+- With a mount, the single queries that a score adds up are `beam_distance`'s.
 - A mount of 0 gives the same distances and scores as no mount.
 
 **A model** (`CostModel.new` and `CostModel.beam`)
 - It's refused for a bad number or too many bins, and for nothing else.
-- `model.cost` gives what the function returned for the two ranges' bins. That's proved for a function
-  that looks its answers up in any table, which stands for any of yours that has no effects.
+- For a model from `CostModel.new`, `model.cost` gives what your function returned for the two ranges'
+  bins, as long as your function's answer depends only on its arguments.
 
 **Weights** (`weights`)
-- They're refused just when the softness is under 1, and there are none just when no pose has a score.
-  Otherwise there are as many as there are scores. Their values are only tested.
+- They're refused if the softness is under 1, and only then. If no pose has a score there are none,
+  and otherwise there's one for each pose. Their values are only tested.
 
 **A table** (`Table.new`)
 - It's refused for a bad option or too large a map, and for nothing else.
 - A position is blocked if any of its area is wall, and otherwise it's free.
-- Pruning and packing a lane's spans leaves exactly the same positions blocked, so it never changes an
-  answer.
-- `Grid.filled_by` keeps the cells that it's given. That's proved for the functions without effects
-  that this package passes it, and not for yours.
-
-All of the arithmetic that wraps, or divides by multiplying, is proved to give the exact result.
+- Pruning redundant crossings never changes an answer.
 
 ## Where the proofs stop
 **Only tested:**
-- **That building, scoring and weighing return.** Their proofs are about calls that do, so a slip could still
-  cause a panic. Tests run both on odd inputs, and on the largest map in a real build. Running out of
-  memory stops the program, and isn't a `BuildError`.
-- **That the sort puts a lane's marks in order.** It's proved to keep every mark, and the checks below
-  turn an order that would change an answer into a panic.
-- **Floats:** the rounded sine and cosine of a heading, and `nearest_heading`.
-- **The beam model's costs,** which are floats too, and are compared with a plain version.
-- **Which error** a model gets when it's refused.
-- **That weights** are in the right proportions, finite and never negative, add up to 1, and never favor
-  a higher score. Tests try the whole range of scores, and 12 million at once.
-- **Reading a drawing,** `size_in_bytes`, and the limits on a table's size.
+- **That building a map, a table or a model, scoring and weighing finish without a panic.** Their proofs say
+  what's true when they return. Tests run them on odd inputs, and on the largest map in a real build.
+  Running out of memory stops the program, and isn't a `BuildError`.
+- **That a heading points the right way.** The proofs take each heading's rounded sine and cosine as
+  given, for lanes, rays and mounts alike. Working those out is only tested, and so is `nearest_heading`.
+- **That the grid is the map that you gave.** The proofs start from the `Grid`. `Grid.filled_by` is proved to
+  keep its cells when `from_drawing` calls it, but not with your own function. Reading a drawing is only tested.
+- **The beam model's costs,** which are compared with a plain version.
+- **The values of weights:** that they're in the right proportions, are finite and never negative, add up
+  to 1, never favor a higher score, and are 0 for a pose with no score. Tests try the whole range of
+  scores, and 12 million at once.
+- **Which error** a table or a model gets when it's refused.
+- **How much memory a table takes,** and `size_in_bytes`.
 
 Tests also compare whole queries with a plain scan that looks only at the grid, on random maps, on every
 map of 3 by 3 cells and at the longest diagonal. Others follow true rays, and look for a wall at the end
 of each.
 
-**Checked at run time,** with a panic if it's false:
-- A rounded sine and cosine make a unit vector, and the sine isn't negative.
-- Each lane gets as many starts and ends as were counted for it. Its starts arrive sorted, and no span
-  ends before it starts.
-- A view's indexes fit in 32 bits, a cloud's lanes fit its patch, and a job has the rows that it needs.
+**Checked on every call,** so that a slip would be a panic and not a wrong answer:
+- When a table is built: that each sine and cosine make a direction of length 1, that every wall in a lane has
+  a start and an end, that those were sorted, and that the table's indexes fit in 32 bits.
+- When poses are scored: that each one lies in the part of the table that's searched for it, and has a
+  place for its total.
 
-Which method scores a batch only affects its speed, which bench/ measures.
+Speed isn't proved, and bench/ measures it. Which method scores a batch never changes a score.
