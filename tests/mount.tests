@@ -5,12 +5,7 @@ import random
 import walls { Beam, Grid, OffMap, Options, Pose, Sensor, Table }
 
 import ./plain { any_world, plain_distance, plain_laser }
-import ./samples { lopsided, room }
-
-fn readings(x: Int, y: Int, heading: Int, mount: Int, offsets: [Int]) -> List<Int?> {
-  table = room()
-  offsets.map(offset => table.beam_distance(Pose { x, y, heading }, offset, mount))
-}
+import ./samples { lopsided, readings, room }
 
 test "ranges are measured from the laser" {
   expect readings(14, 23, 0, 5, [0, 90, 180, -90]) == [11, 7, 10, 14]
