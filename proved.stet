@@ -88,6 +88,39 @@ pub fn build_and_look(grid: Grid, options: Options, pose: Pose) -> (Table, Int?)
   (table, answer)
 }
 
+// The rules about walls are about the robot, wherever its laser is.
+pub fn build_and_look_mounted(
+  grid: Grid,
+  options: Options,
+  pose: Pose,
+  offset: Int,
+  mount: Int,
+) -> (Table, Int?) fails BuildError | OffMap {
+  spec cell_size = options.cell_size
+
+  // A robot whose center is in a wall reads zero on every beam.
+  claim if succeeds and grid.is_wall(pose.x / cell_size, pose.y / cell_size) { result.1 == 0 }
+
+  // So does one with a wall on the way to its laser, at the spot that's steps / parts units along
+  // its ray. That leaves out the last 2 parts in 65,536 of the mount, for rounding.
+  claim if succeeds {
+    every steps: Size {
+      every parts: Size {
+        if parts > 0
+            and steps * 65_537 * 65_537 <= mount.abs() * parts * 65_536 * 65_536
+            and spot_along(result.0, pose, if mount < 0 { -steps } else { steps }, parts)
+              .is_in_wall(grid, cell_size) {
+          result.1 == 0
+        }
+      }
+    }
+  }
+
+  table = Table.new(grid, options)
+  answer = table.beam_distance(pose, offset, mount)
+  (table, answer)
+}
+
 // A mount of 0 reads what a query without one does, and is refused just when that is.
 pub fn ask_with_no_mount(table: Table, pose: Pose, offset: Int) -> (Int?, Int?) fails OffMap {
   claim succeeds == table.is_on_map(pose)

@@ -2,7 +2,7 @@ import math { tau }
 import random
 import walls { Grid, Options, Pose, Table }
 
-import ./plain { World, any_world, plain_distance }
+import ./plain { World, any_world, plain_distance, plain_laser }
 
 fn expect_plain_answers(world: World, count: Size, edit rng: random.Rng) {
   table = Table.new(world.grid, world.options)
@@ -108,6 +108,37 @@ test "no ray escapes from a room whose walls only meet at their corners" {
     for x in 0..44 {
       if (x / 4 - 5).abs() + (y / 4 - 5).abs() >= 5 { continue }
       for heading in 0..72 { expect table.distance(Pose { x, y, heading }) is not none }
+    }
+  }
+}
+
+// Whether a robot could drive between two places, going from each free cell to one beside it.
+fn is_reachable(world: World, from: Pose, to: Pose) -> Bool {
+  (grid, size) = (world.grid, world.options.cell_size)
+  var waiting: List<(Int, Int)> = [(from.x / size, from.y / size)], reached = Set<(Int, Int)>()
+  while waiting.pop() is some((x, y)) {
+    is_free = 0 <= x < grid.width and 0 <= y < grid.height and not grid.is_wall(x, y)
+    if not is_free or reached.has((x, y)) { continue }
+    reached.add((x, y))
+    waiting.extend([(x - 1, y), (x + 1, y), (x, y - 1), (x, y + 1)])
+  }
+
+  reached.has((to.x / size, to.y / size))
+}
+
+test "a laser sees nothing unless the way to it from the center is clear" (seed: u32) {
+  var rng = random.new(seed)
+  world = any_world(edit rng)
+  table = Table.new(world.grid, world.options)
+  for _ in 0..60 {
+    (pose, mount) = (world.any_pose(edit rng), rng.between(-20, 20))
+    answer = table.beam_distance(pose, rng.below(360), mount) catch _ { continue }
+    if answer == 0 { continue }
+
+    expect is_reachable(world, pose, plain_laser(world.options, pose, mount))
+    for quarters in min(4 * mount, 0)..=max(4 * mount, 0) {
+      (_, free) = cells_near(world, point_along(world, pose, F64(quarters) / 4.0), 0.01)
+      expect free > 0
     }
   }
 }
