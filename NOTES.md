@@ -1,9 +1,12 @@
 # Notes
 
 ## Open questions about the spec
-- With a mount, should a pose be ruled out if its center is inside a wall, or a wall lies between the
-  center and the laser? Ranges are measured from the laser, so for now rules 1 to 5 are about the laser's
-  place. Such a pose reads and scores whatever its laser sees, and the center only has to be on the map.
+- Should the test for being walled in allow for rounding? It compares the center's query with the mount's
+  length, as asked. But a rounded direction can be 2 parts in 65,536 too long, so a wall in that last part
+  of the mount can read one more than the mount, which breaks rule 12. Take 10,300 by 1,300 cells of 1 unit,
+  with a wall wherever x + y is 11,511, and 360 headings. The query from (52, 15, 7) reads 10,270, and a
+  mount of 10,269 puts the laser just across the wall, where some beams see. No shorter mount was found to
+  cross a wall. Allowing for it would also wall in a few robots that are clear, so for now it isn't done.
 
 ## Rules that must always hold
 1. Every distance is the one that I'd get by walking along the same lane, one unit at a time.
@@ -20,6 +23,8 @@
 10. With a mount, a pose's score is exactly what its single queries with that mount would give, whatever
     else is in the batch.
 11. A mount of 0 gives the same answers as no mount, and calls without one keep their speed.
+12. With any mount, a robot whose center is in a wall, or whose laser is beyond one, reads zero on every
+    beam, unless it's refused as off the map.
 
 ## Other rules
 - Walls that touch only at their corners still block a ray that passes between them.

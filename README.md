@@ -76,9 +76,15 @@ That prints `a wall at 11`, `score 0` and `score 9`. `score_with` takes a mount 
 - The laser is at x + mount × cosine, y + mount × sine, with the lanes' rounded sine and cosine. Each
   product is rounded to the nearest unit, and halves go away from zero.
 - It faces the way that the robot does, and ranges are measured from it. So a beam reads 0 if the laser
-  is in a wall, and it makes no difference whether the center is.
+  is in a wall.
+- A robot is *walled in* if its mount isn't 0, and the query from its center reads no more than the mount's
+  length. That query looks along its heading, or the opposite way for a negative mount, and "nothing"
+  doesn't count. Every beam then reads 0, and both kinds of score count each beam as expecting 0. So a
+  robot can't see out of a wall, or through one.
+- A wall that only grazes the center's lane counts too. (14, 15, 45) is free, but its query reads 0, so
+  any mount but 0 walls it in.
 - If the center or the laser is off the map, `beam_distance` fails with an `OffMap` that names the pose
-  you gave, and the pose gets no score. Any whole number is accepted as a mount.
+  you gave, and the pose gets no score, even if it's walled in. Any whole number is accepted as a mount.
 
 ## A filter update
 `score` treats a reading that's cut short by a person like one that went through a wall. A cost model
@@ -218,7 +224,10 @@ lane's width counts. Within a lane's width of a wall, a free pose can read zero 
 **A mount** (`Table.beam_distance`, and both kinds of score)
 - `beam_distance` never panics, and it always ends. It's refused if the center or the laser is off the
   map, and only then, and the refusal has the x and y that you gave.
-- Otherwise it's the distance from the laser, along the pose's heading plus the offset.
+- Otherwise it's 0 if the robot is walled in, and if not, it's the distance from the laser, along the
+  pose's heading plus the offset.
+- Every beam reads 0 if the center is in a wall, or if the robot's own ray enters one on the way to the
+  laser. That leaves out the last 2 parts in 65,536 of the mount's length, as NOTES.md explains.
 - The laser is `mount` units along the robot's heading, with x and y rounded as described above.
 - With a mount, the single queries that a score adds up are `beam_distance`'s.
 - A mount of 0 gives the same distances and scores as no mount.

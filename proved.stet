@@ -8,8 +8,9 @@ import ./core/grid { Grid, Spot }
 import ./core/lanes { Lanes, Place, is_covered }
 import ./core/spans { Spans }
 import ./core/table {
-  BuildError, OffMap, Options, Table, inside_a_wall_is_zero, no_wall_is_made_up, no_wall_is_missed,
-  ray_stops_at_walls, spot_along, steps_to,
+  BuildError, OffMap, Options, Table, inside_a_wall_is_zero, inside_a_wall_reads_zero,
+  no_wall_is_made_up, no_wall_is_missed, ray_stops_at_walls, spot_along, steps_to,
+  wall_on_the_way_reads_zero,
 }
 
 pub fn pack_and_look(unpruned: Spans, place: Place, is_reversed: Bool) -> Int? {
@@ -114,10 +115,16 @@ pub fn build_and_look_mounted(
         }
       }
     }
+  } by {
+    wall_on_the_way_reads_zero(result.0, grid, cell_size, pose, offset, mount, steps, parts)
   }
 
   table = Table.new(grid, options)
   answer = table.beam_distance(pose, offset, mount)
+  proof if grid.has_wall(pose.x / cell_size, pose.y / cell_size) {
+    inside_a_wall_reads_zero(table, grid, cell_size, pose, offset, mount)
+  }
+
   (table, answer)
 }
 

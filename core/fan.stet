@@ -19,6 +19,17 @@ pub data Sensor {
 // How a beam's error is worked out. Under a model, its error is its cost.
 pub type Rule = squared(Sensor) | modeled(CostModel)
 
+// Works out one beam's error, from the answer to a single query.
+internal inline fn Rule.error_of(self, beam: Beam, distance: Int?) -> Int {
+  proved require 0 <= (distance else 0) < 0xffff
+  claim result == beam.error(self, distance)
+
+  match self {
+    :squared(_) => Reading.of(beam, self).squared_error(u32(distance else nothing))
+    :modeled(model) => model.cost(beam.range, distance)
+  }
+}
+
 // What a beam adds to a score, if the map has a wall at this distance along it.
 internal spec fn Beam.error(self, rule: Rule, distance: Int?) -> Int {
   match rule {
@@ -115,7 +126,7 @@ pub type Fan {
   // No pose can score more.
   pub readonly worst_score: i128,
   pub readonly rule: Rule,
-  pub readonly scan: ProofOnly<List<Beam>>,
+  pub readonly scan: List<Beam>,
 }
   claim are_starts(@starts, @lines.size) and @offsets.size == @lines.size
   claim every offset in 0..@starts.size - 1 {
@@ -184,17 +195,7 @@ pub fn Fan.of(scan: [Beam], rule: Rule, heading_count: Size) -> Fan {
 
   proof all_are_placed(lines, offsets, starts, counts, scan, rule)
   remainder = (beam_offsets.first() else 0) % spacing
-  Fan {
-    lines,
-    offsets,
-    starts,
-    spacing,
-    remainder,
-    longest_range,
-    worst_score,
-    rule,
-    scan: proof_only(scan),
-  }
+  Fan { lines, offsets, starts, spacing, remainder, longest_range, worst_score, rule, scan }
 }
 
 // An offset needs as many lines as it has beams, or as its opposite has.

@@ -6,17 +6,19 @@ part of table
 const longest_mount = 2 * max_diagonal
 
 // Returns what one beam would read, if the laser is `mount` units ahead of the robot's pose and
-// faces the same way. It fails with the robot's place if either of them is off the map.
+// faces the same way. It fails with the robot's place if either of them is off the map. Every beam
+// reads 0 if the query from the center toward the laser finds a wall within the mount's length.
 pub inline fn Table.beam_distance(self, pose: Pose, offset: Int, mount: Int) -> Int? fails OffMap {
   claim never panics
   claim terminates
-  claim if @plain_laser(pose, mount) is some(it) {
-    succeeds and result == @plain_distance(it.x, it.y, pose.heading + offset)
+  claim if @plain_laser(pose, mount) is not none {
+    succeeds and result == @plain_beam(pose, offset, mount)
   } else {
     fails OffMap(place) and place.x == pose.x and place.y == pose.y
   }
 
   laser = @laser_of(pose, mount) else fail OffMap { x: pose.x, y: pose.y }
+  if @is_walled_in(pose, mount) { return 0 }
 
   // Both are wrapped first, since their plain sum could overflow.
   heading = wrap(laser.heading, @heading_count()) + wrap(offset, @heading_count())
@@ -44,6 +46,21 @@ inline fn Table.laser_of(self, pose: Pose, mount: Int) -> Pose? {
   if @is_on_map(laser) { laser } else { none }
 }
 
+inline fn Table.is_walled_in(self, pose: Pose, mount: Int) -> Bool {
+  proved require @extent.has(pose.x, pose.y), -longest_mount <= mount <= longest_mount
+  claim result == @is_plainly_walled_in(pose, mount)
+
+  if mount == 0 { return false }
+
+  heading = wrap(pose.heading, @heading_count())
+  is_reversed = heading >= @views.size
+  view = @views[if is_reversed { heading - @views.size } else { heading }]
+  proof turns_add(@views, pose.x, pose.y, pose.heading, @views.size)
+  center = view.axis.locate(u64.wrap(pose.x), u64.wrap(pose.y))
+  view.lanes.distance(center, is_reversed != (mount < 0)) is some(distance)
+    and distance <= mount.abs()
+}
+
 // Rounds a fixed-point length, with halves going away from zero. Int.mul_div is much slower.
 inline fn nearest_unit(length: Int) -> Int {
   claim result == rounded(length)
@@ -62,6 +79,21 @@ pub spec fn Table.plain_laser(self, pose: Pose, mount: Int) -> Pose? {
   ahead = if turned < half { mount } else { -mount }
   (x, y) = (pose.x + rounded(ahead * axis.cos), pose.y + rounded(ahead * axis.sin))
   if @extent.has(pose.x, pose.y) and @extent.has(x, y) { Pose { ..pose, x, y } } else { none }
+}
+
+// What a beam has to read, if the robot's center and its laser are on the map.
+pub spec fn Table.plain_beam(self, pose: Pose, offset: Int, mount: Int) -> Int? {
+  laser = try @plain_laser(pose, mount)
+  if @is_plainly_walled_in(pose, mount) { return 0 }
+  @plain_distance(laser.x, laser.y, pose.heading + offset)
+}
+
+// Whether the query from the center toward the laser reads no more than the mount's length.
+spec fn Table.is_plainly_walled_in(self, pose: Pose, mount: Int) -> Bool {
+  heading = pose.heading + if mount < 0 { @views.size } else { 0 }
+  mount != 0
+    and @plain_distance(pose.x, pose.y, heading) is some(distance)
+    and distance <= mount.abs()
 }
 
 spec fn rounded(length: Int) -> Int {

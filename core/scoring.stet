@@ -8,9 +8,6 @@ const batch_size = 1 << 17
 // How many poses are looked at to find a cloud among others.
 const sample_size = 32
 
-// This is outside every map, so it gets no score.
-const nowhere = Pose { x: -1, y: -1, heading: 0 }
-
 // Returns a score for each pose, or none if it or its laser is outside the map. The laser is
 // `mount` units ahead. A score is the sum of the beams' squared errors, so 0 is a perfect match and
 // lower is better. It runs on several cores.
@@ -59,13 +56,47 @@ fn Table.score_by(self, poses: [Pose], scan: [Beam], rule: Rule, mount: Int) -> 
   scores
 }
 
-// A robot scores what its laser's own pose does, so a cloud is judged by where the lasers are.
+// A robot that isn't walled in scores what its laser's own pose does, so a cloud is judged by where
+// those lasers are.
 fn Table.score_mounted(self, poses: [Pose], fan: Fan, mount: Int) -> List<Int?> {
   proved require fan.heading_count() == @heading_count()
   claim @are_mounted_scores_by(result, poses, fan.scan, fan.rule, mount)
 
   if mount == 0 { return @score_batch(poses, fan) }
-  @score_batch(poses.map(pose => @laser_of(pose, mount) else nowhere), fan)
+
+  walled_in_score = fan.scan.sum(beam => fan.rule.error_of(beam, 0))
+  var scores = List<Int?>.filled(poses.size, none), lasers = List<Pose>(), owners = List<Size>()
+  for at, pose in poses {
+    invariant scores.size == poses.size and lasers.size == owners.size
+    invariant every k, owner in owners {
+      owner < at
+        and @plain_laser(poses[owner], mount) == lasers[k]
+        and not @is_plainly_walled_in(poses[owner], mount)
+    }
+
+    invariant every later in at..poses.size { scores[later] is none }
+    invariant every done in 0..at {
+      owners.has(done) or @is_mounted_score_by(scores[done], poses[done], fan.scan, fan.rule, mount)
+    }
+
+    laser = @laser_of(pose, mount) else continue
+    if @is_walled_in(pose, mount) {
+      scores[at] = walled_in_score
+    } else {
+      lasers.push(laser)
+      owners.push(at)
+    }
+  }
+
+  for at, score in @score_batch(lasers, fan) {
+    invariant every it, pose in poses {
+      owners[at..].has(it) or @is_mounted_score_by(scores[it], pose, fan.scan, fan.rule, mount)
+    }
+
+    scores[owners[at]] = score
+  }
+
+  scores
 }
 
 fn Table.score_batch(self, poses: [Pose], fan: Fan) -> List<Int?> {
@@ -247,5 +278,6 @@ spec fn Table.is_mounted_score_by(
   mount: Int,
 ) -> Bool {
   laser = @plain_laser(pose, mount) else return score is none
+  if @is_plainly_walled_in(pose, mount) { return score == scan.sum(beam => beam.error(rule, 0)) }
   @is_score_by(score, laser, scan, rule)
 }

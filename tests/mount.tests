@@ -4,7 +4,7 @@
 import random
 import walls { Beam, Grid, OffMap, Options, Pose, Sensor, Table }
 
-import ./plain { any_world, plain_distance, plain_laser }
+import ./plain { any_world, plain_beam_distance, plain_laser }
 import ./samples { lopsided, readings, room }
 
 test "ranges are measured from the laser" {
@@ -43,8 +43,12 @@ test "the longest mounts are off the map on every heading" {
 test "a mount may reach across the longest map" {
   grid = Grid.filled_by(65_499, 1, (column, _) => column == 0)
   table = Table.new(grid, Options { cell_size: 1, heading_count: 2 })
-  expect table.beam_distance(Pose { x: 0, y: 0, heading: 0 }, 1, 65_498) == 65_498
-  expect table.beam_distance(Pose { x: 0, y: 0, heading: 1 }, 0, -65_498) == 65_498
+  expect table.beam_distance(Pose { x: 1, y: 0, heading: 0 }, 1, 65_497) == 65_498
+  expect table.beam_distance(Pose { x: 1, y: 0, heading: 1 }, 0, -65_497) == 65_498
+
+  // This center is in the wall.
+  expect table.beam_distance(Pose { x: 0, y: 0, heading: 0 }, 1, 65_498) == 0
+  expect table.beam_distance(Pose { x: 0, y: 0, heading: 1 }, 0, -65_498) == 0
   expect table.beam_distance(Pose { x: 0, y: 0, heading: 0 }, 1, 65_499) fails OffMap { .. }
 }
 
@@ -54,12 +58,12 @@ test "a heading and an offset wrap around, even if their sum is too large for an
   expect readings(14, 23, turns, 5, [turns]) == [11]
 }
 
-test "a laser in a wall reads zero, and one outside sees past the wall that the center is in" {
+test "a laser in a wall reads zero, and so does one whose center is in a wall" {
   expect readings(24, 23, 0, 8, [0, 90, 180, 270]) == [0, 0, 0, 0]
-  expect readings(35, 23, 0, 8, [0, 180]) == [7, 4]
+  expect readings(35, 23, 0, 8, [0, 180]) == [0, 0]
 }
 
-test "every reading equals a plain scan from the laser" (seed: u32) {
+test "every reading equals a plain scan from the laser, unless the robot is walled in" (seed: u32) {
   var rng = random.new(seed)
   world = any_world(edit rng)
   table = Table.new(world.grid, world.options)
@@ -69,9 +73,8 @@ test "every reading equals a plain scan from the laser" (seed: u32) {
     pose = Pose { ..center, x: center.x + rng.between(-2, 2) }
     laser = plain_laser(world.options, pose, mount)
     if table.is_on_map(pose) and table.is_on_map(laser) {
-      beam = Pose { ..laser, heading: laser.heading + offset }
       expect table.beam_distance(pose, offset, mount)
-        == plain_distance(world.grid, world.options, beam)
+        == plain_beam_distance(world.grid, world.options, pose, offset, mount)
     } else {
       expect table.beam_distance(pose, offset, mount) fails OffMap { .. }
     }

@@ -85,6 +85,22 @@ pub fn plain_laser(options: Options, pose: Pose, mount: Int) -> Pose {
   }
 }
 
+// What a beam reads, if the robot's center and its laser are on the map.
+pub fn plain_beam_distance(
+  grid: Grid,
+  options: Options,
+  pose: Pose,
+  offset: Int,
+  mount: Int,
+) -> Int? {
+  turn = if mount < 0 { options.heading_count / 2 } else { 0 }
+  toward_laser = plain_distance(grid, options, Pose { ..pose, heading: pose.heading + turn })
+  if mount != 0 and toward_laser is some(distance) and distance <= mount.abs() { return 0 }
+
+  laser = plain_laser(options, pose, mount)
+  plain_distance(grid, options, Pose { ..laser, heading: laser.heading + offset })
+}
+
 // A float's halves are rounded away from zero.
 fn nearest_unit(length: Int) -> Int {
   (F64(length) / F64(one)).round().to_int() else panic("it's finite")
