@@ -22,7 +22,7 @@ const most_rounds = 30
 data Load { name: Str, poses: [Pose], scan: [Beam], mount: Int }
 
 data WrongScore { load: Text }
-data TooSlow { count: Int }
+data TooSlow { load: Text, batch: Duration, singly: Duration }
 
 inline fn squared_error(beam: Beam, distance: Int?) -> Int {
   expected = min(distance else sensor.max_range, sensor.max_range)
@@ -58,7 +58,7 @@ fn Load.add_up(self, table: Table, error_of: fn(Beam, Int?) -> Int) -> List<Int?
   })
 }
 
-fn is_quick(name: Str, score: fn() -> List<Int?>, add_up: fn() -> List<Int?>) -> Bool {
+fn race(name: Str, score: fn() -> List<Int?>, add_up: fn() -> List<Int?>) {
   var batch = 1h, singly = 1h
   for round in 1..=most_rounds {
     start = Clock.monotonic()
@@ -67,51 +67,118 @@ fn is_quick(name: Str, score: fn() -> List<Int?>, add_up: fn() -> List<Int?>) ->
     sums = add_up()
     (batch, singly) = (min(batch, halfway - start), min(singly, Clock.monotonic() - halfway))
     if scores != sums { fail WrongScore { load: name } }
-    if round >= fewest_rounds and batch <= singly * 2 + 50us { return true }
+    if round >= fewest_rounds and batch <= singly * 2 + 50us { return }
   }
 
-  Log.line("{name}: {batch}, against {singly} for single queries")
-  false
+  fail TooSlow { load: name, batch, singly }
 }
 
-// Returns how many of the two kinds of score were too slow.
-fn Load.count_slow(self, table: Table, model: CostModel) -> Int {
+fn Load.check(self, table: Table, model: CostModel) {
   name = "{@name}, {table.heading_count()} headings, {@poses.size} poses, {@scan.size} beams, mount {@mount}"
-  [
-    is_quick(
-      "score, {name}",
-      () => table.score(@poses, @scan, sensor, @mount),
-      () => @add_up(table, (beam, distance) => squared_error(beam, distance)),
-    ),
-    is_quick(
-      "score_with, {name}",
-      () => table.score_with(@poses, @scan, model, @mount),
-      () => @add_up(table, (beam, distance) => model.cost(beam.range, distance)),
-    ),
-  ].count(it => not it)
+  race(
+    "score, {name}",
+    () => table.score(@poses, @scan, sensor, @mount),
+    () => @add_up(table, (beam, distance) => squared_error(beam, distance)),
+  )
+  race(
+    "score_with, {name}",
+    () => table.score_with(@poses, @scan, model, @mount),
+    () => @add_up(table, (beam, distance) => model.cost(beam.range, distance)),
+  )
 }
 
-fn count_slow_with_fine_headings(model: CostModel, edit rng: random.Rng) -> Int {
+fn check_fine_headings(model: CostModel, edit rng: random.Rng) {
   table = Table.new(Grid.from_drawing(room), Options { cell_size: 10, heading_count: 36_000 })
   scan = List.filled_by(1081, at => Beam { offset: 25 * at - 13_500, range: u32(rng.below(50)) })
-  var slow = 0
   for count in [1, 10, 100, 1000, 4000] {
     poses = List.filled_by(count, _ => {
       Pose { x: rng.between(11, 29), y: rng.between(11, 29), heading: rng.below(36_000) }
     })
 
     for mount in [0, 3] {
-      slow += Load { name: "room", poses, scan, mount }.count_slow(table, model)
+      Load { name: "room", poses, scan, mount }.check(table, model)
     }
   }
+}
 
-  slow
+fn pick(choices: [Int], edit rng: random.Rng) -> Int {
+  rng.choice(choices) else panic("there are choices")
+}
+
+// They make a few clouds of any size, or cover the map. Some or all of them may be off it.
+fn any_poses(count: Size, width: Int, height: Int, turn: Int, edit rng: random.Rng) -> List<Pose> {
+  reach = pick([1, 20, 100, 300, 10_000, 10_000], edit rng)
+  (across, down) = (min(reach, width), min(reach, height))
+  corners = List.filled_by(pick([1, 1, 1, 3], edit rng), _ => {
+    (rng.between(0, width - across), rng.between(0, height - down))
+  })
+
+  arc = turn.ceil_div(pick([1, 1, 4, 18, 100, turn], edit rng))
+  off_map = pick([0, 0, 0, 0, 50, 99, 100], edit rng)
+  List.filled_by(count, _ => {
+    (left, top) = corners[rng.below(corners.size)]
+    x = if rng.below(100) < off_map { -1 } else { left + rng.below(across) }
+    Pose { x, y: top + rng.below(down), heading: rng.below(arc) }
+  })
+}
+
+// The beams may be side by side, spread around a turn, or anywhere.
+fn any_scan(count: Size, turn: Int, edit rng: random.Rng) -> List<Beam> {
+  (spacing, is_even) =
+    (turn.ceil_div(pick([turn, count + 1, 2 * count + 1], edit rng)), rng.chance(0.7))
+  List.filled_by(count, at => {
+    offset = if is_even { (at - count / 2) * spacing } else { rng.below(turn) }
+    Beam { offset, range: u32(rng.below(500)) }
+  })
+}
+
+// This keeps the script to a few seconds.
+const most_queries = 400_000
+
+fn check_any_loads(
+  name: Str,
+  grid: Grid,
+  options: Options,
+  model: CostModel,
+  edit rng: random.Rng,
+) {
+  table = Table.new(grid, options)
+  (width, height) = (grid.width * options.cell_size, grid.height * options.cell_size)
+  for _ in 0..100 {
+    beam_count = pick([0, 1, 2, 4, 8, 20, 60, 181, 1081, 50_000], edit rng)
+    wanted = pick([0, 1, 3, 10, 30, 100, 300, 1000, 4000, 20_000, 300_000], edit rng)
+    pose_count = min(wanted, most_queries / max(beam_count, 1))
+    poses = any_poses(pose_count, width, height, options.heading_count, edit rng)
+    scan = any_scan(beam_count, options.heading_count, edit rng)
+    mount = pick([0, 0, 0, 0, 3, -25, 2000, Int.max_value()], edit rng)
+    Load { name, poses, scan, mount }.check(table, model)
+  }
 }
 
 fn main() {
   cores.at_most(1)
   model = CostModel.beam(3000, 5, 10, Shares { hit: 6, short: 2, miss: 1, stray: 1 })
   var rng = random.new(1)
-  count = count_slow_with_fine_headings(model, edit rng)
-  if count > 0 { fail TooSlow { count } }
+  check_fine_headings(model, edit rng)
+  for heading_count in [2, 36, 360, 3600, 1_000_000] {
+    options = Options { cell_size: 10, heading_count }
+    check_any_loads("room", Grid.from_drawing(room), options, model, edit rng)
+  }
+
+  // A cloud's lanes cross few walls on the first of these maps, and hundreds on the last.
+  hall = Grid.filled_by(400, 400, (_, _) => rng.chance(0.002))
+  clutter = Grid.filled_by(200, 200, (_, _) => rng.chance(0.2))
+  fence = Grid.filled_by(1000, 20, (column, _) => column % 2 == 0)
+  for heading_count in [4, 360] {
+    options = Options { cell_size: 5, heading_count }
+    check_any_loads("hall", hall, options, model, edit rng)
+    check_any_loads("clutter", clutter, options, model, edit rng)
+    check_any_loads(
+      "fence",
+      fence,
+      Options { cell_size: 1, heading_count, lane_width: 20 },
+      model,
+      edit rng,
+    )
+  }
 }
