@@ -7,6 +7,9 @@
   with a wall wherever x + y is 11,511, and 360 headings. The query from (52, 15, 7) reads 10,270, and a
   mount of 10,269 puts the laser just across the wall, where some beams see. No shorter mount was found to
   cross a wall. Allowing for it would also wall in a few robots that are clear, so for now it isn't done.
+- Does rule 13 have to hold without AVX-512? A cloud's lookups cost eight times as much there, and the package
+  can't ask which processor it has. Estimates that suit those processors would slow some clouds on the
+  others, so for now they suit AVX-512, and a few loads take up to about four times as long without it.
 
 ## Rules that must always hold
 1. Every distance is the one that I'd get by walking along the same lane, one unit at a time.
@@ -25,6 +28,8 @@
 11. A mount of 0 gives the same answers as no mount, and calls without one keep their speed.
 12. With any mount, a robot whose center is in a wall, or whose laser is beyond one, reads zero on every
     beam, unless it's refused as off the map.
+13. On one core, neither kind of score takes more than twice as long as adding up its single queries, plus
+    0.05 ms, for any batch, with or without a mount.
 
 ## Other rules
 - Walls that touch only at their corners still block a ray that passes between them.

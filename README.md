@@ -186,8 +186,11 @@ cloud, so a mount of 1,000 makes this one take about half as long again.
 With only AVX2, `score` takes up to three times as long, and `score_with` a third longer. bench/main.stet
 times other sizes of batch.
 
-- **Use `score` for all but the smallest batches,** since it orders its work to suit the cache. For a
-  few dozen poses or fewer that face different ways, single queries can be several times as quick.
+- **Use a score for a batch of any size.** It estimates which method is quickest, and makes single queries
+  itself if the batch is too small to repay sorting. On one core, neither kind of score takes more than
+  twice as long as adding up its single queries, plus 0.05 ms, with or without a mount. The estimates were
+  measured with AVX-512. Without it, a few loads take up to about four times as long as single queries,
+  mostly clouds whose lanes cross many walls.
 - **Poses that are close together are ten times as quick to score.** Such a cloud can be about 60 lanes
   across, and up to 1,024 cells. A few strays or other clouds in the batch are split off. This needs each
   beam's range plus `max_error`, or else `max_range`, to be under about 32,000 units, and no possible
@@ -272,4 +275,5 @@ of each.
 - When poses are scored: that each one lies in the part of the table that's searched for it, and has a
   place for its total.
 
-Speed isn't proved, and bench/ measures it. Which method scores a batch never changes a score.
+Speed isn't proved. bench/ measures it, and test/speed.stet races scores against single queries on over a
+thousand loads. Which method scores a batch never changes a score.

@@ -75,7 +75,7 @@ pub type Batch {
   family_rows: List<u32>,
   // The runs that aren't empty are among arc_size that end at last_heading, and may wrap around.
   last_heading: Size,
-  arc_size: Size,
+  pub readonly arc_size: Size,
   // Each pose's slot. One that's off the map has a slot past the last point.
   slots: List<u32>,
   // The heading of each row.
@@ -292,6 +292,8 @@ fn shortest_arc(counts: [u32]) -> (Size, Size)? {
 
 // Returns how many poses it was made from.
 pub fn Batch.size(self) -> Size { @slots.size }
+
+pub fn Batch.count_on_map(self) -> Int { @runs.sum(run => Int(run.size)) }
 
 // Returns how full the average row is.
 pub fn Batch.poses_per_row(self) -> Int { @size() * row_size / @points.size }

@@ -124,6 +124,14 @@ internal inline fn CostModel.row_for(self, measured: u32?) -> u32 {
   u32(@bins.bin_of(measured) * @bins.count())
 }
 
+// Looks up what a row costs for a distance from a search.
+internal inline fn CostModel.cost_at(self, row: u32, distance: u32) -> u32 {
+  claim result == @cost_in_row(row, distance)
+
+  bin = divide(distance, u32(min(@bins.step, no_wall)), @factor)
+  @costs[row + if distance < @reach() { bin } else { u32(@bins.last) }]
+}
+
 // Looks up what a row costs for each of a vector of distances from a search.
 internal inline fn CostModel.costs_in_row(self, row: u32, distances: Vector) -> Vector {
   claim every k in 0..vector_size { result[k] == @cost_in_row(row, distances[k]) }

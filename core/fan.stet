@@ -19,14 +19,13 @@ pub data Sensor {
 // How a beam's error is worked out. Under a model, its error is its cost.
 pub type Rule = squared(Sensor) | modeled(CostModel)
 
-// Works out one beam's error, from the answer to a single query.
-internal inline fn Rule.error_of(self, beam: Beam, distance: Int?) -> Int {
-  proved require 0 <= (distance else 0) < 0xffff
+// Works out one beam's error, from a distance that a search found.
+internal inline fn Rule.error_of(self, beam: Beam, distance: u32) -> u32 {
   claim result == beam.error(self, distance)
 
   match self {
-    :squared(_) => Reading.of(beam, self).squared_error(u32(distance else nothing))
-    :modeled(model) => model.cost(beam.range, distance)
+    :squared(_) => Reading.of(beam, self).squared_error(distance)
+    :modeled(model) => model.cost_at(model.row_for(beam.range), distance)
   }
 }
 

@@ -76,6 +76,24 @@ pub inline fn Lanes.distance(self, place: Place, is_reversed: Bool) -> Int? {
   if behind > 0 { distance } else { 0 }
 }
 
+// Starts to fetch the gaps that a search from a place will read.
+pub inline fn Lanes.prefetch(self, place: Place) {
+  (record, member) = (place.lane / bundle_size * @record_size, place.lane % bundle_size)
+  at = @directory[record + 1 + (place.position >> @block_shift)] + member * @directory[record]
+  @gaps.prefetch(at)
+  @gaps.prefetch(at + window - 1)
+}
+
+// Returns the most gaps that any lane has between two corners.
+pub fn Lanes.most_gaps_between(self, low: Place, high: Place) -> Int {
+  var most = 0
+  for lane in low.lane..=high.lane {
+    most = max(most, @find(Place { ..high, lane }) + 1 - @find(Place { ..low, lane }))
+  }
+
+  most
+}
+
 // Returns the index of the lane's first gap that stops past the position. The position is either in
 // that gap or in the wall before it.
 inline fn Lanes.find(self, place: Place) -> Int {

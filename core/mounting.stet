@@ -61,6 +61,12 @@ inline fn Table.is_walled_in(self, pose: Pose, mount: Int) -> Bool {
     and distance <= mount.abs()
 }
 
+fn walled_in_score(scan: [Beam], rule: Rule) -> Int {
+  claim result == scan.sum(beam => beam.error(rule, 0))
+
+  scan.sum(beam => Int(rule.error_of(beam, 0)))
+}
+
 // Rounds a fixed-point length, with halves going away from zero. Int.mul_div is much slower.
 inline fn nearest_unit(length: Int) -> Int {
   claim result == rounded(length)

@@ -47,10 +47,12 @@ fn Table.score_by(self, poses: [Pose], scan: [Beam], rule: Rule, mount: Int) -> 
   // Each pose gets its own score, whatever else is in the batch.
   claim @are_mounted_scores_by(result, poses, scan, rule, mount)
 
-  fan = Fan.of(scan, rule, @heading_count())
-  var scores = @score_mounted(poses.first_items(batch_size), fan, mount)
+  // Each part is asked about again. Asking here spares a cheap batch from being copied.
+  if not @is_worth_sorting(poses, scan) { return @score_singly(poses, scan, rule, mount) }
+
+  var scores = @score_mounted(poses.first_items(batch_size), scan, rule, mount)
   for start in batch_size..poses.size by batch_size {
-    scores.append(@score_mounted(poses[start..].first_items(batch_size), fan, mount))
+    scores.append(@score_mounted(poses[start..].first_items(batch_size), scan, rule, mount))
   }
 
   scores
@@ -58,15 +60,17 @@ fn Table.score_by(self, poses: [Pose], scan: [Beam], rule: Rule, mount: Int) -> 
 
 // A robot that isn't walled in scores what its laser's own pose does, so a cloud is judged by where
 // those lasers are.
-fn Table.score_mounted(self, poses: [Pose], fan: Fan, mount: Int) -> List<Int?> {
-  proved require fan.heading_count() == @heading_count()
-  claim @are_mounted_scores_by(result, poses, fan.scan, fan.rule, mount)
+fn Table.score_mounted(self, poses: [Pose], scan: [Beam], rule: Rule, mount: Int) -> List<Int?> {
+  claim @are_mounted_scores_by(result, poses, scan, rule, mount)
 
-  if mount == 0 { return @score_batch(poses, fan) }
+  if mount == 0 { return @score_batch(poses, scan, rule) }
 
-  walled_in_score = fan.scan.sum(beam => fan.rule.error_of(beam, 0))
+  // This is only worked out if a robot needs it.
+  var score_if_walled_in: Int? = none
   var scores = List<Int?>.filled(poses.size, none), lasers = List<Pose>(), owners = List<Size>()
   for at, pose in poses {
+    invariant score_if_walled_in is none
+      or score_if_walled_in == scan.sum(beam => beam.error(rule, 0))
     invariant scores.size == poses.size and lasers.size == owners.size
     invariant every k, owner in owners {
       owner < at
@@ -76,21 +80,22 @@ fn Table.score_mounted(self, poses: [Pose], fan: Fan, mount: Int) -> List<Int?> 
 
     invariant every later in at..poses.size { scores[later] is none }
     invariant every done in 0..at {
-      owners.has(done) or @is_mounted_score_by(scores[done], poses[done], fan.scan, fan.rule, mount)
+      owners.has(done) or @is_mounted_score_by(scores[done], poses[done], scan, rule, mount)
     }
 
     laser = @laser_of(pose, mount) else continue
     if @is_walled_in(pose, mount) {
-      scores[at] = walled_in_score
+      if score_if_walled_in is none { score_if_walled_in = walled_in_score(scan, rule) }
+      scores[at] = score_if_walled_in
     } else {
       lasers.push(laser)
       owners.push(at)
     }
   }
 
-  for at, score in @score_batch(lasers, fan) {
+  for at, score in @score_batch(lasers, scan, rule) {
     invariant every it, pose in poses {
-      owners[at..].has(it) or @is_mounted_score_by(scores[it], pose, fan.scan, fan.rule, mount)
+      owners[at..].has(it) or @is_mounted_score_by(scores[it], pose, scan, rule, mount)
     }
 
     scores[owners[at]] = score
@@ -99,17 +104,26 @@ fn Table.score_mounted(self, poses: [Pose], fan: Fan, mount: Int) -> List<Int?> 
   scores
 }
 
-fn Table.score_batch(self, poses: [Pose], fan: Fan) -> List<Int?> {
-  proved require fan.heading_count() == @heading_count()
-  claim @are_scores_by(result, poses, fan.scan, fan.rule)
+fn Table.score_batch(self, poses: [Pose], scan: [Beam], rule: Rule) -> List<Int?> {
+  claim @are_scores_by(result, poses, scan, rule)
 
-  batch = @batch_of(poses, fan) else return List<Int?>.filled(poses.size, none)
+  if not @is_worth_sorting(poses, scan) { return @score_singly(poses, scan, rule, 0) }
+
+  fan = Fan.of(scan, rule, @heading_count())
+  batch = @batch_of(poses, fan) else panic("some poses are on the map")
   if cloud.suits(batch, fan, @lane_width(), @cell_size) {
-    return cloud.score_cloud(@views, @lane_width(), batch, fan)
+    if @is_cloud_quicker(poses, batch, fan) {
+      return cloud.score_cloud(@views, @lane_width(), batch, fan)
+    }
+  } else if @score_in_parts(poses, fan) is some(scores) {
+    return scores
   }
 
-  // allow(may-not-terminate): each split takes a quarter of the poses or more, so it goes under 50 deep
-  @score_in_parts(poses, fan) else score_scattered(@views, batch, fan)
+  if is_scattered_quicker(batch, fan) {
+    score_scattered(@views, batch, fan)
+  } else {
+    @score_singly_on_all_cores(poses, scan, rule)
+  }
 }
 
 // A filter's guesses may have strays, or several clouds. This scores the densest part as a cloud,
@@ -118,15 +132,21 @@ fn Table.score_in_parts(self, poses: [Pose], fan: Fan) -> List<Int?>? {
   proved require fan.heading_count() == @heading_count()
   claim if result is some(scores) { @are_scores_by(scores, poses, fan.scan, fan.rule) }
 
+  if fan.scan.size < fewest_beams_to_split { return none }
+
   area = try @densest_area(poses, fan)
-  near = try @batch_of(poses.filter(pose => area.has(pose)), fan)
+  near_poses = poses.filter(pose => area.has(pose))
+  near = try @batch_of(near_poses, fan)
 
   // Splitting takes a few passes over all the poses, and leaves shorter runs in both parts.
   if 4 * near.size() < poses.size or near.poses_per_row() < 10 { return none }
   if not cloud.suits(near, fan, @lane_width(), @cell_size) { return none }
+  if not @is_cloud_quicker(near_poses, near, fan) { return none }
 
   near_scores = cloud.score_cloud(@views, @lane_width(), near, fan)
-  far_scores = @score_batch(poses.filter(pose => not area.has(pose)), fan)
+
+  // allow(may-not-terminate): each split takes a quarter of the poses or more, so it goes under 50 deep
+  far_scores = @score_batch(poses.filter(pose => not area.has(pose)), fan.scan, fan.rule)
   prove @are_scores_by(near_scores, poses.filter(pose => area.has(pose)), fan.scan, fan.rule)
   proof filters_split(poses, area)
   scores = merge(poses, area, near_scores, far_scores)

@@ -244,6 +244,16 @@ internal inline fn Searches.sights(self, first: Size) -> (Vector, Vector) {
   (ahead, behind)
 }
 
+// Makes one search, and looks both ways without a branch.
+internal inline fn Lanes.sight_at(self, place: Place) -> Sight {
+  require place.lane < @lane_count, place.position < @position_count
+  claim result == @sight(place)
+
+  at = @find(place)
+  proof found_gap_gives_sight(self, place, at)
+  sight_of(@gaps[at], key_of(u32(place.position)))
+}
+
 inline fn sight_of(gap: Gap, key: u32) -> Sight {
   (start, stop, position) = (gap & 0xffff, gap >> 16, key >> 16)
   ahead = if stop == open_stop { nothing } else { stop -% position }

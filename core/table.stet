@@ -1,22 +1,25 @@
 // The table of distances: lanes for each pair of opposite headings.
 
-part mounting, scoring, proofs/table
+part mounting, planning, scoring, singly, proofs/table
 
 import math { tau }
 import parallel
+import cpu/simd512
 
 import ./axis {
   Axis, Bearing, Extent, Length, clear_positions_have_no_depth, max_diagonal, one,
   outline_is_on_the_map, place_is_inside, ray_keeps_its_lane, spot_is_held, spot_is_placed,
   walls_are_blocked,
 }
-import ./batch { Area, Batch, Pose }
+import ./batch { Area, Batch, Pose, row_size }
 import ./cloud
 import ./costs { CostModel }
-import ./fan { Beam, Fan, Rule, Sensor }
+import ./fan { Beam, Fan, Rule, Sensor, wrap_heading }
 import ./grid { Grid, Outline, Spot, outline_of }
-import ./lanes { Lanes, cover_has_depth, depth_covers, scan_ends_at_a_wall, scan_stops_at_walls }
-import ./model { headings_wrap, plain_distance, plain_score, turns_add }
+import ./lanes {
+  Lanes, Place, cover_has_depth, depth_covers, nothing, scan_ends_at_a_wall, scan_stops_at_walls,
+}
+import ./model { headings_wrap, plain_distance, plain_score, sum_wraps, turns_add }
 import ./scattered { score_scattered }
 
 // Every length is a whole number of units, and cell_size says how large a unit is. If a cell is

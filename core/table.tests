@@ -43,3 +43,39 @@ test "at any scale, a cloud has few walls to step through, and narrow lanes stil
     expect steps == post_count
   }
 }
+
+// A caller's batch only gets the method that's quickest for it, so this tries each on all of them.
+test "every method that a batch could take gives the same scores" (seed: u32) {
+  var rng = random.new(seed)
+  (density, cell_size) = (rng.choice([0.0, 0.06, 0.4]) else 0.0, rng.choice([1, 5, 3275]) else 1)
+  grid = Grid.filled_by(16, 12, (_, _) => rng.chance(density))
+  heading_count = rng.choice([2, 12, 26, 360]) else 2
+  lane_width = 1 + rng.below(3 * cell_size)
+  table = Table.new(grid, Options { cell_size, heading_count, lane_width })
+
+  (left, top) = (rng.below(16 * cell_size), rng.below(12 * cell_size))
+  (reach, arc) = (1 + rng.below(8 * lane_width), 1 + rng.below(heading_count))
+  poses = List.filled_by(rng.below(1 << rng.below(10)), _ => {
+    Pose { x: left + rng.below(reach), y: top + rng.below(reach), heading: rng.below(arc) - 5 }
+  })
+
+  (spacing, longest) = (rng.below(7), rng.choice([50, 20_000, 32_700, 100_000]) else 1)
+  scan = List.filled_by(1 + rng.below(70), _ => {
+    range = if rng.chance(0.2) { none } else { u32(rng.below(longest)) }
+    Beam { offset: spacing * rng.between(-30, 30), range }
+  })
+
+  sensor = Sensor { max_range: u32(longest), max_error: u16(rng.below(1 << rng.below(17))) }
+  model = CostModel.new(longest, longest / 20, (_, _) => u16(rng.below(65_536)))
+  for rule in [Rule.squared(sensor), Rule.modeled(model)] {
+    scores = table.score_singly(poses, scan, rule, 0)
+    expect table.score_singly_on_all_cores(poses, scan, rule) == scores
+
+    fan = Fan.of(scan, rule, heading_count)
+    batch = table.batch_of(poses, fan) else continue
+    expect score_scattered(table.views, batch, fan) == scores
+    if cloud.suits(batch, fan, table.lane_width(), table.cell_size) {
+      expect cloud.score_cloud(table.views, table.lane_width(), batch, fan) == scores
+    }
+  }
+}

@@ -1,5 +1,5 @@
 // Checks that on one core, a score never takes more than twice as long as adding up its single
-// queries, plus 0.05 ms.
+// queries, plus 0.05 ms. Without AVX-512, a few of these loads do, as README.md says.
 
 import cores
 import random
@@ -132,7 +132,7 @@ fn any_scan(count: Size, turn: Int, edit rng: random.Rng) -> List<Beam> {
   })
 }
 
-// This keeps the script to a few seconds.
+// This keeps the script to about half a minute.
 const most_queries = 400_000
 
 fn check_any_loads(

@@ -288,3 +288,15 @@ test "so are more mounted poses than are handled at one time" {
   scan = [Beam { offset: 0, range: 16 }, Beam { offset: 3, range: 2 }]
   expect_mounted_scores(corridor(), poses, scan, Sensor { max_range: 40, max_error: 30 }, 4)
 }
+
+test "so are a few poses that face every way, among 36,000 headings" {
+  set_time_limit(120s)
+  var rng = random.new(8)
+  grid = Grid.from_drawing("######\n#.....\n#..#.#\n######")
+  table = Table.new(grid, Options { cell_size: 10, heading_count: 36_000 })
+  scan = List.filled_by(1081, at => Beam { offset: 25 * at - 13_500, range: u32(rng.below(50)) })
+  poses = cloud_around(Pose { x: 20, y: 20, heading: 0 }, 9, 18_000, each(1, 10, 100), edit rng)
+  sensor = Sensor { max_range: 100, max_error: 20 }
+  expect_plain_scores(table, poses, scan, sensor)
+  expect_mounted_scores(table, poses, scan, sensor, 3)
+}
