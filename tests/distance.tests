@@ -71,6 +71,22 @@ test "bad options are refused" {
   expect Table.new(grid, Options { cell_size: 1, heading_count }) fails :bad_heading_count
 }
 
+test "there may be 1,000,000 headings" {
+  set_time_limit(120s)
+  table = Table.new(Grid.from_drawing(room), Options { cell_size: 10, heading_count: 1_000_000 })
+  expect table.distance(Pose { x: 14, y: 23, heading: 0 }) == 16
+}
+
+// This drops the table, which would be too large for a failing test to print.
+fn build_room(heading_count: Int) {
+  _ = Table.new(Grid.from_drawing(room), Options { cell_size: 10, heading_count })
+}
+
+test "any more are refused, and the message gives the limit" {
+  expect build_room(each(1_000_002, Int.max_value() - 1)) fails :bad_heading_count
+  expect "{walls.BuildError.bad_heading_count}".contains("1000000")
+}
+
 test "a map's diagonal may be 65,500 units, and no more" {
   grid = Grid.from_drawing("#...\n....\n...#")
   table = Table.new(grid, Options { cell_size: 13_100 })
