@@ -71,7 +71,7 @@ pub fn Table.new(grid: Grid, options: Options) -> Table fails BuildError {
   claim succeeds
     == (1 <= options.cell_size <= max_diagonal
       and 1 <= wanted_width <= max_diagonal
-      and options.heading_count >= 2
+      and 2 <= options.heading_count <= 1_000_000
       and options.heading_count % 2 == 0
       and width * width + height * height <= max_diagonal * max_diagonal)
   claim if succeeds {
