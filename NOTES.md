@@ -37,7 +37,6 @@
 - An empty scan gives every pose on the map a score of 0, and a beam that's repeated counts each time.
 - A table is a snapshot. To change the map, build another.
 - Nothing lies outside the map, so a ray that leaves it hits nothing.
-- `heading_count` has no upper limit, since no fixed one would keep a large map within memory.
 - A cost model's maximum range and step have no upper limit, apart from its 4,096 bins. A maximum
   beyond the longest range that a beam can hold still keeps that range apart from "nothing".
 - No range is negative, so asking a model the cost of a negative one is a caller's bug, and panics.

@@ -148,7 +148,11 @@ bin's chance is what it received over the total given out, and its cost is -100 
 - **Lengths** are whole units, and `cell_size` of them make a cell. With 5 cm cells, a `cell_size` of 5
   gives centimeters. Crossings are stored in 16 bits, so the map's diagonal can be up to 65,500 units.
 - **Headings** divide a turn evenly, from +x (columns) toward +y (rows), and wrap around. There has to
-  be an even number of them, since a heading and its opposite share their lanes.
+  be an even number of them, since a heading and its opposite share their lanes, and at most 1,000,000.
+- **A table's size** is in proportion to its number of headings. To estimate it first, build the map with
+  36 headings and your own lane width, and multiply `size_in_bytes()` by your count over 36. Then add about
+  200 bytes a heading, which that leaves out. The building below takes 5.4 MB with 36 headings, and twenty
+  times that with 720. With 1,000,000 it would take 150 GB, so the limit doesn't mean that a table fits.
 - **Lanes** run along the heading, are `lane_width` units wide (a cell, by default), and are cut into
   positions one unit long. Both are counted from the map's origin, with the sine and cosine rounded to
   65,536ths. A position is blocked if any of its area is wall.
@@ -245,7 +249,7 @@ lane's width counts. Within a lane's width of a wall, a free pose can read zero 
   and otherwise there's one for each pose. Their values are only tested.
 
 **A table** (`Table.new`)
-- It's refused for a bad option or too large a map, and for nothing else.
+- It's refused for a bad option, such as over 1,000,000 headings, or too large a map, and for nothing else.
 - A position is blocked if any of its area is wall, and otherwise it's free.
 - Pruning redundant crossings never changes an answer.
 

@@ -22,11 +22,13 @@ import ./lanes {
 import ./model { headings_wrap, plain_distance, plain_score, sum_wraps, turns_add }
 import ./scattered { score_scattered }
 
+const max_heading_count = 1_000_000
+
 // Every length is a whole number of units, and cell_size says how large a unit is. If a cell is
 // 5 cm wide, then a cell_size of 5 makes the unit a centimeter.
 pub data Options {
   cell_size: Int,
-  // It has to be even, so that each heading has an opposite.
+  // It has to be even, so that each heading has an opposite, and at most 1,000,000.
   heading_count: Int = 360,
   // A lane is as wide as a cell unless this is set. Half the width takes twice the memory.
   lane_width: Int? = none,
@@ -38,7 +40,7 @@ BuildError is Shown {
   fn text(self) -> Text {
     match self {
       :bad_cell_size => "cell_size has to be from 1 to {max_diagonal}"
-      :bad_heading_count => "heading_count has to be even, and at least 2"
+      :bad_heading_count => "heading_count has to be even, and from 2 to {max_heading_count}"
       :bad_lane_width => "lane_width has to be from 1 to {max_diagonal}"
       :map_too_large => "the map's diagonal is over {max_diagonal} units: try a smaller cell_size"
     }
@@ -88,7 +90,10 @@ pub fn Table.new(grid: Grid, options: Options) -> Table fails BuildError {
   cell_size = Length.of(options.cell_size) else fail :bad_cell_size
   lane_width = Length.of(options.lane_width else cell_size) else fail :bad_lane_width
   heading_count = options.heading_count
-  if heading_count < 2 or heading_count % 2 != 0 { fail :bad_heading_count }
+  if heading_count < 2 or heading_count > max_heading_count or heading_count % 2 != 0 {
+    fail :bad_heading_count
+  }
+
   extent = extent_of(grid, cell_size) else fail :map_too_large
 
   outline = outline_of(grid)
