@@ -158,8 +158,15 @@ bin's chance is what it received over the total given out, and its cost is -100 
   65,536ths. A position is blocked if any of its area is wall.
 - **A distance** counts the positions from the one that holds the middle of the pose's unit square to
   the first blocked one. So a lane acts as a beam of that width: it doesn't slip through a thin wall,
-  but it stops early at a wall that it grazes. Halve `lane_width` to halve that error, for twice the
-  memory.
+  but it stops early at a wall that it grazes.
+- **Narrower lanes make those errors rarer, but no smaller,** and half the width takes twice the memory.
+  Take 100 by 100 cells of 10 units, with only the outer ones wall, and 360 headings. From (11, 500), 128 of
+  the 179 headings that face away from the near wall read 0. At half the width 95 still do, and each is short
+  by its whole range.
+- **Choose `lane_width`** to be at least a unit less than the nearest that your laser comes to a wall. Then
+  no beam reads 0 from grazing one. If the laser stays 20 units from the walls, use 19 or less. With a
+  mount, go by the nearer of the laser and the center, since a graze at the center walls the robot in. A beam
+  can still stop early further on, where it passes within a lane's width of a wall.
 - **`score`** treats a range beyond `max_range`, or a beam that hits nothing, as `max_range`, on both
   sides of the comparison. Each beam's error is capped at `max_error` before it's squared.
 
