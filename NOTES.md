@@ -46,5 +46,5 @@
 - A heading in the second half of a turn has its opposite's rounded sine and cosine, negated. So turning
   around puts the laser exactly where negating the mount would.
 - With 181 beams, scoring with a model is at least five times as fast on one core as adding up single
-  queries' costs, both for 100,000 poses all over a large building and for a cloud of 4,000.
-  That holds with a mount too.
+  queries' costs, both for 100,000 poses all over a large building and for a cloud of 4,000 within
+  half a meter and 10 degrees. That holds with a mount too.

@@ -190,9 +190,11 @@ These are for a beam model with a maximum of 3,000 and a step of 5. A step of 1 
 | 100,000 poses all over the map | 52 ms | 1,400 ms | 27 times |
 | 4,000 poses within half a meter and 10 degrees | 0.9 ms | 14 ms | 15 times |
 
-On an Intel Xeon with a mount of 25, the gains over adding up `beam_distance`'s costs were 34 and 23 times.
-That mount adds about a tenth to a cloud's time. It's the lasers that have to be close together to make a
-cloud, so a mount of 1,000 makes this one take about half as long again.
+A cloud of 4,000 within half a meter that faces every way gains less: about three times.
+
+On an Intel Xeon with a mount of 25, both loads in the table gained over 20 times on adding up
+`beam_distance`'s costs. A mount costs one more query for each pose, to see if it's walled in. It's the
+lasers that have to be close together to make a cloud, so a long mount can spread one out.
 
 With only AVX2, `score` takes up to three times as long, and `score_with` a third longer. bench/main.stet
 times other sizes of batch.

@@ -1,7 +1,7 @@
 // Times a robot's run through a building: it builds a table, is lost for a while, tracks itself as
 // it drives, and asks for single distances. Each part prints the time that it spent in the package,
 // and a checksum of the answers, which no tuning may change. To run only some parts, name them:
-// lost, tracking, queries, sweeps, models or mounts.
+// lost, tracking, queries, sweeps, models, mounts or turned.
 
 import math { tau }
 import random
@@ -125,12 +125,12 @@ fn poses_all_over(grid: Grid, edit rng: random.Rng) -> List<Pose> {
   poses
 }
 
-fn cloud_around(robot: Pose, edit rng: random.Rng) -> List<Pose> {
+fn cloud_around(robot: Pose, edit rng: random.Rng, turn: Int = 20) -> List<Pose> {
   List.filled_by(4000, _ => {
     Pose {
       x: robot.x + rng.between(-50, 50),
       y: robot.y + rng.between(-50, 50),
-      heading: robot.heading + rng.between(-20, 20),
+      heading: robot.heading + rng.between(-turn, turn),
     }
   })
 }
@@ -225,13 +225,26 @@ fn compare_models(grid: Grid, table: Table) {
   }
 }
 
-// The longer mount swings a cloud's lasers too far apart to be one cloud.
+// The longer mount walls in many robots, and swings a cloud's lasers too far apart to be one cloud.
 fn compare_mounts(grid: Grid, table: Table) {
   model = CostModel.beam(3000, 5, 10, shares)
   for mount in [25, 1000] {
     Console.print("a mount of {mount}")
     compare_loads(grid, table, model, mount)
   }
+}
+
+// The robot knows roughly where it is, but not which way it faces. This gains less than the others.
+fn compare_turned(table: Table) {
+  model = CostModel.beam(3000, 5, 10, shares)
+  compare(
+    "turned",
+    table,
+    model,
+    0,
+    200,
+    (robot, edit rng) => cloud_around(robot, edit rng, heading_count / 2),
+  )
 }
 
 fn is_wanted(part: Str) -> Bool { Env.args().is_empty() or Env.args().any(arg => arg == part) }
@@ -250,5 +263,6 @@ fn main() {
   if is_wanted("sweeps") { sweep(table).report("sweeps") }
   if is_wanted("models") { compare_models(grid, table) }
   if is_wanted("mounts") { compare_mounts(grid, table) }
+  if is_wanted("turned") { compare_turned(table) }
   Console.print("whole run  {(Clock.monotonic() - start).ms()} ms")
 }
