@@ -190,7 +190,7 @@ proof fn ranks_match_axes(fan: Fan, rank: Int, axis: Int) {
   index_splits(family, axis / spacing, size)
 }
 
-pub proof fn sum_wraps(a: Int, b: Int, count: Int) {
+proof fn sum_wraps(a: Int, b: Int, count: Int) {
   require count > 0
 
   spec sum = a.floor_mod(count) + b.floor_mod(count)

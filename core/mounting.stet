@@ -55,7 +55,6 @@ inline fn Table.is_walled_in(self, pose: Pose, mount: Int) -> Bool {
   heading = wrap(pose.heading, @heading_count())
   is_reversed = heading >= @views.size
   view = @views[if is_reversed { heading - @views.size } else { heading }]
-  proof turns_add(@views, pose.x, pose.y, pose.heading, @views.size)
   center = view.axis.locate(u64.wrap(pose.x), u64.wrap(pose.y))
   view.lanes.distance(center, is_reversed != (mount < 0)) is some(distance)
     and distance <= mount.abs()

@@ -78,6 +78,7 @@ fn Table.score_mounted(self, poses: [Pose], scan: [Beam], rule: Rule, mount: Int
         and not @is_plainly_walled_in(poses[owner], mount)
     }
 
+    // Each robot so far either has its score, or is waiting for its laser's.
     invariant every later in at..poses.size { scores[later] is none }
     invariant every done in 0..at {
       owners.has(done) or @is_mounted_score_by(scores[done], poses[done], scan, rule, mount)

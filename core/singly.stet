@@ -58,7 +58,6 @@ fn Table.score_singly_on_all_cores(self, poses: [Pose], scan: [Beam], rule: Rule
   for job, part in parts {
     invariant @are_scores_by(scores, poses[..min(job * size, poses.size)], scan, rule)
 
-    prove @are_scores_by(part, poses[job * size..].first_items(size), scan, rule)
     scores.extend(part)
   }
 
@@ -102,9 +101,7 @@ inline fn Table.begin_query(self, owner: Size, pose: Pose, beam: Beam) -> Query 
   count = @heading_count()
   facing = wrap_heading(pose.heading, count)
   heading = wrap_heading(beam.offset + if beam.offset < 0 { facing } else { facing - count }, count)
-  prove heading == (pose.heading + beam.offset).floor_mod(count) by {
-    sum_wraps(pose.heading, beam.offset, count)
-  }
+  prove heading == (pose.heading + beam.offset).floor_mod(count)
 
   is_reversed = heading >= @views.size
   view = if is_reversed { heading - @views.size } else { heading }
@@ -117,16 +114,7 @@ fn Tally.settle(edit self, table: Table, rule: Rule) {
   claim @waiting.is_empty() and @scores.size == old @scores.size
   claim every at, score in @scores { score == (old self).settled(table, rule, at) }
 
-  for done, query in @waiting {
-    invariant @scores.size == old @scores.size
-    invariant every at, score in @scores {
-      if (old @scores)[at] is some(before) {
-        score == before + owed(@waiting[..done], table, rule, at)
-      } else {
-        score is none
-      }
-    }
-
+  for query in @waiting {
     sight = table.views[query.view].lanes.sight_at(query.place)
     error = rule.error_of(query.beam, if query.is_reversed { sight.behind } else { sight.ahead })
     prove error == query.beam.error(rule, table.answer_to(query))

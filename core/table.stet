@@ -19,7 +19,7 @@ import ./grid { Grid, Outline, Spot, outline_of }
 import ./lanes {
   Lanes, Place, cover_has_depth, depth_covers, nothing, scan_ends_at_a_wall, scan_stops_at_walls,
 }
-import ./model { headings_wrap, plain_distance, plain_score, sum_wraps, turns_add }
+import ./model { headings_wrap, plain_distance, plain_score, turns_add }
 import ./scattered { score_scattered }
 
 const max_heading_count = 1_000_000
