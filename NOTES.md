@@ -10,6 +10,9 @@
 - Does rule 13 have to hold without AVX-512? A cloud's lookups cost eight times as much there, and the package
   can't ask which processor it has. Estimates that suit those processors would slow some clouds on the
   others, so for now they suit AVX-512, and a few loads take up to about four times as long without it.
+- Rules 11 and 13 pull apart for a batch near the size where sorting starts to pay, since the estimates can't
+  tell what's in the cache. Rule 13 wins, so a few hundred poses all over a large building can take about a
+  third longer than sorting them would. Is that the right way round?
 
 ## Rules that must always hold
 1. Every distance is the one that I'd get by walking along the same lane, one unit at a time.

@@ -205,10 +205,11 @@ times other sizes of batch.
   measured with AVX-512. Without it, a few loads take up to about four times as long as single queries,
   mostly clouds whose lanes cross many walls.
 - **Poses that are close together are ten times as quick to score.** Such a cloud can be about 60 lanes
-  across, and up to 1,024 cells. A few strays or other clouds in the batch are split off. This needs each
-  beam's range plus `max_error`, or else `max_range`, to be under about 32,000 units, and no possible
-  score to pass 32 bits. With a model they're about twice as quick, which needs its `max_range` to be
-  under that limit. With a maximum of 100,000, the cloud above takes 2 ms.
+  across, and up to 1,024 cells. A few strays or other clouds in the batch are split off, if the scan has
+  8 beams or more. A cloud needs each beam's range plus `max_error`, or else `max_range`, to be under
+  about 32,000 units, and no possible score to pass 32 bits. With a model they're about twice as quick,
+  which needs its `max_range` to be under that limit. With a maximum of 100,000, the cloud above takes 2
+  ms.
 - **Neighboring lanes are padded to one length,** so that a query waits for memory only once. That adds
   about an eighth to a building's table, and a third or more to a small map's. It costs the most, up to
   16 times for one heading, if a few lanes cross far more walls than those beside them. The
