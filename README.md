@@ -289,5 +289,5 @@ of each.
 - When poses are scored: that each one lies in the part of the table that's searched for it, and has a
   place for its total.
 
-Speed isn't proved. bench/ measures it, and test/speed.stet races scores against single queries on over a
+Speed isn't proved. bench/ measures it, and test/speed.sh races scores against single queries on over a
 thousand loads. Which method scores a batch never changes a score.

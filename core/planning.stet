@@ -2,7 +2,7 @@
 // queries would be quicker.
 //
 // Times are in nanoseconds, as measured on one core of a 2 GHz Xeon, and only their ratios matter.
-// test/speed.stet checks them. A wrong estimate can cost time, but it can't change a score.
+// test/speed.sh checks them. A wrong estimate can cost time, but it can't change a score.
 
 part of table
 

@@ -132,7 +132,7 @@ fn any_scan(count: Size, turn: Int, edit rng: random.Rng) -> List<Beam> {
   })
 }
 
-// This keeps the script to about half a minute.
+// This keeps a run to about half a minute.
 const most_queries = 400_000
 
 fn check_any_loads(
