@@ -3,6 +3,7 @@
 
 import cores
 import random
+import unix
 import walls { Beam, CostModel, Grid, Options, Pose, Sensor, Shares, Table }
 
 const room = """
@@ -58,14 +59,17 @@ fn Load.add_up(self, table: Table, error_of: fn(Beam, Int?) -> Int) -> List<Int?
   })
 }
 
+// A wall clock would also count the turns that other programs get.
+fn time_used() -> Duration { 1us * (unix.Process.read_clock(:thread) / 1000) }
+
 fn race(name: Str, score: fn() -> List<Int?>, add_up: fn() -> List<Int?>) {
   var batch = 1h, singly = 1h
   for round in 1..=most_rounds {
-    start = Clock.monotonic()
+    start = time_used()
     scores = score()
-    halfway = Clock.monotonic()
+    halfway = time_used()
     sums = add_up()
-    (batch, singly) = (min(batch, halfway - start), min(singly, Clock.monotonic() - halfway))
+    (batch, singly) = (min(batch, halfway - start), min(singly, time_used() - halfway))
     if scores != sums { fail WrongScore { load: name } }
     if round >= fewest_rounds and batch <= singly * 2 + 50us { return }
   }
