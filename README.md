@@ -81,6 +81,9 @@ That prints `a wall at 11`, `score 0` and `score 9`. `score_with` takes a mount 
   length. That query looks along its heading, or the opposite way for a negative mount, and "nothing"
   doesn't count. Every beam then reads 0, and both kinds of score count each beam as expecting 0. So a
   robot can't see out of a wall, or through one.
+- There's one exception. A rounded direction can be 2 parts in 65,536 too long, so a wall in that last part
+  of the mount can read one unit more than the mount, and the laser then sees from its far side. The shortest
+  mount that was found to cross a wall in this way is 10,269 units.
 - A wall that only grazes the center's lane counts too. (14, 15, 45) is free, but its query reads 0, so
   any mount but 0 walls it in.
 - If the center or the laser is off the map, `beam_distance` fails with an `OffMap` that names the pose
@@ -244,7 +247,7 @@ lane's width counts. Within a lane's width of a wall, a free pose can read zero 
 - Otherwise it's 0 if the robot is walled in, and if not, it's the distance from the laser, along the
   pose's heading plus the offset.
 - Every beam reads 0 if the center is in a wall, or if the robot's own ray enters one on the way to the
-  laser. That leaves out the last 2 parts in 65,536 of the mount's length, as NOTES.md explains.
+  laser. That leaves out the last 2 parts in 65,536 of the mount's length, as described above.
 - The laser is `mount` units along the robot's heading, with x and y rounded as described above.
 - With a mount, the single queries that a score adds up are `beam_distance`'s.
 - A mount of 0 gives the same distances and scores as no mount.
