@@ -269,7 +269,7 @@ lane's width counts. Within a lane's width of a wall, a free pose can read zero 
 ## Where the proofs stop
 **Only tested:**
 - **That building a map, a table or a model, scoring and weighing finish without a panic.** Their proofs say
-  what's true when they return. Tests run them on odd inputs, and on the largest map in a real build.
+  what's true when they return. Tests run them on odd inputs, and on the largest map in an optimized build.
   Running out of memory stops the program, and isn't a `BuildError`.
 - **That a heading points the right way.** The proofs take each heading's rounded sine and cosine as
   given, for lanes, rays and mounts alike. Working those out is only tested, and so is `nearest_heading`.

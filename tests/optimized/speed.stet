@@ -1,5 +1,6 @@
 // Checks that on one core, a score never takes more than twice as long as adding up its single
 // queries, plus 0.05 ms. Without AVX-512, a few of these loads do, as README.md says.
+// test/speed.sh runs it in an optimized build.
 
 import cores
 import random

@@ -1,5 +1,5 @@
-// Builds a table for the largest square map, and checks millions of readings in a real build, where
-// the searches use the processor's vectors and cores.
+// Builds a table for the largest square map, and checks millions of readings. test/largest.sh runs
+// it in an optimized build, where the searches use the processor's vectors and cores.
 
 import math
 import parallel
