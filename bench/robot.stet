@@ -8,6 +8,7 @@ import random
 import walls { Beam, CostModel, Grid, Options, Pose, Sensor, Shares, Table }
 
 import ./building { floor_plan, route }
+import /tests/single_queries
 
 const cell_size = 5
 const heading_count = 720
@@ -34,17 +35,7 @@ fn Meter.score_with(
 }
 
 // What score_with replaces.
-fn Meter.add_up_costs(edit self, table: Table, poses: [Pose], scan: [Beam], model: CostModel) {
-  start = Clock.monotonic()
-  scores: List<Int?> = poses.map(pose => some(scan.sum(beam => {
-    model.cost(beam.range, table.distance(Pose { ..pose, heading: pose.heading + beam.offset }))
-  })))
-
-  @add(start, scores)
-}
-
-// The same with a mount, which can put a laser off the map.
-fn Meter.add_up_mounted_costs(
+fn Meter.add_up_costs(
   edit self,
   table: Table,
   poses: [Pose],
@@ -53,15 +44,7 @@ fn Meter.add_up_mounted_costs(
   mount: Int,
 ) {
   start = Clock.monotonic()
-  scores: List<Int?> = poses.map(pose => {
-    some(
-      scan.sum(beam => model.cost(beam.range, table.beam_distance(pose, beam.offset, mount)))
-    ) catch _ {
-      none
-    }
-  })
-
-  @add(start, scores)
+  @add(start, single_queries.score_with(table, poses, scan, model, mount))
 }
 
 fn Meter.add(edit self, start: MonotonicTime, scores: [Int?]) {
@@ -192,10 +175,8 @@ fn compare(
       (poses, scan) = (poses_for(robot, edit rng), take_scan(table, robot, edit rng))
       if is_batch {
         batches.score_with(table, poses, scan, model, mount)
-      } else if mount == 0 {
-        singles.add_up_costs(table, poses, scan, model)
       } else {
-        singles.add_up_mounted_costs(table, poses, scan, model, mount)
+        singles.add_up_costs(table, poses, scan, model, mount)
       }
     }
   }

@@ -2,51 +2,7 @@ import random
 import walls { Beam, CostModel, Grid, Options, Pose, Sensor, Table }
 
 import ./plain { World, any_world }
-
-// The plain version: one query for each beam.
-fn plain_score(table: Table, pose: Pose, scan: [Beam], sensor: Sensor) -> Int? {
-  _ = table.distance(pose) catch _ { return none }
-
-  var total = 0
-  for beam in scan {
-    heading = pose.heading % table.heading_count() + beam.offset % table.heading_count()
-    answer = table.distance(Pose { ..pose, heading })
-    var expected = Int(sensor.max_range), measured = Int(sensor.max_range)
-    if answer is some(distance) and distance < expected { expected = distance }
-    if beam.range is some(range) and range < measured { measured = range }
-    error = min((expected - measured).abs(), sensor.max_error)
-    total += error * error
-  }
-
-  total
-}
-
-fn plain_cost(table: Table, pose: Pose, scan: [Beam], model: CostModel) -> Int? {
-  _ = table.distance(pose) catch _ { return none }
-
-  scan.sum(beam => {
-    heading = pose.heading % table.heading_count() + beam.offset % table.heading_count()
-    model.cost(beam.range, table.distance(Pose { ..pose, heading }))
-  })
-}
-
-// The same two with a mount.
-fn mounted_score(table: Table, pose: Pose, scan: [Beam], sensor: Sensor, mount: Int) -> Int? {
-  _ = table.beam_distance(pose, 0, mount) catch _ { return none }
-
-  scan.sum(beam => {
-    answer = table.beam_distance(pose, beam.offset, mount)
-    expected = min(answer else sensor.max_range, sensor.max_range)
-    measured = min(beam.range else sensor.max_range, sensor.max_range)
-    min((expected - measured).abs(), sensor.max_error).pow(2)
-  })
-}
-
-fn mounted_cost(table: Table, pose: Pose, scan: [Beam], model: CostModel, mount: Int) -> Int? {
-  _ = table.beam_distance(pose, 0, mount) catch _ { return none }
-
-  scan.sum(beam => model.cost(beam.range, table.beam_distance(pose, beam.offset, mount)))
-}
+import ./single_queries
 
 // Returns a model of up to 41 bins with the sensor's reach. Its costs are random, so that a wrong
 // bin shows.
@@ -57,20 +13,13 @@ fn model_like(sensor: Sensor) -> CostModel {
 }
 
 // Checks both kinds of score.
-fn expect_plain_scores(table: Table, poses: [Pose], scan: [Beam], sensor: Sensor) {
-  expect table.score(poses, scan, sensor) == poses.map(it => plain_score(table, it, scan, sensor))
-
-  model = model_like(sensor)
-  expect table.score_with(poses, scan, model) == poses.map(it => plain_cost(table, it, scan, model))
-}
-
-fn expect_mounted_scores(table: Table, poses: [Pose], scan: [Beam], sensor: Sensor, mount: Int) {
+fn expect_plain_scores(table: Table, poses: [Pose], scan: [Beam], sensor: Sensor, mount: Int = 0) {
   expect table.score(poses, scan, sensor, mount)
-    == poses.map(it => mounted_score(table, it, scan, sensor, mount))
+    == single_queries.score(table, poses, scan, sensor, mount)
 
   model = model_like(sensor)
   expect table.score_with(poses, scan, model, mount)
-    == poses.map(it => mounted_cost(table, it, scan, model, mount))
+    == single_queries.score_with(table, poses, scan, model, mount)
 }
 
 // From the middle, the walls are 16 units to the east and 15 to the west, and there are no others.
@@ -264,7 +213,7 @@ test "with any mount, any numbers are scored as its single queries would" (
   sensor: Sensor,
   mount: Int,
 ) {
-  expect_mounted_scores(corridor(), poses + [middle], scan, sensor, mount)
+  expect_plain_scores(corridor(), poses + [middle], scan, sensor, mount)
 }
 
 test "so are mounted clouds and strays, whose centers and lasers may be off the map" (seed: u32) {
@@ -280,13 +229,13 @@ test "so are mounted clouds and strays, whose centers and lasers may be off the 
   longest = rng.choice([0, 3, 30, 200]) else 0
   (scan, mount) = (any_scan(rng.below(12), 100, edit rng), rng.between(-longest, longest))
   sensor = Sensor { max_range: 90, max_error: 60 }
-  expect_mounted_scores(Table.new(grid, world.options), poses, scan, sensor, mount)
+  expect_plain_scores(Table.new(grid, world.options), poses, scan, sensor, mount)
 }
 
 test "so are more mounted poses than are handled at one time" {
   poses = List.filled_by(140_000, i => Pose { x: i % 53, y: i % 7, heading: i % 5 })
   scan = [Beam { offset: 0, range: 16 }, Beam { offset: 3, range: 2 }]
-  expect_mounted_scores(corridor(), poses, scan, Sensor { max_range: 40, max_error: 30 }, 4)
+  expect_plain_scores(corridor(), poses, scan, Sensor { max_range: 40, max_error: 30 }, 4)
 }
 
 test "so are a few poses that face every way, among 36,000 headings" {
@@ -298,5 +247,5 @@ test "so are a few poses that face every way, among 36,000 headings" {
   poses = cloud_around(Pose { x: 20, y: 20, heading: 0 }, 9, 18_000, each(1, 10, 100), edit rng)
   sensor = Sensor { max_range: 100, max_error: 20 }
   expect_plain_scores(table, poses, scan, sensor)
-  expect_mounted_scores(table, poses, scan, sensor, 3)
+  expect_plain_scores(table, poses, scan, sensor, 3)
 }

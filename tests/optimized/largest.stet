@@ -6,6 +6,8 @@ import parallel
 import random
 import walls { Beam, CostModel, Grid, Options, Pose, Sensor, Shares, Table, weights }
 
+import ../single_queries
+
 const side = 5789
 const cell_size = 8
 const heading_count = 72
@@ -24,70 +26,22 @@ fn count_to_wall(grid: Grid, pose: Pose, dx: Int, dy: Int) -> Int? {
   none
 }
 
-// Compares a batch with single queries.
-fn check_scores(table: Table, poses: [Pose], scan: [Beam], sensor: Sensor) {
-  scores = table.score(poses, scan, sensor)
+fn compare(what: Str, poses: [Pose], scores: [Int?], sums: [Int?]) {
   for at, pose in poses {
-    plain = scan.sum(beam => {
-      distance = table.distance(Pose { ..pose, heading: pose.heading + beam.offset })
-      expected = min(distance else sensor.max_range, sensor.max_range)
-      min((expected - (beam.range else sensor.max_range)).abs(), sensor.max_error).pow(2)
-    })
-
-    if scores[at] != plain {
-      fail Mismatch { what: "score", x: pose.x, y: pose.y, heading: pose.heading }
+    if scores[at] != sums[at] {
+      fail Mismatch { what, x: pose.x, y: pose.y, heading: pose.heading }
     }
   }
 }
 
-fn check_costs(table: Table, poses: [Pose], scan: [Beam], model: CostModel) {
-  scores = table.score_with(poses, scan, model)
-  for at, pose in poses {
-    plain = scan.sum(beam => {
-      model.cost(beam.range, table.distance(Pose { ..pose, heading: pose.heading + beam.offset }))
-    })
-
-    if scores[at] != plain {
-      fail Mismatch { what: "cost", x: pose.x, y: pose.y, heading: pose.heading }
-    }
-  }
+fn check_scores(table: Table, poses: [Pose], scan: [Beam], sensor: Sensor, mount: Int = 0) {
+  sums = single_queries.score(table, poses, scan, sensor, mount)
+  compare("score, mount {mount}", poses, table.score(poses, scan, sensor, mount), sums)
 }
 
-// Returns both kinds of score, from single queries with a mount.
-fn ask_mounted(
-  table: Table,
-  pose: Pose,
-  scan: [Beam],
-  sensor: Sensor,
-  model: CostModel,
-  mount: Int,
-) -> (Int?, Int?) {
-  var score = 0, cost = 0
-  for beam in scan {
-    distance = table.beam_distance(pose, beam.offset, mount) catch _ { return (none, none) }
-    expected = min(distance else sensor.max_range, sensor.max_range)
-    score += min((expected - (beam.range else sensor.max_range)).abs(), sensor.max_error).pow(2)
-    cost += model.cost(beam.range, distance)
-  }
-
-  (score, cost)
-}
-
-fn check_mounted(
-  table: Table,
-  poses: [Pose],
-  scan: [Beam],
-  sensor: Sensor,
-  model: CostModel,
-  mount: Int,
-) {
-  scores = table.score(poses, scan, sensor, mount)
-  costs = table.score_with(poses, scan, model, mount)
-  for at, pose in poses {
-    if (scores[at], costs[at]) != ask_mounted(table, pose, scan, sensor, model, mount) {
-      fail Mismatch { what: "mount", x: pose.x, y: pose.y, heading: pose.heading }
-    }
-  }
+fn check_costs(table: Table, poses: [Pose], scan: [Beam], model: CostModel, mount: Int = 0) {
+  sums = single_queries.score_with(table, poses, scan, model, mount)
+  compare("cost, mount {mount}", poses, table.score_with(poses, scan, model, mount), sums)
 }
 
 data Interference {}
@@ -152,7 +106,8 @@ fn main() {
   }
 
   for mount in [25, -30_000, 60_000, Int.min_value()] {
-    check_mounted(table, poses, readings, sensor, far_model, mount)
+    check_scores(table, poses, readings, sensor, mount)
+    check_costs(table, poses, readings, far_model, mount)
   }
 
   for at, middle in poses[..60] {
@@ -166,8 +121,9 @@ fn main() {
       }
     })
 
-    check_scores(table, cloud, readings, sensor)
-    check_costs(table, cloud, readings, near_model)
-    check_mounted(table, cloud, readings, sensor, near_model, 25)
+    for mount in [0, 25] {
+      check_scores(table, cloud, readings, sensor, mount)
+      check_costs(table, cloud, readings, near_model, mount)
+    }
   }
 }

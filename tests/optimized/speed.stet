@@ -7,6 +7,8 @@ import random
 import unix
 import walls { Beam, CostModel, Grid, Options, Pose, Sensor, Shares, Table }
 
+import ../single_queries
+
 const room = """
   ######
   #.....
@@ -25,40 +27,6 @@ data Load { name: Str, poses: [Pose], scan: [Beam], mount: Int }
 
 data WrongScore { load: Text }
 data TooSlow { load: Text, batch: Duration, singly: Duration }
-
-inline fn squared_error(beam: Beam, distance: Int?) -> Int {
-  expected = min(distance else sensor.max_range, sensor.max_range)
-  measured = min(beam.range else sensor.max_range, sensor.max_range)
-  error = min((expected - measured).abs(), sensor.max_error)
-  error * error
-}
-
-// This is what a caller would write in place of a score.
-fn Load.add_up(self, table: Table, error_of: fn(Beam, Int?) -> Int) -> List<Int?> {
-  if @mount == 0 {
-    return @poses.map(pose => {
-      if not table.is_on_map(pose) { return none }
-      some(@scan.sum(beam => error_of(beam, table.distance(Pose {
-        ..pose,
-        heading: pose.heading + beam.offset,
-      })))) catch _ {
-        none
-      }
-    })
-  }
-
-  @poses.map(pose => {
-    if @scan.is_empty() {
-      _ = table.beam_distance(pose, 0, @mount) catch _ { return none }
-    }
-
-    some(
-      @scan.sum(beam => error_of(beam, table.beam_distance(pose, beam.offset, @mount)))
-    ) catch _ {
-      none
-    }
-  })
-}
 
 // A wall clock would also count the turns that other programs get.
 fn time_used() -> Duration { 1us * (unix.Process.read_clock(:thread) / 1000) }
@@ -83,12 +51,12 @@ fn Load.check(self, table: Table, model: CostModel) {
   race(
     "score, {name}",
     () => table.score(@poses, @scan, sensor, @mount),
-    () => @add_up(table, (beam, distance) => squared_error(beam, distance)),
+    () => single_queries.score(table, @poses, @scan, sensor, @mount),
   )
   race(
     "score_with, {name}",
     () => table.score_with(@poses, @scan, model, @mount),
-    () => @add_up(table, (beam, distance) => model.cost(beam.range, distance)),
+    () => single_queries.score_with(table, @poses, @scan, model, @mount),
   )
 }
 
