@@ -1,19 +1,10 @@
 import math { pi }
 import walls { Grid, OffMap, Options, Pose, Table }
 
-const room = """
-  ######
-  #.....
-  #..#.#
-  ######
-  """
-
-fn room_table() -> Table {
-  Table.new(Grid.from_drawing(room), Options { cell_size: 10, heading_count: 8 })
-}
+import ./samples { room, room_grid }
 
 test "a query counts the units to the first one that's in a wall" {
-  table = room_table()
+  table = room(heading_count: 8)
   expect table.distance(Pose { x: 14, y: 23, heading: 0 }) == 16
   expect table.distance(Pose { x: 14, y: 23, heading: 2 }) == 7
   expect table.distance(Pose { x: 14, y: 23, heading: 4 }) == 5
@@ -22,20 +13,20 @@ test "a query counts the units to the first one that's in a wall" {
 }
 
 test "a query from inside a wall is zero, and one through the door hits nothing" {
-  table = room_table()
+  table = room(heading_count: 8)
   expect table.distance(Pose { x: 14, y: 15, heading: 0 }) is none
   expect table.distance(Pose { x: 30, y: 29, heading: each(0..8) }) == 0
 }
 
 test "headings wrap around" {
   heading = each(-8, 8, 800, Int.min_value(), Int.max_value() - 7)
-  expect room_table().distance(Pose { x: 14, y: 23, heading }) == 16
-  expect room_table().distance(Pose { x: 14, y: 23, heading: -2 }) == 14
+  expect room(heading_count: 8).distance(Pose { x: 14, y: 23, heading }) == 16
+  expect room(heading_count: 8).distance(Pose { x: 14, y: 23, heading: -2 }) == 14
 }
 
 test "a query from outside the map is refused" {
   (x, y) = each((-1, 5), (5, -1), (60, 5), (5, 40), (Int.max_value(), Int.min_value()))
-  expect room_table().distance(Pose { x, y, heading: 0 }) fails OffMap { .. }
+  expect room(heading_count: 8).distance(Pose { x, y, heading: 0 }) fails OffMap { .. }
 }
 
 test "a map may have no walls, or no cells" {
@@ -56,14 +47,14 @@ test "a map with columns but no rows, or rows but no columns, has no place on it
 }
 
 test "an angle is rounded to the nearest heading" {
-  table = room_table()
+  table = room(heading_count: 8)
   angles = [0.0, 0.39, 0.4, pi, -pi / 2.0, -0.1, 4.5 * pi]
   expect angles.filter_map(angle => table.nearest_heading(angle)) == [0, 0, 1, 4, 6, 0, 2]
   expect table.nearest_heading(each(F64.infinity(), 0.0 / 0.0)) is none
 }
 
 test "bad options are refused" {
-  grid = Grid.from_drawing(room)
+  grid = room_grid()
   length = each(-1, 0, 65_501)
   heading_count = each(-2, 0, 1, 359)
   expect Table.new(grid, Options { cell_size: length }) fails :bad_cell_size
@@ -73,14 +64,12 @@ test "bad options are refused" {
 
 test "there may be 1,000,000 headings" {
   set_time_limit(120s)
-  table = Table.new(Grid.from_drawing(room), Options { cell_size: 10, heading_count: 1_000_000 })
+  table = room(heading_count: 1_000_000)
   expect table.distance(Pose { x: 14, y: 23, heading: 0 }) == 16
 }
 
 // This drops the table, which would be too large for a failing test to print.
-fn build_room(heading_count: Int) {
-  _ = Table.new(Grid.from_drawing(room), Options { cell_size: 10, heading_count })
-}
+fn build_room(heading_count: Int) { _ = room(heading_count) }
 
 test "any more are refused, and the message gives the limit" {
   expect build_room(each(1_000_002, Int.max_value() - 1)) fails :bad_heading_count

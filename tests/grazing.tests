@@ -1,12 +1,8 @@
 // What README.md says about lanes that graze a wall.
 
-import walls { Grid, Options, Pose, Table }
+import walls { Pose, Table }
 
-// Only the outer cells are wall, so the one on the left ends at x = 10.
-fn hall(lane_width: Int) -> Table {
-  grid = Grid.filled_by(100, 100, (column, row) => column % 99 == 0 or row % 99 == 0)
-  Table.new(grid, Options { cell_size: 10, heading_count: 360, lane_width })
-}
+import ./samples { hall }
 
 // The readings on the 179 headings that face away from the left wall.
 fn facing_away(table: Table, x: Int, y: Int) -> List<Int?> {

@@ -4,7 +4,8 @@
 import random
 import walls { Beam, Grid, OffMap, Options, Pose, Sensor, Table }
 
-import ./plain { any_world, plain_beam_distance, plain_laser }
+import ./inputs { any_world }
+import ./plain { plain_beam_distance, plain_laser }
 import ./samples { lopsided, readings, room }
 
 test "ranges are measured from the laser" {

@@ -2,7 +2,6 @@
 // crossings or pruning: it walks along the lane, and looks at the grid's cells at each position.
 
 import math { tau }
-import random
 import walls { Grid, Options, Pose }
 
 const one = 65_536
@@ -108,29 +107,4 @@ fn nearest_unit(length: Int) -> Int {
 
 fn fixed(ratio: F64) -> Int {
   (ratio * F64(one)).round().to_int() else panic("it's finite")
-}
-
-// The rest makes inputs for the tests.
-
-pub data World { grid: Grid, options: Options }
-
-// A small map that may be anything from empty to solid, with any kind of options.
-pub fn any_world(edit rng: random.Rng) -> World {
-  density = rng.choice([0.0, 0.05, 0.1, 0.2, 0.5, 0.9, 1.0]) else panic("there are choices")
-  grid = Grid.filled_by(1 + rng.below(12), 1 + rng.below(12), (_, _) => rng.chance(density))
-  options = Options {
-    cell_size: 1 + rng.below(8),
-    heading_count: rng.choice([2, 4, 6, 8, 12, 16, 50, 360]) else panic("there are choices"),
-    lane_width: if rng.chance(0.3) { none } else { 1 + rng.below(12) },
-  }
-
-  World { grid, options }
-}
-
-pub fn World.any_pose(self, edit rng: random.Rng) -> Pose {
-  Pose {
-    x: rng.below(@grid.width * @options.cell_size),
-    y: rng.below(@grid.height * @options.cell_size),
-    heading: rng.below(3 * @options.heading_count) - @options.heading_count,
-  }
 }

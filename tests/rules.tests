@@ -2,7 +2,8 @@ import math { tau }
 import random
 import walls { Grid, Options, Pose, Table }
 
-import ./plain { World, any_world, plain_distance, plain_laser }
+import ./inputs { World, any_world }
+import ./plain { plain_distance, plain_laser }
 
 fn expect_plain_answers(world: World, count: Size, edit rng: random.Rng) {
   table = Table.new(world.grid, world.options)

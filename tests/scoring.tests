@@ -1,16 +1,9 @@
 import random
-import walls { Beam, CostModel, Grid, Options, Pose, Sensor, Table }
+import walls { Beam, Grid, Options, Pose, Sensor, Table }
 
-import ./plain { World, any_world }
+import ./inputs { World, any_scan, any_world, cloud_around, model_like }
+import ./samples { room }
 import ./single_queries
-
-// Returns a model of up to 41 bins with the sensor's reach. Its costs are random, so that a wrong
-// bin shows.
-fn model_like(sensor: Sensor) -> CostModel {
-  var rng = random.new(Int(sensor.max_range) + sensor.max_error)
-  max_range = max(Int(sensor.max_range), 1)
-  CostModel.new(max_range, max_range.ceil_div(1 + rng.below(40)), (_, _) => u16(rng.below(65_536)))
-}
 
 // Checks both kinds of score.
 fn expect_plain_scores(table: Table, poses: [Pose], scan: [Beam], sensor: Sensor, mount: Int = 0) {
@@ -126,32 +119,6 @@ test "so are poses whose headings lie on any arc, with beams at any spacing" (se
   expect_plain_scores(Table.new(world.grid, world.options), poses, scan, sensor)
 }
 
-// Returns poses in a square around a place, some of which may be off the map.
-fn cloud_around(
-  center: Pose,
-  reach: Int,
-  turn: Int,
-  count: Size,
-  edit rng: random.Rng,
-) -> List<Pose> {
-  List.filled_by(count, _ => {
-    Pose {
-      x: center.x + rng.between(-reach, reach),
-      y: center.y + rng.between(-reach, reach),
-      heading: center.heading + rng.between(-turn, turn),
-    }
-  })
-}
-
-fn any_scan(count: Size, longest: Int, edit rng: random.Rng) -> List<Beam> {
-  List.filled_by(count, _ => {
-    Beam {
-      offset: rng.between(-50, 50),
-      range: if rng.chance(0.2) { none } else { u32(rng.below(longest)) },
-    }
-  })
-}
-
 test "so are clouds of poses, from a point to over 64 lanes wide, among few walls or many" (
   seed: u32,
 ) {
@@ -241,8 +208,7 @@ test "so are more mounted poses than are handled at one time" {
 test "so are a few poses that face every way, among 36,000 headings" {
   set_time_limit(120s)
   var rng = random.new(8)
-  grid = Grid.from_drawing("######\n#.....\n#..#.#\n######")
-  table = Table.new(grid, Options { cell_size: 10, heading_count: 36_000 })
+  table = room(heading_count: 36_000)
   scan = List.filled_by(1081, at => Beam { offset: 25 * at - 13_500, range: u32(rng.below(50)) })
   poses = cloud_around(Pose { x: 20, y: 20, heading: 0 }, 9, 18_000, each(1, 10, 100), edit rng)
   sensor = Sensor { max_range: 100, max_error: 20 }

@@ -7,14 +7,8 @@ import random
 import unix
 import walls { Beam, CostModel, Grid, Options, Pose, Sensor, Shares, Table }
 
+import ../samples { room, room_grid }
 import ../single_queries
-
-const room = """
-  ######
-  #.....
-  #..#.#
-  ######
-  """
 
 const sensor = Sensor { max_range: 3000, max_error: 50 }
 
@@ -61,7 +55,7 @@ fn Load.check(self, table: Table, model: CostModel) {
 }
 
 fn check_fine_headings(model: CostModel, edit rng: random.Rng) {
-  table = Table.new(Grid.from_drawing(room), Options { cell_size: 10, heading_count: 36_000 })
+  table = room(heading_count: 36_000)
   scan = List.filled_by(1081, at => Beam { offset: 25 * at - 13_500, range: u32(rng.below(50)) })
   for count in [1, 10, 100, 1000, 4000] {
     poses = List.filled_by(count, _ => {
@@ -135,7 +129,7 @@ fn main() {
   check_fine_headings(model, edit rng)
   for heading_count in [2, 36, 360, 3600, 1_000_000] {
     options = Options { cell_size: 10, heading_count }
-    check_any_loads("room", Grid.from_drawing(room), options, model, edit rng)
+    check_any_loads("room", room_grid(), options, model, edit rng)
   }
 
   // A cloud's lanes cross few walls on the first of these maps, and hundreds on the last.
