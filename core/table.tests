@@ -72,6 +72,8 @@ test "every method that a batch could take gives the same scores" (seed: u32) {
     expect table.score_singly_on_all_cores(poses, scan, rule) == scores
 
     fan = Fan.of(scan, rule, heading_count)
+    if table.score_in_parts(poses, fan) is some(parts) { expect parts == scores }
+
     batch = table.batch_of(poses, fan) else continue
     expect score_scattered(table.views, batch, fan) == scores
     if cloud.suits(batch, fan, table.lane_width(), table.cell_size) {

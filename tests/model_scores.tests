@@ -49,12 +49,17 @@ test "a score may pass 32 bits, alone or in a batch" {
 test "nothing is in the last bin, even if the maximum is beyond every distance and every beam" {
   step = each(1 << 16, 1 << 32, 1 << 61)
   model = CostModel.new(3 * step, step, (m, e) => u16(10 * (m / step) + e / step))
-  poses = [facing_a_wall, facing_the_door]
-  expect room().score_with(poses, [Beam { offset: 0, range: 0 }], model) == [0, 3]
-  expect room().score_with(poses, [Beam { offset: 0, range: none }], model) == [30, 33]
+  (table, copies) = (room(), each(1, 2000))
+  poses = [facing_a_wall, facing_the_door].repeat(copies)
+  cases: List<(u32?, List<Int?>)> = [
+    (0, [0, 3]),
+    (none, [30, 33]),
+    (u32.max_value(), if step < 1 << 32 { [30, 33] } else { [0, 3] }),
+  ]
 
-  longest = [Beam { offset: 0, range: u32.max_value() }]
-  expect room().score_with(poses, longest, model) == if step < 1 << 32 { [30, 33] } else { [0, 3] }
+  for (range, scores) in cases {
+    expect table.score_with(poses, [Beam { offset: 0, range }], model) == scores.repeat(copies)
+  }
 }
 
 test "every distance on the longest map falls in its own bin" {

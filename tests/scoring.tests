@@ -2,7 +2,7 @@ import random
 import walls { Beam, Grid, Options, Pose, Sensor, Table }
 
 import ./inputs { World, any_scan, any_world, cloud_around, model_like }
-import ./samples { room }
+import ./samples { hall, room }
 import ./single_queries
 
 // Checks both kinds of score.
@@ -51,10 +51,16 @@ test "a pose outside the map has no score, and an empty scan matches any other" 
   expect corridor().score([], [], Sensor { max_range: 1, max_error: 1 }).is_empty()
 }
 
-test "the largest errors don't overflow" {
+test "the largest errors don't overflow, alone or in a batch" {
   scan = List.filled(1000, Beam { offset: 1, range: 0 })
   sensor = Sensor { max_range: u32.max_value(), max_error: u16.max_value() }
-  expect corridor().score([middle], scan, sensor) == [1000 * 65_535 * 65_535]
+  count = each(1, 200)
+  expect corridor().score(List.filled(count, middle), scan, sensor)
+    == List<Int?>.filled(count, 1000 * 65_535 * 65_535)
+
+  at_the_door = List.filled(count, Pose { x: 14, y: 15, heading: 0 })
+  expect room().score(at_the_door, List.filled(1000, Beam { offset: 0, range: 0 }), sensor)
+    == List<Int?>.filled(count, 4_294_836_225_000)
 }
 
 test "any numbers are scored as single queries would" (
@@ -168,10 +174,29 @@ test "so are several clouds, mixed up with strays and with poses that are off th
 
   if rng.chance(0.5) { rng.shuffle(edit poses) }
   table = Table.new(grid, world.options)
-  expect_plain_scores(table, poses, any_scan(6, 100, edit rng), Sensor {
-    max_range: 90,
-    max_error: 60,
-  })
+  sensor = Sensor { max_range: 90, max_error: 60 }
+  for beam_count in [6, 24] {
+    expect_plain_scores(table, poses, any_scan(beam_count, 100, edit rng), sensor)
+  }
+}
+
+test "a cloud and its strays each get their own scores" {
+  cloud = List.filled_by(3600, at => Pose { x: 470 + at % 60, y: 470 + at / 60, heading: 0 })
+  poses = cloud + [
+    Pose { x: 20, y: 20, heading: 0 },
+    Pose { x: 980, y: 500, heading: 90 },
+    Pose { x: 5, y: 5, heading: 0 },
+    Pose { x: 1000, y: 500, heading: 0 },
+  ]
+
+  scan =
+    List.filled_by(8, at => Beam { offset: 45 * at, range: if at % 2 == 0 { 490 } else { 690 } })
+  (table, sensor) = (hall(), Sensor { max_range: 1000, max_error: 100 })
+  scores = table.score(poses, scan, sensor)
+  expect scores[0] == 11_069
+  expect scores[..3600].filter_map(score => score).sum() == 13_904_740
+  expect scores[3600..] == [80_000, 40_010, 80_000, none]
+  expect_plain_scores(table, poses, scan, sensor)
 }
 
 test "with any mount, any numbers are scored as its single queries would" (
