@@ -26,6 +26,8 @@
 - A cost model's maximum range and step have no upper limit, apart from its 4,096 bins. A maximum
   beyond the longest range that a beam can hold still keeps that range apart from "nothing".
 - No range is negative, so asking a model the cost of a negative one is a caller's bug, and panics.
+- If a table has several faults, its error names the first of: the cell size, the lane width, the number
+  of headings, and the size of the map.
 - If a model has several faults, its error names the first of: the maximum, the step, the number of
   bins, the spread, and the hit, short, miss and stray shares.
 - A softness under 1 is refused even if no pose has a score. Negative scores are weighed like any other.

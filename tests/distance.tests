@@ -62,6 +62,21 @@ test "bad options are refused" {
   expect Table.new(grid, Options { cell_size: 1, heading_count }) fails :bad_heading_count
 }
 
+fn refusal(cell_size: Int, heading_count: Int, lane_width: Int) -> Text? {
+  _ = Table.new(room_grid(), Options { cell_size, heading_count, lane_width }) catch e {
+    return "{e}"
+  }
+
+  none
+}
+
+test "if several options are bad, the message is about the first that's checked" {
+  expect refusal(0, 3, 0) == "cell_size has to be from 1 to 65500"
+  expect refusal(20_000, 3, 0) == "lane_width has to be from 1 to 65500"
+  expect refusal(20_000, 3, 1) == "heading_count has to be even, and from 2 to 1000000"
+  expect refusal(20_000, 4, 1) == "the map's diagonal is over 65500 units: try a smaller cell_size"
+}
+
 test "there may be 1,000,000 headings" {
   set_time_limit(120s)
   table = room(heading_count: 1_000_000)
