@@ -9,12 +9,13 @@ part sharing, proofs/sharing
 import cpu/simd512
 
 import ./axis { Extent }
-import ./fan { Fan, line_has_offset, wrap_heading }
+import ./fan { Fan, line_has_offset }
 import ./model {
   axes_make_the_score, errors_along, errors_among, errors_of_axes, plain_score, sight_from,
 }
 import ./table { View }
 import ./totals { Part, Total, add_up }
+import ./wrapping { wrap_signed }
 
 // A place on the map in units, and a heading. Heading 0 points along +x, and a quarter of a turn
 // later it points along +y. Headings wrap around, so -1 is the last one.
@@ -238,7 +239,8 @@ simd fn narrow(
     right = max(right, if is_on_map { pose.x } else { -1 })
     bottom = max(bottom, if is_on_map { pose.y } else { -1 })
 
-    // This brings a heading into range if it's within a turn of it.
+    // This brings a heading into range if it's within a turn of it. Unlike `wrap`, it has no branch
+    // to stop the loop from being vectorized.
     raw = u64.wrap(pose.heading)
     heading = min(raw, min(raw +% turn, raw -% turn))
     prove if heading < turn { heading == pose.heading.floor_mod(heading_count) }

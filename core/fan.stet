@@ -4,6 +4,7 @@ part proofs/fan
 
 import ./costs { CostModel }
 import ./lanes { Sight, Vector, nothing, vector_size }
+import ./wrapping { wrap_signed }
 
 // One reading of a scan. The offset counts headings from the one that the robot faces, and wraps
 // around. The range is none if the beam hit nothing.
@@ -143,7 +144,7 @@ pub fn Fan.of(scan: [Beam], rule: Rule, heading_count: Size) -> Fan {
   claim result.scan == scan and result.rule == rule and result.heading_count() == heading_count
 
   half = heading_count / 2
-  beam_offsets = scan.map(beam => wrap_heading(beam.offset, heading_count))
+  beam_offsets = scan.map(beam => wrap_signed(beam.offset, heading_count))
   var counts = List<u32>.filled(heading_count, 0), spacing = half
   for at, offset in beam_offsets {
     invariant every it, count in counts { count == beam_offsets[..at].count_of(it) }
@@ -231,14 +232,6 @@ pub fn Fan.heading_count(self) -> Size { @starts.size - 1 }
 // Returns how many searches so many poses need along the average axis.
 pub fn Fan.searches_per_axis(self, pose_count: Size) -> Int {
   pose_count * @lines.size / @heading_count()
-}
-
-// Does what floor_mod does, but only divides a heading that's over a turn out of range.
-pub inline fn wrap_heading(heading: Int, count: Size) -> Int {
-  claim if count > 0 { result == heading.floor_mod(count) }
-
-  turned = heading +% (count & (heading >> 63))
-  if u64.wrap(turned) < u64(count) { turned } else { heading.floor_mod(count) }
 }
 
 // The claims above are written in terms of these definitions.

@@ -78,8 +78,7 @@ pub inline fn Lanes.distance(self, place: Place, is_reversed: Bool) -> Int? {
 
 // Starts to fetch the gaps that a search from a place will read.
 pub inline fn Lanes.prefetch(self, place: Place) {
-  (record, member) = (place.lane / bundle_size * @record_size, place.lane % bundle_size)
-  at = @directory[record + 1 + (place.position >> @block_shift)] + member * @directory[record]
+  at = @window_start(place)
   @gaps.prefetch(at)
   @gaps.prefetch(at + window - 1)
 }
@@ -102,9 +101,20 @@ inline fn Lanes.find(self, place: Place) -> Int {
   claim @is_found(place, result)
 
   proof window_is_safe(self, place)
-  (record, member) = (place.lane / bundle_size * @record_size, place.lane % bundle_size)
-  at = @directory[record + 1 + (place.position >> @block_shift)] + member * @directory[record]
+  at = @window_start(place)
   index_in_window(@gaps, at, key_of(u32(place.position))) else @search(place)
+}
+
+// Looks up where in `gaps` a search from a place can begin. Searches and Patch have their own
+// forms of this, for speed.
+inline fn Lanes.window_start(self, place: Place) -> Int {
+  (record, member) = @bundle_of(place.lane)
+  @directory[record + 1 + (place.position >> @block_shift)] + member * @directory[record]
+}
+
+// Returns where a lane's bundle has its record in the directory, and which of its lanes this is.
+inline fn Lanes.bundle_of(self, lane: Count) -> (Int, Int) {
+  (lane / bundle_size * @record_size, lane % bundle_size)
 }
 
 // A gap is greater than a position's key if it stops past the position.
@@ -133,7 +143,7 @@ fn Lanes.search(self, place: Place) -> Int {
   claim @is_found(place, result)
 
   proof window_is_safe(self, place)
-  (record, member) = (place.lane / bundle_size * @record_size, place.lane % bundle_size)
+  (record, member) = @bundle_of(place.lane)
   key = key_of(u32(place.position))
   length = Int(@directory[record])
   first = @directory[record + 1] + member * length

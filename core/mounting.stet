@@ -33,9 +33,8 @@ inline fn Table.laser_of(self, pose: Pose, mount: Int) -> Pose? {
   proof long_mounts_leave_the_map(self, pose, mount)
   if not @is_on_map(pose) or mount < -longest_mount or mount > longest_mount { return none }
 
-  heading = wrap(pose.heading, @heading_count())
-  is_reversed = heading >= @views.size
-  axis = @views[if is_reversed { heading - @views.size } else { heading }].axis
+  (at, is_reversed) = @facing(wrap(pose.heading, @heading_count()))
+  axis = @views[at].axis
   (cos, sin) = if is_reversed { (-axis.cos, -axis.sin) } else { (axis.cos, axis.sin) }
   laser = Pose {
     ..pose,
@@ -52,9 +51,8 @@ inline fn Table.is_walled_in(self, pose: Pose, mount: Int) -> Bool {
 
   if mount == 0 { return false }
 
-  heading = wrap(pose.heading, @heading_count())
-  is_reversed = heading >= @views.size
-  view = @views[if is_reversed { heading - @views.size } else { heading }]
+  (at, is_reversed) = @facing(wrap(pose.heading, @heading_count()))
+  view = @views[at]
   center = view.axis.locate(u64.wrap(pose.x), u64.wrap(pose.y))
   view.lanes.distance(center, is_reversed != (mount < 0)) is some(distance)
     and distance <= mount.abs()

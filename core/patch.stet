@@ -26,6 +26,7 @@ pub inline fn Patch.aim(edit self, lanes: Lanes, low: Place, high: Place) {
   require low.position <= high.position < lanes.position_count
   claim @is_aimed_at(lanes, low, high) and @layers == old @layers
 
+  // This finds what `Lanes.window_start` would, but reads the directory once for a whole bundle.
   (gaps, directory) = (lanes.gaps[..], lanes.directory[..])
   for bundle in low.lane / bundle_size..=high.lane / bundle_size {
     record = bundle * lanes.record_size

@@ -44,6 +44,7 @@ fn Table.has_on_map(self, poses: [Pose], wanted: Int) -> Bool {
   found >= wanted
 }
 
+// This repeats `is_on_map` without its branch, so that the loop is vectorized.
 simd fn Table.count_on_map(self, poses: [Pose]) -> Int {
   simd512.enable()
   (width, height) = (u64(@extent.width), u64(@extent.height))

@@ -68,6 +68,8 @@ internal inline fn Searches.add(edit self, lanes: Lanes, count: Size, place_at: 
       (lane, position) = (u32(place.lane), u32(place.position))
       is_outside[item] |= u32(lane >= lane_count) | u32(position >= position_count)
 
+      // This is the first half of `Lanes.window_start`, in 32 bits so that it fits vectors. `run`
+      // does the rest.
       records[k] = lane / bundle_size *% record_size
       entries[k] = records[k] +% 1 +% (position >> shift)
       lane_numbers[k] = lane

@@ -55,7 +55,7 @@ pub inline fn Batch.turns_along(self, fan: Fan, axis: Size) -> Turns {
     turns_have_each_line(views, fan, @pose_in(slot), axis, @last_heading, @arc_size, result)
   }
 
-  offset = wrap_heading(axis - @last_heading, @runs.size)
+  offset = wrap_signed(axis - @last_heading, @runs.size)
   past = offset + @arc_size - @runs.size
   Turns {
     first: fan.starts[offset],

@@ -99,12 +99,11 @@ inline fn Table.begin_query(self, owner: Size, pose: Pose, beam: Beam) -> Query 
 
   // The terms have opposite signs, so their sum can't overflow, and seldom has to be divided.
   count = @heading_count()
-  facing = wrap_heading(pose.heading, count)
-  heading = wrap_heading(beam.offset + if beam.offset < 0 { facing } else { facing - count }, count)
+  own = wrap_signed(pose.heading, count)
+  heading = wrap_signed(beam.offset + if beam.offset < 0 { own } else { own - count }, count)
   prove heading == (pose.heading + beam.offset).floor_mod(count)
 
-  is_reversed = heading >= @views.size
-  view = if is_reversed { heading - @views.size } else { heading }
+  (view, is_reversed) = @facing(heading)
   place = @views[view].axis.locate(u64.wrap(pose.x), u64.wrap(pose.y))
   @views[view].lanes.prefetch(place)
   Query { owner, beam, view, place, is_reversed }

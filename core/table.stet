@@ -14,13 +14,14 @@ import ./axis {
 import ./batch { Area, Batch, Pose, row_size }
 import ./cloud
 import ./costs { CostModel }
-import ./fan { Beam, Fan, Rule, Sensor, wrap_heading }
+import ./fan { Beam, Fan, Rule, Sensor }
 import ./grid { Grid, Outline, Spot, outline_of }
 import ./lanes {
   Lanes, Place, cover_has_depth, depth_covers, nothing, scan_ends_at_a_wall, scan_stops_at_walls,
 }
 import ./model { headings_wrap, plain_distance, plain_score, turns_add }
 import ./scattered { score_scattered }
+import ./wrapping { wrap, wrap_signed }
 
 const max_heading_count = 1_000_000
 
@@ -186,17 +187,15 @@ pub inline fn Table.distance(self, pose: Pose) -> Int? fails OffMap {
 
   if not @is_on_map(pose) { fail OffMap { x: pose.x, y: pose.y } }
 
-  heading = wrap(pose.heading, @heading_count())
-  is_reversed = heading >= @views.size
-  view = @views[if is_reversed { heading - @views.size } else { heading }]
+  (at, is_reversed) = @facing(wrap(pose.heading, @heading_count()))
+  view = @views[at]
   view.lanes.distance(view.axis.locate(u64.wrap(pose.x), u64.wrap(pose.y)), is_reversed)
 }
 
-// Does what floor_mod does, but only divides a heading that's out of range.
-inline fn wrap(heading: Int, count: Size) -> Int {
-  claim if count > 0 { result == heading.floor_mod(count) }
-
-  if u64.wrap(heading) < u64(count) { heading } else { heading.floor_mod(count) }
+// Returns which view serves a wrapped heading, and whether it does so by looking behind.
+inline fn Table.facing(self, heading: Int) -> (Int, Bool) {
+  is_reversed = heading >= @views.size
+  (if is_reversed { heading - @views.size } else { heading }, is_reversed)
 }
 
 // What a walk along the lane finds, from a place on the map.
