@@ -26,6 +26,28 @@ pub inline fn Table.beam_distance(self, pose: Pose, offset: Int, mount: Int) -> 
   @distance(Pose { ..laser, heading })
 }
 
+// How a robot is scored. One that's off the map isn't, and one that's walled in expects 0 on every
+// beam.
+type Outlook = off_map | walled_in | from_laser(Pose)
+
+// Every method of scoring asks this. `beam_distance` takes the same two steps itself, since the
+// shortcuts here would make it slower.
+inline fn Table.outlook_of(self, pose: Pose, scan: [Beam], mount: Int) -> Outlook {
+  claim match result {
+    :off_map => @plain_laser(pose, mount) is none
+    :walled_in => @plain_laser(pose, mount) is not none and @is_plainly_walled_in(pose, mount)
+    :from_laser(laser) => @plain_laser(pose, mount) == laser
+      and (scan.is_empty() or not @is_plainly_walled_in(pose, mount))
+  }
+
+  if not @is_on_map(pose) { return :off_map }
+  if mount == 0 { return :from_laser(pose) }
+  laser = @laser_of(pose, mount) else return :off_map
+
+  // With no beams, being walled in changes nothing, so it isn't worth a query.
+  if not scan.is_empty() and @is_walled_in(pose, mount) { :walled_in } else { :from_laser(laser) }
+}
+
 // Returns none if the robot's center or its laser is off the map.
 inline fn Table.laser_of(self, pose: Pose, mount: Int) -> Pose? {
   claim result == @plain_laser(pose, mount)

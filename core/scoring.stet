@@ -22,7 +22,7 @@ pub fn Table.score(
   claim every at, pose in poses { @is_mounted_score(result[at], pose, scan, sensor, mount) }
   claim if mount == 0 { @are_scores(result, poses, scan, sensor) }
 
-  @score_by(poses, scan, :squared(sensor), mount)
+  @score_in_batches(poses, scan, :squared(sensor), mount)
 }
 
 // Does the same with a model. A score is the sum of the beams' costs, where a beam's range is
@@ -40,30 +40,32 @@ pub fn Table.score_with(
     every at, pose in poses { @is_score_with(result[at], pose, scan, model) }
   }
 
-  @score_by(poses, scan, :modeled(model), mount)
+  @score_in_batches(poses, scan, :modeled(model), mount)
 }
 
-fn Table.score_by(self, poses: [Pose], scan: [Beam], rule: Rule, mount: Int) -> List<Int?> {
+// Scores any number of robots, a batch at a time.
+fn Table.score_in_batches(self, poses: [Pose], scan: [Beam], rule: Rule, mount: Int) -> List<Int?> {
   // Each pose gets its own score, whatever else is in the batch.
   claim @are_mounted_scores_by(result, poses, scan, rule, mount)
 
-  // Each part is asked about again. Asking here spares a cheap batch from being copied.
+  // Each batch is asked about again. Asking here spares a cheap batch from being copied.
   if not @is_worth_sorting(poses, scan) { return @score_singly(poses, scan, rule, mount) }
 
-  var scores = @score_mounted(poses.first_items(batch_size), scan, rule, mount)
+  var scores = @score_robots(poses.first_items(batch_size), scan, rule, mount)
   for start in batch_size..poses.size by batch_size {
-    scores.append(@score_mounted(poses[start..].first_items(batch_size), scan, rule, mount))
+    scores.append(@score_robots(poses[start..].first_items(batch_size), scan, rule, mount))
   }
 
   scores
 }
 
-// A robot that isn't walled in scores what its laser's own pose does, so a cloud is judged by where
-// those lasers are.
-fn Table.score_mounted(self, poses: [Pose], scan: [Beam], rule: Rule, mount: Int) -> List<Int?> {
+// Scores one batch of robots. One that isn't walled in scores what its laser's own pose does, so a
+// cloud is judged by where those lasers are.
+fn Table.score_robots(self, poses: [Pose], scan: [Beam], rule: Rule, mount: Int) -> List<Int?> {
   claim @are_mounted_scores_by(result, poses, scan, rule, mount)
 
-  if mount == 0 { return @score_batch(poses, scan, rule) }
+  // With no mount, each robot is its own laser.
+  if mount == 0 { return @score_lasers(poses, scan, rule) }
 
   // This is only worked out if a robot needs it.
   var score_if_walled_in: Int? = none
@@ -75,7 +77,7 @@ fn Table.score_mounted(self, poses: [Pose], scan: [Beam], rule: Rule, mount: Int
     invariant every k, owner in owners {
       owner < at
         and @plain_laser(poses[owner], mount) == lasers[k]
-        and not @is_plainly_walled_in(poses[owner], mount)
+        and (scan.is_empty() or not @is_plainly_walled_in(poses[owner], mount))
     }
 
     // Each robot so far either has its score, or is waiting for its laser's.
@@ -84,17 +86,20 @@ fn Table.score_mounted(self, poses: [Pose], scan: [Beam], rule: Rule, mount: Int
       owners.has(done) or @is_mounted_score_by(scores[done], poses[done], scan, rule, mount)
     }
 
-    laser = @laser_of(pose, mount) else continue
-    if @is_walled_in(pose, mount) {
-      if score_if_walled_in is none { score_if_walled_in = walled_in_score(scan, rule) }
-      scores[at] = score_if_walled_in
-    } else {
-      lasers.push(laser)
-      owners.push(at)
+    match @outlook_of(pose, scan, mount) {
+      :off_map => {}
+      :walled_in => {
+        if score_if_walled_in is none { score_if_walled_in = walled_in_score(scan, rule) }
+        scores[at] = score_if_walled_in
+      }
+      :from_laser(laser) => {
+        lasers.push(laser)
+        owners.push(at)
+      }
     }
   }
 
-  for at, score in @score_batch(lasers, scan, rule) {
+  for at, score in @score_lasers(lasers, scan, rule) {
     invariant every it, pose in poses {
       owners[at..].has(it) or @is_mounted_score_by(scores[it], pose, scan, rule, mount)
     }
@@ -105,7 +110,8 @@ fn Table.score_mounted(self, poses: [Pose], scan: [Beam], rule: Rule, mount: Int
   scores
 }
 
-fn Table.score_batch(self, poses: [Pose], scan: [Beam], rule: Rule) -> List<Int?> {
+// Scores one batch of lasers' own poses, which have no mount, by the quickest method.
+fn Table.score_lasers(self, poses: [Pose], scan: [Beam], rule: Rule) -> List<Int?> {
   claim @are_scores_by(result, poses, scan, rule)
 
   if not @is_worth_sorting(poses, scan) { return @score_singly(poses, scan, rule, 0) }
@@ -147,7 +153,7 @@ fn Table.score_in_parts(self, poses: [Pose], fan: Fan) -> List<Int?>? {
   near_scores = cloud.score_cloud(@views, @lane_width(), near, fan)
 
   // allow(may-not-terminate): each split takes a quarter of the poses or more, so it goes under 50 deep
-  far_scores = @score_batch(poses.filter(pose => not area.has(pose)), fan.scan, fan.rule)
+  far_scores = @score_lasers(poses.filter(pose => not area.has(pose)), fan.scan, fan.rule)
   prove @are_scores_by(near_scores, poses.filter(pose => area.has(pose)), fan.scan, fan.rule)
   proof filters_split(poses, area)
   scores = merge(poses, area, near_scores, far_scores)

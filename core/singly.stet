@@ -28,16 +28,14 @@ fn Table.score_singly(self, poses: [Pose], scan: [Beam], rule: Rule, mount: Int)
       @is_mounted_score_by(tally.settled(self, rule, done), poses[done], scan, rule, mount)
     }
 
-    if not @is_on_map(pose) { continue }
-    laser = if mount == 0 { pose } else { @laser_of(pose, mount) else continue }
-    tally.scores[owner] = 0
-    if scan.is_empty() { continue }
-    if @is_walled_in(pose, mount) {
-      tally.scores[owner] = walled_in_score(scan, rule)
-      continue
+    match @outlook_of(pose, scan, mount) {
+      :off_map => {}
+      :walled_in => tally.scores[owner] = walled_in_score(scan, rule)
+      :from_laser(laser) => {
+        tally.scores[owner] = 0
+        tally.add_beams(self, rule, owner, laser, scan)
+      }
     }
-
-    tally.add_beams(self, rule, owner, laser, scan)
   }
 
   tally.settle(self, rule)
