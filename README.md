@@ -221,7 +221,7 @@ times other sizes of batch.
 ## What's proved
 These hold for every map, option, pose, scan, sensor, model and mount, within the limits that the next
 section gives. proved.stet states the main ones about the real calls, and the lemmas behind them are in
-core/proofs/ and core/model.stet.
+core/proofs/.
 
 **A distance** (`Table.distance`)
 - It never panics, and it always ends. It's refused if the pose is off the map, and only then.

@@ -3,13 +3,13 @@
 
 import ./core/batch { Pose }
 import ./core/costs { CostModel, ModelError, Range }
-import ./core/fan { Beam, Sensor }
+import ./core/fan { Beam, Rule, Sensor }
 import ./core/grid { Grid, Spot }
 import ./core/lanes { Lanes, Place, is_covered }
 import ./core/spans { Spans }
 import ./core/table {
   BuildError, OffMap, Options, Table, inside_a_wall_is_zero, inside_a_wall_reads_zero,
-  no_wall_is_made_up, no_wall_is_missed, ray_stops_at_walls, spot_along, steps_to,
+  no_wall_is_made_up, no_wall_is_missed, plain_score, ray_stops_at_walls, spot_along, steps_to,
   wall_on_the_way_reads_zero,
 }
 
@@ -151,149 +151,87 @@ pub proof fn laser_is_on_the_ray(table: Table, pose: Pose, mount: Int) {
 }
 
 // A pose's score in a batch is what single queries would give it, whatever else is in the batch.
+// A mount of none stands for the calls that don't give one.
 pub fn score_and_ask(
   table: Table,
   poses: [Pose],
   at: Size,
   scan: [Beam],
   sensor: Sensor,
+  mount: Int?,
 ) -> (List<Int?>, Int?) {
   require at < poses.size
   claim result.0.size == poses.size and result.0[at] == result.1
 
-  (table.score(poses, scan, sensor), score_by_queries(table, poses[at], scan, sensor))
-}
-
-// This is written from README.md's words, and its code shares no helper with the scoring.
-fn score_by_queries(table: Table, pose: Pose, scan: [Beam], sensor: Sensor) -> Int? {
-  claim table.is_score(result, pose, scan, sensor)
-
-  _ = table.distance(pose) catch _ { return none }
-
-  var total = 0
-  for at, beam in scan {
-    invariant table.is_score(total, pose, scan[..at], sensor)
-
-    answer = table.distance(Pose { ..pose, heading: pose.heading + beam.offset }) catch _ {
-      return none
-    }
-
-    var expected = Int(sensor.max_range), measured = Int(sensor.max_range)
-    if answer is some(distance) and distance < expected { expected = distance }
-    if beam.range is some(range) and range < measured { measured = range }
-    error = min((expected - measured).abs(), sensor.max_error)
-    total += error * error
+  scores = match mount {
+    some(length) => table.score(poses, scan, sensor, length)
+    none => table.score(poses, scan, sensor)
   }
 
-  total
+  (scores, add_up_queries(table, poses[at], scan, :squared(sensor), mount))
 }
 
-// Under any model, a pose's score is the sum of the model's costs for its single queries.
+// So is its score under any model.
 pub fn score_with_and_ask(
   table: Table,
   poses: [Pose],
   at: Size,
   scan: [Beam],
   model: CostModel,
+  mount: Int?,
 ) -> (List<Int?>, Int?) {
   require at < poses.size
   claim result.0.size == poses.size and result.0[at] == result.1
 
-  (table.score_with(poses, scan, model), cost_by_queries(table, poses[at], scan, model))
-}
-
-// This makes only the calls that a user could.
-fn cost_by_queries(table: Table, pose: Pose, scan: [Beam], model: CostModel) -> Int? {
-  claim table.is_score_with(result, pose, scan, model)
-
-  // A pose on the map is never ruled out, and no sum wraps around to make a bad one look good.
-  claim (result is not none) == table.is_on_map(pose)
-  claim if result is some(total) { 0 <= total <= 65_535 * scan.size }
-
-  _ = table.distance(pose) catch _ { return none }
-
-  var total = 0
-  for at, beam in scan {
-    invariant table.is_score_with(total, pose, scan[..at], model)
-
-    expected = table.distance(Pose { ..pose, heading: pose.heading + beam.offset }) catch _ {
-      return none
-    }
-
-    total += model.cost(beam.range, expected)
+  scores = match mount {
+    some(length) => table.score_with(poses, scan, model, length)
+    none => table.score_with(poses, scan, model)
   }
 
-  total
+  (scores, add_up_queries(table, poses[at], scan, :modeled(model), mount))
 }
 
-// With a mount, both kinds of score are what its single queries would give, whatever else is in the
-// batch.
-pub fn score_and_ask_mounted(
-  table: Table,
-  poses: [Pose],
-  at: Size,
-  scan: [Beam],
-  sensor: Sensor,
-  mount: Int,
-) -> (List<Int?>, Int?) {
-  require at < poses.size
-  claim result.0.size == poses.size and result.0[at] == result.1
-
-  (table.score(poses, scan, sensor, mount), score_by_beams(table, poses[at], scan, sensor, mount))
-}
-
-fn score_by_beams(table: Table, pose: Pose, scan: [Beam], sensor: Sensor, mount: Int) -> Int? {
-  claim table.is_mounted_score(result, pose, scan, sensor, mount)
-
-  _ = table.beam_distance(pose, 0, mount) catch _ { return none }
-
-  var total = 0
-  for at, beam in scan {
-    invariant table.is_mounted_score(total, pose, scan[..at], sensor, mount)
-
-    answer = table.beam_distance(pose, beam.offset, mount) catch _ { return none }
-
-    var expected = Int(sensor.max_range), measured = Int(sensor.max_range)
-    if answer is some(distance) and distance < expected { expected = distance }
-    if beam.range is some(range) and range < measured { measured = range }
-    error = min((expected - measured).abs(), sensor.max_error)
-    total += error * error
-  }
-
-  total
-}
-
-pub fn score_with_and_ask_mounted(
-  table: Table,
-  poses: [Pose],
-  at: Size,
-  scan: [Beam],
-  model: CostModel,
-  mount: Int,
-) -> (List<Int?>, Int?) {
-  require at < poses.size
-  claim result.0.size == poses.size and result.0[at] == result.1
-
-  (table.score_with(poses, scan, model, mount), cost_by_beams(table, poses[at], scan, model, mount))
-}
-
-fn cost_by_beams(table: Table, pose: Pose, scan: [Beam], model: CostModel, mount: Int) -> Int? {
-  claim table.is_mounted_score_with(result, pose, scan, model, mount)
+// This and the two below are written from README.md's words. Their code makes only the calls that a
+// user could, and shares no helper with the scoring.
+fn add_up_queries(table: Table, pose: Pose, scan: [Beam], rule: Rule, mount: Int?) -> Int? {
+  claim result == plain_score(table, pose, scan, rule, mount else 0)
 
   // A robot that's on the map with its laser is never ruled out, and no other has a score.
-  claim (result is none) == (table.plain_laser(pose, mount) is none)
+  claim (result is none) == (table.plain_laser(pose, mount else 0) is none)
+  claim if mount is none { (result is not none) == table.is_on_map(pose) }
 
-  _ = table.beam_distance(pose, 0, mount) catch _ { return none }
+  // No sum of costs wraps around to make a bad pose look good.
+  claim if rule is :modeled(_) and result is some(total) { 0 <= total <= 65_535 * scan.size }
+
+  _ = ask(table, pose, 0, mount) catch _ { return none }
 
   var total = 0
   for at, beam in scan {
-    invariant table.is_mounted_score_with(total, pose, scan[..at], model, mount)
+    invariant total == plain_score(table, pose, scan[..at], rule, mount else 0)
 
-    expected = table.beam_distance(pose, beam.offset, mount) catch _ { return none }
-    total += model.cost(beam.range, expected)
+    answer = ask(table, pose, beam.offset, mount) catch _ { return none }
+    total += match rule {
+      :squared(sensor) => capped_square(sensor, beam, answer)
+      :modeled(model) => model.cost(beam.range, answer)
+    }
   }
 
   total
+}
+
+fn ask(table: Table, pose: Pose, offset: Int, mount: Int?) -> Int? fails OffMap {
+  match mount {
+    some(length) => table.beam_distance(pose, offset, length)
+    none => table.distance(Pose { ..pose, heading: pose.heading + offset })
+  }
+}
+
+fn capped_square(sensor: Sensor, beam: Beam, answer: Int?) -> Int {
+  var expected = Int(sensor.max_range), measured = Int(sensor.max_range)
+  if answer is some(distance) and distance < expected { expected = distance }
+  if beam.range is some(range) and range < measured { measured = range }
+  error = min((expected - measured).abs(), sensor.max_error)
+  error * error
 }
 
 // A model gives back what its function said about the two ranges' bins. CostModel.new is only

@@ -10,8 +10,8 @@ import cpu/simd512
 
 import ./axis { Extent }
 import ./fan { Fan, line_has_offset }
-import ./model {
-  axes_make_the_score, errors_along, errors_among, errors_of_axes, plain_score, sight_from,
+import ./proofs/adding {
+  axes_make_the_score, errors_along, errors_among, errors_of_axes, errors_of_scan, sight_from,
 }
 import ./table { View }
 import ./totals { Part, Total, add_up }

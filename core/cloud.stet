@@ -13,7 +13,7 @@ import ./batch { Batch, Share, errors_of_turns, point_at, row_size }
 import ./costs { CostModel }
 import ./fan { Fan, Line, Rule }
 import ./lanes { Patch, lookup_is_plain, middle, moved }
-import ./model { errors_along, errors_of_axes, sight_from }
+import ./proofs/adding { errors_along, errors_of_axes, sight_from }
 import ./table { View }
 import ./totals { Part }
 

@@ -92,39 +92,3 @@ inline fn nearest_unit(length: Int) -> Int {
 
   (length + one / 2 - Int(length < 0)).floor_div(one)
 }
-
-// Where the laser has to be, for a mount of any length. It's none if either place is off the map.
-pub spec fn Table.plain_laser(self, pose: Pose, mount: Int) -> Pose? {
-  claim if mount == 0 {
-    result == if @extent.has(pose.x, pose.y) { pose } else { none }
-  }
-
-  (half, turned) = (@views.size, pose.heading.floor_mod(2 * @views.size))
-  axis = @views[if turned < half { turned } else { turned - half }].axis
-  ahead = if turned < half { mount } else { -mount }
-  (x, y) = (pose.x + rounded(ahead * axis.cos), pose.y + rounded(ahead * axis.sin))
-  if @extent.has(pose.x, pose.y) and @extent.has(x, y) { Pose { ..pose, x, y } } else { none }
-}
-
-// What a beam has to read, if the robot's center and its laser are on the map.
-pub spec fn Table.plain_beam(self, pose: Pose, offset: Int, mount: Int) -> Int? {
-  laser = try @plain_laser(pose, mount)
-  if @is_plainly_walled_in(pose, mount) { return 0 }
-  @plain_distance(laser.x, laser.y, pose.heading + offset)
-}
-
-// Whether the query from the center toward the laser reads no more than the mount's length.
-spec fn Table.is_plainly_walled_in(self, pose: Pose, mount: Int) -> Bool {
-  heading = pose.heading + if mount < 0 { @views.size } else { 0 }
-  mount != 0
-    and @plain_distance(pose.x, pose.y, heading) is some(distance)
-    and distance <= mount.abs()
-}
-
-spec fn rounded(length: Int) -> Int {
-  claim (result * one - length).abs() <= one / 2
-  claim if (result * one - length).abs() == one / 2 { result.abs() * one > length.abs() }
-
-  units = (2 * length.abs() + one) / (2 * one)
-  if length < 0 { -units } else { units }
-}

@@ -10,7 +10,7 @@ import ./batch { Batch, Run, Share, errors_of_turns, row_size }
 import ./costs { CostModel }
 import ./fan { Fan, Line, Rule }
 import ./lanes { Lanes, Searches, vector_size }
-import ./model { errors_of_axes, sight_from }
+import ./proofs/adding { errors_of_axes, sight_from }
 import ./table { View }
 import ./totals { Part, Total }
 

@@ -18,9 +18,7 @@ pub fn Table.score(
   sensor: Sensor,
   mount: Int = 0,
 ) -> List<Int?> {
-  claim result.size == poses.size
-  claim every at, pose in poses { @is_mounted_score(result[at], pose, scan, sensor, mount) }
-  claim if mount == 0 { @are_scores(result, poses, scan, sensor) }
+  claim @are_scores(result, poses, scan, :squared(sensor), mount)
 
   @score_in_batches(poses, scan, :squared(sensor), mount)
 }
@@ -34,19 +32,14 @@ pub fn Table.score_with(
   model: CostModel,
   mount: Int = 0,
 ) -> List<Int?> {
-  claim result.size == poses.size
-  claim every at, pose in poses { @is_mounted_score_with(result[at], pose, scan, model, mount) }
-  claim if mount == 0 {
-    every at, pose in poses { @is_score_with(result[at], pose, scan, model) }
-  }
+  claim @are_scores(result, poses, scan, :modeled(model), mount)
 
   @score_in_batches(poses, scan, :modeled(model), mount)
 }
 
 // Scores any number of robots, a batch at a time.
 fn Table.score_in_batches(self, poses: [Pose], scan: [Beam], rule: Rule, mount: Int) -> List<Int?> {
-  // Each pose gets its own score, whatever else is in the batch.
-  claim @are_mounted_scores_by(result, poses, scan, rule, mount)
+  claim @are_scores(result, poses, scan, rule, mount)
 
   // Each batch is asked about again. Asking here spares a cheap batch from being copied.
   if not @is_worth_sorting(poses, scan) { return @score_singly(poses, scan, rule, mount) }
@@ -62,7 +55,7 @@ fn Table.score_in_batches(self, poses: [Pose], scan: [Beam], rule: Rule, mount: 
 // Scores one batch of robots. One that isn't walled in scores what its laser's own pose does, so a
 // cloud is judged by where those lasers are.
 fn Table.score_robots(self, poses: [Pose], scan: [Beam], rule: Rule, mount: Int) -> List<Int?> {
-  claim @are_mounted_scores_by(result, poses, scan, rule, mount)
+  claim @are_scores(result, poses, scan, rule, mount)
 
   // With no mount, each robot is its own laser.
   if mount == 0 { return @score_lasers(poses, scan, rule) }
@@ -83,7 +76,7 @@ fn Table.score_robots(self, poses: [Pose], scan: [Beam], rule: Rule, mount: Int)
     // Each robot so far either has its score, or is waiting for its laser's.
     invariant every later in at..poses.size { scores[later] is none }
     invariant every done in 0..at {
-      owners.has(done) or @is_mounted_score_by(scores[done], poses[done], scan, rule, mount)
+      owners.has(done) or scores[done] == plain_score(self, poses[done], scan, rule, mount)
     }
 
     match @outlook_of(pose, scan, mount) {
@@ -101,7 +94,7 @@ fn Table.score_robots(self, poses: [Pose], scan: [Beam], rule: Rule, mount: Int)
 
   for at, score in @score_lasers(lasers, scan, rule) {
     invariant every it, pose in poses {
-      owners[at..].has(it) or @is_mounted_score_by(scores[it], pose, scan, rule, mount)
+      owners[at..].has(it) or scores[it] == plain_score(self, pose, scan, rule, mount)
     }
 
     scores[owners[at]] = score
@@ -112,7 +105,7 @@ fn Table.score_robots(self, poses: [Pose], scan: [Beam], rule: Rule, mount: Int)
 
 // Scores one batch of lasers' own poses, which have no mount, by the quickest method.
 fn Table.score_lasers(self, poses: [Pose], scan: [Beam], rule: Rule) -> List<Int?> {
-  claim @are_scores_by(result, poses, scan, rule)
+  claim @are_scores(result, poses, scan, rule, 0)
 
   if not @is_worth_sorting(poses, scan) { return @score_singly(poses, scan, rule, 0) }
 
@@ -137,7 +130,7 @@ fn Table.score_lasers(self, poses: [Pose], scan: [Beam], rule: Rule) -> List<Int
 // and starts again with the rest. It returns none if that wouldn't save time.
 fn Table.score_in_parts(self, poses: [Pose], fan: Fan) -> List<Int?>? {
   proved require fan.heading_count() == @heading_count()
-  claim if result is some(scores) { @are_scores_by(scores, poses, fan.scan, fan.rule) }
+  claim if result is some(scores) { @are_scores(scores, poses, fan.scan, fan.rule, 0) }
 
   if fan.scan.size < fewest_beams_to_split { return none }
 
@@ -154,10 +147,12 @@ fn Table.score_in_parts(self, poses: [Pose], fan: Fan) -> List<Int?>? {
 
   // allow(may-not-terminate): each split takes a quarter of the poses or more, so it goes under 50 deep
   far_scores = @score_lasers(poses.filter(pose => not area.has(pose)), fan.scan, fan.rule)
-  prove @are_scores_by(near_scores, poses.filter(pose => area.has(pose)), fan.scan, fan.rule)
+  prove @are_scores(near_scores, poses.filter(pose => area.has(pose)), fan.scan, fan.rule, 0)
   proof filters_split(poses, area)
   scores = merge(poses, area, near_scores, far_scores)
-  prove every at, pose in poses { @is_score_by(scores[at], pose, fan.scan, fan.rule) } by {
+  prove every at, pose in poses {
+    scores[at] == plain_score(self, pose, fan.scan, fan.rule, 0)
+  } by {
     filter_keeps_order(poses, at, it => area.has(it))
     filter_keeps_order(poses, at, it => not area.has(it))
     prove poses[..at].count(it => not area.has(it)) == at - poses[..at].count(it => area.has(it))
@@ -208,17 +203,17 @@ fn Table.batch_of(self, poses: [Pose], fan: Fan) -> Batch? {
   claim (result is none) == every pose in poses { not @extent.has(pose.x, pose.y) }
   claim if result is some(batch) {
     batch.goes_with(@views, fan) and every scores: List<Int?> {
-      if batch.has_scores(scores, @views, fan) { @are_scores_by(scores, poses, fan.scan, fan.rule) }
+      if batch.has_scores(scores, @views, fan) { @are_scores(scores, poses, fan.scan, fan.rule, 0) }
     }
   }
 
   prove every pose in poses {
-    plain_score(
+    errors_of_scan(
       @views,
       Pose { ..pose, heading: pose.heading.floor_mod(@heading_count()) },
       fan.scan,
       fan.rule,
-    ) == plain_score(@views, pose, fan.scan, fan.rule)
+    ) == errors_of_scan(@views, pose, fan.scan, fan.rule)
   } by {
     headings_wrap(@views, pose, fan.scan, fan.rule)
   }
@@ -227,84 +222,3 @@ fn Table.batch_of(self, poses: [Pose], fan: Fan) -> Batch? {
 }
 
 fn Table.lane_width(self) -> Length { @views[0].axis.lane_width }
-
-pub spec fn Table.are_scores(
-  self,
-  scores: [Int?],
-  poses: [Pose],
-  scan: [Beam],
-  sensor: Sensor,
-) -> Bool {
-  @are_scores_by(scores, poses, scan, :squared(sensor))
-}
-
-pub spec fn Table.is_score(self, score: Int?, pose: Pose, scan: [Beam], sensor: Sensor) -> Bool {
-  @is_score_by(score, pose, scan, :squared(sensor))
-}
-
-pub spec fn Table.is_score_with(
-  self,
-  score: Int?,
-  pose: Pose,
-  scan: [Beam],
-  model: CostModel,
-) -> Bool {
-  @is_score_by(score, pose, scan, :modeled(model))
-}
-
-spec fn Table.are_scores_by(self, scores: [Int?], poses: [Pose], scan: [Beam], rule: Rule) -> Bool {
-  scores.size == poses.size
-    and every at, pose in poses { @is_score_by(scores[at], pose, scan, rule) }
-}
-
-// A pose on the map scores the sum of its beams' errors against plain scans. No other has a score.
-spec fn Table.is_score_by(self, score: Int?, pose: Pose, scan: [Beam], rule: Rule) -> Bool {
-  score == if @extent.has(pose.x, pose.y) { plain_score(@views, pose, scan, rule) } else { none }
-}
-
-pub spec fn Table.is_mounted_score(
-  self,
-  score: Int?,
-  pose: Pose,
-  scan: [Beam],
-  sensor: Sensor,
-  mount: Int,
-) -> Bool {
-  @is_mounted_score_by(score, pose, scan, :squared(sensor), mount)
-}
-
-pub spec fn Table.is_mounted_score_with(
-  self,
-  score: Int?,
-  pose: Pose,
-  scan: [Beam],
-  model: CostModel,
-  mount: Int,
-) -> Bool {
-  @is_mounted_score_by(score, pose, scan, :modeled(model), mount)
-}
-
-spec fn Table.are_mounted_scores_by(
-  self,
-  scores: [Int?],
-  poses: [Pose],
-  scan: [Beam],
-  rule: Rule,
-  mount: Int,
-) -> Bool {
-  scores.size == poses.size
-    and every at, pose in poses { @is_mounted_score_by(scores[at], pose, scan, rule, mount) }
-}
-
-spec fn Table.is_mounted_score_by(
-  self,
-  score: Int?,
-  pose: Pose,
-  scan: [Beam],
-  rule: Rule,
-  mount: Int,
-) -> Bool {
-  laser = @plain_laser(pose, mount) else return score is none
-  if @is_plainly_walled_in(pose, mount) { return score == scan.sum(beam => beam.error(rule, 0)) }
-  @is_score_by(score, laser, scan, rule)
-}

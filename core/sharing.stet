@@ -96,7 +96,7 @@ internal inline fn Batch.scores<T: Total>(
   prove every slot in 0..@points.size {
     not @is_used(slot)
       or T.wrapped(parts.sum(part => part.at(slot)))
-        == plain_score(views, @pose_in(slot), fan.scan, fan.rule)
+        == errors_of_scan(views, @pose_in(slot), fan.scan, fan.rule)
   } by {
     parts_add_up(self, parts, views, fan, slot, parts.size)
     axes_make_the_score(views, fan, @pose_in(slot))
@@ -118,7 +118,7 @@ pub spec fn Batch.has_scores(self, scores: [Int?], views: [View], fan: Fan) -> B
   scores.size == @slots.size and every at, slot in @slots {
     (slot < @points.size or scores[at] is none)
       and (not @is_used(slot)
-        or scores[at] == plain_score(views, @pose_in(slot), fan.scan, fan.rule))
+        or scores[at] == errors_of_scan(views, @pose_in(slot), fan.scan, fan.rule))
   }
 }
 

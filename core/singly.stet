@@ -16,7 +16,7 @@ data Query { owner: Size, beam: Beam, view: Size, place: Place, is_reversed: Boo
 type Tally { scores: List<Int?>, waiting: List<Query> }
 
 fn Table.score_singly(self, poses: [Pose], scan: [Beam], rule: Rule, mount: Int) -> List<Int?> {
-  claim @are_mounted_scores_by(result, poses, scan, rule, mount)
+  claim @are_scores(result, poses, scan, rule, mount)
 
   var tally = Tally { scores: List.filled(poses.size, none), waiting: [] }
   tally.waiting.reserve(queue_size)
@@ -25,7 +25,7 @@ fn Table.score_singly(self, poses: [Pose], scan: [Beam], rule: Rule, mount: Int)
     invariant every query in tally.waiting { query.owner < owner }
     invariant every later in owner..poses.size { tally.scores[later] is none }
     invariant every done in 0..owner {
-      @is_mounted_score_by(tally.settled(self, rule, done), poses[done], scan, rule, mount)
+      tally.settled(self, rule, done) == plain_score(self, poses[done], scan, rule, mount)
     }
 
     match @outlook_of(pose, scan, mount) {
@@ -43,7 +43,7 @@ fn Table.score_singly(self, poses: [Pose], scan: [Beam], rule: Rule, mount: Int)
 }
 
 fn Table.score_singly_on_all_cores(self, poses: [Pose], scan: [Beam], rule: Rule) -> List<Int?> {
-  claim @are_scores_by(result, poses, scan, rule)
+  claim @are_scores(result, poses, scan, rule, 0)
 
   size = queries_per_job.ceil_div(scan.size)
   parts = parallel.filled_by(
@@ -54,7 +54,7 @@ fn Table.score_singly_on_all_cores(self, poses: [Pose], scan: [Beam], rule: Rule
   var scores = List<Int?>()
   scores.reserve(poses.size)
   for job, part in parts {
-    invariant @are_scores_by(scores, poses[..min(job * size, poses.size)], scan, rule)
+    invariant @are_scores(scores, poses[..min(job * size, poses.size)], scan, rule, 0)
 
     scores.extend(part)
   }
@@ -73,14 +73,14 @@ inline fn Tally.add_beams(
   proved require table.extent.has(pose.x, pose.y), owner < @scores.size
   proved require @settled(table, rule, owner) == 0, every query in @waiting { query.owner <= owner }
   claim @scores.size == old @scores.size and every query in @waiting { query.owner <= owner }
-  claim @settled(table, rule, owner) == plain_score(table.views, pose, scan, rule)
+  claim @settled(table, rule, owner) == errors_of_scan(table.views, pose, scan, rule)
   claim every at in 0..@scores.size {
     at == owner or @settled(table, rule, at) == (old self).settled(table, rule, at)
   }
 
   for done, beam in scan {
     invariant @scores.size == old @scores.size and every query in @waiting { query.owner <= owner }
-    invariant @settled(table, rule, owner) == plain_score(table.views, pose, scan[..done], rule)
+    invariant @settled(table, rule, owner) == errors_of_scan(table.views, pose, scan[..done], rule)
     invariant every at in 0..@scores.size {
       at == owner or @settled(table, rule, at) == (old self).settled(table, rule, at)
     }

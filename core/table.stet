@@ -1,6 +1,6 @@
 // The table of distances: lanes for each pair of opposite headings.
 
-part mounting, planning, scoring, singly, proofs/table
+part definitions, mounting, planning, scoring, singly, proofs/table
 
 import math { tau }
 import parallel
@@ -19,7 +19,7 @@ import ./grid { Grid, Outline, Spot, outline_of }
 import ./lanes {
   Lanes, Place, cover_has_depth, depth_covers, nothing, scan_ends_at_a_wall, scan_stops_at_walls,
 }
-import ./model { headings_wrap, plain_distance, plain_score, turns_add }
+import ./proofs/adding { errors_of_scan, headings_wrap, turns_add }
 import ./scattered { score_scattered }
 import ./wrapping { wrap, wrap_signed }
 
@@ -196,11 +196,6 @@ pub inline fn Table.distance(self, pose: Pose) -> Int? fails OffMap {
 inline fn Table.facing(self, heading: Int) -> (Int, Bool) {
   is_reversed = heading >= @views.size
   (if is_reversed { heading - @views.size } else { heading }, is_reversed)
-}
-
-// What a walk along the lane finds, from a place on the map.
-pub spec fn Table.plain_distance(self, x: Int, y: Int, heading: Int) -> Int? {
-  plain_distance(@views, x, y, heading)
 }
 
 pub spec fn Table.has_walls_of(self, grid: Grid, cell_size: Int) -> Bool {

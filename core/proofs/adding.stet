@@ -1,22 +1,12 @@
-// What a pose's score has to be, and why it can be added up an axis at a time. None of this is
-// compiled.
+// Why a score can be added up an axis at a time. None of this is compiled.
 
-import ./batch { Pose }
-import ./fan { Beam, Fan, Rule, errors_of_beams, lines_have_their_beams, opposite_of }
-import ./lanes { Sight, nothing }
-import ./table { View }
+import ../batch { Pose }
+import ../fan { Beam, Fan, Rule, errors_of_beams, lines_have_their_beams, opposite_of }
+import ../lanes { Sight, nothing }
+import ../table { View, plain_distance }
 
-// The plain scan from a point on the map. A heading in the first half of a turn looks ahead along
-// its own axis, and one in the second half looks behind along its opposite's.
-pub spec fn plain_distance(views: [View], x: Int, y: Int, heading: Int) -> Int? {
-  if views.is_empty() { return none }
-  turned = heading.floor_mod(2 * views.size)
-  view = views[if turned < views.size { turned } else { turned - views.size }]
-  view.lanes.scan(view.axis.place_of(x, y), turned >= views.size)
-}
-
-// Each beam counts once, against the plain scan along its own heading.
-pub spec fn plain_score(views: [View], pose: Pose, scan: [Beam], rule: Rule) -> Int {
+// What `plain_score` comes to for a laser's own pose, if that's on the map.
+pub spec fn errors_of_scan(views: [View], pose: Pose, scan: [Beam], rule: Rule) -> Int {
   scan.sum(
     beam => beam.error(rule, plain_distance(views, pose.x, pose.y, pose.heading + beam.offset))
   )
@@ -45,8 +35,8 @@ pub spec fn errors_among(views: [View], fan: Fan, pose: Pose, from: Int, to: Int
 pub proof fn axes_make_the_score(views: [View], fan: Fan, pose: Pose) {
   require fan.heading_count() == 2 * views.size
   claim errors_among(views, fan, pose, 0, views.size)
-    == plain_score(views, pose, fan.scan, fan.rule)
-  claim 0 <= plain_score(views, pose, fan.scan, fan.rule) <= fan.worst_score
+    == errors_of_scan(views, pose, fan.scan, fan.rule)
+  claim 0 <= errors_of_scan(views, pose, fan.scan, fan.rule) <= fan.worst_score
 
   ranks = range_list(0, views.size)
   prove every rank in ranks {
@@ -82,8 +72,8 @@ pub proof fn headings_wrap(views: [View], pose: Pose, scan: [Beam], rule: Rule) 
   require 0 < views.size < 1 << 62
 
   spec wrapped = pose.heading.floor_mod(2 * views.size)
-  claim plain_score(views, Pose { ..pose, heading: wrapped }, scan, rule)
-    == plain_score(views, pose, scan, rule)
+  claim errors_of_scan(views, Pose { ..pose, heading: wrapped }, scan, rule)
+    == errors_of_scan(views, pose, scan, rule)
 
   prove every beam in scan {
     plain_distance(views, pose.x, pose.y, wrapped + beam.offset)
