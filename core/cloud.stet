@@ -19,40 +19,29 @@ import ./totals { Part }
 
 // A patch has to fit in one register or two.
 const narrow_patch = 32
-const wide_patch = 64
-
-// A lookup tries each gap of its lane in turn. Across more cells than this, a lane may have so many
-// that a search is quicker.
-const most_cells = 1024
+pub const wide_patch = 64
 
 // The views are shared among this many jobs, each with rows of its own.
 const job_count = 4
 
 // Returns the longest diagonal that a cloud may have, or none if the scan's numbers are too large.
-pub fn longest_diagonal(fan: Fan, lane_width: Length, cell_size: Length) -> Int? {
+pub fn longest_diagonal(fan: Fan, lane_width: Length) -> Int? {
   if fan.worst_score > u32.max_value() { return none }
 
   // Every wall in range has to fit in a patch's positions, and a frame divides only 15 bits.
   in_range = 2 * (middle - 3 - Int(fan.longest_range))
-  in_patch = min(diagonal_within(wide_patch, lane_width), most_cells * cell_size)
+  in_patch = diagonal_within(wide_patch, lane_width)
   Size.of(min(in_patch, min(in_range, widest_frame - lane_width)))
 }
 
 // The first lane may hold just one point of the cloud, and rounding may add a unit.
 fn diagonal_within(lane_count: Int, lane_width: Length) -> Int { (lane_count - 1) * lane_width - 1 }
 
-// Cutting a patch costs about as much as a search for each of its lanes.
-pub fn is_worthwhile(pose_count: Size, fan: Fan) -> Bool {
-  fan.searches_per_axis(pose_count) >= wide_patch
-}
-
-pub fn suits(batch: Batch, fan: Fan, lane_width: Length, cell_size: Length) -> Bool {
+// Returns whether a batch can be scored as a cloud. planning.stet decides whether it should be.
+pub fn fits(batch: Batch, fan: Fan, lane_width: Length) -> Bool {
   claim if result { is_cloud(batch, fan, lane_width) }
 
-  is_worthwhile(batch.size(), fan)
-    and batch.poses_per_row() >= 2
-    and longest_diagonal(fan, lane_width, cell_size) is some(longest)
-    and batch.bounds.diagonal() <= longest
+  longest_diagonal(fan, lane_width) is some(longest) and batch.bounds.diagonal() <= longest
 }
 
 internal fn score_cloud(views: [View], lane_width: Length, batch: Batch, fan: Fan) -> List<Int?> {

@@ -10,11 +10,11 @@ fn fan_of(scan: [Beam], max_range: u32, max_error: u16) -> Fan {
 
 test "a cloud may be 63 lanes across, unless its numbers wouldn't fit" {
   nothing_hit = [Beam { offset: 0, range: none }]
-  expect longest_diagonal(fan_of(nothing_hit, 3000, 50), 5, 5) == 314
-  expect longest_diagonal(fan_of(nothing_hit, 3000, 50), 30_000, 5) == 2764
-  expect longest_diagonal(fan_of(nothing_hit, 32_760, 50), 5, 5) == 10
-  expect longest_diagonal(fan_of(nothing_hit, 32_768, 50), 5, 5) is none
-  expect longest_diagonal(fan_of(nothing_hit.repeat(5), 30_000, 30_000), 5, 5) is none
+  expect longest_diagonal(fan_of(nothing_hit, 3000, 50), 5) == 314
+  expect longest_diagonal(fan_of(nothing_hit, 3000, 50), 30_000) == 2764
+  expect longest_diagonal(fan_of(nothing_hit, 32_760, 50), 5) == 10
+  expect longest_diagonal(fan_of(nothing_hit, 32_768, 50), 5) is none
+  expect longest_diagonal(fan_of(nothing_hit.repeat(5), 30_000, 30_000), 5) is none
 }
 
 // The largest map, so that every sum is as large as it gets.
@@ -23,8 +23,8 @@ const side = 46_315
 test "a row of poses is located as each would be alone, even in the largest cloud" (seed: u32) {
   var rng = random.new(seed)
   lane_width = Length(1 + rng.below(rng.choice([8, 600, 32_000]) else 1))
-  diagonal = longest_diagonal(fan_of([], 0, 0), lane_width, lane_width)
-    else panic("the lanes are narrow enough")
+  diagonal =
+    longest_diagonal(fan_of([], 0, 0), lane_width) else panic("the lanes are narrow enough")
   width = rng.below(diagonal)
   height = ((diagonal - 1).pow(2) - width * width).isqrt()
   (left, top) = (rng.below(side - width), rng.below(side - height))

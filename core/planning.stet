@@ -1,5 +1,5 @@
-// Estimates how long each way of scoring a batch would take, so that none is used where single
-// queries would be quicker.
+// Chooses how to score a batch. It estimates how long each method would take, so that none is used
+// where single queries would be quicker.
 //
 // Times are in nanoseconds, as measured on one core of a 2 GHz Xeon, and only their ratios matter.
 // test/speed.sh checks them. A wrong estimate can cost time, but it can't change a score.
@@ -15,8 +15,97 @@ const spare_time = 20_000
 // How many of a cloud's axes are looked at to find how many walls it has.
 const axis_sample_size = 4
 
-// Each split takes several passes over the poses, which a shorter scan wouldn't repay.
+// A cloud's lookup tries each gap of its lane in turn. Across more cells than this, a lane may have
+// so many that a search is quicker.
+const most_cells_in_a_cloud = 1024
+
+// Cutting a patch costs about as much as a search for each of its lanes.
+const fewest_searches_per_patch = cloud.wide_patch
+
+// A cloud's row takes as long when it's nearly empty as when it's full.
+const fewest_poses_per_row = 2
+
+// Each split takes several passes over the poses, and leaves shorter runs in both parts. Less than
+// these wouldn't repay that.
 const fewest_beams_to_split = 8
+const fewest_poses_per_row_to_split = 10
+
+// How many poses are looked at to find a cloud among others.
+const pose_sample_size = 32
+
+type Method =
+  | singly
+  | scattered
+  | cloud
+  // The poses in an area, which make this batch, are a cloud. The rest are planned again.
+  | in_parts(Area, Batch)
+
+// Chooses a method for poses that were worth sorting into a batch.
+fn Table.method_for(self, poses: [Pose], batch: Batch, fan: Fan) -> Method {
+  proved require fan.heading_count() == @heading_count()
+  claim if result is :cloud { cloud.is_cloud(batch, fan, @lane_width()) }
+  claim if result is :in_parts(area, near) { @is_cloud_in(near, area, poses, fan) }
+
+  if @suits_a_cloud(batch, fan) {
+    if @is_cloud_quicker(poses, batch, fan) { return :cloud }
+  } else if @split_for(poses, fan) is some((area, near)) {
+    return :in_parts(area, near)
+  }
+
+  if is_scattered_quicker(batch, fan) { :scattered } else { :singly }
+}
+
+fn Table.suits_a_cloud(self, batch: Batch, fan: Fan) -> Bool {
+  claim if result { cloud.is_cloud(batch, fan, @lane_width()) }
+
+  repays_patches(batch.size(), fan)
+    and batch.poses_per_row() >= fewest_poses_per_row
+    and cloud.fits(batch, fan, @lane_width())
+    and batch.bounds.diagonal() <= most_cells_in_a_cloud * @cell_size
+}
+
+fn repays_patches(pose_count: Size, fan: Fan) -> Bool {
+  fan.searches_per_axis(pose_count) >= fewest_searches_per_patch
+}
+
+// A filter's guesses may have strays, or several clouds. This returns the densest part, or none if
+// scoring that as a cloud wouldn't save time.
+fn Table.split_for(self, poses: [Pose], fan: Fan) -> (Area, Batch)? {
+  proved require fan.heading_count() == @heading_count()
+  claim if result is some((area, near)) { @is_cloud_in(near, area, poses, fan) }
+
+  if fan.scan.size < fewest_beams_to_split { return none }
+
+  area = try @densest_area(poses, fan)
+  near_poses = poses.filter(pose => area.has(pose))
+  near = try @batch_of(near_poses, fan)
+  if not is_enough_to_split(near.size(), poses.size) { return none }
+  if near.poses_per_row() < fewest_poses_per_row_to_split { return none }
+  if not @suits_a_cloud(near, fan) or not @is_cloud_quicker(near_poses, near, fan) { return none }
+
+  (area, near)
+}
+
+// A split has to take a quarter of the poses, which also keeps the number of splits small.
+fn is_enough_to_split(taken: Size, total: Size) -> Bool { 4 * taken >= total }
+
+// Guesses from a sample which square of a cloud's size has the most poses, if any has many.
+fn Table.densest_area(self, poses: [Pose], fan: Fan) -> Area? {
+  if poses.size < pose_sample_size or not repays_patches(poses.size, fan) { return none }
+
+  // A square's diagonal, squared, is 8 times its reach squared.
+  longest = min(try cloud.longest_diagonal(fan, @lane_width()), most_cells_in_a_cloud * @cell_size)
+  reach = (max(longest - 1, 0).pow(2) / 8).isqrt()
+  sample = List
+    .filled_by(pose_sample_size, at => poses[at * poses.size / pose_sample_size])
+    .filter(pose => @is_on_map(pose))
+  squares = sample.map(pose => Area.around(pose.x, pose.y, reach))
+  best = try squares.max_by(square => sample.count(pose => square.has(pose)))
+  found = sample.filter(pose => best.has(pose))
+  if not is_enough_to_split(found.size, pose_sample_size) { return none }
+
+  Area.around(found.sum(pose => pose.x) / found.size, found.sum(pose => pose.y) / found.size, reach)
+}
 
 // Sorting makes a Fan and a Batch. That's wasted if single queries then turn out to be quicker, so
 // it may only take a third of their time.

@@ -1,12 +1,9 @@
-// Scores many guessed poses against one scan, by whichever method suits how they're spread.
+// Scores many guessed poses against one scan, by whichever method planning.stet chooses.
 
 part of table
 
 // Poses are scored this many at a time, which bounds the scratch memory of a call.
 const batch_size = 1 << 17
-
-// How many poses are looked at to find a cloud among others.
-const sample_size = 32
 
 // Returns a score for each pose, or none if it or its laser is outside the map. The laser is
 // `mount` units ahead. A score is the sum of the beams' squared errors, so 0 is a perfect match and
@@ -111,37 +108,18 @@ fn Table.score_lasers(self, poses: [Pose], scan: [Beam], rule: Rule) -> List<Int
 
   fan = Fan.of(scan, rule, @heading_count())
   batch = @batch_of(poses, fan) else panic("some poses are on the map")
-  if cloud.suits(batch, fan, @lane_width(), @cell_size) {
-    if @is_cloud_quicker(poses, batch, fan) {
-      return cloud.score_cloud(@views, @lane_width(), batch, fan)
-    }
-  } else if @score_in_parts(poses, fan) is some(scores) {
-    return scores
-  }
-
-  if is_scattered_quicker(batch, fan) {
-    score_scattered(@views, batch, fan)
-  } else {
-    @score_singly_on_all_cores(poses, scan, rule)
+  match @method_for(poses, batch, fan) {
+    :singly => @score_singly_on_all_cores(poses, scan, rule)
+    :scattered => score_scattered(@views, batch, fan)
+    :cloud => cloud.score_cloud(@views, @lane_width(), batch, fan)
+    :in_parts(area, near) => @score_in_parts(poses, area, near, fan)
   }
 }
 
-// A filter's guesses may have strays, or several clouds. This scores the densest part as a cloud,
-// and starts again with the rest. It returns none if that wouldn't save time.
-fn Table.score_in_parts(self, poses: [Pose], fan: Fan) -> List<Int?>? {
-  proved require fan.heading_count() == @heading_count()
-  claim if result is some(scores) { @are_scores(scores, poses, fan.scan, fan.rule, 0) }
-
-  if fan.scan.size < fewest_beams_to_split { return none }
-
-  area = try @densest_area(poses, fan)
-  near_poses = poses.filter(pose => area.has(pose))
-  near = try @batch_of(near_poses, fan)
-
-  // Splitting takes a few passes over all the poses, and leaves shorter runs in both parts.
-  if 4 * near.size() < poses.size or near.poses_per_row() < 10 { return none }
-  if not cloud.suits(near, fan, @lane_width(), @cell_size) { return none }
-  if not @is_cloud_quicker(near_poses, near, fan) { return none }
+// Scores the poses in an area as a cloud, and starts again with the rest.
+fn Table.score_in_parts(self, poses: [Pose], area: Area, near: Batch, fan: Fan) -> List<Int?> {
+  proved require fan.heading_count() == @heading_count(), @is_cloud_in(near, area, poses, fan)
+  claim @are_scores(result, poses, fan.scan, fan.rule, 0)
 
   near_scores = cloud.score_cloud(@views, @lane_width(), near, fan)
 
@@ -181,31 +159,10 @@ inline fn merge(poses: [Pose], area: Area, near: [Int?], far: [Int?]) -> List<In
   })
 }
 
-// Guesses from a sample which square of a cloud's size has the most poses, if any has many.
-fn Table.densest_area(self, poses: [Pose], fan: Fan) -> Area? {
-  if poses.size < sample_size or not cloud.is_worthwhile(poses.size, fan) { return none }
-
-  longest = try cloud.longest_diagonal(fan, @lane_width(), @cell_size)
-  reach = (max(longest - 1, 0).pow(2) / 8).isqrt()
-  sample = List
-    .filled_by(sample_size, at => poses[at * poses.size / sample_size])
-    .filter(pose => @is_on_map(pose))
-  squares = sample.map(pose => Area.around(pose.x, pose.y, reach))
-  best = try squares.max_by(square => sample.count(pose => square.has(pose)))
-  found = sample.filter(pose => best.has(pose))
-  if 4 * found.size < sample_size { return none }
-
-  Area.around(found.sum(pose => pose.x) / found.size, found.sum(pose => pose.y) / found.size, reach)
-}
-
 fn Table.batch_of(self, poses: [Pose], fan: Fan) -> Batch? {
   proved require fan.heading_count() == @heading_count()
   claim (result is none) == every pose in poses { not @extent.has(pose.x, pose.y) }
-  claim if result is some(batch) {
-    batch.goes_with(@views, fan) and every scores: List<Int?> {
-      if batch.has_scores(scores, @views, fan) { @are_scores(scores, poses, fan.scan, fan.rule, 0) }
-    }
-  }
+  claim if result is some(batch) { @is_batch_of(batch, poses, fan) }
 
   prove every pose in poses {
     errors_of_scan(
@@ -222,3 +179,16 @@ fn Table.batch_of(self, poses: [Pose], fan: Fan) -> Batch? {
 }
 
 fn Table.lane_width(self) -> Length { @views[0].axis.lane_width }
+
+// Whether any method that's right about the batch gives these poses their scores.
+spec fn Table.is_batch_of(self, batch: Batch, poses: [Pose], fan: Fan) -> Bool {
+  batch.goes_with(@views, fan) and every scores: List<Int?> {
+    if batch.has_scores(scores, @views, fan) { @are_scores(scores, poses, fan.scan, fan.rule, 0) }
+  }
+}
+
+// Whether the batch has the poses that are in the area, and can be scored as a cloud.
+spec fn Table.is_cloud_in(self, near: Batch, area: Area, poses: [Pose], fan: Fan) -> Bool {
+  @is_batch_of(near, poses.filter(pose => area.has(pose)), fan)
+    and cloud.is_cloud(near, fan, @lane_width())
+}

@@ -16,7 +16,7 @@ fn Fence.steps_in_cloud(self) -> Int? {
     2,
   )
   batch = table.batch_of(poses, fan) else panic("they're on the map")
-  if cloud.suits(batch, fan, table.lane_width(), table.cell_size) { @post_count } else { none }
+  if table.suits_a_cloud(batch, fan) { @post_count } else { none }
 }
 
 test "wide lanes don't make poses that are 12,000 walls apart into a cloud" {
@@ -72,12 +72,16 @@ test "every method that a batch could take gives the same scores" (seed: u32) {
     expect table.score_singly_on_all_cores(poses, scan, rule) == scores
 
     fan = Fan.of(scan, rule, heading_count)
-    if table.score_in_parts(poses, fan) is some(parts) { expect parts == scores }
-
     batch = table.batch_of(poses, fan) else continue
     expect score_scattered(table.views, batch, fan) == scores
-    if cloud.suits(batch, fan, table.lane_width(), table.cell_size) {
-      expect cloud.score_cloud(table.views, table.lane_width(), batch, fan) == scores
+    if cloud.fits(batch, fan, lane_width) {
+      expect cloud.score_cloud(table.views, lane_width, batch, fan) == scores
+    }
+
+    area = Area.around(left, top, rng.below(reach))
+    near = table.batch_of(poses.filter(pose => area.has(pose)), fan) else continue
+    if cloud.fits(near, fan, lane_width) {
+      expect table.score_in_parts(poses, area, near, fan) == scores
     }
   }
 }
