@@ -85,3 +85,18 @@ test "every method that a batch could take gives the same scores" (seed: u32) {
     }
   }
 }
+
+// Names the method that one batch with no mount would take. A test that's meant for a method checks
+// this, so that a change to the estimates can't quietly take its input elsewhere.
+pub fn method_name(table: Table, poses: [Pose], scan: [Beam], rule: Rule) -> Str {
+  if not table.is_worth_sorting(poses, scan) { return "singly" }
+
+  fan = Fan.of(scan, rule, table.heading_count())
+  batch = table.batch_of(poses, fan) else panic("some poses are on the map")
+  match table.method_for(poses, batch, fan) {
+    :singly => "singly"
+    :scattered => "scattered"
+    :cloud => "cloud"
+    :in_parts(_, _) => "in parts"
+  }
+}

@@ -2,6 +2,7 @@
 
 import walls { Beam, CostModel, Grid, Options, Pose, Sensor, Shares, Table, weights }
 
+import /core/table { method_name }
 import ./samples { lopsided, room }
 
 const facing_a_wall = Pose { x: 14, y: 23, heading: 0 }
@@ -49,7 +50,7 @@ test "a score may pass 32 bits, alone or in a batch" {
 test "nothing is in the last bin, even if the maximum is beyond every distance and every beam" {
   step = each(1 << 16, 1 << 32, 1 << 61)
   model = CostModel.new(3 * step, step, (m, e) => u16(10 * (m / step) + e / step))
-  (table, copies) = (room(), each(1, 2000))
+  (copies, method) = each((1, "singly"), (2000, "scattered"))
   poses = [facing_a_wall, facing_the_door].repeat(copies)
   cases: List<(u32?, List<Int?>)> = [
     (0, [0, 3]),
@@ -58,7 +59,9 @@ test "nothing is in the last bin, even if the maximum is beyond every distance a
   ]
 
   for (range, scores) in cases {
-    expect table.score_with(poses, [Beam { offset: 0, range }], model) == scores.repeat(copies)
+    scan = [Beam { offset: 0, range }]
+    expect method_name(room(), poses, scan, :modeled(model)) == method
+    expect room().score_with(poses, scan, model) == scores.repeat(copies)
   }
 }
 

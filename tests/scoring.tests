@@ -1,6 +1,8 @@
 import random
 import walls { Beam, Grid, Options, Pose, Sensor, Table }
 
+import /core/fan { Rule }
+import /core/table { method_name }
 import ./inputs { World, any_scan, any_world, cloud_around, model_like }
 import ./samples { hall, room }
 import ./single_queries
@@ -54,13 +56,16 @@ test "a pose outside the map has no score, and an empty scan matches any other" 
 test "the largest errors don't overflow, alone or in a batch" {
   scan = List.filled(1000, Beam { offset: 1, range: 0 })
   sensor = Sensor { max_range: u32.max_value(), max_error: u16.max_value() }
-  count = each(1, 200)
-  expect corridor().score(List.filled(count, middle), scan, sensor)
+  (count, method) = each((1, "singly"), (200, "scattered"))
+  in_the_middle = List.filled(count, middle)
+  expect method_name(corridor(), in_the_middle, scan, :squared(sensor)) == method
+  expect corridor().score(in_the_middle, scan, sensor)
     == List<Int?>.filled(count, 1000 * 65_535 * 65_535)
 
   at_the_door = List.filled(count, Pose { x: 14, y: 15, heading: 0 })
-  expect room().score(at_the_door, List.filled(1000, Beam { offset: 0, range: 0 }), sensor)
-    == List<Int?>.filled(count, 4_294_836_225_000)
+  ahead = List.filled(1000, Beam { offset: 0, range: 0 })
+  expect method_name(room(), at_the_door, ahead, :squared(sensor)) == method
+  expect room().score(at_the_door, ahead, sensor) == List<Int?>.filled(count, 4_294_836_225_000)
 }
 
 test "any numbers are scored as single queries would" (
@@ -162,8 +167,7 @@ test "so are clouds on the largest map, with sensors on both sides of what fits 
   }
 }
 
-test "so are several clouds, mixed up with strays and with poses that are off the map" (seed: u32) {
-  var rng = random.new(seed)
+fn several_clouds(edit rng: random.Rng) -> (Table, List<Pose>) {
   grid = Grid.filled_by(120, 100, (_, _) => rng.chance(0.02))
   world = World { grid, options: Options { cell_size: 3, heading_count: 8, lane_width: 1 } }
   var poses = List.filled_by(rng.below(100), _ => world.any_pose(edit rng))
@@ -173,11 +177,30 @@ test "so are several clouds, mixed up with strays and with poses that are off th
   }
 
   if rng.chance(0.5) { rng.shuffle(edit poses) }
-  table = Table.new(grid, world.options)
+  (Table.new(grid, world.options), poses)
+}
+
+test "so are several clouds, mixed up with strays and with poses that are off the map" (seed: u32) {
+  var rng = random.new(seed)
+  (table, poses) = several_clouds(edit rng)
   sensor = Sensor { max_range: 90, max_error: 60 }
   for beam_count in [6, 24] {
     expect_plain_scores(table, poses, any_scan(beam_count, 100, edit rng), sensor)
   }
+}
+
+test "with the longer scan, a good share of those batches are split" {
+  var rng = random.new(1), splits = 0
+  sensor = Sensor { max_range: 90, max_error: 60 }
+  for _ in 0..40 {
+    (table, poses) = several_clouds(edit rng)
+    scan = any_scan(24, 100, edit rng)
+    for rule in [Rule.squared(sensor), Rule.modeled(model_like(sensor))] {
+      if method_name(table, poses, scan, rule) == "in parts" { splits += 1 }
+    }
+  }
+
+  expect splits >= 10
 }
 
 test "a cloud and its strays each get their own scores" {
@@ -192,6 +215,9 @@ test "a cloud and its strays each get their own scores" {
   scan =
     List.filled_by(8, at => Beam { offset: 45 * at, range: if at % 2 == 0 { 490 } else { 690 } })
   (table, sensor) = (hall(), Sensor { max_range: 1000, max_error: 100 })
+  expect method_name(table, poses, scan, :squared(sensor)) == "in parts"
+  expect method_name(table, cloud, scan, :squared(sensor)) == "cloud"
+
   scores = table.score(poses, scan, sensor)
   expect scores[0] == 11_069
   expect scores[..3600].filter_map(score => score).sum() == 13_904_740
