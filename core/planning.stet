@@ -1,16 +1,69 @@
 // Chooses how to score a batch. It estimates how long each method would take, so that none is used
 // where single queries would be quicker.
 //
-// Times are in nanoseconds, as measured on one core of a 2 GHz Xeon, and only their ratios matter.
-// test/speed.sh checks them. A wrong estimate can cost time, but it can't change a score.
+// A wrong estimate can cost time, but it can't change a score. test/speed.sh checks the choices.
+//
+// Each time below is what one step takes, in nanoseconds, on one core of a 2 GHz Xeon with AVX-512.
+// Only their ratios matter. To measure one:
+// 1. Find the count that it's multiplied by, in the function that uses it.
+// 2. Force the method, by having `is_worth_sorting` return true and `method_for` return that one.
+//    For `query_time`, have the first return false. For sorting, return as soon as there's a Batch.
+// 3. Run bench/load.stet on two loads that differ in that count, and as little as can be in others.
+// 4. Divide the difference in time by the difference in the count.
+//
+// For `search_time`, force :scattered, and run `load 360 20000 360 500 90` and the same with 40000.
+// Those differ by 20,000 poses for each of 90 lines. A faster Xeon with a warm cache gave about 3.
+// Since machines differ so much, measure both before and after your change, and scale the old time.
 
 part of table
 
 // A single query and its error. It's rounded up, since a query may have to wait for memory.
 const query_time = 28
 
+// Sorting makes a Fan and a Batch. It takes these times for each of the table's headings, each
+// beam, each pose and each run. `Work` below says what a run, a row, a line and the arc are.
+const sort_heading_time = 6
+const sort_beam_time = 30
+const sort_pose_time = 8
+const sort_run_time = 30
+
+// The least that a heading and a beam take, counting both sorting and the quickest method after it.
+const least_heading_time = 17
+const least_beam_time = 45
+
+// The scattered method sets out on each axis, and keeps totals for each row.
+const scattered_axis_time = 22
+const scattered_row_time = 50
+
+// For each line, it tries each heading on the arc, sets up each run, and searches from each pose.
+const scattered_turn_time = 3
+const sensor_run_time = 26
+const model_run_time = 48
+const search_time = 7
+
+// A cloud cuts each lane of each axis's patch, and each gap in that lane.
+const cut_lane_time = 16
+const cut_gap_time = 1
+
+// It lays out each row and collects its totals, and projects it again whenever a frame's wholes
+// change. They do that about five times in a family of axes.
+const cloud_row_time = 130
+const projection_time = 1
+const projections_per_family = 5
+
+// For each line, it tries each heading on the arc. Each row then looks at each gap, and adds its
+// squared errors or its costs.
+const cloud_turn_time = 4
+const look_gap_time = 10
+const sensor_row_time = 15
+const model_row_time = 90
+
 // Sorting a batch may overrun by this much, and so may scoring it, as a call is allowed 0.05 ms.
 const spare_time = 20_000
+
+// Sorting is wasted if single queries then turn out to be quicker, so they have to take this many
+// times as long as it does.
+const sorting_margin = 3
 
 // How many of a cloud's axes are looked at to find how many walls it has.
 const axis_sample_size = 4
@@ -32,6 +85,9 @@ const fewest_poses_per_row_to_split = 10
 
 // How many poses are looked at to find a cloud among others.
 const pose_sample_size = 32
+
+// Poses on the map are counted this many at a time, so that the count can stop early.
+const poses_per_count = 256
 
 type Method =
   | singly
@@ -107,15 +163,18 @@ fn Table.densest_area(self, poses: [Pose], fan: Fan) -> Area? {
   Area.around(found.sum(pose => pose.x) / found.size, found.sum(pose => pose.y) / found.size, reach)
 }
 
-// Sorting makes a Fan and a Batch. That's wasted if single queries then turn out to be quicker, so
-// it may only take a third of their time.
+// Decides, before a Fan or a Batch is made, whether to make them.
 fn Table.is_worth_sorting(self, poses: [Pose], scan: [Beam]) -> Bool {
   if scan.is_empty() { return false }
 
   headings = @heading_count()
-  sorting_time = 6 * headings + 30 * scan.size + 8 * poses.size + 30 * min(poses.size, headings)
-  best_total_time = 17 * headings + 45 * scan.size + 8 * poses.size
-  time_to_beat = max(best_total_time, 3 * (sorting_time - spare_time))
+  sorting_time = sort_heading_time * headings
+    + sort_beam_time * scan.size
+    + sort_pose_time * poses.size
+    + sort_run_time * min(poses.size, headings)
+  least_time =
+    least_heading_time * headings + least_beam_time * scan.size + sort_pose_time * poses.size
+  time_to_beat = max(least_time, sorting_margin * (sorting_time - spare_time))
 
   // A pose that's off the map takes no queries.
   @has_on_map(poses, time_to_beat.ceil_div(scan.size * query_time))
@@ -124,7 +183,7 @@ fn Table.is_worth_sorting(self, poses: [Pose], scan: [Beam]) -> Bool {
 // Returns whether at least so many poses are on the map, and stops looking as soon as it knows.
 fn Table.has_on_map(self, poses: [Pose], wanted: Int) -> Bool {
   var found = 0, left = poses.size
-  for group in poses.chunks(256) {
+  for group in poses.chunks(poses_per_count) {
     if found >= wanted or found + left < wanted { break }
     found += @count_on_map(group)
     left -= group.size
@@ -145,9 +204,20 @@ simd fn Table.count_on_map(self, poses: [Pose]) -> Int {
   count
 }
 
-// The counts that a sorted batch's time depends on. A line of beams is tried from every heading on
-// the batch's arc, and is then followed from each run, row and pose that's there.
-data Work { axes: Int, lines: Int, arc: Int, rows: Int, poses: Int, singles_time: Int }
+// The counts that a sorted batch's time depends on.
+data Work {
+  // A heading and its opposite make an axis.
+  axes: Int,
+  // A beam and its opposite make a line, and share a search.
+  lines: Int,
+  // How many headings the shortest arc has that takes in all the poses.
+  arc: Int,
+  // The poses of one heading make a run, which is cut into rows of 32.
+  rows: Int,
+  poses: Int,
+  // What a method has to beat.
+  singles_time: Int,
+}
 
 fn Work.of(batch: Batch, fan: Fan) -> Work {
   poses = batch.count_on_map()
@@ -163,22 +233,26 @@ fn Work.of(batch: Batch, fan: Fan) -> Work {
 
 fn is_scattered_quicker(batch: Batch, fan: Fan) -> Bool {
   work = Work.of(batch, fan)
-  run_time = if fan.rule is :modeled(_) { 48 } else { 26 }
-  line_time = 3 * work.arc + run_time * min(work.arc, work.rows) + 7 * work.poses
-  22 * work.axes + 50 * work.rows + work.lines * line_time <= work.singles_time
+  run_time = if fan.rule is :modeled(_) { model_run_time } else { sensor_run_time }
+  line_time =
+    scattered_turn_time * work.arc + run_time * min(work.arc, work.rows) + search_time * work.poses
+  time = scattered_axis_time * work.axes + scattered_row_time * work.rows + line_time * work.lines
+  time <= work.singles_time
 }
 
 // The batch has to suit a cloud. Its time depends on how many gaps its lanes have, so those are
 // counted, unless it's quick enough even with a wall in every other cell.
 fn Table.is_cloud_quicker(self, poses: [Pose], batch: Batch, fan: Fan) -> Bool {
   work = Work.of(batch, fan)
+
+  // The cloud may reach partway into a lane on each side.
   lanes = batch.bounds.diagonal() / @lane_width() + 2
-  projections = min(work.axes, 5 * fan.spacing)
-  errors_time = if fan.rule is :modeled(_) { 90 } else { 15 }
-  fixed_time = work.axes * lanes * 16
-    + work.rows * (130 + projections)
-    + work.lines * (4 * work.arc + errors_time * work.rows)
-  gap_time = work.axes * lanes + work.lines * work.rows * 10
+  projections = min(work.axes, projections_per_family * fan.spacing)
+  adding_time = if fan.rule is :modeled(_) { model_row_time } else { sensor_row_time }
+  fixed_time = work.axes * lanes * cut_lane_time
+    + work.rows * (cloud_row_time + projection_time * projections)
+    + work.lines * (cloud_turn_time * work.arc + adding_time * work.rows)
+  gap_time = work.axes * lanes * cut_gap_time + work.lines * work.rows * look_gap_time
   gaps_allowed = (work.singles_time - fixed_time) / gap_time
 
   gaps_allowed > batch.bounds.diagonal() / @cell_size / 2
