@@ -1,11 +1,11 @@
 // This file is only here for its proofs. Each function joins the claims on several steps into one
 // that's about the real calls, and mentions only what goes in.
 
-import ./core/batch { Pose }
 import ./core/costs { CostModel, ModelError, Range }
-import ./core/fan { Beam, Rule, Sensor }
 import ./core/grid { Grid, Spot }
 import ./core/lanes { Lanes, Place, is_covered }
+import ./core/pose { Pose }
+import ./core/scan { Beam, Rule, Sensor }
 import ./core/spans { Spans }
 import ./core/table {
   BuildError, OffMap, Options, Table, inside_a_wall_is_zero, inside_a_wall_reads_zero,

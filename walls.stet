@@ -10,6 +10,8 @@ import ./core/batch
 import ./core/costs
 import ./core/fan
 import ./core/grid
+import ./core/pose
+import ./core/scan
 import ./core/table
 import ./core/weighing
 
@@ -18,11 +20,11 @@ pub type Grid = grid.Grid
 pub type Table = table.Table
 pub type Options = table.Options
 pub type BuildError = table.BuildError
-pub type Pose = batch.Pose
+pub type Pose = pose.Pose
 pub type OffMap = table.OffMap
 
-pub type Beam = fan.Beam
-pub type Sensor = fan.Sensor
+pub type Beam = scan.Beam
+pub type Sensor = scan.Sensor
 
 pub type CostModel = costs.CostModel
 pub type ModelError = costs.ModelError

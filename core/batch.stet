@@ -10,16 +10,13 @@ import cpu/simd512
 
 import ./axis { Extent }
 import ./fan { Fan, line_has_offset }
+import ./pose { Pose }
 import ./proofs/adding {
   axes_make_the_score, errors_along, errors_among, errors_of_axes, errors_of_scan, sight_from,
 }
 import ./table { View }
 import ./totals { Part, Total, add_up }
 import ./wrapping { wrap_signed }
-
-// A place on the map in units, and a heading. Heading 0 points along +x, and a quarter of a turn
-// later it points along +y. Headings wrap around, so -1 is the last one.
-pub data Pose { x: Int, y: Int, heading: Int }
 
 // The unit squares from (left, top) to (right, bottom), including both.
 pub data Area { left: Int, top: Int, right: Int, bottom: Int }

@@ -11,9 +11,10 @@ import cpu/simd512
 import ./axis { Frame, Length, Projection, root_is_less, widest_frame }
 import ./batch { Batch, Share, errors_of_turns, point_at, row_size }
 import ./costs { CostModel }
-import ./fan { Fan, Line, Rule }
+import ./fan { Fan, Line }
 import ./lanes { Patch, lookup_is_plain, middle, moved }
 import ./proofs/adding { errors_along, errors_of_axes, sight_from }
+import ./scan { Rule }
 import ./table { View }
 import ./totals { Part }
 

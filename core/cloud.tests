@@ -1,8 +1,9 @@
 import random
 
 import ./axis { Axis, Bearing, Extent }
-import ./batch { Area, Pose }
-import ./fan { Beam, Sensor }
+import ./batch { Area }
+import ./pose { Pose }
+import ./scan { Beam, Sensor }
 
 fn fan_of(scan: [Beam], max_range: u32, max_error: u16) -> Fan {
   Fan.of(scan, :squared(Sensor { max_range, max_error }), 8)

@@ -4,46 +4,8 @@ part proofs/fan
 
 import ./costs { CostModel }
 import ./lanes { Sight, Vector, nothing, vector_size }
+import ./scan { Beam, Rule }
 import ./wrapping { wrap_signed }
-
-// One reading of a scan. The offset counts headings from the one that the robot faces, and wraps
-// around. The range is none if the beam hit nothing.
-pub data Beam { offset: Int, range: u32? }
-
-pub data Sensor {
-  // A longer range counts as this long, and so does a beam that hits nothing.
-  max_range: u32,
-  // A larger error counts as this large, so that one passer-by can't rule out the right pose.
-  max_error: u16,
-}
-
-// How a beam's error is worked out. Under a model, its error is its cost.
-pub type Rule = squared(Sensor) | modeled(CostModel)
-
-// Works out one beam's error, from a distance that a search found.
-internal inline fn Rule.error_of(self, beam: Beam, distance: u32) -> u32 {
-  claim result == beam.error(self, distance)
-
-  match self {
-    :squared(_) => Reading.of(beam, self).squared_error(distance)
-    :modeled(model) => model.cost_at(model.row_for(beam.range), distance)
-  }
-}
-
-// What a beam adds to a score, if the map has a wall at this distance along it.
-internal spec fn Beam.error(self, rule: Rule, distance: Int?) -> Int {
-  match rule {
-    :squared(sensor) => @squared_error(sensor, distance)
-    :modeled(model) => model.cost_in_row(model.row_for(@range), distance else nothing)
-  }
-}
-
-pub spec fn Beam.squared_error(self, sensor: Sensor, distance: Int?) -> Int {
-  expected = min(distance else sensor.max_range, sensor.max_range)
-  measured = min(@range else sensor.max_range, sensor.max_range)
-  error = min((expected - measured).abs(), sensor.max_error)
-  error * error
-}
 
 // A beam's range, with the rule applied in advance. A squared error is the difference from a
 // distance that's been clamped to low..=high, and a model's cost is in one of its rows. Either way,
@@ -56,7 +18,7 @@ pub type Reading {
 }
   claim 0 <= @range - @low <= 0xffff and 0 <= @high - @range <= 0xffff
 
-fn Reading.of(beam: Beam, rule: Rule) -> Reading {
+internal fn Reading.of(beam: Beam, rule: Rule) -> Reading {
   claim every distance: u32 { result.error(rule, distance) == beam.error(rule, distance) }
   claim result.is_for(rule)
 
@@ -346,13 +308,4 @@ pub spec fn errors_of_beams(
 // Whether no score of this scan can be more than the bound.
 spec fn is_bound(bound: Int, scan: [Beam], rule: Rule) -> Bool {
   scan.sum(beam => beam.worst_error(rule)) <= bound
-}
-
-internal spec fn Beam.worst_error(self, rule: Rule) -> Int {
-  claim every distance: u32 { 0 <= @error(rule, distance) <= result }
-
-  match rule {
-    :squared(sensor) => max(@squared_error(sensor, 0), @squared_error(sensor, sensor.max_range))
-    :modeled(_) => u16.max_value()
-  }
 }

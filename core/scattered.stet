@@ -8,9 +8,10 @@ import cpu/simd512
 
 import ./batch { Batch, Run, Share, errors_of_turns, row_size }
 import ./costs { CostModel }
-import ./fan { Fan, Line, Rule }
+import ./fan { Fan, Line }
 import ./lanes { Lanes, Searches, vector_size }
 import ./proofs/adding { errors_of_axes, sight_from }
+import ./scan { Rule }
 import ./table { View }
 import ./totals { Part, Total }
 

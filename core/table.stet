@@ -11,15 +11,17 @@ import ./axis {
   outline_is_on_the_map, place_is_inside, ray_keeps_its_lane, spot_is_held, spot_is_placed,
   walls_are_blocked,
 }
-import ./batch { Area, Batch, Pose, row_size }
+import ./batch { Area, Batch, row_size }
 import ./cloud
 import ./costs { CostModel }
-import ./fan { Beam, Fan, Rule, Sensor }
+import ./fan { Fan }
 import ./grid { Grid, Outline, Spot, outline_of }
 import ./lanes {
   Lanes, Place, cover_has_depth, depth_covers, nothing, scan_ends_at_a_wall, scan_stops_at_walls,
 }
+import ./pose { Pose }
 import ./proofs/adding { errors_of_scan, headings_wrap, turns_add }
+import ./scan { Beam, Rule, Sensor }
 import ./scattered { score_scattered }
 import ./wrapping { wrap, wrap_signed }
 

@@ -1,7 +1,7 @@
 import random
 import walls { Beam, Grid, Options, Pose, Sensor, Table }
 
-import /core/fan { Rule }
+import /core/scan { Rule }
 import /core/table { method_name }
 import ./inputs { World, any_scan, any_world, cloud_around, model_like }
 import ./samples { hall, room }

@@ -1,8 +1,9 @@
 // Why a score can be added up an axis at a time. None of this is compiled.
 
-import ../batch { Pose }
-import ../fan { Beam, Fan, Rule, errors_of_beams, lines_have_their_beams, opposite_of }
+import ../fan { Fan, errors_of_beams, lines_have_their_beams, opposite_of }
 import ../lanes { Sight, nothing }
+import ../pose { Pose }
+import ../scan { Beam, Rule }
 import ../table { View, plain_distance }
 
 // What `plain_score` comes to for a laser's own pose, if that's on the map.
