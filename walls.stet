@@ -6,9 +6,7 @@
 
 pub module
 
-import ./core/batch
 import ./core/costs
-import ./core/fan
 import ./core/grid
 import ./core/pose
 import ./core/scan

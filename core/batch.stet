@@ -12,7 +12,8 @@ import ./axis { Extent }
 import ./fan { Fan, line_has_offset }
 import ./pose { Pose }
 import ./proofs/adding {
-  axes_make_the_score, errors_along, errors_among, errors_of_axes, errors_of_scan, sight_from,
+  axes_make_the_score, penalties_along, penalties_among, penalties_of_axes, penalties_of_scan,
+  sight_from,
 }
 import ./table { View }
 import ./totals { Part, Total, add_up }

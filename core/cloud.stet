@@ -9,11 +9,11 @@ import parallel
 import cpu/simd512
 
 import ./axis { Frame, Length, Projection, root_is_less, widest_frame }
-import ./batch { Batch, Share, errors_of_turns, point_at, row_size }
+import ./batch { Batch, Share, penalties_of_turns, point_at, row_size }
 import ./costs { CostModel }
 import ./fan { Fan, Line }
 import ./lanes { Patch, lookup_is_plain, middle, moved }
-import ./proofs/adding { errors_along, errors_of_axes, sight_from }
+import ./proofs/adding { penalties_along, penalties_of_axes, sight_from }
 import ./scan { Rule }
 import ./table { View }
 import ./totals { Part }
@@ -108,7 +108,7 @@ trait Band: Copy {
     rule: ProofOnly<Rule>,
   )
     proved require @is_for(line, rule)
-    claim row.has_added_errors(old row, line, rule, ahead, behind)
+    claim row.has_added_penalties(old row, line, rule, ahead, behind)
 
   spec is_for(self, line: Line, rule: Rule) -> Bool
 }
@@ -141,7 +141,7 @@ ErrorBand is Band {
     line: ProofOnly<Line>,
     _rule: ProofOnly<Rule>,
   ) {
-    row.add_errors(ahead, behind, self, line)
+    row.add_squared_errors(ahead, behind, self, line)
   }
 
   spec fn is_for(self, line: Line, rule: Rule) -> Bool { rule is :squared(_) and @holds(line) }
@@ -169,7 +169,7 @@ simd fn totals_of<n, B: Band>(
 ) -> Part<u32> {
   proved require batch.goes_with(views, fan), are_bands_of(bands, fan), views.size > 0
   proved require every view in views { is_cloud(batch, fan, view.axis.lane_width) }
-  claim batch.has_errors(result, views, fan, share.axes)
+  claim batch.has_penalties(result, views, fan, share.axes)
 
   proof cloud_is_small(batch, fan, views[0].axis.lane_width)
   simd512.enable()
@@ -186,7 +186,7 @@ simd fn totals_of<n, B: Band>(
     invariant at == 0 or every row in rows { row.has_wholes(frames[at - 1]) }
     invariant every slot in 0..batch.points.size {
       total_at(rows, first_row, slot)
-        == errors_of_axes(views, fan, batch.pose_in(slot), axes[..at]).floor_mod(1 << 32)
+        == penalties_of_axes(views, fan, batch.pose_in(slot), axes[..at]).floor_mod(1 << 32)
     }
 
     frame = copy frames[at]
@@ -213,7 +213,7 @@ inline fn project_wholes(edit rows: [Row], frame: Frame) {
   for edit row in rows { row.project_wholes(frame) }
 }
 
-// Adds the errors of every line of beams that lies along an axis.
+// Adds the penalties of every line of beams that lies along an axis.
 inline fn add_axis<n, B: Band>(
   edit rows: [Row],
   first_row: Size,
@@ -232,16 +232,16 @@ inline fn add_axis<n, B: Band>(
   claim every slot in 0..batch.points.size {
     total_at(rows, first_row, slot)
       == (
-        total_at(old rows, first_row, slot) + errors_along(views, fan, batch.pose_in(slot), axis)
+        total_at(old rows, first_row, slot) + penalties_along(views, fan, batch.pose_in(slot), axis)
       ).floor_mod(1 << 32)
   }
 
   turns = batch.turns_along(fan, axis)
   for turn in turns.first..turns.end {
     invariant every slot in 0..batch.points.size {
-      errors = errors_of_turns(views[axis], fan, batch.pose_in(slot), axis, turns.first, turn)
+      penalties = penalties_of_turns(views[axis], fan, batch.pose_in(slot), axis, turns.first, turn)
       total_at(rows, first_row, slot)
-        == (total_at(old rows, first_row, slot) + errors).floor_mod(1 << 32)
+        == (total_at(old rows, first_row, slot) + penalties).floor_mod(1 << 32)
     }
 
     (run, line) = batch.run_for(fan, axis, turn)
@@ -381,7 +381,7 @@ inline fn apply(
   sums
 }
 
-inline fn Row.add_errors(
+inline fn Row.add_squared_errors(
   edit self,
   ahead: Words,
   behind: Words,
@@ -411,7 +411,7 @@ inline fn Row.add_errors(
 }
 
 inline fn Row.add_costs(edit self, ahead: Words, behind: Words, line: Line, model: CostModel) {
-  claim @has_added_errors(old self, line, :modeled(model), ahead, behind)
+  claim @has_added_penalties(old self, line, :modeled(model), ahead, behind)
 
   for half in 0..2 {
     distances = interleave(ahead, behind, half)

@@ -59,7 +59,7 @@ pub fn Bins.new(max_range: Int, step: Int) -> Bins fails ModelError {
 pub inline fn Bins.count(self) -> Size { @last + 1 }
 
 pub inline fn Bins.bin_of(self, range: Range?) -> Size {
-  claim result <= @last and @range_of(result) == rounded(range, @max_range, @step)
+  claim result <= @last and @range_of(result) == binned(range, @max_range, @step)
 
   if range is some(it) and it < @max_range { it / @step } else { @last }
 }
@@ -88,7 +88,7 @@ pub fn CostModel.new(max_range: Int, step: Int, cost_of: fn(Int, Int) -> u16) ->
     every measured: Range? {
       every expected: Range? {
         result.cost(measured, expected)
-          == cost_of(rounded(measured, max_range, step), rounded(expected, max_range, step))
+          == cost_of(binned(measured, max_range, step), binned(expected, max_range, step))
       }
     }
   } by {
@@ -164,7 +164,7 @@ inline fn divide(distance: u32, step: u32, factor: u32) -> u32 {
 spec fn are_bins(max_range: Int, step: Int) -> Bool { step >= 1 and 1 <= max_range <= 4095 * step }
 
 // A range under the maximum is rounded down to a multiple of the step. Any other is the maximum.
-spec fn rounded(range: Int?, max_range: Int, step: Int) -> Int {
+spec fn binned(range: Int?, max_range: Int, step: Int) -> Int {
   if range is some(it) and it < max_range and step > 0 { it - it % step } else { max_range }
 }
 

@@ -3,11 +3,11 @@
 
 part of table
 
-// The one definition of a score: the sum of what each beam adds, for the reading that it should
+// The one definition of a score: the sum of the beams' penalties, for the readings that they should
 // have. There's none if the robot or its laser is off the map.
 pub spec fn plain_score(table: Table, pose: Pose, scan: [Beam], rule: Rule, mount: Int) -> Int? {
   if table.plain_laser(pose, mount) is none { return none }
-  scan.sum(beam => beam.error(rule, table.plain_beam(pose, beam.offset, mount)))
+  scan.sum(beam => beam.penalty(rule, table.plain_beam(pose, beam.offset, mount)))
 }
 
 // Each pose has its own score, whatever else is in the batch.
@@ -32,7 +32,8 @@ pub spec fn Table.plain_laser(self, pose: Pose, mount: Int) -> Pose? {
   (half, turned) = (@views.size, pose.heading.floor_mod(2 * @views.size))
   axis = @views[if turned < half { turned } else { turned - half }].axis
   ahead = if turned < half { mount } else { -mount }
-  (x, y) = (pose.x + rounded(ahead * axis.cos), pose.y + rounded(ahead * axis.sin))
+  (x, y) =
+    (pose.x + plain_nearest_unit(ahead * axis.cos), pose.y + plain_nearest_unit(ahead * axis.sin))
   if @extent.has(pose.x, pose.y) and @extent.has(x, y) { Pose { ..pose, x, y } } else { none }
 }
 
@@ -51,7 +52,8 @@ spec fn Table.is_plainly_walled_in(self, pose: Pose, mount: Int) -> Bool {
     and distance <= mount.abs()
 }
 
-spec fn rounded(length: Int) -> Int {
+// Rounds a fixed-point length to whole units, with halves going away from zero.
+spec fn plain_nearest_unit(length: Int) -> Int {
   claim (result * one - length).abs() <= one / 2
   claim if (result * one - length).abs() == one / 2 { result.abs() * one > length.abs() }
 

@@ -9,7 +9,7 @@ import ./wrapping { wrap_signed }
 
 // A beam's range, with the rule applied in advance. A squared error is the difference from a
 // distance that's been clamped to low..=high, and a model's cost is in one of its rows. Either way,
-// all distances from `high` up are alike. The default stands for no beam, and has no error.
+// all distances from `high` up are alike. The default stands for no beam, and has no penalty.
 pub type Reading {
   pub readonly range: u32 = 0,
   pub readonly low: u32 = 0,
@@ -19,7 +19,10 @@ pub type Reading {
   claim 0 <= @range - @low <= 0xffff and 0 <= @high - @range <= 0xffff
 
 internal fn Reading.of(beam: Beam, rule: Rule) -> Reading {
-  claim every distance: u32 { result.error(rule, distance) == beam.error(rule, distance) }
+  claim every distance: u32 {
+    result.penalty(rule, distance) == beam.penalty(rule, distance)
+  }
+
   claim result.is_for(rule)
 
   match rule {
@@ -35,8 +38,8 @@ internal fn Reading.of(beam: Beam, rule: Rule) -> Reading {
   }
 }
 
-// No distance has a larger error.
-inline fn Reading.worst_error(self, rule: Rule) -> u32 {
+// No distance has a larger penalty.
+inline fn Reading.worst_penalty(self, rule: Rule) -> u32 {
   match rule {
     :squared(_) => max(@squared_error(@low), @squared_error(@high))
     :modeled(_) => u16.max_value()
@@ -45,7 +48,7 @@ inline fn Reading.worst_error(self, rule: Rule) -> u32 {
 
 // A distance of u32.max_value() means that there's no wall.
 pub inline fn Reading.squared_error(self, distance: u32) -> u32 {
-  claim result == @exact_error(distance)
+  claim result == @exact_squared_error(distance)
 
   // A negative error wraps, but its square is the same, and fits.
   error = min(max(distance, @low), @high) -% @range
@@ -59,7 +62,7 @@ pub data Line { ahead: Reading, behind: Reading }
 // Returns what the line costs for each of a vector of sights.
 internal inline fn Line.costs(self, model: CostModel, ahead: Vector, behind: Vector) -> Vector {
   claim every k in 0..vector_size {
-    result[k] == @errors(:modeled(model), Sight { ahead: ahead[k], behind: behind[k] })
+    result[k] == @penalties(:modeled(model), Sight { ahead: ahead[k], behind: behind[k] })
   }
 
   var costs = [u32(0); vector_size]
@@ -83,7 +86,7 @@ pub type Fan {
   // Every line's offset leaves the same remainder when it's divided by the spacing.
   pub readonly spacing: Size,
   pub readonly remainder: Size,
-  // All distances from this one up have the same errors.
+  // All distances from this one up have the same penalties.
   pub readonly longest_range: u32,
   // No pose can score more.
   pub readonly worst_score: i128,
@@ -136,7 +139,7 @@ pub fn Fan.of(scan: [Beam], rule: Rule, heading_count: Size) -> Fan {
     (offsets[own], lines[own].ahead) = (u32(offset), reading)
     (offsets[other], lines[other].behind) = (u32(opposite), reading)
     longest_range = max(longest_range, reading.high)
-    worst_score += reading.worst_error(rule)
+    worst_score += reading.worst_penalty(rule)
 
     prove scan[..at + 1] == scan[..at] + [scan[at]]
     proof one_more_is_placed(
@@ -199,11 +202,11 @@ pub fn Fan.searches_per_axis(self, pose_count: Size) -> Int {
 // The claims above are written in terms of these definitions.
 
 // What a reading adds to a score. The default adds nothing under either rule.
-pub spec fn Reading.error(self, rule: Rule, distance: Int) -> Int {
+pub spec fn Reading.penalty(self, rule: Rule, distance: Int) -> Int {
   claim result >= 0
 
   match rule {
-    :squared(_) => @exact_error(distance)
+    :squared(_) => @exact_squared_error(distance)
     :modeled(model) => if @high == 0 { 0 } else { model.cost_in_row(@row, distance) }
   }
 }
@@ -215,7 +218,7 @@ spec fn Reading.is_for(self, rule: Rule) -> Bool {
 
 pub spec fn Line.is_for(self, rule: Rule) -> Bool { @ahead.is_for(rule) and @behind.is_for(rule) }
 
-pub spec fn Reading.exact_error(self, distance: Int) -> Int {
+pub spec fn Reading.exact_squared_error(self, distance: Int) -> Int {
   claim result >= 0
 
   @difference(distance) * @difference(distance)
@@ -225,14 +228,14 @@ pub spec fn Reading.difference(self, distance: Int) -> Int {
   min(max(distance, @low), @high) - @range
 }
 
-pub spec fn Line.errors(self, rule: Rule, sight: Sight) -> Int {
-  @ahead.error(rule, sight.ahead) + @behind.error(rule, sight.behind)
+pub spec fn Line.penalties(self, rule: Rule, sight: Sight) -> Int {
+  @ahead.penalty(rule, sight.ahead) + @behind.penalty(rule, sight.behind)
 }
 
-// The errors of all the lines at an offset.
-pub spec fn Fan.errors_at(self, offset: Int, sight: Sight) -> Int {
+// The penalties of all the lines at an offset.
+pub spec fn Fan.penalties_at(self, offset: Int, sight: Sight) -> Int {
   if offset < 0 or offset >= @starts.size - 1 { return 0 }
-  @lines[@starts[offset]..@starts[offset + 1]].sum(line => line.errors(@rule, sight))
+  @lines[@starts[offset]..@starts[offset + 1]].sum(line => line.penalties(@rule, sight))
 }
 
 // How many axes a pose looks along.
@@ -284,14 +287,14 @@ spec fn has_beams_at(
   offset: Int,
   distance: Int,
 ) -> Bool {
-  lines.sum(line => line.ahead.error(rule, distance))
-      == errors_of_beams(scan, rule, count, offset, distance)
-    and lines.sum(line => line.behind.error(rule, distance))
-      == errors_of_beams(scan, rule, count, opposite_of(offset, count), distance)
+  lines.sum(line => line.ahead.penalty(rule, distance))
+      == penalties_of_beams(scan, rule, count, offset, distance)
+    and lines.sum(line => line.behind.penalty(rule, distance))
+      == penalties_of_beams(scan, rule, count, opposite_of(offset, count), distance)
 }
 
 // What the beams at one offset add to a score.
-pub spec fn errors_of_beams(
+pub spec fn penalties_of_beams(
   scan: [Beam],
   rule: Rule,
   count: Int,
@@ -299,7 +302,7 @@ pub spec fn errors_of_beams(
   distance: Int,
 ) -> Int {
   scan.sum(beam => if count > 0 and beam.offset.floor_mod(count) == offset {
-    beam.error(rule, distance)
+    beam.penalty(rule, distance)
   } else {
     0
   })
@@ -307,5 +310,5 @@ pub spec fn errors_of_beams(
 
 // Whether no score of this scan can be more than the bound.
 spec fn is_bound(bound: Int, scan: [Beam], rule: Rule) -> Bool {
-  scan.sum(beam => beam.worst_error(rule)) <= bound
+  scan.sum(beam => beam.worst_penalty(rule)) <= bound
 }

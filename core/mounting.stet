@@ -81,14 +81,14 @@ inline fn Table.is_walled_in(self, pose: Pose, mount: Int) -> Bool {
 }
 
 fn walled_in_score(scan: [Beam], rule: Rule) -> Int {
-  claim result == scan.sum(beam => beam.error(rule, 0))
+  claim result == scan.sum(beam => beam.penalty(rule, 0))
 
-  scan.sum(beam => Int(rule.error_of(beam, 0)))
+  scan.sum(beam => Int(rule.penalty_of(beam, 0)))
 }
 
 // Rounds a fixed-point length, with halves going away from zero. Int.mul_div is much slower.
 inline fn nearest_unit(length: Int) -> Int {
-  claim result == rounded(length)
+  claim result == plain_nearest_unit(length)
 
   (length + one / 2 - Int(length < 0)).floor_div(one)
 }

@@ -17,7 +17,7 @@
 
 part of table
 
-// A single query and its error. It's rounded up, since a query may have to wait for memory.
+// A single query and its penalty. It's rounded up, since a query may have to wait for memory.
 const query_time = 28
 
 // Sorting makes a Fan and a Batch. It takes these times for each of the table's headings, each

@@ -370,12 +370,12 @@ spec fn Axis.across_of(self, x: Int, y: Int) -> Int { y * @cos - x * @sin + @shi
 // The position at which an edge comes closest to a lane's side, rounded down or up.
 spec fn Course.mark(self, side: Int, is_up: Bool) -> Int {
   opaque
-  if side <= @across { return rounded(@along, one, is_up) }
-  if side >= @high_across() or @rise <= 0 { return rounded(@high_along(), one, is_up) }
-  rounded(@along * @rise + (side - @across) * @run, @rise * one, is_up)
+  if side <= @across { return rounded_quotient(@along, one, is_up) }
+  if side >= @high_across() or @rise <= 0 { return rounded_quotient(@high_along(), one, is_up) }
+  rounded_quotient(@along * @rise + (side - @across) * @run, @rise * one, is_up)
 }
 
-spec fn rounded(n: Int, divisor: Int, is_up: Bool) -> Int {
+spec fn rounded_quotient(n: Int, divisor: Int, is_up: Bool) -> Int {
   require divisor > 0
 
   if is_up { n.ceil_div(divisor) } else { n.floor_div(divisor) }

@@ -15,12 +15,13 @@ pub data Sensor {
   max_error: u16,
 }
 
-// How a beam's error is worked out. Under a model, its error is its cost.
+// A beam's penalty is what it adds to a score: a squared error with a sensor, or a cost with a
+// model.
 pub type Rule = squared(Sensor) | modeled(CostModel)
 
-// Works out one beam's error, from a distance that a search found.
-internal inline fn Rule.error_of(self, beam: Beam, distance: u32) -> u32 {
-  claim result == beam.error(self, distance)
+// Works out one beam's penalty, from a distance that a search found.
+internal inline fn Rule.penalty_of(self, beam: Beam, distance: u32) -> u32 {
+  claim result == beam.penalty(self, distance)
 
   match self {
     :squared(_) => Reading.of(beam, self).squared_error(distance)
@@ -29,7 +30,7 @@ internal inline fn Rule.error_of(self, beam: Beam, distance: u32) -> u32 {
 }
 
 // What a beam adds to a score, if the map has a wall at this distance along it.
-internal spec fn Beam.error(self, rule: Rule, distance: Int?) -> Int {
+internal spec fn Beam.penalty(self, rule: Rule, distance: Int?) -> Int {
   match rule {
     :squared(sensor) => @squared_error(sensor, distance)
     :modeled(model) => model.cost_in_row(model.row_for(@range), distance else nothing)
@@ -43,8 +44,8 @@ pub spec fn Beam.squared_error(self, sensor: Sensor, distance: Int?) -> Int {
   error * error
 }
 
-internal spec fn Beam.worst_error(self, rule: Rule) -> Int {
-  claim every distance: u32 { 0 <= @error(rule, distance) <= result }
+internal spec fn Beam.worst_penalty(self, rule: Rule) -> Int {
+  claim every distance: u32 { 0 <= @penalty(rule, distance) <= result }
 
   match rule {
     :squared(sensor) => max(@squared_error(sensor, 0), @squared_error(sensor, sensor.max_range))

@@ -6,11 +6,11 @@
 import parallel
 import cpu/simd512
 
-import ./batch { Batch, Run, Share, errors_of_turns, row_size }
+import ./batch { Batch, Run, Share, penalties_of_turns, row_size }
 import ./costs { CostModel }
 import ./fan { Fan, Line }
 import ./lanes { Lanes, Searches, vector_size }
-import ./proofs/adding { errors_of_axes, sight_from }
+import ./proofs/adding { penalties_of_axes, sight_from }
 import ./scan { Rule }
 import ./table { View }
 import ./totals { Part, Total }
@@ -58,17 +58,17 @@ type Job<T: Total> { part: Part<T>, searches: Searches, pending: List<Pending> =
 
 simd fn totals_of<T: Total>(share: Share, views: [View], batch: Batch, fan: Fan) -> Part<T> {
   proved require batch.goes_with(views, fan)
-  claim batch.has_errors(result, views, fan, share.axes)
+  claim batch.has_penalties(result, views, fan, share.axes)
 
   simd512.enable()
-  totals = List.filled((share.end_row - share.first_row) * row_size, T.of_error(0))
+  totals = List.filled((share.end_row - share.first_row) * row_size, T.of_penalty(0))
   var job = Job {
     part: Part { first_slot: share.first_row * row_size, totals },
     searches: Searches.new(),
   }
 
   for at, axis in share.axes {
-    invariant job.pending.is_empty() and batch.has_errors(job.part, views, fan, share.axes[..at])
+    invariant job.pending.is_empty() and batch.has_penalties(job.part, views, fan, share.axes[..at])
 
     (view, next) = (views[axis], views[share.axes.get(at + 1) else axis])
     job.searches.start_over()
@@ -79,8 +79,8 @@ simd fn totals_of<T: Total>(share: Share, views: [View], batch: Batch, fan: Fan)
         pose = batch.pose_in(slot)
         not batch.is_used(slot)
           or T.wrapped(job.part.at(slot) + owed(job.pending, view, batch, fan, slot)) == T.wrapped(
-            errors_of_axes(views, fan, pose, share.axes[..at])
-              + errors_of_turns(view, fan, pose, axis, turns.first, turn)
+            penalties_of_axes(views, fan, pose, share.axes[..at])
+              + penalties_of_turns(view, fan, pose, axis, turns.first, turn)
           )
       }
 
@@ -145,14 +145,14 @@ inline fn Job.finish(edit self, view: View, next: Lanes, fan: Fan, batch: ProofO
         == sight_from(view, batch.pose_in(it.run.first_row * row_size + k))
     }
 
-    add_errors(edit @part, @searches, it, fan.lines[it.line], fan.rule)
+    add_penalties(edit @part, @searches, it, fan.lines[it.line], fan.rule)
   }
 
   @searches.clear()
   @pending.clear()
 }
 
-inline fn add_errors<T: Total>(
+inline fn add_penalties<T: Total>(
   edit part: Part<T>,
   searches: Searches,
   it: Pending,
@@ -163,7 +163,7 @@ inline fn add_errors<T: Total>(
   claim every slot: Int {
     if first_slot <= slot < first_slot + padded_size(it.run) {
       part.at(slot) == T.wrapped(
-        (old part).at(slot) + line.errors(rule, searches.sight(it.first + slot - first_slot))
+        (old part).at(slot) + line.penalties(rule, searches.sight(it.first + slot - first_slot))
       )
     } else {
       part.at(slot) == (old part).at(slot)
@@ -177,8 +177,8 @@ inline fn add_errors<T: Total>(
       (ahead, behind) = (line.ahead, line.behind)
       searches.add_sights(it.first, edit totals, (total, sight) => {
         total.plus(
-          T.of_error(ahead.squared_error(sight.ahead))
-            .plus(T.of_error(behind.squared_error(sight.behind)))
+          T.of_penalty(ahead.squared_error(sight.ahead))
+            .plus(T.of_penalty(behind.squared_error(sight.behind)))
         )
       })
     }
@@ -196,7 +196,7 @@ simd fn add_costs<T: Total>(
   proved require totals.size % vector_size == 0
   claim every k, total in totals {
     total.value() == T.wrapped(
-      (old totals)[k].value() + line.errors(:modeled(model), searches.sight(first + k))
+      (old totals)[k].value() + line.penalties(:modeled(model), searches.sight(first + k))
     )
   }
 
@@ -205,7 +205,7 @@ simd fn add_costs<T: Total>(
     (ahead, behind) = searches.sights(first + vector * vector_size)
     costs = line.costs(model, ahead, behind)
     edit own = totals[vector * vector_size..][..vector_size]
-    for k in 0..vector_size { own[k] = own[k].plus(T.of_error(costs[k])) }
+    for k in 0..vector_size { own[k] = own[k].plus(T.of_penalty(costs[k])) }
   }
 }
 
@@ -236,7 +236,7 @@ spec fn has_places(searches: Searches, first: Int, view: View, batch: Batch, run
 spec fn owed(pending: [Pending], view: View, batch: Batch, fan: Fan, slot: Int) -> Int {
   pending.sum(it => {
     if it.run.has(slot) and it.line < fan.lines.size {
-      fan.lines[it.line].errors(fan.rule, sight_from(view, batch.pose_in(slot)))
+      fan.lines[it.line].penalties(fan.rule, sight_from(view, batch.pose_in(slot)))
     } else {
       0
     }

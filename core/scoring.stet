@@ -62,7 +62,7 @@ fn Table.score_robots(self, poses: [Pose], scan: [Beam], rule: Rule, mount: Int)
   var scores = List<Int?>.filled(poses.size, none), lasers = List<Pose>(), owners = List<Size>()
   for at, pose in poses {
     invariant score_if_walled_in is none
-      or score_if_walled_in == scan.sum(beam => beam.error(rule, 0))
+      or score_if_walled_in == scan.sum(beam => beam.penalty(rule, 0))
     invariant scores.size == poses.size and lasers.size == owners.size
     invariant every k, owner in owners {
       owner < at
@@ -165,12 +165,12 @@ fn Table.batch_of(self, poses: [Pose], fan: Fan) -> Batch? {
   claim if result is some(batch) { @is_batch_of(batch, poses, fan) }
 
   prove every pose in poses {
-    errors_of_scan(
+    penalties_of_scan(
       @views,
       Pose { ..pose, heading: pose.heading.floor_mod(@heading_count()) },
       fan.scan,
       fan.rule,
-    ) == errors_of_scan(@views, pose, fan.scan, fan.rule)
+    ) == penalties_of_scan(@views, pose, fan.scan, fan.rule)
   } by {
     headings_wrap(@views, pose, fan.scan, fan.rule)
   }

@@ -47,8 +47,8 @@ pub inline fn Batch.turns_along(self, fan: Fan, axis: Size) -> Turns {
   claim every views: List<View> {
     every slot in 0..@points.size {
       if 2 * views.size == @runs.size and axis < views.size {
-        errors_of_turns(views[axis], fan, @pose_in(slot), axis, result.first, result.end)
-          == errors_along(views, fan, @pose_in(slot), axis)
+        penalties_of_turns(views[axis], fan, @pose_in(slot), axis, result.first, result.end)
+          == penalties_along(views, fan, @pose_in(slot), axis)
       }
     }
   } by {
@@ -88,7 +88,7 @@ internal inline fn Batch.scores<T: Total>(
     T.wrapped(fan.worst_score) == fan.worst_score,
     parts.size > 0
   proved require every job, part in parts {
-    @has_errors(part, views, fan, axes_of_job(fan, job, parts.size))
+    @has_penalties(part, views, fan, axes_of_job(fan, job, parts.size))
   }
 
   claim @has_scores(result, views, fan)
@@ -96,7 +96,7 @@ internal inline fn Batch.scores<T: Total>(
   prove every slot in 0..@points.size {
     not @is_used(slot)
       or T.wrapped(parts.sum(part => part.at(slot)))
-        == errors_of_scan(views, @pose_in(slot), fan.scan, fan.rule)
+        == penalties_of_scan(views, @pose_in(slot), fan.scan, fan.rule)
   } by {
     parts_add_up(self, parts, views, fan, slot, parts.size)
     axes_make_the_score(views, fan, @pose_in(slot))
@@ -118,12 +118,12 @@ pub spec fn Batch.has_scores(self, scores: [Int?], views: [View], fan: Fan) -> B
   scores.size == @slots.size and every at, slot in @slots {
     (slot < @points.size or scores[at] is none)
       and (not @is_used(slot)
-        or scores[at] == errors_of_scan(views, @pose_in(slot), fan.scan, fan.rule))
+        or scores[at] == penalties_of_scan(views, @pose_in(slot), fan.scan, fan.rule))
   }
 }
 
-// Whether a job's totals are each pose's errors along these axes.
-pub spec fn Batch.has_errors<T: Total>(
+// Whether a job's totals are each pose's penalties along these axes.
+pub spec fn Batch.has_penalties<T: Total>(
   self,
   part: Part<T>,
   views: [View],
@@ -132,7 +132,7 @@ pub spec fn Batch.has_errors<T: Total>(
 ) -> Bool {
   every slot in 0..@points.size {
     not @is_used(slot)
-      or part.at(slot) == T.wrapped(errors_of_axes(views, fan, @pose_in(slot), axes))
+      or part.at(slot) == T.wrapped(penalties_of_axes(views, fan, @pose_in(slot), axes))
   }
 }
 
@@ -165,7 +165,7 @@ pub spec fn heading_of(fan: Fan, axis: Int, turn: Int) -> Int {
 }
 
 // What these turns add to a pose's score.
-pub spec fn errors_of_turns(
+pub spec fn penalties_of_turns(
   view: View,
   fan: Fan,
   pose: Pose,
@@ -176,11 +176,11 @@ pub spec fn errors_of_turns(
   decreases end - first
 
   if end <= first { return 0 }
-  earlier = errors_of_turns(view, fan, pose, axis, first, end - 1)
+  earlier = penalties_of_turns(view, fan, pose, axis, first, end - 1)
   line = fan.lines.get(line_of(fan, end - 1)) else return earlier
   earlier
     + if heading_of(fan, axis, end - 1) == pose.heading {
-      line.errors(fan.rule, sight_from(view, pose))
+      line.penalties(fan.rule, sight_from(view, pose))
     } else {
       0
     }

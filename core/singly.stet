@@ -12,7 +12,7 @@ const queries_per_job = 4000
 // A query that has been begun, for one beam of the pose that's at `owner`.
 data Query { owner: Size, beam: Beam, view: Size, place: Place, is_reversed: Bool }
 
-// The scores so far, which lack the errors of the queries that are still waiting.
+// The scores so far, which lack the penalties of the queries that are still waiting.
 type Tally { scores: List<Int?>, waiting: List<Query> }
 
 fn Table.score_singly(self, poses: [Pose], scan: [Beam], rule: Rule, mount: Int) -> List<Int?> {
@@ -73,14 +73,15 @@ inline fn Tally.add_beams(
   proved require table.extent.has(pose.x, pose.y), owner < @scores.size
   proved require @settled(table, rule, owner) == 0, every query in @waiting { query.owner <= owner }
   claim @scores.size == old @scores.size and every query in @waiting { query.owner <= owner }
-  claim @settled(table, rule, owner) == errors_of_scan(table.views, pose, scan, rule)
+  claim @settled(table, rule, owner) == penalties_of_scan(table.views, pose, scan, rule)
   claim every at in 0..@scores.size {
     at == owner or @settled(table, rule, at) == (old self).settled(table, rule, at)
   }
 
   for done, beam in scan {
     invariant @scores.size == old @scores.size and every query in @waiting { query.owner <= owner }
-    invariant @settled(table, rule, owner) == errors_of_scan(table.views, pose, scan[..done], rule)
+    invariant @settled(table, rule, owner)
+      == penalties_of_scan(table.views, pose, scan[..done], rule)
     invariant every at in 0..@scores.size {
       at == owner or @settled(table, rule, at) == (old self).settled(table, rule, at)
     }
@@ -113,10 +114,11 @@ fn Tally.settle(edit self, table: Table, rule: Rule) {
 
   for query in @waiting {
     sight = table.views[query.view].lanes.sight_at(query.place)
-    error = rule.error_of(query.beam, if query.is_reversed { sight.behind } else { sight.ahead })
-    prove error == query.beam.error(rule, table.answer_to(query))
+    penalty =
+      rule.penalty_of(query.beam, if query.is_reversed { sight.behind } else { sight.ahead })
+    prove penalty == query.beam.penalty(rule, table.answer_to(query))
     @scores[query.owner] =
-      error + (@scores[query.owner] else panic("a pose that's queried has a score"))
+      penalty + (@scores[query.owner] else panic("a pose that's queried has a score"))
   }
 
   @waiting.clear()
@@ -129,7 +131,7 @@ spec fn Tally.settled(self, table: Table, rule: Rule, at: Int) -> Int? {
 }
 
 spec fn owed(queries: [Query], table: Table, rule: Rule, owner: Int) -> Int {
-  queries.sum(it => if it.owner == owner { it.beam.error(rule, table.answer_to(it)) } else { 0 })
+  queries.sum(it => if it.owner == owner { it.beam.penalty(rule, table.answer_to(it)) } else { 0 })
 }
 
 spec fn Table.answer_to(self, query: Query) -> Int? {

@@ -20,7 +20,7 @@ import ./lanes {
   Lanes, Place, cover_has_depth, depth_covers, nothing, scan_ends_at_a_wall, scan_stops_at_walls,
 }
 import ./pose { Pose }
-import ./proofs/adding { errors_of_scan, headings_wrap, turns_add }
+import ./proofs/adding { headings_wrap, penalties_of_scan, turns_add }
 import ./scan { Beam, Rule, Sensor }
 import ./scattered { score_scattered }
 import ./wrapping { wrap, wrap_signed }

@@ -2,7 +2,7 @@
 
 // A total is a u32 that wraps, if no score can be too large for that, and otherwise an Int.
 pub trait Total: Plain {
-  of_error(error: u32) -> Self
+  of_penalty(penalty: u32) -> Self
   plus(self, other: Self) -> Self
   value(self) -> Int
 
@@ -11,14 +11,14 @@ pub trait Total: Plain {
 }
 
 u32 is Total {
-  fn of_error(error: u32) -> u32 { error }
+  fn of_penalty(penalty: u32) -> u32 { penalty }
   fn plus(self, other: u32) -> u32 { self +% other }
   fn value(self) -> Int { self }
   spec fn wrapped(sum: Int) -> Int { sum.floor_mod(1 << 32) }
 }
 
 Int is Total {
-  fn of_error(error: u32) -> Int { error }
+  fn of_penalty(penalty: u32) -> Int { penalty }
   fn plus(self, other: Int) -> Int { self + other }
   fn value(self) -> Int { self }
   spec fn wrapped(sum: Int) -> Int { sum }
@@ -36,7 +36,7 @@ pub inline fn add_up<T: Total>(parts: [Part<T>], slot_count: Size) -> List<T> {
   claim result.size == slot_count
   claim every slot, total in result { total.value() == T.wrapped(parts.sum(part => part.at(slot))) }
 
-  var totals = List.filled(slot_count, T.of_error(0))
+  var totals = List.filled(slot_count, T.of_penalty(0))
   for part in parts {
     edit own = totals[part.first_slot..][..part.totals.size]
     for at, total in part.totals { own[at] = own[at].plus(total) }

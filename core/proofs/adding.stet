@@ -1,15 +1,15 @@
 // Why a score can be added up an axis at a time. None of this is compiled.
 
-import ../fan { Fan, errors_of_beams, lines_have_their_beams, opposite_of }
+import ../fan { Fan, lines_have_their_beams, opposite_of, penalties_of_beams }
 import ../lanes { Sight, nothing }
 import ../pose { Pose }
 import ../scan { Beam, Rule }
 import ../table { View, plain_distance }
 
 // What `plain_score` comes to for a laser's own pose, if that's on the map.
-pub spec fn errors_of_scan(views: [View], pose: Pose, scan: [Beam], rule: Rule) -> Int {
+pub spec fn penalties_of_scan(views: [View], pose: Pose, scan: [Beam], rule: Rule) -> Int {
   scan.sum(
-    beam => beam.error(rule, plain_distance(views, pose.x, pose.y, pose.heading + beam.offset))
+    beam => beam.penalty(rule, plain_distance(views, pose.x, pose.y, pose.heading + beam.offset))
   )
 }
 
@@ -17,39 +17,39 @@ pub spec fn sight_from(view: View, pose: Pose) -> Sight {
   view.lanes.sight(view.axis.place_of(pose.x, pose.y))
 }
 
-// The errors of the lines of beams that a pose has along an axis.
-pub spec fn errors_along(views: [View], fan: Fan, pose: Pose, axis: Int) -> Int {
+// The penalties of the lines of beams that a pose has along an axis.
+pub spec fn penalties_along(views: [View], fan: Fan, pose: Pose, axis: Int) -> Int {
   opaque
   if axis < 0 or axis >= views.size { return 0 }
-  fan.errors_at((axis - pose.heading).floor_mod(2 * views.size), sight_from(views[axis], pose))
+  fan.penalties_at((axis - pose.heading).floor_mod(2 * views.size), sight_from(views[axis], pose))
 }
 
-pub spec fn errors_of_axes(views: [View], fan: Fan, pose: Pose, axes: [Int]) -> Int {
-  axes.sum(axis => errors_along(views, fan, pose, axis))
+pub spec fn penalties_of_axes(views: [View], fan: Fan, pose: Pose, axes: [Int]) -> Int {
+  axes.sum(axis => penalties_along(views, fan, pose, axis))
 }
 
 // The same for a range of ranks, which number the axes in the order that jobs share them out.
-pub spec fn errors_among(views: [View], fan: Fan, pose: Pose, from: Int, to: Int) -> Int {
-  range_list(from, to).sum(rank => errors_along(views, fan, pose, fan.axis_of(rank)))
+pub spec fn penalties_among(views: [View], fan: Fan, pose: Pose, from: Int, to: Int) -> Int {
+  range_list(from, to).sum(rank => penalties_along(views, fan, pose, fan.axis_of(rank)))
 }
 
 pub proof fn axes_make_the_score(views: [View], fan: Fan, pose: Pose) {
   require fan.heading_count() == 2 * views.size
-  claim errors_among(views, fan, pose, 0, views.size)
-    == errors_of_scan(views, pose, fan.scan, fan.rule)
-  claim 0 <= errors_of_scan(views, pose, fan.scan, fan.rule) <= fan.worst_score
+  claim penalties_among(views, fan, pose, 0, views.size)
+    == penalties_of_scan(views, pose, fan.scan, fan.rule)
+  claim 0 <= penalties_of_scan(views, pose, fan.scan, fan.rule) <= fan.worst_score
 
   ranks = range_list(0, views.size)
   prove every rank in ranks {
-    errors_along(views, fan, pose, fan.axis_of(rank))
-      == fan.scan.sum(beam => error_if_along(views, fan, pose, beam, fan.axis_of(rank)))
+    penalties_along(views, fan, pose, fan.axis_of(rank))
+      == fan.scan.sum(beam => penalty_if_along(views, fan, pose, beam, fan.axis_of(rank)))
   } by {
     axis_has_its_beams(views, fan, pose, fan.axis_of(rank))
   }
 
   prove every beam in fan.scan {
-    error_of(views, fan, pose, beam)
-      == ranks.sum(rank => error_if_along(views, fan, pose, beam, fan.axis_of(rank)))
+    penalty_of(views, fan, pose, beam)
+      == ranks.sum(rank => penalty_if_along(views, fan, pose, beam, fan.axis_of(rank)))
   } by {
     beam_is_along_one_axis(views, fan, pose, beam)
   }
@@ -57,15 +57,15 @@ pub proof fn axes_make_the_score(views: [View], fan: Fan, pose: Pose) {
   sum_by_rows_or_columns(
     ranks,
     fan.scan,
-    (rank, beam) => error_if_along(views, fan, pose, beam, fan.axis_of(rank)),
-    rank => errors_along(views, fan, pose, fan.axis_of(rank)),
-    beam => error_of(views, fan, pose, beam),
+    (rank, beam) => penalty_if_along(views, fan, pose, beam, fan.axis_of(rank)),
+    rank => penalties_along(views, fan, pose, fan.axis_of(rank)),
+    beam => penalty_of(views, fan, pose, beam),
   )
   prove every beam in fan.scan {
-    0 <= error_of(views, fan, pose, beam) <= beam.worst_error(fan.rule)
+    0 <= penalty_of(views, fan, pose, beam) <= beam.worst_penalty(fan.rule)
   } by {
     distance = plain_distance(views, pose.x, pose.y, pose.heading + beam.offset)
-    prove error_of(views, fan, pose, beam) == beam.error(fan.rule, u32(distance else nothing))
+    prove penalty_of(views, fan, pose, beam) == beam.penalty(fan.rule, u32(distance else nothing))
   }
 }
 
@@ -73,8 +73,8 @@ pub proof fn headings_wrap(views: [View], pose: Pose, scan: [Beam], rule: Rule) 
   require 0 < views.size < 1 << 62
 
   spec wrapped = pose.heading.floor_mod(2 * views.size)
-  claim errors_of_scan(views, Pose { ..pose, heading: wrapped }, scan, rule)
-    == errors_of_scan(views, pose, scan, rule)
+  claim penalties_of_scan(views, Pose { ..pose, heading: wrapped }, scan, rule)
+    == penalties_of_scan(views, pose, scan, rule)
 
   prove every beam in scan {
     plain_distance(views, pose.x, pose.y, wrapped + beam.offset)
@@ -96,8 +96,8 @@ pub proof fn turns_add(views: [View], x: Int, y: Int, heading: Int, offset: Int)
   sum_wraps(heading.floor_mod(count), offset.floor_mod(count), count)
 }
 
-spec fn error_of(views: [View], fan: Fan, pose: Pose, beam: Beam) -> Int {
-  beam.error(fan.rule, plain_distance(views, pose.x, pose.y, pose.heading + beam.offset))
+spec fn penalty_of(views: [View], fan: Fan, pose: Pose, beam: Beam) -> Int {
+  beam.penalty(fan.rule, plain_distance(views, pose.x, pose.y, pose.heading + beam.offset))
 }
 
 spec fn axis_of_beam(views: [View], pose: Pose, beam: Beam) -> Int {
@@ -106,27 +106,27 @@ spec fn axis_of_beam(views: [View], pose: Pose, beam: Beam) -> Int {
   if turned < views.size { turned } else { turned - views.size }
 }
 
-spec fn error_if_along(views: [View], fan: Fan, pose: Pose, beam: Beam, axis: Int) -> Int {
-  if axis_of_beam(views, pose, beam) == axis { error_of(views, fan, pose, beam) } else { 0 }
+spec fn penalty_if_along(views: [View], fan: Fan, pose: Pose, beam: Beam, axis: Int) -> Int {
+  if axis_of_beam(views, pose, beam) == axis { penalty_of(views, fan, pose, beam) } else { 0 }
 }
 
 proof fn axis_has_its_beams(views: [View], fan: Fan, pose: Pose, axis: Int) {
   require fan.heading_count() == 2 * views.size, 0 <= axis < views.size
-  claim errors_along(views, fan, pose, axis)
-    == fan.scan.sum(beam => error_if_along(views, fan, pose, beam, axis))
+  claim penalties_along(views, fan, pose, axis)
+    == fan.scan.sum(beam => penalty_if_along(views, fan, pose, beam, axis))
 
   (count, sight) = (2 * views.size, sight_from(views[axis], pose))
   offset = (axis - pose.heading).floor_mod(count)
   lines_have_their_beams(fan, offset, sight)
   prove every beam in fan.scan {
-    error_if_along(views, fan, pose, beam, axis)
+    penalty_if_along(views, fan, pose, beam, axis)
       == (if beam.offset.floor_mod(count) == offset {
-        beam.error(fan.rule, sight.ahead)
+        beam.penalty(fan.rule, sight.ahead)
       } else {
         0
       })
         + (if beam.offset.floor_mod(count) == opposite_of(offset, count) {
-          beam.error(fan.rule, sight.behind)
+          beam.penalty(fan.rule, sight.behind)
         } else {
           0
         })
@@ -138,8 +138,8 @@ proof fn axis_has_its_beams(views: [View], fan: Fan, pose: Pose, axis: Int) {
 
 proof fn beam_is_along_one_axis(views: [View], fan: Fan, pose: Pose, beam: Beam) {
   require fan.heading_count() == 2 * views.size
-  claim error_of(views, fan, pose, beam) == range_list(0, views.size)
-    .sum(rank => error_if_along(views, fan, pose, beam, fan.axis_of(rank)))
+  claim penalty_of(views, fan, pose, beam) == range_list(0, views.size)
+    .sum(rank => penalty_if_along(views, fan, pose, beam, fan.axis_of(rank)))
 
   axis = axis_of_beam(views, pose, beam)
   prove every rank in 0..views.size {
@@ -151,7 +151,7 @@ proof fn beam_is_along_one_axis(views: [View], fan: Fan, pose: Pose, beam: Beam)
   sum_differs_at(
     range_list(0, views.size),
     rank_of(fan, axis),
-    rank => error_if_along(views, fan, pose, beam, fan.axis_of(rank)),
+    rank => penalty_if_along(views, fan, pose, beam, fan.axis_of(rank)),
     _ => 0,
   )
 }

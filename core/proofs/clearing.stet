@@ -211,8 +211,9 @@ spec fn Course.point_in(self, side: Int, position: Int) -> Fraction {
 
 proof fn rounding_is_tight(n: Int, factor: Int, position: Int) {
   require factor > 0
-  claim (rounded(n, factor * one, false) <= position) == (n < (position + 1) * one * factor)
-  claim (position < rounded(n, factor * one, true)) == (position * one * factor < n)
+  claim (rounded_quotient(n, factor * one, false) <= position)
+    == (n < (position + 1) * one * factor)
+  claim (position < rounded_quotient(n, factor * one, true)) == (position * one * factor < n)
 }
 
 // An edge's marks are no further apart than they have to be.

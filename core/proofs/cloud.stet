@@ -1,4 +1,4 @@
-// What a cloud's rows hold, and why their 16-bit lookups give the plain scan's errors.
+// What a cloud's rows hold, and why their 16-bit lookups give the plain scan's penalties.
 
 part of cloud
 
@@ -76,18 +76,18 @@ spec fn are_bands_of<B: Band>(bands: [B], fan: Fan) -> Bool {
   bands.size == fan.lines.size and every at, band in bands { band.is_for(fan.lines[at], fan.rule) }
 }
 
-// What has_added_errors comes to for a sensor.
+// What has_added_penalties comes to for a sensor.
 spec fn Row.has_added_squares(self, before: Row, line: Line, ahead: Words, behind: Words) -> Bool {
   @offsets == before.offsets
     and @along == before.along
     and @across == before.across
     and every k in 0..row_size {
-      errors = line.ahead.exact_error(ahead[k]) + line.behind.exact_error(behind[k])
+      errors = line.ahead.exact_squared_error(ahead[k]) + line.behind.exact_squared_error(behind[k])
       @total(k) == (before.total(k) + errors).floor_mod(1 << 32)
     }
 }
 
-spec fn Row.has_added_errors(
+spec fn Row.has_added_penalties(
   self,
   before: Row,
   line: Line,
@@ -99,12 +99,12 @@ spec fn Row.has_added_errors(
     and @along == before.along
     and @across == before.across
     and every k in 0..row_size {
-      errors = line.ahead.error(rule, ahead[k]) + line.behind.error(rule, behind[k])
-      @total(k) == (before.total(k) + errors).floor_mod(1 << 32)
+      penalties = line.ahead.penalty(rule, ahead[k]) + line.behind.penalty(rule, behind[k])
+      @total(k) == (before.total(k) + penalties).floor_mod(1 << 32)
     }
 }
 
-// Each pose of row `at` has had a line's errors added, as a plain scan gives them.
+// Each pose of row `at` has had a line's penalties added, as a plain scan gives them.
 spec fn Row.has_added(
   self,
   before: Row,
@@ -120,9 +120,9 @@ spec fn Row.has_added(
     and every slot in at * row_size..(at + 1) * row_size {
       k = slot.floor_mod(row_size)
       @total(k)
-        == (before.total(k) + line.errors(rule, sight_from(view, batch.pose_in(slot)))).floor_mod(
-          1 << 32
-        )
+        == (
+          before.total(k) + line.penalties(rule, sight_from(view, batch.pose_in(slot)))
+        ).floor_mod(1 << 32)
     }
 }
 
@@ -164,15 +164,15 @@ proof fn row_sees_plainly<n>(
     line.is_for(fan.rule)
   require before.has_points(batch, at), before.is_located(frame, lanes, positions)
   require patch.has_seen(lanes, positions, ahead, behind),
-    row.has_added_errors(before, line, fan.rule, ahead, behind)
+    row.has_added_penalties(before, line, fan.rule, ahead, behind)
   claim row.has_added(before, line, fan.rule, view, batch, at)
 
   unfold are_points(before.offsets, batch, at)
   unfold frame.locates(view.axis, batch.bounds)
   prove every slot in at * row_size..(at + 1) * row_size {
     k = slot.floor_mod(row_size)
-    line.ahead.error(fan.rule, ahead[k]) + line.behind.error(fan.rule, behind[k])
-      == line.errors(fan.rule, sight_from(view, batch.pose_in(slot)))
+    line.ahead.penalty(fan.rule, ahead[k]) + line.behind.penalty(fan.rule, behind[k])
+      == line.penalties(fan.rule, sight_from(view, batch.pose_in(slot)))
   } by {
     (k, pose) = (slot.floor_mod(row_size), batch.pose_in(slot))
     (place, sight) = (view.axis.place_of(pose.x, pose.y), sight_from(view, pose))

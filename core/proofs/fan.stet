@@ -66,7 +66,9 @@ proof fn one_more_is_placed(
 ) {
   require is_placed(lines, offsets, starts, counts, scan, rule)
   require offsets.size == lines.size, starts.size == counts.size + 1, are_starts(starts, lines.size)
-  require every distance: u32 { reading.error(rule, distance) == beam.error(rule, distance) }
+  require every distance: u32 {
+    reading.penalty(rule, distance) == beam.penalty(rule, distance)
+  }
 
   spec offset = beam.offset.floor_mod(counts.size)
   spec opposite = opposite_of(offset, counts.size)
@@ -113,23 +115,23 @@ proof fn one_more_is_placed(
     }
   } by {
     (before, after) = (lines[starts[it]..starts[it + 1]], new_lines[starts[it]..starts[it + 1]])
-    error = reading.error(rule, distance)
+    penalty = reading.penalty(rule, distance)
     prove has_beams_at(before, scan, rule, counts.size, it, distance)
-    prove lines[own].ahead.error(rule, distance) == 0
-      and lines[other].behind.error(rule, distance) == 0
+    prove lines[own].ahead.penalty(rule, distance) == 0
+      and lines[other].behind.penalty(rule, distance) == 0
     one_line_changes(
       before,
       after,
-      line => line.ahead.error(rule, distance),
+      line => line.ahead.penalty(rule, distance),
       own - starts[it],
-      error,
+      penalty,
     )
     one_line_changes(
       before,
       after,
-      line => line.behind.error(rule, distance),
+      line => line.behind.penalty(rule, distance),
       other - starts[it],
-      error,
+      penalty,
     )
   }
 
@@ -176,13 +178,15 @@ proof fn all_are_placed(
 
 proof fn bound_grows(bound: Int, scan: [Beam], rule: Rule, beam: Beam, reading: Reading) {
   require is_bound(bound, scan, rule)
-  require every distance: u32 { reading.error(rule, distance) == beam.error(rule, distance) }
+  require every distance: u32 {
+    reading.penalty(rule, distance) == beam.penalty(rule, distance)
+  }
 
-  claim is_bound(bound + reading.worst_error(rule), scan + [beam], rule)
+  claim is_bound(bound + reading.worst_penalty(rule), scan + [beam], rule)
 
   if rule is :squared(sensor) {
-    prove reading.error(rule, 0) == beam.error(rule, 0)
-    prove reading.error(rule, sensor.max_range) == beam.error(rule, sensor.max_range)
+    prove reading.penalty(rule, 0) == beam.penalty(rule, 0)
+    prove reading.penalty(rule, sensor.max_range) == beam.penalty(rule, sensor.max_range)
   }
 }
 
@@ -191,9 +195,9 @@ pub proof fn lines_have_their_beams(fan: Fan, offset: Int, sight: Sight) {
 
   require 0 <= offset < count
 
-  claim fan.errors_at(offset, sight)
-    == errors_of_beams(fan.scan, fan.rule, count, offset, sight.ahead)
-      + errors_of_beams(fan.scan, fan.rule, count, opposite_of(offset, count), sight.behind)
+  claim fan.penalties_at(offset, sight)
+    == penalties_of_beams(fan.scan, fan.rule, count, offset, sight.ahead)
+      + penalties_of_beams(fan.scan, fan.rule, count, opposite_of(offset, count), sight.behind)
 
   lines = fan.lines[fan.starts[offset]..fan.starts[offset + 1]]
   prove has_beams_at(lines, fan.scan, fan.rule, count, offset, sight.ahead)

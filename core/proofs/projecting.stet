@@ -156,7 +156,8 @@ proof fn stepping_is_exact(
   steps: Int,
 ) {
   spec side = (trace.first_lane + 1 + hops + steps) * lane_width * one
-  spec units = rounded(trace.crossing, one, is_up) + if is_up { course.rise - 1 } else { 0 }
+  spec units = rounded_quotient(trace.crossing, one, is_up)
+    + if is_up { course.rise - 1 } else { 0 }
   spec first = (base + hops.floor_mod(1 << 64) * slope.step).floor_mod(1 << 64)
 
   require course.is_traced(trace, slope, lane_width), course.across <= side < course.high_across()
@@ -168,7 +169,7 @@ proof fn stepping_is_exact(
   reach = course.along * course.rise + (side - course.across) * course.run
   n = units + (hops + steps) * (course.run * lane_width)
   reach_is_between(course, side)
-  prove n == rounded(reach, one, is_up) + if is_up { course.rise - 1 } else { 0 }
+  prove n == rounded_quotient(reach, one, is_up) + if is_up { course.rise - 1 } else { 0 }
   rounding_twice(reach, course.rise, is_up)
   inverse_divides(n, course.rise, slope.inverse)
   steps_wrap(units, course.run * lane_width, slope.inverse, slope.step, base, hops, steps)
@@ -201,8 +202,8 @@ proof fn inverse_divides(n: Int, rise: Int, inverse: Int) {
 
 proof fn rounding_twice(n: Int, divisor: Int, is_up: Bool) {
   require n >= 0, divisor > 0
-  claim (rounded(n, one, is_up) + if is_up { divisor - 1 } else { 0 }) / divisor
-    == rounded(n, divisor * one, is_up)
+  claim (rounded_quotient(n, one, is_up) + if is_up { divisor - 1 } else { 0 }) / divisor
+    == rounded_quotient(n, divisor * one, is_up)
 }
 
 proof fn reach_is_between(course: Course, side: Int) {
@@ -220,7 +221,7 @@ proof fn mark_is_reach(course: Course, side: Int, is_up: Bool) {
 
   spec nearest = min(max(side, course.across), course.high_across())
   spec reach = course.along * course.rise + (nearest - course.across) * course.run
-  claim course.mark(side, is_up) == rounded(reach, course.rise * one, is_up)
+  claim course.mark(side, is_up) == rounded_quotient(reach, course.rise * one, is_up)
 
   unfold course.mark(side, is_up)
   rounding_cancels(course.along, course.rise, is_up)
@@ -229,7 +230,7 @@ proof fn mark_is_reach(course: Course, side: Int, is_up: Bool) {
 
 proof fn rounding_cancels(n: Int, factor: Int, is_up: Bool) {
   require factor > 0
-  claim rounded(n * factor, factor * one, is_up) == rounded(n, one, is_up)
+  claim rounded_quotient(n * factor, factor * one, is_up) == rounded_quotient(n, one, is_up)
 }
 
 proof fn marks_are_in_order(course: Course, side: Int, top: Int, is_up: Bool) {

@@ -24,8 +24,8 @@ proof fn turns_have_each_line(
       fan.lines.size + fan.starts[first + arc_size - count]
     }
 
-  claim errors_of_turns(views[axis], fan, pose, axis, turns.first, turns.end)
-    == errors_along(views, fan, pose, axis)
+  claim penalties_of_turns(views[axis], fan, pose, axis, turns.first, turns.end)
+    == penalties_along(views, fan, pose, axis)
 
   offset = (axis - pose.heading).floor_mod(count)
   own = fan.lines[fan.starts[offset]..fan.starts[offset + 1]]
@@ -39,13 +39,13 @@ proof fn turns_have_each_line(
   }
 
   prove every turn in turns.first..turns.end + 1 {
-    errors_of_turns(views[axis], fan, pose, axis, turns.first, turn)
+    penalties_of_turns(views[axis], fan, pose, axis, turns.first, turn)
       == own[..min(max(turn - own_first, 0), own.size)].sum(
-        line => line.errors(fan.rule, sight_from(views[axis], pose))
+        line => line.penalties(fan.rule, sight_from(views[axis], pose))
       )
   }
 
-  unfold errors_along(views, fan, pose, axis)
+  unfold penalties_along(views, fan, pose, axis)
 }
 
 proof fn parts_add_up<T: Total>(
@@ -58,12 +58,12 @@ proof fn parts_add_up<T: Total>(
 ) {
   require 0 <= count <= parts.size, batch.is_used(slot)
   require every job, part in parts {
-    batch.has_errors(part, views, fan, axes_of_job(fan, job, parts.size))
+    batch.has_penalties(part, views, fan, axes_of_job(fan, job, parts.size))
   }
 
   decreases count
   claim T.wrapped(parts[..count].sum(part => part.at(slot))) == T.wrapped(
-    errors_among(views, fan, batch.pose_in(slot), 0, first_rank(fan, count, parts.size))
+    penalties_among(views, fan, batch.pose_in(slot), 0, first_rank(fan, count, parts.size))
   )
 
   if count > 0 {
@@ -71,6 +71,6 @@ proof fn parts_add_up<T: Total>(
     parts_add_up(batch, parts, views, fan, slot, count - 1)
     prove 0 <= from <= to
     prove parts[count - 1].at(slot)
-      == T.wrapped(errors_among(views, fan, batch.pose_in(slot), from, to))
+      == T.wrapped(penalties_among(views, fan, batch.pose_in(slot), from, to))
   }
 }

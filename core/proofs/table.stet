@@ -189,7 +189,8 @@ proof fn long_mounts_leave_the_map(table: Table, pose: Pose, mount: Int) {
 
 proof fn one_side_is_long(mount: Int, cos: Int, sin: Int) {
   require mount.abs() > longest_mount, cos * cos + sin * sin >= (one - 1) * (one - 1)
-  claim rounded(mount * cos).abs() >= max_diagonal or rounded(mount * sin).abs() >= max_diagonal
+  claim plain_nearest_unit(mount * cos).abs() >= max_diagonal
+    or plain_nearest_unit(mount * sin).abs() >= max_diagonal
 
   prove cos.abs() >= one / 2 or sin.abs() >= one / 2
 }

@@ -328,9 +328,9 @@ proof fn rounding_surrounds(reach: Int, rise: Int, position: Int, target: Target
     target.is_past(position * one),
     not target.is_past((position + 1) * one)
   claim if reach * target.scale <= target.along * rise {
-    rounded(reach, rise * one, false) <= position
+    rounded_quotient(reach, rise * one, false) <= position
   } else {
-    rounded(reach, rise * one, true) > position
+    rounded_quotient(reach, rise * one, true) > position
   }
 
   mul_monotonic(position * one * target.scale, target.along, rise)
