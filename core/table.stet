@@ -1,6 +1,6 @@
 // The table of distances: lanes for each pair of opposite headings.
 
-part definitions, mounting, planning, scoring, singly, proofs/table
+part definitions, mounting, planning, scoring, singly, proofs/mounting, proofs/scoring, proofs/table
 
 import math { tau }
 import parallel
